@@ -1,0 +1,16 @@
+# Notes
+
+## Open questions
+SPEC.md is a short brief. These are the choices that its owner is most likely to want changed.
+
+- **Does a bus in the pit miss that day's service?** Assumed so. A garage that inspects between the peaks or at night should lower `buses_needed`.
+- **Which wins when no bus is spare, the morning or an inspection that's coming due?** The morning. The bus runs to its limit, and is then parked until the pit has room.
+- **Can an inspection be spread over several days?** Assumed not. One that's longer than every day's pit hours is never booked, and its bus stays parked.
+- **What if a bus has no large inspection on record?** It's parked until it has had one. For a new bus, record its delivery as a large inspection.
+
+## Rules that must always hold
+1. No bus is planned for service past a projected limit, by months or by miles.
+2. A larger inspection resets every smaller one that it includes, and never the reverse.
+3. Booked hours never exceed the day's pit hours.
+4. A bus that could run is never sent to the pit if that leaves the morning short.
+5. A bus is parked only when it's past a limit, and every parked bus is on the printed list.
