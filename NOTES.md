@@ -14,3 +14,7 @@ SPEC.md is a short brief. These are the choices that its owner is most likely to
 3. Booked hours never exceed the day's pit hours.
 4. A bus that could run is never sent to the pit if that leaves the morning short.
 5. A bus is parked only when it's past a limit, and every parked bus is on the printed list.
+
+## Other rules
+- The fleet is every bus in the odometer file. A bus that's only in the history is refused, so remove a retired bus from both files.
+- Records are refused if an odometer goes backward, if a reading is dated after the plan's first day, or if an inspection is dated on or after it.
