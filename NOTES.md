@@ -18,3 +18,6 @@ SPEC.md is a short brief. These are the choices that its owner is most likely to
 ## Other rules
 - The fleet is every bus in the odometer file. A bus that's only in the history is refused, so remove a retired bus from both files.
 - Records are refused if an odometer goes backward, if a reading is dated after the plan's first day, or if an inspection is dated on or after it.
+- A bus may run on its due date. A month step that lands past the end of a month is due on that month's last day.
+- A reading counts as taken before that day's service, and the bus is assumed to keep its pace on every calendar day after it, even when it's parked or in the pit. So a projection errs on the early side.
+- A bus whose pace would use up a mileage interval in less than a day is refused, as a mistyped reading.

@@ -1,15 +1,13 @@
-import ./helpers { date }
-
-const example: [u8] = embed "../example/garage.json"
+import ./helpers { date, example_json }
 
 // What's wrong with the example once `before` is replaced by `after`.
 fn complaint(before: Str, after: Str) -> Text {
-  _ = parse(example.replace(before, after)) catch e { return "{e}" }
+  _ = parse(example_json.replace(before, after)) catch e { return "{e}" }
   "nothing"
 }
 
 test "a date gets its weekday's shift" {
-  garage = parse(example)
+  garage = parse(example_json)
   expect garage.shift_on(date("2027-01-07")) == Shift { pit_hours: 8, buses_needed: 6 }
   expect garage.shift_on(date("2027-01-08")) == Shift { pit_hours: 6, buses_needed: 7 }
   expect garage.shift_on(date("2027-01-09")) == Shift { pit_hours: 0, buses_needed: 4 }
@@ -17,12 +15,12 @@ test "a date gets its weekday's shift" {
 }
 
 test "a special day replaces its weekday's shift" {
-  garage = parse(example)
+  garage = parse(example_json)
   expect garage.shift_on(date("2027-01-18")) == Shift { pit_hours: 0, buses_needed: 3 }
   expect garage.shift_on(date("2027-01-25")) == Shift { pit_hours: 8, buses_needed: 6 }
 }
 
-test "hours can have a fraction" { expect parse(example).hours_for(:medium) == 4.5 }
+test "hours can have a fraction" { expect parse(example_json).hours_for(:medium) == 4.5 }
 
 test "a mistake in the file is refused, and named" {
   expect complaint(`"months": 2`, `"months": 0`) == `"inspections.small.months": must be at least 1`

@@ -20,5 +20,9 @@ pub fn PerLevel.at(self, level: Level) -> read T {
   }
 }
 
+pub fn each_level<T, E>(value_for: fn(Level) -> T fails E) -> PerLevel<T> {
+  PerLevel { small: value_for(:small), medium: value_for(:medium), large: value_for(:large) }
+}
+
 expect Level.large.includes(:medium) and Level.medium.includes(:small)
 expect not Level.small.includes(:medium) and not Level.medium.includes(:large)
