@@ -12,6 +12,11 @@ pub data Limit { last_day: DayNumber, cause: Cause }
 
 pub data Bus { name: Text, daily_miles: Positive, limits: PerLevel<Limit> }
 
+// The last day that the bus may run without an inspection.
+pub fn Bus.due(self) -> DayNumber {
+  min(@limits.small.last_day, min(@limits.medium.last_day, @limits.large.last_day))
+}
+
 // Four whole weeks, so that quiet weekends count as often as they come.
 const averaging_days = 28
 

@@ -1,5 +1,7 @@
 import time { Date, DayNumber }
+import ./fleet { Bus, Limit }
 import ./garage { Garage }
+import ./levels { PerLevel }
 
 pub fn date(text: Str) -> Date { Date.read(text) else panic("a test's date is malformed") }
 pub fn day(text: Str) -> DayNumber { date(text).day_number() }
@@ -7,3 +9,14 @@ pub fn day(text: Str) -> DayNumber { date(text).day_number() }
 pub const example_json: [u8] = embed "../example/garage.json"
 
 pub fn example_garage() -> Garage { garage.parse(example_json) }
+
+// A slow bus whose inspections are due on these day numbers.
+pub fn bus_due(small: DayNumber, medium: DayNumber = 500, large: DayNumber = 600) -> Bus {
+  limits = PerLevel {
+    small: Limit { last_day: small, cause: :months },
+    medium: Limit { last_day: medium, cause: :months },
+    large: Limit { last_day: large, cause: :months },
+  }
+
+  Bus { name: "bus", daily_miles: 60, limits }
+}

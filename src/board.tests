@@ -1,0 +1,29 @@
+import ./helpers { bus_due, example_garage }
+
+// Day 10, with 8 pit hours. The inspections take 2, 4.5 and 8.
+fn board_of(take buses: List<Bus>, buses_needed: u32) -> Board {
+  Board.new(10, Shift { pit_hours: 8, buses_needed }, example_garage().inspections, buses)
+}
+
+test "a bus runs on its due date, and is parked after any of its limits" {
+  board = board_of([bus_due(10), bus_due(9), bus_due(50, medium: 9), bus_due(50, large: 9)], 0)
+  expect board.duties == [:service, :parked, :parked, :parked] and board.ready == 1
+}
+
+test "the pit fills up to its hours and no further" {
+  var board = board_of([bus_due(10), bus_due(10), bus_due(10)], 0)
+  expect board.book(0, :medium) and board.book(1, :small) and not board.book(2, :small)
+  expect board.duties == [:pit(:medium), :pit(:small), :service] and board.booked == 6.5
+}
+
+test "a booking can grow into the hours that it already has" {
+  var board = board_of([bus_due(10), bus_due(10)], 1)
+  expect board.book(0, :small) and board.book(0, :large)
+  expect board.booked == 8 and board.ready == 1
+}
+
+test "the morning keeps its buses, but a parked one can always go in" {
+  var board = board_of([bus_due(10), bus_due(10), bus_due(9)], 2)
+  expect not board.book(0, :small) and board.book(2, :small)
+  expect board.duties == [:service, :service, :pit(:small)]
+}
