@@ -1,7 +1,7 @@
 // Projects, from a bus's records, the last day that it may run before each inspection.
 import time { Date, DayNumber }
 import ./almanac
-import ./garage { Garage, Positive }
+import ./garage { Day, Garage, Inspection, Positive }
 import ./levels { Level, PerLevel }
 import ./records { Logbook, Reading, Service }
 
@@ -15,6 +15,17 @@ pub data Bus { name: Text, daily_miles: Positive, limits: PerLevel<Limit> }
 // The last day that the bus may run without an inspection.
 pub fn Bus.due(self) -> DayNumber {
   min(@limits.small.last_day, min(@limits.medium.last_day, @limits.large.last_day))
+}
+
+// The smallest inspection that resets everything that's due by `day`.
+pub fn Bus.level_due_by(self, day: Int) -> Level {
+  if @limits.large.last_day <= day {
+    :large
+  } else if @limits.medium.last_day <= day {
+    :medium
+  } else {
+    :small
+  }
 }
 
 // Four whole weeks, so that quiet weekends count as often as they come.
@@ -120,4 +131,33 @@ pub fn project(garage: Garage, book: Logbook, start: Date) -> Bus {
 
   limits = levels.each_level(level => project_limit(garage, book, Positive(pace), level, start))
   Bus { name: book.bus, daily_miles: Positive(pace), limits }
+}
+
+// Whether `limit` is the last day within both intervals, after an inspection on `day`.
+pub spec fn is_reset(
+  limit: Limit,
+  level: Level,
+  day: Day,
+  interval: Inspection,
+  pace: Positive,
+) -> Bool {
+  limit.last_day == min(day.by_months.at(level), day.number + interval.miles / pace)
+}
+
+// Resets the limits for an inspection on `day`. The bus is back in service the next morning.
+pub fn Bus.inspect(edit self, done: Level, day: Day, inspections: PerLevel<Inspection>) {
+  claim @name == old @name and @daily_miles == old @daily_miles
+  claim every level: Level {
+    if done.includes(level) {
+      is_reset(@limits.at(level), level, day, inspections.at(level), @daily_miles)
+    } else {
+      @limits.at(level) == (old @limits).at(level)
+    }
+  }
+
+  @limits = levels.each_level(level => {
+    if not done.includes(level) { return @limits.at(level) }
+    left = MilesLeft { day: day.number + 1, miles: inspections.at(level).miles }
+    first_limit(day.number, day.by_months.at(level), left, @daily_miles)
+  })
 }

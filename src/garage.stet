@@ -1,7 +1,7 @@
 // The garage's file: its intervals, its pit hours and the buses that each morning needs.
 import json { Json }
-import time { Date }
-import ./almanac { Almanac, CalendarDate, Weekday }
+import time { Date, DayNumber }
+import ./almanac { Almanac, CalendarDate, EndOfCalendar, Weekday }
 import ./levels { Level, PerLevel }
 
 pub type Hours = Decimal(2)
@@ -46,3 +46,18 @@ pub fn Garage.shift_on(self, date: CalendarDate) -> Shift {
 }
 
 pub fn Garage.hours_for(self, level: Level) -> Hours { @inspections.at(level).hours }
+
+// A date, with all that the planner needs to know of it. `by_months` is when each inspection is
+// next due by months, if it's done on this day.
+pub data Day { number: DayNumber, shift: Shift, by_months: PerLevel<DayNumber> }
+
+pub fn Garage.calendar(self, start: CalendarDate, days: Positive) -> List<Day> {
+  last = start.plus_days(Int(days) - 1) else fail EndOfCalendar {}
+  start.through(last).map(date => Day {
+    number: date.day_number(),
+    shift: @shift_on(date),
+    by_months: levels.each_level(
+      level => almanac.months_after(date, @inspections.at(level).months)
+    ),
+  })
+}

@@ -1,4 +1,4 @@
-import ./helpers { date, example_json }
+import ./helpers { date, day, example_json }
 
 // What's wrong with the example once `before` is replaced by `after`.
 fn complaint(before: Str, after: Str) -> Text {
@@ -18,6 +18,14 @@ test "a special day replaces its weekday's shift" {
   garage = parse(example_json)
   expect garage.shift_on(date("2027-01-18")) == Shift { pit_hours: 0, buses_needed: 3 }
   expect garage.shift_on(date("2027-01-25")) == Shift { pit_hours: 8, buses_needed: 6 }
+}
+
+test "the calendar has each day's shift and month steps" {
+  days = parse(example_json).calendar(date("2026-12-31"), 3)
+  expect days.map(each => each.shift.pit_hours) == [8, 6, 0]
+  expect days[2].number == day("2027-01-02")
+  expect days[0].by_months
+    == PerLevel { small: day("2027-02-28"), medium: day("2027-06-30"), large: day("2027-12-31") }
 }
 
 test "hours can have a fraction" { expect parse(example_json).hours_for(:medium) == 4.5 }

@@ -1,6 +1,6 @@
 import time { Date, DayNumber }
 import ./fleet { Bus, Limit }
-import ./garage { Garage }
+import ./garage { Day, Garage, Hours, Shift }
 import ./levels { PerLevel }
 
 pub fn date(text: Str) -> Date { Date.read(text) else panic("a test's date is malformed") }
@@ -19,4 +19,13 @@ pub fn bus_due(small: DayNumber, medium: DayNumber = 500, large: DayNumber = 600
   }
 
   Bus { name: "bus", daily_miles: 60, limits }
+}
+
+// Days that are numbered from 0, with these pit hours, in months of 30 days.
+pub fn days_of(pit_hours: [Hours], buses_needed: u32 = 0) -> List<Day> {
+  List.filled_by(pit_hours.size, number => Day {
+    number,
+    shift: Shift { pit_hours: pit_hours[number], buses_needed },
+    by_months: PerLevel { small: number + 60, medium: number + 180, large: number + 360 },
+  })
 }

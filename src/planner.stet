@@ -1,0 +1,81 @@
+// Makes the plan a day at a time, carrying each bus's limits from one board to the next.
+import ./board { Board }
+import ./fleet { Bus }
+import ./garage { Day, Garage }
+import ./levels { Level }
+import ./policy
+
+spec fn is_for(board: Board, day: Day, garage: Garage) -> Bool {
+  board.day == day.number and board.shift == day.shift and board.inspections == garage.inspections
+}
+
+// The nesting rule, spelled out apart from `Level.includes`.
+spec fn resets(duty: board.Duty, level: Level) -> Bool {
+  match duty {
+    :pit(:large) => true
+    :pit(:medium) => level is :medium | :small
+    :pit(:small) => level is :small
+    :service | :parked => false
+  }
+}
+
+// Whether `after` is the same bus the next morning: with the limits that its duty resets worked out
+// afresh, and every other one as it was.
+spec fn is_carried(before: Bus, duty: board.Duty, day: Day, garage: Garage, after: Bus) -> Bool {
+  after.name == before.name and after.daily_miles == before.daily_miles and every level: Level {
+    if resets(duty, level) {
+      fleet.is_reset(
+        after.limits.at(level),
+        level,
+        day,
+        garage.inspections.at(level),
+        before.daily_miles,
+      )
+    } else {
+      after.limits.at(level) == before.limits.at(level)
+    }
+  }
+}
+
+spec fn follows(board: Board, day: Day, garage: Garage, buses: [Bus]) -> Bool {
+  buses.size == board.buses.size and every i, bus in buses {
+    is_carried(board.buses[i], board.duties[i], day, garage, bus)
+  }
+}
+
+fn next_morning(board: Board, day: Day, garage: Garage) -> List<Bus> {
+  claim follows(board, day, garage, result)
+
+  List.filled_by(board.buses.size, i => {
+    var bus = copy board.buses[i]
+    if board.duties[i] is :pit(level) { bus.inspect(level, day, garage.inspections) }
+    bus
+  })
+}
+
+fn plan_day(garage: Garage, take buses: List<Bus>, day: Day) -> Board {
+  claim is_for(result, day, garage) and result.buses == old buses
+
+  requests = policy.requests(buses, day)
+  var board = Board.new(day.number, day.shift, garage.inspections, buses)
+  for request in requests { _ = board.book(request.bus, request.level) }
+  board
+}
+
+// Returns a board for each day.
+pub fn plan(garage: Garage, buses: [Bus], calendar: [Day]) -> List<Board> {
+  claim result.size == calendar.size
+  claim every k, board in result { is_for(board, calendar[k], garage) }
+  claim if result.size > 0 { result[0].buses == buses }
+  claim every k in 1..result.size {
+    follows(result[k - 1], calendar[k - 1], garage, result[k].buses)
+  }
+
+  var boards = List<Board>()
+  for k, day in calendar {
+    morning = if k == 0 { copy buses } else { next_morning(boards[k - 1], calendar[k - 1], garage) }
+    boards.push(plan_day(garage, morning, day))
+  }
+
+  boards
+}
