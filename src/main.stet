@@ -1,4 +1,4 @@
-// pit-planner GARAGE HISTORY ODOMETER [--start DATE]
+// pit-planner GARAGE HISTORY ODOMETER [--start DATE] [--days N]
 //
 // Reads the garage's three files, and prints the plan. It changes nothing.
 import cli
@@ -7,7 +7,8 @@ import system
 import zone
 import ./almanac { CalendarDate }
 import ./fleet
-import ./garage
+import ./garage { Positive }
+import ./planner
 import ./records
 import ./report
 
@@ -17,10 +18,15 @@ data Options {
   history: cli.File,     // CSV: bus,date,inspection,odometer
   odometer: cli.File,    // CSV: bus,date,odometer
   start: CalendarDate?,  // the plan's first day, if it isn't today
+  days: Positive = 28,   // how many days to plan
 }
 
 Options is cli.Cli {
-  garage as "GARAGE", history as "HISTORY", odometer as "ODOMETER", start as "--start DATE"
+  garage as "GARAGE",
+  history as "HISTORY",
+  odometer as "ODOMETER",
+  start as "--start DATE",
+  days as "--days N"
 }
 
 type BadFile { message: Text }
@@ -42,7 +48,7 @@ fn planned_report(options: Options) -> Text {
   readings = load(options.odometer, records.parse_readings)
   start = options.start else today()
   buses = records.logbooks(history, readings, start).map(book => fleet.project(setup, book, start))
-  report.due_dates(buses)
+  report.render(planner.plan(setup, buses, setup.calendar(start, options.days)))
 }
 
 fn main() -> u8 {

@@ -5,7 +5,7 @@ import ./helpers { example_json }
 const history: [u8] = embed "../example/history.csv"
 const odometer: [u8] = embed "../example/odometer.csv"
 const example_plan: [u8] = embed "../example/plan.txt"
-const example_command = "garage history odometer --start 2027-01-07"
+const example_command = "garage history odometer --start 2027-01-07 --days 14"
 
 fn with_example(scene: fn()) {
   files = [("garage", example_json), ("history", history), ("odometer", odometer)]
@@ -38,6 +38,9 @@ test "a wrong option is refused" with scenarios {
   with_example(() => {
     expect run_command("garage history odometer --start 2027-02-30").exit_code == 2
     expect run_command("garage history odometer --start 0000-01-01").exit_code == 2
+    expect run_command("garage history odometer --days 0").exit_code == 2
+    expect run_command("garage history odometer --start 2027-01-07 --days 4000000000")
+      == refusal("the plan needs dates after the year 9999")
     expect run_command("--help").stdout.contains("usage")
   })
 }

@@ -4,7 +4,7 @@ set -eu
 
 example=$(dirname "$0")/../example
 "$PROGRAM" "$example/garage.json" "$example/history.csv" "$example/odometer.csv" \
-  --start 2027-01-07 > plan.txt
+  --start 2027-01-07 --days 14 > plan.txt
 diff "$example/plan.txt" plan.txt
 
 # With no --start, the plan begins on the local date. These two zones are never on the same date.

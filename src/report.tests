@@ -1,0 +1,24 @@
+import ./garage { Shift }
+import ./helpers { bus_due, example_garage }
+
+// Day 10 is Sunday 1970-01-11.
+fn board_of(take buses: List<Bus>, pit_hours: Hours, buses_needed: u32) -> Board {
+  Board.new(10, Shift { pit_hours, buses_needed }, example_garage().inspections, buses)
+}
+
+test "a day lists its jobs, and then its parked buses" {
+  var board = board_of([bus_due(9), bus_due(11, medium: 20), bus_due(10)], 7.25, 0)
+  expect board.book(1, :medium) and board.book(2, :small)
+  expect day_list(board) == """
+    Sun 1970-01-11  pit 6.5 of 7.25 h, 0 ready for 0 needed
+      bus  medium  4.5 h  1 day early  small due 1970-01-12 by months, with medium due 1970-01-21 by months
+      bus  small   2 h    on the day   small due 1970-01-11 by months
+      bus  PARK           OVERDUE      small due 1970-01-10 by months
+
+    """
+}
+
+test "a morning without enough buses is marked" {
+  expect day_list(board_of([bus_due(20)], 0, 3))
+    == "Sun 1970-01-11  pit closed, 1 ready for 3 needed, SHORT BY 2\n"
+}
