@@ -7,8 +7,8 @@ Sun 2027-01-10  pit closed, 7 ready for 3 needed
   105  PARK    OVERDUE  small due 2027-01-09 by miles
 Mon 2027-01-11  pit 2 of 8 h, 7 ready for 6 needed
   105  small  2 h  OVERDUE  small due 2027-01-09 by miles
-Tue 2027-01-12  pit 2 of 8 h, 7 ready for 6 needed
-  102  small  2 h  on the day  small due 2027-01-12 by months
+Tue 2027-01-12  pit 8 of 8 h, 7 ready for 6 needed
+  102  large  8 h  on the day  small due 2027-01-12 by months, with large due 2027-01-22 by months
 Wed 2027-01-13  pit 0 of 8 h, 8 ready for 6 needed
 Thu 2027-01-14  pit 0 of 8 h, 8 ready for 6 needed
 Fri 2027-01-15  pit 0 of 6 h, 8 ready for 7 needed

@@ -23,6 +23,7 @@ pub data Garage {
   week: Week,
   special_days: Map<Date, Shift> = Map(),
   min_daily_miles: Positive,
+  fold_days: u32 = 14,  // A larger inspection that falls due this soon after a job joins it.
 }
 
 Garage is Json

@@ -56,7 +56,7 @@ fn next_morning(board: Board, day: Day, garage: Garage) -> List<Bus> {
 fn plan_day(garage: Garage, take buses: List<Bus>, day: Day) -> Board {
   claim is_for(result, day, garage) and result.buses == old buses
 
-  requests = policy.requests(buses, day)
+  requests = policy.requests(garage, buses, day)
   var board = Board.new(day.number, day.shift, garage.inspections, buses)
   for request in requests { _ = board.book(request.bus, request.level) }
   board

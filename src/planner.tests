@@ -46,3 +46,21 @@ test "an overdue bus gets all that it's overdue for, or waits" {
 test "with no spare, a bus runs to its limit and goes in the next day" {
   expect planned([bus_due(1)], days_of([8; 4], buses_needed: 1)) == "..S."
 }
+
+test "a larger inspection that's due within 14 days is folded in" {
+  expect planned([bus_due(1, medium: 15)], days_of([8; 3])) == ".M."
+  expect planned([bus_due(1, medium: 16)], days_of([8; 3])) == ".S."
+  expect planned([bus_due(1, medium: 300, large: 15)], days_of([8; 3])) == ".L."
+}
+
+test "an overdue bus folds from the day that it goes in" {
+  expect planned([bus_due(-30, medium: 14)], days_of([8; 2])) == "M."
+}
+
+test "a fold that doesn't fit is left for later" {
+  expect planned([bus_due(0, large: 3)], days_of([6, 6, 8, 8])) == "S..L"
+}
+
+test "a fold doesn't take the hours that another bus needs" {
+  expect planned([bus_due(0, large: 2), bus_due(0)], days_of([8; 3])) == "S.L S.."
+}
