@@ -22,3 +22,4 @@ SPEC.md is a short brief. These are the choices that its owner is most likely to
 - A reading counts as taken before that day's service, and the bus is assumed to keep its pace on every calendar day after it, even when it's parked or in the pit. So a projection errs on the early side.
 - A bus whose pace would use up a mileage interval in less than a day is refused, as a mistyped reading.
 - A fold is dropped when the day has no hours for it, and the larger inspection gets a visit of its own. A bus that's overdue for a larger one waits for that, and gets no smaller one meanwhile.
+- Overdue buses get the pit first, the longest overdue first, and a job that doesn't fit lets a shorter one past. A bus with no record counts as one day overdue.

@@ -1,29 +1,24 @@
 DAILY LIST
 Thu 2027-01-07  pit 8 of 8 h, 7 ready for 6 needed
   106  large  8 h  OVERDUE  large due 2027-01-05 by months
-Fri 2027-01-08  pit 0 of 6 h, 8 ready for 7 needed
+Fri 2027-01-08  pit 2 of 6 h, 7 ready for 7 needed
+  105  small  2 h  1 day early  small due 2027-01-09 by miles
 Sat 2027-01-09  pit closed, 8 ready for 4 needed
-Sun 2027-01-10  pit closed, 7 ready for 3 needed
-  105  PARK    OVERDUE  small due 2027-01-09 by miles
-Mon 2027-01-11  pit 2 of 8 h, 7 ready for 6 needed
-  105  small  2 h  OVERDUE  small due 2027-01-09 by miles
+Sun 2027-01-10  pit closed, 8 ready for 3 needed
+Mon 2027-01-11  pit 0 of 8 h, 8 ready for 6 needed
 Tue 2027-01-12  pit 8 of 8 h, 7 ready for 6 needed
   102  large  8 h  on the day  small due 2027-01-12 by months, with large due 2027-01-22 by months
 Wed 2027-01-13  pit 0 of 8 h, 8 ready for 6 needed
-Thu 2027-01-14  pit 0 of 8 h, 8 ready for 6 needed
-Fri 2027-01-15  pit 0 of 6 h, 8 ready for 7 needed
+Thu 2027-01-14  pit 4 of 8 h, 6 ready for 6 needed
+  103  small  2 h  2 days early  small due 2027-01-16 by months
+  104  small  2 h  3 days early  small due 2027-01-17 by months
+Fri 2027-01-15  pit 4.5 of 6 h, 7 ready for 7 needed
+  108  medium  4.5 h  3 days early  small due 2027-01-18 by months, with medium due 2027-01-20 by months
 Sat 2027-01-16  pit closed, 8 ready for 4 needed
-Sun 2027-01-17  pit closed, 7 ready for 3 needed
-  103  PARK    OVERDUE  small due 2027-01-16 by months
-Mon 2027-01-18  pit closed, 6 ready for 3 needed
-  103  PARK    OVERDUE  small due 2027-01-16 by months
-  104  PARK    OVERDUE  small due 2027-01-17 by months
-Tue 2027-01-19  pit 6 of 8 h, 5 ready for 6 needed, SHORT BY 1
-  103  small  2 h  OVERDUE  small due 2027-01-16 by months
-  104  small  2 h  OVERDUE  small due 2027-01-17 by months
-  108  small  2 h  OVERDUE  small due 2027-01-18 by months
-Wed 2027-01-20  pit 4.5 of 8 h, 7 ready for 6 needed
-  108  medium  4.5 h  on the day  medium due 2027-01-20 by months
+Sun 2027-01-17  pit closed, 8 ready for 3 needed
+Mon 2027-01-18  pit closed, 8 ready for 3 needed
+Tue 2027-01-19  pit 0 of 8 h, 8 ready for 6 needed
+Wed 2027-01-20  pit 0 of 8 h, 8 ready for 6 needed
 
 DUE DATES
 bus  miles a day  small                 medium                large

@@ -24,6 +24,7 @@ pub data Garage {
   special_days: Map<Date, Shift> = Map(),
   min_daily_miles: Positive,
   fold_days: u32 = 14,  // A larger inspection that falls due this soon after a job joins it.
+  pull_days: u32 = 7,   // A job may be done this long before it's due.
 }
 
 Garage is Json
@@ -52,8 +53,10 @@ pub fn Garage.hours_for(self, level: Level) -> Hours { @inspections.at(level).ho
 // next due by months, if it's done on this day.
 pub data Day { number: DayNumber, shift: Shift, by_months: PerLevel<DayNumber> }
 
-pub fn Garage.calendar(self, start: CalendarDate, days: Positive) -> List<Day> {
-  last = start.plus_days(Int(days) - 1) else fail EndOfCalendar {}
+pub fn Garage.calendar(self, start: CalendarDate, days: Int) -> List<Day> {
+  require days >= 1
+
+  last = start.plus_days(days - 1) else fail EndOfCalendar {}
   start.through(last).map(date => Day {
     number: date.day_number(),
     shift: @shift_on(date),

@@ -48,7 +48,8 @@ fn planned_report(options: Options) -> Text {
   readings = load(options.odometer, records.parse_readings)
   start = options.start else today()
   buses = records.logbooks(history, readings, start).map(book => fleet.project(setup, book, start))
-  report.render(planner.plan(setup, buses, setup.calendar(start, options.days)))
+  calendar = planner.calendar_for(setup, start, options.days)
+  report.render(planner.plan(setup, buses, calendar, options.days))
 }
 
 fn main() -> u8 {

@@ -1,7 +1,8 @@
 // Makes the plan a day at a time, carrying each bus's limits from one board to the next.
+import ./almanac { CalendarDate }
 import ./board { Board }
 import ./fleet { Bus }
-import ./garage { Day, Garage }
+import ./garage { Day, Garage, Positive }
 import ./levels { Level }
 import ./policy
 
@@ -53,18 +54,27 @@ fn next_morning(board: Board, day: Day, garage: Garage) -> List<Bus> {
   })
 }
 
-fn plan_day(garage: Garage, take buses: List<Bus>, day: Day) -> Board {
-  claim is_for(result, day, garage) and result.buses == old buses
+fn plan_day(garage: Garage, take buses: List<Bus>, calendar: [Day]) -> Board {
+  require calendar.size > 0
+  claim is_for(result, calendar[0], garage) and result.buses == old buses
 
-  requests = policy.requests(garage, buses, day)
+  day = calendar[0]
+  requests = policy.requests(garage, buses, calendar)
   var board = Board.new(day.number, day.shift, garage.inspections, buses)
   for request in requests { _ = board.book(request.bus, request.level) }
   board
 }
 
-// Returns a board for each day.
-pub fn plan(garage: Garage, buses: [Bus], calendar: [Day]) -> List<Board> {
-  claim result.size == calendar.size
+// The calendar for a plan of `days`. It runs on past them, so that the plan's last days are ready
+// for a crowd just after it.
+pub fn calendar_for(garage: Garage, start: CalendarDate, days: Positive) -> List<Day> {
+  garage.calendar(start, Int(days) + policy.lookahead(garage))
+}
+
+// Returns a board for each of the calendar's first `days`.
+pub fn plan(garage: Garage, buses: [Bus], calendar: [Day], days: Size) -> List<Board> {
+  require days <= calendar.size
+  claim result.size == days
   claim every k, board in result { is_for(board, calendar[k], garage) }
   claim if result.size > 0 { result[0].buses == buses }
   claim every k in 1..result.size {
@@ -72,9 +82,9 @@ pub fn plan(garage: Garage, buses: [Bus], calendar: [Day]) -> List<Board> {
   }
 
   var boards = List<Board>()
-  for k, day in calendar {
+  for k in 0..days {
     morning = if k == 0 { copy buses } else { next_morning(boards[k - 1], calendar[k - 1], garage) }
-    boards.push(plan_day(garage, morning, day))
+    boards.push(plan_day(garage, morning, calendar[k..]))
   }
 
   boards

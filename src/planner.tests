@@ -1,3 +1,4 @@
+import ./garage { Hours }
 import ./helpers { bus_due, days_of, example_garage }
 
 // A word for each bus, with a letter for each day: S, M or L in the pit, p if parked, or a dot. The
@@ -17,7 +18,9 @@ fn chart(boards: [Board]) -> Text {
   rows.join(" ")
 }
 
-fn planned(buses: [Bus], calendar: [Day]) -> Text { chart(plan(example_garage(), buses, calendar)) }
+fn planned(buses: [Bus], calendar: [Day]) -> Text {
+  chart(plan(example_garage(), buses, calendar, calendar.size))
+}
 
 test "a bus goes in on its due date" {
   expect planned([bus_due(2), bus_due(50, medium: 3)], days_of([8; 5])) == "..S.. ...M."
@@ -25,7 +28,7 @@ test "a bus goes in on its due date" {
 
 test "an inspection resets the smaller ones, and never the larger" {
   buses = [bus_due(0, 40, 50), bus_due(30, 0, 50), bus_due(30, 40, 0)]
-  limits = plan(example_garage(), buses, days_of([24, 24]))[1].buses.map(bus => bus.limits)
+  limits = plan(example_garage(), buses, days_of([24, 24]), 2)[1].buses.map(bus => bus.limits)
   expect limits.map(each => (each.small.last_day, each.medium.last_day, each.large.last_day))
     == [(60, 40, 50), (60, 180, 50), (60, 180, 360)]
 }
@@ -63,4 +66,60 @@ test "a fold that doesn't fit is left for later" {
 
 test "a fold doesn't take the hours that another bus needs" {
   expect planned([bus_due(0, large: 2), bus_due(0)], days_of([8; 3])) == "S.L S.."
+}
+
+test "work that's due on a closed day is pulled to the last working day before it" {
+  expect planned([bus_due(4)], days_of([8, 8, 8, 0, 0, 8])) == "..S..."
+}
+
+test "a crowded day spreads backward, and no further than it has to" {
+  buses = [bus_due(4), bus_due(4), bus_due(4), bus_due(3)]
+  expect planned(buses, days_of([4; 5])) == "...S. ....S ....S ...S."
+  expect planned(buses, days_of([8; 5], buses_needed: 3)) == "..S.. ...S. ....S .S..."
+}
+
+test "no job is pulled more than 7 days" {
+  expect planned([bus_due(7)], days_of([8, 0, 0, 0, 0, 0, 0, 0, 0, 0, 8])) == "S.........."
+  expect planned([bus_due(8)], days_of([8, 0, 0, 0, 0, 0, 0, 0, 0, 0, 8])) == ".........pS"
+}
+
+test "small jobs move up to clear the one day that fits a large one" {
+  buses = [bus_due(50, large: 1), bus_due(2), bus_due(2)]
+  expect planned(buses, days_of([4, 8, 0])) == ".L. S.. S.."
+}
+
+test "other jobs move up to keep a fold whole" {
+  expect planned([bus_due(1, large: 9), bus_due(2)], days_of([4, 8, 0])) == ".L. S.."
+}
+
+test "jobs move out of the way of an overdue bus" {
+  expect planned([bus_due(50, large: -1), bus_due(1)], days_of([4, 8, 8])) == "pL. S.."
+}
+
+test "a job that could never fit doesn't bring others forward" {
+  expect planned([bus_due(50, large: 3), bus_due(2)], days_of([6; 5])) == "....p ..S.."
+}
+
+type Due = Int where 0 <= it <= 14
+type Slots = Int where 0 <= it <= 3
+
+// Jobs of one size all fit just if no stretch of days has fewer slots than jobs that are tied to
+// it.
+test "with jobs of one size, no bus goes overdue if any plan avoids it" (
+  dues: List<Due>,
+  slots: [Slots; 15],
+) {
+  var is_possible = true
+  for first in 0..15 {
+    for last in first..15 {
+      tied = dues.count(due => first <= max(due - 7, 0) and due <= last)
+      if tied > slots[first..=last].sum() { is_possible = false }
+    }
+  }
+
+  calendar = days_of(slots.map(count => Hours.units(200 * count)))
+  boards = plan(example_garage(), dues.map(due => bus_due(due)), calendar, 15)
+  was_inspected =
+    List.filled_by(dues.size, bus => boards[..=dues[bus]].any(b => b.duties[bus] is :pit(_)))
+  expect is_possible == was_inspected.all(it_was => it_was)
 }

@@ -1,38 +1,127 @@
 // Chooses which inspections to ask for on a day. The board has the last word on each.
+//
+// Work done early wastes some of an interval, so each morning the coming jobs are drafted as late
+// as they fit, and only those that can't wait are asked for.
 import ./fleet { Bus }
-import ./garage { Day, Garage }
+import ./garage { Day, Garage, Hours }
 import ./levels { Level }
 
 // `bus` is a position in the fleet.
 pub data Request { bus: Size, level: Level }
 
 // A bus's next visit to the pit. `needed` is the least that keeps it running, and `folded` also
-// covers what falls due soon afterward.
+// covers what falls due soon afterward. `due` counts days from today, and is negative if it's past.
 data Job { bus: Size, due: Int, needed: Level, folded: Level }
 
-// The jobs that are due by `last_day`, the earliest first.
-fn next_jobs(garage: Garage, buses: [Bus], today: Int, last_day: Int) -> List<Job> {
+// What's still free on a day of the draft.
+data Room { hours: Hours, spare_buses: Int }
+
+// How many days after today the draft has to cover. A job that's pulled to today frees a day up to
+// `pull_days` ahead, and a job that's due `pull_days` after that can use it.
+pub fn lookahead(garage: Garage) -> Int { 2 * Int(garage.pull_days) }
+
+// The jobs that are due by the last of the days ahead: the earliest first, and then the shortest.
+fn next_jobs(garage: Garage, buses: [Bus], ahead: [Day]) -> List<Job> {
+  today = ahead[0].number
   var jobs = List<Job>()
   for at, bus in buses {
-    if bus.due() > last_day { continue }
+    due = bus.due() - today
+    if due >= ahead.size { continue }
     deadline = max(bus.due(), today)
-    jobs.push(Job {
-      bus: at,
-      due: bus.due(),
-      needed: bus.level_due_by(deadline),
-      folded: bus.level_due_by(deadline + garage.fold_days),
-    })
+    needed = bus.level_due_by(deadline)
+    jobs.push(Job { bus: at, due, needed, folded: bus.level_due_by(deadline + garage.fold_days) })
   }
 
-  jobs.sort_by_int(job => job.due)
+  jobs.sort_by(job => (job.due, garage.hours_for(job.folded)))
   jobs
 }
 
-// The day's requests, in the order in which they should get the pit. Each bus asks for what it
-// needs before any asks for more, so that folding one bus's jobs doesn't take the hours that
-// another needs.
-pub fn requests(garage: Garage, buses: [Bus], today: Day) -> List<Request> {
-  urgent = next_jobs(garage, buses, today.number, today.number)
-  urgent.map(job => Request { bus: job.bus, level: job.needed })
-    + urgent.map(job => Request { bus: job.bus, level: job.folded })
+// What each day has left once the overdue buses have had the first hours that fit them. Each is off
+// the road until then.
+fn rooms_after_overdue(garage: Garage, fleet_size: Int, jobs: [Job], ahead: [Day]) -> List<Room> {
+  var rooms = ahead.map(day => Room {
+    hours: day.shift.pit_hours,
+    spare_buses: fleet_size - day.shift.buses_needed,
+  })
+
+  for job in jobs {
+    if job.due >= 0 { break }
+    hours = garage.hours_for(job.needed)
+    for edit room in rooms {
+      room.spare_buses -= 1
+      if room.hours >= hours {
+        room.hours -= hours
+        break
+      }
+    }
+  }
+
+  rooms
+}
+
+// The last day that has room for the job at this level, without making it late or too early.
+fn latest_room(garage: Garage, rooms: [Room], job: Job, level: Level) -> Int? {
+  hours = garage.hours_for(level)
+  for day in reverse max(job.due - garage.pull_days, 0)..job.due + 1 {
+    if rooms[day].hours >= hours and rooms[day].spare_buses > 0 { return day }
+  }
+
+  none
+}
+
+fn reserve(garage: Garage, edit rooms: [Room], job: Job, level: Level) -> Int? {
+  day = try latest_room(garage, rooms, job, level)
+  rooms[day].hours -= garage.hours_for(level)
+  rooms[day].spare_buses -= 1
+  day
+}
+
+// `days` has a day for each job, which is 0 if it can't wait. `crowded_until` is the last day on
+// which other jobs crowded one out, or 0 if there's none after today.
+data Draft { days: List<Int>, crowded_until: Int }
+
+fn draft(garage: Garage, open_rooms: [Room], jobs: [Job]) -> Draft {
+  var rooms = copy open_rooms, days = List.filled(jobs.size, 0), crowded_until = 0
+  for i, job in reverse jobs {
+    if job.due < 0 { break }
+    if reserve(garage, edit rooms, job, job.folded) is some(day) {
+      days[i] = day
+      continue
+    }
+
+    // It's only crowded out if it would have fitted without the others.
+    fallback = reserve(garage, edit rooms, job, job.needed)
+    missed = if fallback is none { job.needed } else { job.folded }
+    if latest_room(garage, open_rooms, job, missed) is some(day) {
+      crowded_until = max(crowded_until, day)
+    }
+
+    if fallback is some(day) { days[i] = day }
+  }
+
+  Draft { days, crowded_until }
+}
+
+// The requests for `calendar[0]`, in the order in which they should get the pit. Each urgent bus
+// asks for what it needs before any asks for more, so that a fold doesn't take the hours that
+// another needs. What's left goes to jobs that would otherwise add to a crowd.
+pub fn requests(garage: Garage, buses: [Bus], calendar: [Day]) -> List<Request> {
+  require calendar.size > 0
+
+  ahead = calendar.first_items(lookahead(garage) + 1)
+  jobs = next_jobs(garage, buses, ahead)
+  drafted = draft(garage, rooms_after_overdue(garage, buses.size, jobs, ahead), jobs)
+
+  var needs = List<Request>(), folds = List<Request>(), relief = List<Request>()
+  for i, job in jobs {
+    if job.due > garage.pull_days { break }
+    if drafted.days[i] == 0 {
+      needs.push(Request { bus: job.bus, level: job.needed })
+      folds.push(Request { bus: job.bus, level: job.folded })
+    } else if drafted.days[i] <= drafted.crowded_until {
+      relief.push(Request { bus: job.bus, level: job.folded })
+    }
+  }
+
+  needs + folds + relief
 }
