@@ -1,5 +1,5 @@
 bus,date,inspection,odometer
-101,2026-06-02,large,118200
+101,2026-01-02,large,104200
 101,2026-12-03,medium,135700
 102,2026-01-22,large,201450
 102,2026-07-21,medium,217600

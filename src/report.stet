@@ -15,8 +15,8 @@ fn weekday_text(day: DayNumber) -> Text {
 
 fn hours_text(hours: Hours) -> Text { hours.text().without_trailing_zeros() }
 
-fn indented_table(rows: [List<Text>]) -> Text {
-  unicode.format_table(rows, []).lines().map(line => "  {line}\n").join("")
+fn indented_table(rows: [List<Text>], alignments: [unicode.Align] = []) -> Text {
+  unicode.format_table(rows, alignments).lines().map(line => "  {line}\n").join("")
 }
 
 fn limit_cell(limit: Limit) -> Text {
@@ -34,7 +34,7 @@ fn due_dates(buses: [Bus]) -> Text {
     rows.push(row)
   }
 
-  "DUE DATES\n" + unicode.format_table(rows, [:left, :right])
+  "DUE DATES\n" + indented_table(rows, [:left, :right])
 }
 
 fn limit_text(bus: Bus, level: Level) -> Text {
@@ -51,6 +51,8 @@ fn reason(bus: Bus, level: Level) -> Text {
   if first.includes(level) { return limit_text(bus, first) }
   "{limit_text(bus, first)}, with {limit_text(bus, level)}"
 }
+
+fn overdue_reason(bus: Bus, day: DayNumber) -> Text { reason(bus, bus.level_due_by(day - 1)) }
 
 fn timing(bus: Bus, day: DayNumber) -> Text {
   days_early = bus.due() - day
@@ -75,8 +77,7 @@ fn day_list(board: Board) -> Text {
   for i, bus in board.buses {
     match board.duties[i] {
       :service => {}
-      :parked =>
-        parked.push([bus.name, "PARK", "", "OVERDUE", reason(bus, bus.level_due_by(board.day - 1))])
+      :parked => parked.push([bus.name, "PARK", "", "OVERDUE", overdue_reason(bus, board.day)])
       :pit(level) => {
         hours = "{hours_text(board.inspections.at(level).hours)} h"
         jobs.push([bus.name, level.name, hours, timing(bus, board.day), reason(bus, level)])
@@ -87,9 +88,59 @@ fn day_list(board: Board) -> Text {
   day_heading(board) + indented_table(jobs + parked)
 }
 
+// A run of days, by their positions in the plan, on which a bus is parked. `end` is the day after.
+data Stretch { bus: Size, first: Size, end: Size }
+
+fn parked_stretches(boards: [Board]) -> List<Stretch> {
+  var stretches = List<Stretch>()
+  for first, board in boards {
+    for bus, duty in board.duties {
+      if duty is not :parked or (first > 0 and boards[first - 1].duties[bus] is :parked) {
+        continue
+      }
+
+      var end = first + 1
+      while end < boards.size and boards[end].duties[bus] is :parked { end += 1 }
+      stretches.push(Stretch { bus, first, end })
+    }
+  }
+
+  stretches
+}
+
+fn stretch_row(boards: [Board], stretch: Stretch) -> List<Text> {
+  board = boards[stretch.first]
+  bus = board.buses[stretch.bus]
+  until = if boards.get(stretch.end) is some(next) {
+    "until its inspection on {weekday_text(next.day)}"
+  } else {
+    "with no room for it in this plan"
+  }
+
+  [bus.name, "from {weekday_text(board.day)}", until, overdue_reason(bus, board.day)]
+}
+
+fn buses_to_park(boards: [Board]) -> Text {
+  rows = parked_stretches(boards).map(stretch => stretch_row(boards, stretch))
+  "BUSES TO PARK\n" + if rows.is_empty() { "  none\n" } else { indented_table(rows) }
+}
+
+fn summary(boards: [Board]) -> Text {
+  jobs = boards.sum(board => board.duties.count(duty => duty is :pit(_)))
+  short = boards.count(board => board.ready < board.shift.buses_needed)
+  totals = [
+    boards[0].buses.size.with_noun("bus", "buses"),
+    jobs.with_noun("inspection", "inspections"),
+    short.with_noun("short morning", "short mornings"),
+  ]
+
+  span = "{weekday_text(boards[0].day)} to {weekday_text(boards[boards.size - 1].day)}"
+  "PIT PLAN, {span}\n  {totals.join(", ")}\n"
+}
+
 pub fn render(boards: [Board]) -> Text {
   require boards.size > 0
 
   daily_list = "DAILY LIST\n" + boards.map(day_list).join("")
-  [daily_list, due_dates(boards[0].buses)].join("\n")
+  [summary(boards), buses_to_park(boards), daily_list, due_dates(boards[0].buses)].join("\n")
 }

@@ -1,5 +1,6 @@
 import ./garage { Shift }
-import ./helpers { bus_due, example_garage }
+import ./helpers { bus_due, days_of, example_garage }
+import ./planner
 
 // Day 10 is Sunday 1970-01-11.
 fn board_of(take buses: List<Bus>, pit_hours: Hours, buses_needed: u32) -> Board {
@@ -21,4 +22,25 @@ test "a day lists its jobs, and then its parked buses" {
 test "a morning without enough buses is marked" {
   expect day_list(board_of([bus_due(20)], 0, 3))
     == "Sun 1970-01-11  pit closed, 1 ready for 3 needed, SHORT BY 2\n"
+}
+
+fn planned(buses: [Bus], pit_hours: [Hours]) -> List<Board> {
+  planner.plan(example_garage(), buses, days_of(pit_hours, buses_needed: 1), pit_hours.size)
+}
+
+test "each stretch of parking is listed, with how it ends" {
+  fast = Bus { ..bus_due(-1), name: "7", daily_miles: 6000 }
+  boards = planned([fast], [0, 0, 2, 0, 0, 0])
+  expect buses_to_park(boards) == """
+    BUSES TO PARK
+      7  from Thu 1970-01-01  until its inspection on Sat 1970-01-03  small due 1969-12-31 by months
+      7  from Mon 1970-01-05  with no room for it in this plan        small due 1970-01-04 by miles
+
+    """
+  expect summary(boards)
+    == "PIT PLAN, Thu 1970-01-01 to Tue 1970-01-06\n  1 bus, 1 inspection, 5 short mornings\n"
+}
+
+test "a plan that parks no bus says so" {
+  expect buses_to_park(planned([bus_due(5)], [8, 8])) == "BUSES TO PARK\n  none\n"
 }
