@@ -1,0 +1,199 @@
+#!/usr/bin/env python3
+"""Plans random garages with the built program, $PROGRAM, and replays what it prints.
+
+The replay is written from the rules in NOTES.md. It keeps odometers, where the program keeps due
+dates, and it counts months without the calendar module.
+"""
+import json
+import os
+import random
+import re
+import subprocess
+from datetime import date, timedelta
+
+LEVELS = ["small", "medium", "large"]
+WEEK = ["mon", "tue", "wed", "thu", "fri", "sat", "sun"]
+DAY = timedelta(1)
+
+
+class Bus:
+    def __init__(self, rng, name, garage, start, lateness):
+        """Makes up a history. A `lateness` above 1 lets it overrun its intervals."""
+        self.name = name
+        self.pace = rng.randint(garage["min_daily_miles"], 250)
+        self.start = start
+        self.odometer = 500_000
+        self.history = []
+        for level in LEVELS:
+            interval = garage["inspections"][level]
+            days = min(interval["months"] * 28, interval["miles"] // self.pace)
+            done = start - DAY * rng.randint(1, int(days * lateness))
+            if lateness <= 1 or rng.random() < 0.95:
+                self.history.append((done, level, self.past_odometer(done)))
+
+        self.resets = {}
+        for done, level, odometer in sorted(self.history):
+            self.inspect(level, done, odometer)
+
+    def past_odometer(self, day):
+        return 500_000 - self.pace * (self.start - day).days
+
+    def inspect(self, level, day, odometer):
+        for included in LEVELS[: LEVELS.index(level) + 1]:
+            self.resets[included] = (day, odometer)
+
+    def may_run(self, garage, day, odometer):
+        """Whether it would end `day` within every limit, if it began the day at `odometer`."""
+        for level, interval in garage["inspections"].items():
+            if level not in self.resets:
+                return False
+            done, done_at = self.resets[level]
+            months = (day.year - done.year) * 12 + day.month - done.month
+            if (months, day.day) > (interval["months"], done.day):
+                return False
+            if odometer + self.pace - done_at > interval["miles"]:
+                return False
+        return True
+
+
+def run(rng, garage, buses, start, days):
+    history = [f"{bus.name},{d},{level},{miles}" for bus in buses for d, level, miles in bus.history]
+    readings = [
+        f"{bus.name},{day},{bus.past_odometer(day)}"
+        for bus in buses
+        for day in [start - DAY * rng.randint(0, 5), start - DAY * 40]
+    ]
+    for name, header, rows in [
+        ("history.csv", "bus,date,inspection,odometer", history),
+        ("odometer.csv", "bus,date,odometer", readings),
+    ]:
+        rng.shuffle(rows)
+        with open(name, "w") as file:
+            file.write("\n".join([header, *rows]))
+    with open("garage.json", "w") as file:
+        json.dump(garage, file)
+
+    command = [os.environ["PROGRAM"], "garage.json", "history.csv", "odometer.csv"]
+    return subprocess.check_output([*command, "--start", str(start), "--days", str(days)], text=True)
+
+
+def read_plan(text):
+    """Returns each day's heading and duties, and the (bus, day) pairs on the list of buses to park."""
+    _, parking, daily, _ = [section.splitlines()[1:] for section in text.split("\n\n")]
+    days = {}
+    for line in daily:
+        if line.startswith(" "):
+            name, duty = line.split()[:2]
+            assert name not in duties, line
+            duties[name] = duty
+        else:
+            day, duties = date.fromisoformat(line.split()[1]), {}
+            days[day] = (line, duties)
+
+    parked = set()
+    for line in parking if parking != ["  none"] else []:
+        pattern = r" +(\S+) +from \w+ (\S+) +(?:until its inspection on \w+ (\S+)|with no room)"
+        name, first, end = re.match(pattern, line).groups()
+        first, end = date.fromisoformat(first), date.fromisoformat(end) if end else day + DAY
+        parked |= {(name, first + DAY * n) for n in range((end - first).days)}
+    return days, parked
+
+
+def replay(garage, buses, start, day_count, text):
+    """Checks every rule on every day, and returns the days on which a bus was parked."""
+    days, listed_as_parked = read_plan(text)
+    assert list(days) == [start + DAY * n for n in range(day_count)]
+    hours = {level: each["hours"] for level, each in garage["inspections"].items()}
+    parked = set()
+    for day, (heading, duties) in days.items():
+        shift = garage["special_days"].get(str(day), garage["week"][WEEK[day.weekday()]])
+        ready = len(buses) - len(duties)
+        assert sum(hours.get(duty, 0) for duty in duties.values()) <= shift["pit_hours"], heading
+        assert f" {ready} ready for {shift['buses_needed']} needed" in heading, heading
+        assert ("SHORT" in heading) == (ready < shift["buses_needed"]), heading
+
+        for bus in buses:
+            duty, where = duties.get(bus.name), f"bus {bus.name} on {day}"
+            may_run = bus.may_run(garage, day, bus.odometer)
+            too_far = garage["pull_days"] + 1
+            if duty is None:
+                assert may_run, f"{where} runs past a limit"
+            elif duty == "PARK":
+                assert not may_run, f"{where} is parked for nothing"
+                parked.add((bus.name, day))
+            else:
+                assert not may_run or ready >= shift["buses_needed"], f"{where} is missed"
+                later = bus.odometer + bus.pace * too_far
+                assert not bus.may_run(garage, day + DAY * too_far, later), f"{where} is too early"
+
+            # The projection has a bus keep its pace every day, whatever its duty.
+            bus.odometer += bus.pace
+            if duty in LEVELS:
+                bus.inspect(duty, day, bus.odometer)
+                assert bus.may_run(garage, day + DAY, bus.odometer), f"{where} is still overdue"
+
+    assert parked == listed_as_parked
+    return parked
+
+
+def random_garage(rng, size, start):
+    def shift():
+        return {
+            "pit_hours": rng.choice([0, 4, 6.5, 8, 16]),
+            "buses_needed": max(size - rng.randint(-1, 5), 0),
+        }
+
+    # The intervals overlap, so a larger inspection may come round sooner than a smaller one.
+    return {
+        "inspections": {
+            level: {
+                "months": rng.randint(1, 4 * scale),
+                "miles": rng.randint(500, 6000 * scale),
+                "hours": rng.randint(1, 6 * scale) / 2,
+            }
+            for scale, level in enumerate(LEVELS, 1)
+        },
+        "week": {name: shift() for name in WEEK},
+        "special_days": {str(start + DAY * rng.randint(0, 60)): shift() for _ in range(4)},
+        "min_daily_miles": 20,
+        "fold_days": rng.choice([0, 7, 14, 45]),
+        "pull_days": rng.choice([0, 3, 7, 20]),
+    }
+
+
+def busy_garage(size):
+    """Its pit is about four fifths full, and it's closed at weekends."""
+    weekday = {"pit_hours": size * 0.18, "buses_needed": size * 9 // 10}
+    weekend = {"pit_hours": 0, "buses_needed": size // 2}
+    return {
+        "inspections": {
+            "small": {"months": 1, "miles": 6000, "hours": 2},
+            "medium": {"months": 4, "miles": 18000, "hours": 4.5},
+            "large": {"months": 12, "miles": 48000, "hours": 8},
+        },
+        "week": {name: weekend if name in ("sat", "sun") else weekday for name in WEEK},
+        "special_days": {},
+        "min_daily_miles": 20,
+        "fold_days": 14,
+        "pull_days": 7,
+    }
+
+
+for seed in range(100):
+    print("seed", seed)
+    rng = random.Random(seed)
+    size, start = rng.randint(1, 25), date(2027, 1, 1) + DAY * rng.randint(0, 500)
+    garage = random_garage(rng, size, start)
+    buses = [Bus(rng, str(n), garage, start, lateness=1.3) for n in range(size)]
+    text = run(rng, garage, buses, start, 90)
+    replay(garage, buses, start, 90, text)
+
+    # Neither the length of the plan nor the order of the rows changes a day's list.
+    short, _ = read_plan(run(rng, garage, buses, start, 10))
+    assert short.items() <= read_plan(text)[0].items()
+
+print("a year for 2,000 buses")
+rng, start, garage = random.Random(0), date(2027, 1, 4), busy_garage(2000)
+buses = [Bus(rng, str(n), garage, start, lateness=1) for n in range(2000)]
+parked = replay(garage, buses, start, 365, run(rng, garage, buses, start, 365))
+assert not parked, f"buses were parked on {len(parked)} days, though the pit had room"
