@@ -52,3 +52,46 @@ test "a plan that can't be printed in full exits with 3" with scenarios {
     expect process.wait_for_exit(1m) == 3
   })
 }
+
+test "the calendar's first day and the largest numbers can be planned" with scenarios {
+  with_example(() => {
+    extreme = example_json
+      .replace(`"hours": 8`, `"hours": 92233720368547758`)
+      .replace(`"pit_hours": 8`, `"pit_hours": 92233720368547758.07`)
+      .replace("36000", "4294967295")
+      .replace(`"min_daily_miles": 60`, `"min_daily_miles": 1, "fold_days": 4294967295`)
+    write_file("garage", extreme)
+    write_file("history", "bus,date,inspection,odometer\n")
+    write_file("odometer", "bus,date,odometer\r\nÖ 1,0001-01-01,4294967295\r\n")
+    run = run_command("garage history odometer --start 0001-01-01")
+    expect run.exit_code == 0
+    expect run.stdout.contains("Ö 1  large  92233720368547758 h  OVERDUE  no large on record")
+  })
+}
+
+type Input = garage | history | odometer
+
+// Changes one byte of an example file, or cuts the file off there.
+test "a damaged file gets a plan or a refusal, and never a crash" (
+  input: Input,
+  position: u16,
+  new_byte: u8?,
+) with scenarios {
+  var bytes = copy match input {
+    :garage => example_json
+    :history => history
+    :odometer => odometer
+  }
+
+  at = Int(position) % bytes.size
+  if new_byte is some(byte) { bytes[at] = byte } else { bytes.truncate(at) }
+  with_example(() => {
+    write_file(input.name, bytes)
+    run = run_command(example_command)
+    if run.exit_code == 0 {
+      expect run.stdout.starts_with("PIT PLAN") and run.stderr == ""
+    } else {
+      expect run.exit_code == 2 and run.stdout == "" and run.stderr.starts_with("pit-planner: ")
+    }
+  })
+}

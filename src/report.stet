@@ -69,7 +69,8 @@ fn day_heading(board: Board) -> Text {
 
   missing = board.shift.buses_needed - board.ready
   warning = if missing > 0 { ", SHORT BY {missing}" } else { "" }
-  "{weekday_text(board.day)}  {pit}, {board.ready} ready for {board.shift.buses_needed} needed{warning}\n"
+  morning = "{board.ready} ready for {board.shift.buses_needed} needed{warning}"
+  "{weekday_text(board.day)}  {pit}, {morning}\n"
 }
 
 fn day_list(board: Board) -> Text {
