@@ -7,6 +7,7 @@ SPEC.md is a short brief. These are the choices that its owner is most likely to
 - **Which wins when no bus is spare, the morning or an inspection that's coming due?** The morning. The bus runs to its limit, and is then parked until the pit has room.
 - **Can an inspection be spread over several days?** Assumed not. One that's longer than every day's pit hours is never booked, and its bus stays parked.
 - **What if a bus has no large inspection on record?** It's parked until it has had one. For a new bus, record its delivery as a large inspection.
+- **Should miles be spread over service days only?** They're spread evenly over calendar days. A bus that rests at weekends can be a day or two's miles ahead of its projection by Friday, so leave that much margin in the intervals.
 
 ## Rules that must always hold
 1. No bus is planned for service past a projected limit, by months or by miles.
@@ -19,7 +20,8 @@ SPEC.md is a short brief. These are the choices that its owner is most likely to
 - The fleet is every bus in the odometer file. A bus that's only in the history is refused, so remove a retired bus from both files.
 - Records are refused if an odometer goes backward, if a reading is dated after the plan's first day, or if an inspection is dated on or after it.
 - A bus may run on its due date. A month step that lands past the end of a month is due on that month's last day.
-- A reading counts as taken before that day's service, and the bus is assumed to keep its pace on every calendar day after it, even when it's parked or in the pit. So a projection errs on the early side.
+- A reading counts as taken before that day's service, and the bus is assumed to keep its pace on every calendar day after it, even when it's parked or in the pit.
 - A bus whose pace would use up a mileage interval in less than a day is refused, as a mistyped reading.
-- A fold is dropped when the day has no hours for it, and the larger inspection gets a visit of its own. A bus that's overdue for a larger one waits for that, and gets no smaller one meanwhile.
+- A fold is dropped when no day in time has the hours for it, or when another bus needs those hours, and the larger inspection gets a visit of its own. A bus that's overdue for a larger one waits for that, and gets no smaller one meanwhile.
+- Work is done as late as it fits. It's pulled earlier only because later days are closed or crowded, and not to even out the mechanics' load.
 - Overdue buses get the pit first, the longest overdue first, and a job that doesn't fit lets a shorter one past. A bus with no record counts as one day overdue.
