@@ -20,6 +20,13 @@ pub fn PerLevel.at(self, level: Level) -> read T {
   }
 }
 
+// The planner's claims use `at` just as its code does, so they wouldn't notice a slip in it.
+claim every each: PerLevel<Int> {
+  each.at(:small) == each.small
+    and each.at(:medium) == each.medium
+    and each.at(:large) == each.large
+}
+
 pub fn each_level<T, E>(value_for: fn(Level) -> T fails E) -> PerLevel<T> {
   PerLevel { small: value_for(:small), medium: value_for(:medium), large: value_for(:large) }
 }
