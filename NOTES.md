@@ -1,13 +1,7 @@
 # Notes
 
 ## Open questions
-SPEC.md is a short brief. These are the choices that its owner is most likely to want changed.
-
-- **Does a bus in the pit miss that day's service?** Assumed so. A garage that inspects between the peaks or at night should lower `buses_needed`.
-- **Which wins when no bus is spare, the morning or an inspection that's coming due?** The morning. The bus runs to its limit, and is then parked until the pit has room.
-- **Can an inspection be spread over several days?** Assumed not. One that's longer than every day's pit hours is never booked, and its bus stays parked.
-- **What if a bus has no large inspection on record?** It's parked until it has had one. For a new bus, record its delivery as a large inspection.
-- **Should miles be spread over service days only?** They're spread evenly over calendar days. A bus that rests at weekends can be a day or two's miles ahead of its projection by Friday, so leave that much margin in the intervals.
+None.
 
 ## Rules that must always hold
 1. No bus is planned for service past a projected limit, by months or by miles.
@@ -17,6 +11,11 @@ SPEC.md is a short brief. These are the choices that its owner is most likely to
 5. A bus is parked only when it's past a limit, and every parked bus is on the printed list.
 
 ## Other rules
+- A bus in the pit misses that day's service. A garage that inspects between the peaks or at night should lower `buses_needed`.
+- When no bus is spare, the morning wins over an inspection that's coming due. The bus runs to its limit, and is then parked until the pit has room.
+- An inspection is never spread over several days. One that's longer than every day's pit hours is never booked, and its bus stays parked.
+- A bus with no large inspection on record is parked until it has had one. For a new bus, record its delivery as a large inspection.
+- Miles are spread evenly over calendar days, and not just service days. A bus that rests at weekends can be a day or two's miles ahead of its projection by Friday, so leave that much margin in the intervals.
 - The fleet is every bus in the odometer file. A bus that's only in the history is refused, so remove a retired bus from both files.
 - Records are refused if an odometer goes backward, if a reading is dated after the plan's first day, or if an inspection is dated on or after it.
 - A bus may run on its due date. A month step that lands past the end of a month is due on that month's last day.
