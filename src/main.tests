@@ -95,3 +95,290 @@ test "a damaged file gets a plan or a refusal, and never a crash" (
     }
   })
 }
+
+// Plans from Monday 2027-03-01, with the example's inspections, for these buses at 90,000 miles.
+// `weekdays` has the pit hours and the buses needed for Monday to Friday.
+fn march_plan(weekdays: [(Int, Int); 5], buses: [Str], services: Str, days: Int) -> Text {
+  var week = List<Text>()
+  for i, name in ["mon", "tue", "wed", "thu", "fri", "sat", "sun"] {
+    (hours, needed) = weekdays.get(i) else (0, 0)
+    week.push("\"{name}\": \{\"pit_hours\": {hours}, \"buses_needed\": {needed}}")
+  }
+
+  setup = """
+    \{
+      "inspections": \{
+        "small": \{"months": 2, "miles": 6000, "hours": 2},
+        "medium": \{"months": 6, "miles": 18000, "hours": 4.5},
+        "large": \{"months": 12, "miles": 36000, "hours": 8}
+      },
+      "week": \{{week.join(", ")}},
+      "min_daily_miles": 50
+    }
+    """
+  readings = buses.map(bus => "{bus},2027-03-01,90000\n").join("")
+
+  var printed = ""
+  with_example(() => {
+    write_file("garage", setup)
+    write_file("history", "bus,date,inspection,odometer\n{services}")
+    write_file("odometer", "bus,date,odometer\n{readings}")
+    run = run_command("garage history odometer --start 2027-03-01 --days {days}")
+    expect run.exit_code == 0 and run.stderr == ""
+    printed = run.stdout
+  })
+
+  printed
+}
+
+test "a small isn't booked on the day before a large that's in time for it" with scenarios {
+  weekdays = [(6, 0), (8, 1), (0, 1), (4, 1), (0, 1)]
+  services = """
+    101,2026-03-04,large,71900
+    101,2026-11-10,medium,84450
+    101,2027-01-02,small,87100
+    102,2026-06-29,large,77750
+    102,2026-11-10,medium,84450
+    102,2027-01-03,small,87150
+    """
+  expect march_plan(weekdays, ["101", "102"], services, days: 7) == """
+    PIT PLAN, Mon 2027-03-01 to Sun 2027-03-07
+      2 buses, 2 inspections, 0 short mornings
+
+    BUSES TO PARK
+      none
+
+    DAILY LIST
+    Mon 2027-03-01  pit 2 of 6 h, 1 ready for 0 needed
+      102  small  2 h  2 days early  small due 2027-03-03 by months
+    Tue 2027-03-02  pit 8 of 8 h, 1 ready for 1 needed
+      101  large  8 h  on the day  small due 2027-03-02 by months, with large due 2027-03-04 by months
+    Wed 2027-03-03  pit closed, 2 ready for 1 needed
+    Thu 2027-03-04  pit 0 of 4 h, 2 ready for 1 needed
+    Fri 2027-03-05  pit closed, 2 ready for 1 needed
+    Sat 2027-03-06  pit closed, 2 ready for 0 needed
+    Sun 2027-03-07  pit closed, 2 ready for 0 needed
+
+    DUE DATES
+      bus  miles a day  small                 medium                large
+      101           50  2027-03-02 by months  2027-05-10 by months  2027-03-04 by months
+      102           50  2027-03-03 by months  2027-05-10 by months  2027-06-29 by months
+
+    """
+}
+
+test "a small isn't booked for a large that comes after the plan's last day" with scenarios {
+  weekdays = [(6, 0), (8, 1), (0, 1), (4, 1), (0, 1)]
+  services = """
+    101,2026-03-04,large,71900
+    101,2026-11-10,medium,84450
+    101,2027-01-02,small,87100
+    102,2026-06-29,large,77750
+    102,2026-11-10,medium,84450
+    102,2027-01-03,small,87150
+    """
+  expect march_plan(weekdays, ["101", "102"], services, days: 1) == """
+    PIT PLAN, Mon 2027-03-01 to Mon 2027-03-01
+      2 buses, 1 inspection, 0 short mornings
+
+    BUSES TO PARK
+      none
+
+    DAILY LIST
+    Mon 2027-03-01  pit 2 of 6 h, 1 ready for 0 needed
+      102  small  2 h  2 days early  small due 2027-03-03 by months
+
+    DUE DATES
+      bus  miles a day  small                 medium                large
+      101           50  2027-03-02 by months  2027-05-10 by months  2027-03-04 by months
+      102           50  2027-03-03 by months  2027-05-10 by months  2027-06-29 by months
+
+    """
+}
+
+test "a small isn't booked before a medium that's in time for it" with scenarios {
+  weekdays = [(4, 0), (0, 1), (8, 1), (0, 1), (0, 1)]
+  services = """
+    101,2026-06-29,large,77750
+    101,2026-09-07,medium,81250
+    101,2027-01-06,small,87300
+    102,2026-06-29,large,77750
+    102,2026-11-10,medium,84450
+    102,2027-01-07,small,87350
+    """
+  expect march_plan(weekdays, ["101", "102"], services, days: 7) == """
+    PIT PLAN, Mon 2027-03-01 to Sun 2027-03-07
+      2 buses, 2 inspections, 0 short mornings
+
+    BUSES TO PARK
+      none
+
+    DAILY LIST
+    Mon 2027-03-01  pit 2 of 4 h, 1 ready for 0 needed
+      102  small  2 h  6 days early  small due 2027-03-07 by months
+    Tue 2027-03-02  pit closed, 2 ready for 1 needed
+    Wed 2027-03-03  pit 4.5 of 8 h, 1 ready for 1 needed
+      101  medium  4.5 h  3 days early  small due 2027-03-06 by months, with medium due 2027-03-07 by months
+    Thu 2027-03-04  pit closed, 2 ready for 1 needed
+    Fri 2027-03-05  pit closed, 2 ready for 1 needed
+    Sat 2027-03-06  pit closed, 2 ready for 0 needed
+    Sun 2027-03-07  pit closed, 2 ready for 0 needed
+
+    DUE DATES
+      bus  miles a day  small                 medium                large
+      101           50  2027-03-06 by months  2027-03-07 by months  2027-06-29 by months
+      102           50  2027-03-07 by months  2027-05-10 by months  2027-06-29 by months
+
+    """
+}
+
+test "a small isn't booked before a large that's in time for its miles" with scenarios {
+  weekdays = [(8, 1), (4, 1), (6, 1), (8, 1), (0, 1)]
+  services = """
+    101,2026-06-29,large,77750
+    101,2026-09-01,medium,80950
+    101,2027-01-01,small,87050
+    102,2026-05-10,large,54600
+    102,2026-11-16,medium,77400
+    102,2027-01-14,small,84480
+    103,2026-06-29,large,77750
+    103,2026-09-07,medium,81250
+    103,2027-01-07,small,87350
+    """
+  expect march_plan(weekdays, ["101", "102", "103"], services, days: 7) == """
+    PIT PLAN, Mon 2027-03-01 to Sun 2027-03-07
+      3 buses, 3 inspections, 0 short mornings
+
+    BUSES TO PARK
+      none
+
+    DAILY LIST
+    Mon 2027-03-01  pit 4.5 of 8 h, 2 ready for 1 needed
+      101  medium  4.5 h  on the day  medium due 2027-03-01 by months
+    Tue 2027-03-02  pit 0 of 4 h, 3 ready for 1 needed
+    Wed 2027-03-03  pit 4.5 of 6 h, 2 ready for 1 needed
+      103  medium  4.5 h  4 days early  medium due 2027-03-07 by months
+    Thu 2027-03-04  pit 8 of 8 h, 2 ready for 1 needed
+      102  large  8 h  on the day  small due 2027-03-04 by miles, with large due 2027-03-05 by miles
+    Fri 2027-03-05  pit closed, 3 ready for 1 needed
+    Sat 2027-03-06  pit closed, 3 ready for 0 needed
+    Sun 2027-03-07  pit closed, 3 ready for 0 needed
+
+    DUE DATES
+      bus  miles a day  small                 medium                large
+      101           50  2027-03-01 by months  2027-03-01 by months  2027-06-29 by months
+      102          120  2027-03-04 by miles   2027-04-14 by miles   2027-03-05 by miles
+      103           50  2027-03-07 by months  2027-03-07 by months  2027-06-29 by months
+
+    """
+}
+
+test "a medium isn't booked before a large that's in time for it" with scenarios {
+  weekdays = [(7, 0), (8, 1), (0, 1), (4, 1), (0, 1)]
+  services = """
+    101,2026-03-04,large,71900
+    101,2026-09-02,medium,81000
+    101,2027-01-02,small,87100
+    102,2026-06-29,large,77750
+    102,2026-11-10,medium,84450
+    102,2027-01-03,small,87150
+    """
+  expect march_plan(weekdays, ["101", "102"], services, days: 7) == """
+    PIT PLAN, Mon 2027-03-01 to Sun 2027-03-07
+      2 buses, 2 inspections, 0 short mornings
+
+    BUSES TO PARK
+      none
+
+    DAILY LIST
+    Mon 2027-03-01  pit 2 of 7 h, 1 ready for 0 needed
+      102  small  2 h  2 days early  small due 2027-03-03 by months
+    Tue 2027-03-02  pit 8 of 8 h, 1 ready for 1 needed
+      101  large  8 h  on the day  medium due 2027-03-02 by months, with large due 2027-03-04 by months
+    Wed 2027-03-03  pit closed, 2 ready for 1 needed
+    Thu 2027-03-04  pit 0 of 4 h, 2 ready for 1 needed
+    Fri 2027-03-05  pit closed, 2 ready for 1 needed
+    Sat 2027-03-06  pit closed, 2 ready for 0 needed
+    Sun 2027-03-07  pit closed, 2 ready for 0 needed
+
+    DUE DATES
+      bus  miles a day  small                 medium                large
+      101           50  2027-03-02 by months  2027-03-02 by months  2027-03-04 by months
+      102           50  2027-03-03 by months  2027-05-10 by months  2027-06-29 by months
+
+    """
+}
+
+test "two visits stand if the larger is one day too late for the smaller" with scenarios {
+  weekdays = [(2, 1), (8, 1), (6, 1), (8, 1), (2, 1)]
+  services = """
+    101,2026-06-29,large,77750
+    101,2026-09-07,medium,81250
+    101,2027-01-05,small,87250
+    102,2026-06-29,large,77750
+    102,2026-09-02,medium,81000
+    102,2027-01-01,small,87050
+    103,2026-03-07,large,72050
+    103,2026-11-10,medium,84450
+    103,2027-01-04,small,87200
+    """
+  expect march_plan(weekdays, ["101", "102", "103"], services, days: 7) == """
+    PIT PLAN, Mon 2027-03-01 to Sun 2027-03-07
+      3 buses, 4 inspections, 0 short mornings
+
+    BUSES TO PARK
+      none
+
+    DAILY LIST
+    Mon 2027-03-01  pit 2 of 2 h, 2 ready for 1 needed
+      102  small  2 h  on the day  small due 2027-03-01 by months
+    Tue 2027-03-02  pit 4.5 of 8 h, 2 ready for 1 needed
+      102  medium  4.5 h  on the day  medium due 2027-03-02 by months
+    Wed 2027-03-03  pit 4.5 of 6 h, 2 ready for 1 needed
+      101  medium  4.5 h  2 days early  small due 2027-03-05 by months, with medium due 2027-03-07 by months
+    Thu 2027-03-04  pit 8 of 8 h, 2 ready for 1 needed
+      103  large  8 h  on the day  small due 2027-03-04 by months, with large due 2027-03-07 by months
+    Fri 2027-03-05  pit 0 of 2 h, 3 ready for 1 needed
+    Sat 2027-03-06  pit closed, 3 ready for 0 needed
+    Sun 2027-03-07  pit closed, 3 ready for 0 needed
+
+    DUE DATES
+      bus  miles a day  small                 medium                large
+      101           50  2027-03-05 by months  2027-03-07 by months  2027-06-29 by months
+      102           50  2027-03-01 by months  2027-03-02 by months  2027-06-29 by months
+      103           50  2027-03-04 by months  2027-05-10 by months  2027-03-07 by months
+
+    """
+}
+
+test "two visits stand if the larger is two days too late for the smaller" with scenarios {
+  weekdays = [(0, 0), (2, 0), (0, 0), (8, 0), (0, 0)]
+  services = """
+    101,2026-03-04,large,71900
+    101,2026-11-10,medium,84450
+    101,2027-01-02,small,87100
+    """
+  expect march_plan(weekdays, ["101"], services, days: 7) == """
+    PIT PLAN, Mon 2027-03-01 to Sun 2027-03-07
+      1 bus, 2 inspections, 0 short mornings
+
+    BUSES TO PARK
+      none
+
+    DAILY LIST
+    Mon 2027-03-01  pit closed, 1 ready for 0 needed
+    Tue 2027-03-02  pit 2 of 2 h, 0 ready for 0 needed
+      101  small  2 h  on the day  small due 2027-03-02 by months
+    Wed 2027-03-03  pit closed, 1 ready for 0 needed
+    Thu 2027-03-04  pit 8 of 8 h, 0 ready for 0 needed
+      101  large  8 h  on the day  large due 2027-03-04 by months
+    Fri 2027-03-05  pit closed, 1 ready for 0 needed
+    Sat 2027-03-06  pit closed, 1 ready for 0 needed
+    Sun 2027-03-07  pit closed, 1 ready for 0 needed
+
+    DUE DATES
+      bus  miles a day  small                 medium                large
+      101           50  2027-03-02 by months  2027-05-10 by months  2027-03-04 by months
+
+    """
+}
