@@ -13,7 +13,7 @@ pub fn Duty.hours(self, inspections: PerLevel<Inspection>) -> Hours {
   if self is :pit(level) { inspections.at(level).hours } else { 0 }
 }
 
-spec fn is_within_limits(bus: Bus, day: Int) -> Bool {
+pub spec fn is_within_limits(bus: Bus, day: Int) -> Bool {
   day <= bus.limits.small.last_day
     and day <= bus.limits.medium.last_day
     and day <= bus.limits.large.last_day

@@ -44,6 +44,14 @@ spec fn follows(board: Board, day: Day, garage: Garage, buses: [Bus]) -> Bool {
   }
 }
 
+// Whether the bus's visit on `first` is needless, given its duty `days_later`: that includes the
+// inspection, and the bus could have run until then without it.
+spec fn is_needless(first: Board, bus: Int, days_later: Int, later: board.Duty) -> Bool {
+  first.duties[bus] is :pit(level)
+    and resets(later, level)
+    and board.is_within_limits(first.buses[bus], first.day + days_later)
+}
+
 fn next_morning(board: Board, day: Day, garage: Garage) -> List<Bus> {
   claim follows(board, day, garage, result)
 
@@ -79,6 +87,15 @@ pub fn plan(garage: Garage, buses: [Bus], calendar: [Day], days: Size) -> List<B
   claim if result.size > 0 { result[0].buses == buses }
   claim every k in 1..result.size {
     follows(result[k - 1], calendar[k - 1], garage, result[k].buses)
+  }
+
+  // No visit is made needless by the bus's next one, or by any after that.
+  claim every k, first in result {
+    every later in k + 1..result.size {
+      every bus in 0..buses.size {
+        not is_needless(first, bus, later - k, result[later].duties[bus])
+      }
+    }
   }
 
   var boards = List<Board>()

@@ -4,6 +4,7 @@
 The replay is written from the rules in NOTES.md. It keeps odometers, where the program keeps due
 dates, and it counts months without the calendar module.
 """
+import copy
 import json
 import os
 import random
@@ -39,8 +40,8 @@ class Bus:
         return 500_000 - self.pace * (self.start - day).days
 
     def inspect(self, level, day, odometer):
-        for included in LEVELS[: LEVELS.index(level) + 1]:
-            self.resets[included] = (day, odometer)
+        included = LEVELS[: LEVELS.index(level) + 1]
+        self.resets = self.resets | {each: (day, odometer) for each in included}
 
     def may_run(self, garage, day, odometer):
         """Whether it would end `day` within every limit, if it began the day at `odometer`."""
@@ -105,6 +106,7 @@ def replay(garage, buses, start, day_count, text):
     assert list(days) == [start + DAY * n for n in range(day_count)]
     hours = {level: each["hours"] for level, each in garage["inspections"].items()}
     parked = set()
+    last_visits = {}  # For each bus's name, its last inspection and the bus as it was without it.
     for day, (heading, duties) in days.items():
         shift = garage["special_days"].get(str(day), garage["week"][WEEK[day.weekday()]])
         ready = len(buses) - len(duties)
@@ -125,6 +127,12 @@ def replay(garage, buses, start, day_count, text):
                 assert not may_run or ready >= shift["buses_needed"], f"{where} is missed"
                 later = bus.odometer + bus.pace * too_far
                 assert not bus.may_run(garage, day + DAY * too_far, later), f"{where} is too early"
+                if bus.name in last_visits:
+                    level, without = last_visits[bus.name]
+                    is_included = LEVELS.index(level) <= LEVELS.index(duty)
+                    is_in_time = without.may_run(garage, day, bus.odometer)
+                    assert not (is_included and is_in_time), f"{where} had a needless {level}"
+                last_visits[bus.name] = (duty, copy.copy(bus))
 
             # The projection has a bus keep its pace every day, whatever its duty.
             bus.odometer += bus.pace
@@ -179,18 +187,28 @@ def busy_garage(size):
     }
 
 
-for seed in range(100):
-    print("seed", seed)
-    rng = random.Random(seed)
-    size, start = rng.randint(1, 25), date(2027, 1, 1) + DAY * rng.randint(0, 500)
-    garage = random_garage(rng, size, start)
-    buses = [Bus(rng, str(n), garage, start, lateness=1.3) for n in range(size)]
+def check_garage(rng, garage, size, start, lateness):
+    buses = [Bus(rng, str(n), garage, start, lateness) for n in range(size)]
     text = run(rng, garage, buses, start, 90)
     replay(garage, buses, start, 90, text)
 
     # Neither the length of the plan nor the order of the rows changes a day's list.
-    short, _ = read_plan(run(rng, garage, buses, start, 10))
-    assert short.items() <= read_plan(text)[0].items()
+    for day_count in [10, rng.randint(1, 89)]:
+        short, _ = read_plan(run(rng, garage, buses, start, day_count))
+        assert short.items() <= read_plan(text)[0].items()
+
+
+for seed in range(100):
+    print("seed", seed)
+    rng = random.Random(seed)
+    size, start = rng.randint(1, 25), date(2027, 1, 1) + DAY * rng.randint(0, 500)
+    check_garage(rng, random_garage(rng, size, start), size, start, lateness=1.3)
+
+# A large inspection takes this pit's whole day, so folds are often crowded out.
+for seed in range(30):
+    print("45 buses, seed", seed)
+    garage = busy_garage(45)
+    check_garage(random.Random(seed), garage, 45, date(2027, 3, 1) + DAY * seed, lateness=1)
 
 print("a year for 2,000 buses")
 rng, start, garage = random.Random(0), date(2027, 1, 4), busy_garage(2000)
