@@ -1,7 +1,7 @@
 # Notes
 
 ## Open questions
-None.
+- **Should the hours that a needless visit would have taken go to another bus?** Assumed not, since moving other jobs could displace the later visit that makes it needless. So a day can show free hours, though another bus's job was pulled earlier, lost its fold or found no room.
 
 ## Rules that must always hold
 1. No bus is planned for service past a projected limit, by months or by miles.
@@ -9,6 +9,8 @@ None.
 3. Booked hours never exceed the day's pit hours.
 4. A bus that could run is never sent to the pit if that leaves the morning short.
 5. A bus is parked only when it's past a limit, and every parked bus is on the printed list.
+6. No bus is booked for a needless visit. That's one whose inspection is included in the bus's next visit, where that falls on or before the bus's earliest due date as it stood before the first. It counts even if the next visit is after the plan's last day, or is of the same size.
+7. A day's list is the same however many days are asked for.
 
 ## Other rules
 - A bus in the pit misses that day's service. A garage that inspects between the peaks or at night should lower `buses_needed`.
@@ -23,4 +25,6 @@ None.
 - A bus whose pace would use up a mileage interval in less than a day is refused, as a mistyped reading.
 - A fold is dropped when no day in time has the hours for it, or when another bus needs those hours, and the larger inspection gets a visit of its own. A bus that's overdue for a larger one waits for that, and gets no smaller one meanwhile.
 - Work is done as late as it fits. It's pulled earlier only because later days are closed or crowded, and not to even out the mechanics' load.
+- Leaving out a needless visit changes no other booking, and parks no bus. The later visit does both jobs, even if their due dates are more than `fold_days` apart.
+- A plan doesn't know what earlier plans booked. One that starts on a later day may split a visit that an earlier plan had left to do both jobs.
 - Overdue buses get the pit first, the longest overdue first, and a job that doesn't fit lets a shorter one past. A bus with no record counts as one day overdue.

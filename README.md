@@ -1,6 +1,6 @@
 # Bus Inspection Pit Planner
 
-Plans a garage's small, medium and large bus inspections, which fall due by months or by miles, whichever comes first. It projects due dates, folds nearby jobs together, and pulls work earlier to get ahead of closed and crowded days. It prints the buses that must be parked, the mechanics' daily list and each bus's due dates.
+Plans a garage's small, medium and large bus inspections, which fall due by months or by miles, whichever comes first. It projects due dates, folds nearby jobs together, and pulls work earlier to get ahead of closed and crowded days. It never calls a bus in for a job that its next visit does in time. It prints the buses that must be parked, the mechanics' daily list and each bus's due dates.
 
 ## Running it
 Building needs Python 3.11 or later and a C compiler. Month steps and weekdays come from Python's `calendar` module, which runs in a sandbox and ships in out/ with the program.
@@ -38,10 +38,13 @@ For every plan, given the buses' starting due dates and the calendar:
 - A planned inspection resets its own due date and the smaller ones, to the earlier of the month step and the last whole day within the miles. No other due date changes.
 - Booked hours never exceed the day's pit hours.
 - On a day when the pit has a bus that could have run, the morning has all the buses that it needs.
+- No visit is needless within the plan's days: none is followed by another that includes it, on or before the earliest due date that the bus had before the first.
 
 Two parts of the starting due dates are proved too. Each counts from the latest recorded inspection of that size or larger, and it's the last day that the bus can finish within both its months and its miles, at a given pace.
 
 ## What's only tested
-- Reading the files, estimating a bus's pace, passing those facts to the proved parts, and printing the plan, with its list of buses to park. test/replay.py replays the printed plans of 100 random garages, and a year for 2,000 buses, against a separate model.
+- Reading the files, estimating a bus's pace, passing those facts to the proved parts, and printing the plan, with its list of buses to park. test/replay.py replays the printed plans of 100 random garages, 30 crowded ones and a year for 2,000 buses, against a separate model.
 - Python's month steps and weekdays, which are compared with another calendar, and each date's pit hours and needs.
+- That a day's list is the same however many days are asked for, and so that no visit is made needless by one after the plan's last day.
+- That only needless visits are left out, and that this parks no bus.
 - Which jobs get booked, and when. Folding and pulling follow rules of thumb, so in a tight garage a cleverer plan might park fewer buses.

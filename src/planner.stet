@@ -1,6 +1,9 @@
 // Makes the plan a day at a time, carrying each bus's limits from one board to the next.
+//
+// The policy can't know which visits later days will bring. So its bookings are only tentative, and
+// a second pass leaves out each one that a later visit does in time.
 import ./almanac { CalendarDate }
-import ./board { Board }
+import ./board { Board, Duty }
 import ./fleet { Bus }
 import ./garage { Day, Garage, Positive }
 import ./levels { Level }
@@ -11,7 +14,7 @@ spec fn is_for(board: Board, day: Day, garage: Garage) -> Bool {
 }
 
 // The nesting rule, spelled out apart from `Level.includes`.
-spec fn resets(duty: board.Duty, level: Level) -> Bool {
+spec fn resets(duty: Duty, level: Level) -> Bool {
   match duty {
     :pit(:large) => true
     :pit(:medium) => level is :medium | :small
@@ -22,7 +25,7 @@ spec fn resets(duty: board.Duty, level: Level) -> Bool {
 
 // Whether `after` is the same bus the next morning: with the limits that its duty resets worked out
 // afresh, and every other one as it was.
-spec fn is_carried(before: Bus, duty: board.Duty, day: Day, garage: Garage, after: Bus) -> Bool {
+spec fn is_carried(before: Bus, duty: Duty, day: Day, garage: Garage, after: Bus) -> Bool {
   after.name == before.name and after.daily_miles == before.daily_miles and every level: Level {
     if resets(duty, level) {
       fleet.is_reset(
@@ -46,7 +49,7 @@ spec fn follows(board: Board, day: Day, garage: Garage, buses: [Bus]) -> Bool {
 
 // Whether the bus's visit on `first` is needless, given its duty `days_later`: that includes the
 // inspection, and the bus could have run until then without it.
-spec fn is_needless(first: Board, bus: Int, days_later: Int, later: board.Duty) -> Bool {
+spec fn is_needless(first: Board, bus: Int, days_later: Int, later: Duty) -> Bool {
   first.duties[bus] is :pit(level)
     and resets(later, level)
     and board.is_within_limits(first.buses[bus], first.day + days_later)
@@ -62,9 +65,9 @@ fn next_morning(board: Board, day: Day, garage: Garage) -> List<Bus> {
   })
 }
 
-fn plan_day(garage: Garage, take buses: List<Bus>, calendar: [Day]) -> Board {
+fn tentative_day(garage: Garage, take buses: List<Bus>, calendar: [Day]) -> Board {
   require calendar.size > 0
-  claim is_for(result, calendar[0], garage) and result.buses == old buses
+  claim result.buses == old buses
 
   day = calendar[0]
   requests = policy.requests(garage, buses, calendar)
@@ -73,10 +76,74 @@ fn plan_day(garage: Garage, take buses: List<Bus>, calendar: [Day]) -> Board {
   board
 }
 
-// The calendar for a plan of `days`. It runs on past them, so that the plan's last days are ready
-// for a crowd just after it.
+// Each day's duties, if all that the policy asks for is booked where there's room. They run on past
+// `days`, to the due date of every bus that goes in before then, since a visit up to that date can
+// make the earlier one needless.
+fn tentative_duties(garage: Garage, buses: [Bus], calendar: [Day], days: Size) -> List<List<Duty>> {
+  claim every each in result { each.size == buses.size }
+
+  var duties = List<List<Duty>>(), morning = copy buses, end: Int = days
+  for k, day in calendar {
+    if k >= end { break }
+    board = tentative_day(garage, morning, calendar[k..])
+    for i, bus in board.buses {
+      if k < days and board.duties[i] is :pit(_) { end = max(end, k + bus.due() - day.number + 1) }
+    }
+
+    duties.push(board.duties)
+    morning = next_morning(board, day, garage)
+  }
+
+  duties
+}
+
+// Whether the bus gets this inspection, or a larger one, on any of these days.
+fn is_inspected(days: [List<Duty>], bus: Size, level: Level) -> Bool {
+  days.any(duties => duties[bus] is :pit(done) and done.includes(level))
+}
+
+// Whether each visit on the board is one of `tentative[0]`'s, which no later day makes needless.
+spec fn keeps_only_needed(board: Board, tentative: [List<Duty>]) -> Bool {
+  every bus, duty in board.duties {
+    every days_later, duties in tentative {
+      duties.get(bus) is some(planned)
+        and if days_later == 0 {
+          duty is not :pit(_) or duty == planned
+        } else {
+          not is_needless(board, bus, days_later, planned)
+        }
+    }
+  }
+}
+
+// Books the visits in `tentative[0]`, apart from those that a later day makes needless. The hours
+// that this frees are left free, since a new booking could change the later days that it relies on.
+fn final_day(garage: Garage, take buses: List<Bus>, day: Day, tentative: [List<Duty>]) -> Board {
+  require tentative.size > 0
+  proved require every duties in tentative { duties.size == buses.size }
+  claim is_for(result, day, garage) and result.buses == old buses
+  claim keeps_only_needed(result, tentative)
+
+  var board = Board.new(day.number, day.shift, garage.inspections, buses)
+  for bus, duty in tentative[0] {
+    invariant keeps_only_needed(board, tentative)
+
+    :pit(level) = duty else continue
+    days_left = board.buses[bus].due() - day.number
+    if days_left > 0 and is_inspected(tentative[1..].first_items(days_left), bus, level) {
+      continue
+    }
+
+    if not board.book(bus, level) { panic("a visit lost its room when others were left out") }
+  }
+
+  board
+}
+
+// The calendar for a plan of `days`. It runs on past them, since the last day's visits depend on
+// the tentative ones up to `pull_days` later, and those have to be ready for a crowd after that.
 pub fn calendar_for(garage: Garage, start: CalendarDate, days: Positive) -> List<Day> {
-  garage.calendar(start, Int(days) + policy.lookahead(garage))
+  garage.calendar(start, Int(days) + garage.pull_days + policy.lookahead(garage))
 }
 
 // Returns a board for each of the calendar's first `days`.
@@ -98,10 +165,13 @@ pub fn plan(garage: Garage, buses: [Bus], calendar: [Day], days: Size) -> List<B
     }
   }
 
+  tentative = tentative_duties(garage, buses, calendar, days)
   var boards = List<Board>()
   for k in 0..days {
+    invariant every at, board in boards { keeps_only_needed(board, tentative[at..]) }
+
     morning = if k == 0 { copy buses } else { next_morning(boards[k - 1], calendar[k - 1], garage) }
-    boards.push(plan_day(garage, morning, calendar[k..]))
+    boards.push(final_day(garage, morning, calendar[k], tentative[k..]))
   }
 
   boards

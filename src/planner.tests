@@ -1,5 +1,6 @@
+import random
 import ./garage { Hours }
-import ./helpers { bus_due, days_of, example_garage }
+import ./helpers { bus_due, date, days_of, example_garage }
 
 // A word for each bus, with a letter for each day: S, M or L in the pit, p if parked, or a dot. The
 // inspections take 2, 4.5 and 8 hours.
@@ -98,6 +99,54 @@ test "jobs move out of the way of an overdue bus" {
 
 test "a job that could never fit doesn't bring others forward" {
   expect planned([bus_due(50, large: 3), bus_due(2)], days_of([6; 5])) == "....p ..S.."
+}
+
+// What becomes of a tentative visit on day 0, for a bus that's due on day 2.
+fn first_duty(tentative: [Duty]) -> Duty {
+  days = tentative.map(duty => List.filled(1, duty))
+  final_day(example_garage(), [bus_due(2)], days_of([8])[0], days).duties[0]
+}
+
+test "a visit is left out just if a later one includes it by the due date" {
+  expect first_duty([:pit(:small), :service, :pit(:large)]) == :service
+  expect first_duty([:pit(:small), :service, :service, :pit(:large)]) == :pit(:small)
+  expect first_duty([:pit(:medium), :pit(:medium)]) == :service
+  expect first_duty([:pit(:medium), :pit(:small)]) == :pit(:medium)
+
+  // The small will be left out too, so the large is the bus's next visit.
+  expect first_duty([:pit(:medium), :pit(:small), :pit(:large)]) == :service
+}
+
+// A few buses with their due dates close together. The fast ones come back every few days.
+fn crowded_fleet(edit rng: random.Rng) -> List<Bus> {
+  List.filled_by(2 + rng.below(5), _ => {
+    bus = bus_due(rng.below(4), rng.below(12) - 1, rng.below(16) - 1)
+    Bus { ..bus, daily_miles: if rng.below(3) == 0 { 1500 } else { 60 } }
+  })
+}
+
+// The claims would still hold if the second pass left out every visit.
+test "only needless visits are left out, however long the plan is" (seed: u32) {
+  var rng = random.new(seed)
+  setup = Garage { ..example_garage(), fold_days: u32(7 * rng.below(3)) }
+  buses = crowded_fleet(edit rng)
+  pit_hours = List.filled_by(50, _ => Hours.units(200 * rng.below(6)))
+  calendar = days_of(pit_hours, buses_needed: u32(rng.below(buses.size)))
+  tentative = tentative_duties(setup, buses, calendar, 20)
+  boards = plan(setup, buses, calendar, 20)
+
+  one_day_calendar = calendar_for(setup, date("2027-03-01"), 1)
+  for day, board in boards[..12] {
+    expect plan(setup, buses, calendar[..one_day_calendar.size + day], day + 1) == boards[..=day]
+    for bus, duty in board.duties {
+      if duty == tentative[day][bus] { continue }
+      expect duty == :service
+      in_time = boards[day + 1..=board.buses[bus].due()].map(later => later.duties[bus])
+      expect tentative[day][bus] is :pit(level)
+        and in_time.first_where(later => later != :service) is some(:pit(next))
+        and next.includes(level)
+    }
+  }
 }
 
 type Due = Int where 0 <= it <= 14
