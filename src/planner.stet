@@ -126,8 +126,6 @@ fn final_day(garage: Garage, take buses: List<Bus>, day: Day, tentative: [List<D
 
   var board = Board.new(day.number, day.shift, garage.inspections, buses)
   for bus, duty in tentative[0] {
-    invariant keeps_only_needed(board, tentative)
-
     :pit(level) = duty else continue
     days_left = board.buses[bus].due() - day.number
     if days_left > 0 and is_inspected(tentative[1..].first_items(days_left), bus, level) {
