@@ -1,3 +1,5 @@
+import sim
+import tasks
 import ./helpers { date, day }
 
 test "a month step keeps the day of the month" {
@@ -20,4 +22,16 @@ test "the calendar ends with the year 9999" {
 test "Python's calendar agrees with Stet's" (from: CalendarDate, months: u16) {
   expect Almanac.add_months(from, months) == from.plus_months(months)
   expect Int(Almanac.weekday(from)) + 1 == from.weekday()
+}
+
+test "a wrong month step from Python stops the plan" {
+  sim.allow_panics(1)
+  Almanac.add_months.answer_next(each(some(date("2027-03-01")), none))
+  expect tasks.isolated(() => months_after(date("2027-01-31"), 1)) fails tasks.StopReport { .. }
+}
+
+test "a wrong weekday from Python stops the plan" {
+  sim.allow_panics(1)
+  Almanac.weekday.answer_next(:fri)
+  expect tasks.isolated(() => Almanac.weekday(date("2027-01-07"))) fails tasks.StopReport { .. }
 }

@@ -43,7 +43,16 @@ fn Week.on(self, weekday: Weekday) -> Shift {
   }
 }
 
+// A date's own shift if it has one, and otherwise its weekday's.
+spec fn shift_for(garage: Garage, date: Date) -> Shift {
+  week = garage.week
+  from_monday = [week.mon, week.tue, week.wed, week.thu, week.fri, week.sat, week.sun]
+  garage.special_days.get(date) else from_monday[time.weekday_of(date) - 1]
+}
+
 pub fn Garage.shift_on(self, date: CalendarDate) -> Shift {
+  claim result == shift_for(self, date)
+
   if @special_days.get(date) is some(special) { special } else { @week.on(Almanac.weekday(date)) }
 }
 
@@ -53,15 +62,42 @@ pub fn Garage.hours_for(self, level: Level) -> Hours { @inspections.at(level).ho
 // next due by months, if it's done on this day.
 pub data Day { number: DayNumber, shift: Shift, by_months: PerLevel<DayNumber> }
 
-pub fn Garage.calendar(self, start: CalendarDate, days: Int) -> List<Day> {
-  require days >= 1
+// Whether the day has its own date's pit hours, needs and month steps.
+pub spec fn is_true_to_date(garage: Garage, day: Day) -> Bool {
+  date = time.date_of_epoch_day(day.number)
+  day.shift == shift_for(garage, date)
+    and day.by_months.small == almanac.month_step(date, garage.inspections.small.months)
+    and day.by_months.medium == almanac.month_step(date, garage.inspections.medium.months)
+    and day.by_months.large == almanac.month_step(date, garage.inspections.large.months)
+}
 
-  last = start.plus_days(days - 1) else fail EndOfCalendar {}
-  start.through(last).map(date => Day {
+// Whether these are the garage's days from `start`, with none skipped or repeated.
+pub spec fn is_calendar(garage: Garage, start: Date, days: [Day]) -> Bool {
+  every k, day in days {
+    day.number == time.epoch_day(start) + k and is_true_to_date(garage, day)
+  }
+}
+
+fn Garage.day_of(self, date: CalendarDate) -> Day {
+  claim if succeeds {
+    result.number == time.epoch_day(date) and is_true_to_date(self, result)
+  }
+
+  proof time.epoch_day_round_trip(date)
+  Day {
     number: date.day_number(),
     shift: @shift_on(date),
     by_months: levels.each_level(
       level => almanac.months_after(date, @inspections.at(level).months)
     ),
-  })
+  }
+}
+
+pub fn Garage.calendar(self, start: CalendarDate, days: Int) -> List<Day> {
+  require days >= 1
+  claim if succeeds { result.size == days and is_calendar(self, start, result) }
+
+  last = start.plus_days(days - 1) else fail EndOfCalendar {}
+  proof time.date_round_trip_from_day(time.epoch_day(start) + days - 1)
+  start.through(last).map(date => @day_of(date))
 }
