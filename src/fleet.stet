@@ -1,5 +1,5 @@
 // Projects, from a bus's records, the last day that it may run before each inspection.
-import time { Date, DayNumber }
+import time { Date, DayNumber, epoch_day }
 import ./almanac
 import ./garage { Day, Garage, Inspection, Positive }
 import ./levels { Level, PerLevel }
@@ -31,9 +31,32 @@ pub fn Bus.level_due_by(self, day: Int) -> Level {
 // Four whole weeks, so that quiet weekends count as often as they come.
 const averaging_days = 28
 
+spec fn latest_reading(book: Logbook) -> Reading { book.readings[book.readings.size - 1] }
+
+// How many days a reading is older than the bus's latest.
+spec fn age(book: Logbook, reading: Reading) -> Int {
+  epoch_day(latest_reading(book).date) - epoch_day(reading.date)
+}
+
+// Whether `pace` is the least that's no less than the minimum, or than the bus's average. That's
+// taken from the last reading that's four weeks old, or else from the first.
+pub spec fn is_pace(pace: Int, book: Logbook, minimum: Positive) -> Bool {
+  any at, base in book.readings {
+    days = age(book, base)
+    miles = latest_reading(book).odometer - base.odometer
+    (at == 0 or days >= 28)
+      and (every later in at + 1..book.readings.size { age(book, book.readings[later]) < 28 })
+      and pace >= minimum
+      and (days == 0 or pace * days >= miles)
+      and (pace == minimum or (days > 0 and (pace - 1) * days < miles))
+  }
+}
+
 // The bus's recent miles for each calendar day, rounded up. The minimum covers a bus that's new, or
 // that has been standing idle and will now go back to work.
 fn daily_miles(book: Logbook, minimum: Positive) -> Int {
+  claim is_pace(result, book, minimum)
+
   latest = book.readings[book.readings.size - 1]
   base = book.readings.last_where(r => time.days_between(r.date, latest.date) >= averaging_days)
     else book.readings[0]
@@ -42,14 +65,26 @@ fn daily_miles(book: Logbook, minimum: Positive) -> Int {
   max((Int(latest.odometer) - Int(base.odometer)).ceil_div(days), minimum)
 }
 
+pub spec fn is_on_record(services: [Service], level: Level) -> Bool {
+  any service in services { service.inspection.includes(level) }
+}
+
+// Whether `reset` is the latest inspection of this size or larger. Of two on one day, that's the
+// one with more miles.
+pub spec fn is_last_reset(reset: Service, services: [Service], level: Level) -> Bool {
+  reset.inspection.includes(level) and every service in services {
+    if service.inspection.includes(level) {
+      epoch_day(service.date) < epoch_day(reset.date)
+        or (epoch_day(service.date) == epoch_day(reset.date) and service.odometer <= reset.odometer)
+    }
+  }
+}
+
 // The inspection that last reset `level`.
 fn last_reset(services: [Service], level: Level) -> Service? {
-  claim (result is none) == every service in services { not service.inspection.includes(level) }
-  claim if result is some(found) { services.has(found) and found.inspection.includes(level) }
+  claim (result is not none) == is_on_record(services, level)
   claim if result is some(found) {
-    every service in services {
-      if service.inspection.includes(level) { service.date.day_number() <= found.date.day_number() }
-    }
+    services.has(found) and is_last_reset(found, services, level)
   }
 
   services
@@ -96,6 +131,51 @@ TooFast is Shown {
   }
 }
 
+// What the odometer will read at the end of `day`, if the bus keeps its pace from the morning of
+// its latest reading.
+pub spec fn odometer_after(day: Int, book: Logbook, pace: Positive) -> Int {
+  latest = latest_reading(book)
+  latest.odometer + (day - epoch_day(latest.date) + 1) * pace
+}
+
+// Whether the bus would end `day` within both the months and the miles that `reset` gave it.
+pub spec fn is_covered(
+  day: Int,
+  reset: Service,
+  interval: Inspection,
+  book: Logbook,
+  pace: Positive,
+) -> Bool {
+  day <= almanac.month_step(reset.date, interval.months)
+    and odometer_after(day, book, pace) <= reset.odometer + interval.miles
+}
+
+// Whether `limit` is the last day that the bus's records cover for this size of inspection. With no
+// record, that's the day before `start`.
+spec fn is_limit(
+  limit: Limit,
+  garage: Garage,
+  book: Logbook,
+  pace: Positive,
+  level: Level,
+  start: Date,
+) -> Bool {
+  if not is_on_record(book.services, level) {
+    return limit.last_day == epoch_day(start) - 1 and limit.cause is :no_record
+  }
+
+  interval = garage.inspections.at(level)
+  any reset in book.services {
+    by_months = almanac.month_step(reset.date, interval.months)
+    is_last_reset(reset, book.services, level)
+      and limit.cause == (if limit.last_day == by_months { Cause.months } else { Cause.miles })
+      and limit.last_day >= epoch_day(reset.date)
+      and (limit.last_day == epoch_day(reset.date)
+        or is_covered(limit.last_day, reset, interval, book, pace))
+      and not is_covered(limit.last_day + 1, reset, interval, book, pace)
+  }
+}
+
 fn project_limit(
   garage: Garage,
   book: Logbook,
@@ -103,6 +183,8 @@ fn project_limit(
   level: Level,
   start: Date,
 ) -> Limit {
+  claim if succeeds { is_limit(result, garage, book, pace, level, start) }
+
   reset = last_reset(book.services, level)
     else return Limit { last_day: start.day_number() - 1, cause: :no_record }
   interval = garage.inspections.at(level)
@@ -120,8 +202,29 @@ fn project_limit(
   )
 }
 
+// Whether the bus has the name, the pace and the due dates that its records give.
+pub spec fn is_projected(bus: Bus, garage: Garage, book: Logbook, start: Date) -> Bool {
+  bus.name == book.bus
+    and is_pace(bus.daily_miles, book, garage.min_daily_miles)
+    and every level: Level {
+      is_limit(bus.limits.at(level), garage, book, bus.daily_miles, level, start)
+    }
+}
+
 // The bus as it stands on the morning of `start`.
 pub fn project(garage: Garage, book: Logbook, start: Date) -> Bus {
+  claim if succeeds { is_projected(result, garage, book, start) }
+
+  // It's refused as too fast just if a day's miles are more than an interval's.
+  claim if succeeds {
+    every level: Level { result.daily_miles <= garage.inspections.at(level).miles }
+  }
+
+  claim if fails TooFast(too_fast) {
+    is_pace(too_fast.daily_miles, book, garage.min_daily_miles)
+      and too_fast.daily_miles > garage.inspections.at(too_fast.level).miles
+  }
+
   pace = daily_miles(book, garage.min_daily_miles)
   for level in Level.all {
     if pace > garage.inspections.at(level).miles {

@@ -49,6 +49,11 @@ test "a past inspection resets the smaller ones, and not the larger" {
   }
 }
 
+test "of two inspections on one day, the one with more miles is the later" {
+  history = ["2026-12-28,small,200", "2026-12-28,large,0", "2026-12-28,small,100"]
+  expect projected(history, ["2027-01-07,2000"]).limits.small == due("2027-01-27", :miles)
+}
+
 test "an inspection with no record is already overdue" {
   limits = projected(["2027-01-01,medium,0"], ["2027-01-07,10"]).limits
   expect limits.large == due("2027-01-06", :no_record) and limits.medium.cause == :months
