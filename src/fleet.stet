@@ -14,11 +14,20 @@ pub data Bus { name: Text, daily_miles: Positive, limits: PerLevel<Limit> }
 
 // The last day that the bus may run without an inspection.
 pub fn Bus.due(self) -> DayNumber {
+  claim every level: Level { result <= @limits.at(level).last_day }
+  claim any level: Level { result == @limits.at(level).last_day }
+
   min(@limits.small.last_day, min(@limits.medium.last_day, @limits.large.last_day))
 }
 
 // The smallest inspection that resets everything that's due by `day`.
 pub fn Bus.level_due_by(self, day: Int) -> Level {
+  claim every level: Level {
+    if @limits.at(level).last_day <= day { result.includes(level) }
+  }
+
+  claim result is :small or @limits.at(result).last_day <= day
+
   if @limits.large.last_day <= day {
     :large
   } else if @limits.medium.last_day <= day {

@@ -65,14 +65,61 @@ fn next_morning(board: Board, day: Day, garage: Garage) -> List<Bus> {
   })
 }
 
+spec fn books_nothing_early(board: Board, garage: Garage) -> Bool {
+  every i, duty in board.duties {
+    if duty is :pit(level) { policy.is_timely(garage, board.buses[i], board.day, level) }
+  }
+}
+
+// Whether the pit's free hours are too few for what the bus needs, or the morning can't spare it.
+spec fn has_no_room(board: Board, bus: Int) -> Bool {
+  needed = policy.needed_level(board.buses[bus], board.day)
+  board.booked + board.inspections.at(needed).hours > board.shift.pit_hours
+    or (board.duties[bus] is :service and board.ready <= board.shift.buses_needed)
+}
+
+// Whether each bus that's due or overdue is in the pit, unless there's no room for it.
+spec fn books_all_due(board: Board) -> Bool {
+  every i, bus in board.buses {
+    if bus.due() <= board.day { board.duties[i] is :pit(_) or has_no_room(board, i) }
+  }
+}
+
+// Otherwise a fold frees some hours, after another bus may have been refused them.
+spec fn larger_takes_no_less(garage: Garage) -> Bool {
+  garage.inspections.small.hours
+    <= garage.inspections.medium.hours
+    <= garage.inspections.large.hours
+}
+
 fn tentative_day(garage: Garage, take buses: List<Bus>, calendar: [Day]) -> Board {
   require calendar.size > 0
-  claim result.buses == old buses
+  claim is_for(result, calendar[0], garage) and result.buses == old buses
+  claim books_nothing_early(result, garage)
+  claim if larger_takes_no_less(garage) { books_all_due(result) }
 
   day = calendar[0]
   requests = policy.requests(garage, buses, calendar)
   var board = Board.new(day.number, day.shift, garage.inspections, buses)
-  for request in requests { _ = board.book(request.bus, request.level) }
+  for at, request in requests {
+    invariant is_for(board, day, garage) and board.buses == old buses
+    invariant every i, duty in board.duties {
+      if duty is :pit(level) {
+        any made in 0..at { requests[made].bus == i and requests[made].level == level }
+      }
+    }
+
+    invariant if larger_takes_no_less(garage) {
+      every made in requests[..at] {
+        if made.level == policy.needed_level(board.buses[made.bus], day.number) {
+          board.duties[made.bus] is :pit(_) or has_no_room(board, made.bus)
+        }
+      }
+    }
+
+    _ = board.book(request.bus, request.level)
+  }
+
   board
 }
 

@@ -2,6 +2,7 @@
 //
 // Work done early wastes some of an interval, so each morning the coming jobs are drafted as late
 // as they fit, and only those that can't wait are asked for.
+import time { DayNumber }
 import ./fleet { Bus }
 import ./garage { Day, Garage, Hours }
 import ./levels { Level }
@@ -20,8 +21,39 @@ data Room { hours: Hours, spare_buses: Int }
 // `pull_days` ahead, and a job that's due `pull_days` after that can use it.
 pub fn lookahead(garage: Garage) -> Int { 2 * Int(garage.pull_days) }
 
+// What a bus's next visit has to cover: all that's due when it would otherwise be parked.
+pub spec fn needed_level(bus: Bus, today: DayNumber) -> Level {
+  bus.level_due_by(max(bus.due(), today))
+}
+
+spec fn folded_level(garage: Garage, bus: Bus, today: DayNumber) -> Level {
+  bus.level_due_by(max(bus.due(), today) + garage.fold_days)
+}
+
+spec fn is_job(job: Job, garage: Garage, buses: [Bus], today: DayNumber) -> Bool {
+  buses.get(job.bus) is some(bus)
+    and job.due == bus.due() - today
+    and job.needed == needed_level(bus, today)
+    and job.folded == folded_level(garage, bus, today)
+}
+
 // The jobs that are due by the last of the days ahead: the earliest first, and then the shortest.
 fn next_jobs(garage: Garage, buses: [Bus], ahead: [Day]) -> List<Job> {
+  require ahead.size > 0
+  claim every job in result {
+    is_job(job, garage, buses, ahead[0].number) and job.due < ahead.size
+  }
+
+  claim every at, bus in buses {
+    if bus.due() - ahead[0].number < ahead.size {
+      any job in result { job.bus == at }
+    }
+  }
+
+  claim every j, later in result {
+    every i in 0..j { result[i].due <= later.due }
+  }
+
   today = ahead[0].number
   var jobs = List<Job>()
   for at, bus in buses {
@@ -81,6 +113,9 @@ fn reserve(garage: Garage, edit rooms: [Room], job: Job, level: Level) -> Int? {
 data Draft { days: List<Int>, crowded_until: Int }
 
 fn draft(garage: Garage, open_rooms: [Room], jobs: [Job]) -> Draft {
+  claim result.days.size == jobs.size
+  claim every i, day in result.days { 0 <= day <= max(jobs[i].due, 0) }
+
   var rooms = copy open_rooms, days = List.filled(jobs.size, 0), crowded_until = 0
   for i, job in reverse jobs {
     if job.due < 0 { break }
@@ -102,11 +137,37 @@ fn draft(garage: Garage, open_rooms: [Room], jobs: [Job]) -> Draft {
   Draft { days, crowded_until }
 }
 
+// Whether it's no more than `pull_days` before the bus is due, and the inspection is what the bus
+// needs then, or what folds into that.
+pub spec fn is_timely(garage: Garage, bus: Bus, today: DayNumber, level: Level) -> Bool {
+  bus.due() <= today + garage.pull_days
+    and (level == needed_level(bus, today) or level == folded_level(garage, bus, today))
+}
+
 // The requests for `calendar[0]`, in the order in which they should get the pit. Each urgent bus
 // asks for what it needs before any asks for more, so that a fold doesn't take the hours that
 // another needs. What's left goes to jobs that would otherwise add to a crowd.
 pub fn requests(garage: Garage, buses: [Bus], calendar: [Day]) -> List<Request> {
   require calendar.size > 0
+  claim every request in result {
+    buses.get(request.bus) is some(bus)
+      and is_timely(garage, bus, calendar[0].number, request.level)
+  }
+
+  // Each bus that's due or overdue asks for what it needs, and none goes on to ask for less.
+  claim every at, bus in buses {
+    if bus.due() <= calendar[0].number {
+      any request in result {
+        request.bus == at and request.level == needed_level(bus, calendar[0].number)
+      }
+    }
+  }
+
+  claim every j, later in result {
+    every i in 0..j {
+      if result[i].bus == later.bus { later.level.includes(result[i].level) }
+    }
+  }
 
   ahead = calendar.first_items(lookahead(garage) + 1)
   jobs = next_jobs(garage, buses, ahead)
@@ -114,6 +175,24 @@ pub fn requests(garage: Garage, buses: [Bus], calendar: [Day]) -> List<Request> 
 
   var needs = List<Request>(), folds = List<Request>(), relief = List<Request>()
   for i, job in jobs {
+    invariant every need in needs {
+      buses.get(need.bus) is some(bus)
+        and bus.due() <= ahead[0].number + garage.pull_days
+        and need.level == needed_level(bus, ahead[0].number)
+    }
+
+    invariant every fold in folds + relief {
+      buses.get(fold.bus) is some(bus)
+        and bus.due() <= ahead[0].number + garage.pull_days
+        and fold.level == folded_level(garage, bus, ahead[0].number)
+    }
+
+    invariant every done in jobs[..i] {
+      if done.due <= 0 {
+        any need in needs { need.bus == done.bus }
+      }
+    }
+
     if job.due > garage.pull_days { break }
     if drafted.days[i] == 0 {
       needs.push(Request { bus: job.bus, level: job.needed })
