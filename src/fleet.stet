@@ -1,7 +1,7 @@
 // Projects, from a bus's records, the last day that it may run before each inspection.
 import time { Date, DayNumber, epoch_day }
 import ./almanac
-import ./garage { Day, Garage, Inspection, Positive }
+import ./garage { Day, Garage, Inspection, Positive, is_true_to_date }
 import ./levels { Level, PerLevel }
 import ./records { Logbook, Reading, Service }
 
@@ -272,4 +272,49 @@ pub fn Bus.inspect(edit self, done: Level, day: Day, inspections: PerLevel<Inspe
     left = MilesLeft { day: day.number + 1, miles: inspections.at(level).miles }
     first_limit(day.number, day.by_months.at(level), left, @daily_miles)
   })
+}
+
+// Whether an inspection on `day` would leave each of the bus's due dates as late as it is, or
+// later.
+pub spec fn loses_no_days(bus: Bus, day: Day, garage: Garage) -> Bool {
+  every level: Level {
+    last_day = bus.limits.at(level).last_day
+    last_day <= day.by_months.at(level)
+      and last_day <= day.number + garage.inspections.at(level).miles / bus.daily_miles
+  }
+}
+
+pub proof fn projected_bus_loses_no_days(
+  bus: Bus,
+  garage: Garage,
+  book: Logbook,
+  start: Date,
+  day: Day,
+) {
+  require is_projected(bus, garage, book, start),
+    records.is_past(book.services, book.readings, start)
+  require day.number == epoch_day(start), is_true_to_date(garage, day)
+  claim loses_no_days(bus, day, garage)
+
+  time.epoch_day_round_trip(start)
+  prove every level: Level {
+    last_day = bus.limits.at(level).last_day
+    interval = garage.inspections.at(level)
+    last_day <= almanac.month_step(start, interval.months)
+      and last_day <= day.number + interval.miles / bus.daily_miles
+  } by {
+    months = garage.inspections.at(level).months
+    almanac.month_steps_keep_order(start, start, months)
+    prove epoch_day(start) <= almanac.month_step(start, months) by {
+      if start.plus_months(months) is some(later) { time.epoch_day_is_monotonic(later, start) }
+    }
+
+    prove every reset in book.services {
+      almanac.month_step(reset.date, months) <= almanac.month_step(start, months)
+    } by {
+      almanac.month_steps_keep_order(reset.date, start, months)
+    }
+
+    prove every reset in book.services { reset.odometer <= latest_reading(book).odometer }
+  }
 }

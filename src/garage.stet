@@ -101,3 +101,34 @@ pub fn Garage.calendar(self, start: CalendarDate, days: Int) -> List<Day> {
   proof time.date_round_trip_from_day(time.epoch_day(start) + days - 1)
   start.through(last).map(date => @day_of(date))
 }
+
+// Whether the days are consecutive, and a later inspection never falls due sooner by months.
+pub spec fn is_consecutive(calendar: [Day]) -> Bool {
+  every k, day in calendar {
+    day.number == calendar[0].number + k
+      and if k > 0 {
+        every level: Level {
+          calendar[k - 1].by_months.at(level) <= day.by_months.at(level)
+        }
+      }
+  }
+}
+
+pub proof fn calendar_is_consecutive(garage: Garage, start: Date, days: [Day]) {
+  require is_calendar(garage, start, days)
+  claim is_consecutive(days)
+
+  prove every k in 1..days.size {
+    every level: Level {
+      days[k - 1].by_months.at(level) <= days[k].by_months.at(level)
+    }
+  } by {
+    time.date_round_trip_from_day(days[k - 1].number)
+    time.date_round_trip_from_day(days[k].number)
+    yesterday = time.date_of_epoch_day(days[k - 1].number)
+    today = time.date_of_epoch_day(days[k].number)
+    almanac.month_steps_keep_order(yesterday, today, garage.inspections.small.months)
+    almanac.month_steps_keep_order(yesterday, today, garage.inspections.medium.months)
+    almanac.month_steps_keep_order(yesterday, today, garage.inspections.large.months)
+  }
+}

@@ -6,11 +6,10 @@ import io
 import system
 import zone
 import ./almanac { CalendarDate }
-import ./fleet
 import ./garage { Positive }
-import ./planner
 import ./records
 import ./report
+import ./schedule
 
 // Plans bus inspections around the pit's hours and each morning's needs.
 data Options {
@@ -47,9 +46,8 @@ fn planned_report(options: Options) -> Text {
   history = load(options.history, records.parse_history)
   readings = load(options.odometer, records.parse_readings)
   start = options.start else today()
-  buses = records.logbooks(history, readings, start).map(book => fleet.project(setup, book, start))
-  calendar = planner.calendar_for(setup, start, options.days)
-  report.render(planner.plan(setup, buses, calendar, options.days))
+  books = records.logbooks(history, readings, start)
+  report.render(schedule.plan(setup, books, start, options.days))
 }
 
 fn main() -> u8 {

@@ -2,10 +2,12 @@
 //
 // The policy can't know which visits later days will bring. So its bookings are only tentative, and
 // a second pass leaves out each one that a later visit does in time.
+part proofs/planner
+
 import ./almanac { CalendarDate }
 import ./board { Board, Duty }
 import ./fleet { Bus }
-import ./garage { Day, Garage, Positive }
+import ./garage { Day, Garage, Positive, is_calendar, is_consecutive }
 import ./levels { Level }
 import ./policy
 
@@ -123,14 +125,55 @@ fn tentative_day(garage: Garage, take buses: List<Bus>, calendar: [Day]) -> Boar
   board
 }
 
+// Whether there's a board for each of the calendar's first days, with `buses` carried through them.
+spec fn is_run(boards: [Board], garage: Garage, buses: [Bus], calendar: [Day]) -> Bool {
+  boards.size <= calendar.size and every k, board in boards {
+    is_for(board, calendar[k], garage)
+      and board.buses.size == buses.size
+      and if k == 0 {
+        board.buses == buses
+      } else {
+        follows(boards[k - 1], calendar[k - 1], garage, board.buses)
+      }
+  }
+}
+
+// The first pass. Only the duties are stored, since whole boards would double the memory.
+type Tentative { duties: List<List<Duty>>, boards: ProofOnly<List<Board>> }
+
+spec fn are_duties_of(duties: [List<Duty>], boards: [Board]) -> Bool {
+  duties.size == boards.size and every k, board in boards { duties[k] == board.duties }
+}
+
 // Each day's duties, if all that the policy asks for is booked where there's room. They run on past
 // `days`, to the due date of every bus that goes in before then, since a visit up to that date can
 // make the earlier one needless.
-fn tentative_duties(garage: Garage, buses: [Bus], calendar: [Day], days: Size) -> List<List<Duty>> {
-  claim every each in result { each.size == buses.size }
+fn tentative_plan(garage: Garage, buses: [Bus], calendar: [Day], days: Size) -> Tentative {
+  require days <= calendar.size
+  claim are_duties_of(result.duties, result.boards)
+  claim result.boards.size >= days and is_run(result.boards, garage, buses, calendar)
+  claim every board in result.boards { books_nothing_early(board, garage) }
+  claim if larger_takes_no_less(garage) {
+    every board in result.boards { books_all_due(board) }
+  }
 
   var duties = List<List<Duty>>(), morning = copy buses, end: Int = days
+  var boards: ProofOnly<List<Board>> = proof_only([])
   for k, day in calendar {
+    invariant boards.size == k and end >= days and are_duties_of(duties, boards)
+    invariant is_run(boards, garage, buses, calendar)
+    invariant morning.size == buses.size
+      and if k == 0 {
+        morning == buses
+      } else {
+        follows(boards[k - 1], calendar[k - 1], garage, morning)
+      }
+
+    invariant every board in boards { books_nothing_early(board, garage) }
+    invariant if larger_takes_no_less(garage) {
+      every board in boards { books_all_due(board) }
+    }
+
     if k >= end { break }
     board = tentative_day(garage, morning, calendar[k..])
     for i, bus in board.buses {
@@ -138,29 +181,52 @@ fn tentative_duties(garage: Garage, buses: [Bus], calendar: [Day], days: Size) -
     }
 
     duties.push(board.duties)
+    boards = proof_only(boards + [board])
     morning = next_morning(board, day, garage)
   }
 
-  duties
+  Tentative { duties, boards }
 }
 
 // Whether the bus gets this inspection, or a larger one, on any of these days.
 fn is_inspected(days: [List<Duty>], bus: Size, level: Level) -> Bool {
+  proved require every duties in days { bus < duties.size }
+  claim never panics
+  claim result == any duties in days { resets(duties[bus], level) }
+
   days.any(duties => duties[bus] is :pit(done) and done.includes(level))
 }
 
-// Whether each visit on the board is one of `tentative[0]`'s, which no later day makes needless.
-spec fn keeps_only_needed(board: Board, tentative: [List<Duty>]) -> Bool {
+// Whether a day after `tentative[0]`, which is the board's, does this inspection in time.
+spec fn is_done_later(first: Board, bus: Int, level: Level, tentative: [List<Duty>]) -> Bool {
+  any later in 1..tentative.size {
+    resets(tentative[later][bus], level)
+      and board.is_within_limits(first.buses[bus], first.day + later)
+  }
+}
+
+// Whether the board has each of `tentative[0]`'s visits that isn't needless, and no other.
+spec fn keeps_just_needed(board: Board, tentative: [List<Duty>]) -> Bool {
   every bus, duty in board.duties {
-    every days_later, duties in tentative {
-      duties.get(bus) is some(planned)
-        and if days_later == 0 {
-          duty is not :pit(_) or duty == planned
-        } else {
-          not is_needless(board, bus, days_later, planned)
-        }
+    if tentative[0][bus] is :pit(level) and not is_done_later(board, bus, level, tentative) {
+      duty == tentative[0][bus]
+    } else {
+      duty is not :pit(_)
     }
   }
+}
+
+// Whether the day has the hours and the spare buses for all these duties.
+spec fn has_room(duties: [Duty], garage: Garage, buses: [Bus], day: Day) -> Bool {
+  duties.sum(duty => duty.hours(garage.inspections)) <= day.shift.pit_hours
+    and every i, duty in duties {
+      could_run = board.is_within_limits(buses[i], day.number)
+      match duty {
+        :service => could_run
+        :pit(_) => not could_run or duties.count(each => each is :service) >= day.shift.buses_needed
+        :parked => true
+      }
+    }
 }
 
 // Books the visits in `tentative[0]`, apart from those that a later day makes needless. The hours
@@ -168,15 +234,35 @@ spec fn keeps_only_needed(board: Board, tentative: [List<Duty>]) -> Bool {
 fn final_day(garage: Garage, take buses: List<Bus>, day: Day, tentative: [List<Duty>]) -> Board {
   require tentative.size > 0
   proved require every duties in tentative { duties.size == buses.size }
+  proved require has_room(tentative[0], garage, buses, day)
+  claim never panics
   claim is_for(result, day, garage) and result.buses == old buses
-  claim keeps_only_needed(result, tentative)
+  claim keeps_just_needed(result, tentative)
 
   var board = Board.new(day.number, day.shift, garage.inspections, buses)
   for bus, duty in tentative[0] {
+    invariant is_for(board, day, garage) and board.buses == old buses
+    invariant every i, booked in board.duties {
+      if i < bus
+          and tentative[0][i] is :pit(level)
+          and not is_done_later(board, i, level, tentative) {
+        booked == tentative[0][i]
+      } else {
+        booked is not :pit(_)
+      }
+    }
+
+    invariant board.booked <= tentative[0][..bus].sum(each => each.hours(garage.inspections))
+
     :pit(level) = duty else continue
     days_left = board.buses[bus].due() - day.number
     if days_left > 0 and is_inspected(tentative[1..].first_items(days_left), bus, level) {
       continue
+    }
+
+    proof part_takes_no_longer(tentative[0], bus + 1, garage)
+    prove if board.duties[bus] is :service { board.ready > day.shift.buses_needed } by {
+      more_are_ready(board.duties, tentative[0], bus)
     }
 
     if not board.book(bus, level) { panic("a visit lost its room when others were left out") }
@@ -185,15 +271,32 @@ fn final_day(garage: Garage, take buses: List<Bus>, day: Day, tentative: [List<D
   board
 }
 
-// The calendar for a plan of `days`. It runs on past them, since the last day's visits depend on
-// the tentative ones up to `pull_days` later, and those have to be ready for a crowd after that.
+// How far the calendar runs on past a plan. The last day's visits depend on the tentative ones up
+// to `pull_days` later, and those have to be ready for a crowd after that.
+pub fn margin(garage: Garage) -> Int { garage.pull_days + policy.lookahead(garage) }
+
 pub fn calendar_for(garage: Garage, start: CalendarDate, days: Positive) -> List<Day> {
-  garage.calendar(start, Int(days) + garage.pull_days + policy.lookahead(garage))
+  claim if succeeds {
+    is_calendar(garage, start, result) and result.size == days + margin(garage)
+  }
+
+  garage.calendar(start, Int(days) + margin(garage))
+}
+
+// Whether each board has the same buses parked as the tentative one, and just its needed visits.
+spec fn is_second_pass(boards: [Board], tentative: [List<Duty>]) -> Bool {
+  boards.size <= tentative.size and every k, board in boards {
+    (every duties in tentative { duties.size == board.duties.size })
+      and keeps_just_needed(board, tentative[k..])
+      and every bus, duty in board.duties { (duty is :parked) == (tentative[k][bus] is :parked) }
+  }
 }
 
 // Returns a board for each of the calendar's first `days`.
 pub fn plan(garage: Garage, buses: [Bus], calendar: [Day], days: Size) -> List<Board> {
   require days <= calendar.size
+  proved require is_consecutive(calendar)
+  proved require every bus in buses { days == 0 or fleet.loses_no_days(bus, calendar[0], garage) }
   claim result.size == days
   claim every k, board in result { is_for(board, calendar[k], garage) }
   claim if result.size > 0 { result[0].buses == buses }
@@ -210,13 +313,29 @@ pub fn plan(garage: Garage, buses: [Bus], calendar: [Day], days: Size) -> List<B
     }
   }
 
-  tentative = tentative_duties(garage, buses, calendar, days)
+  // Only needless visits are left out, and that parks no bus.
+  claim tentative_plan(garage, buses, calendar, days) returns _
+  claim if tentative_plan(garage, buses, calendar, days) returns first_pass {
+    is_second_pass(result, first_pass.duties)
+  }
+
+  tentative = tentative_plan(garage, buses, calendar, days)
   var boards = List<Board>()
   for k in 0..days {
-    invariant every at, board in boards { keeps_only_needed(board, tentative[at..]) }
+    invariant is_run(boards, garage, buses, calendar) and is_second_pass(boards, tentative.duties)
+    invariant every at, board in boards {
+      are_in_step(board.buses, at, tentative.boards, garage, calendar)
+    }
 
     morning = if k == 0 { copy buses } else { next_morning(boards[k - 1], calendar[k - 1], garage) }
-    boards.push(final_day(garage, morning, calendar[k], tentative[k..]))
+    prove are_in_step(morning, k, tentative.boards, garage, calendar) by {
+      if k > 0 {
+        stay_in_step(boards[k - 1], k - 1, morning, tentative, garage, buses, calendar)
+      }
+    }
+
+    proof still_has_room(morning, k, tentative.boards, garage, buses, calendar)
+    boards.push(final_day(garage, morning, calendar[k], tentative.duties[k..]))
   }
 
   boards

@@ -132,7 +132,7 @@ test "only needless visits are left out, however long the plan is" (seed: u32) {
   buses = crowded_fleet(edit rng)
   pit_hours = List.filled_by(50, _ => Hours.units(200 * rng.below(6)))
   calendar = days_of(pit_hours, buses_needed: u32(rng.below(buses.size)))
-  tentative = tentative_duties(setup, buses, calendar, 20)
+  tentative = tentative_plan(setup, buses, calendar, 20).duties
   boards = plan(setup, buses, calendar, 20)
 
   one_day_calendar = calendar_for(setup, date("2027-03-01"), 1)
