@@ -292,6 +292,24 @@ spec fn is_second_pass(boards: [Board], tentative: [List<Duty>]) -> Bool {
   }
 }
 
+spec fn is_worthwhile(bus: Bus, day: Int, level: Level, garage: Garage) -> Bool {
+  bus.due() <= day + garage.pull_days
+    and bus.limits.at(level).last_day <= day + garage.pull_days + garage.fold_days
+    and every each: Level {
+      if bus.limits.at(each).last_day <= day { resets(:pit(level), each) }
+    }
+}
+
+// Whether the bus's first visit from day `k` on includes this inspection, and is on that day or no
+// later than the bus is due.
+spec fn is_done_next(boards: [Board], k: Int, bus: Int, level: Level) -> Bool {
+  any next in k..boards.size {
+    resets(boards[next].duties[bus], level)
+      and (next == k or board.is_within_limits(boards[k].buses[bus], boards[next].day))
+      and every between in k..next { boards[between].duties[bus] is :service }
+  }
+}
+
 // Returns a board for each of the calendar's first `days`.
 pub fn plan(garage: Garage, buses: [Bus], calendar: [Day], days: Size) -> List<Board> {
   require days <= calendar.size
@@ -313,10 +331,41 @@ pub fn plan(garage: Garage, buses: [Bus], calendar: [Day], days: Size) -> List<B
     }
   }
 
+  // Each visit is in good time, does all that's due, and does nothing that's far from due.
+  claim every board in result {
+    every i, duty in board.duties {
+      if duty is :pit(level) { is_worthwhile(board.buses[i], board.day, level, garage) }
+    }
+  }
+
   // Only needless visits are left out, and that parks no bus.
   claim tentative_plan(garage, buses, calendar, days) returns _
   claim if tentative_plan(garage, buses, calendar, days) returns first_pass {
     is_second_pass(result, first_pass.duties)
+  }
+
+  // For each that's left out, the bus's next visit does the job in time, unless the plan ends
+  // first.
+  claim if tentative_plan(garage, buses, calendar, days) returns first_pass {
+    every k, board in result {
+      every bus, duty in first_pass.duties[k] {
+        if duty is :pit(level) and board.buses[bus].due() < calendar[0].number + days {
+          is_done_next(result, k, bus, level)
+        }
+      }
+    }
+  }
+
+  // A bus that's due or overdue goes in, unless the tentative visits had left no room for it.
+  claim if larger_takes_no_less(garage)
+      and tentative_plan(garage, buses, calendar, days) returns first_pass {
+    every k, board in result {
+      every i, bus in board.buses {
+        if bus.due() <= board.day {
+          board.duties[i] is :pit(_) or has_no_room(first_pass.boards[k], i)
+        }
+      }
+    }
   }
 
   tentative = tentative_plan(garage, buses, calendar, days)
@@ -336,6 +385,33 @@ pub fn plan(garage: Garage, buses: [Bus], calendar: [Day], days: Size) -> List<B
 
     proof still_has_room(morning, k, tentative.boards, garage, buses, calendar)
     boards.push(final_day(garage, morning, calendar[k], tentative.duties[k..]))
+  }
+
+  prove every k, board in boards {
+    (every i, duty in board.duties {
+      if duty is :pit(level) { is_worthwhile(board.buses[i], board.day, level, garage) }
+    })
+      and if larger_takes_no_less(garage) {
+        every i, bus in board.buses {
+          if bus.due() <= board.day {
+            board.duties[i] is :pit(_) or has_no_room(tentative.boards[k], i)
+          }
+        }
+      }
+  } by {
+    keeps_the_policy(board, k, tentative, garage, buses, calendar)
+  }
+
+  prove every k, board in boards {
+    every bus, duty in tentative.duties[k] {
+      if duty is :pit(level) and board.buses[bus].due() < calendar[0].number + days {
+        is_done_next(boards, k, bus, level)
+      }
+    }
+  } by {
+    if duty is :pit(level) {
+      next_visit_does_it(boards, k, bus, level, k, tentative.duties, garage, buses, calendar)
+    }
   }
 
   boards

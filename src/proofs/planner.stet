@@ -99,3 +99,74 @@ proof fn still_has_room(
 
   claim has_room(tentative[k].duties, garage, morning, calendar[k])
 }
+
+proof fn keeps_the_policy(
+  today: Board,
+  k: Int,
+  tentative: Tentative,
+  garage: Garage,
+  buses: [Bus],
+  calendar: [Day],
+) {
+  require is_consecutive(calendar), is_run(tentative.boards, garage, buses, calendar)
+  require are_duties_of(tentative.duties, tentative.boards)
+  require are_in_step(today.buses, k, tentative.boards, garage, calendar),
+    is_for(today, calendar[k], garage)
+  require keeps_just_needed(today, tentative.duties[k..]),
+    books_nothing_early(tentative.boards[k], garage)
+  claim every i, duty in today.duties {
+    if duty is :pit(level) { is_worthwhile(today.buses[i], today.day, level, garage) }
+  }
+
+  claim if books_all_due(tentative.boards[k]) {
+    every i, bus in today.buses {
+      if bus.due() <= today.day {
+        today.duties[i] is :pit(_) or has_no_room(tentative.boards[k], i)
+      }
+    }
+  }
+}
+
+// The tentative visit on day `planned` may be left out too, but only for one that includes it.
+proof fn next_visit_does_it(
+  boards: [Board],
+  k: Int,
+  bus: Int,
+  level: Level,
+  planned: Int,
+  tentative: [List<Duty>],
+  garage: Garage,
+  buses: [Bus],
+  calendar: [Day],
+) {
+  require is_consecutive(calendar),
+    is_run(boards, garage, buses, calendar),
+    is_second_pass(boards, tentative)
+  require 0 <= k <= planned < boards.size,
+    0 <= bus < buses.size,
+    resets(tentative[planned][bus], level)
+  require planned == k or board.is_within_limits(boards[k].buses[bus], boards[planned].day)
+  require boards[k].buses[bus].due() < calendar[0].number + boards.size
+  claim is_done_next(boards, k, bus, level)
+  decreases boards.size - k
+
+  today = boards[k]
+  if today.duties[bus] is :pit(done) {
+    prove if planned > k { not resets(tentative[k..][planned - k][bus], done) }
+    prove resets(today.duties[bus], level)
+  } else if planned > k {
+    prove boards[k + 1].buses[bus].limits == today.buses[bus].limits
+    next_visit_does_it(boards, k + 1, bus, level, planned, tentative, garage, buses, calendar)
+  } else {
+    prove is_done_later(today, bus, level, tentative[k..])
+    prove every later in 1..tentative.size - k {
+      if resets(tentative[k..][later][bus], level)
+          and board.is_within_limits(today.buses[bus], today.day + later) {
+        is_done_next(boards, k, bus, level)
+      }
+    } by {
+      prove boards[k + 1].buses[bus].limits == today.buses[bus].limits
+      next_visit_does_it(boards, k + 1, bus, level, k + later, tentative, garage, buses, calendar)
+    }
+  }
+}
