@@ -254,6 +254,8 @@ pub spec fn is_reset(
   pace: Positive,
 ) -> Bool {
   limit.last_day == min(day.by_months.at(level), day.number + interval.miles / pace)
+    and limit.cause
+      == if limit.last_day == day.by_months.at(level) { Cause.months } else { Cause.miles }
 }
 
 // Resets the limits for an inspection on `day`. The bus is back in service the next morning.

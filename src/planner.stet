@@ -94,14 +94,21 @@ spec fn larger_takes_no_less(garage: Garage) -> Bool {
     <= garage.inspections.large.hours
 }
 
-fn tentative_day(garage: Garage, take buses: List<Bus>, calendar: [Day]) -> Board {
-  require calendar.size > 0
-  claim is_for(result, calendar[0], garage) and result.buses == old buses
+// The policy sees no further than this, so a longer plan can't change what it asks for on day `k`.
+fn days_ahead(garage: Garage, calendar: [Day], k: Size) -> [Day] {
+  require k < calendar.size
+
+  calendar[k..].first_items(policy.lookahead(garage) + 1)
+}
+
+fn tentative_day(garage: Garage, take buses: List<Bus>, ahead: [Day]) -> Board {
+  require ahead.size > 0
+  claim is_for(result, ahead[0], garage) and result.buses == old buses
   claim books_nothing_early(result, garage)
   claim if larger_takes_no_less(garage) { books_all_due(result) }
 
-  day = calendar[0]
-  requests = policy.requests(garage, buses, calendar)
+  day = ahead[0]
+  requests = policy.requests(garage, buses, ahead)
   var board = Board.new(day.number, day.shift, garage.inspections, buses)
   for at, request in requests {
     invariant is_for(board, day, garage) and board.buses == old buses
@@ -145,6 +152,24 @@ spec fn are_duties_of(duties: [List<Duty>], boards: [Board]) -> Bool {
   duties.size == boards.size and every k, board in boards { duties[k] == board.duties }
 }
 
+// Whether each board has the duties that the policy gives its buses, from the days just ahead of
+// it.
+spec fn are_by_policy(boards: [Board], garage: Garage, calendar: [Day]) -> Bool {
+  boards.size <= calendar.size and every k, board in boards {
+    tentative_day(garage, board.buses, days_ahead(garage, calendar, k)) returns _
+      and board.duties == tentative_day(garage, board.buses, days_ahead(garage, calendar, k)).duties
+  }
+}
+
+// Whether each bus that goes in on one of the first `days` is due before day `end`.
+spec fn are_due_before(end: Int, boards: [Board], days: Int) -> Bool {
+  every k, board in boards {
+    every i, bus in board.buses {
+      if k < days and board.duties[i] is :pit(_) { k + bus.due() - board.day < end }
+    }
+  }
+}
+
 // Each day's duties, if all that the policy asks for is booked where there's room. They run on past
 // `days`, to the due date of every bus that goes in before then, since a visit up to that date can
 // make the earlier one needless.
@@ -152,6 +177,9 @@ fn tentative_plan(garage: Garage, buses: [Bus], calendar: [Day], days: Size) -> 
   require days <= calendar.size
   claim are_duties_of(result.duties, result.boards)
   claim result.boards.size >= days and is_run(result.boards, garage, buses, calendar)
+  claim are_by_policy(result.boards, garage, calendar)
+  claim result.boards.size == calendar.size
+    or are_due_before(result.boards.size, result.boards, days)
   claim every board in result.boards { books_nothing_early(board, garage) }
   claim if larger_takes_no_less(garage) {
     every board in result.boards { books_all_due(board) }
@@ -169,13 +197,14 @@ fn tentative_plan(garage: Garage, buses: [Bus], calendar: [Day], days: Size) -> 
         follows(boards[k - 1], calendar[k - 1], garage, morning)
       }
 
+    invariant are_by_policy(boards, garage, calendar) and are_due_before(end, boards, days)
     invariant every board in boards { books_nothing_early(board, garage) }
     invariant if larger_takes_no_less(garage) {
       every board in boards { books_all_due(board) }
     }
 
     if k >= end { break }
-    board = tentative_day(garage, morning, calendar[k..])
+    board = tentative_day(garage, morning, days_ahead(garage, calendar, k))
     for i, bus in board.buses {
       if k < days and board.duties[i] is :pit(_) { end = max(end, k + bus.due() - day.number + 1) }
     }
@@ -344,6 +373,13 @@ pub fn plan(garage: Garage, buses: [Bus], calendar: [Day], days: Size) -> List<B
     is_second_pass(result, first_pass.duties)
   }
 
+  // Leaving one out never puts a due date off.
+  claim if tentative_plan(garage, buses, calendar, days) returns first_pass {
+    every k, board in result {
+      every i, bus in board.buses { bus.due() <= first_pass.boards[k].buses[i].due() }
+    }
+  }
+
   // For each that's left out, the bus's next visit does the job in time, unless the plan ends
   // first.
   claim if tentative_plan(garage, buses, calendar, days) returns first_pass {
@@ -415,4 +451,33 @@ pub fn plan(garage: Garage, buses: [Bus], calendar: [Day], days: Size) -> List<B
   }
 
   boards
+}
+
+// A day's board is the same however many days are asked for.
+pub proof fn length_changes_no_day(
+  garage: Garage,
+  buses: [Bus],
+  short: [Day],
+  long: [Day],
+  fewer: Size,
+  more: Size,
+) {
+  require 0 < fewer <= more, short.is_prefix_of(long), is_consecutive(long)
+  require short.size == fewer + margin(garage), long.size == more + margin(garage)
+  require every bus in buses { fleet.loses_no_days(bus, long[0], garage) }
+  claim if plan(garage, buses, short, fewer) returns a
+      and plan(garage, buses, long, more) returns b {
+    a == b[..fewer]
+  }
+
+  if plan(garage, buses, short, fewer) returns a and plan(garage, buses, long, more) returns b {
+    first = tentative_plan(garage, buses, short, fewer)
+    second = tentative_plan(garage, buses, long, more)
+    shared = min(min(first.boards.size, second.boards.size), fewer + garage.pull_days)
+    first_passes_agree(first.boards, second.boards, shared, garage, buses, short, long)
+    prove every k, board in a { looks_within(shared, board, k, first.duties[k]) }
+    second_passes_agree(
+      a, b, fewer, first.duties, second.duties, shared, garage, buses, short, long,
+    )
+  }
 }

@@ -144,21 +144,20 @@ pub spec fn is_timely(garage: Garage, bus: Bus, today: DayNumber, level: Level) 
     and (level == needed_level(bus, today) or level == folded_level(garage, bus, today))
 }
 
-// The requests for `calendar[0]`, in the order in which they should get the pit. Each urgent bus
+// The requests for `ahead[0]`, in the order in which they should get the pit. Each urgent bus
 // asks for what it needs before any asks for more, so that a fold doesn't take the hours that
 // another needs. What's left goes to jobs that would otherwise add to a crowd.
-pub fn requests(garage: Garage, buses: [Bus], calendar: [Day]) -> List<Request> {
-  require calendar.size > 0
+pub fn requests(garage: Garage, buses: [Bus], ahead: [Day]) -> List<Request> {
+  require ahead.size > 0
   claim every request in result {
-    buses.get(request.bus) is some(bus)
-      and is_timely(garage, bus, calendar[0].number, request.level)
+    buses.get(request.bus) is some(bus) and is_timely(garage, bus, ahead[0].number, request.level)
   }
 
   // Each bus that's due or overdue asks for what it needs, and none goes on to ask for less.
   claim every at, bus in buses {
-    if bus.due() <= calendar[0].number {
+    if bus.due() <= ahead[0].number {
       any request in result {
-        request.bus == at and request.level == needed_level(bus, calendar[0].number)
+        request.bus == at and request.level == needed_level(bus, ahead[0].number)
       }
     }
   }
@@ -169,7 +168,6 @@ pub fn requests(garage: Garage, buses: [Bus], calendar: [Day]) -> List<Request> 
     }
   }
 
-  ahead = calendar.first_items(lookahead(garage) + 1)
   jobs = next_jobs(garage, buses, ahead)
   drafted = draft(garage, rooms_after_overdue(garage, buses.size, jobs, ahead), jobs)
 

@@ -170,3 +170,100 @@ proof fn next_visit_does_it(
     }
   }
 }
+
+proof fn one_next_morning(
+  board: Board,
+  other: Board,
+  day: Day,
+  garage: Garage,
+  a: [Bus],
+  b: [Bus],
+) {
+  require board.buses == other.buses, board.duties == other.duties
+  require follows(board, day, garage, a), follows(other, day, garage, b)
+  claim a == b
+
+  prove every i, bus in a { bus == b[i] } by {
+    prove bus.limits.at(:small) == b[i].limits.at(:small)
+    prove bus.limits.at(:medium) == b[i].limits.at(:medium)
+    prove bus.limits.at(:large) == b[i].limits.at(:large)
+  }
+}
+
+proof fn first_passes_agree(
+  a: [Board],
+  b: [Board],
+  count: Int,
+  garage: Garage,
+  buses: [Bus],
+  short: [Day],
+  long: [Day],
+) {
+  require short.is_prefix_of(long),
+    0 <= count <= min(a.size, b.size),
+    count + policy.lookahead(garage) <= short.size
+  require is_run(a, garage, buses, short), are_by_policy(a, garage, short)
+  require is_run(b, garage, buses, long), are_by_policy(b, garage, long)
+  claim every k in 0..count { a[k].buses == b[k].buses and a[k].duties == b[k].duties }
+  decreases count
+
+  if count > 0 {
+    k = count - 1
+    first_passes_agree(a, b, k, garage, buses, short, long)
+    if k > 0 {
+      one_next_morning(a[k - 1], b[k - 1], long[k - 1], garage, a[k].buses, b[k].buses)
+    }
+
+    prove a[k].buses == b[k].buses
+    prove days_ahead(garage, short, k) == days_ahead(garage, long, k)
+    prove a[k].duties == b[k].duties
+  }
+}
+
+// Whether each bus that's tentatively booked on day `k` is due on one of the first `count` days.
+spec fn looks_within(count: Int, today: Board, k: Int, planned: [Duty]) -> Bool {
+  planned.size == today.buses.size and every i, bus in today.buses {
+    if planned[i] is :pit(_) { k + bus.due() - today.day < count }
+  }
+}
+
+proof fn second_passes_agree(
+  a: [Board],
+  b: [Board],
+  count: Int,
+  first: [List<Duty>],
+  second: [List<Duty>],
+  shared: Int,
+  garage: Garage,
+  buses: [Bus],
+  short: [Day],
+  long: [Day],
+) {
+  require short.is_prefix_of(long),
+    0 <= count <= min(a.size, b.size),
+    count <= shared <= min(first.size, second.size)
+  require is_run(a, garage, buses, short), is_second_pass(a, first)
+  require is_run(b, garage, buses, long), is_second_pass(b, second)
+  require every k in 0..shared { first[k] == second[k] }
+  require every k in 0..count { looks_within(shared, a[k], k, first[k]) }
+  claim every k in 0..count { a[k] == b[k] }
+  decreases count
+
+  if count > 0 {
+    k = count - 1
+    second_passes_agree(a, b, k, first, second, shared, garage, buses, short, long)
+    if k > 0 {
+      one_next_morning(a[k - 1], b[k - 1], long[k - 1], garage, a[k].buses, b[k].buses)
+    }
+
+    prove a[k].buses == b[k].buses
+    prove every i, duty in first[k] {
+      if duty is :pit(level) {
+        is_done_later(a[k], i, level, first[k..]) == is_done_later(b[k], i, level, second[k..])
+      }
+    }
+
+    prove every i, duty in a[k].duties { duty == b[k].duties[i] }
+    prove a[k].duties == b[k].duties
+  }
+}
