@@ -2,7 +2,7 @@
 import time { Date, DayNumber }
 import unicode
 import zone
-import ./board { Board }
+import ./board { Board, Duty }
 import ./fleet { Bus, Limit }
 import ./garage { Hours }
 import ./levels { Level }
@@ -73,9 +73,31 @@ fn day_heading(board: Board) -> Text {
   "{weekday_text(board.day)}  {pit}, {morning}\n"
 }
 
-fn day_list(board: Board) -> Text {
+// Whether the row names the bus, and its inspection or that it's parked.
+spec fn is_row_for(row: [Text], bus: Bus, duty: Duty) -> Bool {
+  row.size >= 2 and row[0] == bus.name and match duty {
+    :service => false
+    :parked => row[1] == "PARK"
+    :pit(level) => row[1] == level.name
+  }
+}
+
+// One row for each bus that's off the road.
+fn day_rows(board: Board) -> List<List<Text>> {
+  claim result.size == board.buses.size - board.ready
+  claim every i, duty in board.duties {
+    duty is :service or any row in result { is_row_for(row, board.buses[i], duty) }
+  }
+
   var jobs = List<List<Text>>(), parked = List<List<Text>>()
   for i, bus in board.buses {
+    invariant jobs.size + parked.size + board.duties[..i].count(duty => duty is :service) == i
+    invariant every at, duty in board.duties[..i] {
+      duty is :service
+        or (any row in jobs { is_row_for(row, board.buses[at], duty) })
+        or any row in parked { is_row_for(row, board.buses[at], duty) }
+    }
+
     match board.duties[i] {
       :service => {}
       :parked => parked.push([bus.name, "PARK", "", "OVERDUE", overdue_reason(bus, board.day)])
@@ -86,16 +108,61 @@ fn day_list(board: Board) -> Text {
     }
   }
 
-  day_heading(board) + indented_table(jobs + parked)
+  jobs + parked
 }
+
+fn day_list(board: Board) -> Text { day_heading(board) + indented_table(day_rows(board)) }
 
 // A run of days, by their positions in the plan, on which a bus is parked. `end` is the day after.
 data Stretch { bus: Size, first: Size, end: Size }
 
+spec fn is_parked(boards: [Board], day: Int, bus: Int) -> Bool {
+  0 <= day < boards.size
+    and 0 <= bus < boards[day].duties.size
+    and boards[day].duties[bus] is :parked
+}
+
+// Whether the bus is parked on all of the stretch's days, and not just before or after them.
+spec fn is_whole(stretch: Stretch, boards: [Board]) -> Bool {
+  stretch.first < stretch.end
+    and (every day in stretch.first..stretch.end { is_parked(boards, day, stretch.bus) })
+    and not is_parked(boards, stretch.first - 1, stretch.bus)
+    and not is_parked(boards, stretch.end, stretch.bus)
+}
+
+spec fn is_listed(stretches: [Stretch], day: Int, bus: Int) -> Bool {
+  any stretch in stretches { stretch.bus == bus and stretch.first <= day < stretch.end }
+}
+
 fn parked_stretches(boards: [Board]) -> List<Stretch> {
+  claim every stretch in result { is_whole(stretch, boards) }
+  claim every day, board in boards {
+    every bus, duty in board.duties {
+      if duty is :parked { is_listed(result, day, bus) }
+    }
+  }
+
   var stretches = List<Stretch>()
   for first, board in boards {
+    invariant every stretch in stretches { is_whole(stretch, boards) }
+    invariant every day, done in boards[..first] {
+      every bus, duty in done.duties {
+        if duty is :parked { is_listed(stretches, day, bus) }
+      }
+    }
+
     for bus, duty in board.duties {
+      invariant every stretch in stretches { is_whole(stretch, boards) }
+      invariant every day, done in boards[..first] {
+        every other, each in done.duties {
+          if each is :parked { is_listed(stretches, day, other) }
+        }
+      }
+
+      invariant every other, each in board.duties[..bus] {
+        if each is :parked { is_listed(stretches, first, other) }
+      }
+
       if duty is not :parked or (first > 0 and boards[first - 1].duties[bus] is :parked) {
         continue
       }
@@ -109,7 +176,25 @@ fn parked_stretches(boards: [Board]) -> List<Stretch> {
   stretches
 }
 
+// Whether the row names the stretch's bus, its first day, and the day after it if the plan has
+// that.
+spec fn tells_of(row: [Text], stretch: Stretch, boards: [Board]) -> Bool {
+  row.size >= 3
+    and boards.get(stretch.first) is some(first)
+    and first.buses.get(stretch.bus) is some(bus)
+    and row[0] == bus.name
+    and row[1] == "from {weekday_text(first.day)}"
+    and row[2]
+      == if boards.get(stretch.end) is some(next) {
+        "until its inspection on {weekday_text(next.day)}"
+      } else {
+        "with no room for it in this plan"
+      }
+}
+
 fn stretch_row(boards: [Board], stretch: Stretch) -> List<Text> {
+  claim tells_of(result, stretch, boards)
+
   board = boards[stretch.first]
   bus = board.buses[stretch.bus]
   until = if boards.get(stretch.end) is some(next) {
@@ -121,8 +206,31 @@ fn stretch_row(boards: [Board], stretch: Stretch) -> List<Text> {
   [bus.name, "from {weekday_text(board.day)}", until, overdue_reason(bus, board.day)]
 }
 
+fn parking_rows(boards: [Board]) -> List<List<Text>> {
+  // Each day on which a bus is parked is in some row, and no row has any other day.
+  claim every day, board in boards {
+    every bus, duty in board.duties {
+      if duty is :parked {
+        any row in result {
+          any stretch: Stretch {
+            tells_of(row, stretch, boards)
+              and stretch.bus == bus
+              and stretch.first <= day < stretch.end
+          }
+        }
+      }
+    }
+  }
+
+  claim every row in result {
+    any stretch: Stretch { tells_of(row, stretch, boards) and is_whole(stretch, boards) }
+  }
+
+  parked_stretches(boards).map(stretch => stretch_row(boards, stretch))
+}
+
 fn buses_to_park(boards: [Board]) -> Text {
-  rows = parked_stretches(boards).map(stretch => stretch_row(boards, stretch))
+  rows = parking_rows(boards)
   "BUSES TO PARK\n" + if rows.is_empty() { "  none\n" } else { indented_table(rows) }
 }
 
