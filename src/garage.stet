@@ -44,7 +44,7 @@ fn Week.on(self, weekday: Weekday) -> Shift {
 }
 
 // A date's own shift if it has one, and otherwise its weekday's.
-spec fn shift_for(garage: Garage, date: Date) -> Shift {
+pub spec fn shift_for(garage: Garage, date: Date) -> Shift {
   week = garage.week
   from_monday = [week.mon, week.tue, week.wed, week.thu, week.fri, week.sat, week.sun]
   garage.special_days.get(date) else from_monday[time.weekday_of(date) - 1]

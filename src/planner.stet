@@ -16,7 +16,7 @@ spec fn is_for(board: Board, day: Day, garage: Garage) -> Bool {
 }
 
 // The nesting rule, spelled out apart from `Level.includes`.
-spec fn resets(duty: Duty, level: Level) -> Bool {
+pub spec fn resets(duty: Duty, level: Level) -> Bool {
   match duty {
     :pit(:large) => true
     :pit(:medium) => level is :medium | :small
@@ -339,6 +339,34 @@ spec fn is_done_next(boards: [Board], k: Int, bus: Int, level: Level) -> Bool {
   }
 }
 
+pub spec fn has_earned_limits(
+  bus: Bus,
+  at_first: Bus,
+  earlier: [Board],
+  i: Int,
+  garage: Garage,
+  calendar: [Day],
+) -> Bool {
+  bus.name == at_first.name
+    and bus.daily_miles == at_first.daily_miles
+    and earlier.size <= calendar.size
+    and every level: Level {
+      limit = bus.limits.at(level)
+      limit == at_first.limits.at(level) or any k, board in earlier {
+        i >= 0
+          and i < board.duties.size
+          and resets(board.duties[i], level)
+          and fleet.is_reset(
+            limit,
+            level,
+            calendar[k],
+            garage.inspections.at(level),
+            bus.daily_miles,
+          )
+      }
+    }
+}
+
 // Returns a board for each of the calendar's first `days`.
 pub fn plan(garage: Garage, buses: [Bus], calendar: [Day], days: Size) -> List<Board> {
   require days <= calendar.size
@@ -349,6 +377,13 @@ pub fn plan(garage: Garage, buses: [Bus], calendar: [Day], days: Size) -> List<B
   claim if result.size > 0 { result[0].buses == buses }
   claim every k in 1..result.size {
     follows(result[k - 1], calendar[k - 1], garage, result[k].buses)
+  }
+
+  // So each due date is the one that the bus began with, or comes from a visit that includes it.
+  claim every k, board in result {
+    every i, bus in board.buses {
+      has_earned_limits(bus, buses[i], result[..k], i, garage, calendar)
+    }
   }
 
   // No visit is made needless by the bus's next one, or by any after that.
@@ -450,6 +485,14 @@ pub fn plan(garage: Garage, buses: [Bus], calendar: [Day], days: Size) -> List<B
     }
   }
 
+  prove every k, board in boards {
+    every i, bus in board.buses {
+      has_earned_limits(bus, buses[i], boards[..k], i, garage, calendar)
+    }
+  } by {
+    limits_are_earned(boards, k, i, garage, buses, calendar)
+  }
+
   boards
 }
 
@@ -457,12 +500,14 @@ pub fn plan(garage: Garage, buses: [Bus], calendar: [Day], days: Size) -> List<B
 pub proof fn length_changes_no_day(
   garage: Garage,
   buses: [Bus],
+  start: CalendarDate,
   short: [Day],
   long: [Day],
   fewer: Size,
   more: Size,
 ) {
-  require 0 < fewer <= more, short.is_prefix_of(long), is_consecutive(long)
+  require 0 < fewer <= more, is_calendar(garage, start, short), is_calendar(garage, start, long)
+  require is_consecutive(short), is_consecutive(long)
   require short.size == fewer + margin(garage), long.size == more + margin(garage)
   require every bus in buses { fleet.loses_no_days(bus, long[0], garage) }
   claim if plan(garage, buses, short, fewer) returns a
@@ -471,6 +516,8 @@ pub proof fn length_changes_no_day(
   }
 
   if plan(garage, buses, short, fewer) returns a and plan(garage, buses, long, more) returns b {
+    prove every k, day in short { day == long[k] }
+    prove short.is_prefix_of(long)
     first = tentative_plan(garage, buses, short, fewer)
     second = tentative_plan(garage, buses, long, more)
     shared = min(min(first.boards.size, second.boards.size), fewer + garage.pull_days)

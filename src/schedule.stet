@@ -1,8 +1,12 @@
 // From the garage's records to its plan.
+import time { Date, epoch_day }
 import ./almanac { CalendarDate }
 import ./board { Board }
 import ./fleet { Bus }
-import ./garage { Garage, Positive, calendar_is_consecutive }
+import ./garage {
+  Day, Garage, Positive, calendar_is_consecutive, is_calendar, is_consecutive, shift_for,
+}
+import ./levels { Level }
 import ./planner
 import ./records { Logbook }
 
@@ -15,9 +19,80 @@ fn project_all(garage: Garage, books: [Logbook], start: CalendarDate) -> List<Bu
   books.map(book => fleet.project(garage, book, start))
 }
 
+// Whether an inspection of this size or larger, on record or in the plan, lets bus `i` finish day
+// `k` within both its months and its miles. This goes by the odometer, and not by any due date.
+spec fn is_inspected_for(
+  boards: [Board],
+  k: Int,
+  i: Int,
+  level: Level,
+  garage: Garage,
+  book: Logbook,
+) -> Bool {
+  day = boards[k].day
+  pace = boards[0].buses[i].daily_miles
+  interval = garage.inspections.at(level)
+  (any service in book.services {
+    service.inspection.includes(level) and fleet.is_covered(day, service, interval, book, pace)
+  })
+    or any visit in boards[..k] {
+      visit.duties.get(i) is some(duty)
+        and planner.resets(duty, level)
+        and day <= almanac.month_step(time.date_of_epoch_day(visit.day), interval.months)
+        and (day - visit.day) * pace <= interval.miles
+    }
+}
+
 pub fn plan(garage: Garage, books: [Logbook], start: CalendarDate, days: Positive) -> List<Board> {
   proved require every book in books { records.is_past(book.services, book.readings, start) }
   claim if succeeds { result.size == days }
+
+  // Each board has its own date's pit hours and needs, and the whole fleet.
+  claim if succeeds {
+    every k, board in result {
+      board.day == epoch_day(start) + k
+        and board.shift == shift_for(garage, time.date_of_epoch_day(board.day))
+        and board.inspections == garage.inspections
+        and board.buses.size == books.size
+        and every i, bus in board.buses { bus.name == books[i].bus }
+    }
+  }
+
+  // It's the planner's plan, from the due dates that the records give.
+  claim if succeeds {
+    every i, bus in result[0].buses { fleet.is_projected(bus, garage, books[i], start) }
+  }
+
+  claim if succeeds {
+    any calendar: List<Day> {
+      is_calendar(garage, start, calendar)
+        and is_consecutive(calendar)
+        and calendar.size == days + planner.margin(garage)
+        and (every bus in result[0].buses { fleet.loses_no_days(bus, calendar[0], garage) })
+        and planner.plan(garage, result[0].buses, calendar, days) returns _
+        and result == planner.plan(garage, result[0].buses, calendar, days)
+    }
+  }
+
+  // No bus is in service without each of its inspections.
+  claim if succeeds {
+    every k, board in result {
+      every i, duty in board.duties {
+        every level: Level {
+          if duty is :service { is_inspected_for(result, k, i, level, garage, books[i]) }
+        }
+      }
+    }
+  }
+
+  // A parked bus only gets back on the road by way of the pit.
+  claim if succeeds {
+    every k in 1..result.size {
+      every i, duty in result[k].duties {
+        if duty is :service { result[k - 1].duties[i] is not :parked }
+      }
+    }
+  }
 
   buses = project_all(garage, books, start)
   calendar = planner.calendar_for(garage, start, days)
@@ -26,5 +101,45 @@ pub fn plan(garage: Garage, books: [Logbook], start: CalendarDate, days: Positiv
     fleet.projected_bus_loses_no_days(bus, garage, books[i], start, calendar[0])
   }
 
-  planner.plan(garage, buses, calendar, days)
+  boards = planner.plan(garage, buses, calendar, days)
+  prove every k, board in boards {
+    every i, duty in board.duties {
+      every level: Level {
+        if duty is :service { is_inspected_for(boards, k, i, level, garage, books[i]) }
+      }
+    }
+  } by {
+    due_dates_are_safe(boards, k, i, level, garage, books[i], start, calendar)
+  }
+
+  boards
+}
+
+proof fn due_dates_are_safe(
+  boards: [Board],
+  k: Int,
+  i: Int,
+  level: Level,
+  garage: Garage,
+  book: Logbook,
+  start: Date,
+  calendar: [Day],
+) {
+  require is_calendar(garage, start, calendar), 0 <= k < boards.size <= calendar.size
+  require every at, board in boards {
+    board.day == calendar[at].number and 0 <= i < board.buses.size
+  }
+
+  require fleet.is_projected(boards[0].buses[i], garage, book, start),
+    records.is_past(book.services, book.readings, start)
+  require planner.has_earned_limits(
+    boards[k].buses[i],
+    boards[0].buses[i],
+    boards[..k],
+    i,
+    garage,
+    calendar,
+  )
+  require boards[k].day <= boards[k].buses[i].limits.at(level).last_day
+  claim is_inspected_for(boards, k, i, level, garage, book)
 }

@@ -267,3 +267,18 @@ proof fn second_passes_agree(
     prove a[k].duties == b[k].duties
   }
 }
+
+proof fn limits_are_earned(
+  boards: [Board],
+  k: Int,
+  i: Int,
+  garage: Garage,
+  buses: [Bus],
+  calendar: [Day],
+) {
+  require is_run(boards, garage, buses, calendar), 0 <= k < boards.size, 0 <= i < buses.size
+  claim has_earned_limits(boards[k].buses[i], buses[i], boards[..k], i, garage, calendar)
+  decreases k
+
+  if k > 0 { limits_are_earned(boards, k - 1, i, garage, buses, calendar) }
+}
