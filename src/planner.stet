@@ -372,6 +372,7 @@ pub fn plan(garage: Garage, buses: [Bus], calendar: [Day], days: Size) -> List<B
   require days <= calendar.size
   proved require is_consecutive(calendar)
   proved require every bus in buses { days == 0 or fleet.loses_no_days(bus, calendar[0], garage) }
+  claim never panics
   claim result.size == days
   claim every k, board in result { is_for(board, calendar[k], garage) }
   claim if result.size > 0 { result[0].buses == buses }

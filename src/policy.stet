@@ -70,13 +70,18 @@ fn next_jobs(garage: Garage, buses: [Bus], ahead: [Day]) -> List<Job> {
 
 // What each day has left once the overdue buses have had the first hours that fit them. Each is off
 // the road until then.
-fn rooms_after_overdue(garage: Garage, fleet_size: Int, jobs: [Job], ahead: [Day]) -> List<Room> {
+fn rooms_after_overdue(garage: Garage, fleet_size: Size, jobs: [Job], ahead: [Day]) -> List<Room> {
+  claim never panics
+  claim result.size == ahead.size
+
   var rooms = ahead.map(day => Room {
     hours: day.shift.pit_hours,
     spare_buses: fleet_size - day.shift.buses_needed,
   })
 
-  for job in jobs {
+  for done, job in jobs {
+    invariant every room in rooms { room.spare_buses >= -(1 << 32) - done }
+
     if job.due >= 0 { break }
     hours = garage.hours_for(job.needed)
     for edit room in rooms {
@@ -93,6 +98,9 @@ fn rooms_after_overdue(garage: Garage, fleet_size: Int, jobs: [Job], ahead: [Day
 
 // The last day that has room for the job at this level, without making it late or too early.
 fn latest_room(garage: Garage, rooms: [Room], job: Job, level: Level) -> Int? {
+  proved require 0 <= job.due < rooms.size
+  claim never panics
+
   hours = garage.hours_for(level)
   for day in reverse max(job.due - garage.pull_days, 0)..job.due + 1 {
     if rooms[day].hours >= hours and rooms[day].spare_buses > 0 { return day }
@@ -102,6 +110,9 @@ fn latest_room(garage: Garage, rooms: [Room], job: Job, level: Level) -> Int? {
 }
 
 fn reserve(garage: Garage, edit rooms: [Room], job: Job, level: Level) -> Int? {
+  proved require 0 <= job.due < rooms.size
+  claim never panics
+
   day = try latest_room(garage, rooms, job, level)
   rooms[day].hours -= garage.hours_for(level)
   rooms[day].spare_buses -= 1
@@ -113,6 +124,8 @@ fn reserve(garage: Garage, edit rooms: [Room], job: Job, level: Level) -> Int? {
 data Draft { days: List<Int>, crowded_until: Int }
 
 fn draft(garage: Garage, open_rooms: [Room], jobs: [Job]) -> Draft {
+  proved require every job in jobs { job.due < open_rooms.size }
+  claim never panics
   claim result.days.size == jobs.size
   claim every i, day in result.days { 0 <= day <= max(jobs[i].due, 0) }
 

@@ -39,31 +39,85 @@ class Bus:
     def past_odometer(self, day):
         return 500_000 - self.pace * (self.start - day).days
 
+    def readings(self, rng):
+        days = [self.start - DAY * rng.randint(0, 5), self.start - DAY * 40]
+        return [(day, self.past_odometer(day)) for day in days]
+
     def inspect(self, level, day, odometer):
         included = LEVELS[: LEVELS.index(level) + 1]
         self.resets = self.resets | {each: (day, odometer) for each in included}
 
     def may_run(self, garage, day, odometer):
         """Whether it would end `day` within every limit, if it began the day at `odometer`."""
-        for level, interval in garage["inspections"].items():
-            if level not in self.resets:
-                return False
-            done, done_at = self.resets[level]
-            months = (day.year - done.year) * 12 + day.month - done.month
-            if (months, day.day) > (interval["months"], done.day):
-                return False
-            if odometer + self.pace - done_at > interval["miles"]:
-                return False
-        return True
+        return not any(self.overrun(garage, level, day, odometer) for level in LEVELS)
+
+    def overrun(self, garage, level, day, odometer):
+        """Which of this inspection's limits it would end `day` past, if any."""
+        if level not in self.resets:
+            return "record"
+        interval, (done, done_at) = garage["inspections"][level], self.resets[level]
+        months = (day.year - done.year) * 12 + day.month - done.month
+        if (months, day.day) > (interval["months"], done.day):
+            return "months"
+        if odometer + self.pace - done_at > interval["miles"]:
+            return "miles"
+        return None
+
+
+class UnevenBus(Bus):
+    """It has busy, quiet and idle spells, and any number of readings and of each inspection."""
+
+    def __init__(self, rng, name, garage, start, lateness):
+        self.name = name
+
+        # The odometer on each morning, by how many days that is before the start.
+        age = rng.choice([0, 1, 10, 27, 28, 29, 100, 400, 400, 400])
+        mornings, usual = [500_000], 0
+        for _ in range(age):
+            usual = rng.choice([0, 30, 120, 200]) if rng.random() < 0.1 else usual
+            mornings.append(mornings[-1] - rng.randint(usual // 2, usual))
+
+        def record(days_ago):
+            """A date and its miles, which may be from any time of that day."""
+            miles = rng.randint(mornings[days_ago], mornings[max(days_ago - 1, 0)])
+            return start - DAY * days_ago, miles
+
+        self.history = []
+        for level in LEVELS if age > 0 else []:
+            interval = garage["inspections"][level]
+            recent = min(interval["months"] * 28, interval["miles"] // 100) * lateness
+            oldest = [recent] * rng.choice([0, 1, 1, 1, 2]) + [age] * rng.randint(0, 3)
+            for days_ago in [rng.randint(1, min(age, int(each))) for each in oldest]:
+                # A second inspection on the same day may have more miles or fewer.
+                for size in [level, rng.choice(LEVELS)][: rng.choice([1, 1, 1, 2])]:
+                    day, miles = record(days_ago)
+                    self.history.append((day, size, miles))
+
+        # The latest may be old, and the others are often just either side of four weeks before it.
+        latest = rng.choice([0, 0, 1, 3, 20])
+        gaps = [0] + rng.choices([0, 1, 7, 27, 28, 28, 29, 60], k=rng.randint(0, 5))
+        self.odometer_rows = [record(min(latest + gap, age)) for gap in gaps]
+
+        known = sorted(self.odometer_rows + [(day, miles) for day, _, miles in self.history])
+        last_day, last_miles = known[-1]
+        old_enough = [(day, miles) for day, miles in known if (last_day - day).days >= 28]
+        base_day, base_miles = max(old_enough, default=known[0])
+        self.pace = garage["min_daily_miles"]
+        while base_day < last_day and self.pace * (last_day - base_day).days < last_miles - base_miles:
+            self.pace += 1
+
+        self.odometer = last_miles + self.pace * (start - last_day).days
+        self.resets = {}
+        for done, level, odometer in sorted(self.history, key=lambda row: (row[0], row[2])):
+            self.inspect(level, done, odometer)
+
+    def readings(self, rng):
+        return self.odometer_rows
 
 
 def run(rng, garage, buses, start, days):
     history = [f"{bus.name},{d},{level},{miles}" for bus in buses for d, level, miles in bus.history]
-    readings = [
-        f"{bus.name},{day},{bus.past_odometer(day)}"
-        for bus in buses
-        for day in [start - DAY * rng.randint(0, 5), start - DAY * 40]
-    ]
+    readings = [f"{bus.name},{day},{miles}" for bus in buses for day, miles in bus.readings(rng)]
     for name, header, rows in [
         ("history.csv", "bus,date,inspection,odometer", history),
         ("odometer.csv", "bus,date,odometer", readings),
@@ -100,8 +154,26 @@ def read_plan(text):
     return days, parked
 
 
+def check_due_dates(garage, buses, start, text):
+    """Checks each bus's printed pace and due dates against its records."""
+    rows = [re.split(r"  +", line.strip()) for line in text.split("\n\n")[-1].splitlines()[2:]]
+    assert [row[:2] for row in rows] == [[bus.name, str(bus.pace)] for bus in buses]
+    for bus, row in zip(buses, rows):
+
+        def overrun(level, day):
+            return bus.overrun(garage, level, day, bus.odometer + bus.pace * (day - start).days)
+
+        for level, cell in zip(LEVELS, row[2:], strict=True):
+            assert (cell == "none on record") == (level not in bus.resets), row
+            if level in bus.resets:
+                due, cause = date.fromisoformat(cell.split()[0]), cell.split()[2]
+                assert due == bus.resets[level][0] or not overrun(level, due), row
+                assert overrun(level, due + DAY) == cause, row
+
+
 def replay(garage, buses, start, day_count, text):
     """Checks every rule on every day, and returns the days on which a bus was parked."""
+    check_due_dates(garage, buses, start, text)
     days, listed_as_parked = read_plan(text)
     assert list(days) == [start + DAY * n for n in range(day_count)]
     hours = {level: each["hours"] for level, each in garage["inspections"].items()}
@@ -110,7 +182,10 @@ def replay(garage, buses, start, day_count, text):
     for day, (heading, duties) in days.items():
         shift = garage["special_days"].get(str(day), garage["week"][WEEK[day.weekday()]])
         ready = len(buses) - len(duties)
-        assert sum(hours.get(duty, 0) for duty in duties.values()) <= shift["pit_hours"], heading
+        booked = sum(hours.get(duty, 0) for duty in duties.values())
+        assert booked <= shift["pit_hours"], heading
+        pit = f"{booked:g} of {shift['pit_hours']:g} h" if shift["pit_hours"] else "closed"
+        assert heading.startswith(f"{WEEK[day.weekday()].title()} {day}  pit {pit},"), heading
         assert f" {ready} ready for {shift['buses_needed']} needed" in heading, heading
         assert ("SHORT" in heading) == (ready < shift["buses_needed"]), heading
 
@@ -187,8 +262,8 @@ def busy_garage(size):
     }
 
 
-def check_garage(rng, garage, size, start, lateness):
-    buses = [Bus(rng, str(n), garage, start, lateness) for n in range(size)]
+def check_garage(rng, garage, size, start, lateness, kind=Bus):
+    buses = [kind(rng, str(n), garage, start, lateness) for n in range(size)]
     text = run(rng, garage, buses, start, 90)
     replay(garage, buses, start, 90, text)
 
@@ -203,6 +278,12 @@ for seed in range(100):
     rng = random.Random(seed)
     size, start = rng.randint(1, 25), date(2027, 1, 1) + DAY * rng.randint(0, 500)
     check_garage(rng, random_garage(rng, size, start), size, start, lateness=1.3)
+
+for seed in range(50):
+    print("uneven buses, seed", seed)
+    rng = random.Random(seed)
+    size, start = rng.randint(1, 25), date(2027, 1, 1) + DAY * rng.randint(0, 500)
+    check_garage(rng, random_garage(rng, size, start), size, start, lateness=1.3, kind=UnevenBus)
 
 # A large inspection takes this pit's whole day, so folds are often crowded out.
 for seed in range(30):
