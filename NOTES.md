@@ -27,4 +27,4 @@
 - Work is done as late as it fits. It's pulled earlier only because later days are closed or crowded, and not to even out the mechanics' load.
 - Leaving out a needless visit changes no other booking, and parks no bus. The later visit does both jobs, even if their due dates are more than `fold_days` apart.
 - A plan doesn't know what earlier plans booked. One that starts on a later day may split a visit that an earlier plan had left to do both jobs.
-- Overdue buses get the pit first, the longest overdue first, and a job that doesn't fit lets a shorter one past. A bus with no record counts as one day overdue.
+- Overdue buses get the pit first, the longest overdue first and then the shortest job, and a job that doesn't fit lets a shorter one past. A bus with no record counts as one day overdue.

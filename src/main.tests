@@ -22,6 +22,13 @@ test "the example's plan" with scenarios {
   })
 }
 
+test "a plan covers 28 days by default" with scenarios {
+  with_example(() => {
+    printed = run_command("garage history odometer --start 2027-01-07").stdout
+    expect printed.starts_with("PIT PLAN, Thu 2027-01-07 to Wed 2027-02-03\n")
+  })
+}
+
 test "bad input is refused, with its place and no plan" with scenarios {
   with_example(() => {
     expect run_command("garage history x") == refusal(`"x": no such file or folder`)

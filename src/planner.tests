@@ -1,5 +1,5 @@
 import random
-import ./garage { Hours }
+import ./garage { Hours, Shift }
 import ./helpers { bus_due, date, days_of, example_garage }
 
 // A word for each bus, with a letter for each day: S, M or L in the pit, p if parked, or a dot. The
@@ -43,6 +43,10 @@ test "overdue buses are parked until there's room, and the longest overdue goes 
   expect planned([bus_due(-1), bus_due(-5), bus_due(-3)], days_of([0, 2, 2, 2])) == "pppS pS.. ppS."
 }
 
+test "of two buses that are equally overdue, the shorter job goes first" {
+  expect planned([bus_due(50, large: -1), bus_due(-1)], days_of([8, 8])) == "pL S."
+}
+
 test "an overdue bus gets all that it's overdue for, or waits" {
   expect planned([bus_due(-9, large: -1)], days_of([6, 6, 8, 8])) == "ppL."
 }
@@ -84,6 +88,11 @@ test "no job is pulled more than 7 days" {
   expect planned([bus_due(8)], days_of([8, 0, 0, 0, 0, 0, 0, 0, 0, 0, 8])) == ".........pS"
 }
 
+test "a job moves up a week to free the only day that suits one due in two weeks" {
+  calendar = days_of([2, 0, 0, 0, 0, 0, 0, 2, 0, 0, 0, 0, 0, 0, 0, 0])
+  expect planned([bus_due(7), bus_due(14)], calendar) == "S............... .......S........"
+}
+
 test "small jobs move up to clear the one day that fits a large one" {
   buses = [bus_due(50, large: 1), bus_due(2), bus_due(2)]
   expect planned(buses, days_of([4, 8, 0])) == ".L. S.. S.."
@@ -95,6 +104,12 @@ test "other jobs move up to keep a fold whole" {
 
 test "jobs move out of the way of an overdue bus" {
   expect planned([bus_due(50, large: -1), bus_due(1)], days_of([4, 8, 8])) == "pL. S.."
+}
+
+test "a job moves up if a parked bus will leave its day without a spare" {
+  var calendar = days_of([4, 4, 8])
+  calendar[1].shift = Shift { pit_hours: 4, buses_needed: 1 }
+  expect planned([bus_due(50, large: -1), bus_due(1)], calendar) == "ppL S.."
 }
 
 test "a job that could never fit doesn't bring others forward" {
@@ -125,7 +140,6 @@ fn crowded_fleet(edit rng: random.Rng) -> List<Bus> {
   })
 }
 
-// The claims would still hold if the second pass left out every visit.
 test "only needless visits are left out, however long the plan is" (seed: u32) {
   var rng = random.new(seed)
   setup = Garage { ..example_garage(), fold_days: u32(7 * rng.below(3)) }

@@ -19,9 +19,15 @@ test "a day lists its jobs, and then its parked buses" {
     """
 }
 
+test "a parked bus's reason has what's overdue, and not what's only due today" {
+  expect overdue_reason(bus_due(8, medium: 9, large: 10), 10)
+    == "small due 1970-01-09 by months, with medium due 1970-01-10 by months"
+}
+
 test "a morning without enough buses is marked" {
   expect day_list(board_of([bus_due(20)], 0, 3))
     == "Sun 1970-01-11  pit closed, 1 ready for 3 needed, SHORT BY 2\n"
+  expect day_list(board_of([bus_due(20)], 0, 30)).ends_with("SHORT BY 29\n")
 }
 
 fn planned(buses: [Bus], pit_hours: [Hours]) -> List<Board> {
