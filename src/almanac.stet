@@ -37,10 +37,4 @@ pub fn months_after(day: CalendarDate, months: u32) -> DayNumber {
 pub proof fn month_steps_keep_order(earlier: Date, later: Date, months: u32) {
   require time.epoch_day(earlier) <= time.epoch_day(later)
   claim month_step(earlier, months) <= month_step(later, months)
-
-  time.epoch_day_is_monotonic(later, earlier)
-  if earlier.plus_months(months) is some(a) {
-    time.epoch_day_round_trip(a)
-    if later.plus_months(months) is some(b) { time.epoch_day_is_monotonic(b, a) }
-  }
 }

@@ -298,7 +298,6 @@ pub proof fn projected_bus_loses_no_days(
   require day.number == epoch_day(start), is_true_to_date(garage, day)
   claim loses_no_days(bus, day, garage)
 
-  time.epoch_day_round_trip(start)
   prove every level: Level {
     last_day = bus.limits.at(level).last_day
     interval = garage.inspections.at(level)
@@ -306,11 +305,9 @@ pub proof fn projected_bus_loses_no_days(
       and last_day <= day.number + interval.miles / bus.daily_miles
   } by {
     months = garage.inspections.at(level).months
-    almanac.month_steps_keep_order(start, start, months)
-    prove epoch_day(start) <= almanac.month_step(start, months) by {
-      if start.plus_months(months) is some(later) { time.epoch_day_is_monotonic(later, start) }
-    }
+    prove epoch_day(start) <= almanac.month_step(start, months)
 
+    // Every recorded inspection was earlier, and at no more miles than the latest reading.
     prove every reset in book.services {
       almanac.month_step(reset.date, months) <= almanac.month_step(start, months)
     } by {

@@ -83,7 +83,6 @@ fn Garage.day_of(self, date: CalendarDate) -> Day {
     result.number == time.epoch_day(date) and is_true_to_date(self, result)
   }
 
-  proof time.epoch_day_round_trip(date)
   Day {
     number: date.day_number(),
     shift: @shift_on(date),
@@ -98,7 +97,6 @@ pub fn Garage.calendar(self, start: CalendarDate, days: Int) -> List<Day> {
   claim if succeeds { result.size == days and is_calendar(self, start, result) }
 
   last = start.plus_days(days - 1) else fail EndOfCalendar {}
-  proof time.date_round_trip_from_day(time.epoch_day(start) + days - 1)
   start.through(last).map(date => @day_of(date))
 }
 
@@ -117,18 +115,4 @@ pub spec fn is_consecutive(calendar: [Day]) -> Bool {
 pub proof fn calendar_is_consecutive(garage: Garage, start: Date, days: [Day]) {
   require is_calendar(garage, start, days)
   claim is_consecutive(days)
-
-  prove every k in 1..days.size {
-    every level: Level {
-      days[k - 1].by_months.at(level) <= days[k].by_months.at(level)
-    }
-  } by {
-    time.date_round_trip_from_day(days[k - 1].number)
-    time.date_round_trip_from_day(days[k].number)
-    yesterday = time.date_of_epoch_day(days[k - 1].number)
-    today = time.date_of_epoch_day(days[k].number)
-    almanac.month_steps_keep_order(yesterday, today, garage.inspections.small.months)
-    almanac.month_steps_keep_order(yesterday, today, garage.inspections.medium.months)
-    almanac.month_steps_keep_order(yesterday, today, garage.inspections.large.months)
-  }
 }

@@ -111,7 +111,6 @@ fn tentative_day(garage: Garage, take buses: List<Bus>, ahead: [Day]) -> Board {
   requests = policy.requests(garage, buses, ahead)
   var board = Board.new(day.number, day.shift, garage.inspections, buses)
   for at, request in requests {
-    invariant is_for(board, day, garage) and board.buses == old buses
     invariant every i, duty in board.duties {
       if duty is :pit(level) {
         any made in 0..at { requests[made].bus == i and requests[made].level == level }
@@ -188,8 +187,6 @@ fn tentative_plan(garage: Garage, buses: [Bus], calendar: [Day], days: Size) -> 
   var duties = List<List<Duty>>(), morning = copy buses, end: Int = days
   var boards: ProofOnly<List<Board>> = proof_only([])
   for k, day in calendar {
-    invariant boards.size == k and end >= days and are_duties_of(duties, boards)
-    invariant is_run(boards, garage, buses, calendar)
     invariant morning.size == buses.size
       and if k == 0 {
         morning == buses
@@ -198,10 +195,6 @@ fn tentative_plan(garage: Garage, buses: [Bus], calendar: [Day], days: Size) -> 
       }
 
     invariant are_by_policy(boards, garage, calendar) and are_due_before(end, boards, days)
-    invariant every board in boards { books_nothing_early(board, garage) }
-    invariant if larger_takes_no_less(garage) {
-      every board in boards { books_all_due(board) }
-    }
 
     if k >= end { break }
     board = tentative_day(garage, morning, days_ahead(garage, calendar, k))

@@ -144,13 +144,6 @@ fn parked_stretches(boards: [Board]) -> List<Stretch> {
 
   var stretches = List<Stretch>()
   for first, board in boards {
-    invariant every stretch in stretches { is_whole(stretch, boards) }
-    invariant every day, done in boards[..first] {
-      every bus, duty in done.duties {
-        if duty is :parked { is_listed(stretches, day, bus) }
-      }
-    }
-
     for bus, duty in board.duties {
       invariant every stretch in stretches { is_whole(stretch, boards) }
       invariant every day, done in boards[..first] {

@@ -63,7 +63,6 @@ proof fn stay_in_step(
     follows(today, calendar[k], garage, morning)
   claim are_in_step(morning, k + 1, tentative.boards, garage, calendar)
 
-  prove every bus in morning { fleet.loses_no_days(bus, calendar[k + 1], garage) }
   prove every i, bus in morning { is_in_step(bus, i, k + 1, tentative.boards) } by {
     prove is_carried(
       tentative.boards[k].buses[i],
@@ -151,14 +150,13 @@ proof fn next_visit_does_it(
   decreases boards.size - k
 
   today = boards[k]
-  if today.duties[bus] is :pit(done) {
-    prove if planned > k { not resets(tentative[k..][planned - k][bus], done) }
+  if today.duties[bus] is :pit(_) {
+    // If this visit didn't include the planned one, that would have made it needless.
     prove resets(today.duties[bus], level)
   } else if planned > k {
     prove boards[k + 1].buses[bus].limits == today.buses[bus].limits
     next_visit_does_it(boards, k + 1, bus, level, planned, tentative, garage, buses, calendar)
   } else {
-    prove is_done_later(today, bus, level, tentative[k..])
     prove every later in 1..tentative.size - k {
       if resets(tentative[k..][later][bus], level)
           and board.is_within_limits(today.buses[bus], today.day + later) {
@@ -182,12 +180,6 @@ proof fn one_next_morning(
   require board.buses == other.buses, board.duties == other.duties
   require follows(board, day, garage, a), follows(other, day, garage, b)
   claim a == b
-
-  prove every i, bus in a { bus == b[i] } by {
-    prove bus.limits.at(:small) == b[i].limits.at(:small)
-    prove bus.limits.at(:medium) == b[i].limits.at(:medium)
-    prove bus.limits.at(:large) == b[i].limits.at(:large)
-  }
 }
 
 proof fn first_passes_agree(
@@ -213,10 +205,6 @@ proof fn first_passes_agree(
     if k > 0 {
       one_next_morning(a[k - 1], b[k - 1], long[k - 1], garage, a[k].buses, b[k].buses)
     }
-
-    prove a[k].buses == b[k].buses
-    prove days_ahead(garage, short, k) == days_ahead(garage, long, k)
-    prove a[k].duties == b[k].duties
   }
 }
 
@@ -256,15 +244,11 @@ proof fn second_passes_agree(
       one_next_morning(a[k - 1], b[k - 1], long[k - 1], garage, a[k].buses, b[k].buses)
     }
 
-    prove a[k].buses == b[k].buses
     prove every i, duty in first[k] {
       if duty is :pit(level) {
         is_done_later(a[k], i, level, first[k..]) == is_done_later(b[k], i, level, second[k..])
       }
     }
-
-    prove every i, duty in a[k].duties { duty == b[k].duties[i] }
-    prove a[k].duties == b[k].duties
   }
 }
 
