@@ -33,18 +33,37 @@ The history has the columns `bus,date,inspection,odometer`, and the odometer rea
 [NOTES.md](NOTES.md) has the finer rules and the open questions.
 
 ## What's proved
-For every plan, given the buses' starting due dates and the calendar:
-- No bus is in service after any of its due dates, and none is parked unless it's past one.
+The proofs start from the files once they've been parsed, and end at the rows of the printed lists. They're about projected miles, so they can't speak for a bus that runs faster than its pace.
+
+**The records and the calendar**
+- Each bus in the odometer file is planned for once, from all of its own records and no others. Records are refused as impossible just if there are no readings, a bus is only in the history, a date is too late or an odometer goes backward.
+- Each bus's pace is the one that `min_daily_miles` describes above, rounded up. It's only refused as too fast if a day's miles are more than an interval's.
+- Each due date counts from the latest recorded inspection of that size or larger. It's the last day that the bus can finish within both its months and its miles, or the day of that inspection if there's none after it. With no record, the bus is overdue from the start.
+- The plan's days are consecutive, and each has its own date's pit hours, needs and month steps.
+
+**Every plan**
+- No bus is in service on a day unless, for each size, an inspection on record or in the plan covers that whole day by both months and miles.
+- A bus is only parked when it's past a due date, and only comes back by way of the pit.
 - A planned inspection resets its own due date and the smaller ones, to the earlier of the month step and the last whole day within the miles. No other due date changes.
 - Booked hours never exceed the day's pit hours.
 - On a day when the pit has a bus that could have run, the morning has all the buses that it needs.
-- No visit is needless within the plan's days: none is followed by another that includes it, on or before the earliest due date that the bus had before the first.
+- No bus goes in more than `pull_days` before its earliest due date, or for an inspection that's due more than `pull_days` and `fold_days` together away. A visit covers all that's due by its day.
+- A bus that's due or overdue goes in, unless the pit lacks the hours or the morning can't spare it. Here a visit that was left out as needless still counts as taking its hours and its bus. This is only proved for garages where no inspection takes fewer hours than a smaller one.
+- No visit is needless: none is followed by another that includes it, on or before the earliest due date that the bus had before the first.
+- Only needless visits are left out, and that parks no bus. The bus's next visit does the job in time.
+- Given the same buses, a day's duties and due dates are the same however many days are asked for. So the two rules on needless visits also hold when the later visit is after the plan's last day.
+- Planning never panics, once it has the buses and the calendar.
 
-Two parts of the starting due dates are proved too. Each counts from the latest recorded inspection of that size or larger, and it's the last day that the bus can finish within both its months and its miles, at a given pace.
+**The printed lists**
+- A day's list has one row for each bus that's off the road, with its name and its inspection or PARK.
+- Each day on which a bus is parked falls in a row of the buses to park, and no row covers any other day.
+
+## What's checked as it runs
+Nothing is proved of the Python code. Each month step and weekday that it gives is compared with Stet's own calendar, and the program stops if they differ. The proofs rely on that check.
 
 ## What's only tested
-- Reading the files, estimating a bus's pace, passing those facts to the proved parts, and printing the plan, with its list of buses to park. test/replay.py replays the printed plans of 100 random garages, 30 crowded ones and a year for 2,000 buses, against a separate model.
-- Python's month steps and weekdays, which are compared with another calendar, and each date's pit hours and needs.
-- That a day's list is the same however many days are asked for, and so that no visit is made needless by one after the plan's last day.
-- That only needless visits are left out, and that this parks no bus.
-- Which jobs get booked, and when. Folding and pulling follow rules of thumb, so in a tight garage a cleverer plan might park fewer buses.
+- Reading the options and the files, passing them to the proved parts, and that valid ones get a plan unless it needs dates after the year 9999.
+- Laying out the rows as text and printing it, how dates are written, and the rest of what's printed: the summary, the days' headings, each job's hours, timing and reason, and the table of due dates.
+- Which day a job gets before it's due, what folds into it, and which bus goes first. Those follow rules of thumb, so in a tight garage a cleverer plan might park fewer buses.
+
+test/replay.py also replays printed plans against a separate model. It has 100 random garages, 50 more whose buses have uneven paces and records, 30 crowded ones, and a year for 2,000 buses.
