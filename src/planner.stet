@@ -314,6 +314,15 @@ spec fn is_second_pass(boards: [Board], tentative: [List<Duty>]) -> Bool {
   }
 }
 
+// Whether the tentative board had no room for the bus at position `i`, for the job that it needs
+// now.
+spec fn is_kept_out(bus: Bus, i: Int, tentative: Board) -> Bool {
+  has_no_room(tentative, i)
+    and policy.needed_level(bus, tentative.day)
+      == policy.needed_level(tentative.buses[i], tentative.day)
+}
+
+// Whether the bus is nearly due, the inspection isn't far from due, and it covers all that's due.
 spec fn is_worthwhile(bus: Bus, day: Int, level: Level, garage: Garage) -> Bool {
   bus.due() <= day + garage.pull_days
     and bus.limits.at(level).last_day <= day + garage.pull_days + garage.fold_days
@@ -332,6 +341,7 @@ spec fn is_done_next(boards: [Board], k: Int, bus: Int, level: Level) -> Bool {
   }
 }
 
+// Whether each due date is as it was at first, or was set by a visit on one of the earlier boards.
 pub spec fn has_earned_limits(
   bus: Bus,
   at_first: Bus,
@@ -427,7 +437,7 @@ pub fn plan(garage: Garage, buses: [Bus], calendar: [Day], days: Size) -> List<B
     every k, board in result {
       every i, bus in board.buses {
         if bus.due() <= board.day {
-          board.duties[i] is :pit(_) or has_no_room(first_pass.boards[k], i)
+          board.duties[i] is :pit(_) or is_kept_out(bus, i, first_pass.boards[k])
         }
       }
     }
@@ -459,7 +469,7 @@ pub fn plan(garage: Garage, buses: [Bus], calendar: [Day], days: Size) -> List<B
       and if larger_takes_no_less(garage) {
         every i, bus in board.buses {
           if bus.due() <= board.day {
-            board.duties[i] is :pit(_) or has_no_room(tentative.boards[k], i)
+            board.duties[i] is :pit(_) or is_kept_out(bus, i, tentative.boards[k])
           }
         }
       }

@@ -120,7 +120,7 @@ proof fn keeps_the_policy(
   claim if books_all_due(tentative.boards[k]) {
     every i, bus in today.buses {
       if bus.due() <= today.day {
-        today.duties[i] is :pit(_) or has_no_room(tentative.boards[k], i)
+        today.duties[i] is :pit(_) or is_kept_out(bus, i, tentative.boards[k])
       }
     }
   }
