@@ -106,6 +106,15 @@ test "jobs move out of the way of an overdue bus" {
   expect planned([bus_due(50, large: -1), bus_due(1)], days_of([4, 8, 8])) == "pL. S.."
 }
 
+test "jobs move out of the way of a bus that can't be done in time" {
+  expect planned([bus_due(50, large: 0), bus_due(1)], days_of([6, 8, 0])) == ".L. S.."
+}
+
+test "jobs move out of the way of a bus that a crowd will make late" {
+  buses = [bus_due(50, large: 0), bus_due(50, large: 0), bus_due(1)]
+  expect planned(buses, days_of([10, 8, 0])) == "L.. .L. S.."
+}
+
 test "a job moves up if a parked bus will leave its day without a spare" {
   var calendar = days_of([4, 4, 8])
   calendar[1].shift = Shift { pit_hours: 4, buses_needed: 1 }
