@@ -195,3 +195,33 @@ test "with jobs of one size, no bus goes overdue if any plan avoids it" (
     List.filled_by(dues.size, bus => boards[..=dues[bus]].any(b => b.duties[bus] is :pit(_)))
   expect is_possible == was_inspected.all(it_was => it_was)
 }
+
+// A bus with one job in the next ten days, or just before them.
+fn bus_with_one_job(edit rng: random.Rng) -> Bus {
+  due = rng.below(11) - 1
+  match rng.below(3) {
+    0 => bus_due(due)
+    1 => bus_due(50, medium: due)
+    else => bus_due(50, large: due)
+  }
+}
+
+// Whether the day could have taken one more job of this size, from a bus that's in service.
+fn Board.has_room_for(self, level: Level) -> Bool {
+  @booked + @inspections.at(level).hours <= @shift.pit_hours and @ready > @shift.buses_needed
+}
+
+test "with one job each, no bus goes overdue if a day in time was left with room" (seed: u32) {
+  var rng = random.new(seed)
+  for _ in 0..20 {
+    buses = List.filled_by(2 + rng.below(5), _ => bus_with_one_job(edit rng))
+    var calendar = days_of(List.filled_by(31, _ => Hours.units(200 * rng.below(6))))
+    for edit day in calendar { day.shift.buses_needed = u32(rng.below(buses.size)) }
+    boards = plan(example_garage(), buses, calendar, 10)
+    for at, bus in buses {
+      in_time = boards[max(bus.due() - 7, 0)..bus.due() + 1]
+      expect in_time.any(board => board.duties[at] is :pit(_))
+        or not in_time.any(board => board.has_room_for(bus.level_due_by(bus.due())))
+    }
+  }
+}
