@@ -68,9 +68,10 @@ fn next_jobs(garage: Garage, buses: [Bus], ahead: [Day]) -> List<Job> {
   jobs
 }
 
-// What each day has left once the overdue buses have had the first hours that fit them. Each is off
-// the road until then.
+// What each day has left for the jobs that can be done in time. A bus that's overdue, or is bound
+// to be, gets the first hours that fit it after its due date, and is off the road until then.
 fn rooms_after_overdue(garage: Garage, fleet_size: Size, jobs: [Job], ahead: [Day]) -> List<Room> {
+  proved require every job in jobs { job.due < ahead.size }
   claim never panics
   claim result.size == ahead.size
 
@@ -82,9 +83,9 @@ fn rooms_after_overdue(garage: Garage, fleet_size: Size, jobs: [Job], ahead: [Da
   for done, job in jobs {
     invariant every room in rooms { room.spare_buses >= -(1 << 32) - done }
 
-    if job.due >= 0 { break }
+    if job.due >= 0 and latest_room(garage, rooms, job, job.needed) is not none { continue }
     hours = garage.hours_for(job.needed)
-    for edit room in rooms {
+    for edit room in rooms[max(job.due + 1, 0)..] {
       room.spare_buses -= 1
       if room.hours >= hours {
         room.hours -= hours
@@ -119,8 +120,8 @@ fn reserve(garage: Garage, edit rooms: [Room], job: Job, level: Level) -> Int? {
   day
 }
 
-// `days` has a day for each job, which is 0 if it can't wait. `crowded_until` is the last day on
-// which other jobs crowded one out, or 0 if there's none after today.
+// `days` has a day for each job, which is 0 if it can't wait. `crowded_until` is the last day whose
+// room a job that was crowded out may need, or 0 if there's none after today.
 data Draft { days: List<Int>, crowded_until: Int }
 
 fn draft(garage: Garage, open_rooms: [Room], jobs: [Job]) -> Draft {
@@ -141,7 +142,8 @@ fn draft(garage: Garage, open_rooms: [Room], jobs: [Job]) -> Draft {
     fallback = reserve(garage, edit rooms, job, job.needed)
     missed = if fallback is none { job.needed } else { job.folded }
     if latest_room(garage, open_rooms, job, missed) is some(day) {
-      crowded_until = max(crowded_until, day)
+      // With no day at all it may run overdue, and then take any later day's room.
+      crowded_until = max(crowded_until, if fallback is none { rooms.size } else { day })
     }
 
     if fallback is some(day) { days[i] = day }
