@@ -73,6 +73,13 @@ test "a fold doesn't take the hours that another bus needs" {
   expect planned([bus_due(0, large: 2), bus_due(0)], days_of([8; 3])) == "S.L S.."
 }
 
+test "a fold that's quicker than the job leaves its hours for another bus" {
+  var setup = example_garage()
+  setup.inspections.small.hours = 5
+  buses = [bus_due(-2, medium: 5), bus_due(50, medium: -1, large: 5)]
+  expect chart(plan(setup, buses, days_of([9]), 1)) == "M M"
+}
+
 test "work that's due on a closed day is pulled to the last working day before it" {
   expect planned([bus_due(4)], days_of([8, 8, 8, 0, 0, 8])) == "..S..."
 }
