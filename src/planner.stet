@@ -87,13 +87,6 @@ spec fn books_all_due(board: Board) -> Bool {
   }
 }
 
-// Otherwise a fold frees some hours, after another bus may have been refused them.
-spec fn larger_takes_no_less(garage: Garage) -> Bool {
-  garage.inspections.small.hours
-    <= garage.inspections.medium.hours
-    <= garage.inspections.large.hours
-}
-
 // The policy sees no further than this, so a longer plan can't change what it asks for on day `k`.
 fn days_ahead(garage: Garage, calendar: [Day], k: Size) -> [Day] {
   require k < calendar.size
@@ -105,7 +98,7 @@ fn tentative_day(garage: Garage, take buses: List<Bus>, ahead: [Day]) -> Board {
   require ahead.size > 0
   claim is_for(result, ahead[0], garage) and result.buses == old buses
   claim books_nothing_early(result, garage)
-  claim if larger_takes_no_less(garage) { books_all_due(result) }
+  claim books_all_due(result)
 
   day = ahead[0]
   requests = policy.requests(garage, buses, ahead)
@@ -117,11 +110,9 @@ fn tentative_day(garage: Garage, take buses: List<Bus>, ahead: [Day]) -> Board {
       }
     }
 
-    invariant if larger_takes_no_less(garage) {
-      every made in requests[..at] {
-        if made.level == policy.needed_level(board.buses[made.bus], day.number) {
-          board.duties[made.bus] is :pit(_) or has_no_room(board, made.bus)
-        }
+    invariant every made in requests[..at] {
+      if made.level == policy.needed_level(board.buses[made.bus], day.number) {
+        board.duties[made.bus] is :pit(_) or has_no_room(board, made.bus)
       }
     }
 
@@ -180,9 +171,7 @@ fn tentative_plan(garage: Garage, buses: [Bus], calendar: [Day], days: Size) -> 
   claim result.boards.size == calendar.size
     or are_due_before(result.boards.size, result.boards, days)
   claim every board in result.boards { books_nothing_early(board, garage) }
-  claim if larger_takes_no_less(garage) {
-    every board in result.boards { books_all_due(board) }
-  }
+  claim every board in result.boards { books_all_due(board) }
 
   var duties = List<List<Duty>>(), morning = copy buses, end: Int = days
   var boards: ProofOnly<List<Board>> = proof_only([])
@@ -432,8 +421,7 @@ pub fn plan(garage: Garage, buses: [Bus], calendar: [Day], days: Size) -> List<B
   }
 
   // A bus that's due or overdue goes in, unless the tentative visits had left no room for it.
-  claim if larger_takes_no_less(garage)
-      and tentative_plan(garage, buses, calendar, days) returns first_pass {
+  claim if tentative_plan(garage, buses, calendar, days) returns first_pass {
     every k, board in result {
       every i, bus in board.buses {
         if bus.due() <= board.day {
@@ -466,11 +454,9 @@ pub fn plan(garage: Garage, buses: [Bus], calendar: [Day], days: Size) -> List<B
     (every i, duty in board.duties {
       if duty is :pit(level) { is_worthwhile(board.buses[i], board.day, level, garage) }
     })
-      and if larger_takes_no_less(garage) {
-        every i, bus in board.buses {
-          if bus.due() <= board.day {
-            board.duties[i] is :pit(_) or is_kept_out(bus, i, tentative.boards[k])
-          }
+      and every i, bus in board.buses {
+        if bus.due() <= board.day {
+          board.duties[i] is :pit(_) or is_kept_out(bus, i, tentative.boards[k])
         }
       }
   } by {
