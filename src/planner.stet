@@ -111,7 +111,7 @@ fn tentative_day(garage: Garage, take buses: List<Bus>, ahead: [Day]) -> Board {
     }
 
     invariant every made in requests[..at] {
-      if made.level == policy.needed_level(board.buses[made.bus], day.number) {
+      if policy.is_quick(garage, board.buses[made.bus], day.number, made.level) {
         board.duties[made.bus] is :pit(_) or has_no_room(board, made.bus)
       }
     }

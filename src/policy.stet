@@ -10,7 +10,7 @@ import ./levels { Level }
 // `bus` is a position in the fleet.
 pub data Request { bus: Size, level: Level }
 
-// A bus's next visit to the pit. `needed` is the least that keeps it running, and `folded` also
+// A bus's next visit to the pit. `needed` is the quickest that keeps it running, and `folded` also
 // covers what falls due soon afterward. `due` counts days from today, and is negative if it's past.
 data Job { bus: Size, due: Int, needed: Level, folded: Level }
 
@@ -30,11 +30,22 @@ spec fn folded_level(garage: Garage, bus: Bus, today: DayNumber) -> Level {
   bus.level_due_by(max(bus.due(), today) + garage.fold_days)
 }
 
+// Whether this inspection takes no longer than the one that the bus needs.
+pub spec fn is_quick(garage: Garage, bus: Bus, today: DayNumber, level: Level) -> Bool {
+  garage.hours_for(level) <= garage.hours_for(needed_level(bus, today))
+}
+
 spec fn is_job(job: Job, garage: Garage, buses: [Bus], today: DayNumber) -> Bool {
   buses.get(job.bus) is some(bus)
     and job.due == bus.due() - today
-    and job.needed == needed_level(bus, today)
+    and job.needed == quicker(garage, needed_level(bus, today), job.folded)
     and job.folded == folded_level(garage, bus, today)
+}
+
+// A larger inspection may take fewer hours. Asking for the smaller one first would then hold hours
+// that another bus is refused, and give them back too late.
+fn quicker(garage: Garage, smaller: Level, larger: Level) -> Level {
+  if garage.hours_for(larger) < garage.hours_for(smaller) { larger } else { smaller }
 }
 
 // The jobs that are due by the last of the days ahead: the earliest first, and then the shortest.
@@ -60,8 +71,9 @@ fn next_jobs(garage: Garage, buses: [Bus], ahead: [Day]) -> List<Job> {
     due = bus.due() - today
     if due >= ahead.size { continue }
     deadline = max(bus.due(), today)
-    needed = bus.level_due_by(deadline)
-    jobs.push(Job { bus: at, due, needed, folded: bus.level_due_by(deadline + garage.fold_days) })
+    folded = bus.level_due_by(deadline + garage.fold_days)
+    needed = quicker(garage, bus.level_due_by(deadline), folded)
+    jobs.push(Job { bus: at, due, needed, folded })
   }
 
   jobs.sort_by(job => (job.due, garage.hours_for(job.folded)))
@@ -168,18 +180,20 @@ pub fn requests(garage: Garage, buses: [Bus], ahead: [Day]) -> List<Request> {
     buses.get(request.bus) is some(bus) and is_timely(garage, bus, ahead[0].number, request.level)
   }
 
-  // Each bus that's due or overdue asks for what it needs, and none goes on to ask for less.
+  // Each bus that's due or overdue asks for what it needs, and none goes on to ask for fewer hours.
   claim every at, bus in buses {
     if bus.due() <= ahead[0].number {
       any request in result {
-        request.bus == at and request.level == needed_level(bus, ahead[0].number)
+        request.bus == at and is_quick(garage, bus, ahead[0].number, request.level)
       }
     }
   }
 
   claim every j, later in result {
     every i in 0..j {
-      if result[i].bus == later.bus { later.level.includes(result[i].level) }
+      if result[i].bus == later.bus {
+        garage.hours_for(result[i].level) <= garage.hours_for(later.level)
+      }
     }
   }
 
@@ -191,7 +205,11 @@ pub fn requests(garage: Garage, buses: [Bus], ahead: [Day]) -> List<Request> {
     invariant every need in needs {
       buses.get(need.bus) is some(bus)
         and bus.due() <= ahead[0].number + garage.pull_days
-        and need.level == needed_level(bus, ahead[0].number)
+        and need.level == quicker(
+          garage,
+          needed_level(bus, ahead[0].number),
+          folded_level(garage, bus, ahead[0].number),
+        )
     }
 
     invariant every fold in folds + relief {
