@@ -69,6 +69,14 @@ test "a fold that doesn't fit is left for later" {
   expect planned([bus_due(0, large: 3)], days_of([6, 6, 8, 8])) == "S..L"
 }
 
+test "a medium is still folded in when a large that's due after it doesn't fit" {
+  expect planned([bus_due(0, medium: 1, large: 10)], days_of([6, 0, 0, 8])) == "M..."
+  expect planned([bus_due(1, medium: 2, large: 10)], days_of([6, 4, 0, 0])) == "M..."
+
+  // The large's own visit will do a medium that isn't due before it.
+  expect planned([bus_due(0, medium: 3, large: 3)], days_of([6, 6, 8, 8])) == "S..L"
+}
+
 test "a fold doesn't take the hours that another bus needs" {
   expect planned([bus_due(0, large: 2), bus_due(0)], days_of([8; 3])) == "S.L S.."
 }
