@@ -87,6 +87,31 @@ spec fn books_all_due(board: Board) -> Bool {
   }
 }
 
+// Whether the bus's large is near enough to fold, and a later day has the hours to do it by the
+// time that the medium is due.
+spec fn large_can_follow(bus: Bus, deadline: Int, garage: Garage, ahead: [Day]) -> Bool {
+  bus.limits.large.last_day <= deadline + garage.fold_days and any day in ahead {
+    deadline < day.number <= bus.limits.medium.last_day
+      and day.shift.pit_hours >= garage.inspections.large.hours
+  }
+}
+
+// Whether each visit also does what falls due in the next `fold_days`, as far as the day's free
+// hours allow. A medium may be left for a large that can follow in time.
+spec fn folds_all_that_fits(board: Board, garage: Garage, ahead: [Day]) -> Bool {
+  every i, duty in board.duties {
+    bus = board.buses[i]
+    deadline = max(bus.due(), board.day)
+    every day in deadline..=deadline + garage.fold_days {
+      fold = bus.level_due_by(day)
+      if duty is :pit(level) and not resets(duty, fold) {
+        board.booked - garage.hours_for(level) + garage.hours_for(fold) > board.shift.pit_hours
+          or (fold is :medium and large_can_follow(bus, deadline, garage, ahead))
+      }
+    }
+  }
+}
+
 // The policy sees no further than this, so a longer plan can't change what it asks for on day `k`.
 fn days_ahead(garage: Garage, calendar: [Day], k: Size) -> [Day] {
   require k < calendar.size
@@ -99,6 +124,7 @@ fn tentative_day(garage: Garage, take buses: List<Bus>, ahead: [Day]) -> Board {
   claim is_for(result, ahead[0], garage) and result.buses == old buses
   claim books_nothing_early(result, garage)
   claim books_all_due(result)
+  claim folds_all_that_fits(result, garage, ahead)
 
   day = ahead[0]
   requests = policy.requests(garage, buses, ahead)

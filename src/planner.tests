@@ -73,8 +73,9 @@ test "a medium is still folded in when a large that's due after it doesn't fit" 
   expect planned([bus_due(0, medium: 1, large: 10)], days_of([6, 0, 0, 8])) == "M..."
   expect planned([bus_due(1, medium: 2, large: 10)], days_of([6, 4, 0, 0])) == "M..."
 
-  // The large's own visit will do a medium that isn't due before it.
+  // Here the large's own visit does the medium too.
   expect planned([bus_due(0, medium: 3, large: 3)], days_of([6, 6, 8, 8])) == "S..L"
+  expect planned([bus_due(0, medium: 2, large: 10)], days_of([6, 0, 8, 0])) == "S.L."
 }
 
 test "a fold doesn't take the hours that another bus needs" {
@@ -239,4 +240,40 @@ test "with one job each, no bus goes overdue if a day in time was left with room
         or not in_time.any(board => board.has_room_for(bus.level_due_by(bus.due())))
     }
   }
+}
+
+type Soon = Int where 0 <= it <= 20
+type PitHours = Int where 0 <= it <= 8
+
+test "a lone bus gets the largest fold that fits a day in time, on the last such day" (
+  small: Due,
+  medium: Soon,
+  large: Soon,
+  hours: [PitHours; 15],
+) {
+  due = min(small, min(medium, large))
+  var large_can_follow = false
+  for day in max(due + 1, medium - 7)..min(medium + 1, hours.size) {
+    if large <= due + 14 and hours[day] == 8 { large_can_follow = true }
+  }
+
+  choices = [
+    (Level.large, 8, large <= due + 14),
+    (Level.medium, 5, medium <= due + 14 and medium < large and not large_can_follow),
+    (Level.small, 2, small < min(medium, large)),
+  ]
+
+  calendar = days_of(hours.map(each => Hours.units(100 * each)))
+  boards = plan(example_garage(), [bus_due(small, medium, large)], calendar, due + 1)
+  visit = boards.find_where(board => board.duties[0] is :pit(_))
+  for (level, whole_hours, is_wanted) in choices {
+    for day in reverse max(due - 7, 0)..due + 1 {
+      if is_wanted and hours[day] >= whole_hours {
+        expect visit == day and boards[day].duties[0] == :pit(level)
+        return
+      }
+    }
+  }
+
+  expect visit is none
 }
