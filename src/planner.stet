@@ -73,11 +73,17 @@ spec fn books_nothing_early(board: Board, garage: Garage) -> Bool {
   }
 }
 
-// Whether the pit's free hours are too few for what the bus needs, or the morning can't spare it.
-spec fn has_no_room(board: Board, bus: Int) -> Bool {
-  needed = policy.needed_level(board.buses[bus], board.day)
-  board.booked + board.inspections.at(needed).hours > board.shift.pit_hours
+// Whether the pit's free hours are too few to give the bus this inspection in place of any that it
+// has, or the morning can't spare it.
+spec fn lacks_room(board: Board, bus: Int, level: Level) -> Bool {
+  others = board.booked - board.duties[bus].hours(board.inspections)
+  others + board.inspections.at(level).hours > board.shift.pit_hours
     or (board.duties[bus] is :service and board.ready <= board.shift.buses_needed)
+}
+
+// Whether there's no room for what the bus needs.
+spec fn has_no_room(board: Board, bus: Int) -> Bool {
+  lacks_room(board, bus, policy.needed_level(board.buses[bus], board.day))
 }
 
 // Whether each bus that's due or overdue is in the pit, unless there's no room for it.
@@ -87,26 +93,12 @@ spec fn books_all_due(board: Board) -> Bool {
   }
 }
 
-// Whether the bus's large is near enough to fold, and a later day has the hours to do it by the
-// time that the medium is due.
-spec fn large_can_follow(bus: Bus, deadline: Int, garage: Garage, ahead: [Day]) -> Bool {
-  bus.limits.large.last_day <= deadline + garage.fold_days and any day in ahead {
-    deadline < day.number <= bus.limits.medium.last_day
-      and day.shift.pit_hours >= garage.inspections.large.hours
-  }
-}
-
-// Whether each visit also does what falls due in the next `fold_days`, as far as the day's free
-// hours allow. A medium may be left for a large that can follow in time.
+// Whether each visit also does all that's worth folding in, as far as the day's free hours allow.
 spec fn folds_all_that_fits(board: Board, garage: Garage, ahead: [Day]) -> Bool {
   every i, duty in board.duties {
-    bus = board.buses[i]
-    deadline = max(bus.due(), board.day)
-    every day in deadline..=deadline + garage.fold_days {
-      fold = bus.level_due_by(day)
-      if duty is :pit(level) and not resets(duty, fold) {
-        board.booked - garage.hours_for(level) + garage.hours_for(fold) > board.shift.pit_hours
-          or (fold is :medium and large_can_follow(bus, deadline, garage, ahead))
+    every fold: Level {
+      if duty is :pit(_) and policy.is_worth_folding(garage, board.buses[i], ahead, fold) {
+        resets(duty, fold) or lacks_room(board, i, fold)
       }
     }
   }
@@ -137,9 +129,7 @@ fn tentative_day(garage: Garage, take buses: List<Bus>, ahead: [Day]) -> Board {
     }
 
     invariant every made in requests[..at] {
-      if policy.is_quick(garage, board.buses[made.bus], day.number, made.level) {
-        board.duties[made.bus] is :pit(_) or has_no_room(board, made.bus)
-      }
+      resets(board.duties[made.bus], made.level) or lacks_room(board, made.bus, made.level)
     }
 
     _ = board.book(request.bus, request.level)

@@ -10,9 +10,13 @@ import ./levels { Level }
 // `bus` is a position in the fleet.
 pub data Request { bus: Size, level: Level }
 
-// A bus's next visit to the pit. `needed` is the quickest that keeps it running, and `folded` also
-// covers what falls due soon afterward. `due` counts days from today, and is negative if it's past.
-data Job { bus: Size, due: Int, needed: Level, folded: Level }
+// The sizes that a visit could be. `needed` is the quickest that keeps the bus running, and
+// `folded` also covers what falls due soon afterward. `partial` is what to settle for if that
+// doesn't fit. They may be the same, and none takes fewer hours than the one before it.
+data Sizes { needed: Level, partial: Level, folded: Level }
+
+// A bus's next visit to the pit. `due` counts days from today, and is negative if it's past.
+data Job { bus: Size, due: Int, sizes: Sizes }
 
 // What's still free on a day of the draft.
 data Room { hours: Hours, spare_buses: Int }
@@ -26,20 +30,9 @@ pub spec fn needed_level(bus: Bus, today: DayNumber) -> Level {
   bus.level_due_by(max(bus.due(), today))
 }
 
-spec fn folded_level(garage: Garage, bus: Bus, today: DayNumber) -> Level {
-  bus.level_due_by(max(bus.due(), today) + garage.fold_days)
-}
-
 // Whether this inspection takes no longer than the one that the bus needs.
 pub spec fn is_quick(garage: Garage, bus: Bus, today: DayNumber, level: Level) -> Bool {
   garage.hours_for(level) <= garage.hours_for(needed_level(bus, today))
-}
-
-spec fn is_job(job: Job, garage: Garage, buses: [Bus], today: DayNumber) -> Bool {
-  buses.get(job.bus) is some(bus)
-    and job.due == bus.due() - today
-    and job.needed == quicker(garage, needed_level(bus, today), job.folded)
-    and job.folded == folded_level(garage, bus, today)
 }
 
 // A larger inspection may take fewer hours. Asking for the smaller one first would then hold hours
@@ -48,12 +41,49 @@ fn quicker(garage: Garage, smaller: Level, larger: Level) -> Level {
   if garage.hours_for(larger) < garage.hours_for(smaller) { larger } else { smaller }
 }
 
+// Whether the bus has a medium due after `deadline` that its large can't be counted on to do in
+// time.
+fn medium_comes_first(
+  garage: Garage,
+  bus: Bus,
+  deadline: Int,
+  fleet_size: Size,
+  ahead: [Day],
+) -> Bool {
+  last = bus.limits.medium.last_day
+  first = max(deadline + 1, last - garage.pull_days)
+  last < bus.limits.large.last_day
+    and not ahead.any(
+      day => first <= day.number <= last
+        and day.shift.pit_hours >= garage.hours_for(:large)
+        and day.shift.buses_needed < fleet_size
+    )
+}
+
+fn sizes_for(garage: Garage, bus: Bus, fleet_size: Size, ahead: [Day]) -> Sizes {
+  require ahead.size > 0
+
+  deadline = max(bus.due(), ahead[0].number)
+  needed = bus.level_due_by(deadline)
+  folded = bus.level_due_by(deadline + garage.fold_days)
+  has_step = needed is :small
+    and folded is :large
+    and medium_comes_first(garage, bus, deadline, fleet_size, ahead)
+  partial = quicker(garage, if has_step { :medium } else { needed }, folded)
+  Sizes { needed: quicker(garage, needed, partial), partial, folded }
+}
+
+spec fn is_job(job: Job, garage: Garage, buses: [Bus], ahead: [Day]) -> Bool {
+  ahead.size > 0
+    and buses.get(job.bus) is some(bus)
+    and job.due == bus.due() - ahead[0].number
+    and job.sizes == sizes_for(garage, bus, buses.size, ahead)
+}
+
 // The jobs that are due by the last of the days ahead: the earliest first, and then the shortest.
 fn next_jobs(garage: Garage, buses: [Bus], ahead: [Day]) -> List<Job> {
   require ahead.size > 0
-  claim every job in result {
-    is_job(job, garage, buses, ahead[0].number) and job.due < ahead.size
-  }
+  claim every job in result { is_job(job, garage, buses, ahead) and job.due < ahead.size }
 
   claim every at, bus in buses {
     if bus.due() - ahead[0].number < ahead.size {
@@ -70,13 +100,10 @@ fn next_jobs(garage: Garage, buses: [Bus], ahead: [Day]) -> List<Job> {
   for at, bus in buses {
     due = bus.due() - today
     if due >= ahead.size { continue }
-    deadline = max(bus.due(), today)
-    folded = bus.level_due_by(deadline + garage.fold_days)
-    needed = quicker(garage, bus.level_due_by(deadline), folded)
-    jobs.push(Job { bus: at, due, needed, folded })
+    jobs.push(Job { bus: at, due, sizes: sizes_for(garage, bus, buses.size, ahead) })
   }
 
-  jobs.sort_by(job => (job.due, garage.hours_for(job.folded)))
+  jobs.sort_by(job => (job.due, garage.hours_for(job.sizes.folded)))
   jobs
 }
 
@@ -95,8 +122,8 @@ fn rooms_after_overdue(garage: Garage, fleet_size: Size, jobs: [Job], ahead: [Da
   for done, job in jobs {
     invariant every room in rooms { room.spare_buses >= -(1 << 32) - done }
 
-    if job.due >= 0 and latest_room(garage, rooms, job, job.needed) is not none { continue }
-    hours = garage.hours_for(job.needed)
+    if job.due >= 0 and latest_room(garage, rooms, job, job.sizes.needed) is not none { continue }
+    hours = garage.hours_for(job.sizes.needed)
     for edit room in rooms[max(job.due + 1, 0)..] {
       room.spare_buses -= 1
       if room.hours >= hours {
@@ -145,30 +172,46 @@ fn draft(garage: Garage, open_rooms: [Room], jobs: [Job]) -> Draft {
   var rooms = copy open_rooms, days = List.filled(jobs.size, 0), crowded_until = 0
   for i, job in reverse jobs {
     if job.due < 0 { break }
-    if reserve(garage, edit rooms, job, job.folded) is some(day) {
-      days[i] = day
-      continue
+    var found: Int? = none, missed: Level? = none
+    for level in [job.sizes.folded, job.sizes.partial, job.sizes.needed] {
+      found = reserve(garage, edit rooms, job, level)
+      if found is not none { break }
+      missed = level
     }
+
+    if found is some(day) { days[i] = day }
 
     // It's only crowded out if it would have fitted without the others.
-    fallback = reserve(garage, edit rooms, job, job.needed)
-    missed = if fallback is none { job.needed } else { job.folded }
-    if latest_room(garage, open_rooms, job, missed) is some(day) {
+    if missed is some(level) and latest_room(garage, open_rooms, job, level) is some(day) {
       // With no day at all it may run overdue, and then take any later day's room.
-      crowded_until = max(crowded_until, if fallback is none { rooms.size } else { day })
+      crowded_until = max(crowded_until, if found is none { rooms.size } else { day })
     }
-
-    if fallback is some(day) { days[i] = day }
   }
 
   Draft { days, crowded_until }
 }
 
-// Whether it's no more than `pull_days` before the bus is due, and the inspection is what the bus
-// needs then, or what folds into that.
+// Whether it's no more than `pull_days` before the bus is due, and the inspection covers what the
+// bus needs then, and is itself due within `fold_days` of that.
 pub spec fn is_timely(garage: Garage, bus: Bus, today: DayNumber, level: Level) -> Bool {
   bus.due() <= today + garage.pull_days
-    and (level == needed_level(bus, today) or level == folded_level(garage, bus, today))
+    and level.includes(needed_level(bus, today))
+    and bus.limits.at(level).last_day <= max(bus.due(), today) + garage.fold_days
+}
+
+// Whether this inspection falls due within `fold_days` of the bus's visit. A medium doesn't count
+// if the large is due no later, or if that's in reach too and a day in time for the medium has its
+// hours.
+pub spec fn is_worth_folding(garage: Garage, bus: Bus, ahead: [Day], level: Level) -> Bool {
+  deadline = max(bus.due(), ahead[0].number)
+  medium = bus.limits.medium.last_day
+  large = bus.limits.large.last_day
+  large_can_follow = large <= deadline + garage.fold_days and any day in ahead {
+    deadline < day.number <= medium and day.shift.pit_hours >= garage.inspections.large.hours
+  }
+
+  bus.limits.at(level).last_day <= deadline + garage.fold_days
+    and if level is :medium { medium < large and not large_can_follow }
 }
 
 // The requests for `ahead[0]`, in the order in which they should get the pit. Each urgent bus
@@ -180,7 +223,7 @@ pub fn requests(garage: Garage, buses: [Bus], ahead: [Day]) -> List<Request> {
     buses.get(request.bus) is some(bus) and is_timely(garage, bus, ahead[0].number, request.level)
   }
 
-  // Each bus that's due or overdue asks for what it needs, and none goes on to ask for fewer hours.
+  // Each bus that's due or overdue asks for what it needs, and none goes on to ask for less.
   claim every at, bus in buses {
     if bus.due() <= ahead[0].number {
       any request in result {
@@ -192,7 +235,22 @@ pub fn requests(garage: Garage, buses: [Bus], ahead: [Day]) -> List<Request> {
   claim every j, later in result {
     every i in 0..j {
       if result[i].bus == later.bus {
-        garage.hours_for(result[i].level) <= garage.hours_for(later.level)
+        later.level.includes(result[i].level)
+          and garage.hours_for(result[i].level) <= garage.hours_for(later.level)
+      }
+    }
+  }
+
+  // A bus that asks for anything also asks for each fold, or for a quicker one that includes it.
+  claim every request in result {
+    every fold: Level {
+      if is_worth_folding(garage, buses[request.bus], ahead, fold)
+          and not request.level.includes(fold) {
+        any other in result {
+          other.bus == request.bus
+            and other.level.includes(fold)
+            and garage.hours_for(other.level) <= garage.hours_for(fold)
+        }
       }
     }
   }
@@ -200,38 +258,26 @@ pub fn requests(garage: Garage, buses: [Bus], ahead: [Day]) -> List<Request> {
   jobs = next_jobs(garage, buses, ahead)
   drafted = draft(garage, rooms_after_overdue(garage, buses.size, jobs, ahead), jobs)
 
-  var needs = List<Request>(), folds = List<Request>(), relief = List<Request>()
+  var urgent = List<Job>(), relief = List<Job>()
   for i, job in jobs {
-    invariant every need in needs {
-      buses.get(need.bus) is some(bus)
-        and bus.due() <= ahead[0].number + garage.pull_days
-        and need.level == quicker(
-          garage,
-          needed_level(bus, ahead[0].number),
-          folded_level(garage, bus, ahead[0].number),
-        )
-    }
-
-    invariant every fold in folds + relief {
-      buses.get(fold.bus) is some(bus)
-        and bus.due() <= ahead[0].number + garage.pull_days
-        and fold.level == folded_level(garage, bus, ahead[0].number)
+    invariant every each in urgent + relief {
+      is_job(each, garage, buses, ahead) and each.due <= garage.pull_days
     }
 
     invariant every done in jobs[..i] {
-      if done.due <= 0 {
-        any need in needs { need.bus == done.bus }
-      }
+      if done.due <= 0 { urgent.has(done) }
     }
 
     if job.due > garage.pull_days { break }
     if drafted.days[i] == 0 {
-      needs.push(Request { bus: job.bus, level: job.needed })
-      folds.push(Request { bus: job.bus, level: job.folded })
+      urgent.push(job)
     } else if drafted.days[i] <= drafted.crowded_until {
-      relief.push(Request { bus: job.bus, level: job.folded })
+      relief.push(job)
     }
   }
 
-  needs + folds + relief
+  needs = urgent.map(job => Request { bus: job.bus, level: job.sizes.needed })
+  partials = urgent.map(job => Request { bus: job.bus, level: job.sizes.partial })
+  folds = (urgent + relief).map(job => Request { bus: job.bus, level: job.sizes.folded })
+  needs + partials + folds
 }
