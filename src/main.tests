@@ -41,6 +41,15 @@ test "bad input is refused, with its place and no plan" with scenarios {
   })
 }
 
+test "a pasted no-break space doesn't make a second bus" with scenarios {
+  with_example(() => {
+    write_file("odometer", concat([odometer, "105\u{a0},2027-01-07,79000\n"]))
+    expect run_command(example_command) == refusal(
+      "odometer: bus 105 is written in two ways that look the same, on 2027-01-06 and 2027-01-07"
+    )
+  })
+}
+
 test "a wrong option is refused" with scenarios {
   with_example(() => {
     expect run_command("garage history odometer --start 2027-02-30").exit_code == 2
