@@ -49,3 +49,19 @@ test "a bad cell is refused with its line and column" {
   name = each("", " ", "\"a\nb\"", "a\u{1b}[2J")
   expect gather("", "{name},2027-01-07,5") fails csv.RecordError { line: 2, column: "bus", .. }
 }
+
+fn fleet_of(first: Str, second: Str) -> Int {
+  gather("", "{first},2027-01-06,5\n9,2027-01-06,5\n{second},2027-01-07,9").size
+}
+
+test "a name can't be taken for two buses by what doesn't show" {
+  unseen =
+    each("\u{a0}", "\u{2009}", "\u{3000}", "\u{ad}", "\u{200b}", "\u{2060}", "\u{feff}", "\u{fe0f}")
+  other = each("{unseen}Bé 1", "Bé{unseen} 1", "Bé 1{unseen}", "Bé\u{a0}1", "Bé  1", "Be\u{301} 1")
+  expect fleet_of("Bé 1", other) fails _
+  expect fleet_of(other, "Bé 1") fails _
+
+  // Any one spelling will do, and names that look different are different buses.
+  expect fleet_of(other, other) == 2
+  expect fleet_of(other, each("Bé1", "Be 1", "bé 1", "Bé 01")) == 3
+}
