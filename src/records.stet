@@ -1,6 +1,7 @@
 // The service history and the odometer readings, checked and gathered by bus.
 import csv
 import time { Date, epoch_day }
+import unicode
 import ./almanac { CalendarDate }
 import ./levels { Level }
 
@@ -19,7 +20,38 @@ Reading is csv.Csv
 const trimmed = csv.RecordOptions { trim_cells: true }
 
 pub fn parse_history(text: Str) -> List<Service> { csv.decode<Service>(text, ',', trimmed) }
-pub fn parse_readings(text: Str) -> List<Reading> { csv.decode<Reading>(text, ',', trimmed) }
+
+// A name without what a reader can't see, such as which kind of space it has.
+fn as_seen(name: Str) -> Text {
+  var shown = ""
+  for c in name.chars {
+    if not unicode.is_default_ignorable(c) { shown.push_char(c) }
+  }
+
+  unicode.words(unicode.nfc(shown)).join(" ")
+}
+
+pub data LookAlikes { first: Reading, second: Reading }
+
+LookAlikes is Shown {
+  fn text(self) -> LogLine {
+    "bus {as_seen(@first.bus)} is written in two ways that look the same, on {@first.date} and {@second.date}"
+  }
+}
+
+// Each name here becomes a bus, so a second spelling would add one and take readings from another.
+// In the history it would be refused anyway, as a bus with no reading.
+pub fn parse_readings(text: Str) -> List<Reading> {
+  readings = csv.decode<Reading>(text, ',', trimmed)
+  var names = Set<Text>(), first_seen = Map<Text, Reading>()
+  for reading in readings {
+    if not names.add(reading.bus) { continue }
+    first = first_seen.get_or_insert(as_seen(reading.bus), reading)
+    if first.bus != reading.bus { fail LookAlikes { first, second: reading } }
+  }
+
+  readings
+}
 
 // The reading that's taken at an inspection.
 pub fn Service.reading(self) -> Reading { Reading { bus: @bus, date: @date, odometer: @odometer } }

@@ -58,8 +58,8 @@ test "a name can't be taken for two buses by what doesn't show" {
   unseen =
     each("\u{a0}", "\u{2009}", "\u{3000}", "\u{ad}", "\u{200b}", "\u{2060}", "\u{feff}", "\u{fe0f}")
   other = each("{unseen}Bé 1", "Bé{unseen} 1", "Bé 1{unseen}", "Bé\u{a0}1", "Bé  1", "Be\u{301} 1")
-  expect fleet_of("Bé 1", other) fails _
-  expect fleet_of(other, "Bé 1") fails _
+  expect fleet_of("Bé 1", other) fails LookAlikes { .. }
+  expect fleet_of(other, "Bé 1") fails LookAlikes { .. }
 
   // Any one spelling will do, and names that look different are different buses.
   expect fleet_of(other, other) == 2
