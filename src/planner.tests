@@ -131,6 +131,11 @@ test "jobs move out of the way of a bus that a crowd will make late" {
   expect planned(buses, days_of([10, 8, 0])) == "L.. .L. S.."
 }
 
+test "a bus doesn't wait for a fold whose day another bus needs" {
+  buses = [bus_due(50, large: 2), bus_due(3, large: 12)]
+  expect planned(buses, days_of([4, 4, 8, 0, 0])) == "..L.. S...."
+}
+
 test "a job moves up if a parked bus will leave its day without a spare" {
   var calendar = days_of([4, 4, 8])
   calendar[1].shift = Shift { pit_hours: 4, buses_needed: 1 }
