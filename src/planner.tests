@@ -217,13 +217,15 @@ test "with jobs of one size, no bus goes overdue if any plan avoids it" (
   expect is_possible == was_inspected.all(it_was => it_was)
 }
 
-// A bus with one job in the next ten days, or just before them.
+// A bus with one job in the next ten days, or just before them. A later one may fold into it.
 fn bus_with_one_job(edit rng: random.Rng) -> Bus {
   due = rng.below(11) - 1
+  medium = 10 + rng.below(30)
+  large = 10 + rng.below(30)
   match rng.below(3) {
-    0 => bus_due(due)
-    1 => bus_due(50, medium: due)
-    else => bus_due(50, large: due)
+    0 => bus_due(due, medium, large)
+    1 => bus_due(50, due, large)
+    else => bus_due(50, medium, due)
   }
 }
 
