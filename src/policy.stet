@@ -92,12 +92,16 @@ fn next_jobs(garage: Garage, buses: [Bus], ahead: [Day]) -> List<Job> {
   }
 
   claim every j, later in result {
-    every i in 0..j { result[i].due <= later.due }
+    every i in 0..j { result[i].due <= later.due and result[i].bus != later.bus }
   }
 
   today = ahead[0].number
   var jobs = List<Job>()
   for at, bus in buses {
+    invariant every j, later in jobs {
+      later.bus < at and every i in 0..j { jobs[i].bus < later.bus }
+    }
+
     due = bus.due() - today
     if due >= ahead.size { continue }
     jobs.push(Job { bus: at, due, sizes: sizes_for(garage, bus, buses.size, ahead) })
@@ -159,9 +163,10 @@ fn reserve(garage: Garage, edit rooms: [Room], job: Job, level: Level) -> Int? {
   day
 }
 
-// `days` has a day for each job, which is 0 if it can't wait. `crowded_until` is the last day whose
-// room a job that was crowded out may need, or 0 if there's none after today.
-data Draft { days: List<Int>, crowded_until: Int }
+// `days` has a day for each job, which is 0 if it can't wait. `crowded_until` is the last day on
+// which other jobs crowded one out, or 0 if there's none after today. A draft is overfull if they
+// left one with no day at all. Some bus may then run overdue, and take any later day's room.
+data Draft { days: List<Int>, crowded_until: Int, is_overfull: Bool }
 
 fn draft(garage: Garage, open_rooms: [Room], jobs: [Job]) -> Draft {
   proved require every job in jobs { job.due < open_rooms.size }
@@ -170,6 +175,7 @@ fn draft(garage: Garage, open_rooms: [Room], jobs: [Job]) -> Draft {
   claim every i, day in result.days { 0 <= day <= max(jobs[i].due, 0) }
 
   var rooms = copy open_rooms, days = List.filled(jobs.size, 0), crowded_until = 0
+  var is_overfull = false
   for i, job in reverse jobs {
     if job.due < 0 { break }
     var found: Int? = none, missed: Level? = none
@@ -183,12 +189,12 @@ fn draft(garage: Garage, open_rooms: [Room], jobs: [Job]) -> Draft {
 
     // It's only crowded out if it would have fitted without the others.
     if missed is some(level) and latest_room(garage, open_rooms, job, level) is some(day) {
-      // With no day at all it may run overdue, and then take any later day's room.
-      crowded_until = max(crowded_until, if found is none { rooms.size } else { day })
+      crowded_until = max(crowded_until, day)
+      if found is none { is_overfull = true }
     }
   }
 
-  Draft { days, crowded_until }
+  Draft { days, crowded_until, is_overfull }
 }
 
 // Whether it's no more than `pull_days` before the bus is due, and the inspection covers what the
@@ -214,9 +220,21 @@ pub spec fn is_worth_folding(garage: Garage, bus: Bus, ahead: [Day], level: Leve
     and if level is :medium { medium < large and not large_can_follow }
 }
 
-// The requests for `ahead[0]`, in the order in which they should get the pit. Each urgent bus
-// asks for what it needs before any asks for more, so that a fold doesn't take the hours that
-// another needs. What's left goes to jobs that would otherwise add to a crowd.
+fn whole_folds(jobs: [Job]) -> List<Request> {
+  jobs.map(job => Request { bus: job.bus, level: job.sizes.folded })
+}
+
+// Each bus asks for what it needs before any asks for more, so that a fold doesn't take the hours
+// that another needs.
+fn needs_then_folds(jobs: [Job]) -> List<Request> {
+  needs = jobs.map(job => Request { bus: job.bus, level: job.sizes.needed })
+  partials = jobs.map(job => Request { bus: job.bus, level: job.sizes.partial })
+  needs + partials + whole_folds(jobs)
+}
+
+// The requests for `ahead[0]`, in the order in which they should get the pit. What the urgent buses
+// leave goes to jobs that would otherwise add to a crowd. Those only give up their folds if a bus
+// may run overdue.
 pub fn requests(garage: Garage, buses: [Bus], ahead: [Day]) -> List<Request> {
   require ahead.size > 0
   claim every request in result {
@@ -264,6 +282,14 @@ pub fn requests(garage: Garage, buses: [Bus], ahead: [Day]) -> List<Request> {
       is_job(each, garage, buses, ahead) and each.due <= garage.pull_days
     }
 
+    invariant every each in urgent + relief {
+      every later in jobs[i..] { each.bus != later.bus }
+    }
+
+    invariant every each in urgent {
+      every other in relief { each.bus != other.bus }
+    }
+
     invariant every done in jobs[..i] {
       if done.due <= 0 { urgent.has(done) }
     }
@@ -271,13 +297,11 @@ pub fn requests(garage: Garage, buses: [Bus], ahead: [Day]) -> List<Request> {
     if job.due > garage.pull_days { break }
     if drafted.days[i] == 0 {
       urgent.push(job)
-    } else if drafted.days[i] <= drafted.crowded_until {
+    } else if drafted.is_overfull or drafted.days[i] <= drafted.crowded_until {
       relief.push(job)
     }
   }
 
-  needs = urgent.map(job => Request { bus: job.bus, level: job.sizes.needed })
-  partials = urgent.map(job => Request { bus: job.bus, level: job.sizes.partial })
-  folds = (urgent + relief).map(job => Request { bus: job.bus, level: job.sizes.folded })
-  needs + partials + folds
+  needs_then_folds(urgent)
+    + if drafted.is_overfull { needs_then_folds(relief) } else { whole_folds(relief) }
 }
