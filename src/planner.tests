@@ -47,6 +47,16 @@ test "of two buses that are equally overdue, the shorter job goes first" {
   expect planned([bus_due(50, large: -1), bus_due(-1)], days_of([8, 8])) == "pL S."
 }
 
+test "a fold doesn't make an overdue bus's job count as the longer" {
+  buses = [bus_due(50, medium: -1), bus_due(-1, large: 5), bus_due(-1, large: 5)]
+  expect planned(buses, days_of([4.5, 4.5])) == "pM S. S."
+}
+
+test "overdue buses keep their order as they wait, so that others can plan around them" {
+  buses = [bus_due(50, large: -1), bus_due(50, -1, 15), bus_due(1)]
+  expect planned(buses, days_of([2, 8, 0])) == "ppp pM. .S."
+}
+
 test "an overdue bus gets all that it's overdue for, or waits" {
   expect planned([bus_due(-9, large: -1)], days_of([6, 6, 8, 8])) == "ppL."
 }
