@@ -81,6 +81,7 @@ spec fn is_job(job: Job, garage: Garage, buses: [Bus], ahead: [Day]) -> Bool {
 }
 
 // The jobs that are due by the last of the days ahead: the earliest first, and then the shortest.
+// Folds only break ties, since they grow while a bus waits, and the draft counts on this order.
 fn next_jobs(garage: Garage, buses: [Bus], ahead: [Day]) -> List<Job> {
   require ahead.size > 0
   claim every job in result { is_job(job, garage, buses, ahead) and job.due < ahead.size }
@@ -107,7 +108,9 @@ fn next_jobs(garage: Garage, buses: [Bus], ahead: [Day]) -> List<Job> {
     jobs.push(Job { bus: at, due, sizes: sizes_for(garage, bus, buses.size, ahead) })
   }
 
-  jobs.sort_by(job => (job.due, garage.hours_for(job.sizes.folded)))
+  jobs.sort_by(
+    job => (job.due, garage.hours_for(job.sizes.needed), garage.hours_for(job.sizes.folded))
+  )
   jobs
 }
 
