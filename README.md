@@ -48,9 +48,10 @@ The proofs start from the files once they've been parsed, and end at the rows of
 - Booked hours never exceed the day's pit hours.
 - On a day when the pit has a bus that could have run, the morning has all the buses that it needs.
 - No bus goes in more than `pull_days` before its earliest due date, or for an inspection that's due more than `pull_days` and `fold_days` together away. A visit covers all that's due by its day.
-- A bus that's due or overdue goes in, unless the pit lacks the hours or the morning can't spare it. Here a visit that was left out as needless still counts as taking its hours and its bus. This is only proved for garages where no inspection takes fewer hours than a smaller one.
+- A bus that's due or overdue goes in, unless the pit lacks the hours or the morning can't spare it.
 - No visit is needless: none is followed by another that includes it, on or before the earliest due date that the bus had before the first.
-- Only needless visits are left out, and that parks no bus. The bus's next visit does the job in time.
+- A first pass books the visits, and a second leaves out the needless ones and no others. That parks no bus, since its next visit does the job in time. A visit that's left out still counts as taking its hours and its bus.
+- In the first pass, a visit also does each inspection that's due within `fold_days`, if the day's free hours allow. A medium may be left for the large's own visit.
 - Given the same buses, a day's duties and due dates are the same however many days are asked for. So the two rules on needless visits also hold when the later visit is after the plan's last day.
 - Planning never panics, once it has the buses and the calendar.
 
@@ -62,8 +63,9 @@ The proofs start from the files once they've been parsed, and end at the rows of
 Nothing is proved of the Python code. Each month step and weekday that it gives is compared with Stet's own calendar, and the program stops if they differ. The proofs rely on that check.
 
 ## What's only tested
-- Reading the options and the files, passing them to the proved parts, and that valid ones get a plan unless it needs dates after the year 9999.
+- Reading the options and the files, telling which names look the same, passing them to the proved parts, and that valid ones get a plan unless it needs dates after the year 9999.
 - Laying out the rows as text and printing it, how dates are written, and the rest of what's printed: the summary, the days' headings, each job's hours, timing and reason, and the table of due dates.
-- Which day a job gets before it's due, what folds into it, and which bus goes first. Those follow rules of thumb, so in a tight garage a cleverer plan might park fewer buses.
+- All pulling of work to an earlier day. The proofs would allow a plan that never did it, and parked each bus that falls due on a closed day. The tests find no bus going overdue after a day that had room for it, in small fleets with one job each over ten days. In a busy garage that still happens now and then, and a cleverer plan might park fewer buses.
+- Which day a fold gets, and which bus goes first.
 
 test/replay.py also replays printed plans against a separate model. It has 100 random garages, 50 more whose buses have uneven paces and records, 30 crowded ones, and a year for 2,000 buses.
