@@ -112,16 +112,16 @@ test "a damaged file gets a plan or a refusal, and never a crash" (
   })
 }
 
-// Plans from Monday 2027-03-01, with the example's inspections, for these buses at 90,000 miles.
-// `weekdays` has the pit hours and the buses needed for Monday to Friday.
-fn march_plan(weekdays: [(Int, Int); 5], buses: [Str], services: Str, days: Int) -> Text {
+// A garage's file, with the example's inspections. `weekdays` has the pit hours and the buses
+// needed for Monday to Friday.
+fn garage_json(weekdays: [(Int, Int); 5], min_daily_miles: Int) -> Text {
   var week = List<Text>()
   for i, name in ["mon", "tue", "wed", "thu", "fri", "sat", "sun"] {
     (hours, needed) = weekdays.get(i) else (0, 0)
     week.push("\"{name}\": \{\"pit_hours\": {hours}, \"buses_needed\": {needed}}")
   }
 
-  setup = """
+  """
     \{
       "inspections": \{
         "small": \{"months": 2, "miles": 6000, "hours": 2},
@@ -129,22 +129,30 @@ fn march_plan(weekdays: [(Int, Int); 5], buses: [Str], services: Str, days: Int)
         "large": \{"months": 12, "miles": 36000, "hours": 8}
       },
       "week": \{{week.join(", ")}},
-      "min_daily_miles": 50
+      "min_daily_miles": {min_daily_miles}
     }
     """
-  readings = buses.map(bus => "{bus},2027-03-01,90000\n").join("")
+}
 
-  var printed = ""
+// Plans from Monday 2027-03-01, with these rows in the history and the odometer file.
+fn run_in_march(setup: Str, services: Str, readings: Str, days: Int) -> CommandResult {
+  var run = CommandResult {}
   with_example(() => {
     write_file("garage", setup)
     write_file("history", "bus,date,inspection,odometer\n{services}")
     write_file("odometer", "bus,date,odometer\n{readings}")
     run = run_command("garage history odometer --start 2027-03-01 --days {days}")
-    expect run.exit_code == 0 and run.stderr == ""
-    printed = run.stdout
   })
 
-  printed
+  run
+}
+
+// The plan for these buses, each at 90,000 miles on its first morning.
+fn march_plan(weekdays: [(Int, Int); 5], buses: [Str], services: Str, days: Int) -> Text {
+  readings = buses.map(bus => "{bus},2027-03-01,90000\n").join("")
+  run = run_in_march(garage_json(weekdays, min_daily_miles: 50), services, readings, days)
+  expect run.exit_code == 0 and run.stderr == ""
+  run.stdout
 }
 
 test "a small isn't booked on the day before a large that's in time for it" with scenarios {
@@ -395,6 +403,82 @@ test "two visits stand if the larger is two days too late for the smaller" with 
     DUE DATES
       bus  miles a day  small                 medium                large
       101           50  2027-03-02 by months  2027-05-10 by months  2027-03-04 by months
+
+    """
+}
+
+// Its pit is open all day from Monday to Friday, and every bus can be spared.
+fn quiet_garage() -> Text { garage_json([(8, 0); 5], min_daily_miles: 60) }
+
+fn quiet_plan(services: Str, readings: Str, days: Int) -> Text {
+  run = run_in_march(quiet_garage(), services, readings, days)
+  expect run.exit_code == 0 and run.stderr == ""
+  run.stdout
+}
+
+test "a bus that's back from a long rest is planned at its working pace" with scenarios {
+  services = """
+    101,2026-07-20,large,100000
+    101,2027-02-07,medium,100000
+    """
+  readings = "101,2027-03-01,105280"
+  expect quiet_plan(services, readings, days: 7) == """
+    PIT PLAN, Mon 2027-03-01 to Sun 2027-03-07
+      1 bus, 1 inspection, 0 short mornings
+
+    BUSES TO PARK
+      none
+
+    DAILY LIST
+    Mon 2027-03-01  pit 0 of 8 h, 1 ready for 0 needed
+    Tue 2027-03-02  pit 0 of 8 h, 1 ready for 0 needed
+    Wed 2027-03-03  pit 2 of 8 h, 0 ready for 0 needed
+      101  small  2 h  on the day  small due 2027-03-03 by miles
+    Thu 2027-03-04  pit 0 of 8 h, 1 ready for 0 needed
+    Fri 2027-03-05  pit 0 of 8 h, 1 ready for 0 needed
+    Sat 2027-03-06  pit closed, 1 ready for 0 needed
+    Sun 2027-03-07  pit closed, 1 ready for 0 needed
+
+    DUE DATES
+      bus  miles a day  small                medium               large
+      101          240  2027-03-03 by miles  2027-04-22 by miles  2027-07-06 by miles
+
+    """
+}
+
+test "weekly readings from a rest don't slow a bus that's back at work" with scenarios {
+  services = """
+    101,2026-07-20,large,100000
+    101,2027-01-08,medium,110000
+    """
+  readings = """
+    101,2027-01-25,112400
+    101,2027-02-01,112400
+    101,2027-02-08,112400
+    101,2027-02-15,112400
+    101,2027-02-22,113800
+    101,2027-03-01,115200
+    """
+  expect quiet_plan(services, readings, days: 7) == """
+    PIT PLAN, Mon 2027-03-01 to Sun 2027-03-07
+      1 bus, 1 inspection, 0 short mornings
+
+    BUSES TO PARK
+      none
+
+    DAILY LIST
+    Mon 2027-03-01  pit 0 of 8 h, 1 ready for 0 needed
+    Tue 2027-03-02  pit 0 of 8 h, 1 ready for 0 needed
+    Wed 2027-03-03  pit 0 of 8 h, 1 ready for 0 needed
+    Thu 2027-03-04  pit 2 of 8 h, 0 ready for 0 needed
+      101  small  2 h  on the day  small due 2027-03-04 by miles
+    Fri 2027-03-05  pit 0 of 8 h, 1 ready for 0 needed
+    Sat 2027-03-06  pit closed, 1 ready for 0 needed
+    Sun 2027-03-07  pit closed, 1 ready for 0 needed
+
+    DUE DATES
+      bus  miles a day  small                medium               large
+      101          200  2027-03-04 by miles  2027-05-03 by miles  2027-06-12 by miles
 
     """
 }
