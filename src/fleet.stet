@@ -47,18 +47,25 @@ spec fn age(book: Logbook, reading: Reading) -> Int {
   epoch_day(latest_reading(book).date) - epoch_day(reading.date)
 }
 
-// Whether `pace` is the least that's no less than the minimum, or than the bus's average. That's
-// taken from the last reading that's four weeks old, or else from the first.
-pub spec fn is_pace(pace: Int, book: Logbook, minimum: Positive) -> Bool {
+// Whether `pace` is no less than the bus's average over `span` days. That's taken from the last
+// reading that's so old, or else from the first.
+spec fn keeps_up(pace: Int, book: Logbook, span: Int) -> Bool {
   any at, base in book.readings {
     days = age(book, base)
-    miles = latest_reading(book).odometer - base.odometer
-    (at == 0 or days >= 28)
-      and (every later in at + 1..book.readings.size { age(book, book.readings[later]) < 28 })
-      and pace >= minimum
-      and (days == 0 or pace * days >= miles)
-      and (pace == minimum or (days > 0 and (pace - 1) * days < miles))
+    (at == 0 or days >= span)
+      and (every later in at + 1..book.readings.size { age(book, book.readings[later]) < span })
+      and (days == 0 or pace * days >= latest_reading(book).odometer - base.odometer)
   }
+}
+
+spec fn is_fast_enough(pace: Int, book: Logbook, minimum: Positive) -> Bool {
+  pace >= minimum and keeps_up(pace, book, 28) and keeps_up(pace, book, 7)
+}
+
+// Whether `pace` is the greatest of the minimum and the bus's four-week and one-week averages,
+// rounded up.
+pub spec fn is_pace(pace: Int, book: Logbook, minimum: Positive) -> Bool {
+  is_fast_enough(pace, book, minimum) and not is_fast_enough(pace - 1, book, minimum)
 }
 
 // The bus's recent miles for each calendar day, rounded up. The minimum covers a bus that's new, or

@@ -69,6 +69,28 @@ test "daily miles come from the last four weeks or more, rounded up" {
   expect projected([], readings).daily_miles == 101
 }
 
+type DaysAgo = Int where 0 <= it <= 400
+type DaysAtWork = Int where 7 <= it <= 40
+type BusyPace = Int where 110 <= it <= 800  // It uses up a small's miles before its months.
+
+// The bus stood still until its large, and has kept one pace since. This goes by the miles that it
+// really runs, and not by any average.
+test "after a week back at work, no rest lets a bus run past its miles" (
+  days_at_work: DaysAtWork,
+  pace: BusyPace,
+  other_readings: List<DaysAgo>,
+) {
+  today = day("2027-01-07")
+  back = today - days_at_work
+  readings = (other_readings + [0]).map(
+    ago => "{Date.from_day_number(today - ago)},{max(days_at_work - ago, 0) * pace}"
+  )
+
+  bus = projected(["{Date.from_day_number(back)},large,0"], readings.map(row => row[..]))
+  miles_when_due = (bus.due() - back + 1) * pace
+  expect miles_when_due <= 6000 and miles_when_due + pace > 6000
+}
+
 test "a new or idle bus is taken to run the minimum" {
   expect projected([], ["2027-01-07,500"]).daily_miles == 60
   expect projected([], ["2026-11-01,500", "2027-01-07,500"]).daily_miles == 60

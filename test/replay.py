@@ -93,18 +93,20 @@ class UnevenBus(Bus):
                     day, miles = record(days_ago)
                     self.history.append((day, size, miles))
 
-        # The latest may be old, and the others are often just either side of four weeks before it.
+        # The latest may be old, and the others are often on either side of a week or four before it.
         latest = rng.choice([0, 0, 1, 3, 20])
-        gaps = [0] + rng.choices([0, 1, 7, 27, 28, 28, 29, 60], k=rng.randint(0, 5))
+        gaps = [0] + rng.choices([0, 1, 6, 7, 7, 8, 27, 28, 28, 29, 60], k=rng.randint(0, 7))
         self.odometer_rows = [record(min(latest + gap, age)) for gap in gaps]
 
         known = sorted(self.odometer_rows + [(day, miles) for day, _, miles in self.history])
         last_day, last_miles = known[-1]
-        old_enough = [(day, miles) for day, miles in known if (last_day - day).days >= 28]
-        base_day, base_miles = max(old_enough, default=known[0])
         self.pace = garage["min_daily_miles"]
-        while base_day < last_day and self.pace * (last_day - base_day).days < last_miles - base_miles:
-            self.pace += 1
+        for span in [28, 7]:
+            old_enough = [(day, miles) for day, miles in known if (last_day - day).days >= span]
+            base_day, base_miles = max(old_enough, default=known[0])
+            days = (last_day - base_day).days
+            while days > 0 and self.pace * days < last_miles - base_miles:
+                self.pace += 1
 
         self.odometer = last_miles + self.pace * (start - last_day).days
         self.resets = {}
