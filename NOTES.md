@@ -1,7 +1,6 @@
 # Notes
 
 ## Open questions
-- **Should a bus that's back from a long rest get its recent pace?** Assumed not: its average reaches back to the last reading that's at least four weeks old, however old that is. A bus that stood from June, and has run 240 miles a day for the last 24 days, is planned at the example's minimum of 60. If it keeps that up, it runs 720 miles past its small. The other way is to take the faster of that average and the last four weeks' own. Weekly readings, even of idle buses, keep the gap small.
 - **Should an old reading be refused, or marked?** Assumed not. A bus that was last read months ago is projected from then, and the plan doesn't say so.
 - **Should a job be folded in to save its bus from parking, even if it's beyond `fold_days`?** Assumed not. Only each bus's next visit is planned ahead. With `fold_days` 0 and the example's week, a small that's due on Thursday is done then, and a large that's due on Saturday no longer fits, so the bus is parked on Sunday. Keep `fold_days` at least as large as `pull_days`. A second visit that a dropped fold leaves can also make another bus late, which is rare.
 - **Should a job go back to a later day when it was pulled forward for nothing?** Assumed not, since early is the safe side. If its fold is then refused, or the crowd clears, a job can be a few days earlier than it had to be. That's about one visit in a hundred.
@@ -16,6 +15,7 @@
 5. A bus is parked only when it's past a limit, and every parked bus is on the printed list.
 6. No bus is booked for a needless visit. That's one whose inspection is included in the bus's next visit, where that falls on or before the bus's earliest due date as it stood before the first. It counts even if the next visit is after the plan's last day, or is of the same size.
 7. A day's list is the same however many days are asked for.
+8. No bus is planned at less than its one-week average, its four-week average or the minimum, or at more than the greatest of them.
 
 ## Other rules
 - A bus in the pit misses that day's service. A garage that inspects between the peaks or at night should lower `buses_needed`.
@@ -27,6 +27,7 @@
 - Two spellings of a bus's name that look the same, as with a no-break space, are refused. Names that differ in case or in leading zeros are different buses.
 - Records are refused if an odometer goes backward, if a reading is dated after the plan's first day, or if an inspection is dated on or after it.
 - A bus may run on its due date. A month step that lands past the end of a month is due on that month's last day.
+- A history row counts as a reading, and of two readings on one date the higher is the later.
 - A reading counts as taken before that day's service, and the bus is assumed to keep its pace on every calendar day after it, even when it's parked or in the pit.
 - A bus whose pace would use up a mileage interval in less than a day is refused, as a mistyped reading.
 - A fold is dropped when no day in time has the hours for it, or when another bus needs those hours, and the larger inspection gets a visit of its own. If it's a large that's dropped, a medium that's due before it is still folded in, unless a day in sight has the hours for the large by the medium's due date. A bus that's overdue for a larger one waits for that, and gets no smaller one meanwhile.

@@ -26,9 +26,13 @@ The history has the columns `bus,date,inspection,odometer`, and the odometer rea
 | `inspections` | For each size, its interval in `months` and in `miles`, and the pit `hours` for the whole job. |
 | `week` | For each of the seven days, its `pit_hours` (0 if it isn't a working day) and its `buses_needed`. |
 | `special_days` | Optional. The same for particular dates, such as holidays. |
-| `min_daily_miles` | The least that any bus is assumed to run, which matters for a new or idle one. Otherwise a bus keeps its average over at least the four weeks before its latest reading, or over all its readings if they cover less. |
+| `min_daily_miles` | The least that any bus is assumed to run, which matters for a new or idle one. |
 | `fold_days` | A larger inspection that's due within this many days after a job's due date joins that job. 14 by default. |
 | `pull_days` | How many days before its due date a job may be done. 7 by default. |
+
+A bus's pace is the greatest of `min_daily_miles`, its four-week average and its one-week average. Each average runs to the bus's latest reading, from the last one that's at least 28 or 7 days older, or from its first if there's none, and is rounded up. So a steady bus is often planned a few percent fast.
+
+**The pace can still be too low** for a bus that went back to work only days ago, or whose one-week average reaches back into its rest for lack of a later reading. The remedy is a fresh plan with fresh readings.
 
 [NOTES.md](NOTES.md) has the finer rules and the open questions.
 
@@ -37,7 +41,7 @@ The proofs start from the files once they've been parsed, and end at the rows of
 
 **The records and the calendar**
 - Each bus in the odometer file is planned for once, from all of its own records and no others. Records are refused as impossible just if there are no readings, a bus is only in the history, a date is too late or an odometer goes backward.
-- Each bus's pace is the one that `min_daily_miles` describes above, rounded up. It's only refused as too fast if a day's miles are more than an interval's.
+- Each bus's pace is exactly the greatest of the minimum and its two averages, as described above. It's only refused as too fast if a day's miles are more than an interval's.
 - Each due date counts from the latest recorded inspection of that size or larger. It's the last day that the bus can finish within both its months and its miles, or the day of that inspection if there's none after it. With no record, the bus is overdue from the start.
 - The plan's days are consecutive, and each has its own date's pit hours, needs and month steps.
 

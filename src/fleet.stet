@@ -37,9 +37,6 @@ pub fn Bus.level_due_by(self, day: Int) -> Level {
   }
 }
 
-// Four whole weeks, so that quiet weekends count as often as they come.
-const averaging_days = 28
-
 spec fn latest_reading(book: Logbook) -> Reading { book.readings[book.readings.size - 1] }
 
 // How many days a reading is older than the bus's latest.
@@ -68,17 +65,24 @@ pub spec fn is_pace(pace: Int, book: Logbook, minimum: Positive) -> Bool {
   is_fast_enough(pace, book, minimum) and not is_fast_enough(pace - 1, book, minimum)
 }
 
-// The bus's recent miles for each calendar day, rounded up. The minimum covers a bus that's new, or
-// that has been standing idle and will now go back to work.
+// The bus's miles for each calendar day, rounded up, over the last `span` days or more, or over all
+// its readings if they cover less.
+fn average_miles(book: Logbook, span: Int) -> Int {
+  latest = book.readings[book.readings.size - 1]
+  base = book.readings.last_where(r => time.days_between(r.date, latest.date) >= span)
+    else book.readings[0]
+  days = time.days_between(base.date, latest.date)
+  if days == 0 { return 0 }
+  (Int(latest.odometer) - Int(base.odometer)).ceil_div(days)
+}
+
+// Both spans are whole weeks, so that quiet weekends count as often as they come. The long one
+// covers a bus that has had a quiet week, and the short one a bus that's back from a rest. The
+// minimum covers one that's new, or that's still idle and will now go back to work.
 fn daily_miles(book: Logbook, minimum: Positive) -> Int {
   claim is_pace(result, book, minimum)
 
-  latest = book.readings[book.readings.size - 1]
-  base = book.readings.last_where(r => time.days_between(r.date, latest.date) >= averaging_days)
-    else book.readings[0]
-  days = time.days_between(base.date, latest.date)
-  if days == 0 { return minimum }
-  max((Int(latest.odometer) - Int(base.odometer)).ceil_div(days), minimum)
+  max(max(average_miles(book, span: 28), average_miles(book, span: 7)), minimum)
 }
 
 pub spec fn is_on_record(services: [Service], level: Level) -> Bool {

@@ -64,9 +64,16 @@ test "a bus that's far over its miles ran out no earlier than its inspection" {
   expect bus.limits.large == due("2026-06-01", :miles)
 }
 
-test "daily miles come from the last four weeks or more, rounded up" {
-  readings = ["2026-01-01,0", "2026-12-10,1000", "2026-12-11,1000", "2027-01-07,3801"]
+test "after a quiet week, daily miles come from the last four weeks or more, rounded up" {
+  readings = [
+    "2026-01-01,0", "2026-12-10,1000", "2026-12-11,1000", "2026-12-31,3801", "2027-01-07,3801",
+  ]
   expect projected([], readings).daily_miles == 101
+}
+
+test "daily miles come from the last week or more if that's faster, rounded up" {
+  readings = ["2026-01-01,0", "2026-12-10,1000", "2026-12-11,1000", "2027-01-07,3801"]
+  expect projected([], readings).daily_miles == 104
 }
 
 type DaysAgo = Int where 0 <= it <= 400
