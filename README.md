@@ -27,14 +27,14 @@ The history has the columns `bus,date,inspection,odometer`, and the odometer rea
 | `week` | For each of the seven days, its `pit_hours` (0 if it isn't a working day) and its `buses_needed`. |
 | `special_days` | Optional. The same for particular dates, such as holidays. |
 | `min_daily_miles` | The least that any bus is assumed to run, which matters for a new or idle one. |
-| `fold_days` | A larger inspection that's due within this many days after a job's due date joins that job. 14 by default. |
+| `fold_days` | A larger inspection that's due within this many days after a job's due date joins that job, and no later one does. 14 by default. Keep it at least as large as `pull_days`, or a bus can be parked for a larger inspection that falls due just after its visit. |
 | `pull_days` | How many days before its due date a job may be done. 7 by default. |
 
 A bus's pace is the greatest of `min_daily_miles`, its four-week average and its one-week average. Each average runs to the bus's latest reading, from the last one that's at least 28 or 7 days older, or from its first if there's none, and is rounded up. So a steady bus is often planned a few percent fast.
 
 **The pace can still be too low** for a bus that went back to work only days ago, or whose one-week average reaches back into its rest for lack of a later reading. The remedy is a fresh plan with fresh readings.
 
-[NOTES.md](NOTES.md) has the finer rules and the open questions.
+[NOTES.md](NOTES.md) has the finer rules.
 
 ## What's proved
 The proofs start from the files once they've been parsed, and end at the rows of the printed lists. They're about projected miles, so they can't speak for a bus that runs faster than its pace.
