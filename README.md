@@ -1,6 +1,6 @@
 # Bus Inspection Pit Planner
 
-Plans a garage's small, medium and large bus inspections, which fall due by months or by miles, whichever comes first. It projects due dates, folds nearby jobs together, and pulls work earlier to get ahead of closed and crowded days. It never calls a bus in for a job that its next visit does in time. It prints the buses that must be parked, the mechanics' daily list and each bus's due dates.
+Plans a garage's small, medium and large bus inspections, which fall due by months or by miles, whichever comes first. It projects due dates, folds nearby jobs together, and pulls work earlier to get ahead of closed and crowded days. It never calls a bus in for a job that its next visit does in time. It prints the buses that must be parked, any odometers that need reading, the mechanics' daily list and each bus's due dates.
 
 ## Running it
 Building needs Python 3.11 or later and a C compiler. Month steps and weekdays come from Python's `calendar` module, which runs in a sandbox and ships in out/ with the program.
@@ -17,6 +17,8 @@ That prints [example/plan.txt](example/plan.txt), which has days like these:
       108  medium  4.5 h  3 days early  small due 2027-01-18 by months, with medium due 2027-01-20 by months
 
 Every bus on a day's list is off the road that day. A morning without enough buses is marked SHORT. By default the plan covers 28 days from today. The exit code is 0 for any plan, 2 for bad input, and 3 if the plan couldn't be printed in full.
+
+ODOMETERS TO READ lists each bus whose latest reading, in either file, is dated more than 31 days before the plan's first day. It's only a warning, so the bus is planned as usual. The section is left out if there's no such bus.
 
 ## The files
 The history has the columns `bus,date,inspection,odometer`, and the odometer readings have `bus,date,odometer`. Rows may be in any order, and miles are whole numbers. The garage's file is JSON, like [example/garage.json](example/garage.json):
@@ -62,6 +64,7 @@ The proofs start from the files once they've been parsed, and end at the rows of
 **The printed lists**
 - A day's list has one row for each bus that's off the road, with its name and its inspection or PARK.
 - Each day on which a bus is parked falls in a row of the buses to park, and no row covers any other day.
+- The odometers to read have one row for each bus whose readings are all old, with its name and the date of its latest, and no other rows.
 
 ## What's checked as it runs
 Nothing is proved of the Python code. Each month step and weekday that it gives is compared with Stet's own calendar, and the program stops if they differ. The proofs rely on that check.
@@ -69,6 +72,7 @@ Nothing is proved of the Python code. Each month step and weekday that it gives 
 ## What's only tested
 - Reading the options and the files, telling which names look the same, passing them to the proved parts, and that valid ones get a plan unless it needs dates after the year 9999.
 - Laying out the rows as text and printing it, how dates are written, and the rest of what's printed: the summary, the days' headings, each job's hours, timing and reason, and the table of due dates.
+- That ODOMETERS TO READ is printed in its place and in the order of the due dates, is left out when it's empty, and changes nothing else in the plan.
 - All pulling of work to an earlier day. The proofs would allow a plan that never did it, and parked each bus that falls due on a closed day. The tests find no bus going overdue after a day that had room for it, in small fleets with one job each over ten days. In a busy garage that still happens now and then, and a cleverer plan might park fewer buses.
 - Which day a fold gets, and which bus goes first.
 

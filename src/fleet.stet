@@ -68,7 +68,7 @@ pub spec fn is_pace(pace: Int, book: Logbook, minimum: Positive) -> Bool {
 // The bus's miles for each calendar day, rounded up, over the last `span` days or more, or over all
 // its readings if they cover less.
 fn average_miles(book: Logbook, span: Int) -> Int {
-  latest = book.readings[book.readings.size - 1]
+  latest = book.latest()
   base = book.readings.last_where(r => time.days_between(r.date, latest.date) >= span)
     else book.readings[0]
   days = time.days_between(base.date, latest.date)
@@ -208,7 +208,7 @@ fn project_limit(
   reset = last_reset(book.services, level)
     else return Limit { last_day: start.day_number() - 1, cause: :no_record }
   interval = garage.inspections.at(level)
-  latest = book.readings[book.readings.size - 1]
+  latest = book.latest()
   left = MilesLeft {
     day: latest.date.day_number(),
     miles: Int(reset.odometer) + Int(interval.miles) - Int(latest.odometer),

@@ -47,7 +47,7 @@ fn planned_report(options: Options) -> Text {
   readings = load(options.odometer, records.parse_readings)
   start = options.start else today()
   books = records.logbooks(history, readings, start)
-  report.render(schedule.plan(setup, books, start, options.days))
+  report.render(schedule.plan(setup, books, start, options.days), books)
 }
 
 fn main() -> u8 {

@@ -75,6 +75,8 @@ pub type Logbook {
   claim is_in_order(@readings)
   claim every service in @services { @readings.has(service.reading()) }
 
+pub fn Logbook.latest(self) -> read Reading { @readings[@readings.size - 1] }
+
 pub type Problem =
   | no_buses
   | never_read(bus: Text)

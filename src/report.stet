@@ -1,11 +1,12 @@
 // The printed plan.
-import time { Date, DayNumber }
+import time { Date, DayNumber, epoch_day }
 import unicode
 import zone
 import ./board { Board, Duty }
 import ./fleet { Bus, Limit }
 import ./garage { Hours }
 import ./levels { Level }
+import ./records { Logbook }
 
 fn date_text(day: DayNumber) -> Text { "{Date.from_day_number(day)}" }
 
@@ -227,6 +228,41 @@ fn buses_to_park(boards: [Board]) -> Text {
   "BUSES TO PARK\n" + if rows.is_empty() { "  none\n" } else { indented_table(rows) }
 }
 
+// A reading is old if it's dated more than this many days before the plan's first day.
+const max_reading_age = 31
+
+spec fn has_only_old_readings(book: Logbook, start: DayNumber) -> Bool {
+  every reading in book.readings { start - epoch_day(reading.date) > 31 }
+}
+
+fn needs_reading(book: Logbook, start: DayNumber) -> Bool {
+  claim result == has_only_old_readings(book, start)
+
+  start - book.latest().date.day_number() > max_reading_age
+}
+
+// Whether the row names the bus, and the last date on which it was read.
+spec fn tells_last_read(row: [Text], book: Logbook) -> Bool {
+  row.size == 2 and row[0] == book.bus and any last in book.readings {
+    row[1] == "last read {last.date}"
+      and every reading in book.readings { epoch_day(reading.date) <= epoch_day(last.date) }
+  }
+}
+
+fn odometer_row(book: Logbook) -> List<Text> {
+  claim tells_last_read(result, book)
+
+  [book.bus, "last read {book.latest().date}"]
+}
+
+fn odometer_rows(books: [Logbook], start: DayNumber) -> List<List<Text>> {
+  // There's one row for each bus with no recent reading, in the books' order, and no other.
+  spec unread = books.filter(book => has_only_old_readings(book, start))
+  claim result.size == unread.size and every i, row in result { tells_last_read(row, unread[i]) }
+
+  books.filter(book => needs_reading(book, start)).map(odometer_row)
+}
+
 fn summary(boards: [Board]) -> Text {
   jobs = boards.sum(board => board.duties.count(duty => duty is :pit(_)))
   short = boards.count(board => board.ready < board.shift.buses_needed)
@@ -240,9 +276,17 @@ fn summary(boards: [Board]) -> Text {
   "PIT PLAN, {span}\n  {totals.join(", ")}\n"
 }
 
-pub fn render(boards: [Board]) -> Text {
+// `books` has the records of the boards' buses, in the same order.
+pub fn render(boards: [Board], books: [Logbook]) -> Text {
   require boards.size > 0
 
-  daily_list = "DAILY LIST\n" + boards.map(day_list).join("")
-  [summary(boards), buses_to_park(boards), daily_list, due_dates(boards[0].buses)].join("\n")
+  var sections: List<Text> = [summary(boards), buses_to_park(boards)]
+  to_read = odometer_rows(books, boards[0].day)
+  if not to_read.is_empty() {
+    sections.push("ODOMETERS TO READ\n" + indented_table(to_read))
+  }
+
+  sections.push("DAILY LIST\n" + boards.map(day_list).join(""))
+  sections.push(due_dates(boards[0].buses))
+  sections.join("\n")
 }

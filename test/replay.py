@@ -24,6 +24,7 @@ class Bus:
         self.pace = rng.randint(garage["min_daily_miles"], 250)
         self.start = start
         self.odometer = 500_000
+        self.old_reading = None  # The date of its latest reading, if that's old.
         self.history = []
         for level in LEVELS:
             interval = garage["inspections"][level]
@@ -94,12 +95,13 @@ class UnevenBus(Bus):
                     self.history.append((day, size, miles))
 
         # The latest may be old, and the others are often on either side of a week or four before it.
-        latest = rng.choice([0, 0, 1, 3, 20])
+        latest = rng.choice([0, 0, 1, 3, 20, 31, 32, 90])
         gaps = [0] + rng.choices([0, 1, 6, 7, 7, 8, 27, 28, 28, 29, 60], k=rng.randint(0, 7))
         self.odometer_rows = [record(min(latest + gap, age)) for gap in gaps]
 
         known = sorted(self.odometer_rows + [(day, miles) for day, _, miles in self.history])
         last_day, last_miles = known[-1]
+        self.old_reading = last_day if (start - last_day).days > 31 else None
         self.pace = garage["min_daily_miles"]
         for span in [28, 7]:
             old_enough = [(day, miles) for day, miles in known if (last_day - day).days >= span]
@@ -136,7 +138,7 @@ def run(rng, garage, buses, start, days):
 
 def read_plan(text):
     """Returns each day's heading and duties, and the (bus, day) pairs on the list of buses to park."""
-    _, parking, daily, _ = [section.splitlines()[1:] for section in text.split("\n\n")]
+    _, parking, *_, daily, _ = [section.splitlines()[1:] for section in text.split("\n\n")]
     days = {}
     for line in daily:
         if line.startswith(" "):
@@ -173,9 +175,18 @@ def check_due_dates(garage, buses, start, text):
                 assert overrun(level, due + DAY) == cause, row
 
 
+def check_odometers_to_read(buses, text):
+    """Checks what's printed between the buses to park and the daily list."""
+    unread = [bus for bus in buses if bus.old_reading]
+    width = max((len(bus.name) for bus in unread), default=0)
+    rows = [f"  {bus.name:{width}}  last read {bus.old_reading}" for bus in unread]
+    assert text.split("\n\n")[2:-2] == (["\n".join(["ODOMETERS TO READ", *rows])] if rows else [])
+
+
 def replay(garage, buses, start, day_count, text):
     """Checks every rule on every day, and returns the days on which a bus was parked."""
     check_due_dates(garage, buses, start, text)
+    check_odometers_to_read(buses, text)
     days, listed_as_parked = read_plan(text)
     assert list(days) == [start + DAY * n for n in range(day_count)]
     hours = {level: each["hours"] for level, each in garage["inspections"].items()}
