@@ -322,6 +322,7 @@ pub proof fn projected_bus_loses_no_days(
     prove every reset in book.services {
       almanac.month_step(reset.date, months) <= almanac.month_step(start, months)
     } by {
+      // An earlier date never steps to a later one.
       almanac.month_steps_keep_order(reset.date, start, months)
     }
 

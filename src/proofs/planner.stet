@@ -163,6 +163,7 @@ proof fn next_visit_does_it(
         is_done_next(boards, k, bus, level)
       }
     } by {
+      // The bus has the same due dates tomorrow, so the same later visit is in time for them.
       prove boards[k + 1].buses[bus].limits == today.buses[bus].limits
       next_visit_does_it(boards, k + 1, bus, level, k + later, tentative, garage, buses, calendar)
     }
