@@ -5,12 +5,20 @@ import ./fleet { Bus }
 import ./garage { Hours, Inspection, Shift }
 import ./levels { Level, PerLevel }
 
-pub type Duty = service | parked | pit(Level)
+// One day of a job: the hours that it gets, and those that will then be left.
+pub data Work { level: Level, hours: Hours, left: Hours } where hours >= 0 and left >= 0
 
-pub fn Duty.hours(self, inspections: PerLevel<Inspection>) -> Hours {
-  claim if self is :pit(level) { result == inspections.at(level).hours } else { result == 0 }
+pub type Duty = service | parked | pit(Work)
 
-  if self is :pit(level) { inspections.at(level).hours } else { 0 }
+pub fn Duty.hours(self) -> Hours {
+  claim if self is :pit(work) { result == work.hours } else { result == 0 }
+
+  if self is :pit(work) { work.hours } else { 0 }
+}
+
+// Whether this is the first day of an inspection. It has to get some hours.
+pub spec fn is_first_day(work: Work, inspections: PerLevel<Inspection>) -> Bool {
+  work.hours > 0 and work.hours + work.left == inspections.at(work.level).hours
 }
 
 pub spec fn is_within_limits(bus: Bus, day: Int) -> Bool {
@@ -39,8 +47,12 @@ pub type Board {
     if duty is :parked { not is_within_limits(@buses[i], @day) }
   }
 
+  claim every duty in @duties {
+    if duty is :pit(work) { is_first_day(work, @inspections) }
+  }
+
   // Booked hours never exceed the day's pit hours.
-  claim @booked == @duties.sum(duty => duty.hours(@inspections))
+  claim @booked == @duties.sum(duty => duty.hours())
   claim @booked <= @shift.pit_hours
 
   // If the pit has a bus that could have run, the morning has all the buses that it needs.
@@ -61,30 +73,45 @@ pub fn Board.new(
   Board { day, shift, inspections, buses, duties, booked: 0, ready }
 }
 
-// Books the bus at this position, in place of any booking that it has, if the day has room.
-pub fn Board.book(edit self, bus: Size, level: Level) -> Bool {
+// The hours that the other buses leave for the one at this position.
+pub fn Board.hours_open_to(self, bus: Size) -> Hours {
   require bus < @duties.size
+  claim result == @shift.pit_hours - @duties.sum(duty => duty.hours()) + @duties[bus].hours()
+
+  @shift.pit_hours - (@booked - @duties[bus].hours())
+}
+
+// Gives the bus at this position the first `hours` of an inspection, in place of any booking that
+// it has, if the day has room.
+pub fn Board.begin(edit self, bus: Size, level: Level, hours: Hours) -> Bool {
+  require bus < @duties.size, 0 < hours <= @inspections.at(level).hours
 
   // It's refused only for lack of hours, or of a spare bus.
   claim result
-    == ((old @duties).sum(duty => duty.hours(@inspections))
-          - (old @duties)[bus].hours(@inspections)
-          + @inspections.at(level).hours
-        <= @shift.pit_hours
+    == (hours <= (old self).hours_open_to(bus)
       and ((old @duties)[bus] is not :service or old @ready > @shift.buses_needed))
   claim every i, duty in @duties {
-    duty == if result and i == bus { Duty.pit(level) } else { (old @duties)[i] }
+    if result and i == bus {
+      duty is :pit(work) and work.level == level and work.hours == hours
+    } else {
+      duty == (old @duties)[i]
+    }
   }
 
-  others = @booked - @duties[bus].hours(@inspections)
-  hours = @inspections.at(level).hours
-  if hours > @shift.pit_hours - others { return false }
+  if hours > @hours_open_to(bus) { return false }
   if @duties[bus] is :service {
     if @ready <= @shift.buses_needed { return false }
     @ready -= 1
   }
 
-  @duties[bus] = :pit(level)
-  @booked = others + hours
+  @booked = @booked - @duties[bus].hours() + hours
+  @duties[bus] = :pit(Work { level, hours, left: @inspections.at(level).hours - hours })
   true
+}
+
+// The same, for a whole inspection.
+pub fn Board.book(edit self, bus: Size, level: Level) -> Bool {
+  require bus < @duties.size
+
+  @begin(bus, level, @inspections.at(level).hours)
 }

@@ -1,4 +1,4 @@
-import ./helpers { bus_due, example_garage }
+import ./helpers { bus_due, example_garage, whole }
 
 // Day 10, with 8 pit hours. The inspections take 2, 4.5 and 8.
 fn board_of(take buses: List<Bus>, buses_needed: u32) -> Board {
@@ -13,7 +13,7 @@ test "a bus runs on its due date, and is parked after any of its limits" {
 test "the pit fills up to its hours and no further" {
   var board = board_of([bus_due(10), bus_due(10), bus_due(10)], 0)
   expect board.book(0, :medium) and board.book(1, :small) and not board.book(2, :small)
-  expect board.duties == [:pit(:medium), :pit(:small), :service] and board.booked == 6.5
+  expect board.duties == [whole(:medium), whole(:small), :service] and board.booked == 6.5
 }
 
 test "a booking can grow into the hours that it already has" {
@@ -25,5 +25,12 @@ test "a booking can grow into the hours that it already has" {
 test "the morning keeps its buses, but a parked one can always go in" {
   var board = board_of([bus_due(10), bus_due(10), bus_due(9)], 2)
   expect not board.book(0, :small) and board.book(2, :small)
-  expect board.duties == [:service, :service, :pit(:small)]
+  expect board.duties == [:service, :service, whole(:small)]
+}
+
+test "a job can be given just its first hours" {
+  var board = board_of([bus_due(10), bus_due(10)], 0)
+  expect board.book(0, :small) and board.hours_open_to(0) == 8 and board.hours_open_to(1) == 6
+  expect not board.begin(1, :large, 6.01) and board.begin(1, :large, 6)
+  expect board.duties[1] == :pit(Work { level: :large, hours: 6, left: 2 }) and board.booked == 8
 }

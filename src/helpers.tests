@@ -1,7 +1,8 @@
 import time { Date, DayNumber }
+import ./board { Duty, Work }
 import ./fleet { Bus, Limit }
 import ./garage { Day, Garage, Hours, Shift }
-import ./levels { PerLevel }
+import ./levels { Level, PerLevel }
 
 pub fn date(text: Str) -> Date { Date.read(text) else panic("a test's date is malformed") }
 pub fn day(text: Str) -> DayNumber { date(text).day_number() }
@@ -9,6 +10,11 @@ pub fn day(text: Str) -> DayNumber { date(text).day_number() }
 pub const example_json: [u8] = embed "../example/garage.json"
 
 pub fn example_garage() -> Garage { garage.parse(example_json) }
+
+// One of the example's inspections, done in a day.
+pub fn whole(level: Level) -> Duty {
+  :pit(Work { level, hours: example_garage().hours_for(level), left: 0 })
+}
 
 // A slow bus whose inspections are due on these day numbers.
 pub fn bus_due(small: DayNumber, medium: DayNumber = 500, large: DayNumber = 600) -> Bus {

@@ -16,13 +16,22 @@ spec fn is_for(board: Board, day: Day, garage: Garage) -> Bool {
 }
 
 // The nesting rule, spelled out apart from `Level.includes`.
-pub spec fn resets(duty: Duty, level: Level) -> Bool {
-  match duty {
-    :pit(:large) => true
-    :pit(:medium) => level is :medium | :small
-    :pit(:small) => level is :small
-    :service | :parked => false
+spec fn covers(done: Level, level: Level) -> Bool {
+  match done {
+    :large => true
+    :medium => level is :medium | :small
+    :small => level is :small
   }
+}
+
+// Whether the duty is the first day of a job that includes this inspection.
+spec fn begins(duty: Duty, level: Level) -> Bool {
+  duty is :pit(work) and covers(work.level, level)
+}
+
+// Whether it's the last day of one.
+pub spec fn resets(duty: Duty, level: Level) -> Bool {
+  duty is :pit(work) and work.left == 0 and covers(work.level, level)
 }
 
 // Whether `after` is the same bus the next morning: with the limits that its duty resets worked out
@@ -52,8 +61,8 @@ spec fn follows(board: Board, day: Day, garage: Garage, buses: [Bus]) -> Bool {
 // Whether the bus's visit on `first` is needless, given its duty `days_later`: that includes the
 // inspection, and the bus could have run until then without it.
 spec fn is_needless(first: Board, bus: Int, days_later: Int, later: Duty) -> Bool {
-  first.duties[bus] is :pit(level)
-    and resets(later, level)
+  first.duties[bus] is :pit(work)
+    and begins(later, work.level)
     and board.is_within_limits(first.buses[bus], first.day + days_later)
 }
 
@@ -62,21 +71,26 @@ fn next_morning(board: Board, day: Day, garage: Garage) -> List<Bus> {
 
   List.filled_by(board.buses.size, i => {
     var bus = copy board.buses[i]
-    if board.duties[i] is :pit(level) { bus.inspect(level, day, garage.inspections) }
+    if board.duties[i] is :pit(work) and work.left == 0 {
+      bus.inspect(work.level, day, garage.inspections)
+    }
+
     bus
   })
 }
 
 spec fn books_nothing_early(board: Board, garage: Garage) -> Bool {
   every i, duty in board.duties {
-    if duty is :pit(level) { policy.is_timely(garage, board.buses[i], board.day, level) }
+    if duty is :pit(work) {
+      policy.is_timely(garage, board.buses[i], board.day, work.level)
+    }
   }
 }
 
 // Whether the pit's free hours are too few to give the bus this inspection in place of any that it
 // has, or the morning can't spare it.
 spec fn lacks_room(board: Board, bus: Int, level: Level) -> Bool {
-  others = board.booked - board.duties[bus].hours(board.inspections)
+  others = board.booked - board.duties[bus].hours()
   others + board.inspections.at(level).hours > board.shift.pit_hours
     or (board.duties[bus] is :service and board.ready <= board.shift.buses_needed)
 }
@@ -98,7 +112,7 @@ spec fn folds_all_that_fits(board: Board, garage: Garage, ahead: [Day]) -> Bool 
   every i, duty in board.duties {
     every fold: Level {
       if duty is :pit(_) and policy.is_worth_folding(garage, board.buses[i], ahead, fold) {
-        resets(duty, fold) or lacks_room(board, i, fold)
+        begins(duty, fold) or lacks_room(board, i, fold)
       }
     }
   }
@@ -123,13 +137,15 @@ fn tentative_day(garage: Garage, take buses: List<Bus>, ahead: [Day]) -> Board {
   var board = Board.new(day.number, day.shift, garage.inspections, buses)
   for at, request in requests {
     invariant every i, duty in board.duties {
-      if duty is :pit(level) {
-        any made in 0..at { requests[made].bus == i and requests[made].level == level }
+      if duty is :pit(work) {
+        work.left == 0 and any made in 0..at {
+          requests[made].bus == i and requests[made].level == work.level
+        }
       }
     }
 
     invariant every made in requests[..at] {
-      resets(board.duties[made.bus], made.level) or lacks_room(board, made.bus, made.level)
+      begins(board.duties[made.bus], made.level) or lacks_room(board, made.bus, made.level)
     }
 
     _ = board.book(request.bus, request.level)
@@ -215,19 +231,19 @@ fn tentative_plan(garage: Garage, buses: [Bus], calendar: [Day], days: Size) -> 
   Tentative { duties, boards }
 }
 
-// Whether the bus gets this inspection, or a larger one, on any of these days.
+// Whether the bus begins this inspection, or a larger one, on any of these days.
 fn is_inspected(days: [List<Duty>], bus: Size, level: Level) -> Bool {
   proved require every duties in days { bus < duties.size }
   claim never panics
-  claim result == any duties in days { resets(duties[bus], level) }
+  claim result == any duties in days { begins(duties[bus], level) }
 
-  days.any(duties => duties[bus] is :pit(done) and done.includes(level))
+  days.any(duties => duties[bus] is :pit(work) and work.level.includes(level))
 }
 
-// Whether a day after `tentative[0]`, which is the board's, does this inspection in time.
+// Whether a day after `tentative[0]`, which is the board's, begins this inspection in time.
 spec fn is_done_later(first: Board, bus: Int, level: Level, tentative: [List<Duty>]) -> Bool {
   any later in 1..tentative.size {
-    resets(tentative[later][bus], level)
+    begins(tentative[later][bus], level)
       and board.is_within_limits(first.buses[bus], first.day + later)
   }
 }
@@ -235,7 +251,7 @@ spec fn is_done_later(first: Board, bus: Int, level: Level, tentative: [List<Dut
 // Whether the board has each of `tentative[0]`'s visits that isn't needless, and no other.
 spec fn keeps_just_needed(board: Board, tentative: [List<Duty>]) -> Bool {
   every bus, duty in board.duties {
-    if tentative[0][bus] is :pit(level) and not is_done_later(board, bus, level, tentative) {
+    if tentative[0][bus] is :pit(work) and not is_done_later(board, bus, work.level, tentative) {
       duty == tentative[0][bus]
     } else {
       duty is not :pit(_)
@@ -245,15 +261,15 @@ spec fn keeps_just_needed(board: Board, tentative: [List<Duty>]) -> Bool {
 
 // Whether the day has the hours and the spare buses for all these duties.
 spec fn has_room(duties: [Duty], garage: Garage, buses: [Bus], day: Day) -> Bool {
-  duties.sum(duty => duty.hours(garage.inspections)) <= day.shift.pit_hours
-    and every i, duty in duties {
-      could_run = board.is_within_limits(buses[i], day.number)
-      match duty {
-        :service => could_run
-        :pit(_) => not could_run or duties.count(each => each is :service) >= day.shift.buses_needed
-        :parked => true
-      }
+  duties.sum(duty => duty.hours()) <= day.shift.pit_hours and every i, duty in duties {
+    could_run = board.is_within_limits(buses[i], day.number)
+    match duty {
+      :service => could_run
+      :pit(work) => board.is_first_day(work, garage.inspections)
+        and (not could_run or duties.count(each => each is :service) >= day.shift.buses_needed)
+      :parked => true
     }
+  }
 }
 
 // Books the visits in `tentative[0]`, apart from those that a later day makes needless. The hours
@@ -271,28 +287,30 @@ fn final_day(garage: Garage, take buses: List<Bus>, day: Day, tentative: [List<D
     invariant is_for(board, day, garage) and board.buses == old buses
     invariant every i, booked in board.duties {
       if i < bus
-          and tentative[0][i] is :pit(level)
-          and not is_done_later(board, i, level, tentative) {
+          and tentative[0][i] is :pit(work)
+          and not is_done_later(board, i, work.level, tentative) {
         booked == tentative[0][i]
       } else {
         booked is not :pit(_)
       }
     }
 
-    invariant board.booked <= tentative[0][..bus].sum(each => each.hours(garage.inspections))
+    invariant board.booked <= tentative[0][..bus].sum(each => each.hours())
 
-    :pit(level) = duty else continue
+    :pit(work) = duty else continue
     days_left = board.buses[bus].due() - day.number
-    if days_left > 0 and is_inspected(tentative[1..].first_items(days_left), bus, level) {
+    if days_left > 0 and is_inspected(tentative[1..].first_items(days_left), bus, work.level) {
       continue
     }
 
-    proof part_takes_no_longer(tentative[0], bus + 1, garage)
+    proof part_takes_no_longer(tentative[0], bus + 1)
     prove if board.duties[bus] is :service { board.ready > day.shift.buses_needed } by {
       more_are_ready(board.duties, tentative[0], bus)
     }
 
-    if not board.book(bus, level) { panic("a visit lost its room when others were left out") }
+    if not board.begin(bus, work.level, work.hours) {
+      panic("a visit lost its room when others were left out")
+    }
   }
 
   board
@@ -332,7 +350,7 @@ spec fn is_worthwhile(bus: Bus, day: Int, level: Level, garage: Garage) -> Bool 
   bus.due() <= day + garage.pull_days
     and bus.limits.at(level).last_day <= day + garage.pull_days + garage.fold_days
     and every each: Level {
-      if bus.limits.at(each).last_day <= day { resets(:pit(level), each) }
+      if bus.limits.at(each).last_day <= day { covers(level, each) }
     }
 }
 
@@ -340,7 +358,7 @@ spec fn is_worthwhile(bus: Bus, day: Int, level: Level, garage: Garage) -> Bool 
 // later than the bus is due.
 spec fn is_done_next(boards: [Board], k: Int, bus: Int, level: Level) -> Bool {
   any next in k..boards.size {
-    resets(boards[next].duties[bus], level)
+    begins(boards[next].duties[bus], level)
       and (next == k or board.is_within_limits(boards[k].buses[bus], boards[next].day))
       and every between in k..next { boards[between].duties[bus] is :service }
   }
@@ -407,7 +425,7 @@ pub fn plan(garage: Garage, buses: [Bus], calendar: [Day], days: Size) -> List<B
   // Each visit is in good time, does all that's due, and does nothing that's far from due.
   claim every board in result {
     every i, duty in board.duties {
-      if duty is :pit(level) { is_worthwhile(board.buses[i], board.day, level, garage) }
+      if duty is :pit(work) { is_worthwhile(board.buses[i], board.day, work.level, garage) }
     }
   }
 
@@ -429,8 +447,8 @@ pub fn plan(garage: Garage, buses: [Bus], calendar: [Day], days: Size) -> List<B
   claim if tentative_plan(garage, buses, calendar, days) returns first_pass {
     every k, board in result {
       every bus, duty in first_pass.duties[k] {
-        if duty is :pit(level) and board.buses[bus].due() < calendar[0].number + days {
-          is_done_next(result, k, bus, level)
+        if duty is :pit(work) and board.buses[bus].due() < calendar[0].number + days {
+          is_done_next(result, k, bus, work.level)
         }
       }
     }
@@ -468,7 +486,7 @@ pub fn plan(garage: Garage, buses: [Bus], calendar: [Day], days: Size) -> List<B
 
   prove every k, board in boards {
     (every i, duty in board.duties {
-      if duty is :pit(level) { is_worthwhile(board.buses[i], board.day, level, garage) }
+      if duty is :pit(work) { is_worthwhile(board.buses[i], board.day, work.level, garage) }
     })
       and every i, bus in board.buses {
         if bus.due() <= board.day {
@@ -481,13 +499,13 @@ pub fn plan(garage: Garage, buses: [Bus], calendar: [Day], days: Size) -> List<B
 
   prove every k, board in boards {
     every bus, duty in tentative.duties[k] {
-      if duty is :pit(level) and board.buses[bus].due() < calendar[0].number + days {
-        is_done_next(boards, k, bus, level)
+      if duty is :pit(work) and board.buses[bus].due() < calendar[0].number + days {
+        is_done_next(boards, k, bus, work.level)
       }
     }
   } by {
-    if duty is :pit(level) {
-      next_visit_does_it(boards, k, bus, level, k, tentative.duties, garage, buses, calendar)
+    if duty is :pit(work) {
+      next_visit_does_it(boards, k, bus, work.level, k, tentative.duties, garage, buses, calendar)
     }
   }
 

@@ -1,6 +1,6 @@
 import random
 import ./garage { Hours, Shift }
-import ./helpers { bus_due, date, days_of, example_garage }
+import ./helpers { bus_due, date, days_of, example_garage, whole }
 
 // A word for each bus, with a letter for each day: S, M or L in the pit, p if parked, or a dot. The
 // inspections take 2, 4.5 and 8 hours.
@@ -11,7 +11,7 @@ fn chart(boards: [Board]) -> Text {
       .map(board => match board.duties[bus] {
         :service => "."
         :parked => "p"
-        :pit(level) => level.name[..1].upper_ascii()
+        :pit(work) => work.level.name[..1].upper_ascii()
       })
       .join(""),
   )
@@ -163,13 +163,13 @@ fn first_duty(tentative: [Duty]) -> Duty {
 }
 
 test "a visit is left out just if a later one includes it by the due date" {
-  expect first_duty([:pit(:small), :service, :pit(:large)]) == :service
-  expect first_duty([:pit(:small), :service, :service, :pit(:large)]) == :pit(:small)
-  expect first_duty([:pit(:medium), :pit(:medium)]) == :service
-  expect first_duty([:pit(:medium), :pit(:small)]) == :pit(:medium)
+  expect first_duty([whole(:small), :service, whole(:large)]) == :service
+  expect first_duty([whole(:small), :service, :service, whole(:large)]) == whole(:small)
+  expect first_duty([whole(:medium), whole(:medium)]) == :service
+  expect first_duty([whole(:medium), whole(:small)]) == whole(:medium)
 
   // The small will be left out too, so the large is the bus's next visit.
-  expect first_duty([:pit(:medium), :pit(:small), :pit(:large)]) == :service
+  expect first_duty([whole(:medium), whole(:small), whole(:large)]) == :service
 }
 
 // A few buses with their due dates close together. The fast ones come back every few days.
@@ -196,9 +196,9 @@ test "only needless visits are left out, however long the plan is" (seed: u32) {
       if duty == tentative[day][bus] { continue }
       expect duty == :service
       in_time = boards[day + 1..=board.buses[bus].due()].map(later => later.duties[bus])
-      expect tentative[day][bus] is :pit(level)
+      expect tentative[day][bus] is :pit(work)
         and in_time.first_where(later => later != :service) is some(:pit(next))
-        and next.includes(level)
+        and next.level.includes(work.level)
     }
   }
 }
@@ -286,7 +286,7 @@ test "a lone bus gets the largest fold that fits a day in time, on the last such
   for (level, whole_hours, is_wanted) in choices {
     for day in reverse max(due - 7, 0)..due + 1 {
       if is_wanted and hours[day] >= whole_hours {
-        expect visit == day and boards[day].duties[0] == :pit(level)
+        expect visit == day and boards[day].duties[0] == whole(level)
         return
       }
     }

@@ -2,7 +2,7 @@
 import time { Date, DayNumber, epoch_day }
 import unicode
 import zone
-import ./board { Board, Duty }
+import ./board { Board, Duty, Work }
 import ./fleet { Bus, Limit }
 import ./garage { Hours }
 import ./levels { Level }
@@ -79,8 +79,13 @@ spec fn is_row_for(row: [Text], bus: Bus, duty: Duty) -> Bool {
   row.size >= 2 and row[0] == bus.name and match duty {
     :service => false
     :parked => row[1] == "PARK"
-    :pit(level) => row[1] == level.name
+    :pit(work) => row[1] == work.level.name
   }
+}
+
+fn job_cells(bus: Bus, work: Work) -> List<Text> {
+  to_go = if work.left > 0 { ", {hours_text(work.left)} to go" } else { "" }
+  [bus.name, work.level.name, "{hours_text(work.hours)} h{to_go}"]
 }
 
 // One row for each bus that's off the road.
@@ -102,10 +107,8 @@ fn day_rows(board: Board) -> List<List<Text>> {
     match board.duties[i] {
       :service => {}
       :parked => parked.push([bus.name, "PARK", "", "OVERDUE", overdue_reason(bus, board.day)])
-      :pit(level) => {
-        hours = "{hours_text(board.inspections.at(level).hours)} h"
-        jobs.push([bus.name, level.name, hours, timing(bus, board.day), reason(bus, level)])
-      }
+      :pit(work) =>
+        jobs.push(job_cells(bus, work) + [timing(bus, board.day), reason(bus, work.level)])
     }
   }
 

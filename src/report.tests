@@ -19,6 +19,16 @@ test "a day lists its jobs, and then its parked buses" {
     """
 }
 
+test "a job that isn't done by the evening says what's left" {
+  var board = board_of([bus_due(50, large: 10)], 6, 0)
+  expect board.begin(0, :large, 5.75)
+  expect day_list(board) == """
+    Sun 1970-01-11  pit 5.75 of 6 h, 0 ready for 0 needed
+      bus  large  5.75 h, 2.25 to go  on the day  large due 1970-01-11 by months
+
+    """
+}
+
 test "a parked bus's reason has what's overdue, and not what's only due today" {
   expect overdue_reason(bus_due(8, medium: 9, large: 10), 10)
     == "small due 1970-01-09 by months, with medium due 1970-01-10 by months"

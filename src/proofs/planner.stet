@@ -11,10 +11,9 @@ proof fn more_are_ready(duties: [Duty], tentative: [Duty], bus: Int) {
   claim duties.count(duty => duty is :service) > tentative.count(duty => duty is :service)
 }
 
-proof fn part_takes_no_longer(duties: [Duty], end: Int, garage: Garage) {
+proof fn part_takes_no_longer(duties: [Duty], end: Int) {
   require 0 <= end <= duties.size
-  claim duties[..end].sum(duty => duty.hours(garage.inspections))
-    <= duties.sum(duty => duty.hours(garage.inspections))
+  claim duties[..end].sum(duty => duty.hours()) <= duties.sum(duty => duty.hours())
 }
 
 // How a bus on the morning of day `k` compares with its tentative self, at position `i`. Each due
@@ -26,7 +25,7 @@ spec fn is_in_step(bus: Bus, i: Int, k: Int, tentative: [Board]) -> Bool {
     own = bus.limits.at(level).last_day
     own == twin.limits.at(level).last_day
       or (own < twin.limits.at(level).last_day and any later in k..tentative.size {
-        resets(tentative[later].duties[i], level)
+        begins(tentative[later].duties[i], level)
           and board.is_within_limits(bus, tentative[later].day)
       })
   }
@@ -71,10 +70,10 @@ proof fn stay_in_step(
       garage,
       tentative.boards[k + 1].buses[i],
     )
-    if tentative.boards[k].duties[i] is :pit(level) {
-      prove is_done_later(today, i, level, tentative.duties[k..])
+    if tentative.boards[k].duties[i] is :pit(work) {
+      prove is_done_later(today, i, work.level, tentative.duties[k..])
         == any later in k + 1..tentative.boards.size {
-          resets(tentative.boards[later].duties[i], level)
+          begins(tentative.boards[later].duties[i], work.level)
             and board.is_within_limits(today.buses[i], tentative.boards[later].day)
         }
     }
@@ -114,7 +113,7 @@ proof fn keeps_the_policy(
   require keeps_just_needed(today, tentative.duties[k..]),
     books_nothing_early(tentative.boards[k], garage)
   claim every i, duty in today.duties {
-    if duty is :pit(level) { is_worthwhile(today.buses[i], today.day, level, garage) }
+    if duty is :pit(work) { is_worthwhile(today.buses[i], today.day, work.level, garage) }
   }
 
   claim if books_all_due(tentative.boards[k]) {
@@ -143,7 +142,7 @@ proof fn next_visit_does_it(
     is_second_pass(boards, tentative)
   require 0 <= k <= planned < boards.size,
     0 <= bus < buses.size,
-    resets(tentative[planned][bus], level)
+    begins(tentative[planned][bus], level)
   require planned == k or board.is_within_limits(boards[k].buses[bus], boards[planned].day)
   require boards[k].buses[bus].due() < calendar[0].number + boards.size
   claim is_done_next(boards, k, bus, level)
@@ -152,13 +151,13 @@ proof fn next_visit_does_it(
   today = boards[k]
   if today.duties[bus] is :pit(_) {
     // If this visit didn't include the planned one, that would have made it needless.
-    prove resets(today.duties[bus], level)
+    prove begins(today.duties[bus], level)
   } else if planned > k {
     prove boards[k + 1].buses[bus].limits == today.buses[bus].limits
     next_visit_does_it(boards, k + 1, bus, level, planned, tentative, garage, buses, calendar)
   } else {
     prove every later in 1..tentative.size - k {
-      if resets(tentative[k..][later][bus], level)
+      if begins(tentative[k..][later][bus], level)
           and board.is_within_limits(today.buses[bus], today.day + later) {
         is_done_next(boards, k, bus, level)
       }
@@ -246,8 +245,9 @@ proof fn second_passes_agree(
     }
 
     prove every i, duty in first[k] {
-      if duty is :pit(level) {
-        is_done_later(a[k], i, level, first[k..]) == is_done_later(b[k], i, level, second[k..])
+      if duty is :pit(work) {
+        is_done_later(a[k], i, work.level, first[k..])
+          == is_done_later(b[k], i, work.level, second[k..])
       }
     }
   }
