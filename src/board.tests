@@ -1,4 +1,4 @@
-import ./helpers { bus_due, example_garage, whole }
+import ./helpers { bus_due, example_garage, whole, with_job }
 
 // Day 10, with 8 pit hours. The inspections take 2, 4.5 and 8.
 fn board_of(take buses: List<Bus>, buses_needed: u32) -> Board {
@@ -33,4 +33,14 @@ test "a job can be given just its first hours" {
   expect board.book(0, :small) and board.hours_open_to(0) == 8 and board.hours_open_to(1) == 6
   expect not board.begin(1, :large, 6.01) and board.begin(1, :large, 6)
   expect board.duties[1] == :pit(Work { level: :large, hours: 6, left: 2 }) and board.booked == 8
+}
+
+test "a bus with a job under way is neither running nor parked, and can't begin another" {
+  var board = board_of([with_job(bus_due(50), :small, 3), with_job(bus_due(9), :small, 3)], 0)
+  board.carry_on(0, 2)
+  expect board.ready == 0 and not board.book(0, :medium) and not board.book(1, :small)
+  expect board.duties == [
+    :continued(Work { level: :small, hours: 2, left: 1 }),
+    :continued(Work { level: :small, hours: 0, left: 3 }),
+  ]
 }

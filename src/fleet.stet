@@ -1,7 +1,7 @@
 // Projects, from a bus's records, the last day that it may run before each inspection.
 import time { Date, DayNumber, epoch_day }
 import ./almanac
-import ./garage { Day, Garage, Inspection, Positive, is_true_to_date }
+import ./garage { Day, Garage, Hours, Inspection, Positive, is_true_to_date }
 import ./levels { Level, PerLevel }
 import ./records { Logbook, Reading, Service }
 
@@ -10,7 +10,38 @@ pub type Cause = months | miles | no_record
 // An inspection's due date. The bus may run on that day, and not after it.
 pub data Limit { last_day: DayNumber, cause: Cause }
 
-pub data Bus { name: Text, daily_miles: Positive, limits: PerLevel<Limit> }
+// A job was either in this row of the file of started jobs, or begun by the plan on this day.
+pub type Origin = listed(row: Size) | planned(first_day: DayNumber)
+
+// A job that has begun, and the hours that it still needs.
+pub data UnderWay { level: Level, left: Hours, origin: Origin } where left > 0
+
+pub data Bus { name: Text, daily_miles: Positive, limits: PerLevel<Limit>, job: UnderWay? = none }
+
+// Where the bus's job stands in the queue for the pit. One that the plan began is never in a queue,
+// since it only got hours once all the others were done.
+pub fn Bus.turn(self) -> Size {
+  if @job is some(job) and job.origin is :listed(row) { row } else { 0 }
+}
+
+// The positions of the buses that have a job under way, in the order in which they get the pit.
+pub fn queue(buses: [Bus]) -> List<Size> {
+  claim every at in result { at < buses.size and buses[at].job is not none }
+  claim every at, bus in buses {
+    bus.job is none or any each in result { each == at }
+  }
+
+  claim every j, later in result {
+    every i in 0..j { buses[result[i]].turn() <= buses[later].turn() }
+  }
+
+  var waiting = List<Size>()
+  for at, bus in buses {
+    if bus.job is not none { waiting.push(at) }
+  }
+
+  waiting.sorted_by(at => buses[at].turn())
+}
 
 // The last day that the bus may run without an inspection.
 pub fn Bus.due(self) -> DayNumber {
@@ -269,9 +300,10 @@ pub spec fn is_reset(
       == if limit.last_day == day.by_months.at(level) { Cause.months } else { Cause.miles }
 }
 
-// Resets the limits for an inspection on `day`. The bus is back in service the next morning.
+// Resets the limits for an inspection that ends on `day`. The bus is back in service the next
+// morning.
 pub fn Bus.inspect(edit self, done: Level, day: Day, inspections: PerLevel<Inspection>) {
-  claim @name == old @name and @daily_miles == old @daily_miles
+  claim @name == old @name and @daily_miles == old @daily_miles and @job == old @job
   claim every level: Level {
     if done.includes(level) {
       is_reset(@limits.at(level), level, day, inspections.at(level), @daily_miles)

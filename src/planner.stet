@@ -6,7 +6,7 @@ part proofs/planner
 
 import ./almanac { CalendarDate }
 import ./board { Board, Duty }
-import ./fleet { Bus }
+import ./fleet { Bus, UnderWay }
 import ./garage { Day, Garage, Positive, is_calendar, is_consecutive }
 import ./levels { Level }
 import ./policy
@@ -31,25 +31,46 @@ spec fn begins(duty: Duty, level: Level) -> Bool {
 
 // Whether it's the last day of one.
 pub spec fn resets(duty: Duty, level: Level) -> Bool {
-  duty is :pit(work) and work.left == 0 and covers(work.level, level)
+  duty is :pit(work) | :continued(work) and work.left == 0 and covers(work.level, level)
+}
+
+pub spec fn is_unfinished(duty: Duty) -> Bool {
+  duty is :pit(work) | :continued(work) and work.left > 0
+}
+
+// Whether the bus has a job the next morning just if its duty left some, and that's what was left.
+spec fn keeps_its_job(before: Bus, duty: Duty, day: Day, after: Bus) -> Bool {
+  job = after.job else return not is_unfinished(duty)
+  match duty {
+    :pit(work) =>
+      job.level == work.level and job.left == work.left and job.origin == :planned(day.number)
+    :continued(work) => job.level == work.level
+      and job.left == work.left
+      and before.job is some(same)
+      and job.origin == same.origin
+    :service | :parked => false
+  }
 }
 
 // Whether `after` is the same bus the next morning: with the limits that its duty resets worked out
 // afresh, and every other one as it was.
 spec fn is_carried(before: Bus, duty: Duty, day: Day, garage: Garage, after: Bus) -> Bool {
-  after.name == before.name and after.daily_miles == before.daily_miles and every level: Level {
-    if resets(duty, level) {
-      fleet.is_reset(
-        after.limits.at(level),
-        level,
-        day,
-        garage.inspections.at(level),
-        before.daily_miles,
-      )
-    } else {
-      after.limits.at(level) == before.limits.at(level)
+  keeps_its_job(before, duty, day, after)
+    and after.name == before.name
+    and after.daily_miles == before.daily_miles
+    and every level: Level {
+      if resets(duty, level) {
+        fleet.is_reset(
+          after.limits.at(level),
+          level,
+          day,
+          garage.inspections.at(level),
+          before.daily_miles,
+        )
+      } else {
+        after.limits.at(level) == before.limits.at(level)
+      }
     }
-  }
 }
 
 spec fn follows(board: Board, day: Day, garage: Garage, buses: [Bus]) -> Bool {
@@ -71,7 +92,12 @@ fn next_morning(board: Board, day: Day, garage: Garage) -> List<Bus> {
 
   List.filled_by(board.buses.size, i => {
     var bus = copy board.buses[i]
-    if board.duties[i] is :pit(work) and work.left == 0 {
+    work = board.duties[i].work() else return bus
+    if work.left > 0 {
+      origin = bus.job?.origin else :planned(day.number)
+      bus.job = UnderWay { level: work.level, left: work.left, origin }
+    } else {
+      bus.job = none
       bus.inspect(work.level, day, garage.inspections)
     }
 
@@ -103,7 +129,9 @@ spec fn has_no_room(board: Board, bus: Int) -> Bool {
 // Whether each bus that's due or overdue is in the pit, unless there's no room for it.
 spec fn books_all_due(board: Board) -> Bool {
   every i, bus in board.buses {
-    if bus.due() <= board.day { board.duties[i] is :pit(_) or has_no_room(board, i) }
+    if bus.due() <= board.day {
+      board.duties[i] is :pit(_) | :continued(_) or has_no_room(board, i)
+    }
   }
 }
 
@@ -125,16 +153,44 @@ fn days_ahead(garage: Garage, calendar: [Day], k: Size) -> [Day] {
   calendar[k..].first_items(policy.lookahead(garage) + 1)
 }
 
+// Whether the jobs under way get the pit before all others, each taking all that it can in its
+// turn.
+pub spec fn serves_jobs_under_way(board: Board) -> Bool {
+  every i, duty in board.duties {
+    if duty is :continued(work) and work.left > 0 {
+      board.booked == board.shift.pit_hours and every j, other in board.duties {
+        other is not :pit(_)
+          and if board.buses[j].turn() > board.buses[i].turn() { other.hours() == 0 }
+      }
+    }
+  }
+}
+
+// The day's board, with just the jobs that are under way.
+fn opening(garage: Garage, take buses: List<Bus>, day: Day) -> Board {
+  claim is_for(result, day, garage) and result.buses == old buses
+  claim serves_jobs_under_way(result) and every duty in result.duties { duty is not :pit(_) }
+
+  queue = fleet.queue(buses)
+  var board = Board.new(day.number, day.shift, garage.inspections, buses)
+  for bus in queue {
+    job = board.buses[bus].job else panic("a bus in the queue has no job")
+    board.carry_on(bus, min(job.left, board.hours_open_to(bus)))
+  }
+
+  board
+}
+
 fn tentative_day(garage: Garage, take buses: List<Bus>, ahead: [Day]) -> Board {
   require ahead.size > 0
   claim is_for(result, ahead[0], garage) and result.buses == old buses
   claim books_nothing_early(result, garage)
   claim books_all_due(result)
   claim folds_all_that_fits(result, garage, ahead)
+  claim serves_jobs_under_way(result)
 
-  day = ahead[0]
   requests = policy.requests(garage, buses, ahead)
-  var board = Board.new(day.number, day.shift, garage.inspections, buses)
+  var board = opening(garage, buses, ahead[0])
   for at, request in requests {
     invariant every i, duty in board.duties {
       if duty is :pit(work) {
@@ -248,10 +304,13 @@ spec fn is_done_later(first: Board, bus: Int, level: Level, tentative: [List<Dut
   }
 }
 
-// Whether the board has each of `tentative[0]`'s visits that isn't needless, and no other.
+// Whether the board has each of `tentative[0]`'s visits that isn't needless, and no other. A
+// job that goes on gets the same hours in both.
 spec fn keeps_just_needed(board: Board, tentative: [List<Duty>]) -> Bool {
   every bus, duty in board.duties {
     if tentative[0][bus] is :pit(work) and not is_done_later(board, bus, work.level, tentative) {
+      duty == tentative[0][bus]
+    } else if duty is :continued(_) {
       duty == tentative[0][bus]
     } else {
       duty is not :pit(_)
@@ -264,10 +323,12 @@ spec fn has_room(duties: [Duty], garage: Garage, buses: [Bus], day: Day) -> Bool
   duties.sum(duty => duty.hours()) <= day.shift.pit_hours and every i, duty in duties {
     could_run = board.is_within_limits(buses[i], day.number)
     match duty {
-      :service => could_run
-      :pit(work) => board.is_first_day(work, garage.inspections)
+      :service => could_run and buses[i].job is none
+      :pit(work) => buses[i].job is none
+        and board.is_first_day(work, garage.inspections)
         and (not could_run or duties.count(each => each is :service) >= day.shift.buses_needed)
-      :parked => true
+      :continued(work) => buses[i].job is none or board.is_later_day(work, buses[i])
+      :parked => buses[i].job is none
     }
   }
 }
@@ -295,15 +356,22 @@ fn final_day(garage: Garage, take buses: List<Bus>, day: Day, tentative: [List<D
       }
     }
 
+    invariant every i, booked in board.duties {
+      if booked is :continued(work) {
+        if i < bus { booked == tentative[0][i] } else { work.hours == 0 }
+      }
+    }
+
     invariant board.booked <= tentative[0][..bus].sum(each => each.hours())
 
+    proof part_takes_no_longer(tentative[0], bus + 1)
+    if board.buses[bus].job is not none { board.carry_on(bus, duty.hours()) }
     :pit(work) = duty else continue
     days_left = board.buses[bus].due() - day.number
     if days_left > 0 and is_inspected(tentative[1..].first_items(days_left), bus, work.level) {
       continue
     }
 
-    proof part_takes_no_longer(tentative[0], bus + 1)
     prove if board.duties[bus] is :service { board.ready > day.shift.buses_needed } by {
       more_are_ready(board.duties, tentative[0], bus)
     }
@@ -459,7 +527,7 @@ pub fn plan(garage: Garage, buses: [Bus], calendar: [Day], days: Size) -> List<B
     every k, board in result {
       every i, bus in board.buses {
         if bus.due() <= board.day {
-          board.duties[i] is :pit(_) or is_kept_out(bus, i, first_pass.boards[k])
+          board.duties[i] is :pit(_) | :continued(_) or is_kept_out(bus, i, first_pass.boards[k])
         }
       }
     }
@@ -490,7 +558,7 @@ pub fn plan(garage: Garage, buses: [Bus], calendar: [Day], days: Size) -> List<B
     })
       and every i, bus in board.buses {
         if bus.due() <= board.day {
-          board.duties[i] is :pit(_) or is_kept_out(bus, i, tentative.boards[k])
+          board.duties[i] is :pit(_) | :continued(_) or is_kept_out(bus, i, tentative.boards[k])
         }
       }
   } by {

@@ -1,9 +1,9 @@
 import random
 import ./garage { Hours, Shift }
-import ./helpers { bus_due, date, days_of, example_garage, whole }
+import ./helpers { bus_due, date, days_of, example_garage, whole, with_job }
 
-// A word for each bus, with a letter for each day: S, M or L in the pit, p if parked, or a dot. The
-// inspections take 2, 4.5 and 8 hours.
+// A word for each bus, with a letter for each day: S, M or L when a job begins, - while it goes on,
+// p if parked, or a dot. The inspections take 2, 4.5 and 8 hours.
 fn chart(boards: [Board]) -> Text {
   rows = List.filled_by(
     boards[0].buses.size,
@@ -11,6 +11,7 @@ fn chart(boards: [Board]) -> Text {
       .map(board => match board.duties[bus] {
         :service => "."
         :parked => "p"
+        :continued(_) => "-"
         :pit(work) => work.level.name[..1].upper_ascii()
       })
       .join(""),
@@ -154,6 +155,31 @@ test "a job moves up if a parked bus will leave its day without a spare" {
 
 test "a job that could never fit doesn't bring others forward" {
   expect planned([bus_due(50, large: 3), bus_due(2)], days_of([6; 5])) == "....p ..S.."
+}
+
+test "jobs under way come first, in their order, whatever the morning needs" {
+  buses = [
+    with_job(bus_due(50), :small, 3, row: 1),
+    with_job(bus_due(-9), :large, 10),
+    bus_due(-20),
+  ]
+  expect planned(buses, days_of([8, 0, 4, 3, 8], buses_needed: 3)) == "----. ---.. pppS."
+}
+
+test "a job under way resets its due dates from its last day, and no sooner" {
+  boards = plan(example_garage(), [with_job(bus_due(1, 2), :medium, 9)], days_of([8, 0, 8, 8]), 4)
+  expect boards.map(board => board.buses[0].limits.medium.last_day) == [2, 2, 2, 182]
+  expect boards[3].buses[0].limits.large.last_day == 600
+}
+
+test "a job under way isn't enlarged, or dropped for a visit that's in time for it" {
+  expect planned([with_job(bus_due(-1, large: -1), :small, 1)], days_of([24, 0, 8])) == "-pL"
+  expect planned([with_job(bus_due(5, large: 1), :small, 1)], days_of([8; 3])) == "-L."
+}
+
+test "jobs move into the hours that those under way leave" {
+  buses = [with_job(bus_due(50), :large, 9), bus_due(3)]
+  expect planned(buses, days_of([8, 3, 0, 0, 8])) == "--... .S..."
 }
 
 // What becomes of a tentative visit on day 0, for a bus that's due on day 2.

@@ -76,18 +76,20 @@ fn sizes_for(garage: Garage, bus: Bus, fleet_size: Size, ahead: [Day]) -> Sizes 
 spec fn is_job(job: Job, garage: Garage, buses: [Bus], ahead: [Day]) -> Bool {
   ahead.size > 0
     and buses.get(job.bus) is some(bus)
+    and bus.job is none
     and job.due == bus.due() - ahead[0].number
     and job.sizes == sizes_for(garage, bus, buses.size, ahead)
 }
 
-// The jobs that are due by the last of the days ahead: the earliest first, and then the shortest.
+// The jobs that are due by the last of the days ahead: the earliest first, and then the shortest. A
+// bus has none until any that's under way is done.
 // Folds only break ties, since they grow while a bus waits, and the draft counts on this order.
 fn next_jobs(garage: Garage, buses: [Bus], ahead: [Day]) -> List<Job> {
   require ahead.size > 0
   claim every job in result { is_job(job, garage, buses, ahead) and job.due < ahead.size }
 
   claim every at, bus in buses {
-    if bus.due() - ahead[0].number < ahead.size {
+    if bus.job is none and bus.due() - ahead[0].number < ahead.size {
       any job in result { job.bus == at }
     }
   }
@@ -104,7 +106,7 @@ fn next_jobs(garage: Garage, buses: [Bus], ahead: [Day]) -> List<Job> {
     }
 
     due = bus.due() - today
-    if due >= ahead.size { continue }
+    if due >= ahead.size or bus.job is not none { continue }
     jobs.push(Job { bus: at, due, sizes: sizes_for(garage, bus, buses.size, ahead) })
   }
 
@@ -114,18 +116,38 @@ fn next_jobs(garage: Garage, buses: [Bus], ahead: [Day]) -> List<Job> {
   jobs
 }
 
-// What each day has left for the jobs that can be done in time. A bus that's overdue, or is bound
-// to be, gets the first hours that fit it after its due date, and is off the road until then.
-fn rooms_after_overdue(garage: Garage, fleet_size: Size, jobs: [Job], ahead: [Day]) -> List<Room> {
-  proved require every job in jobs { job.due < ahead.size }
+// What each day has left once the jobs under way are done.
+fn rooms_after_under_way(buses: [Bus], ahead: [Day]) -> List<Room> {
   claim never panics
   claim result.size == ahead.size
 
   var rooms = ahead.map(day => Room {
     hours: day.shift.pit_hours,
-    spare_buses: fleet_size - day.shift.buses_needed,
+    spare_buses: buses.size - day.shift.buses_needed,
   })
 
+  for bus in fleet.queue(buses) {
+    var left = buses[bus].job?.left else panic("a bus in the queue has no job")
+    for edit room in rooms {
+      hours = min(left, room.hours)
+      room.hours -= hours
+      room.spare_buses -= 1
+      left -= hours
+      if left == 0 { break }
+    }
+  }
+
+  rooms
+}
+
+// What each day has left for the jobs that can be done in time. A bus that's overdue, or is bound
+// to be, gets the first hours that fit it after its due date, and is off the road until then.
+fn rooms_after_overdue(garage: Garage, buses: [Bus], jobs: [Job], ahead: [Day]) -> List<Room> {
+  proved require every job in jobs { job.due < ahead.size }
+  claim never panics
+  claim result.size == ahead.size
+
+  var rooms = rooms_after_under_way(buses, ahead)
   for done, job in jobs {
     invariant every room in rooms { room.spare_buses >= -(1 << 32) - done }
 
@@ -241,12 +263,14 @@ fn needs_then_folds(jobs: [Job]) -> List<Request> {
 pub fn requests(garage: Garage, buses: [Bus], ahead: [Day]) -> List<Request> {
   require ahead.size > 0
   claim every request in result {
-    buses.get(request.bus) is some(bus) and is_timely(garage, bus, ahead[0].number, request.level)
+    buses.get(request.bus) is some(bus)
+      and bus.job is none
+      and is_timely(garage, bus, ahead[0].number, request.level)
   }
 
   // Each bus that's due or overdue asks for what it needs, and none goes on to ask for less.
   claim every at, bus in buses {
-    if bus.due() <= ahead[0].number {
+    if bus.job is none and bus.due() <= ahead[0].number {
       any request in result {
         request.bus == at and is_quick(garage, bus, ahead[0].number, request.level)
       }
@@ -277,7 +301,7 @@ pub fn requests(garage: Garage, buses: [Bus], ahead: [Day]) -> List<Request> {
   }
 
   jobs = next_jobs(garage, buses, ahead)
-  drafted = draft(garage, rooms_after_overdue(garage, buses.size, jobs, ahead), jobs)
+  drafted = draft(garage, rooms_after_overdue(garage, buses, jobs, ahead), jobs)
 
   var urgent = List<Job>(), relief = List<Job>()
   for i, job in jobs {

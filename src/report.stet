@@ -79,7 +79,7 @@ spec fn is_row_for(row: [Text], bus: Bus, duty: Duty) -> Bool {
   row.size >= 2 and row[0] == bus.name and match duty {
     :service => false
     :parked => row[1] == "PARK"
-    :pit(work) => row[1] == work.level.name
+    :pit(work) | :continued(work) => row[1] == work.level.name
   }
 }
 
@@ -109,6 +109,7 @@ fn day_rows(board: Board) -> List<List<Text>> {
       :parked => parked.push([bus.name, "PARK", "", "OVERDUE", overdue_reason(bus, board.day)])
       :pit(work) =>
         jobs.push(job_cells(bus, work) + [timing(bus, board.day), reason(bus, work.level)])
+      :continued(work) => jobs.push(job_cells(bus, work) + ["continued"])
     }
   }
 
@@ -267,7 +268,8 @@ fn odometer_rows(books: [Logbook], start: DayNumber) -> List<List<Text>> {
 }
 
 fn summary(boards: [Board]) -> Text {
-  jobs = boards.sum(board => board.duties.count(duty => duty is :pit(_)))
+  started = boards[0].duties.count(duty => duty is :continued(_))
+  jobs = started + boards.sum(board => board.duties.count(duty => duty is :pit(_)))
   short = boards.count(board => board.ready < board.shift.buses_needed)
   totals = [
     boards[0].buses.size.with_noun("bus", "buses"),

@@ -119,7 +119,7 @@ proof fn keeps_the_policy(
   claim if books_all_due(tentative.boards[k]) {
     every i, bus in today.buses {
       if bus.due() <= today.day {
-        today.duties[i] is :pit(_) or is_kept_out(bus, i, tentative.boards[k])
+        today.duties[i] is :pit(_) | :continued(_) or is_kept_out(bus, i, tentative.boards[k])
       }
     }
   }
