@@ -1,6 +1,6 @@
-// pit-planner GARAGE HISTORY ODOMETER [--start DATE] [--days N]
+// pit-planner GARAGE HISTORY ODOMETER [--start DATE] [--days N] [--started FILE]
 //
-// Reads the garage's three files, and prints the plan. It changes nothing.
+// Reads the garage's files, and prints the plan. It changes nothing.
 import cli
 import io
 import system
@@ -10,6 +10,7 @@ import ./garage { Positive }
 import ./records
 import ./report
 import ./schedule
+import ./started
 
 // Plans bus inspections around the pit's hours and each morning's needs.
 data Options {
@@ -18,6 +19,7 @@ data Options {
   odometer: cli.File,    // CSV: bus,date,odometer
   start: CalendarDate?,  // the plan's first day, if it isn't today
   days: Positive = 28,   // how many days to plan
+  started: cli.File?,    // CSV of jobs under way: bus,inspection,hours_left
 }
 
 Options is cli.Cli {
@@ -25,7 +27,8 @@ Options is cli.Cli {
   history as "HISTORY",
   odometer as "ODOMETER",
   start as "--start DATE",
-  days as "--days N"
+  days as "--days N",
+  started as "--started FILE"
 }
 
 type BadFile { message: Text }
@@ -45,9 +48,10 @@ fn planned_report(options: Options) -> Text {
   setup = load(options.garage, text => garage.parse(text))
   history = load(options.history, records.parse_history)
   readings = load(options.odometer, records.parse_readings)
+  under_way = if options.started is some(file) { load(file, started.parse) } else { [] }
   start = options.start else today()
   books = records.logbooks(history, readings, start)
-  report.render(schedule.plan(setup, books, start, options.days), books)
+  report.render(schedule.plan(setup, books, under_way, start, options.days), books)
 }
 
 fn main() -> u8 {

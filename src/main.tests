@@ -683,3 +683,159 @@ test "old readings add their section, and change nothing else" (ages: [DaysAgo; 
   expect quiet_plan(services, readings, days: 7)
     == quiet_plan(services, fresh, days: 7).replace("DAILY LIST", "{section}DAILY LIST")
 }
+
+// Its large inspection takes two whole days. It needs one bus at weekends, unless it never needs
+// any.
+fn long_garage(needed: Int) -> Text {
+  var week = List<Text>()
+  for i, name in ["mon", "tue", "wed", "thu", "fri", "sat", "sun"] {
+    hours = [8, 8, 8, 8, 6, 0, 0][i]
+    buses = if hours > 0 { needed } else { min(needed, 1) }
+    week.push("\"{name}\": \{\"pit_hours\": {hours}, \"buses_needed\": {buses}}")
+  }
+
+  """
+    \{
+      "inspections": \{
+        "small": \{"months": 2, "miles": 6000, "hours": 2},
+        "medium": \{"months": 6, "miles": 30000, "hours": 8},
+        "large": \{"months": 12, "miles": 60000, "hours": 16}
+      },
+      "week": \{{week.join(", ")}},
+      "min_daily_miles": 50
+    }
+    """
+}
+
+// The buses are numbered from 101, and each is at 100,000 miles on the first morning.
+fn run_from(
+  start: Str,
+  days: Int,
+  setup: Str,
+  buses: Size,
+  services: Str,
+  started: Str? = none,
+) -> CommandResult {
+  readings = List.filled_by(buses, i => "{101 + i},{start},100000\n").join("")
+  var command = "garage history odometer --start {start} --days {days}", run = CommandResult {}
+  with_example(() => {
+    write_file("garage", setup)
+    write_file("history", "bus,date,inspection,odometer\n{services}")
+    write_file("odometer", "bus,date,odometer\n{readings}")
+    if started is some(rows) {
+      write_file("started", "bus,inspection,hours_left\n{rows}")
+      command.add(" --started started")
+    }
+
+    run = run_command(command)
+  })
+
+  run
+}
+
+test "started jobs get the pit in the file's order" with scenarios {
+  setup = long_garage(needed: 2)
+  services = """
+    101,2026-10-05,large,94900
+    101,2027-01-12,small,99850
+    102,2026-01-14,large,81700
+    102,2026-10-05,medium,94900
+    102,2027-01-12,small,99850
+    103,2026-10-05,large,94900
+    103,2027-01-12,small,99850
+    """
+  run = run_from(
+    "2027-01-15",
+    days: 6,
+    setup: setup,
+    buses: 3,
+    services: services,
+    started: "102,large,10.5\n101,small,4.25",
+  )
+  expect run.exit_code == 0 and run.stderr == ""
+  expect run.stdout == """
+    PIT PLAN, Fri 2027-01-15 to Wed 2027-01-20
+      3 buses, 2 inspections, 2 short mornings
+
+    BUSES TO PARK
+      none
+
+    DAILY LIST
+    Fri 2027-01-15  pit 6 of 6 h, 1 ready for 2 needed, SHORT BY 1
+      101  small  0 h, 4.25 to go  continued
+      102  large  6 h, 4.5 to go   continued
+    Sat 2027-01-16  pit closed, 1 ready for 1 needed
+      101  small  0 h, 4.25 to go  continued
+      102  large  0 h, 4.5 to go   continued
+    Sun 2027-01-17  pit closed, 1 ready for 1 needed
+      101  small  0 h, 4.25 to go  continued
+      102  large  0 h, 4.5 to go   continued
+    Mon 2027-01-18  pit 8 of 8 h, 1 ready for 2 needed, SHORT BY 1
+      101  small  3.5 h, 0.75 to go  continued
+      102  large  4.5 h              continued
+    Tue 2027-01-19  pit 0.75 of 8 h, 2 ready for 2 needed
+      101  small  0.75 h  continued
+    Wed 2027-01-20  pit 0 of 8 h, 3 ready for 2 needed
+
+    DUE DATES
+      bus  miles a day  small                 medium                large
+      101           50  2027-03-12 by months  2027-04-05 by months  2027-10-05 by months
+      102           50  2027-03-12 by months  2027-04-05 by months  2027-01-14 by months
+      103           50  2027-03-12 by months  2027-04-05 by months  2027-10-05 by months
+
+    """
+}
+
+test "a started job on an unknown bus is refused" with scenarios {
+  setup = long_garage(needed: 1)
+  services = """
+    101,2026-10-05,large,95100
+    101,2027-01-08,small,99850
+    102,2026-10-05,large,95100
+    102,2027-01-08,small,99850
+    """
+  run = run_from(
+    "2027-01-11",
+    days: 5,
+    setup: setup,
+    buses: 2,
+    services: services,
+    started: "999,large,8",
+  )
+  expect run == refusal("bus 999 has a started job but isn't in the fleet")
+}
+
+fn run_with_started(rows: Str) -> CommandResult {
+  write_file("started", "bus,inspection,hours_left\n{rows}")
+  run_command("{example_command} --started started")
+}
+
+test "a wrong row among the started jobs is refused" with scenarios {
+  with_example(() => {
+    expect run_with_started("102,small,1\n103,small,1\n102,large,1")
+      == refusal("bus 102 is listed twice among the started jobs")
+    expect run_with_started("102,small,0")
+      == refusal("started: hours_left: must be more than 0, on line 2")
+    for row in ["102,small,-1", "102,small,1.005", "102,small,", "102,huge,1", ",small,1"] {
+      run = run_with_started(row)
+      expect run.exit_code == 2 and run.stdout == "" and run.stderr.contains("on line 2")
+    }
+  })
+}
+
+test "a file with no started jobs changes nothing" with scenarios {
+  with_example(() => {
+    as_usual = CommandResult { stdout: example_plan.utf8_lossy() }
+    expect run_with_started("") == as_usual
+    write_file("started", "")
+    expect run_command("{example_command} --started started") == as_usual
+  })
+}
+
+test "started jobs may overrun by any number of hours" with scenarios {
+  with_example(() => {
+    printed = run_with_started("103,small,92233720368547758.07\n104,small,92233720368547758").stdout
+    expect printed.contains("8 buses, 2 inspections")
+    expect printed.contains("103  small  8 h, 92233720368547750.07 to go  continued\n")
+  })
+}

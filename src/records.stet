@@ -17,7 +17,7 @@ pub data Reading { bus: BusName, date: CalendarDate, odometer: u32 }
 Service is csv.Csv
 Reading is csv.Csv
 
-const trimmed = csv.RecordOptions { trim_cells: true }
+pub const trimmed = csv.RecordOptions { trim_cells: true }
 
 pub fn parse_history(text: Str) -> List<Service> { csv.decode<Service>(text, ',', trimmed) }
 

@@ -9,14 +9,23 @@ import ./garage {
 import ./levels { Level }
 import ./planner
 import ./records { Logbook }
+import ./started { Started }
 
-fn project_all(garage: Garage, books: [Logbook], start: CalendarDate) -> List<Bus> {
+fn project_all(
+  garage: Garage,
+  books: [Logbook],
+  under_way: [Started],
+  start: CalendarDate,
+) -> List<Bus> {
   claim if succeeds {
-    result.size == books.size
-      and every i, bus in result { fleet.is_projected(bus, garage, books[i], start) }
+    result.size == books.size and every i, bus in result {
+      fleet.is_projected(bus, garage, books[i], start)
+        and started.is_job_of(bus.name, bus.job, under_way)
+    }
   }
 
-  books.map(book => fleet.project(garage, book, start))
+  jobs = started.jobs(under_way, books)
+  books.map(book => Bus { ..fleet.project(garage, book, start), job: jobs.get(book.bus) })
 }
 
 // Whether an inspection of this size or larger, on record or in the plan, lets bus `i` finish day
@@ -43,7 +52,13 @@ spec fn is_inspected_for(
     }
 }
 
-pub fn plan(garage: Garage, books: [Logbook], start: CalendarDate, days: Positive) -> List<Board> {
+pub fn plan(
+  garage: Garage,
+  books: [Logbook],
+  under_way: [Started],
+  start: CalendarDate,
+  days: Positive,
+) -> List<Board> {
   proved require every book in books { records.is_past(book.services, book.readings, start) }
   claim if succeeds { result.size == days }
 
@@ -58,9 +73,12 @@ pub fn plan(garage: Garage, books: [Logbook], start: CalendarDate, days: Positiv
     }
   }
 
-  // It's the planner's plan, from the due dates that the records give.
+  // It's the planner's plan, from the due dates that the records give and the jobs that are listed.
   claim if succeeds {
-    every i, bus in result[0].buses { fleet.is_projected(bus, garage, books[i], start) }
+    every i, bus in result[0].buses {
+      fleet.is_projected(bus, garage, books[i], start)
+        and started.is_job_of(bus.name, bus.job, under_way)
+    }
   }
 
   claim if succeeds {
@@ -94,7 +112,7 @@ pub fn plan(garage: Garage, books: [Logbook], start: CalendarDate, days: Positiv
     }
   }
 
-  buses = project_all(garage, books, start)
+  buses = project_all(garage, books, under_way, start)
   calendar = planner.calendar_for(garage, start, days)
   proof calendar_is_consecutive(garage, start, calendar)
   prove every i, bus in buses { fleet.loses_no_days(bus, calendar[0], garage) } by {
