@@ -6,9 +6,11 @@ import ./levels { Level, PerLevel }
 
 pub type Hours = Decimal(2)
 pub type Positive = u32 where it >= 1
+pub type MaxDays = Int where 1 <= it <= 31
 
-// `hours` is for the whole job, with the smaller inspections that it includes.
-pub data Inspection { months: Positive, miles: Positive, hours: Hours }
+// `hours` is for the whole job, with the smaller inspections that it includes. `max_days` is the
+// most calendar days that it may last, counting closed ones.
+pub data Inspection { months: Positive, miles: Positive, hours: Hours, max_days: MaxDays = 1 }
   where hours > 0, "hours must be more than 0"
 
 // A working day is one with some pit hours.
@@ -57,6 +59,12 @@ pub fn Garage.shift_on(self, date: CalendarDate) -> Shift {
 }
 
 pub fn Garage.hours_for(self, level: Level) -> Hours { @inspections.at(level).hours }
+
+// The most days that any job may run on after its first.
+pub fn Garage.most_extra_days(self) -> Int {
+  max(@inspections.small.max_days, max(@inspections.medium.max_days, @inspections.large.max_days))
+    - 1
+}
 
 // A date, with all that the planner needs to know of it. `by_months` is when each inspection is
 // next due by months, if it's done on this day.

@@ -30,6 +30,14 @@ test "the calendar has each day's shift and month steps" {
 
 test "hours can have a fraction" { expect parse(example_json).hours_for(:medium) == 4.5 }
 
+test "max_days is a whole number from 1 to 31, and 1 by default" {
+  expect parse(example_json).inspections.large.max_days == 1
+  expect complaint(`"hours": 8`, "\"hours\": 8, \"max_days\": {each(1, 31)}") == "nothing"
+  wrong = each("0", "32", "-1", "2.5", `"2"`, "true", "null")
+  expect complaint(`"hours": 8`, "\"hours\": 8, \"max_days\": {wrong}")
+    .starts_with(`"inspections.large.max_days": `)
+}
+
 test "a mistake in the file is refused, and named" {
   expect complaint(`"months": 2`, `"months": 0`) == `"inspections.small.months": must be at least 1`
   expect complaint(`"miles": 6000`, `"miles": -1`)

@@ -686,7 +686,7 @@ test "old readings add their section, and change nothing else" (ages: [DaysAgo; 
 
 // Its large inspection takes two whole days. It needs one bus at weekends, unless it never needs
 // any.
-fn long_garage(needed: Int) -> Text {
+fn long_garage(large_days: Int, needed: Int) -> Text {
   var week = List<Text>()
   for i, name in ["mon", "tue", "wed", "thu", "fri", "sat", "sun"] {
     hours = [8, 8, 8, 8, 6, 0, 0][i]
@@ -699,7 +699,7 @@ fn long_garage(needed: Int) -> Text {
       "inspections": \{
         "small": \{"months": 2, "miles": 6000, "hours": 2},
         "medium": \{"months": 6, "miles": 30000, "hours": 8},
-        "large": \{"months": 12, "miles": 60000, "hours": 16}
+        "large": \{"months": 12, "miles": 60000, "hours": 16, "max_days": {large_days}}
       },
       "week": \{{week.join(", ")}},
       "min_daily_miles": 50
@@ -734,7 +734,7 @@ fn run_from(
 }
 
 test "started jobs get the pit in the file's order" with scenarios {
-  setup = long_garage(needed: 2)
+  setup = long_garage(large_days: 1, needed: 2)
   services = """
     101,2026-10-05,large,94900
     101,2027-01-12,small,99850
@@ -787,7 +787,7 @@ test "started jobs get the pit in the file's order" with scenarios {
 }
 
 test "a started job on an unknown bus is refused" with scenarios {
-  setup = long_garage(needed: 1)
+  setup = long_garage(large_days: 2, needed: 1)
   services = """
     101,2026-10-05,large,95100
     101,2027-01-08,small,99850
@@ -838,4 +838,135 @@ test "started jobs may overrun by any number of hours" with scenarios {
     expect printed.contains("8 buses, 2 inspections")
     expect printed.contains("103  small  8 h, 92233720368547750.07 to go  continued\n")
   })
+}
+
+test "a spread job resets its due dates from its last day" with scenarios {
+  setup = long_garage(large_days: 2, needed: 0)
+    .replace(`"miles": 6000,`, `"miles": 400,`)
+    .replace(`"week"`, `"pull_days": 2, "week"`)
+  services = """
+    101,2026-01-12,large,81800
+    101,2026-10-05,medium,95100
+    101,2027-01-08,small,99850
+    """
+  run = run_from("2027-01-11", days: 12, setup: setup, buses: 1, services: services)
+  expect run.exit_code == 0 and run.stderr == ""
+  expect run.stdout == """
+    PIT PLAN, Mon 2027-01-11 to Fri 2027-01-22
+      1 bus, 2 inspections, 0 short mornings
+
+    BUSES TO PARK
+      none
+
+    DAILY LIST
+    Mon 2027-01-11  pit 0 of 8 h, 1 ready for 0 needed
+    Tue 2027-01-12  pit 8 of 8 h, 0 ready for 0 needed
+      101  large  8 h, 8 to go  on the day  large due 2027-01-12 by months
+    Wed 2027-01-13  pit 8 of 8 h, 0 ready for 0 needed
+      101  large  8 h  continued
+    Thu 2027-01-14  pit 0 of 8 h, 1 ready for 0 needed
+    Fri 2027-01-15  pit 0 of 6 h, 1 ready for 0 needed
+    Sat 2027-01-16  pit closed, 1 ready for 0 needed
+    Sun 2027-01-17  pit closed, 1 ready for 0 needed
+    Mon 2027-01-18  pit 0 of 8 h, 1 ready for 0 needed
+    Tue 2027-01-19  pit 0 of 8 h, 1 ready for 0 needed
+    Wed 2027-01-20  pit 0 of 8 h, 1 ready for 0 needed
+    Thu 2027-01-21  pit 2 of 8 h, 0 ready for 0 needed
+      101  small  2 h  on the day  small due 2027-01-21 by miles
+    Fri 2027-01-22  pit 0 of 6 h, 1 ready for 0 needed
+
+    DUE DATES
+      bus  miles a day  small                medium                large
+      101           50  2027-01-15 by miles  2027-04-05 by months  2027-01-12 by months
+
+    """
+}
+
+test "a spread job takes the hours that others leave, and then comes first" with scenarios {
+  setup = long_garage(large_days: 3, needed: 2)
+  services = """
+    101,2026-01-10,large,81700
+    101,2026-10-05,medium,95100
+    101,2027-01-08,small,99850
+    102,2026-01-09,large,81650
+    102,2026-10-05,medium,95100
+    102,2027-01-08,small,99850
+    103,2026-10-05,large,95100
+    103,2026-11-09,small,96850
+    104,2026-10-05,large,95100
+    104,2027-01-08,small,99850
+    """
+  run = run_from("2027-01-11", days: 6, setup: setup, buses: 4, services: services)
+  expect run.exit_code == 0 and run.stderr == ""
+  expect run.stdout == """
+    PIT PLAN, Mon 2027-01-11 to Sat 2027-01-16
+      4 buses, 3 inspections, 1 short morning
+
+    BUSES TO PARK
+      101  from Mon 2027-01-11  until its inspection on Wed 2027-01-13  large due 2027-01-10 by months
+
+    DAILY LIST
+    Mon 2027-01-11  pit 8 of 8 h, 1 ready for 2 needed, SHORT BY 1
+      102  large  6 h, 10 to go  OVERDUE  large due 2027-01-09 by months
+      103  small  2 h            OVERDUE  small due 2027-01-09 by months
+      101  PARK                  OVERDUE  large due 2027-01-10 by months
+    Tue 2027-01-12  pit 8 of 8 h, 2 ready for 2 needed
+      102  large  8 h, 2 to go  continued
+      101  PARK                 OVERDUE    large due 2027-01-10 by months
+    Wed 2027-01-13  pit 8 of 8 h, 2 ready for 2 needed
+      101  large  6 h, 10 to go  OVERDUE    large due 2027-01-10 by months
+      102  large  2 h            continued
+    Thu 2027-01-14  pit 8 of 8 h, 3 ready for 2 needed
+      101  large  8 h, 2 to go  continued
+    Fri 2027-01-15  pit 2 of 6 h, 3 ready for 2 needed
+      101  large  2 h  continued
+    Sat 2027-01-16  pit closed, 4 ready for 1 needed
+
+    DUE DATES
+      bus  miles a day  small                 medium                large
+      101           50  2027-03-08 by months  2027-04-05 by months  2027-01-10 by months
+      102           50  2027-03-08 by months  2027-04-05 by months  2027-01-09 by months
+      103           50  2027-01-09 by months  2027-04-05 by months  2027-10-05 by months
+      104           50  2027-03-08 by months  2027-04-05 by months  2027-10-05 by months
+
+    """
+}
+
+test "a job isn't begun if closed days would take it past max_days" with scenarios {
+  setup = long_garage(large_days: 3, needed: 1)
+  services = """
+    101,2026-01-14,large,81700
+    101,2026-10-05,medium,94900
+    101,2027-01-12,small,99850
+    102,2026-10-05,large,94900
+    102,2027-01-12,small,99850
+    """
+  run = run_from("2027-01-15", days: 6, setup: setup, buses: 2, services: services)
+  expect run.exit_code == 0 and run.stderr == ""
+  expect run.stdout == """
+    PIT PLAN, Fri 2027-01-15 to Wed 2027-01-20
+      2 buses, 1 inspection, 0 short mornings
+
+    BUSES TO PARK
+      101  from Fri 2027-01-15  until its inspection on Mon 2027-01-18  large due 2027-01-14 by months
+
+    DAILY LIST
+    Fri 2027-01-15  pit 0 of 6 h, 1 ready for 1 needed
+      101  PARK    OVERDUE  large due 2027-01-14 by months
+    Sat 2027-01-16  pit closed, 1 ready for 1 needed
+      101  PARK    OVERDUE  large due 2027-01-14 by months
+    Sun 2027-01-17  pit closed, 1 ready for 1 needed
+      101  PARK    OVERDUE  large due 2027-01-14 by months
+    Mon 2027-01-18  pit 8 of 8 h, 1 ready for 1 needed
+      101  large  8 h, 8 to go  OVERDUE  large due 2027-01-14 by months
+    Tue 2027-01-19  pit 8 of 8 h, 1 ready for 1 needed
+      101  large  8 h  continued
+    Wed 2027-01-20  pit 0 of 8 h, 2 ready for 1 needed
+
+    DUE DATES
+      bus  miles a day  small                 medium                large
+      101           50  2027-03-12 by months  2027-04-05 by months  2027-01-14 by months
+      102           50  2027-03-12 by months  2027-04-05 by months  2027-10-05 by months
+
+    """
 }

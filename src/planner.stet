@@ -9,7 +9,8 @@ import ./board { Board, Duty }
 import ./fleet { Bus, UnderWay }
 import ./garage { Day, Garage, Positive, is_calendar, is_consecutive }
 import ./levels { Level }
-import ./policy
+import ./policy { Request }
+import ./spread
 
 spec fn is_for(board: Board, day: Day, garage: Garage) -> Bool {
   board.day == day.number and board.shift == day.shift and board.inspections == garage.inspections
@@ -181,6 +182,29 @@ fn opening(garage: Garage, take buses: List<Bus>, day: Day) -> Board {
   board
 }
 
+// Gives the free hours to a bus that's due or overdue, if its job can begin with them.
+fn spread_what_is_due(garage: Garage, edit board: Board, ahead: [Day]) {
+  require ahead.size > 0
+
+  free = board.shift.pit_hours - board.booked
+  fitting = levels.each_level(level => spread.fits(garage, board, level, free, ahead))
+  if not Level.all.any(level => fitting.at(level)) { return }
+
+  var waiting = List<Request>()
+  for at, bus in board.buses {
+    level = policy.need_of(bus, board.day)
+    can_go = board.duties[at] is :parked
+      or (board.duties[at] is :service and board.ready > board.shift.buses_needed)
+    if bus.due() <= board.day and can_go and fitting.at(level) {
+      waiting.push(Request { bus: at, level })
+    }
+  }
+
+  first =
+    waiting.min_by(each => (board.buses[each.bus].due(), garage.hours_for(each.level))) else return
+  _ = board.begin(first.bus, first.level, free)
+}
+
 fn tentative_day(garage: Garage, take buses: List<Bus>, ahead: [Day]) -> Board {
   require ahead.size > 0
   claim is_for(result, ahead[0], garage) and result.buses == old buses
@@ -207,6 +231,7 @@ fn tentative_day(garage: Garage, take buses: List<Bus>, ahead: [Day]) -> Board {
     _ = board.book(request.bus, request.level)
   }
 
+  spread_what_is_due(garage, edit board, ahead)
   board
 }
 

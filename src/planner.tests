@@ -1,5 +1,5 @@
 import random
-import ./garage { Hours, Shift }
+import ./garage { Hours, MaxDays, Shift }
 import ./helpers { bus_due, date, days_of, example_garage, whole, with_job }
 
 // A word for each bus, with a letter for each day: S, M or L when a job begins, - while it goes on,
@@ -180,6 +180,33 @@ test "a job under way isn't enlarged, or dropped for a visit that's in time for 
 test "jobs move into the hours that those under way leave" {
   buses = [with_job(bus_due(50), :large, 9), bus_due(3)]
   expect planned(buses, days_of([8, 3, 0, 0, 8])) == "--... .S..."
+}
+
+// Its large takes 16 hours, over this many days at most.
+fn long_garage(max_days: MaxDays, pull_days: u32 = 7) -> Garage {
+  var setup = Garage { ..example_garage(), pull_days }
+  setup.inspections.large.hours = 16
+  setup.inspections.large.max_days = max_days
+  setup
+}
+
+fn planned_in(setup: Garage, buses: [Bus], calendar: [Day]) -> Text {
+  chart(plan(setup, buses, calendar, calendar.size))
+}
+
+test "a spread job needs some hours on its first day, and has to end within max_days" {
+  overdue = [bus_due(50, large: -1)]
+  expect planned_in(long_garage(3), overdue, days_of([0, 8, 8, 8])) == "pL-."
+  expect planned_in(long_garage(3), overdue, days_of([0.01, 8, 7.99, 8])) == "L--."
+  expect planned_in(long_garage(3), overdue, days_of([0.01, 8, 7.98, 8])) == "pL--"
+  expect planned_in(long_garage(1), overdue, days_of([8; 4])) == "pppp"
+}
+
+test "a spread job may leave a morning short once its bus is past its due date" {
+  var calendar = days_of([8; 4], buses_needed: 1)
+  expect planned_in(long_garage(2), [bus_due(50, large: 0)], calendar) == ".L-."
+  calendar[0].shift = Shift { pit_hours: 8, buses_needed: 0 }
+  expect planned_in(long_garage(2), [bus_due(50, large: 0)], calendar) == "L-.."
 }
 
 // What becomes of a tentative visit on day 0, for a bus that's due on day 2.

@@ -21,12 +21,22 @@ data Job { bus: Size, due: Int, sizes: Sizes }
 // What's still free on a day of the draft.
 data Room { hours: Hours, spare_buses: Int }
 
-// How many days after today the draft has to cover. A job that's pulled to today frees a day up to
-// `pull_days` ahead, and a job that's due `pull_days` after that can use it.
-pub fn lookahead(garage: Garage) -> Int { 2 * Int(garage.pull_days) }
+// How many days after today the draft takes jobs from. A job that's pulled to today frees a day up
+// to `pull_days` ahead, and a job that's due `pull_days` after that can use it.
+// If that one is spread, the jobs that are due on its later days matter too.
+fn horizon(garage: Garage) -> Int { 2 * Int(garage.pull_days) + garage.most_extra_days() }
+
+// How many days after today the draft can book, since its last jobs may be spread as well.
+pub fn lookahead(garage: Garage) -> Int { horizon(garage) + garage.most_extra_days() }
 
 // What a bus's next visit has to cover: all that's due when it would otherwise be parked.
 pub spec fn needed_level(bus: Bus, today: DayNumber) -> Level {
+  bus.level_due_by(max(bus.due(), today))
+}
+
+pub fn need_of(bus: Bus, today: DayNumber) -> Level {
+  claim result == needed_level(bus, today)
+
   bus.level_due_by(max(bus.due(), today))
 }
 
@@ -64,7 +74,7 @@ fn sizes_for(garage: Garage, bus: Bus, fleet_size: Size, ahead: [Day]) -> Sizes 
   require ahead.size > 0
 
   deadline = max(bus.due(), ahead[0].number)
-  needed = bus.level_due_by(deadline)
+  needed = need_of(bus, ahead[0].number)
   folded = bus.level_due_by(deadline + garage.fold_days)
   has_step = needed is :small
     and folded is :large
@@ -81,7 +91,7 @@ spec fn is_job(job: Job, garage: Garage, buses: [Bus], ahead: [Day]) -> Bool {
     and job.sizes == sizes_for(garage, bus, buses.size, ahead)
 }
 
-// The jobs that are due by the last of the days ahead: the earliest first, and then the shortest. A
+// The jobs that are due by the horizon: the earliest first, and then the shortest. A
 // bus has none until any that's under way is done.
 // Folds only break ties, since they grow while a bus waits, and the draft counts on this order.
 fn next_jobs(garage: Garage, buses: [Bus], ahead: [Day]) -> List<Job> {
@@ -89,7 +99,7 @@ fn next_jobs(garage: Garage, buses: [Bus], ahead: [Day]) -> List<Job> {
   claim every job in result { is_job(job, garage, buses, ahead) and job.due < ahead.size }
 
   claim every at, bus in buses {
-    if bus.job is none and bus.due() - ahead[0].number < ahead.size {
+    if bus.job is none and bus.due() <= ahead[0].number {
       any job in result { job.bus == at }
     }
   }
@@ -99,6 +109,7 @@ fn next_jobs(garage: Garage, buses: [Bus], ahead: [Day]) -> List<Job> {
   }
 
   today = ahead[0].number
+  last = min(horizon(garage), ahead.size - 1)
   var jobs = List<Job>()
   for at, bus in buses {
     invariant every j, later in jobs {
@@ -106,7 +117,7 @@ fn next_jobs(garage: Garage, buses: [Bus], ahead: [Day]) -> List<Job> {
     }
 
     due = bus.due() - today
-    if due >= ahead.size or bus.job is not none { continue }
+    if due > last or bus.job is not none { continue }
     jobs.push(Job { bus: at, due, sizes: sizes_for(garage, bus, buses.size, ahead) })
   }
 

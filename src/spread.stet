@@ -1,0 +1,83 @@
+// The rules for beginning a job that won't be done by the evening.
+import ./board { Board }
+import ./fleet { Bus }
+import ./garage { Day, Garage, Hours }
+import ./levels { Level }
+
+// The pit hours of all these days, in hundredths.
+pub spec fn hours_in(days: [Day]) -> Int { days.sum(day => day.shift.pit_hours.units) }
+
+// The days after `ahead[0]` that an inspection may run into, if it begins then.
+pub fn later_days(garage: Garage, level: Level, ahead: [Day]) -> [Day] {
+  require ahead.size > 0
+
+  ahead[1..].first_items(garage.inspections.at(level).max_days - 1)
+}
+
+// How many of these days a job needs, if it takes all the hours that it can. It's none if they
+// aren't enough.
+pub fn days_to_finish(left: Hours, days: [Day]) -> Size? {
+  proved require left > 0
+  claim never panics
+  claim (result is none) == (left.units > hours_in(days))
+  claim if result is some(count) {
+    1 <= count <= days.size and hours_in(days[..count - 1]) < left.units <= hours_in(days[..count])
+  }
+
+  var rest = left
+  for done, day in days {
+    if rest <= day.shift.pit_hours { return done + 1 }
+    rest -= day.shift.pit_hours
+  }
+
+  none
+}
+
+// Whether such a job leaves no hours on any of these days.
+fn fills(left: Hours, days: [Day]) -> Bool {
+  proved require left >= 0
+  claim never panics
+  claim result == (hours_in(days) <= left.units)
+
+  var rest = left
+  for day in days {
+    if rest < day.shift.pit_hours { return false }
+    rest -= day.shift.pit_hours
+  }
+
+  true
+}
+
+// Whether a visit that ends on `ahead[0]` can't turn out to be needless, if a spread job then has
+// `left` to go. Only such a visit may share that job's first day. Leaving one out would free hours
+// that the job has to take, and so change its last day and all that's planned after that.
+pub fn is_firm(garage: Garage, bus: Bus, level: Level, left: Hours, ahead: [Day]) -> Bool {
+  require ahead.size > 0
+  proved require left >= 0
+
+  if bus.job is some(job) and job.origin is :listed(_) { return true }
+
+  // No other visit can begin by the bus's due date, or none will be asked for by then.
+  days_left = max(bus.due() - ahead[0].number, 0)
+  if days_left < ahead.size and fills(left, ahead[1..=days_left]) { return true }
+  var after = copy bus
+  after.inspect(level, ahead[0], garage.inspections)
+  after.due() > bus.due() + garage.pull_days
+}
+
+// Whether an inspection can begin with these hours of the board's day, and go on afterward.
+pub fn fits(garage: Garage, board: Board, level: Level, hours: Hours, ahead: [Day]) -> Bool {
+  require ahead.size > 0
+
+  if hours <= 0 or hours >= garage.hours_for(level) { return false }
+  left = garage.hours_for(level) - hours
+  if days_to_finish(left, later_days(garage, level, ahead)) is none { return false }
+  for i, duty in board.duties {
+    work = duty.work() else continue
+    if work.left == 0 and not is_firm(garage, board.buses[i], work.level, left, ahead) {
+      return false
+    }
+  }
+
+  true
+}
