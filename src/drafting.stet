@@ -2,17 +2,48 @@
 import ./fleet { Bus }
 import ./garage { Day, Garage, Hours }
 import ./levels { Level }
+import ./spread
 
 // The sizes that a visit could be. `needed` is the quickest that keeps the bus running, and
 // `folded` also covers what falls due soon afterward. `partial` is what to settle for if that
 // doesn't fit. They may be the same, and none takes fewer hours than the one before it.
 pub data Sizes { needed: Level, partial: Level, folded: Level }
 
+pub spec fn Sizes.has(self, level: Level) -> Bool {
+  level == @needed or level == @partial or level == @folded
+}
+
+// The smallest size that a job has missed, if it only got this one.
+fn Sizes.next_above(self, got: Level?) -> Level? {
+  level = got else return @needed
+  if level == @folded { none } else if level == @partial { @folded } else { @partial }
+}
+
 // A bus's next visit to the pit. `due` counts days from today, and is negative if it's past.
 pub data Job { bus: Size, due: Int, sizes: Sizes }
 
 // What's still free on a day of the draft.
-pub data Room { hours: Hours, spare_buses: Int }
+pub data Room { hours: Hours, spare_buses: Size } where hours >= 0
+
+fn Room.lose_bus(edit self) {
+  if @spare_buses > 0 { @spare_buses -= 1 }
+}
+
+// A job's size, and its first and last days in the draft.
+pub data Slot { level: Level, first: Size, last: Size } where first <= last
+
+pub fn Slot.is_spread(self) -> Bool { @last > @first }
+
+// `slots` has each job's place, if it has one, and `rooms` is what they leave. `crowded_until` is
+// the last day on which other jobs crowded one out, or 0 if there's none after today. A draft is
+// overfull if they left one with no day at all. Some bus may then run overdue, and take any later
+// day's room.
+pub data Draft {
+  slots: List<Slot?>,
+  rooms: List<Room>,
+  crowded_until: Int = 0,
+  is_overfull: Bool = false,
+}
 
 // What each day has left once the jobs under way are done.
 fn rooms_after_under_way(buses: [Bus], ahead: [Day]) -> List<Room> {
@@ -21,7 +52,7 @@ fn rooms_after_under_way(buses: [Bus], ahead: [Day]) -> List<Room> {
 
   var rooms = ahead.map(day => Room {
     hours: day.shift.pit_hours,
-    spare_buses: buses.size - day.shift.buses_needed,
+    spare_buses: max(buses.size - day.shift.buses_needed, 0),
   })
 
   for bus in fleet.queue(buses) {
@@ -29,7 +60,7 @@ fn rooms_after_under_way(buses: [Bus], ahead: [Day]) -> List<Room> {
     for edit room in rooms {
       hours = min(left, room.hours)
       room.hours -= hours
-      room.spare_buses -= 1
+      room.lose_bus()
       left -= hours
       if left == 0 { break }
     }
@@ -38,84 +69,171 @@ fn rooms_after_under_way(buses: [Bus], ahead: [Day]) -> List<Room> {
   rooms
 }
 
-// What each day has left for the jobs that can be done in time. A bus that's overdue, or is bound
-// to be, gets the first hours that fit it after its due date, and is off the road until then.
-pub fn rooms_after_overdue(garage: Garage, buses: [Bus], jobs: [Job], ahead: [Day]) -> List<Room> {
+// The days that an inspection would last, if it began with the hours that are free on `first`.
+// After that it would come before every other bus.
+fn slot_from(garage: Garage, rooms: [Room], ahead: [Day], level: Level, first: Size) -> Slot? {
+  proved require first < rooms.size == ahead.size
+  claim never panics
+  claim if result is some(slot) {
+    slot.level == level and slot.first == first and slot.last < rooms.size
+  }
+
+  hours = rooms[first].hours
+  if hours >= garage.hours_for(level) { return Slot { level, first, last: first } }
+  if hours == 0 { return none }
+  later = spread.later_days(garage, level, ahead[first..])
+  Slot {
+    level,
+    first,
+    last: first + try spread.days_to_finish(garage.hours_for(level) - hours, later),
+  }
+}
+
+// Whether the slot's later days still have the hours that it would take.
+fn is_clear(garage: Garage, rooms: [Room], ahead: [Day], slot: Slot) -> Bool {
+  proved require slot.last < rooms.size == ahead.size
+  claim never panics
+
+  var left = garage.hours_for(slot.level)
+  for day in slot.first..slot.last + 1 {
+    hours = min(left, if day == slot.first { rooms[day].hours } else { ahead[day].shift.pit_hours })
+    if hours > rooms[day].hours { return false }
+    left -= hours
+  }
+
+  true
+}
+
+// If the slot isn't clear, it pushes out what was there.
+fn reserve(garage: Garage, edit rooms: [Room], ahead: [Day], slot: Slot) {
+  proved require slot.last < rooms.size == ahead.size
+  claim never panics
+
+  var left = garage.hours_for(slot.level)
+  for day in slot.first..slot.last + 1 {
+    hours = min(left, if day == slot.first { rooms[day].hours } else { ahead[day].shift.pit_hours })
+    rooms[day].hours -= min(hours, rooms[day].hours)
+    rooms[day].lose_bus()
+    left -= hours
+  }
+}
+
+fn can_spare(rooms: [Room]) -> Bool { rooms.all(room => room.spare_buses > 0) }
+
+// The best slot for the job at this level that begins neither late nor too early: one whose
+// mornings can all spare the bus, with the fewest days, and then the latest. Failing that, a job
+// that the bus needs may run into short mornings after its due date, since it would be parked on
+// those anyway.
+fn best_slot(garage: Garage, rooms: [Room], ahead: [Day], job: Job, level: Level) -> Slot? {
+  proved require 0 <= job.due < rooms.size == ahead.size
+  claim never panics
+  claim if result is some(slot) { slot.level == level and slot.last < rooms.size }
+
+  var best: Slot? = none, best_cost = (false, 0)
+  for first in reverse max(job.due - garage.pull_days, 0)..job.due + 1 {
+    slot = slot_from(garage, rooms, ahead, level, first) else continue
+    if not can_spare(rooms[first..=min(slot.last, job.due)]) { continue }
+    if not slot.is_spread() { return slot }
+    is_short = not can_spare(rooms[first..=slot.last])
+    if is_short and level != job.sizes.needed { continue }
+    cost = (is_short, slot.last - first)
+    if (best is none or cost < best_cost) and is_clear(garage, rooms, ahead, slot) {
+      best = slot
+      best_cost = cost
+    }
+  }
+
+  best
+}
+
+// The best slot for the largest of the job's sizes that has one.
+fn aim(garage: Garage, rooms: [Room], ahead: [Day], job: Job) -> Slot? {
+  proved require 0 <= job.due < rooms.size == ahead.size
+  claim never panics
+  claim if result is some(slot) { job.sizes.has(slot.level) and slot.last < rooms.size }
+
+  best_slot(garage, rooms, ahead, job, job.sizes.folded)
+    else best_slot(garage, rooms, ahead, job, job.sizes.partial)
+    else best_slot(garage, rooms, ahead, job, job.sizes.needed)
+}
+
+// Whether the draft has a room for each day, and gives each job one of its own sizes on those days.
+pub spec fn is_draft_of(draft: Draft, jobs: [Job], ahead: [Day]) -> Bool {
+  draft.rooms.size == ahead.size and draft.slots.size == jobs.size and every i, job in jobs {
+    job.due < ahead.size
+      and if draft.slots[i] is some(slot) { job.sizes.has(slot.level) and slot.last < ahead.size }
+  }
+}
+
+// A draft without the jobs that can be done in time. A bus that's overdue, or is bound to be,
+// begins on the first day that it can after its due date, and is off the road until then.
+fn overdue_draft(garage: Garage, buses: [Bus], jobs: [Job], ahead: [Day]) -> Draft {
   proved require every job in jobs { job.due < ahead.size }
   claim never panics
-  claim result.size == ahead.size
+  claim is_draft_of(result, jobs, ahead)
 
-  var rooms = rooms_after_under_way(buses, ahead)
-  for done, job in jobs {
-    invariant every room in rooms { room.spare_buses >= -(1 << 32) - done }
-
-    if job.due >= 0 and latest_room(garage, rooms, job, job.sizes.needed) is not none { continue }
-    hours = garage.hours_for(job.sizes.needed)
-    for edit room in rooms[max(job.due + 1, 0)..] {
-      room.spare_buses -= 1
-      if room.hours >= hours {
-        room.hours -= hours
+  var rooms = rooms_after_under_way(buses, ahead), slots = List<Slot?>.filled(jobs.size, none)
+  for i, job in jobs {
+    if job.due >= 0 and aim(garage, rooms, ahead, job) is not none { continue }
+    for day in max(job.due + 1, 0)..rooms.size {
+      if slot_from(garage, rooms, ahead, job.sizes.needed, day) is some(slot) {
+        reserve(garage, edit rooms, ahead, slot)
+        if job.due < 0 { slots[i] = slot }
         break
+      }
+
+      rooms[day].lose_bus()
+    }
+  }
+
+  Draft { slots, rooms }
+}
+
+// The order in which jobs choose their days. Spread jobs go first, so that the others are pulled
+// ahead of the days that they'll fill.
+type Turn = spread | usual
+
+// Adds the jobs that aren't overdue to `open`, each in its turn, and then the last due first.
+fn in_turns(garage: Garage, open: Draft, jobs: [Job], ahead: [Day], turns: [Turn]) -> Draft {
+  proved require is_draft_of(open, jobs, ahead), turns.size == jobs.size
+  claim never panics
+  claim is_draft_of(result, jobs, ahead)
+
+  var draft = copy open
+  for turn in Turn.all {
+    for i, job in reverse jobs {
+      if job.due < 0 { break }
+      if turns[i] != turn { continue }
+      found = aim(garage, draft.rooms, ahead, job)
+      draft.slots[i] = found
+      if found is some(slot) { reserve(garage, edit draft.rooms, ahead, slot) }
+
+      // It's only crowded out if it would have fitted without the others.
+      missed = job.sizes.next_above(found?.level) else continue
+      if best_slot(garage, open.rooms, ahead, job, missed) is some(slot) {
+        draft.crowded_until = max(draft.crowded_until, slot.last)
+        if found is none { draft.is_overfull = true }
       }
     }
   }
 
-  rooms
+  draft
 }
 
-// The last day that has room for the job at this level, without making it late or too early.
-fn latest_room(garage: Garage, rooms: [Room], job: Job, level: Level) -> Int? {
-  proved require 0 <= job.due < rooms.size
+pub fn draft(garage: Garage, buses: [Bus], jobs: [Job], ahead: [Day]) -> Draft {
+  proved require every job in jobs { job.due < ahead.size }
   claim never panics
+  claim is_draft_of(result, jobs, ahead)
 
-  hours = garage.hours_for(level)
-  for day in reverse max(job.due - garage.pull_days, 0)..job.due + 1 {
-    if rooms[day].hours >= hours and rooms[day].spare_buses > 0 { return day }
-  }
-
-  none
-}
-
-fn reserve(garage: Garage, edit rooms: [Room], job: Job, level: Level) -> Int? {
-  proved require 0 <= job.due < rooms.size
-  claim never panics
-
-  day = try latest_room(garage, rooms, job, level)
-  rooms[day].hours -= garage.hours_for(level)
-  rooms[day].spare_buses -= 1
-  day
-}
-
-// `days` has a day for each job, which is 0 if it can't wait. `crowded_until` is the last day on
-// which other jobs crowded one out, or 0 if there's none after today. A draft is overfull if they
-// left one with no day at all. Some bus may then run overdue, and take any later day's room.
-pub data Draft { days: List<Int>, crowded_until: Int, is_overfull: Bool }
-
-pub fn draft(garage: Garage, open_rooms: [Room], jobs: [Job]) -> Draft {
-  proved require every job in jobs { job.due < open_rooms.size }
-  claim never panics
-  claim result.days.size == jobs.size
-  claim every i, day in result.days { 0 <= day <= max(jobs[i].due, 0) }
-
-  var rooms = copy open_rooms, days = List.filled(jobs.size, 0), crowded_until = 0
-  var is_overfull = false
-  for i, job in reverse jobs {
-    if job.due < 0 { break }
-    var found: Int? = none, missed: Level? = none
-    for level in [job.sizes.folded, job.sizes.partial, job.sizes.needed] {
-      found = reserve(garage, edit rooms, job, level)
-      if found is not none { break }
-      missed = level
+  open = overdue_draft(garage, buses, jobs, ahead)
+  turns = jobs.map(job => {
+    if garage.most_extra_days() == 0 or job.due < 0 { return Turn.usual }
+    if aim(garage, open.rooms, ahead, job) is some(slot) and slot.is_spread() {
+      :spread
+    } else {
+      :usual
     }
+  })
 
-    if found is some(day) { days[i] = day }
-
-    // It's only crowded out if it would have fitted without the others.
-    if missed is some(level) and latest_room(garage, open_rooms, job, level) is some(day) {
-      crowded_until = max(crowded_until, day)
-      if found is none { is_overfull = true }
-    }
-  }
-
-  Draft { days, crowded_until, is_overfull }
+  in_turns(garage, open, jobs, ahead, turns)
 }

@@ -970,3 +970,131 @@ test "a job isn't begun if closed days would take it past max_days" with scenari
 
     """
 }
+
+test "a fold may be spread, over closed days and past the plan's end" with scenarios {
+  setup = long_garage(large_days: 5, needed: 1).replace(`"week"`, `"pull_days": 0, "week"`)
+  services = """
+    101,2026-01-22,large,82150
+    101,2026-10-05,medium,94950
+    101,2026-11-15,small,97000
+    102,2026-10-05,large,94950
+    102,2027-01-11,small,99850
+    """
+  run = run_from("2027-01-14", days: 5, setup: setup, buses: 2, services: services)
+  expect run.exit_code == 0 and run.stderr == ""
+  expect run.stdout == """
+    PIT PLAN, Thu 2027-01-14 to Mon 2027-01-18
+      2 buses, 1 inspection, 0 short mornings
+
+    BUSES TO PARK
+      none
+
+    DAILY LIST
+    Thu 2027-01-14  pit 0 of 8 h, 2 ready for 1 needed
+    Fri 2027-01-15  pit 6 of 6 h, 1 ready for 1 needed
+      101  large  6 h, 10 to go  on the day  small due 2027-01-15 by months, with large due 2027-01-22 by months
+    Sat 2027-01-16  pit closed, 1 ready for 1 needed
+      101  large  0 h, 10 to go  continued
+    Sun 2027-01-17  pit closed, 1 ready for 1 needed
+      101  large  0 h, 10 to go  continued
+    Mon 2027-01-18  pit 8 of 8 h, 1 ready for 1 needed
+      101  large  8 h, 2 to go  continued
+
+    DUE DATES
+      bus  miles a day  small                 medium                large
+      101           50  2027-01-15 by months  2027-04-05 by months  2027-01-22 by months
+      102           50  2027-03-11 by months  2027-04-05 by months  2027-10-05 by months
+
+    """
+}
+
+test "a job is aimed at the fewest days whose mornings can spare its bus" with scenarios {
+  special_days = """
+    "2027-01-20": \{"pit_hours": 8, "buses_needed": 2}
+    """
+  setup = long_garage(large_days: 5, needed: 1)
+    .replace(`"hours": 8`, `"hours": 8, "max_days": 4`)
+    .replace(`"week"`, "\"special_days\": \{{special_days}}, \"week\"")
+  services = """
+    101,2026-04-06,large,86000
+    101,2026-07-15,medium,91000
+    101,2027-01-08,small,99850
+    102,2026-01-19,large,82150
+    102,2026-10-05,medium,95100
+    102,2027-01-08,small,99850
+    """
+  run = run_from("2027-01-11", days: 10, setup: setup, buses: 2, services: services)
+  expect run.exit_code == 0 and run.stderr == ""
+  expect run.stdout == """
+    PIT PLAN, Mon 2027-01-11 to Wed 2027-01-20
+      2 buses, 2 inspections, 0 short mornings
+
+    BUSES TO PARK
+      none
+
+    DAILY LIST
+    Mon 2027-01-11  pit 0 of 8 h, 2 ready for 1 needed
+    Tue 2027-01-12  pit 0 of 8 h, 2 ready for 1 needed
+    Wed 2027-01-13  pit 0 of 8 h, 2 ready for 1 needed
+    Thu 2027-01-14  pit 8 of 8 h, 1 ready for 1 needed
+      101  medium  8 h  1 day early  medium due 2027-01-15 by months
+    Fri 2027-01-15  pit 0 of 6 h, 2 ready for 1 needed
+    Sat 2027-01-16  pit closed, 2 ready for 1 needed
+    Sun 2027-01-17  pit closed, 2 ready for 1 needed
+    Mon 2027-01-18  pit 8 of 8 h, 1 ready for 1 needed
+      102  large  8 h, 8 to go  1 day early  large due 2027-01-19 by months
+    Tue 2027-01-19  pit 8 of 8 h, 1 ready for 1 needed
+      102  large  8 h  continued
+    Wed 2027-01-20  pit 0 of 8 h, 2 ready for 2 needed
+
+    DUE DATES
+      bus  miles a day  small                 medium                large
+      101           50  2027-03-08 by months  2027-01-15 by months  2027-04-06 by months
+      102           50  2027-03-08 by months  2027-04-05 by months  2027-01-19 by months
+
+    """
+}
+
+test "a job is pulled ahead of the days that a spread one will fill" with scenarios {
+  special_days = """
+    "2027-01-11": \{"pit_hours": 2, "buses_needed": 1},
+    "2027-01-12": \{"pit_hours": 0, "buses_needed": 1}
+    """
+  setup = long_garage(large_days: 2, needed: 1)
+    .replace(`"week"`, "\"special_days\": \{{special_days}}, \"week\"")
+  services = """
+    101,2026-01-13,large,81850
+    101,2026-10-05,medium,95100
+    101,2027-01-08,small,99850
+    102,2026-10-05,large,95100
+    102,2026-11-14,small,97100
+    103,2026-10-05,large,95100
+    103,2027-01-08,small,99850
+    """
+  run = run_from("2027-01-11", days: 5, setup: setup, buses: 3, services: services)
+  expect run.exit_code == 0 and run.stderr == ""
+  expect run.stdout == """
+    PIT PLAN, Mon 2027-01-11 to Fri 2027-01-15
+      3 buses, 2 inspections, 0 short mornings
+
+    BUSES TO PARK
+      none
+
+    DAILY LIST
+    Mon 2027-01-11  pit 2 of 2 h, 2 ready for 1 needed
+      102  small  2 h  3 days early  small due 2027-01-14 by months
+    Tue 2027-01-12  pit closed, 3 ready for 1 needed
+    Wed 2027-01-13  pit 8 of 8 h, 2 ready for 1 needed
+      101  large  8 h, 8 to go  on the day  large due 2027-01-13 by months
+    Thu 2027-01-14  pit 8 of 8 h, 2 ready for 1 needed
+      101  large  8 h  continued
+    Fri 2027-01-15  pit 0 of 6 h, 3 ready for 1 needed
+
+    DUE DATES
+      bus  miles a day  small                 medium                large
+      101           50  2027-03-08 by months  2027-04-05 by months  2027-01-13 by months
+      102           50  2027-01-14 by months  2027-04-05 by months  2027-10-05 by months
+      103           50  2027-03-08 by months  2027-04-05 by months  2027-10-05 by months
+
+    """
+}

@@ -9,7 +9,7 @@ import ./board { Board, Duty }
 import ./fleet { Bus, UnderWay }
 import ./garage { Day, Garage, Positive, is_calendar, is_consecutive }
 import ./levels { Level }
-import ./policy { Request }
+import ./policy { Request, Spread }
 import ./spread
 
 spec fn is_for(board: Board, day: Day, garage: Garage) -> Bool {
@@ -136,11 +136,14 @@ spec fn books_all_due(board: Board) -> Bool {
   }
 }
 
-// Whether each visit also does all that's worth folding in, as far as the day's free hours allow.
+// Whether each one-day visit also does all that's worth folding in, as far as the day's free hours
+// allow.
 spec fn folds_all_that_fits(board: Board, garage: Garage, ahead: [Day]) -> Bool {
   every i, duty in board.duties {
     every fold: Level {
-      if duty is :pit(_) and policy.is_worth_folding(garage, board.buses[i], ahead, fold) {
+      if duty is :pit(work)
+          and work.left == 0
+          and policy.is_worth_folding(garage, board.buses[i], ahead, fold) {
         begins(duty, fold) or lacks_room(board, i, fold)
       }
     }
@@ -182,6 +185,34 @@ fn opening(garage: Garage, take buses: List<Bus>, day: Day) -> Board {
   board
 }
 
+// The board with this job begun on it, if the rules allow that.
+fn with_spread(garage: Garage, take board: Board, job: Spread, ahead: [Day]) -> Board? {
+  require ahead.size > 0
+
+  for request in job.urgent {
+    if request.bus == job.bus {
+      if not board.begin(job.bus, job.level, job.least_hours) { return none }
+      continue
+    }
+
+    left = max(garage.hours_for(job.level) - board.hours_open_to(job.bus), 0)
+    if spread.is_firm(garage, board.buses[request.bus], request.level, left, ahead) {
+      _ = board.book(request.bus, request.level)
+    }
+  }
+
+  hours = board.hours_open_to(job.bus)
+  if not spread.fits(garage, board, job.level, hours, ahead) { return none }
+  if not board.begin(job.bus, job.level, hours) { return none }
+  tomorrow = next_morning(board, ahead[0], garage)
+  later = spread.later_days(garage, job.level, ahead)
+  if spread.spares_mornings(tomorrow, tomorrow[job.bus], board.day + 1, later) {
+    board
+  } else {
+    none
+  }
+}
+
 // Gives the free hours to a bus that's due or overdue, if its job can begin with them.
 fn spread_what_is_due(garage: Garage, edit board: Board, ahead: [Day]) {
   require ahead.size > 0
@@ -213,8 +244,13 @@ fn tentative_day(garage: Garage, take buses: List<Bus>, ahead: [Day]) -> Board {
   claim folds_all_that_fits(result, garage, ahead)
   claim serves_jobs_under_way(result)
 
-  requests = policy.requests(garage, buses, ahead)
+  asked = policy.requests(garage, buses, ahead)
   var board = opening(garage, buses, ahead[0])
+  if asked.spread is some(job) and with_spread(garage, board, job, ahead) is some(full) {
+    return full
+  }
+
+  requests = asked.whole
   for at, request in requests {
     invariant every i, duty in board.duties {
       if duty is :pit(work) {

@@ -209,6 +209,43 @@ test "a spread job may leave a morning short once its bus is past its due date" 
   expect planned_in(long_garage(2), [bus_due(50, large: 0)], calendar) == "L-.."
 }
 
+test "a spread job takes the fewest days, and then the latest" {
+  expect planned_in(long_garage(5), [bus_due(50, large: 2)], days_of([8; 5])) == "..L-."
+  expect planned_in(long_garage(5), [bus_due(50, large: 3)], days_of([8, 8, 8, 6, 8, 8]))
+    == ".L-..."
+}
+
+test "a spread job isn't begun if a morning would be short before its due date" {
+  var calendar = days_of([8, 8, 0, 8, 8])
+  calendar[1].shift = Shift { pit_hours: 8, buses_needed: 1 }
+  expect planned_in(long_garage(2), [bus_due(50, large: 1)], calendar) == "..pL-"
+}
+
+test "a morning counts the buses that a spread job would leave parked" {
+  var calendar = days_of([4, 0, 12, 0])
+  calendar[2].shift = Shift { pit_hours: 12, buses_needed: 1 }
+  buses = [bus_due(50, large: 2), bus_due(50, medium: 1)]
+  expect planned_in(long_garage(3), buses, calendar) == "...p ..M."
+}
+
+test "a fold is dropped if a morning of it can't spare the bus" {
+  var calendar = days_of([8; 5])
+  expect planned_in(long_garage(2), [bus_due(0, large: 3)], calendar) == "L-..."
+  calendar[1].shift = Shift { pit_hours: 8, buses_needed: 1 }
+  expect planned_in(long_garage(2), [bus_due(0, large: 3)], calendar) == "S..L-"
+}
+
+test "an overdue bus shares its first day only as far as max_days allows" {
+  buses = [bus_due(50, large: -5), bus_due(-1)]
+  expect planned_in(long_garage(2), buses, days_of([8; 4])) == "L-.. ppS."
+  expect planned_in(long_garage(3), buses, days_of([8; 4])) == "L--. S..."
+}
+
+test "jobs move out of the way of an overdue bus's later days" {
+  buses = [bus_due(50, large: -1), bus_due(3)]
+  expect planned_in(long_garage(2), buses, days_of([4, 0, 8, 8, 8])) == "ppL-. S...."
+}
+
 // What becomes of a tentative visit on day 0, for a bus that's due on day 2.
 fn first_duty(tentative: [Duty]) -> Duty {
   days = tentative.map(duty => List.filled(1, duty))

@@ -3,13 +3,21 @@
 // Work done early wastes some of an interval, so each morning the coming jobs are drafted as late
 // as they fit, and only those that can't wait are asked for.
 import time { DayNumber }
-import ./drafting { Job, Sizes }
+import ./drafting { Draft, Job, Sizes }
 import ./fleet { Bus }
-import ./garage { Day, Garage }
+import ./garage { Day, Garage, Hours }
 import ./levels { Level }
+import ./spread
 
 // `bus` is a position in the fleet.
 pub data Request { bus: Size, level: Level }
+
+// A job to begin today with the hours that the other `urgent` requests leave. From its bus's turn
+// among them on, they have to leave it `least_hours`.
+pub data Spread { bus: Size, level: Level, least_hours: Hours, urgent: List<Request> }
+
+// `whole` is what to ask for if no job is spread, in the order in which it should get the pit.
+pub data Requests { whole: List<Request>, spread: Spread? }
 
 // How many days after today the draft takes jobs from. A job that's pulled to today frees a day up
 // to `pull_days` ahead, and a job that's due `pull_days` after that can use it.
@@ -89,7 +97,7 @@ fn next_jobs(garage: Garage, buses: [Bus], ahead: [Day]) -> List<Job> {
   claim every job in result { is_job(job, garage, buses, ahead) and job.due < ahead.size }
 
   claim every at, bus in buses {
-    if bus.job is none and bus.due() <= ahead[0].number {
+    if bus.job is none and bus.due() - ahead[0].number <= min(horizon(garage), ahead.size - 1) {
       any job in result { job.bus == at }
     }
   }
@@ -152,12 +160,40 @@ fn needs_then_folds(jobs: [Job]) -> List<Request> {
   needs + partials + whole_folds(jobs)
 }
 
-// The requests for `ahead[0]`, in the order in which they should get the pit. What the urgent buses
+// The job that the draft spreads from today. Others may lengthen it up to its `max_days` if its bus
+// can't do without it, and otherwise not at all.
+fn spread_request(
+  garage: Garage,
+  jobs: [Job],
+  drafted: Draft,
+  urgent: [Request],
+  ahead: [Day],
+) -> Spread? {
+  proved require drafting.is_draft_of(drafted, jobs, ahead)
+
+  for i, job in jobs {
+    if job.due > garage.pull_days { break }
+    slot = drafted.slots[i] else continue
+    if slot.first > 0 or not slot.is_spread() { continue }
+    later = if job.due <= 0 and slot.level == job.sizes.needed {
+      spread.later_days(garage, slot.level, ahead)
+    } else {
+      ahead[1..=slot.last]
+    }
+
+    least_hours = spread.least_first_hours(garage.hours_for(slot.level), later)
+    return Spread { bus: job.bus, level: slot.level, least_hours, urgent }
+  }
+
+  none
+}
+
+// The requests for `ahead[0]`. What the urgent buses
 // leave goes to jobs that would otherwise add to a crowd. Those only give up their folds if a bus
 // may run overdue.
-pub fn requests(garage: Garage, buses: [Bus], ahead: [Day]) -> List<Request> {
+pub fn requests(garage: Garage, buses: [Bus], ahead: [Day]) -> Requests {
   require ahead.size > 0
-  claim every request in result {
+  claim every request in result.whole {
     buses.get(request.bus) is some(bus)
       and bus.job is none
       and is_timely(garage, bus, ahead[0].number, request.level)
@@ -166,27 +202,27 @@ pub fn requests(garage: Garage, buses: [Bus], ahead: [Day]) -> List<Request> {
   // Each bus that's due or overdue asks for what it needs, and none goes on to ask for less.
   claim every at, bus in buses {
     if bus.job is none and bus.due() <= ahead[0].number {
-      any request in result {
+      any request in result.whole {
         request.bus == at and is_quick(garage, bus, ahead[0].number, request.level)
       }
     }
   }
 
-  claim every j, later in result {
-    every i in 0..j {
-      if result[i].bus == later.bus {
-        later.level.includes(result[i].level)
-          and garage.hours_for(result[i].level) <= garage.hours_for(later.level)
+  claim every j, later in result.whole {
+    every earlier in result.whole[..j] {
+      if earlier.bus == later.bus {
+        later.level.includes(earlier.level)
+          and garage.hours_for(earlier.level) <= garage.hours_for(later.level)
       }
     }
   }
 
   // A bus that asks for anything also asks for each fold, or for a quicker one that includes it.
-  claim every request in result {
+  claim every request in result.whole {
     every fold: Level {
       if is_worth_folding(garage, buses[request.bus], ahead, fold)
           and not request.level.includes(fold) {
-        any other in result {
+        any other in result.whole {
           other.bus == request.bus
             and other.level.includes(fold)
             and garage.hours_for(other.level) <= garage.hours_for(fold)
@@ -196,7 +232,7 @@ pub fn requests(garage: Garage, buses: [Bus], ahead: [Day]) -> List<Request> {
   }
 
   jobs = next_jobs(garage, buses, ahead)
-  drafted = drafting.draft(garage, drafting.rooms_after_overdue(garage, buses, jobs, ahead), jobs)
+  drafted = drafting.draft(garage, buses, jobs, ahead)
 
   var urgent = List<Job>(), relief = List<Job>()
   for i, job in jobs {
@@ -217,13 +253,17 @@ pub fn requests(garage: Garage, buses: [Bus], ahead: [Day]) -> List<Request> {
     }
 
     if job.due > garage.pull_days { break }
-    if drafted.days[i] == 0 {
+    day = drafted.slots[i]?.first else 0
+    if job.due <= 0 or day == 0 {
       urgent.push(job)
-    } else if drafted.is_overfull or drafted.days[i] <= drafted.crowded_until {
+    } else if drafted.is_overfull or day <= drafted.crowded_until {
       relief.push(job)
     }
   }
 
-  needs_then_folds(urgent)
-    + if drafted.is_overfull { needs_then_folds(relief) } else { whole_folds(relief) }
+  first = needs_then_folds(urgent)
+  Requests {
+    spread: spread_request(garage, jobs, drafted, first, ahead),
+    whole: first + if drafted.is_overfull { needs_then_folds(relief) } else { whole_folds(relief) },
+  }
 }

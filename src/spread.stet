@@ -33,6 +33,17 @@ pub fn days_to_finish(left: Hours, days: [Day]) -> Size? {
   none
 }
 
+// The least that a job can take on its first day, if it has to be done on one of these after it.
+pub fn least_first_hours(hours: Hours, later: [Day]) -> Hours {
+  proved require hours > 0
+  claim never panics
+  claim 0 < result <= hours
+
+  var least = hours
+  for day in later { least = max(least - day.shift.pit_hours, 0.01) }
+  least
+}
+
 // Whether such a job leaves no hours on any of these days.
 fn fills(left: Hours, days: [Day]) -> Bool {
   proved require left >= 0
@@ -75,6 +86,27 @@ pub fn fits(garage: Garage, board: Board, level: Level, hours: Hours, ahead: [Da
   for i, duty in board.duties {
     work = duty.work() else continue
     if work.left == 0 and not is_firm(garage, board.buses[i], work.level, left, ahead) {
+      return false
+    }
+  }
+
+  true
+}
+
+// How many of the buses could run on `day`, if none had any more work done.
+pub spec fn ready_on(buses: [Bus], day: Int) -> Int {
+  buses.count(bus => bus.job is none and day <= bus.due())
+}
+
+// Whether the job that this bus has under way ends on one of `days`, which begin with `today`, and
+// leaves no morning short while the bus is within its limits. No other bus gets any hours before
+// the job's last day, so those that fall due meanwhile are parked.
+pub fn spares_mornings(buses: [Bus], bus: Bus, today: Int, days: [Day]) -> Bool {
+  job = bus.job else return true
+  count = days_to_finish(job.left, days) else return false
+  for d, day in days[..count] {
+    if today + d > bus.due() { break }
+    if buses.count(each => each.job is none and today + d <= each.due()) < day.shift.buses_needed {
       return false
     }
   }
