@@ -189,9 +189,27 @@ fn overdue_draft(garage: Garage, buses: [Bus], jobs: [Job], ahead: [Day]) -> Dra
   Draft { slots, rooms }
 }
 
-// The order in which jobs choose their days. Spread jobs go first, so that the others are pulled
-// ahead of the days that they'll fill.
-type Turn = spread | usual
+// The order in which jobs choose their days. Spread jobs go before the usual ones, so that those
+// are pulled ahead of the days that they'll fill. A job that loses by that may be drafted again
+// before them all. If it's `sharing`, it takes its earliest day, which a spread job can then begin
+// on.
+type Turn = sharing | rescued | spread | usual
+
+// The first day that has room for the whole of what the bus needs, without making it too early.
+fn earliest_slot(garage: Garage, rooms: [Room], job: Job) -> Slot? {
+  proved require 0 <= job.due < rooms.size
+  claim never panics
+  claim if result is some(slot) { slot.level == job.sizes.needed and slot.last < rooms.size }
+
+  level = job.sizes.needed
+  for day in max(job.due - garage.pull_days, 0)..job.due + 1 {
+    if rooms[day].hours >= garage.hours_for(level) and rooms[day].spare_buses > 0 {
+      return Slot { level, first: day, last: day }
+    }
+  }
+
+  none
+}
 
 // Adds the jobs that aren't overdue to `open`, each in its turn, and then the last due first.
 fn in_turns(garage: Garage, open: Draft, jobs: [Job], ahead: [Day], turns: [Turn]) -> Draft {
@@ -204,14 +222,16 @@ fn in_turns(garage: Garage, open: Draft, jobs: [Job], ahead: [Day], turns: [Turn
     for i, job in reverse jobs {
       if job.due < 0 { break }
       if turns[i] != turn { continue }
-      found = aim(garage, draft.rooms, ahead, job)
+      early = if turn is :sharing { earliest_slot(garage, draft.rooms, job) } else { none }
+      found = early else aim(garage, draft.rooms, ahead, job)
       draft.slots[i] = found
       if found is some(slot) { reserve(garage, edit draft.rooms, ahead, slot) }
 
-      // It's only crowded out if it would have fitted without the others.
+      // It's only crowded out if it would have fitted without the others. Clearing its later days
+      // is no help if it would have had to begin today.
       missed = job.sizes.next_above(found?.level) else continue
       if best_slot(garage, open.rooms, ahead, job, missed) is some(slot) {
-        draft.crowded_until = max(draft.crowded_until, slot.last)
+        if slot.first > 0 { draft.crowded_until = max(draft.crowded_until, slot.last) }
         if found is none { draft.is_overfull = true }
       }
     }
@@ -220,20 +240,74 @@ fn in_turns(garage: Garage, open: Draft, jobs: [Job], ahead: [Day], turns: [Turn
   draft
 }
 
+// Whether other jobs have left this one with no slot, or with a longer one than it was aimed at.
+fn has_lost(aimed: Slot?, got: Slot?) -> Bool {
+  wanted = aimed else return false
+  slot = got else return true
+  slot.last - slot.first > wanted.last - wanted.first
+}
+
+// What's wrong with a draft, the worst first: how many jobs have no day in time, how soon the first
+// of those is due, how many folds are dropped, and how many jobs are spread for longer than they
+// need be.
+fn faults(draft: Draft, aims: [Slot?]) -> (Int, Int, Int, Int) {
+  proved require aims.size == draft.slots.size
+  claim never panics
+
+  var stranded = 0, first = aims.size, unfolded = 0, lengthened = 0
+  for i, aimed in aims {
+    wanted = aimed else continue
+    if draft.slots[i] is some(slot) {
+      if slot.level != wanted.level {
+        unfolded += 1
+      } else if has_lost(aimed, slot) {
+        lengthened += 1
+      }
+    } else {
+      stranded += 1
+      first = min(first, i)
+    }
+  }
+
+  (stranded, -first, unfolded, lengthened)
+}
+
+// Lets the spread jobs choose first, unless it's better to make an exception for those that lose by
+// it.
+fn around_spread_jobs(garage: Garage, open: Draft, jobs: [Job], ahead: [Day]) -> Draft {
+  proved require is_draft_of(open, jobs, ahead)
+  claim never panics
+  claim is_draft_of(result, jobs, ahead)
+
+  aims = jobs.map(job => if job.due < 0 { none } else { aim(garage, open.rooms, ahead, job) })
+  turns = aims.map(aimed => if aimed is some(slot) and slot.is_spread() {
+    Turn.spread
+  } else {
+    Turn.usual
+  })
+
+  var best = in_turns(garage, open, jobs, ahead, turns)
+  losers = List.filled_by(jobs.size, i => has_lost(aims[i], best.slots[i]))
+  if not losers.has(true) { return best }
+
+  for rescue in [Turn.rescued, Turn.sharing] {
+    new_turns = List.filled_by(jobs.size, i => if losers[i] { rescue } else { turns[i] })
+    other = in_turns(garage, open, jobs, ahead, new_turns)
+    if faults(other, aims) < faults(best, aims) { best = other }
+  }
+
+  best
+}
+
 pub fn draft(garage: Garage, buses: [Bus], jobs: [Job], ahead: [Day]) -> Draft {
   proved require every job in jobs { job.due < ahead.size }
   claim never panics
   claim is_draft_of(result, jobs, ahead)
 
   open = overdue_draft(garage, buses, jobs, ahead)
-  turns = jobs.map(job => {
-    if garage.most_extra_days() == 0 or job.due < 0 { return Turn.usual }
-    if aim(garage, open.rooms, ahead, job) is some(slot) and slot.is_spread() {
-      :spread
-    } else {
-      :usual
-    }
-  })
+  if garage.most_extra_days() == 0 {
+    return in_turns(garage, open, jobs, ahead, List.filled(jobs.size, Turn.usual))
+  }
 
-  in_turns(garage, open, jobs, ahead, turns)
+  around_spread_jobs(garage, open, jobs, ahead)
 }

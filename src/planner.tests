@@ -246,6 +246,35 @@ test "jobs move out of the way of an overdue bus's later days" {
   expect planned_in(long_garage(2), buses, days_of([4, 0, 8, 8, 8])) == "ppL-. S...."
 }
 
+test "a spread job moves up for one that can't be pulled ahead of it" {
+  buses = [bus_due(50, large: 2), bus_due(3)]
+  expect planned_in(long_garage(2), buses, days_of([8; 5])) == "..L-. .S..."
+  expect planned_in(long_garage(2, pull_days: 1), buses, days_of([8; 5])) == ".L-.. ...S."
+}
+
+test "a spread fold shares its first day with a job that can't wait, or else is dropped" {
+  buses = [bus_due(0, large: 3), bus_due(1)]
+  expect planned_in(long_garage(3), buses, days_of([8; 5])) == "L--.. S...."
+  expect planned_in(long_garage(2), buses, days_of([8; 5])) == "S..L- .S..."
+}
+
+test "a job that fits one day keeps it whole, if others can move" {
+  var setup = example_garage()
+  setup.inspections.large.max_days = 5
+  buses = [bus_due(50, large: 2), bus_due(3)]
+  expect planned_in(setup, buses, days_of([4, 4, 8, 0])) == "..L. .S.."
+}
+
+test "one spread job can begin on the last day of another" {
+  buses = [bus_due(50, large: 0), bus_due(50, large: 2)]
+  expect planned_in(long_garage(3), buses, days_of([6, 8, 8, 8, 8])) == "L--.. ..L--"
+}
+
+test "of two spread jobs that can't both be in time, the one that's due first is" {
+  buses = [bus_due(50, large: 1), bus_due(50, large: 0), bus_due(4)]
+  expect planned_in(long_garage(2), buses, days_of([8; 5])) == "..L-. L-... ....S"
+}
+
 // What becomes of a tentative visit on day 0, for a bus that's due on day 2.
 fn first_duty(tentative: [Duty]) -> Duty {
   days = tentative.map(duty => List.filled(1, duty))
