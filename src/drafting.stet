@@ -29,10 +29,20 @@ fn Room.lose_bus(edit self) {
   if @spare_buses > 0 { @spare_buses -= 1 }
 }
 
-// A job's size, and its first and last days in the draft.
-pub data Slot { level: Level, first: Size, last: Size } where first <= last
+// A job's size, its first and last days in the draft, and the hours that it takes on the first.
+pub data Slot { level: Level, first: Size, last: Size, first_hours: Hours }
+  where first <= last and first_hours > 0
 
 pub fn Slot.is_spread(self) -> Bool { @last > @first }
+
+pub fn Slot.is_spread_from_today(self) -> Bool { @first == 0 and @is_spread() }
+
+// The hours that the job takes on this day, if it has `left` to go that morning.
+fn Slot.hours_on(self, day: Size, left: Hours, ahead: [Day]) -> Hours {
+  proved require day < ahead.size
+
+  min(left, if day == @first { @first_hours } else { ahead[day].shift.pit_hours })
+}
 
 // `slots` has each job's place, if it has one, and `rooms` is what they leave. `crowded_until` is
 // the last day on which other jobs crowded one out, or 0 if there's none after today. A draft is
@@ -79,13 +89,17 @@ fn slot_from(garage: Garage, rooms: [Room], ahead: [Day], level: Level, first: S
   }
 
   hours = rooms[first].hours
-  if hours >= garage.hours_for(level) { return Slot { level, first, last: first } }
+  if hours >= garage.hours_for(level) {
+    return Slot { level, first, last: first, first_hours: garage.hours_for(level) }
+  }
+
   if hours == 0 { return none }
   later = spread.later_days(garage, level, ahead[first..])
   Slot {
     level,
     first,
     last: first + try spread.days_to_finish(garage.hours_for(level) - hours, later),
+    first_hours: hours,
   }
 }
 
@@ -96,7 +110,7 @@ fn is_clear(garage: Garage, rooms: [Room], ahead: [Day], slot: Slot) -> Bool {
 
   var left = garage.hours_for(slot.level)
   for day in slot.first..slot.last + 1 {
-    hours = min(left, if day == slot.first { rooms[day].hours } else { ahead[day].shift.pit_hours })
+    hours = slot.hours_on(day, left, ahead)
     if hours > rooms[day].hours { return false }
     left -= hours
   }
@@ -111,9 +125,22 @@ fn reserve(garage: Garage, edit rooms: [Room], ahead: [Day], slot: Slot) {
 
   var left = garage.hours_for(slot.level)
   for day in slot.first..slot.last + 1 {
-    hours = min(left, if day == slot.first { rooms[day].hours } else { ahead[day].shift.pit_hours })
+    hours = slot.hours_on(day, left, ahead)
     rooms[day].hours -= min(hours, rooms[day].hours)
     rooms[day].lose_bus()
+    left -= hours
+  }
+}
+
+// Gives back the slot's hours.
+fn release(garage: Garage, edit rooms: [Room], ahead: [Day], slot: Slot) {
+  proved require slot.last < rooms.size == ahead.size
+  claim never panics
+
+  var left = garage.hours_for(slot.level)
+  for day in slot.first..slot.last + 1 {
+    hours = slot.hours_on(day, left, ahead)
+    rooms[day].hours += min(hours, ahead[day].shift.pit_hours - rooms[day].hours)
     left -= hours
   }
 }
@@ -204,7 +231,7 @@ fn earliest_slot(garage: Garage, rooms: [Room], job: Job) -> Slot? {
   level = job.sizes.needed
   for day in max(job.due - garage.pull_days, 0)..job.due + 1 {
     if rooms[day].hours >= garage.hours_for(level) and rooms[day].spare_buses > 0 {
-      return Slot { level, first: day, last: day }
+      return Slot { level, first: day, last: day, first_hours: garage.hours_for(level) }
     }
   }
 
@@ -299,8 +326,46 @@ fn around_spread_jobs(garage: Garage, open: Draft, jobs: [Job], ahead: [Day]) ->
   best
 }
 
+// Whether the slot would keep its bus from a morning that has to spare others for their own jobs.
+fn takes_needed_spare(rooms: [Room], ahead: [Day], slot: Slot) -> Bool {
+  proved require slot.last < rooms.size == ahead.size
+
+  rooms[slot.last].spare_buses == 0 and rooms[slot.last].hours < ahead[slot.last].shift.pit_hours
+}
+
+// Gives overdue buses their folds today, in turn, with hours that no other job in the draft needs.
+fn fold_overdue(garage: Garage, take draft: Draft, jobs: [Job], ahead: [Day]) -> Draft {
+  proved require is_draft_of(draft, jobs, ahead), ahead.size > 0
+  claim never panics
+  claim is_draft_of(result, jobs, ahead)
+
+  var spreading = draft.slots.find_where(each => each is some(slot) and slot.is_spread_from_today())
+  for i, job in jobs {
+    if job.due >= 0 { break }
+    if job.sizes.folded == job.sizes.needed or (spreading is some(other) and other != i) {
+      continue
+    }
+
+    var rooms = copy draft.rooms
+    if draft.slots[i] is some(own) { release(garage, edit rooms, ahead, own) }
+    for level in [job.sizes.folded, job.sizes.partial] {
+      if level == job.sizes.needed { break }
+      slot = slot_from(garage, rooms, ahead, level, 0) else continue
+      if not is_clear(garage, rooms, ahead, slot) { continue }
+      if slot.is_spread() and takes_needed_spare(rooms, ahead, slot) { continue }
+      reserve(garage, edit rooms, ahead, slot)
+      draft.rooms = rooms
+      draft.slots[i] = slot
+      if slot.is_spread() { spreading = i }
+      break
+    }
+  }
+
+  draft
+}
+
 pub fn draft(garage: Garage, buses: [Bus], jobs: [Job], ahead: [Day]) -> Draft {
-  proved require every job in jobs { job.due < ahead.size }
+  proved require ahead.size > 0, every job in jobs { job.due < ahead.size }
   claim never panics
   claim is_draft_of(result, jobs, ahead)
 
@@ -309,5 +374,5 @@ pub fn draft(garage: Garage, buses: [Bus], jobs: [Job], ahead: [Day]) -> Draft {
     return in_turns(garage, open, jobs, ahead, List.filled(jobs.size, Turn.usual))
   }
 
-  around_spread_jobs(garage, open, jobs, ahead)
+  fold_overdue(garage, around_spread_jobs(garage, open, jobs, ahead), jobs, ahead)
 }

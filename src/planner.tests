@@ -275,6 +275,18 @@ test "of two spread jobs that can't both be in time, the one that's due first is
   expect planned_in(long_garage(2), buses, days_of([8; 5])) == "..L-. L-... ....S"
 }
 
+test "an overdue bus's fold is spread, unless another bus needs its hours" {
+  folding = bus_due(-1, large: 5)
+  expect planned_in(long_garage(3), [folding], days_of([8; 4], buses_needed: 1)) == "L-.."
+  expect planned_in(long_garage(3), [folding, bus_due(-1)], days_of([8; 4])) == "L--. S..."
+  expect planned_in(long_garage(2), [folding, bus_due(-1)], days_of([8; 7])) == "S....L- S......"
+  expect planned_in(long_garage(2), [folding, bus_due(50, -1)], days_of([6, 10, 0])) == "S.. pM."
+}
+
+test "an overdue bus begins its fold on a day that's too short for what it needs" {
+  expect planned_in(long_garage(3), [bus_due(50, -1, 5)], days_of([4, 8, 8])) == "L--"
+}
+
 // What becomes of a tentative visit on day 0, for a bus that's due on day 2.
 fn first_duty(tentative: [Duty]) -> Duty {
   days = tentative.map(duty => List.filled(1, duty))

@@ -174,7 +174,7 @@ fn spread_request(
   for i, job in jobs {
     if job.due > garage.pull_days { break }
     slot = drafted.slots[i] else continue
-    if slot.first > 0 or not slot.is_spread() { continue }
+    if not slot.is_spread_from_today() { continue }
     later = if job.due <= 0 and slot.level == job.sizes.needed {
       spread.later_days(garage, slot.level, ahead)
     } else {
