@@ -220,7 +220,12 @@ fn overdue_draft(garage: Garage, buses: [Bus], jobs: [Job], ahead: [Day]) -> Dra
 // are pulled ahead of the days that they'll fill. A job that loses by that may be drafted again
 // before them all. If it's `sharing`, it takes its earliest day, which a spread job can then begin
 // on.
-type Turn = sharing | rescued | spread | usual
+type Turn = sharing | rescued | spread_today | spread | usual
+
+fn first_turn(job: Job, aimed: Slot?) -> Turn {
+  slot = aimed else return :usual
+  if not slot.is_spread() { :usual } else if job.due == 0 { :spread_today } else { :spread }
+}
 
 // The first day that has room for the whole of what the bus needs, without making it too early.
 fn earliest_slot(garage: Garage, rooms: [Room], job: Job) -> Slot? {
@@ -274,29 +279,41 @@ fn has_lost(aimed: Slot?, got: Slot?) -> Bool {
   slot.last - slot.first > wanted.last - wanted.first
 }
 
-// What's wrong with a draft, the worst first: how many jobs have no day in time, how soon the first
-// of those is due, how many folds are dropped, and how many jobs are spread for longer than they
-// need be.
-fn faults(draft: Draft, aims: [Slot?]) -> (Int, Int, Int, Int) {
-  proved require aims.size == draft.slots.size
+// What's wrong with a draft, the worst first. A job is stranded if other jobs leave it no day in
+// time, and it's better to strand one that's due later.
+data Faults {
+  stranded_today: Int = 0,
+  stranded: Int = 0,
+  days_from_first_stranded: Int = 0,
+  unfolded: Int = 0,
+  lengthened: Int = 0,
+}
+
+Faults is Ordered
+
+fn faults(draft: Draft, jobs: [Job], aims: [Slot?]) -> Faults {
+  proved require aims.size == jobs.size == draft.slots.size
+  proved require every job in jobs { job.due < draft.rooms.size }
   claim never panics
 
-  var stranded = 0, first = aims.size, unfolded = 0, lengthened = 0
-  for i, aimed in aims {
-    wanted = aimed else continue
+  var found = Faults {}
+  for i, job in reverse jobs {
+    if job.due < 0 { break }
+    wanted = aims[i] else continue
     if draft.slots[i] is some(slot) {
       if slot.level != wanted.level {
-        unfolded += 1
-      } else if has_lost(aimed, slot) {
-        lengthened += 1
+        found.unfolded += 1
+      } else if has_lost(wanted, slot) {
+        found.lengthened += 1
       }
     } else {
-      stranded += 1
-      first = min(first, i)
+      if job.due == 0 { found.stranded_today += 1 }
+      found.stranded += 1
+      found.days_from_first_stranded = draft.rooms.size - job.due
     }
   }
 
-  (stranded, -first, unfolded, lengthened)
+  found
 }
 
 // Lets the spread jobs choose first, unless it's better to make an exception for those that lose by
@@ -307,12 +324,7 @@ fn around_spread_jobs(garage: Garage, open: Draft, jobs: [Job], ahead: [Day]) ->
   claim is_draft_of(result, jobs, ahead)
 
   aims = jobs.map(job => if job.due < 0 { none } else { aim(garage, open.rooms, ahead, job) })
-  turns = aims.map(aimed => if aimed is some(slot) and slot.is_spread() {
-    Turn.spread
-  } else {
-    Turn.usual
-  })
-
+  turns = List.filled_by(jobs.size, i => first_turn(jobs[i], aims[i]))
   var best = in_turns(garage, open, jobs, ahead, turns)
   losers = List.filled_by(jobs.size, i => has_lost(aims[i], best.slots[i]))
   if not losers.has(true) { return best }
@@ -320,7 +332,7 @@ fn around_spread_jobs(garage: Garage, open: Draft, jobs: [Job], ahead: [Day]) ->
   for rescue in [Turn.rescued, Turn.sharing] {
     new_turns = List.filled_by(jobs.size, i => if losers[i] { rescue } else { turns[i] })
     other = in_turns(garage, open, jobs, ahead, new_turns)
-    if faults(other, aims) < faults(best, aims) { best = other }
+    if faults(other, jobs, aims) < faults(best, jobs, aims) { best = other }
   }
 
   best

@@ -275,6 +275,11 @@ test "of two spread jobs that can't both be in time, the one that's due first is
   expect planned_in(long_garage(2), buses, days_of([8; 5])) == "..L-. L-... ....S"
 }
 
+test "a spread job that's due today doesn't give way to one that's due later" {
+  buses = [bus_due(50, large: 0), bus_due(50, large: 2), bus_due(50, large: 2), bus_due(1)]
+  expect planned_in(long_garage(2), buses, days_of([8; 4])).starts_with("L-.. ")
+}
+
 test "an overdue bus's fold is spread, unless another bus needs its hours" {
   folding = bus_due(-1, large: 5)
   expect planned_in(long_garage(3), [folding], days_of([8; 4], buses_needed: 1)) == "L-.."
