@@ -7,11 +7,15 @@ import ./spread
 // The sizes that a visit could be. `needed` is the quickest that keeps the bus running, and
 // `folded` also covers what falls due soon afterward. `partial` is what to settle for if that
 // doesn't fit. They may be the same, and none takes fewer hours than the one before it.
-pub data Sizes { needed: Level, partial: Level, folded: Level }
+// `smallest` has no fold at all. It's worth trying last, since it may be allowed more days.
+pub data Sizes { smallest: Level, needed: Level, partial: Level, folded: Level }
 
 pub spec fn Sizes.has(self, level: Level) -> Bool {
-  level == @needed or level == @partial or level == @folded
+  level == @smallest or level == @needed or level == @partial or level == @folded
 }
+
+// Whether the bus can't keep running with any less than this.
+pub fn Sizes.is_essential(self, level: Level) -> Bool { level == @needed or level == @smallest }
 
 // The smallest size that a job has missed, if it only got this one.
 fn Sizes.next_above(self, got: Level?) -> Level? {
@@ -162,7 +166,7 @@ fn best_slot(garage: Garage, rooms: [Room], ahead: [Day], job: Job, level: Level
     if not can_spare(rooms[first..=min(slot.last, job.due)]) { continue }
     if not slot.is_spread() { return slot }
     is_short = not can_spare(rooms[first..=slot.last])
-    if is_short and level != job.sizes.needed { continue }
+    if is_short and not job.sizes.is_essential(level) { continue }
     cost = (is_short, slot.last - first)
     if (best is none or cost < best_cost) and is_clear(garage, rooms, ahead, slot) {
       best = slot
@@ -182,6 +186,7 @@ fn aim(garage: Garage, rooms: [Room], ahead: [Day], job: Job) -> Slot? {
   best_slot(garage, rooms, ahead, job, job.sizes.folded)
     else best_slot(garage, rooms, ahead, job, job.sizes.partial)
     else best_slot(garage, rooms, ahead, job, job.sizes.needed)
+    else best_slot(garage, rooms, ahead, job, job.sizes.smallest)
 }
 
 // Whether the draft has a room for each day, and gives each job one of its own sizes on those days.
@@ -203,7 +208,9 @@ fn overdue_draft(garage: Garage, buses: [Bus], jobs: [Job], ahead: [Day]) -> Dra
   for i, job in jobs {
     if job.due >= 0 and aim(garage, rooms, ahead, job) is not none { continue }
     for day in max(job.due + 1, 0)..rooms.size {
-      if slot_from(garage, rooms, ahead, job.sizes.needed, day) is some(slot) {
+      found = slot_from(garage, rooms, ahead, job.sizes.needed, day)
+        else slot_from(garage, rooms, ahead, job.sizes.smallest, day)
+      if found is some(slot) {
         reserve(garage, edit rooms, ahead, slot)
         if job.due < 0 { slots[i] = slot }
         break

@@ -280,6 +280,14 @@ test "a spread job that's due today doesn't give way to one that's due later" {
   expect planned_in(long_garage(2), buses, days_of([8; 4])).starts_with("L-.. ")
 }
 
+test "a job is spread if the quicker one that would include it can't be" {
+  var setup = example_garage()
+  setup.inspections.medium.hours = 12
+  setup.inspections.medium.max_days = 2
+  expect planned_in(setup, [bus_due(50, 2, 9)], days_of([6, 6, 6, 0])) == ".M-."
+  expect planned_in(setup, [bus_due(50, -1, 9), bus_due(1)], days_of([6, 6, 6])) == "M-. ..S"
+}
+
 test "an overdue bus's fold is spread, unless another bus needs its hours" {
   folding = bus_due(-1, large: 5)
   expect planned_in(long_garage(3), [folding], days_of([8; 4], buses_needed: 1)) == "L-.."

@@ -78,7 +78,7 @@ fn sizes_for(garage: Garage, bus: Bus, fleet_size: Size, ahead: [Day]) -> Sizes 
     and folded is :large
     and medium_comes_first(garage, bus, deadline, fleet_size, ahead)
   partial = quicker(garage, if has_step { :medium } else { needed }, folded)
-  Sizes { needed: quicker(garage, needed, partial), partial, folded }
+  Sizes { smallest: needed, needed: quicker(garage, needed, partial), partial, folded }
 }
 
 spec fn is_job(job: Job, garage: Garage, buses: [Bus], ahead: [Day]) -> Bool {
@@ -175,7 +175,7 @@ fn spread_request(
     if job.due > garage.pull_days { break }
     slot = drafted.slots[i] else continue
     if not slot.is_spread_from_today() { continue }
-    later = if job.due <= 0 and slot.level == job.sizes.needed {
+    later = if job.due <= 0 and job.sizes.is_essential(slot.level) {
       spread.later_days(garage, slot.level, ahead)
     } else {
       ahead[1..=slot.last]
