@@ -438,3 +438,57 @@ test "a lone bus gets the largest fold that fits a day in time, on the last such
 
   expect visit is none
 }
+
+type FewDays = Int where 1 <= it <= 5
+type Morning = Int where 0 <= it <= 4
+
+// A morning of 0 can't spare the bus.
+test "a lone bus begins on the day that spares the mornings, is shortest and is latest" (
+  due: Slots,
+  max_days: FewDays,
+  hours: [PitHours; 8],
+  mornings: [Morning; 8],
+) {
+  var calendar = days_of(hours.map(each => Hours.units(200 * each)))
+  for day, morning in mornings {
+    calendar[day].shift.buses_needed = if morning == 0 { 1 } else { 0 }
+  }
+
+  // Each choice is whether some morning is short, the days off the road, and how early it is.
+  var choices = List<(Bool, Int, Int)>()
+  for first in 0..=due {
+    var last = first
+    while last < first + max_days and hours[first..=last].sum() < 8 { last += 1 }
+    if hours[first] > 0
+        and last < first + max_days
+        and not mornings[first..=min(last, due)].has(0) {
+      choices.push((mornings[first..=last].has(0), last - first + 1, due - first))
+    }
+  }
+
+  boards = plan(long_garage(max_days), [bus_due(50, large: due)], calendar, 8)
+  begun = boards[..=due].find_where(board => board.duties[0] is :pit(_))
+  expect begun == choices.min().map(best => due - best.2)
+}
+
+test "leaving out needless visits never leaves hours that a spread job should have had" (
+  seed: u32,
+) {
+  var rng = random.new(seed)
+  for _ in 0..10 {
+    var setup = Garage { ..long_garage(2 + rng.below(4)), fold_days: u32(7 * rng.below(3)) }
+    setup.inspections.medium.max_days = 1 + rng.below(3)
+    buses = crowded_fleet(edit rng)
+    pit_hours = List.filled_by(50, _ => Hours.units(200 * rng.below(6)))
+    calendar = days_of(pit_hours, buses_needed: u32(rng.below(buses.size)))
+    boards = plan(setup, buses, calendar, 12)
+    for board in boards {
+      if board.duties.any(duty => duty.work() is some(work) and work.left > 0) {
+        expect board.booked == board.shift.pit_hours
+      }
+    }
+
+    days = 1 + rng.below(12)
+    expect plan(setup, buses, calendar[..days + margin(setup)], days) == boards[..days]
+  }
+}

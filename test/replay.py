@@ -11,6 +11,7 @@ import random
 import re
 import subprocess
 from datetime import date, timedelta
+from decimal import Decimal
 
 LEVELS = ["small", "medium", "large"]
 WEEK = ["mon", "tue", "wed", "thu", "fri", "sat", "sun"]
@@ -119,7 +120,7 @@ class UnevenBus(Bus):
         return self.odometer_rows
 
 
-def run(rng, garage, buses, start, days):
+def run(rng, garage, buses, start, days, started=None):
     history = [f"{bus.name},{d},{level},{miles}" for bus in buses for d, level, miles in bus.history]
     readings = [f"{bus.name},{day},{miles}" for bus in buses for day, miles in bus.readings(rng)]
     for name, header, rows in [
@@ -133,18 +134,23 @@ def run(rng, garage, buses, start, days):
         json.dump(garage, file)
 
     command = [os.environ["PROGRAM"], "garage.json", "history.csv", "odometer.csv"]
+    if started is not None:
+        with open("started.csv", "w") as file:
+            rows = [f"{name},{level},{left}" for name, level, left in started]
+            file.write("\n".join(["bus,inspection,hours_left", *rows]))
+        command += ["--started", "started.csv"]
     return subprocess.check_output([*command, "--start", str(start), "--days", str(days)], text=True)
 
 
 def read_plan(text):
-    """Returns each day's heading and duties, and the (bus, day) pairs on the list of buses to park."""
+    """Returns each day's heading and rows, and the (bus, day) pairs on the list of buses to park."""
     _, parking, *_, daily, _ = [section.splitlines()[1:] for section in text.split("\n\n")]
     days = {}
     for line in daily:
         if line.startswith(" "):
-            name, duty = line.split()[:2]
+            name, *cells = re.split(r"  +", line.strip())
             assert name not in duties, line
-            duties[name] = duty
+            duties[name] = cells
         else:
             day, duties = date.fromisoformat(line.split()[1]), {}
             days[day] = (line, duties)
@@ -183,52 +189,102 @@ def check_odometers_to_read(buses, text):
     assert text.split("\n\n")[2:-2] == (["\n".join(["ODOMETERS TO READ", *rows])] if rows else [])
 
 
-def replay(garage, buses, start, day_count, text):
+class Job:
+    """One that has begun. It has no `deadline` if it's from the file of started jobs."""
+
+    def __init__(self, level, left, deadline=None):
+        self.level, self.left, self.deadline = level, left, deadline
+
+
+def shift_on(garage, day):
+    return garage["special_days"].get(str(day), garage["week"][WEEK[day.weekday()]])
+
+
+def exact(hours):
+    return Decimal(str(hours))
+
+
+def work_the_pit(garage, day, rows, jobs):
+    """Checks the day's hours, and takes them off `jobs`, to which it adds those that begin."""
+    free, shares = exact(shift_on(garage, day)["pit_hours"]), {}
+    for name, job in jobs.items():
+        shares[name] = min(job.left, free)
+        free -= shares[name]
+        assert rows[name][0] == job.level and rows[name][2:] == ["continued"], (day, name)
+
+    # A job that doesn't fit takes what the others leave.
+    new = {name: row for name, row in rows.items() if name not in jobs and row[0] != "PARK"}
+    for name, row in sorted(new.items(), key=lambda item: "to go" in item[1][1]):
+        inspection = garage["inspections"][row[0]]
+        deadline = day + DAY * (inspection.get("max_days", 1) - 1)
+        jobs[name] = Job(row[0], exact(inspection["hours"]), deadline)
+        shares[name] = min(jobs[name].left, free)
+        free -= shares[name]
+        assert shares[name] > 0 and len(row) == 4, (day, name)
+
+    for name, job in jobs.items():
+        job.left -= shares[name]
+        to_go = f", {float(job.left):g} to go" if job.left else ""
+        assert rows[name][1] == f"{float(shares[name]):g} h{to_go}", (day, name)
+        if job.deadline:
+            later = [day + DAY * n for n in range(1, (job.deadline - day).days + 1)]
+            in_time = sum(exact(shift_on(garage, each)["pit_hours"]) for each in later)
+            assert job.left <= in_time, f"bus {name} on {day} won't be done within max_days"
+    return new, free
+
+
+def replay(garage, buses, start, day_count, text, started=()):
     """Checks every rule on every day, and returns the days on which a bus was parked."""
     check_due_dates(garage, buses, start, text)
     check_odometers_to_read(buses, text)
     days, listed_as_parked = read_plan(text)
     assert list(days) == [start + DAY * n for n in range(day_count)]
-    hours = {level: each["hours"] for level, each in garage["inspections"].items()}
-    parked = set()
+    jobs = {name: Job(level, left) for name, level, left in started}
+    job_count, parked = len(jobs), set()
     last_visits = {}  # For each bus's name, its last inspection and the bus as it was without it.
-    for day, (heading, duties) in days.items():
-        shift = garage["special_days"].get(str(day), garage["week"][WEEK[day.weekday()]])
-        ready = len(buses) - len(duties)
-        booked = sum(hours.get(duty, 0) for duty in duties.values())
-        assert booked <= shift["pit_hours"], heading
+    for day, (heading, rows) in days.items():
+        shift = shift_on(garage, day)
+        ready = len(buses) - len(rows)
+        new, free = work_the_pit(garage, day, rows, jobs)
+        job_count += len(new)
+        booked = float(exact(shift["pit_hours"]) - free)
         pit = f"{booked:g} of {shift['pit_hours']:g} h" if shift["pit_hours"] else "closed"
         assert heading.startswith(f"{WEEK[day.weekday()].title()} {day}  pit {pit},"), heading
         assert f" {ready} ready for {shift['buses_needed']} needed" in heading, heading
         assert ("SHORT" in heading) == (ready < shift["buses_needed"]), heading
 
         for bus in buses:
-            duty, where = duties.get(bus.name), f"bus {bus.name} on {day}"
+            job, where = jobs.get(bus.name), f"bus {bus.name} on {day}"
             may_run = bus.may_run(garage, day, bus.odometer)
             too_far = garage["pull_days"] + 1
-            if duty is None:
+            if bus.name not in rows:
                 assert may_run, f"{where} runs past a limit"
-            elif duty == "PARK":
+            elif job is None:
                 assert not may_run, f"{where} is parked for nothing"
                 parked.add((bus.name, day))
-            else:
+            elif job.deadline:
                 assert not may_run or ready >= shift["buses_needed"], f"{where} is missed"
+
+            if bus.name in new:
                 later = bus.odometer + bus.pace * too_far
                 assert not bus.may_run(garage, day + DAY * too_far, later), f"{where} is too early"
                 if bus.name in last_visits:
                     level, without = last_visits[bus.name]
-                    is_included = LEVELS.index(level) <= LEVELS.index(duty)
+                    is_included = LEVELS.index(level) <= LEVELS.index(job.level)
                     is_in_time = without.may_run(garage, day, bus.odometer)
                     assert not (is_included and is_in_time), f"{where} had a needless {level}"
-                last_visits[bus.name] = (duty, copy.copy(bus))
+                last_visits[bus.name] = (job.level, copy.copy(bus))
 
             # The projection has a bus keep its pace every day, whatever its duty.
             bus.odometer += bus.pace
-            if duty in LEVELS:
-                bus.inspect(duty, day, bus.odometer)
-                assert bus.may_run(garage, day + DAY, bus.odometer), f"{where} is still overdue"
+            if job and job.left == 0:
+                del jobs[bus.name]
+                bus.inspect(job.level, day, bus.odometer)
+                if bus.name in new:
+                    assert bus.may_run(garage, day + DAY, bus.odometer), f"{where} is still overdue"
 
     assert parked == listed_as_parked
+    assert re.search(f", {job_count:,} inspections?,", text.splitlines()[1])
     return parked
 
 
@@ -275,14 +331,14 @@ def busy_garage(size):
     }
 
 
-def check_garage(rng, garage, size, start, lateness, kind=Bus):
+def check_garage(rng, garage, size, start, lateness, kind=Bus, started=None):
     buses = [kind(rng, str(n), garage, start, lateness) for n in range(size)]
-    text = run(rng, garage, buses, start, 90)
-    replay(garage, buses, start, 90, text)
+    text = run(rng, garage, buses, start, 90, started)
+    replay(garage, buses, start, 90, text, started or [])
 
     # Neither the length of the plan nor the order of the rows changes a day's list.
     for day_count in [10, rng.randint(1, 89)]:
-        short, _ = read_plan(run(rng, garage, buses, start, day_count))
+        short, _ = read_plan(run(rng, garage, buses, start, day_count, started))
         assert short.items() <= read_plan(text)[0].items()
 
 
@@ -298,11 +354,35 @@ for seed in range(50):
     size, start = rng.randint(1, 25), date(2027, 1, 1) + DAY * rng.randint(0, 500)
     check_garage(rng, random_garage(rng, size, start), size, start, lateness=1.3, kind=UnevenBus)
 
+for seed in range(60):
+    print("spread jobs, seed", seed)
+    rng = random.Random(seed)
+    size, start = rng.randint(1, 12), date(2027, 1, 1) + DAY * rng.randint(0, 500)
+    garage = random_garage(rng, size, start)
+    for inspection in garage["inspections"].values():
+        inspection["hours"] *= rng.choice([1, 2, 4])
+        inspection["max_days"] = rng.choice([1, 2, 3, 5, 8, 31])
+    names = rng.sample(range(size), min(size, rng.choice([0, 0, 1, 3])))
+    started = [(str(n), rng.choice(LEVELS), Decimal(rng.randint(1, 80)) / 4) for n in names]
+    check_garage(rng, garage, size, start, lateness=rng.choice([1, 1.3]), started=started)
+
 # A large inspection takes this pit's whole day, so folds are often crowded out.
 for seed in range(30):
     print("45 buses, seed", seed)
     garage = busy_garage(45)
     check_garage(random.Random(seed), garage, 45, date(2027, 3, 1) + DAY * seed, lateness=1)
+
+# The pit is a little over half full, and a large takes two of its days.
+for seed in range(5):
+    print("a year for 30 buses with a long inspection, seed", seed)
+    rng, start, garage = random.Random(seed), date(2027, 1, 4), busy_garage(30)
+    garage["inspections"]["small"]["months"] = 2
+    garage["inspections"]["large"] |= {"hours": 16, "max_days": 5}
+    for name in WEEK[:5]:
+        garage["week"][name] = {"pit_hours": 8, "buses_needed": 25}
+    buses = [Bus(rng, str(n), garage, start, lateness=1) for n in range(30)]
+    parked = replay(garage, buses, start, 365, run(rng, garage, buses, start, 365))
+    assert len(parked) < 30 * 365 / 100, f"buses were parked on {len(parked)} days"
 
 print("a year for 2,000 buses")
 rng, start, garage = random.Random(0), date(2027, 1, 4), busy_garage(2000)
