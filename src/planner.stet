@@ -136,14 +136,16 @@ spec fn books_all_due(board: Board) -> Bool {
   }
 }
 
-// Whether each one-day visit also does all that's worth folding in, as far as the day's free hours
-// allow.
+// Whether a job begins that won't be done by the evening.
+spec fn begins_spread_job(board: Board) -> Bool {
+  any duty in board.duties { duty is :pit(work) and work.left > 0 }
+}
+
+// Whether each visit also does all that's worth folding in, as far as the day's free hours allow.
 spec fn folds_all_that_fits(board: Board, garage: Garage, ahead: [Day]) -> Bool {
   every i, duty in board.duties {
     every fold: Level {
-      if duty is :pit(work)
-          and work.left == 0
-          and policy.is_worth_folding(garage, board.buses[i], ahead, fold) {
+      if duty is :pit(_) and policy.is_worth_folding(garage, board.buses[i], ahead, fold) {
         begins(duty, fold) or lacks_room(board, i, fold)
       }
     }
@@ -177,7 +179,20 @@ fn opening(garage: Garage, take buses: List<Bus>, day: Day) -> Board {
 
   queue = fleet.queue(buses)
   var board = Board.new(day.number, day.shift, garage.inspections, buses)
-  for bus in queue {
+  for done, bus in queue {
+    invariant is_for(board, day, garage) and board.buses == old buses
+    invariant every i, duty in board.duties {
+      duty is not :pit(_) and (duty.hours() == 0 or any at in 0..done { queue[at] == i })
+    }
+
+    invariant every at in 0..done {
+      if is_unfinished(board.duties[queue[at]]) {
+        board.booked == board.shift.pit_hours and every j, other in board.duties {
+          if board.buses[j].turn() > board.buses[queue[at]].turn() { other.hours() == 0 }
+        }
+      }
+    }
+
     job = board.buses[bus].job else panic("a bus in the queue has no job")
     board.carry_on(bus, min(job.left, board.hours_open_to(bus)))
   }
@@ -188,8 +203,23 @@ fn opening(garage: Garage, take buses: List<Bus>, day: Day) -> Board {
 // The board with this job begun on it, if the rules allow that.
 fn with_spread(garage: Garage, take board: Board, job: Spread, ahead: [Day]) -> Board? {
   require ahead.size > 0
+  proved require is_for(board, ahead[0], garage) and serves_jobs_under_way(board)
+  proved require every duty in board.duties { duty is not :pit(_) }
+  proved require policy.is_fair(job, garage, board.buses, board.day)
+  claim never panics
+  claim if result is some(full) {
+    is_for(full, ahead[0], garage)
+      and full.buses == old board.buses
+      and begins_spread_job(full)
+      and full.booked == full.shift.pit_hours
+      and books_nothing_early(full, garage)
+      and serves_jobs_under_way(full)
+  }
 
   for request in job.urgent {
+    invariant is_for(board, ahead[0], garage) and board.buses == old board.buses
+    invariant books_nothing_early(board, garage) and serves_jobs_under_way(board)
+
     if request.bus == job.bus {
       if not board.begin(job.bus, job.level, job.least_hours) { return none }
       continue
@@ -216,6 +246,13 @@ fn with_spread(garage: Garage, take board: Board, job: Spread, ahead: [Day]) -> 
 // Gives the free hours to a bus that's due or overdue, if its job can begin with them.
 fn spread_what_is_due(garage: Garage, edit board: Board, ahead: [Day]) {
   require ahead.size > 0
+  proved require is_for(board, ahead[0], garage) and serves_jobs_under_way(board)
+  proved require books_nothing_early(board, garage)
+  claim never panics
+  claim is_for(board, ahead[0], garage) and board.buses == old board.buses
+  claim books_nothing_early(board, garage) and serves_jobs_under_way(board)
+  claim board == old board or (begins_spread_job(board) and board.booked == board.shift.pit_hours)
+  claim every i, duty in board.duties { duty == (old board).duties[i] or is_unfinished(duty) }
 
   free = board.shift.pit_hours - board.booked
   fitting = levels.each_level(level => spread.fits(garage, board, level, free, ahead))
@@ -223,6 +260,12 @@ fn spread_what_is_due(garage: Garage, edit board: Board, ahead: [Day]) {
 
   var waiting = List<Request>()
   for at, bus in board.buses {
+    invariant every each in waiting {
+      each.bus < at
+        and fitting.at(each.level)
+        and policy.is_timely(garage, board.buses[each.bus], board.day, each.level)
+    }
+
     level = policy.need_of(bus, board.day)
     can_go = board.duties[at] is :parked
       or (board.duties[at] is :service and board.ready > board.shift.buses_needed)
@@ -241,7 +284,7 @@ fn tentative_day(garage: Garage, take buses: List<Bus>, ahead: [Day]) -> Board {
   claim is_for(result, ahead[0], garage) and result.buses == old buses
   claim books_nothing_early(result, garage)
   claim books_all_due(result)
-  claim folds_all_that_fits(result, garage, ahead)
+  claim begins_spread_job(result) or folds_all_that_fits(result, garage, ahead)
   claim serves_jobs_under_way(result)
 
   asked = policy.requests(garage, buses, ahead)
@@ -252,6 +295,7 @@ fn tentative_day(garage: Garage, take buses: List<Bus>, ahead: [Day]) -> Board {
 
   requests = asked.whole
   for at, request in requests {
+    invariant serves_jobs_under_way(board)
     invariant every i, duty in board.duties {
       if duty is :pit(work) {
         work.left == 0 and any made in 0..at {

@@ -133,6 +133,23 @@ pub spec fn is_timely(garage: Garage, bus: Bus, today: DayNumber, level: Level) 
     and bus.limits.at(level).last_day <= max(bus.due(), today) + garage.fold_days
 }
 
+pub spec fn is_allowed(
+  garage: Garage,
+  buses: [Bus],
+  today: DayNumber,
+  bus: Size,
+  level: Level,
+) -> Bool {
+  buses.get(bus) is some(found) and found.job is none and is_timely(garage, found, today, level)
+}
+
+// Whether the job and all that may share its first day are timely.
+pub spec fn is_fair(job: Spread, garage: Garage, buses: [Bus], today: DayNumber) -> Bool {
+  is_allowed(garage, buses, today, job.bus, job.level)
+    and 0 < job.least_hours <= garage.hours_for(job.level)
+    and every request in job.urgent { is_allowed(garage, buses, today, request.bus, request.level) }
+}
+
 // Whether this inspection falls due within `fold_days` of the bus's visit. A medium doesn't count
 // if the large is due no later, or if that's in reach too and a day in time for the medium has its
 // hours.
@@ -169,7 +186,14 @@ fn spread_request(
   urgent: [Request],
   ahead: [Day],
 ) -> Spread? {
-  proved require drafting.is_draft_of(drafted, jobs, ahead)
+  proved require ahead.size > 0, drafting.is_draft_of(drafted, jobs, ahead)
+  claim if result is some(chosen) {
+    chosen.urgent == urgent
+      and 0 < chosen.least_hours <= garage.hours_for(chosen.level)
+      and any job in jobs {
+        job.bus == chosen.bus and job.sizes.has(chosen.level) and job.due <= garage.pull_days
+      }
+  }
 
   for i, job in jobs {
     if job.due > garage.pull_days { break }
@@ -194,10 +218,10 @@ fn spread_request(
 pub fn requests(garage: Garage, buses: [Bus], ahead: [Day]) -> Requests {
   require ahead.size > 0
   claim every request in result.whole {
-    buses.get(request.bus) is some(bus)
-      and bus.job is none
-      and is_timely(garage, bus, ahead[0].number, request.level)
+    is_allowed(garage, buses, ahead[0].number, request.bus, request.level)
   }
+
+  claim if result.spread is some(job) { is_fair(job, garage, buses, ahead[0].number) }
 
   // Each bus that's due or overdue asks for what it needs, and none goes on to ask for less.
   claim every at, bus in buses {

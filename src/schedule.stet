@@ -130,6 +130,12 @@ pub fn plan(
     due_dates_are_safe(boards, k, i, level, garage, books[i], start, calendar)
   }
 
+  prove every k in 1..boards.size {
+    every i, duty in boards[k - 1].duties {
+      if duty is :parked { boards[k].buses[i].limits == boards[k - 1].buses[i].limits }
+    }
+  }
+
   boards
 }
 

@@ -79,6 +79,8 @@ pub fn is_firm(garage: Garage, bus: Bus, level: Level, left: Hours, ahead: [Day]
 // Whether an inspection can begin with these hours of the board's day, and go on afterward.
 pub fn fits(garage: Garage, board: Board, level: Level, hours: Hours, ahead: [Day]) -> Bool {
   require ahead.size > 0
+  claim never panics
+  claim if result { 0 < hours < garage.hours_for(level) }
 
   if hours <= 0 or hours >= garage.hours_for(level) { return false }
   left = garage.hours_for(level) - hours

@@ -16,19 +16,31 @@ proof fn part_takes_no_longer(duties: [Duty], end: Int) {
   claim duties[..end].sum(duty => duty.hours()) <= duties.sum(duty => duty.hours())
 }
 
-// How a bus on the morning of day `k` compares with its tentative self, at position `i`. Each due
-// date is the same, unless a visit was left out. Then it's no later, and the tentative plan resets
-// it again before the bus would be parked.
+// Whether the tentative plan begins this inspection from day `k` on, before the bus would be
+// parked.
+spec fn is_coming(level: Level, bus: Bus, i: Int, k: Int, tentative: [Board]) -> Bool {
+  any later in k..tentative.size {
+    begins(tentative[later].duties[i], level) and board.is_within_limits(bus, tentative[later].day)
+  }
+}
+
+// How a bus on the morning of day `k` compares with its tentative self, at position `i`. Its job
+// and each due date are the same, unless a visit was left out. Then a due date is no later, and the
+// inspection is under way or coming.
 spec fn is_in_step(bus: Bus, i: Int, k: Int, tentative: [Board]) -> Bool {
   twin = tentative[k].buses[i]
-  bus.daily_miles == twin.daily_miles and every level: Level {
-    own = bus.limits.at(level).last_day
-    own == twin.limits.at(level).last_day
-      or (own < twin.limits.at(level).last_day and any later in k..tentative.size {
-        begins(tentative[later].duties[i], level)
-          and board.is_within_limits(bus, tentative[later].day)
-      })
-  }
+  bus.daily_miles == twin.daily_miles
+    and (bus.job == twin.job
+      or (bus.job is none
+        and twin.job is some(left_out)
+        and is_coming(left_out.level, bus, i, k, tentative)))
+    and every level: Level {
+      own = bus.limits.at(level).last_day
+      own == twin.limits.at(level).last_day
+        or (own < twin.limits.at(level).last_day
+          and ((bus.job is some(job) and covers(job.level, level))
+            or is_coming(level, bus, i, k, tentative)))
+    }
 }
 
 spec fn are_in_step(
@@ -91,8 +103,16 @@ proof fn still_has_room(
   require is_consecutive(calendar), is_run(tentative, garage, buses, calendar)
   require are_in_step(morning, k, tentative, garage, calendar)
   claim every i, bus in morning {
-    board.is_within_limits(bus, calendar[k].number)
-      == board.is_within_limits(tentative[k].buses[i], calendar[k].number)
+    bus.job is not none
+      or tentative[k].buses[i].job is not none
+      or board.is_within_limits(bus, calendar[k].number)
+        == board.is_within_limits(tentative[k].buses[i], calendar[k].number)
+  }
+
+  claim every i, bus in morning {
+    if tentative[k].duties[i] is :continued(_) {
+      bus.job is not none or board.is_within_limits(bus, calendar[k].number)
+    }
   }
 
   claim has_room(tentative[k].duties, garage, morning, calendar[k])
@@ -123,6 +143,22 @@ proof fn keeps_the_policy(
       }
     }
   }
+
+  // A bus that's due can't be waiting for a later visit, so it has its tentative duty.
+  prove every i, bus in today.buses {
+    if bus.due() <= today.day and today.duties[i] is :service | :parked {
+      twin = tentative.boards[k].buses[i]
+      tentative.boards[k].duties[i] is :service | :parked
+        and bus.due() == twin.due()
+        and every level: Level {
+          bus.limits.at(level).last_day == twin.limits.at(level).last_day
+        }
+    }
+  } by {
+    prove is_in_step(bus, i, k, tentative.boards)
+    prove tentative.boards[k].duties[i] is not :pit(_)
+    prove every level: Level { not is_coming(level, bus, i, k, tentative.boards) }
+  }
 }
 
 // The tentative visit on day `planned` may be left out too, but only for one that includes it.
@@ -143,6 +179,7 @@ proof fn next_visit_does_it(
   require 0 <= k <= planned < boards.size,
     0 <= bus < buses.size,
     begins(tentative[planned][bus], level)
+  require boards[k].buses[bus].job is none
   require planned == k or board.is_within_limits(boards[k].buses[bus], boards[planned].day)
   require boards[k].buses[bus].due() < calendar[0].number + boards.size
   claim is_done_next(boards, k, bus, level)
