@@ -566,6 +566,24 @@ pub spec fn has_earned_limits(
     }
 }
 
+// The hours that the bus gets on all these boards, in hundredths.
+spec fn hours_worked(boards: [Board], bus: Int) -> Int {
+  boards.sum(board => if board.duties.get(bus) is some(duty) { duty.hours().units } else { 0 })
+}
+
+// Whether the bus's job on day `k` holds it on day `m`, if the days between haven't worked all its
+// hours: it's the same size, the bus's due dates are the same, and it takes just the hours it
+// lacks.
+spec fn holds_its_bus(boards: [Board], bus: Int, k: Int, m: Int) -> Bool {
+  first = boards[k].duties[bus].work() else return true
+  lacking = first.hours.units + first.left.units - hours_worked(boards[k..m], bus)
+  lacking <= 0
+    or (boards[m].duties[bus] is :continued(work)
+      and work.level == first.level
+      and work.hours.units + work.left.units == lacking
+      and boards[m].buses[bus].limits == boards[k].buses[bus].limits)
+}
+
 // Returns a board for each of the calendar's first `days`.
 pub fn plan(garage: Garage, buses: [Bus], calendar: [Day], days: Size) -> List<Board> {
   require days <= calendar.size
@@ -583,6 +601,14 @@ pub fn plan(garage: Garage, buses: [Bus], calendar: [Day], days: Size) -> List<B
   claim every k, board in result {
     every i, bus in board.buses {
       has_earned_limits(bus, buses[i], result[..k], i, garage, calendar)
+    }
+  }
+
+  // Once a job has begun, its bus doesn't run, and has no due date reset, until exactly the job's
+  // hours have been worked.
+  claim every m in 0..result.size {
+    every k in 0..m {
+      every bus in 0..buses.size { holds_its_bus(result, bus, k, m) }
     }
   }
 
@@ -688,6 +714,14 @@ pub fn plan(garage: Garage, buses: [Bus], calendar: [Day], days: Size) -> List<B
     }
   } by {
     limits_are_earned(boards, k, i, garage, buses, calendar)
+  }
+
+  prove every m in 0..boards.size {
+    every k in 0..m {
+      every bus in 0..buses.size { holds_its_bus(boards, bus, k, m) }
+    }
+  } by {
+    job_holds_its_bus(boards, bus, k, m, garage, buses, calendar)
   }
 
   boards

@@ -304,3 +304,31 @@ proof fn limits_are_earned(
 
   if k > 0 { limits_are_earned(boards, k - 1, i, garage, buses, calendar) }
 }
+
+proof fn job_holds_its_bus(
+  boards: [Board],
+  bus: Int,
+  k: Int,
+  m: Int,
+  garage: Garage,
+  buses: [Bus],
+  calendar: [Day],
+) {
+  require is_run(boards, garage, buses, calendar), 0 <= k < m < boards.size, 0 <= bus < buses.size
+  claim holds_its_bus(boards, bus, k, m)
+  decreases m
+
+  prove hours_worked(boards[k..m], bus)
+    == hours_worked(boards[k..m - 1], bus) + boards[m - 1].duties[bus].hours().units
+  prove is_carried(
+    boards[m - 1].buses[bus],
+    boards[m - 1].duties[bus],
+    calendar[m - 1],
+    garage,
+    boards[m].buses[bus],
+  )
+
+  if m > k + 1 {
+    job_holds_its_bus(boards, bus, k, m - 1, garage, buses, calendar)
+  }
+}
