@@ -172,6 +172,24 @@ pub spec fn serves_jobs_under_way(board: Board) -> Bool {
   }
 }
 
+// Whether a job that the board begins and doesn't finish is the only one left, has all the free
+// hours, can be done within its `max_days`, and leaves no morning short before its bus is due.
+spec fn spreads_soundly(board: Board, garage: Garage, ahead: [Day]) -> Bool {
+  ahead.size > 0 and every i, duty in board.duties {
+    if duty is :pit(work) and work.left > 0 {
+      later = spread.later_days(garage, work.level, ahead)
+      board.booked == board.shift.pit_hours
+        and (every j, other in board.duties { j == i or not is_unfinished(other) })
+        and work.left.units <= spread.hours_in(later)
+        and every tomorrow: List<Bus> {
+          if follows(board, ahead[0], garage, tomorrow) {
+            spread.are_enough(tomorrow, board.buses[i].due(), work.left, board.day + 1, later)
+          }
+        }
+    }
+  }
+}
+
 // The day's board, with just the jobs that are under way.
 fn opening(garage: Garage, take buses: List<Bus>, day: Day) -> Board {
   claim is_for(result, day, garage) and result.buses == old buses
@@ -216,9 +234,14 @@ fn with_spread(garage: Garage, take board: Board, job: Spread, ahead: [Day]) -> 
       and serves_jobs_under_way(full)
   }
 
+  claim if result is some(full) { spreads_soundly(full, garage, ahead) }
+
   for request in job.urgent {
     invariant is_for(board, ahead[0], garage) and board.buses == old board.buses
     invariant books_nothing_early(board, garage) and serves_jobs_under_way(board)
+    invariant every i, duty in board.duties {
+      if duty is :pit(work) { i == job.bus or work.left == 0 }
+    }
 
     if request.bus == job.bus {
       if not board.begin(job.bus, job.level, job.least_hours) { return none }
@@ -235,6 +258,12 @@ fn with_spread(garage: Garage, take board: Board, job: Spread, ahead: [Day]) -> 
   if not spread.fits(garage, board, job.level, hours, ahead) { return none }
   if not board.begin(job.bus, job.level, hours) { return none }
   tomorrow = next_morning(board, ahead[0], garage)
+  prove every other: List<Bus> {
+    if follows(board, ahead[0], garage, other) { other == tomorrow }
+  } by {
+    one_next_morning(board, board, ahead[0], garage, other, tomorrow)
+  }
+
   later = spread.later_days(garage, job.level, ahead)
   if spread.spares_mornings(tomorrow, tomorrow[job.bus], board.day + 1, later) {
     board
@@ -247,12 +276,12 @@ fn with_spread(garage: Garage, take board: Board, job: Spread, ahead: [Day]) -> 
 fn spread_what_is_due(garage: Garage, edit board: Board, ahead: [Day]) {
   require ahead.size > 0
   proved require is_for(board, ahead[0], garage) and serves_jobs_under_way(board)
-  proved require books_nothing_early(board, garage)
+  proved require books_nothing_early(board, garage) and not begins_spread_job(board)
   claim never panics
   claim is_for(board, ahead[0], garage) and board.buses == old board.buses
   claim books_nothing_early(board, garage) and serves_jobs_under_way(board)
   claim board == old board or (begins_spread_job(board) and board.booked == board.shift.pit_hours)
-  claim every i, duty in board.duties { duty == (old board).duties[i] or is_unfinished(duty) }
+  claim spreads_soundly(board, garage, ahead)
 
   free = board.shift.pit_hours - board.booked
   fitting = levels.each_level(level => spread.fits(garage, board, level, free, ahead))
@@ -262,6 +291,8 @@ fn spread_what_is_due(garage: Garage, edit board: Board, ahead: [Day]) {
   for at, bus in board.buses {
     invariant every each in waiting {
       each.bus < at
+        and board.buses[each.bus].due() <= board.day
+        and board.duties[each.bus] is :service | :parked
         and fitting.at(each.level)
         and policy.is_timely(garage, board.buses[each.bus], board.day, each.level)
     }
@@ -286,6 +317,7 @@ fn tentative_day(garage: Garage, take buses: List<Bus>, ahead: [Day]) -> Board {
   claim books_all_due(result)
   claim begins_spread_job(result) or folds_all_that_fits(result, garage, ahead)
   claim serves_jobs_under_way(result)
+  claim spreads_soundly(result, garage, ahead)
 
   asked = policy.requests(garage, buses, ahead)
   var board = opening(garage, buses, ahead[0])
@@ -365,6 +397,10 @@ fn tentative_plan(garage: Garage, buses: [Bus], calendar: [Day], days: Size) -> 
     or are_due_before(result.boards.size, result.boards, days)
   claim every board in result.boards { books_nothing_early(board, garage) }
   claim every board in result.boards { books_all_due(board) }
+  claim every board in result.boards { serves_jobs_under_way(board) }
+  claim every k, board in result.boards {
+    spreads_soundly(board, garage, days_ahead(garage, calendar, k))
+  }
 
   var duties = List<List<Duty>>(), morning = copy buses, end: Int = days
   var boards: ProofOnly<List<Board>> = proof_only([])
@@ -584,6 +620,24 @@ spec fn holds_its_bus(boards: [Board], bus: Int, k: Int, m: Int) -> Bool {
       and boards[m].buses[bus].limits == boards[k].buses[bus].limits)
 }
 
+// Whether the bus begins a job on day `k` that's still not done on the morning of day `m`.
+spec fn runs_into(boards: [Board], bus: Int, k: Int, m: Int) -> Bool {
+  boards[k].duties[bus] is :pit(_) and every day in k..m { is_unfinished(boards[day].duties[bus]) }
+}
+
+// Whether day `m` of such a job is within its `max_days`, gives it all the hours that it can use,
+// and has enough buses if this one could have run.
+spec fn is_sound_on(boards: [Board], bus: Int, k: Int, m: Int, garage: Garage) -> Bool {
+  today = boards[m]
+  boards[k].duties[bus] is :pit(first)
+    and m - k < garage.inspections.at(first.level).max_days
+    and today.duties[bus] is :continued(work)
+    and (work.left == 0 or work.hours == today.shift.pit_hours)
+    and if board.is_within_limits(today.buses[bus], today.day) {
+      today.ready >= today.shift.buses_needed
+    }
+}
+
 // Returns a board for each of the calendar's first `days`.
 pub fn plan(garage: Garage, buses: [Bus], calendar: [Day], days: Size) -> List<Board> {
   require days <= calendar.size
@@ -609,6 +663,25 @@ pub fn plan(garage: Garage, buses: [Bus], calendar: [Day], days: Size) -> List<B
   claim every m in 0..result.size {
     every k in 0..m {
       every bus in 0..buses.size { holds_its_bus(result, bus, k, m) }
+    }
+  }
+
+  // A job that the plan begins ends within its `max_days`, even if that's after the plan's last
+  // day.
+  claim every k, board in result {
+    every duty in board.duties {
+      if duty is :pit(work) {
+        later = calendar[k + 1..].first_items(garage.inspections.at(work.level).max_days - 1)
+        work.left.units <= spread.hours_in(later)
+      }
+    }
+  }
+
+  claim every m in 0..result.size {
+    every k in 0..m {
+      every bus in 0..buses.size {
+        if runs_into(result, bus, k, m) { is_sound_on(result, bus, k, m, garage) }
+      }
     }
   }
 
@@ -722,6 +795,30 @@ pub fn plan(garage: Garage, buses: [Bus], calendar: [Day], days: Size) -> List<B
     }
   } by {
     job_holds_its_bus(boards, bus, k, m, garage, buses, calendar)
+  }
+
+  prove every k, board in boards {
+    every i, duty in board.duties {
+      if duty is :pit(work) {
+        later = calendar[k + 1..].first_items(garage.inspections.at(work.level).max_days - 1)
+        work.left.units <= spread.hours_in(later)
+      }
+    }
+  } by {
+    if duty is :pit(work) {
+      prove tentative.boards[k].duties[i] == duty
+      has_its_hours(tentative.boards[k], i, k, garage, calendar)
+    }
+  }
+
+  prove every m in 0..boards.size {
+    every k in 0..m {
+      every bus in 0..buses.size {
+        if runs_into(boards, bus, k, m) { is_sound_on(boards, bus, k, m, garage) }
+      }
+    }
+  } by {
+    stays_sound(boards, bus, k, m, tentative, garage, buses, calendar)
   }
 
   boards

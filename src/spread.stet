@@ -80,7 +80,10 @@ pub fn is_firm(garage: Garage, bus: Bus, level: Level, left: Hours, ahead: [Day]
 pub fn fits(garage: Garage, board: Board, level: Level, hours: Hours, ahead: [Day]) -> Bool {
   require ahead.size > 0
   claim never panics
-  claim if result { 0 < hours < garage.hours_for(level) }
+  claim if result {
+    0 < hours < garage.hours_for(level)
+      and garage.hours_for(level).units - hours.units <= hours_in(later_days(garage, level, ahead))
+  }
 
   if hours <= 0 or hours >= garage.hours_for(level) { return false }
   left = garage.hours_for(level) - hours
@@ -100,13 +103,38 @@ pub spec fn ready_on(buses: [Bus], day: Int) -> Int {
   buses.count(bus => bus.job is none and day <= bus.due())
 }
 
+// Whether these buses are enough for each of `days`, which begin with `today`, that's no later than
+// `due` and that a job with `left` to go runs into.
+pub spec fn are_enough(buses: [Bus], due: Int, left: Hours, today: Int, days: [Day]) -> Bool {
+  every d, day in days {
+    if hours_in(days[..d]) < left.units and today + d <= due {
+      ready_on(buses, today + d) >= day.shift.buses_needed
+    }
+  }
+}
+
+pub proof fn more_days_have_more_hours(days: [Day], fewer: Int, more: Int) {
+  require 0 <= fewer <= more <= days.size
+  claim hours_in(days[..fewer]) <= hours_in(days[..more])
+}
+
 // Whether the job that this bus has under way ends on one of `days`, which begin with `today`, and
 // leaves no morning short while the bus is within its limits. No other bus gets any hours before
 // the job's last day, so those that fall due meanwhile are parked.
 pub fn spares_mornings(buses: [Bus], bus: Bus, today: Int, days: [Day]) -> Bool {
+  claim if result and bus.job is some(job) { are_enough(buses, bus.due(), job.left, today, days) }
+
   job = bus.job else return true
   count = days_to_finish(job.left, days) else return false
+  prove every d in count..days.size { hours_in(days[..d]) >= job.left.units } by {
+    more_days_have_more_hours(days, count, d)
+  }
+
   for d, day in days[..count] {
+    invariant every done in 0..d {
+      ready_on(buses, today + done) >= days[done].shift.buses_needed
+    }
+
     if today + d > bus.due() { break }
     if buses.count(each => each.job is none and today + d <= each.due()) < day.shift.buses_needed {
       return false

@@ -332,3 +332,211 @@ proof fn job_holds_its_bus(
     job_holds_its_bus(boards, bus, k, m - 1, garage, buses, calendar)
   }
 }
+
+proof fn sees_its_later_days(level: Level, k: Int, garage: Garage, calendar: [Day]) {
+  require 0 <= k < calendar.size
+  claim spread.later_days(garage, level, days_ahead(garage, calendar, k))
+    == calendar[k + 1..].first_items(garage.inspections.at(level).max_days - 1)
+}
+
+proof fn has_its_hours(today: Board, bus: Int, k: Int, garage: Garage, calendar: [Day]) {
+  require 0 <= k < calendar.size, 0 <= bus < today.duties.size
+  require spreads_soundly(today, garage, days_ahead(garage, calendar, k))
+  claim if today.duties[bus] is :pit(work) {
+    work.left.units <= spread.hours_in(
+      calendar[k + 1..].first_items(garage.inspections.at(work.level).max_days - 1)
+    )
+  }
+
+  if today.duties[bus] is :pit(work) { sees_its_later_days(work.level, k, garage, calendar) }
+}
+
+// Whether `bus` has the only job under way, and all the due dates are as they were in `before`.
+spec fn has_the_only_job(buses: [Bus], bus: Int, before: [Bus]) -> Bool {
+  buses.size == before.size and every i, each in buses {
+    (each.job is none) == (i != bus) and each.limits == before[i].limits
+  }
+}
+
+proof fn has_all_the_hours(duties: [Duty], bus: Int) {
+  require 0 <= bus < duties.size, every i, duty in duties { i == bus or duty.hours() == 0 }
+  claim duties.sum(duty => duty.hours()) == duties[bus].hours()
+}
+
+proof fn fills_the_pit(today: Board, bus: Int) {
+  require serves_jobs_under_way(today), 0 <= bus < today.buses.size
+  require every i, each in today.buses { (each.job is none) == (i != bus) }
+  require is_unfinished(today.duties[bus])
+  claim today.duties[bus].hours() == today.shift.pit_hours
+  claim every i, duty in today.duties { i == bus or duty is :service | :parked }
+
+  has_all_the_hours(today.duties, bus)
+}
+
+// While a spread job goes on, it takes every hour, and nothing else changes.
+proof fn runs_alone(
+  boards: [Board],
+  bus: Int,
+  k: Int,
+  m: Int,
+  garage: Garage,
+  buses: [Bus],
+  calendar: [Day],
+) {
+  require is_run(boards, garage, buses, calendar), 0 <= k < m < boards.size, 0 <= bus < buses.size
+  require runs_into(boards, bus, k, m), every board in boards { serves_jobs_under_way(board) }
+  require every i, duty in boards[k].duties { i == bus or not is_unfinished(duty) }
+  claim has_the_only_job(boards[m].buses, bus, boards[k + 1].buses)
+  claim boards[m].buses[bus].limits == boards[k].buses[bus].limits
+  claim boards[k].duties[bus] is :pit(first)
+    and boards[m].buses[bus].job is some(job)
+    and job.left.units == first.left.units - spread.hours_in(calendar[k + 1..m])
+  decreases m
+
+  prove follows(boards[m - 1], calendar[m - 1], garage, boards[m].buses)
+  prove is_unfinished(boards[m - 1].duties[bus])
+
+  if m > k + 1 {
+    runs_alone(boards, bus, k, m - 1, garage, buses, calendar)
+    fills_the_pit(boards[m - 1], bus)
+    prove spread.hours_in(calendar[k + 1..m])
+      == spread.hours_in(calendar[k + 1..m - 1]) + calendar[m - 1].shift.pit_hours.units
+  }
+}
+
+proof fn are_ready(duties: [Duty], buses: [Bus], day: Int) {
+  require duties.size == buses.size
+  require every i, bus in buses {
+    if bus.job is none and day <= bus.due() { duties[i] is :service }
+  }
+
+  claim duties.count(duty => duty is :service) >= spread.ready_on(buses, day)
+}
+
+// The hours and the mornings that were checked when a job began are the ones that it meets.
+proof fn was_checked(
+  today: Board,
+  bus: Int,
+  first: board.Work,
+  tomorrow: [Bus],
+  k: Int,
+  m: Int,
+  garage: Garage,
+  calendar: [Day],
+) {
+  require 0 <= k < m < calendar.size, 0 <= bus < today.duties.size, today.duties[bus] == :pit(first)
+  require spreads_soundly(today, garage, days_ahead(garage, calendar, k)),
+    follows(today, calendar[k], garage, tomorrow)
+  require spread.hours_in(calendar[k + 1..m]) < first.left.units
+  claim m - k < garage.inspections.at(first.level).max_days
+  claim if today.day + m - k <= today.buses[bus].due() {
+    spread.ready_on(tomorrow, today.day + m - k) >= calendar[m].shift.buses_needed
+  }
+
+  sees_its_later_days(first.level, k, garage, calendar)
+  later = spread.later_days(garage, first.level, days_ahead(garage, calendar, k))
+  done = m - k - 1
+  prove calendar[k + 1..][..done] == calendar[k + 1..m]
+  prove first.left > 0
+  if done >= later.size {
+    spread.more_days_have_more_hours(calendar[k + 1..], later.size, done)
+  }
+
+  prove done < later.size
+  prove later[..done] == calendar[k + 1..m] and later[done] == calendar[m]
+  prove spread.are_enough(tomorrow, today.buses[bus].due(), first.left, today.day + 1, later)
+}
+
+proof fn no_fewer_are_ready(duties: [Duty], tentative: [Duty]) {
+  require duties.size == tentative.size
+  require every i, duty in tentative {
+    if duty is :service { duties[i] is :service }
+  }
+
+  claim duties.count(duty => duty is :service) >= tentative.count(duty => duty is :service)
+}
+
+proof fn keeps_its_buses(
+  today: Board,
+  k: Int,
+  tentative: Tentative,
+  garage: Garage,
+  buses: [Bus],
+  calendar: [Day],
+) {
+  require is_consecutive(calendar), is_run(tentative.boards, garage, buses, calendar)
+  require are_duties_of(tentative.duties, tentative.boards), is_for(today, calendar[k], garage)
+  require are_in_step(today.buses, k, tentative.boards, garage, calendar),
+    keeps_just_needed(today, tentative.duties[k..])
+  claim every i, duty in tentative.boards[k].duties {
+    if duty is :service { today.duties[i] is :service }
+  }
+
+  still_has_room(today.buses, k, tentative.boards, garage, buses, calendar)
+}
+
+proof fn stays_sound(
+  boards: [Board],
+  bus: Int,
+  k: Int,
+  m: Int,
+  tentative: Tentative,
+  garage: Garage,
+  buses: [Bus],
+  calendar: [Day],
+) {
+  require is_consecutive(calendar), is_run(tentative.boards, garage, buses, calendar)
+  require is_run(boards, garage, buses, calendar), 0 <= k < m < boards.size, 0 <= bus < buses.size
+  require are_duties_of(tentative.duties, tentative.boards),
+    is_second_pass(boards, tentative.duties)
+  require are_in_step(boards[m].buses, m, tentative.boards, garage, calendar)
+  require every board in tentative.boards { serves_jobs_under_way(board) }
+  require spreads_soundly(tentative.boards[k], garage, days_ahead(garage, calendar, k))
+  require runs_into(boards, bus, k, m)
+  claim is_sound_on(boards, bus, k, m, garage)
+
+  twins = tentative.boards
+  prove every day in k..m + 1 { twins[day].duties[bus] == boards[day].duties[bus] } by {
+    prove keeps_just_needed(boards[day], tentative.duties[day..])
+    if day > k {
+      prove is_carried(
+        boards[day - 1].buses[bus],
+        boards[day - 1].duties[bus],
+        calendar[day - 1],
+        garage,
+        boards[day].buses[bus],
+      )
+      prove is_unfinished(boards[day - 1].duties[bus])
+    }
+  }
+
+  prove is_unfinished(twins[k].duties[bus])
+  runs_alone(twins, bus, k, m, garage, buses, calendar)
+  if is_unfinished(twins[m].duties[bus]) { fills_the_pit(twins[m], bus) }
+  if twins[k].duties[bus] is :pit(first) {
+    was_checked(twins[k], bus, first, twins[k + 1].buses, k, m, garage, calendar)
+  }
+
+  if board.is_within_limits(boards[m].buses[bus], boards[m].day) {
+    prove board.is_within_limits(twins[m].buses[bus], twins[m].day)
+    prove twins[m].day == twins[k].day + m - k
+    morning_is_as_checked(twins[m], bus, twins[k + 1].buses)
+    keeps_its_buses(boards[m], m, tentative, garage, buses, calendar)
+    no_fewer_are_ready(boards[m].duties, twins[m].duties)
+  }
+}
+
+// A visit on a spread job's last day only takes a bus that the morning can spare.
+proof fn morning_is_as_checked(today: Board, bus: Int, checked: [Bus]) {
+  require has_the_only_job(today.buses, bus, checked),
+    0 <= bus < checked.size,
+    checked[bus].job is not none
+  require spread.ready_on(checked, today.day) >= today.shift.buses_needed
+  claim today.ready >= today.shift.buses_needed
+
+  if every i, duty in today.duties {
+    not (duty is :pit(_) and board.is_within_limits(today.buses[i], today.day))
+  } {
+    are_ready(today.duties, checked, today.day)
+  }
+}
