@@ -105,6 +105,13 @@ pub fn Board.hours_open_to(self, bus: Size) -> Hours {
   @shift.pit_hours - (@booked - @duties[bus].hours())
 }
 
+// Whether the bus at this position has no job today, and the morning could do without it.
+pub fn Board.can_spare(self, bus: Size) -> Bool {
+  require bus < @duties.size
+
+  @duties[bus] is :parked or (@duties[bus] is :service and @ready > @shift.buses_needed)
+}
+
 // Gives `hours` to the job that the bus at this position has under way, in place of any that it
 // has.
 pub fn Board.carry_on(edit self, bus: Size, hours: Hours) {

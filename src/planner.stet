@@ -272,6 +272,21 @@ fn with_spread(garage: Garage, take board: Board, job: Spread, ahead: [Day]) -> 
   }
 }
 
+// Whether no bus that's due or overdue is left out, if its job could be spread from the free hours.
+spec fn spreads_all_due(board: Board, garage: Garage, ahead: [Day]) -> Bool {
+  every i, bus in board.buses {
+    if bus.due() <= board.day and board.can_spare(i) {
+      not spread.can_begin(
+        garage,
+        board,
+        policy.needed_level(bus, board.day),
+        board.shift.pit_hours - board.booked,
+        ahead,
+      )
+    }
+  }
+}
+
 // Gives the free hours to a bus that's due or overdue, if its job can begin with them.
 fn spread_what_is_due(garage: Garage, edit board: Board, ahead: [Day]) {
   require ahead.size > 0
@@ -281,7 +296,7 @@ fn spread_what_is_due(garage: Garage, edit board: Board, ahead: [Day]) {
   claim is_for(board, ahead[0], garage) and board.buses == old board.buses
   claim books_nothing_early(board, garage) and serves_jobs_under_way(board)
   claim board == old board or (begins_spread_job(board) and board.booked == board.shift.pit_hours)
-  claim spreads_soundly(board, garage, ahead)
+  claim spreads_soundly(board, garage, ahead) and spreads_all_due(board, garage, ahead)
 
   free = board.shift.pit_hours - board.booked
   fitting = levels.each_level(level => spread.fits(garage, board, level, free, ahead))
@@ -292,15 +307,19 @@ fn spread_what_is_due(garage: Garage, edit board: Board, ahead: [Day]) {
     invariant every each in waiting {
       each.bus < at
         and board.buses[each.bus].due() <= board.day
-        and board.duties[each.bus] is :service | :parked
+        and board.can_spare(each.bus)
         and fitting.at(each.level)
         and policy.is_timely(garage, board.buses[each.bus], board.day, each.level)
     }
 
+    invariant waiting.size > 0 or every i, each in board.buses[..at] {
+      if each.due() <= board.day and board.can_spare(i) {
+        not fitting.at(policy.needed_level(each, board.day))
+      }
+    }
+
     level = policy.need_of(bus, board.day)
-    can_go = board.duties[at] is :parked
-      or (board.duties[at] is :service and board.ready > board.shift.buses_needed)
-    if bus.due() <= board.day and can_go and fitting.at(level) {
+    if bus.due() <= board.day and board.can_spare(at) and fitting.at(level) {
       waiting.push(Request { bus: at, level })
     }
   }
@@ -314,7 +333,7 @@ fn tentative_day(garage: Garage, take buses: List<Bus>, ahead: [Day]) -> Board {
   require ahead.size > 0
   claim is_for(result, ahead[0], garage) and result.buses == old buses
   claim books_nothing_early(result, garage)
-  claim books_all_due(result)
+  claim books_all_due(result) and spreads_all_due(result, garage, ahead)
   claim begins_spread_job(result) or folds_all_that_fits(result, garage, ahead)
   claim serves_jobs_under_way(result)
   claim spreads_soundly(result, garage, ahead)

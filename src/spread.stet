@@ -65,6 +65,7 @@ fn fills(left: Hours, days: [Day]) -> Bool {
 pub fn is_firm(garage: Garage, bus: Bus, level: Level, left: Hours, ahead: [Day]) -> Bool {
   require ahead.size > 0
   proved require left >= 0
+  claim never panics
 
   if bus.job is some(job) and job.origin is :listed(_) { return true }
 
@@ -77,13 +78,28 @@ pub fn is_firm(garage: Garage, bus: Bus, level: Level, left: Hours, ahead: [Day]
 }
 
 // Whether an inspection can begin with these hours of the board's day, and go on afterward.
+pub spec fn can_begin(
+  garage: Garage,
+  board: Board,
+  level: Level,
+  hours: Hours,
+  ahead: [Day],
+) -> Bool {
+  whole = garage.inspections.at(level).hours
+  ahead.size > 0
+    and 0 < hours < whole
+    and whole.units - hours.units <= hours_in(later_days(garage, level, ahead))
+    and every i, duty in board.duties {
+      if duty is :pit(work) | :continued(work) and work.left == 0 {
+        is_firm(garage, board.buses[i], work.level, whole - hours, ahead)
+      }
+    }
+}
+
 pub fn fits(garage: Garage, board: Board, level: Level, hours: Hours, ahead: [Day]) -> Bool {
   require ahead.size > 0
   claim never panics
-  claim if result {
-    0 < hours < garage.hours_for(level)
-      and garage.hours_for(level).units - hours.units <= hours_in(later_days(garage, level, ahead))
-  }
+  claim result == can_begin(garage, board, level, hours, ahead)
 
   if hours <= 0 or hours >= garage.hours_for(level) { return false }
   left = garage.hours_for(level) - hours
