@@ -22,9 +22,9 @@
 - A bus in the pit misses that day's service. A garage that inspects between the peaks or at night should lower `buses_needed`.
 - When no bus is spare, the morning wins over an inspection that's coming due. The bus runs to its limit, and is then parked until the pit has room.
 - An inspection that can't be finished within its `max_days` from any day is never booked, and its bus stays parked.
-- A spread job takes all the hours that the other jobs leave on its first day, and there must be some, so at most one begins on a day. After that it comes before every other bus. Jobs from `--started` come before all others, in the file's order.
+- A spread job takes all the hours that the other jobs leave on its first day, and there must be some, so at most one begins on a day. After that it comes before every other bus. Jobs from `--started` come before all others, in the file's order. A blank file counts as one with no rows.
 - A spread job is in time if it begins by the due date. `pull_days`, folds and needless visits go by its first day, and due dates are reset from its last.
-- A spread job is aimed at a first day in time for which every morning of the job can spare the bus: the one with the fewest days off the road, and then the latest. Other jobs are pulled ahead of the days that it will fill. It only gives way to one that would otherwise have no day in time.
+- A spread job is aimed at a first day in time for which every morning of the job can spare the bus: the one with the fewest days off the road, and then the latest. Other jobs are pulled ahead of the days that it will fill. It may still be moved off that day, if that keeps another job in time or keeps it shorter. One that's due today doesn't give way to one that's due later.
 - If there's no such first day, a job that the bus needs still begins in time where the only short mornings are after its due date, since it would be parked on those anyway.
 - A visit that might turn out to be needless never shares a spread job's first day, since leaving it out would free hours that the job should have taken. That's an early visit that leaves its bus due again within `pull_days` of its present due date, when the pit will have hours again by that date. The visit waits. If it's itself the end of a spread job, the new one waits.
 - A larger inspection may take fewer hours than a smaller one, since some garages send most of it out.
@@ -39,10 +39,10 @@
 - A bus whose pace would use up a mileage interval in less than a day is refused, as a mistyped reading.
 - No job is folded in from beyond `fold_days`, even to save its bus from parking.
 - A fold may be spread, and is still preferred to two visits. It's dropped when no day in time has the hours for it, or when another bus needs those hours, and the larger inspection gets a visit of its own. If it's a large that's dropped, a medium that's due before it is still folded in, unless a day in sight has the hours for the whole large by the medium's due date. A bus that's overdue for a larger one waits for that, and gets no smaller one meanwhile.
-- Work is aimed at the last day that it fits. It's pulled earlier only because later days are closed or look crowded, and not to even out the mechanics' load. The plan looks twice `pull_days` ahead for that.
+- Work is aimed at the last day that it fits. It's pulled earlier only because later days are closed or look crowded, and not to even out the mechanics' load. The plan looks twice `pull_days` ahead for that, and further by the days that a spread job may run on.
 - A job that was pulled forward for nothing may stay early, as when its fold is then refused or the crowd clears.
-- When a crowd would leave some job with no day in time, spare hours go to any job that's within `pull_days`, without its fold if need be.
+- When a crowd would leave some job with no day in time, spare hours go to any job that's within `pull_days` and fits them whole, without its fold if need be.
 - Leaving out a needless visit changes no other booking, and parks no bus. The later visit does both jobs, even if their due dates are more than `fold_days` apart.
 - The hours of a needless visit don't go to another bus. So a day can show free hours, though another bus's job was pulled earlier, lost its fold or found no room.
 - A plan doesn't know what earlier plans booked. One that starts on a later day may split a visit that an earlier plan had left to do both jobs.
-- Overdue buses get the pit first, the longest overdue first and then the shortest job without its fold, and a job that doesn't fit lets a shorter one past. In its turn, each begins on the first day that it can. A bus with no record counts as one day overdue.
+- After the jobs under way, overdue buses get the pit first, the longest overdue first and then the shortest job without its fold, and a job that doesn't fit lets a shorter one past. In its turn, each begins on the first day that it can. A bus with no record counts as one day overdue.

@@ -1,6 +1,6 @@
 # Bus Inspection Pit Planner
 
-Plans a garage's small, medium and large bus inspections, which fall due by months or by miles, whichever comes first. It projects due dates, folds nearby jobs together, and pulls work earlier to get ahead of closed and crowded days. It never calls a bus in for a job that its next visit does in time. It prints the buses that must be parked, any odometers that need reading, the mechanics' daily list and each bus's due dates.
+Plans a garage's small, medium and large bus inspections, which fall due by months or by miles, whichever comes first. It projects due dates, folds nearby jobs together, and pulls work earlier to get ahead of closed and crowded days. A long job can be spread over several days. It never calls a bus in for a job that its next visit does in time. It prints the buses that must be parked, any odometers that need reading, the mechanics' daily list and each bus's due dates.
 
 ## Running it
 Building needs Python 3.11 or later and a C compiler. Month steps and weekdays come from Python's `calendar` module, which runs in a sandbox and ships in out/ with the program.
@@ -25,7 +25,7 @@ The history has the columns `bus,date,inspection,odometer`, and the odometer rea
 
 | Field | Meaning |
 |-|-|
-| `inspections` | For each size, its interval in `months` and in `miles`, and the pit `hours` for the whole job. |
+| `inspections` | For each size, its interval in `months` and in `miles`, and the pit `hours` for the whole job. The optional `max_days` is the most calendar days that the job may last, counting closed ones. It's from 1 to 31, and 1 by default. |
 | `week` | For each of the seven days, its `pit_hours` (0 if it isn't a working day) and its `buses_needed`. |
 | `special_days` | Optional. The same for particular dates, such as holidays. |
 | `min_daily_miles` | The least that any bus is assumed to run, which matters for a new or idle one. |
@@ -36,6 +36,27 @@ A bus's pace is the greatest of `min_daily_miles`, its four-week average and its
 
 **The pace can still be too low** for a bus that went back to work only days ago, or whose one-week average reaches back into its rest for lack of a later reading. The remedy is a fresh plan with fresh readings.
 
+## Jobs that take several days
+With a `max_days` above 1, a job that doesn't fit takes the hours that the day's other jobs leave, and then comes first until it's done. Its bus is off the road throughout, but isn't parked. It's in time if it begins by the due date.
+
+    Fri 2027-01-15  pit 6 of 6 h, 1 ready for 1 needed
+      101  large  6 h, 10 to go  on the day  large due 2027-01-15 by months
+    Sat 2027-01-16  pit closed, 1 ready for 1 needed
+      101  large  0 h, 10 to go  continued
+
+A plan doesn't know what earlier plans began. **To carry a job into tomorrow's plan,** list it in a CSV file with the hours that are left tonight, which are its "to go" if all went to plan:
+
+    bus,inspection,hours_left
+    101,large,10
+
+Then name that file:
+
+    out/pit-planner garage.json history.csv odometer.csv --start 2027-01-16 --started started.csv
+
+These jobs get the pit before all others, in the file's order, whatever the morning needs. `max_days` doesn't apply to them, and `hours_left` may be more than the inspection's hours. It has to be more than 0, with two decimals at most. A bus has to be in the fleet, and listed only once. The file may have no rows.
+
+When a job is done, take it out of that file and add it to the history. **The history takes a job's last day,** since its due dates count from then.
+
 [NOTES.md](NOTES.md) has the finer rules.
 
 ## What's proved
@@ -45,19 +66,24 @@ The proofs start from the files once they've been parsed, and end at the rows of
 - Each bus in the odometer file is planned for once, from all of its own records and no others. Records are refused as impossible just if there are no readings, a bus is only in the history, a date is too late or an odometer goes backward.
 - Each bus's pace is exactly the greatest of the minimum and its two averages, as described above. It's only refused as too fast if a day's miles are more than an interval's.
 - Each due date counts from the latest recorded inspection of that size or larger. It's the last day that the bus can finish within both its months and its miles, or the day of that inspection if there's none after it. With no record, the bus is overdue from the start.
+- Each bus starts with just the job that `--started` lists for it. A bus there that isn't in the fleet or is listed twice is refused.
 - The plan's days are consecutive, and each has its own date's pit hours, needs and month steps.
 
 **Every plan**
 - No bus is in service on a day unless, for each size, an inspection on record or in the plan covers that whole day by both months and miles.
-- A bus is only parked when it's past a due date, and only comes back by way of the pit.
-- A planned inspection resets its own due date and the smaller ones, to the earlier of the month step and the last whole day within the miles. No other due date changes.
+- A bus is only parked when it's past a due date and has no job under way, and only comes back by way of the pit.
+- On its last day, an inspection resets its own due date and the smaller ones, to the earlier of the month step and the last whole day within the miles. No other due date changes.
 - Booked hours never exceed the day's pit hours.
-- On a day when the pit has a bus that could have run, the morning has all the buses that it needs.
-- No bus goes in more than `pull_days` before its earliest due date, or for an inspection that's due more than `pull_days` and `fold_days` together away. A visit covers all that's due by its day.
-- A bus that's due or overdue goes in, unless the pit lacks the hours or the morning can't spare it.
-- No visit is needless: none is followed by another that includes it, on or before the earliest due date that the bus had before the first.
+- Once a job has begun, its bus doesn't run, and has no due date reset, until exactly the job's hours have been worked. Its size never changes.
+- A job that the plan begins ends within its `max_days`. If the plan ends first, the days after it have the hours for that. It gets some hours on its first day, and all that it can use on each later one.
+- On each day of a job that the plan begins, if its bus could have run, the morning has all the buses that it needs.
+- No bus goes in more than `pull_days` before its earliest due date, or for an inspection that's due more than `pull_days` and `fold_days` together away. A visit covers all that's due by its first day.
+- A bus that's due or overdue goes in, unless the pit lacks the hours for its whole job or the morning can't spare it.
+- No visit is needless: none that the plan begins is followed by another that includes it, and begins on or before the earliest due date that the bus had before the first.
 - A first pass books the visits, and a second leaves out the needless ones and no others. That parks no bus, since its next visit does the job in time. A visit that's left out still counts as taking its hours and its bus.
-- In the first pass, a visit also does each inspection that's due within `fold_days`, if the day's free hours allow. A medium may be left for the large's own visit.
+- In the first pass, a visit also does each inspection that's due within `fold_days`, if the day's free hours allow and no spread job begins that day. A medium may be left for the large's own visit.
+- In the first pass, jobs from `--started` get the pit before all others, in the file's order, and a spread job leaves no hours free on its first day. The second pass changes no job's hours.
+- In the first pass, no hours are left free that a due or overdue bus could begin a spread job with, unless the morning can't spare it or one of the day's visits might turn out to be needless.
 - Given the same buses, a day's duties and due dates are the same however many days are asked for. So the two rules on needless visits also hold when the later visit is after the plan's last day.
 - Planning never panics, once it has the buses and the calendar.
 
@@ -75,5 +101,8 @@ Nothing is proved of the Python code. Each month step and weekday that it gives 
 - That ODOMETERS TO READ is printed in its place and in the order of the due dates, is left out when it's empty, and changes nothing else in the plan.
 - All pulling of work to an earlier day. The proofs would allow a plan that never did it, and parked each bus that falls due on a closed day. The tests find no bus going overdue after a day that had room for it, in small fleets with one job each over ten days. In a busy garage that still happens now and then, and a cleverer plan might park fewer buses.
 - Which day a fold gets, and which bus goes first.
+- Which first day a spread job is aimed at, when a fold is spread, and which jobs share that day. A lone bus's first day is compared with a plain model's. With several buses, the best day is only an aim.
+- Telling which visits might turn out to be needless, and so that the printed plan leaves no hours free on a spread job's first day.
+- That without `--started` or a `max_days` above 1, the earlier cases print as they did.
 
-test/replay.py also replays printed plans against a separate model. It has 100 random garages, 50 more whose buses have uneven paces and records, 30 crowded ones, and a year for 2,000 buses.
+test/replay.py also replays printed plans against a separate model. It has 100 random garages, 50 more whose buses have uneven paces and records, 60 with spread and started jobs, 30 crowded ones, five year-long plans for 30 buses with a two-day large, and a year for 2,000 buses.
