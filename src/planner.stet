@@ -260,8 +260,6 @@ fn with_spread(garage: Garage, take board: Board, job: Spread, ahead: [Day]) -> 
   tomorrow = next_morning(board, ahead[0], garage)
   prove every other: List<Bus> {
     if follows(board, ahead[0], garage, other) { other == tomorrow }
-  } by {
-    one_next_morning(board, board, ahead[0], garage, other, tomorrow)
   }
 
   later = spread.later_days(garage, job.level, ahead)
@@ -505,7 +503,6 @@ fn final_day(garage: Garage, take buses: List<Bus>, day: Day, tentative: [List<D
 
   var board = Board.new(day.number, day.shift, garage.inspections, buses)
   for bus, duty in tentative[0] {
-    invariant is_for(board, day, garage) and board.buses == old buses
     invariant every i, booked in board.duties {
       if i < bus
           and tentative[0][i] is :pit(work)
@@ -522,6 +519,7 @@ fn final_day(garage: Garage, take buses: List<Bus>, day: Day, tentative: [List<D
       }
     }
 
+    // The hours booked so far are among those that the tentative day had room for.
     invariant board.booked <= tentative[0][..bus].sum(each => each.hours())
 
     proof part_takes_no_longer(tentative[0], bus + 1)
@@ -824,10 +822,7 @@ pub fn plan(garage: Garage, buses: [Bus], calendar: [Day], days: Size) -> List<B
       }
     }
   } by {
-    if duty is :pit(work) {
-      prove tentative.boards[k].duties[i] == duty
-      has_its_hours(tentative.boards[k], i, k, garage, calendar)
-    }
+    if duty is :pit(work) { prove tentative.boards[k].duties[i] == duty }
   }
 
   prove every m in 0..boards.size {

@@ -129,11 +129,6 @@ pub spec fn are_enough(buses: [Bus], due: Int, left: Hours, today: Int, days: [D
   }
 }
 
-pub proof fn more_days_have_more_hours(days: [Day], fewer: Int, more: Int) {
-  require 0 <= fewer <= more <= days.size
-  claim hours_in(days[..fewer]) <= hours_in(days[..more])
-}
-
 // Whether the job that this bus has under way ends on one of `days`, which begin with `today`, and
 // leaves no morning short while the bus is within its limits. No other bus gets any hours before
 // the job's last day, so those that fall due meanwhile are parked.
@@ -142,15 +137,8 @@ pub fn spares_mornings(buses: [Bus], bus: Bus, today: Int, days: [Day]) -> Bool 
 
   job = bus.job else return true
   count = days_to_finish(job.left, days) else return false
-  prove every d in count..days.size { hours_in(days[..d]) >= job.left.units } by {
-    more_days_have_more_hours(days, count, d)
-  }
 
   for d, day in days[..count] {
-    invariant every done in 0..d {
-      ready_on(buses, today + done) >= days[done].shift.buses_needed
-    }
-
     if today + d > bus.due() { break }
     if buses.count(each => each.job is none and today + d <= each.due()) < day.shift.buses_needed {
       return false

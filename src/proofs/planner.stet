@@ -156,7 +156,6 @@ proof fn keeps_the_policy(
     }
   } by {
     prove is_in_step(bus, i, k, tentative.boards)
-    prove tentative.boards[k].duties[i] is not :pit(_)
     prove every level: Level { not is_coming(level, bus, i, k, tentative.boards) }
   }
 }
@@ -318,8 +317,6 @@ proof fn job_holds_its_bus(
   claim holds_its_bus(boards, bus, k, m)
   decreases m
 
-  prove hours_worked(boards[k..m], bus)
-    == hours_worked(boards[k..m - 1], bus) + boards[m - 1].duties[bus].hours().units
   prove is_carried(
     boards[m - 1].buses[bus],
     boards[m - 1].duties[bus],
@@ -333,34 +330,11 @@ proof fn job_holds_its_bus(
   }
 }
 
-proof fn sees_its_later_days(level: Level, k: Int, garage: Garage, calendar: [Day]) {
-  require 0 <= k < calendar.size
-  claim spread.later_days(garage, level, days_ahead(garage, calendar, k))
-    == calendar[k + 1..].first_items(garage.inspections.at(level).max_days - 1)
-}
-
-proof fn has_its_hours(today: Board, bus: Int, k: Int, garage: Garage, calendar: [Day]) {
-  require 0 <= k < calendar.size, 0 <= bus < today.duties.size
-  require spreads_soundly(today, garage, days_ahead(garage, calendar, k))
-  claim if today.duties[bus] is :pit(work) {
-    work.left.units <= spread.hours_in(
-      calendar[k + 1..].first_items(garage.inspections.at(work.level).max_days - 1)
-    )
-  }
-
-  if today.duties[bus] is :pit(work) { sees_its_later_days(work.level, k, garage, calendar) }
-}
-
 // Whether `bus` has the only job under way, and all the due dates are as they were in `before`.
 spec fn has_the_only_job(buses: [Bus], bus: Int, before: [Bus]) -> Bool {
   buses.size == before.size and every i, each in buses {
     (each.job is none) == (i != bus) and each.limits == before[i].limits
   }
-}
-
-proof fn has_all_the_hours(duties: [Duty], bus: Int) {
-  require 0 <= bus < duties.size, every i, duty in duties { i == bus or duty.hours() == 0 }
-  claim duties.sum(duty => duty.hours()) == duties[bus].hours()
 }
 
 proof fn fills_the_pit(today: Board, bus: Int) {
@@ -369,8 +343,6 @@ proof fn fills_the_pit(today: Board, bus: Int) {
   require is_unfinished(today.duties[bus])
   claim today.duties[bus].hours() == today.shift.pit_hours
   claim every i, duty in today.duties { i == bus or duty is :service | :parked }
-
-  has_all_the_hours(today.duties, bus)
 }
 
 // While a spread job goes on, it takes every hour, and nothing else changes.
@@ -394,7 +366,6 @@ proof fn runs_alone(
   decreases m
 
   prove follows(boards[m - 1], calendar[m - 1], garage, boards[m].buses)
-  prove is_unfinished(boards[m - 1].duties[bus])
 
   if m > k + 1 {
     runs_alone(boards, bus, k, m - 1, garage, buses, calendar)
@@ -402,15 +373,6 @@ proof fn runs_alone(
     prove spread.hours_in(calendar[k + 1..m])
       == spread.hours_in(calendar[k + 1..m - 1]) + calendar[m - 1].shift.pit_hours.units
   }
-}
-
-proof fn are_ready(duties: [Duty], buses: [Bus], day: Int) {
-  require duties.size == buses.size
-  require every i, bus in buses {
-    if bus.job is none and day <= bus.due() { duties[i] is :service }
-  }
-
-  claim duties.count(duty => duty is :service) >= spread.ready_on(buses, day)
 }
 
 // The hours and the mornings that were checked when a job began are the ones that it meets.
@@ -432,47 +394,6 @@ proof fn was_checked(
   claim if today.day + m - k <= today.buses[bus].due() {
     spread.ready_on(tomorrow, today.day + m - k) >= calendar[m].shift.buses_needed
   }
-
-  sees_its_later_days(first.level, k, garage, calendar)
-  later = spread.later_days(garage, first.level, days_ahead(garage, calendar, k))
-  done = m - k - 1
-  prove calendar[k + 1..][..done] == calendar[k + 1..m]
-  prove first.left > 0
-  if done >= later.size {
-    spread.more_days_have_more_hours(calendar[k + 1..], later.size, done)
-  }
-
-  prove done < later.size
-  prove later[..done] == calendar[k + 1..m] and later[done] == calendar[m]
-  prove spread.are_enough(tomorrow, today.buses[bus].due(), first.left, today.day + 1, later)
-}
-
-proof fn no_fewer_are_ready(duties: [Duty], tentative: [Duty]) {
-  require duties.size == tentative.size
-  require every i, duty in tentative {
-    if duty is :service { duties[i] is :service }
-  }
-
-  claim duties.count(duty => duty is :service) >= tentative.count(duty => duty is :service)
-}
-
-proof fn keeps_its_buses(
-  today: Board,
-  k: Int,
-  tentative: Tentative,
-  garage: Garage,
-  buses: [Bus],
-  calendar: [Day],
-) {
-  require is_consecutive(calendar), is_run(tentative.boards, garage, buses, calendar)
-  require are_duties_of(tentative.duties, tentative.boards), is_for(today, calendar[k], garage)
-  require are_in_step(today.buses, k, tentative.boards, garage, calendar),
-    keeps_just_needed(today, tentative.duties[k..])
-  claim every i, duty in tentative.boards[k].duties {
-    if duty is :service { today.duties[i] is :service }
-  }
-
-  still_has_room(today.buses, k, tentative.boards, garage, buses, calendar)
 }
 
 proof fn stays_sound(
@@ -497,7 +418,6 @@ proof fn stays_sound(
 
   twins = tentative.boards
   prove every day in k..m + 1 { twins[day].duties[bus] == boards[day].duties[bus] } by {
-    prove keeps_just_needed(boards[day], tentative.duties[day..])
     if day > k {
       prove is_carried(
         boards[day - 1].buses[bus],
@@ -506,7 +426,6 @@ proof fn stays_sound(
         garage,
         boards[day].buses[bus],
       )
-      prove is_unfinished(boards[day - 1].duties[bus])
     }
   }
 
@@ -521,8 +440,6 @@ proof fn stays_sound(
     prove board.is_within_limits(twins[m].buses[bus], twins[m].day)
     prove twins[m].day == twins[k].day + m - k
     morning_is_as_checked(twins[m], bus, twins[k + 1].buses)
-    keeps_its_buses(boards[m], m, tentative, garage, buses, calendar)
-    no_fewer_are_ready(boards[m].duties, twins[m].duties)
   }
 }
 
@@ -533,10 +450,4 @@ proof fn morning_is_as_checked(today: Board, bus: Int, checked: [Bus]) {
     checked[bus].job is not none
   require spread.ready_on(checked, today.day) >= today.shift.buses_needed
   claim today.ready >= today.shift.buses_needed
-
-  if every i, duty in today.duties {
-    not (duty is :pit(_) and board.is_within_limits(today.buses[i], today.day))
-  } {
-    are_ready(today.duties, checked, today.day)
-  }
 }
