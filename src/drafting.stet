@@ -158,7 +158,9 @@ fn can_spare(rooms: [Room]) -> Bool { rooms.all(room => room.spare_buses > 0) }
 fn best_slot(garage: Garage, rooms: [Room], ahead: [Day], job: Job, level: Level) -> Slot? {
   proved require 0 <= job.due < rooms.size == ahead.size
   claim never panics
-  claim if result is some(slot) { slot.level == level and slot.last < rooms.size }
+  claim if result is some(slot) {
+    slot.level == level and slot.first <= job.due and slot.last < rooms.size
+  }
 
   var best: Slot? = none, best_cost = (false, 0)
   for first in reverse max(job.due - garage.pull_days, 0)..job.due + 1 {
@@ -181,7 +183,9 @@ fn best_slot(garage: Garage, rooms: [Room], ahead: [Day], job: Job, level: Level
 fn aim(garage: Garage, rooms: [Room], ahead: [Day], job: Job) -> Slot? {
   proved require 0 <= job.due < rooms.size == ahead.size
   claim never panics
-  claim if result is some(slot) { job.sizes.has(slot.level) and slot.last < rooms.size }
+  claim if result is some(slot) {
+    job.sizes.has(slot.level) and slot.first <= job.due and slot.last < rooms.size
+  }
 
   best_slot(garage, rooms, ahead, job, job.sizes.folded)
     else best_slot(garage, rooms, ahead, job, job.sizes.partial)
@@ -190,10 +194,15 @@ fn aim(garage: Garage, rooms: [Room], ahead: [Day], job: Job) -> Slot? {
 }
 
 // Whether the draft has a room for each day, and gives each job one of its own sizes on those days.
+// A job that isn't overdue never begins late.
 pub spec fn is_draft_of(draft: Draft, jobs: [Job], ahead: [Day]) -> Bool {
   draft.rooms.size == ahead.size and draft.slots.size == jobs.size and every i, job in jobs {
     job.due < ahead.size
-      and if draft.slots[i] is some(slot) { job.sizes.has(slot.level) and slot.last < ahead.size }
+      and if draft.slots[i] is some(slot) {
+        job.sizes.has(slot.level)
+          and slot.last < ahead.size
+          and (job.due < 0 or slot.first <= job.due)
+      }
   }
 }
 
@@ -238,7 +247,9 @@ fn first_turn(job: Job, aimed: Slot?) -> Turn {
 fn earliest_slot(garage: Garage, rooms: [Room], job: Job) -> Slot? {
   proved require 0 <= job.due < rooms.size
   claim never panics
-  claim if result is some(slot) { slot.level == job.sizes.needed and slot.last < rooms.size }
+  claim if result is some(slot) {
+    slot.level == job.sizes.needed and slot.first <= job.due and slot.last < rooms.size
+  }
 
   level = job.sizes.needed
   for day in max(job.due - garage.pull_days, 0)..job.due + 1 {
