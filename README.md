@@ -105,4 +105,4 @@ Nothing is proved of the Python code. Each month step and weekday that it gives 
 - Telling which visits might turn out to be needless, and so that the printed plan leaves no hours free on a spread job's first day.
 - That without `--started` or a `max_days` above 1, the earlier cases print as they did.
 
-test/replay.py also replays printed plans against a separate model. It has 100 random garages, 50 more whose buses have uneven paces and records, 60 with spread and started jobs, 30 crowded ones, five year-long plans for 30 buses with a two-day large, and a year for 2,000 buses.
+test/replay.py also replays printed plans against a separate model. It has 100 random garages, 50 more whose buses have uneven paces and records, 30 crowded ones, and a year for 2,000 buses. test/replay_spread.py adds 60 with spread and started jobs, and five year-long plans for 30 buses with a two-day large.

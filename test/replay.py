@@ -342,50 +342,27 @@ def check_garage(rng, garage, size, start, lateness, kind=Bus, started=None):
         assert short.items() <= read_plan(text)[0].items()
 
 
-for seed in range(100):
-    print("seed", seed)
-    rng = random.Random(seed)
-    size, start = rng.randint(1, 25), date(2027, 1, 1) + DAY * rng.randint(0, 500)
-    check_garage(rng, random_garage(rng, size, start), size, start, lateness=1.3)
+if __name__ == "__main__":
+    for seed in range(100):
+        print("seed", seed)
+        rng = random.Random(seed)
+        size, start = rng.randint(1, 25), date(2027, 1, 1) + DAY * rng.randint(0, 500)
+        check_garage(rng, random_garage(rng, size, start), size, start, lateness=1.3)
 
-for seed in range(50):
-    print("uneven buses, seed", seed)
-    rng = random.Random(seed)
-    size, start = rng.randint(1, 25), date(2027, 1, 1) + DAY * rng.randint(0, 500)
-    check_garage(rng, random_garage(rng, size, start), size, start, lateness=1.3, kind=UnevenBus)
+    for seed in range(50):
+        print("uneven buses, seed", seed)
+        rng = random.Random(seed)
+        size, start = rng.randint(1, 25), date(2027, 1, 1) + DAY * rng.randint(0, 500)
+        check_garage(rng, random_garage(rng, size, start), size, start, lateness=1.3, kind=UnevenBus)
 
-for seed in range(60):
-    print("spread jobs, seed", seed)
-    rng = random.Random(seed)
-    size, start = rng.randint(1, 12), date(2027, 1, 1) + DAY * rng.randint(0, 500)
-    garage = random_garage(rng, size, start)
-    for inspection in garage["inspections"].values():
-        inspection["hours"] *= rng.choice([1, 2, 4])
-        inspection["max_days"] = rng.choice([1, 2, 3, 5, 8, 31])
-    names = rng.sample(range(size), min(size, rng.choice([0, 0, 1, 3])))
-    started = [(str(n), rng.choice(LEVELS), Decimal(rng.randint(1, 80)) / 4) for n in names]
-    check_garage(rng, garage, size, start, lateness=rng.choice([1, 1.3]), started=started)
+    # A large inspection takes this pit's whole day, so folds are often crowded out.
+    for seed in range(30):
+        print("45 buses, seed", seed)
+        garage = busy_garage(45)
+        check_garage(random.Random(seed), garage, 45, date(2027, 3, 1) + DAY * seed, lateness=1)
 
-# A large inspection takes this pit's whole day, so folds are often crowded out.
-for seed in range(30):
-    print("45 buses, seed", seed)
-    garage = busy_garage(45)
-    check_garage(random.Random(seed), garage, 45, date(2027, 3, 1) + DAY * seed, lateness=1)
-
-# The pit is a little over half full, and a large takes two of its days.
-for seed in range(5):
-    print("a year for 30 buses with a long inspection, seed", seed)
-    rng, start, garage = random.Random(seed), date(2027, 1, 4), busy_garage(30)
-    garage["inspections"]["small"]["months"] = 2
-    garage["inspections"]["large"] |= {"hours": 16, "max_days": 5}
-    for name in WEEK[:5]:
-        garage["week"][name] = {"pit_hours": 8, "buses_needed": 25}
-    buses = [Bus(rng, str(n), garage, start, lateness=1) for n in range(30)]
+    print("a year for 2,000 buses")
+    rng, start, garage = random.Random(0), date(2027, 1, 4), busy_garage(2000)
+    buses = [Bus(rng, str(n), garage, start, lateness=1) for n in range(2000)]
     parked = replay(garage, buses, start, 365, run(rng, garage, buses, start, 365))
-    assert len(parked) < 30 * 365 / 100, f"buses were parked on {len(parked)} days"
-
-print("a year for 2,000 buses")
-rng, start, garage = random.Random(0), date(2027, 1, 4), busy_garage(2000)
-buses = [Bus(rng, str(n), garage, start, lateness=1) for n in range(2000)]
-parked = replay(garage, buses, start, 365, run(rng, garage, buses, start, 365))
-assert not parked, f"buses were parked on {len(parked)} days, though the pit had room"
+    assert not parked, f"buses were parked on {len(parked)} days, though the pit had room"
