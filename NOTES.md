@@ -1,8 +1,8 @@
 # Notes
 
 ## Open questions
-1. Should a spread fold ever cost a short morning? Once its bus is past the smaller job's due date, the ticket allows that, though the smaller job alone would have kept the bus running. For now, a bus that's in time drops such a fold, and an overdue bus keeps it.
-2. May other buses lengthen an overdue bus's spread job? For now, jobs that can't wait share its first day, even if they're behind it in turn, so long as it still ends within `max_days`.
+1. What should become of a charter whose bus can't run? The ticket says that a listed bus goes out whatever else, but rules 1 and 10 forbid that if it's past a limit or in the middle of a job from `--started`. For now those rules win. The bus has its PARK or `continued` row, isn't counted as ready and isn't in the heading. Nothing else warns that the charter needs another bus.
+2. May an overdue bus use the pit on the date of a charter that it will miss anyway? For now it may not, as the ticket says. So one that's listed for several days running stays parked for them all, unless a row is taken out.
 
 ## Rules that must always hold
 1. No bus is planned for service past a projected limit, by months or by miles.
@@ -17,6 +17,9 @@
 10. Once a job has begun, its bus doesn't run, and has no due date reset, until exactly the job's hours have been worked. Its size never changes.
 11. A job that the plan begins ends within its `max_days`, even if that's after the plan's last day.
 12. Without `--started` or a `max_days` above 1, every plan prints as it did before there were spread jobs.
+13. The plan never begins a job that takes a bus away from a charter: none of the job's days, even a closed one, is a date that's listed for its bus.
+14. A listed bus goes out on its date, unless rule 1 or 10 forbids it.
+15. Without `--charters`, or with no rows in it, every plan prints as it did before there were charters.
 
 ## Other rules
 - A bus in the pit misses that day's service. A garage that inspects between the peaks or at night should lower `buses_needed`.
@@ -26,11 +29,13 @@
 - A spread job is in time if it begins by the due date. `pull_days`, folds and needless visits go by its first day, and due dates are reset from its last.
 - A spread job is aimed at a first day in time for which every morning of the job can spare the bus: the one with the fewest days off the road, and then the latest. Other jobs are pulled ahead of the days that it will fill. It may still be moved off that day, if that keeps another job in time or keeps it shorter. One that's due today doesn't give way to one that's due later.
 - If there's no such first day, a job that the bus needs still begins in time where the only short mornings are after its due date, since it would be parked on those anyway.
-- A visit that might turn out to be needless never shares a spread job's first day, since leaving it out would free hours that the job should have taken. That's an early visit that leaves its bus due again within `pull_days` of its present due date, when the pit will have hours again by that date. The visit waits. If it's itself the end of a spread job, the new one waits.
+- A bus that's in time drops a spread fold that would cost a short morning, and an overdue bus keeps it.
+- Jobs that can't wait share the first day of an overdue bus's spread job, even if they're behind it in turn, so long as it still ends within `max_days` and before its bus's next charter.
+- A visit that might turn out to be needless never shares a spread job's first day, since leaving it out would free hours that the job should have taken. That's an early visit that leaves its bus due again within `pull_days` of its present due date, when the pit will have hours again by that date, on a day with no charter for it. The visit waits. If it's itself the end of a spread job, the new one waits.
 - A larger inspection may take fewer hours than a smaller one, since some garages send most of it out.
 - A bus with no large inspection on record is parked until it has had one. For a new bus, record its delivery as a large inspection.
 - Miles are spread evenly over calendar days, and not just service days. A bus that rests at weekends can be a day or two's miles ahead of its projection by Friday, so leave that much margin in the intervals.
-- The fleet is every bus in the odometer file. A bus that's only in the history is refused, so remove a retired bus from both files.
+- The fleet is every bus in the odometer file. A bus that's only in the history is refused, so remove a retired bus from both files. One that's only among the charters is refused too, even if its dates are past.
 - Two spellings of a bus's name that look the same, as with a no-break space, are refused. Names that differ in case or in leading zeros are different buses.
 - Records are refused if an odometer goes backward, if a reading is dated after the plan's first day, or if an inspection is dated on or after it.
 - A bus may run on its due date. A month step that lands past the end of a month is due on that month's last day.
@@ -38,7 +43,7 @@
 - A reading counts as taken before that day's service, and the bus is assumed to keep its pace on every calendar day after it, even when it's parked or in the pit.
 - A bus whose pace would use up a mileage interval in less than a day is refused, as a mistyped reading.
 - No job is folded in from beyond `fold_days`, even to save its bus from parking.
-- A fold may be spread, and is still preferred to two visits. It's dropped when no day in time has the hours for it, or when another bus needs those hours, and the larger inspection gets a visit of its own. If it's a large that's dropped, a medium that's due before it is still folded in, unless a day in sight has the hours for the whole large by the medium's due date. A bus that's overdue for a larger one waits for that, and gets no smaller one meanwhile.
+- A fold may be spread, and is still preferred to two visits. It's dropped when no day in time has the hours for it, or when another bus needs those hours, and the larger inspection gets a visit of its own. If it's a large that's dropped, a medium that's due before it is still folded in, unless a day in sight, with no charter for the bus, has the hours for the whole large by the medium's due date. A bus that's overdue for a larger one waits for that, and gets no smaller one meanwhile.
 - Work is aimed at the last day that it fits. It's pulled earlier only because later days are closed or look crowded, and not to even out the mechanics' load. The plan looks twice `pull_days` ahead for that, and further by the days that a spread job may run on.
 - A job that was pulled forward for nothing may stay early, as when its fold is then refused or the crowd clears.
 - When a crowd would leave some job with no day in time, spare hours go to any job that's within `pull_days` and fits them whole, without its fold if need be.
@@ -46,3 +51,5 @@
 - The hours of a needless visit don't go to another bus. So a day can show free hours, though another bus's job was pulled earlier, lost its fold or found no room.
 - A plan doesn't know what earlier plans booked. One that starts on a later day may split a visit that an earlier plan had left to do both jobs.
 - After the jobs under way, overdue buses get the pit first, the longest overdue first and then the shortest job without its fold, and a job that doesn't fit lets a shorter one past. In its turn, each begins on the first day that it can. A bus with no record counts as one day overdue.
+- A bus that would be overdue for a charter if it waited goes ahead of the others that day, even overdue ones. It still needs the hours, and a morning that can spare it.
+- A blank file of charters counts as one with no rows.
