@@ -1,6 +1,7 @@
 // Projects, from a bus's records, the last day that it may run before each inspection.
 import time { Date, DayNumber, epoch_day }
 import ./almanac
+import ./charters { Charters }
 import ./garage { Day, Garage, Hours, Inspection, Positive, is_true_to_date }
 import ./levels { Level, PerLevel }
 import ./records { Logbook, Reading, Service }
@@ -16,7 +17,13 @@ pub type Origin = listed(row: Size) | planned(first_day: DayNumber)
 // A job that has begun, and the hours that it still needs.
 pub data UnderWay { level: Level, left: Hours, origin: Origin } where left > 0
 
-pub data Bus { name: Text, daily_miles: Positive, limits: PerLevel<Limit>, job: UnderWay? = none }
+pub data Bus {
+  name: Text,
+  daily_miles: Positive,
+  limits: PerLevel<Limit>,
+  job: UnderWay? = none,
+  charters: Charters = Charters {},
+}
 
 // Where the bus's job stands in the queue for the pit. One that the plan began is never in a queue,
 // since it only got hours once all the others were done.

@@ -1,5 +1,6 @@
 import time { Date, DayNumber }
 import ./board { Duty, Work }
+import ./charters { Charters }
 import ./fleet { Bus, Limit, UnderWay }
 import ./garage { Day, Garage, Hours, Shift }
 import ./levels { Level, PerLevel }
@@ -30,6 +31,10 @@ pub fn bus_due(small: DayNumber, medium: DayNumber = 500, large: DayNumber = 600
 // The bus, with a job from this row of the file of started jobs.
 pub fn with_job(bus: Bus, level: Level, left: Hours, row: Size = 0) -> Bus {
   Bus { ..bus, job: UnderWay { level, left, origin: :listed(row) } }
+}
+
+pub fn with_charters(bus: Bus, days: [DayNumber]) -> Bus {
+  Bus { ..bus, charters: Charters { days: Frozen.of(copy days) } }
 }
 
 // Days that are numbered from 0, with these pit hours, in months of 30 days.

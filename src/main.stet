@@ -1,4 +1,4 @@
-// pit-planner GARAGE HISTORY ODOMETER [--start DATE] [--days N] [--started FILE]
+// pit-planner GARAGE HISTORY ODOMETER [--start DATE] [--days N] [--started FILE] [--charters FILE]
 //
 // Reads the garage's files, and prints the plan. It changes nothing.
 import cli
@@ -6,6 +6,7 @@ import io
 import system
 import zone
 import ./almanac { CalendarDate }
+import ./charters
 import ./garage { Positive }
 import ./records
 import ./report
@@ -20,6 +21,7 @@ data Options {
   start: CalendarDate?,  // the plan's first day, if it isn't today
   days: Positive = 28,   // how many days to plan
   started: cli.File?,    // CSV of jobs under way: bus,inspection,hours_left
+  charters: cli.File?,   // CSV of days on which a bus has to go out: bus,date
 }
 
 Options is cli.Cli {
@@ -28,7 +30,8 @@ Options is cli.Cli {
   odometer as "ODOMETER",
   start as "--start DATE",
   days as "--days N",
-  started as "--started FILE"
+  started as "--started FILE",
+  charters as "--charters FILE"
 }
 
 type BadFile { message: Text }
@@ -49,9 +52,10 @@ fn planned_report(options: Options) -> Text {
   history = load(options.history, records.parse_history)
   readings = load(options.odometer, records.parse_readings)
   under_way = if options.started is some(file) { load(file, started.parse) } else { [] }
+  promised = if options.charters is some(file) { load(file, charters.parse) } else { [] }
   start = options.start else today()
   books = records.logbooks(history, readings, start)
-  report.render(schedule.plan(setup, books, under_way, start, options.days), books)
+  report.render(schedule.plan(setup, books, under_way, promised, start, options.days), books)
 }
 
 fn main() -> u8 {

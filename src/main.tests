@@ -1098,3 +1098,154 @@ test "a job is pulled ahead of the days that a spread one will fill" with scenar
 
     """
 }
+
+// It's open on weekdays and always needs one bus. `more` has any other fields, each with its comma.
+fn charter_garage(more: Str = "", pit_hours: Int = 8) -> Text {
+  var week = List<Text>()
+  for i, name in ["mon", "tue", "wed", "thu", "fri", "sat", "sun"] {
+    hours = if i < 5 { pit_hours } else { 0 }
+    week.push("\"{name}\": \{\"pit_hours\": {hours}, \"buses_needed\": 1}")
+  }
+
+  """
+    \{
+      "inspections": \{
+        "small": \{"months": 2, "miles": 60000, "hours": 2},
+        "medium": \{"months": 6, "miles": 180000, "hours": 4},
+        "large": \{"months": 12, "miles": 360000, "hours": 8}
+      },
+      "week": \{{week.join(", ")}},
+      {more}
+      "min_daily_miles": 100
+    }
+    """
+}
+
+// Plans from Monday 2027-01-11, with these rows in the three CSV files.
+fn run_with_charters(
+  setup: Str,
+  services: Str,
+  readings: Str,
+  rows: Str,
+  days: Int,
+) -> CommandResult {
+  var run = CommandResult {}
+  with_example(() => {
+    write_file("garage", setup)
+    write_file("history", "bus,date,inspection,odometer\n{services}")
+    write_file("odometer", "bus,date,odometer\n{readings}")
+    write_file("charters", "bus,date\n{rows}")
+    run = run_command(
+      "garage history odometer --start 2027-01-11 --days {days} --charters charters"
+    )
+  })
+
+  run
+}
+
+test "a heading ends with its charters, once each and in the fleet's order" with scenarios {
+  setup = charter_garage(`"special_days": {"2027-01-16": {"pit_hours": 0, "buses_needed": 4}},`)
+  services = """
+    9,2027-01-04,large,1000
+    10,2027-01-04,large,1000
+    11,2026-11-13,large,1000
+    """
+  readings = "9,2027-01-11,1700\n10,2027-01-11,1700\n11,2027-01-11,6900"
+  charters =
+    "10,2027-01-16\n9,2027-01-16\n10,2027-01-16\n9,2027-01-08\n11,2027-01-14\n10,2027-01-13"
+  run = run_with_charters(setup, services, readings, charters, days: 7)
+  expect run.exit_code == 0 and run.stderr == ""
+  expect run.stdout == """
+    PIT PLAN, Mon 2027-01-11 to Sun 2027-01-17
+      3 buses, 1 inspection, 1 short morning
+
+    BUSES TO PARK
+      none
+
+    DAILY LIST
+    Mon 2027-01-11  pit 0 of 8 h, 3 ready for 1 needed
+    Tue 2027-01-12  pit 0 of 8 h, 3 ready for 1 needed
+    Wed 2027-01-13  pit 2 of 8 h, 2 ready for 1 needed, on charter: 10
+      11  small  2 h  on the day  small due 2027-01-13 by months
+    Thu 2027-01-14  pit 0 of 8 h, 3 ready for 1 needed, on charter: 11
+    Fri 2027-01-15  pit 0 of 8 h, 3 ready for 1 needed
+    Sat 2027-01-16  pit closed, 3 ready for 4 needed, SHORT BY 1, on charter: 9, 10
+    Sun 2027-01-17  pit closed, 3 ready for 1 needed
+
+    DUE DATES
+      bus  miles a day  small                 medium                large
+      9            100  2027-03-04 by months  2027-07-04 by months  2028-01-04 by months
+      10           100  2027-03-04 by months  2027-07-04 by months  2028-01-04 by months
+      11           100  2027-01-13 by months  2027-05-13 by months  2027-11-13 by months
+
+    """
+}
+
+test "with no charters listed, a bus goes in on its due date" with scenarios {
+  setup = charter_garage()
+  services = """
+    101,2026-11-14,large,1000
+    102,2027-01-04,large,1000
+    """
+  readings = "101,2027-01-11,6800\n102,2027-01-11,1700"
+  charters = ""
+  run = run_with_charters(setup, services, readings, charters, days: 5)
+  expect run.exit_code == 0 and run.stderr == ""
+  expect run.stdout == """
+    PIT PLAN, Mon 2027-01-11 to Fri 2027-01-15
+      2 buses, 1 inspection, 0 short mornings
+
+    BUSES TO PARK
+      none
+
+    DAILY LIST
+    Mon 2027-01-11  pit 0 of 8 h, 2 ready for 1 needed
+    Tue 2027-01-12  pit 0 of 8 h, 2 ready for 1 needed
+    Wed 2027-01-13  pit 0 of 8 h, 2 ready for 1 needed
+    Thu 2027-01-14  pit 2 of 8 h, 1 ready for 1 needed
+      101  small  2 h  on the day  small due 2027-01-14 by months
+    Fri 2027-01-15  pit 0 of 8 h, 2 ready for 1 needed
+
+    DUE DATES
+      bus  miles a day  small                 medium                large
+      101          100  2027-01-14 by months  2027-05-14 by months  2027-11-14 by months
+      102          100  2027-03-04 by months  2027-07-04 by months  2028-01-04 by months
+
+    """
+}
+
+test "a charter for an unknown bus is refused" with scenarios {
+  setup = charter_garage()
+  services = """
+    101,2026-11-14,large,1000
+    102,2027-01-04,large,1000
+    """
+  readings = "101,2027-01-11,6800\n102,2027-01-11,1700"
+  charters = "101,2027-01-14\n777,2027-01-15"
+  run = run_with_charters(setup, services, readings, charters, days: 5)
+  expect run == refusal("bus 777 has a charter but isn't in the fleet")
+}
+
+fn run_example_with_charters(text: Str) -> CommandResult {
+  write_file("charters", text)
+  run_command("{example_command} --charters charters")
+}
+
+test "a wrong row among the charters is refused, even if it's past" with scenarios {
+  with_example(() => {
+    expect run_example_with_charters("bus,date\n777,2020-01-01")
+      == refusal("bus 777 has a charter but isn't in the fleet")
+    for row in ["102,2027-02-30", "102,2026-13-01", "102,Friday", "102,", "102", ",2027-01-12"] {
+      run = run_example_with_charters("bus,date\n{row}")
+      expect run.exit_code == 2 and run.stdout == "" and run.stderr.contains("line 2")
+    }
+  })
+}
+
+test "no charters, or only past or distant ones, change nothing" with scenarios {
+  with_example(() => {
+    for text in ["", "bus,date\n", "bus,date\n102,2027-01-06\n105,0001-01-01\n102,9999-12-31"] {
+      expect run_example_with_charters(text) == CommandResult { stdout: example_plan.utf8_lossy() }
+    }
+  })
+}

@@ -61,6 +61,16 @@ fn timing(bus: Bus, day: DayNumber) -> Text {
   if days_early == 0 { "on the day" } else { "{days_early.with_noun("day", "days")} early" }
 }
 
+// The names of the buses that go out on charter, which one that's off the road can't do.
+fn on_charter(board: Board) -> List<Text> {
+  var names = List<Text>()
+  for i, bus in board.buses {
+    if board.duties[i] is :service and bus.charters.has(board.day) { names.push(bus.name) }
+  }
+
+  names
+}
+
 fn day_heading(board: Board) -> Text {
   pit = if board.shift.pit_hours == 0 {
     "pit closed"
@@ -71,7 +81,9 @@ fn day_heading(board: Board) -> Text {
   missing = board.shift.buses_needed - board.ready
   warning = if missing > 0 { ", SHORT BY {missing}" } else { "" }
   morning = "{board.ready} ready for {board.shift.buses_needed} needed{warning}"
-  "{weekday_text(board.day)}  {pit}, {morning}\n"
+  names = on_charter(board)
+  charters = if names.is_empty() { "" } else { ", on charter: {names.join(", ")}" }
+  "{weekday_text(board.day)}  {pit}, {morning}{charters}\n"
 }
 
 // Whether the row names the bus, and its inspection or that it's parked.

@@ -1,5 +1,5 @@
 import ./garage { Shift }
-import ./helpers { bus_due, days_of, example_garage }
+import ./helpers { bus_due, days_of, example_garage, with_charters, with_job }
 import ./planner
 
 // Day 10 is Sunday 1970-01-11.
@@ -38,6 +38,12 @@ test "a morning without enough buses is marked" {
   expect day_list(board_of([bus_due(20)], 0, 3))
     == "Sun 1970-01-11  pit closed, 1 ready for 3 needed, SHORT BY 2\n"
   expect day_list(board_of([bus_due(20)], 0, 30)).ends_with("SHORT BY 29\n")
+}
+
+test "a heading names only the buses that can go out on their charters" {
+  buses = [bus_due(9), with_job(bus_due(20), :small, 1), Bus { ..bus_due(10), name: "7" }]
+  expect day_heading(board_of(buses.map(bus => with_charters(bus, [10])), 0, 2))
+    == "Sun 1970-01-11  pit closed, 1 ready for 2 needed, SHORT BY 1, on charter: 7\n"
 }
 
 fn planned(buses: [Bus], pit_hours: [Hours]) -> List<Board> {

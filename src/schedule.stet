@@ -2,6 +2,7 @@
 import time { Date, epoch_day }
 import ./almanac { CalendarDate }
 import ./board { Board }
+import ./charters { Charter }
 import ./fleet { Bus }
 import ./garage {
   Day, Garage, Positive, calendar_is_consecutive, is_calendar, is_consecutive, shift_for,
@@ -15,6 +16,7 @@ fn project_all(
   garage: Garage,
   books: [Logbook],
   under_way: [Started],
+  promised: [Charter],
   start: CalendarDate,
 ) -> List<Bus> {
   claim if succeeds {
@@ -25,7 +27,12 @@ fn project_all(
   }
 
   jobs = started.jobs(under_way, books)
-  books.map(book => Bus { ..fleet.project(garage, book, start), job: jobs.get(book.bus) })
+  of_each = charters.by_bus(promised, books, start)
+  List.filled_by(books.size, i => Bus {
+    ..fleet.project(garage, books[i], start),
+    job: jobs.get(books[i].bus),
+    charters: of_each[i],
+  })
 }
 
 // Whether an inspection of this size or larger, on record or in the plan, lets bus `i` finish day
@@ -56,6 +63,7 @@ pub fn plan(
   garage: Garage,
   books: [Logbook],
   under_way: [Started],
+  promised: [Charter],
   start: CalendarDate,
   days: Positive,
 ) -> List<Board> {
@@ -112,7 +120,7 @@ pub fn plan(
     }
   }
 
-  buses = project_all(garage, books, under_way, start)
+  buses = project_all(garage, books, under_way, promised, start)
   calendar = planner.calendar_for(garage, start, days)
   proof calendar_is_consecutive(garage, start, calendar)
   prove every i, bus in buses { fleet.loses_no_days(bus, calendar[0], garage) } by {

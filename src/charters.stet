@@ -1,0 +1,43 @@
+// The file of dates for which particular buses are promised.
+import csv
+import time { DayNumber }
+import ./almanac { CalendarDate }
+import ./records { BusName, Logbook }
+
+pub data Charter { bus: BusName, date: CalendarDate }
+
+Charter is csv.Csv
+
+pub fn parse(text: Str) -> List<Charter> {
+  if text.is_blank() { return [] }
+  csv.decode<Charter>(text, ',', records.trimmed)
+}
+
+pub data NotInFleet { bus: Text }
+
+NotInFleet is Shown {
+  fn text(self) -> LogLine { "bus {@bus} has a charter but isn't in the fleet" }
+}
+
+// The days for which one bus is promised, in any order. Each day's board has its own copy of the
+// bus, and they all share this list.
+pub data Charters { days: Frozen<List<DayNumber>>? = none }
+
+pub fn Charters.has(self, day: DayNumber) -> Bool { @days is some(days) and days.has(day) }
+
+// Each bus's charters from `start` on, in the books' order.
+pub fn by_bus(rows: [Charter], books: [Logbook], start: CalendarDate) -> List<Charters> {
+  names = Set.of(books.map(book => book.bus))
+  var by_name = Map<Text, List<DayNumber>>()
+  for row in rows {
+    if not names.has(row.bus) { fail NotInFleet { bus: row.bus } }
+    if row.date >= start {
+      by_name.get_or_insert(row.bus, []).push(row.date.day_number())
+    }
+  }
+
+  books.map(book => {
+    days = by_name.get(book.bus) else return Charters {}
+    Charters { days: Frozen.of(days) }
+  })
+}
