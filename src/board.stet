@@ -67,6 +67,11 @@ pub type Board {
       and if duty is :continued(work) { is_later_day(work, @buses[i]) }
   }
 
+  // No job begins on the day of its bus's charter.
+  claim every i, duty in @duties {
+    if duty is :pit(_) { not @buses[i].charters.has(@day) }
+  }
+
   // Booked hours never exceed the day's pit hours.
   claim @booked == @duties.sum(duty => duty.hours())
   claim @booked <= @shift.pit_hours
@@ -105,11 +110,13 @@ pub fn Board.hours_open_to(self, bus: Size) -> Hours {
   @shift.pit_hours - (@booked - @duties[bus].hours())
 }
 
-// Whether the bus at this position has no job today, and the morning could do without it.
+// Whether the bus at this position has no job or charter today, and the morning could do without
+// it.
 pub fn Board.can_spare(self, bus: Size) -> Bool {
   require bus < @duties.size
 
-  @duties[bus] is :parked or (@duties[bus] is :service and @ready > @shift.buses_needed)
+  (@duties[bus] is :parked or (@duties[bus] is :service and @ready > @shift.buses_needed))
+    and not @buses[bus].charters.has(@day)
 }
 
 // Gives `hours` to the job that the bus at this position has under way, in place of any that it
@@ -132,10 +139,12 @@ pub fn Board.carry_on(edit self, bus: Size, hours: Hours) {
 pub fn Board.begin(edit self, bus: Size, level: Level, hours: Hours) -> Bool {
   require bus < @duties.size, 0 < hours <= @inspections.at(level).hours
 
-  // It's refused only for lack of hours, or of a spare bus, or if the bus has a job under way.
+  // It's refused only for lack of hours, or of a spare bus, or if the bus has a job under way or a
+  // charter.
   claim result
     == (hours <= (old self).hours_open_to(bus)
       and @buses[bus].job is none
+      and not @buses[bus].charters.has(@day)
       and ((old @duties)[bus] is not :service or old @ready > @shift.buses_needed))
   claim every i, duty in @duties {
     if result and i == bus {
@@ -146,6 +155,7 @@ pub fn Board.begin(edit self, bus: Size, level: Level, hours: Hours) -> Bool {
   }
 
   if hours > @hours_open_to(bus) or @duties[bus] is :continued(_) { return false }
+  if @buses[bus].charters.has(@day) { return false }
   if @duties[bus] is :service {
     if @ready <= @shift.buses_needed { return false }
     @ready -= 1

@@ -1,4 +1,4 @@
-import ./helpers { bus_due, example_garage, whole, with_job }
+import ./helpers { bus_due, example_garage, whole, with_charters, with_job }
 
 // Day 10, with 8 pit hours. The inspections take 2, 4.5 and 8.
 fn board_of(take buses: List<Bus>, buses_needed: u32) -> Board {
@@ -43,4 +43,11 @@ test "a bus with a job under way is neither running nor parked, and can't begin 
     :continued(Work { level: :small, hours: 2, left: 1 }),
     :continued(Work { level: :small, hours: 0, left: 3 }),
   ]
+}
+
+test "a bus with a charter gets no job, and still doesn't run past a limit" {
+  buses = [with_charters(bus_due(10), [10]), with_charters(bus_due(9), [10])]
+  var board = board_of(buses + [with_charters(bus_due(10), [9, 11])], 0)
+  expect not board.book(0, :small) and not board.book(1, :small) and board.book(2, :small)
+  expect board.duties == [:service, :parked, whole(:small)] and board.ready == 1
 }

@@ -1,4 +1,5 @@
 // Drafts the coming jobs onto the days ahead, each as late as it fits.
+import ./charters { Charters }
 import ./fleet { Bus }
 import ./garage { Day, Garage, Hours }
 import ./levels { Level }
@@ -24,7 +25,7 @@ fn Sizes.next_above(self, got: Level?) -> Level? {
 }
 
 // A bus's next visit to the pit. `due` counts days from today, and is negative if it's past.
-pub data Job { bus: Size, due: Int, sizes: Sizes }
+pub data Job { bus: Size, due: Int, sizes: Sizes, charters: Charters }
 
 // What's still free on a day of the draft.
 pub data Room { hours: Hours, spare_buses: Size } where hours >= 0
@@ -84,14 +85,22 @@ fn rooms_after_under_way(buses: [Bus], ahead: [Day]) -> List<Room> {
 }
 
 // The days that an inspection would last, if it began with the hours that are free on `first`.
-// After that it would come before every other bus.
-fn slot_from(garage: Garage, rooms: [Room], ahead: [Day], level: Level, first: Size) -> Slot? {
+// After that it would come before every other bus. None of them may be a charter's.
+fn slot_from(
+  garage: Garage,
+  rooms: [Room],
+  ahead: [Day],
+  job: Job,
+  level: Level,
+  first: Size,
+) -> Slot? {
   proved require first < rooms.size == ahead.size
   claim never panics
   claim if result is some(slot) {
     slot.level == level and slot.first == first and slot.last < rooms.size
   }
 
+  if job.charters.has(ahead[first].number) { return none }
   hours = rooms[first].hours
   if hours >= garage.hours_for(level) {
     return Slot { level, first, last: first, first_hours: garage.hours_for(level) }
@@ -164,7 +173,7 @@ fn best_slot(garage: Garage, rooms: [Room], ahead: [Day], job: Job, level: Level
 
   var best: Slot? = none, best_cost = (false, 0)
   for first in reverse max(job.due - garage.pull_days, 0)..job.due + 1 {
-    slot = slot_from(garage, rooms, ahead, level, first) else continue
+    slot = slot_from(garage, rooms, ahead, job, level, first) else continue
     if not can_spare(rooms[first..=min(slot.last, job.due)]) { continue }
     if not slot.is_spread() { return slot }
     is_short = not can_spare(rooms[first..=slot.last])
@@ -217,8 +226,8 @@ fn overdue_draft(garage: Garage, buses: [Bus], jobs: [Job], ahead: [Day]) -> Dra
   for i, job in jobs {
     if job.due >= 0 and aim(garage, rooms, ahead, job) is not none { continue }
     for day in max(job.due + 1, 0)..rooms.size {
-      found = slot_from(garage, rooms, ahead, job.sizes.needed, day)
-        else slot_from(garage, rooms, ahead, job.sizes.smallest, day)
+      found = slot_from(garage, rooms, ahead, job, job.sizes.needed, day)
+        else slot_from(garage, rooms, ahead, job, job.sizes.smallest, day)
       if found is some(slot) {
         reserve(garage, edit rooms, ahead, slot)
         if job.due < 0 { slots[i] = slot }
@@ -244,8 +253,8 @@ fn first_turn(job: Job, aimed: Slot?) -> Turn {
 }
 
 // The first day that has room for the whole of what the bus needs, without making it too early.
-fn earliest_slot(garage: Garage, rooms: [Room], job: Job) -> Slot? {
-  proved require 0 <= job.due < rooms.size
+fn earliest_slot(garage: Garage, rooms: [Room], ahead: [Day], job: Job) -> Slot? {
+  proved require 0 <= job.due < rooms.size == ahead.size
   claim never panics
   claim if result is some(slot) {
     slot.level == job.sizes.needed and slot.first <= job.due and slot.last < rooms.size
@@ -253,6 +262,7 @@ fn earliest_slot(garage: Garage, rooms: [Room], job: Job) -> Slot? {
 
   level = job.sizes.needed
   for day in max(job.due - garage.pull_days, 0)..job.due + 1 {
+    if job.charters.has(ahead[day].number) { continue }
     if rooms[day].hours >= garage.hours_for(level) and rooms[day].spare_buses > 0 {
       return Slot { level, first: day, last: day, first_hours: garage.hours_for(level) }
     }
@@ -272,7 +282,7 @@ fn in_turns(garage: Garage, open: Draft, jobs: [Job], ahead: [Day], turns: [Turn
     for i, job in reverse jobs {
       if job.due < 0 { break }
       if turns[i] != turn { continue }
-      early = if turn is :sharing { earliest_slot(garage, draft.rooms, job) } else { none }
+      early = if turn is :sharing { earliest_slot(garage, draft.rooms, ahead, job) } else { none }
       found = early else aim(garage, draft.rooms, ahead, job)
       draft.slots[i] = found
       if found is some(slot) { reserve(garage, edit draft.rooms, ahead, slot) }
@@ -380,7 +390,7 @@ fn fold_overdue(garage: Garage, take draft: Draft, jobs: [Job], ahead: [Day]) ->
     if draft.slots[i] is some(own) { release(garage, edit rooms, ahead, own) }
     for level in [job.sizes.folded, job.sizes.partial] {
       if level == job.sizes.needed { break }
-      slot = slot_from(garage, rooms, ahead, level, 0) else continue
+      slot = slot_from(garage, rooms, ahead, job, level, 0) else continue
       if not is_clear(garage, rooms, ahead, slot) { continue }
       if slot.is_spread() and takes_needed_spare(rooms, ahead, slot) { continue }
       reserve(garage, edit rooms, ahead, slot)

@@ -1249,3 +1249,135 @@ test "no charters, or only past or distant ones, change nothing" with scenarios 
     }
   })
 }
+
+test "a job that's due on a charter's date is done the day before" with scenarios {
+  setup = charter_garage()
+  services = """
+    101,2026-11-14,large,1000
+    102,2027-01-04,large,1000
+    """
+  readings = "101,2027-01-11,6800\n102,2027-01-11,1700"
+  charters = "101,2027-01-14"
+  run = run_with_charters(setup, services, readings, charters, days: 5)
+  expect run.exit_code == 0 and run.stderr == ""
+  expect run.stdout == """
+    PIT PLAN, Mon 2027-01-11 to Fri 2027-01-15
+      2 buses, 1 inspection, 0 short mornings
+
+    BUSES TO PARK
+      none
+
+    DAILY LIST
+    Mon 2027-01-11  pit 0 of 8 h, 2 ready for 1 needed
+    Tue 2027-01-12  pit 0 of 8 h, 2 ready for 1 needed
+    Wed 2027-01-13  pit 2 of 8 h, 1 ready for 1 needed
+      101  small  2 h  1 day early  small due 2027-01-14 by months
+    Thu 2027-01-14  pit 0 of 8 h, 2 ready for 1 needed, on charter: 101
+    Fri 2027-01-15  pit 0 of 8 h, 2 ready for 1 needed
+
+    DUE DATES
+      bus  miles a day  small                 medium                large
+      101          100  2027-01-14 by months  2027-05-14 by months  2027-11-14 by months
+      102          100  2027-03-04 by months  2027-07-04 by months  2028-01-04 by months
+
+    """
+}
+
+test "charters after the plan's last day still pull a job into it" with scenarios {
+  setup = charter_garage()
+  services = """
+    101,2026-11-18,large,1000
+    102,2027-01-04,large,1000
+    """
+  readings = "101,2027-01-11,6400\n102,2027-01-11,1700"
+  charters = "101,2027-01-18\n101,2027-01-15"
+  run = run_with_charters(setup, services, readings, charters, days: 4)
+  expect run.exit_code == 0 and run.stderr == ""
+  expect run.stdout == """
+    PIT PLAN, Mon 2027-01-11 to Thu 2027-01-14
+      2 buses, 1 inspection, 0 short mornings
+
+    BUSES TO PARK
+      none
+
+    DAILY LIST
+    Mon 2027-01-11  pit 0 of 8 h, 2 ready for 1 needed
+    Tue 2027-01-12  pit 0 of 8 h, 2 ready for 1 needed
+    Wed 2027-01-13  pit 0 of 8 h, 2 ready for 1 needed
+    Thu 2027-01-14  pit 2 of 8 h, 1 ready for 1 needed
+      101  small  2 h  4 days early  small due 2027-01-18 by months
+
+    DUE DATES
+      bus  miles a day  small                 medium                large
+      101          100  2027-01-18 by months  2027-05-18 by months  2027-11-18 by months
+      102          100  2027-03-04 by months  2027-07-04 by months  2028-01-04 by months
+
+    """
+}
+
+test "with no earlier day, a bus goes in after its charter" with scenarios {
+  setup = charter_garage(`"pull_days": 0,`)
+  services = """
+    101,2026-11-14,large,1000
+    102,2027-01-04,large,1000
+    """
+  readings = "101,2027-01-11,6800\n102,2027-01-11,1700"
+  charters = "101,2027-01-14"
+  run = run_with_charters(setup, services, readings, charters, days: 5)
+  expect run.exit_code == 0 and run.stderr == ""
+  expect run.stdout == """
+    PIT PLAN, Mon 2027-01-11 to Fri 2027-01-15
+      2 buses, 1 inspection, 0 short mornings
+
+    BUSES TO PARK
+      none
+
+    DAILY LIST
+    Mon 2027-01-11  pit 0 of 8 h, 2 ready for 1 needed
+    Tue 2027-01-12  pit 0 of 8 h, 2 ready for 1 needed
+    Wed 2027-01-13  pit 0 of 8 h, 2 ready for 1 needed
+    Thu 2027-01-14  pit 0 of 8 h, 2 ready for 1 needed, on charter: 101
+    Fri 2027-01-15  pit 2 of 8 h, 1 ready for 1 needed
+      101  small  2 h  OVERDUE  small due 2027-01-14 by months
+
+    DUE DATES
+      bus  miles a day  small                 medium                large
+      101          100  2027-01-14 by months  2027-05-14 by months  2027-11-14 by months
+      102          100  2027-03-04 by months  2027-07-04 by months  2028-01-04 by months
+
+    """
+}
+
+test "a charter closes the pit for its own bus alone" with scenarios {
+  setup = charter_garage(`"pull_days": 1,`, pit_hours: 2)
+  services = """
+    101,2026-11-14,large,1000
+    102,2026-11-14,large,1000
+    """
+  readings = "101,2027-01-11,6800\n102,2027-01-11,6800"
+  charters = "101,2027-01-13"
+  run = run_with_charters(setup, services, readings, charters, days: 5)
+  expect run.exit_code == 0 and run.stderr == ""
+  expect run.stdout == """
+    PIT PLAN, Mon 2027-01-11 to Fri 2027-01-15
+      2 buses, 2 inspections, 0 short mornings
+
+    BUSES TO PARK
+      none
+
+    DAILY LIST
+    Mon 2027-01-11  pit 0 of 2 h, 2 ready for 1 needed
+    Tue 2027-01-12  pit 0 of 2 h, 2 ready for 1 needed
+    Wed 2027-01-13  pit 2 of 2 h, 1 ready for 1 needed, on charter: 101
+      102  small  2 h  1 day early  small due 2027-01-14 by months
+    Thu 2027-01-14  pit 2 of 2 h, 1 ready for 1 needed
+      101  small  2 h  on the day  small due 2027-01-14 by months
+    Fri 2027-01-15  pit 0 of 2 h, 2 ready for 1 needed
+
+    DUE DATES
+      bus  miles a day  small                 medium                large
+      101          100  2027-01-14 by months  2027-05-14 by months  2027-11-14 by months
+      102          100  2027-01-14 by months  2027-05-14 by months  2027-11-14 by months
+
+    """
+}

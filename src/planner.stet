@@ -59,6 +59,7 @@ spec fn is_carried(before: Bus, duty: Duty, day: Day, garage: Garage, after: Bus
   keeps_its_job(before, duty, day, after)
     and after.name == before.name
     and after.daily_miles == before.daily_miles
+    and after.charters == before.charters
     and every level: Level {
       if resets(duty, level) {
         fleet.is_reset(
@@ -115,11 +116,12 @@ spec fn books_nothing_early(board: Board, garage: Garage) -> Bool {
 }
 
 // Whether the pit's free hours are too few to give the bus this inspection in place of any that it
-// has, or the morning can't spare it.
+// has, or the morning can't spare it, or it has a charter.
 spec fn lacks_room(board: Board, bus: Int, level: Level) -> Bool {
   others = board.booked - board.duties[bus].hours()
   others + board.inspections.at(level).hours > board.shift.pit_hours
     or (board.duties[bus] is :service and board.ready <= board.shift.buses_needed)
+    or board.buses[bus].charters.has(board.day)
 }
 
 // Whether there's no room for what the bus needs.
@@ -483,6 +485,7 @@ spec fn has_room(duties: [Duty], garage: Garage, buses: [Bus], day: Day) -> Bool
     match duty {
       :service => could_run and buses[i].job is none
       :pit(work) => buses[i].job is none
+        and not buses[i].charters.has(day.number)
         and board.is_first_day(work, garage.inspections)
         and (not could_run or duties.count(each => each is :service) >= day.shift.buses_needed)
       :continued(work) => buses[i].job is none or board.is_later_day(work, buses[i])

@@ -1,6 +1,6 @@
 import random
 import ./garage { Hours, MaxDays, Shift }
-import ./helpers { bus_due, date, days_of, example_garage, whole, with_job }
+import ./helpers { bus_due, date, days_of, example_garage, whole, with_charters, with_job }
 
 // A word for each bus, with a letter for each day: S, M or L when a job begins, - while it goes on,
 // p if parked, or a dot. The inspections take 2, 4.5 and 8 hours.
@@ -298,6 +298,24 @@ test "an overdue bus's fold is spread, unless another bus needs its hours" {
 
 test "an overdue bus begins its fold on a day that's too short for what it needs" {
   expect planned_in(long_garage(3), [bus_due(50, -1, 5)], days_of([4, 8, 8])) == "L--"
+}
+
+test "a job is pulled ahead of its bus's charters, or else goes in after them" {
+  expect planned([with_charters(bus_due(4), [4, 3, 1])], days_of([8; 6])) == "..S..."
+  expect planned([with_charters(bus_due(1), [0, 1])], days_of([8; 4])) == "..S."
+  expect planned([with_charters(bus_due(1), [1]), bus_due(1)], days_of([8; 3])) == "S.. .S."
+}
+
+test "a charter doesn't send out a bus that's overdue, or in the middle of a job" {
+  expect planned([with_charters(bus_due(-1), [0, 2])], days_of([8; 3])) == "pS."
+  expect planned([with_charters(bus_due(0), [0, 1])], days_of([8; 3])) == ".pS"
+  started = with_job(bus_due(50), :large, 9)
+  expect planned([with_charters(started, [0, 1, 2])], days_of([8; 3])) == "--."
+}
+
+test "a medium isn't left for a large whose only day is a charter's" {
+  bus = with_charters(bus_due(0, medium: 2, large: 10), [2])
+  expect planned([bus], days_of([6, 0, 8, 0])) == "M..."
 }
 
 // What becomes of a tentative visit on day 0, for a bus that's due on day 2.

@@ -65,6 +65,7 @@ fn medium_comes_first(
       day => first <= day.number <= last
         and day.shift.pit_hours >= garage.hours_for(:large)
         and day.shift.buses_needed < fleet_size
+        and not bus.charters.has(day.number)
     )
 }
 
@@ -116,7 +117,8 @@ fn next_jobs(garage: Garage, buses: [Bus], ahead: [Day]) -> List<Job> {
 
     due = bus.due() - today
     if due > last or bus.job is not none { continue }
-    jobs.push(Job { bus: at, due, sizes: sizes_for(garage, bus, buses.size, ahead) })
+    sizes = sizes_for(garage, bus, buses.size, ahead)
+    jobs.push(Job { bus: at, due, sizes, charters: bus.charters })
   }
 
   jobs.sort_by(
@@ -152,13 +154,15 @@ pub spec fn is_fair(job: Spread, garage: Garage, buses: [Bus], today: DayNumber)
 
 // Whether this inspection falls due within `fold_days` of the bus's visit. A medium doesn't count
 // if the large is due no later, or if that's in reach too and a day in time for the medium has its
-// hours.
+// hours and no charter.
 pub spec fn is_worth_folding(garage: Garage, bus: Bus, ahead: [Day], level: Level) -> Bool {
   deadline = max(bus.due(), ahead[0].number)
   medium = bus.limits.medium.last_day
   large = bus.limits.large.last_day
   large_can_follow = large <= deadline + garage.fold_days and any day in ahead {
-    deadline < day.number <= medium and day.shift.pit_hours >= garage.inspections.large.hours
+    deadline < day.number <= medium
+      and day.shift.pit_hours >= garage.inspections.large.hours
+      and not bus.charters.has(day.number)
   }
 
   bus.limits.at(level).last_day <= deadline + garage.fold_days
