@@ -2,6 +2,7 @@
 import csv
 import time { DayNumber }
 import ./almanac { CalendarDate }
+import ./garage { Day }
 import ./records { BusName, Logbook }
 
 pub data Charter { bus: BusName, date: CalendarDate }
@@ -24,6 +25,11 @@ NotInFleet is Shown {
 pub data Charters { days: Frozen<List<DayNumber>>? = none }
 
 pub fn Charters.has(self, day: DayNumber) -> Bool { @days is some(days) and days.has(day) }
+
+// These days, up to the first that has a charter and without it.
+pub fn Charters.until_next(self, days: [Day]) -> [Day] {
+  days[..days.find_where(day => @has(day.number)) else days.size]
+}
 
 // Each bus's charters from `start` on, in the books' order.
 pub fn by_bus(rows: [Charter], books: [Logbook], start: CalendarDate) -> List<Charters> {

@@ -107,7 +107,7 @@ fn slot_from(
   }
 
   if hours == 0 { return none }
-  later = spread.later_days(garage, level, ahead[first..])
+  later = job.charters.until_next(spread.later_days(garage, level, ahead[first..]))
   Slot {
     level,
     first,

@@ -1381,3 +1381,38 @@ test "a charter closes the pit for its own bus alone" with scenarios {
 
     """
 }
+
+test "a spread job is pulled so that it ends before a charter" with scenarios {
+  setup = charter_garage().replace(`"hours": 8`, `"hours": 16, "max_days": 2`)
+  services = """
+    101,2026-01-14,large,1000
+    101,2026-12-01,medium,33100
+    102,2027-01-04,large,1000
+    """
+  readings = "101,2027-01-11,37200\n102,2027-01-11,1700"
+  charters = "101,2027-01-15"
+  run = run_with_charters(setup, services, readings, charters, days: 5)
+  expect run.exit_code == 0 and run.stderr == ""
+  expect run.stdout == """
+    PIT PLAN, Mon 2027-01-11 to Fri 2027-01-15
+      2 buses, 1 inspection, 0 short mornings
+
+    BUSES TO PARK
+      none
+
+    DAILY LIST
+    Mon 2027-01-11  pit 0 of 8 h, 2 ready for 1 needed
+    Tue 2027-01-12  pit 0 of 8 h, 2 ready for 1 needed
+    Wed 2027-01-13  pit 8 of 8 h, 1 ready for 1 needed
+      101  large  8 h, 8 to go  1 day early  large due 2027-01-14 by months
+    Thu 2027-01-14  pit 8 of 8 h, 1 ready for 1 needed
+      101  large  8 h  continued
+    Fri 2027-01-15  pit 0 of 8 h, 2 ready for 1 needed, on charter: 101
+
+    DUE DATES
+      bus  miles a day  small                 medium                large
+      101          100  2027-02-01 by months  2027-06-01 by months  2027-01-14 by months
+      102          100  2027-03-04 by months  2027-07-04 by months  2028-01-04 by months
+
+    """
+}

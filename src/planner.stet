@@ -175,7 +175,8 @@ pub spec fn serves_jobs_under_way(board: Board) -> Bool {
 }
 
 // Whether a job that the board begins and doesn't finish is the only one left, has all the free
-// hours, can be done within its `max_days`, and leaves no morning short before its bus is due.
+// hours, can be done within its `max_days` and before its bus's next charter, and leaves no morning
+// short before its bus is due.
 spec fn spreads_soundly(board: Board, garage: Garage, ahead: [Day]) -> Bool {
   ahead.size > 0 and every i, duty in board.duties {
     if duty is :pit(work) and work.left > 0 {
@@ -183,6 +184,7 @@ spec fn spreads_soundly(board: Board, garage: Garage, ahead: [Day]) -> Bool {
       board.booked == board.shift.pit_hours
         and (every j, other in board.duties { j == i or not is_unfinished(other) })
         and work.left.units <= spread.hours_in(later)
+        and spread.keeps_charters(board.buses[i], work.left.units, later)
         and every tomorrow: List<Bus> {
           if follows(board, ahead[0], garage, tomorrow) {
             spread.are_enough(tomorrow, board.buses[i].due(), work.left, board.day + 1, later)
@@ -258,6 +260,10 @@ fn with_spread(garage: Garage, take board: Board, job: Spread, ahead: [Day]) -> 
 
   hours = board.hours_open_to(job.bus)
   if not spread.fits(garage, board, job.level, hours, ahead) { return none }
+  if not spread.ends_before_charter(garage, board.buses[job.bus], job.level, hours, ahead) {
+    return none
+  }
+
   if not board.begin(job.bus, job.level, hours) { return none }
   tomorrow = next_morning(board, ahead[0], garage)
   prove every other: List<Bus> {
@@ -272,17 +278,19 @@ fn with_spread(garage: Garage, take board: Board, job: Spread, ahead: [Day]) -> 
   }
 }
 
+// Whether this inspection, if it began with the day's free hours, would run into a charter.
+spec fn meets_charter(board: Board, bus: Bus, level: Level, garage: Garage, ahead: [Day]) -> Bool {
+  left = garage.hours_for(level).units - (board.shift.pit_hours.units - board.booked.units)
+  ahead.size > 0 and not spread.keeps_charters(bus, left, spread.later_days(garage, level, ahead))
+}
+
 // Whether no bus that's due or overdue is left out, if its job could be spread from the free hours.
 spec fn spreads_all_due(board: Board, garage: Garage, ahead: [Day]) -> Bool {
   every i, bus in board.buses {
     if bus.due() <= board.day and board.can_spare(i) {
-      not spread.can_begin(
-        garage,
-        board,
-        policy.needed_level(bus, board.day),
-        board.shift.pit_hours - board.booked,
-        ahead,
-      )
+      level = policy.needed_level(bus, board.day)
+      not spread.can_begin(garage, board, level, board.shift.pit_hours - board.booked, ahead)
+        or meets_charter(board, bus, level, garage, ahead)
     }
   }
 }
@@ -309,17 +317,22 @@ fn spread_what_is_due(garage: Garage, edit board: Board, ahead: [Day]) {
         and board.buses[each.bus].due() <= board.day
         and board.can_spare(each.bus)
         and fitting.at(each.level)
+        and not meets_charter(board, board.buses[each.bus], each.level, garage, ahead)
         and policy.is_timely(garage, board.buses[each.bus], board.day, each.level)
     }
 
     invariant waiting.size > 0 or every i, each in board.buses[..at] {
       if each.due() <= board.day and board.can_spare(i) {
-        not fitting.at(policy.needed_level(each, board.day))
+        needed = policy.needed_level(each, board.day)
+        not fitting.at(needed) or meets_charter(board, each, needed, garage, ahead)
       }
     }
 
     level = policy.need_of(bus, board.day)
-    if bus.due() <= board.day and board.can_spare(at) and fitting.at(level) {
+    if bus.due() <= board.day
+        and board.can_spare(at)
+        and fitting.at(level)
+        and spread.ends_before_charter(garage, bus, level, free, ahead) {
       waiting.push(Request { bus: at, level })
     }
   }

@@ -1,4 +1,5 @@
 import random
+import time { DayNumber }
 import ./garage { Hours, MaxDays, Shift }
 import ./helpers { bus_due, date, days_of, example_garage, whole, with_charters, with_job }
 
@@ -318,6 +319,27 @@ test "a medium isn't left for a large whose only day is a charter's" {
   expect planned([bus], days_of([6, 0, 8, 0])) == "M..."
 }
 
+test "a spread job doesn't run into a charter, even on a closed day" {
+  calendar = days_of([8, 8, 0, 8, 8, 8])
+  due = with_charters(bus_due(50, large: 1), [2])
+  expect planned_in(long_garage(3), [due], calendar) == "L-...."
+  expect planned_in(long_garage(3, pull_days: 0), [due], calendar) == "..pL-."
+  expect planned_in(long_garage(3), [with_charters(bus_due(50, large: -1), [1])], calendar)
+    == "pppL-."
+}
+
+test "a fold that would run into a charter is dropped" {
+  expect planned_in(long_garage(2), [with_charters(bus_due(0, large: 3), [1])], days_of([8; 5]))
+    == "S..L-"
+  expect planned_in(long_garage(2), [with_charters(bus_due(-1, large: 3), [1])], days_of([8; 5]))
+    == "S..L-"
+}
+
+test "other jobs don't lengthen a spread one into its charter" {
+  buses = [with_charters(bus_due(50, large: -5), [2]), bus_due(-1)]
+  expect planned_in(long_garage(3), buses, days_of([8; 4])) == "L-.. ppS."
+}
+
 // What becomes of a tentative visit on day 0, for a bus that's due on day 2.
 fn first_duty(tentative: [Duty]) -> Duty {
   days = tentative.map(duty => List.filled(1, duty))
@@ -460,13 +482,15 @@ test "a lone bus gets the largest fold that fits a day in time, on the last such
 type FewDays = Int where 1 <= it <= 5
 type Morning = Int where 0 <= it <= 4
 
-// A morning of 0 can't spare the bus.
+// A morning of 0 can't spare the bus. The bus has no charters, or has them on `dates`.
 test "a lone bus begins on the day that spares the mornings, is shortest and is latest" (
   due: Slots,
   max_days: FewDays,
   hours: [PitHours; 8],
   mornings: [Morning; 8],
+  dates: [Due; 2],
 ) {
+  charters = dates[..each(0, 2)]
   var calendar = days_of(hours.map(each => Hours.units(200 * each)))
   for day, morning in mornings {
     calendar[day].shift.buses_needed = if morning == 0 { 1 } else { 0 }
@@ -479,12 +503,14 @@ test "a lone bus begins on the day that spares the mornings, is shortest and is 
     while last < first + max_days and hours[first..=last].sum() < 8 { last += 1 }
     if hours[first] > 0
         and last < first + max_days
+        and not charters.any(day => first <= day <= last)
         and not mornings[first..=min(last, due)].has(0) {
       choices.push((mornings[first..=last].has(0), last - first + 1, due - first))
     }
   }
 
-  boards = plan(long_garage(max_days), [bus_due(50, large: due)], calendar, 8)
+  bus = with_charters(bus_due(50, large: due), charters.map(day => DayNumber(day)))
+  boards = plan(long_garage(max_days), [bus], calendar, 8)
   begun = boards[..=due].find_where(board => board.duties[0] is :pit(_))
   expect begun == choices.min().map(best => due - best.2)
 }

@@ -181,8 +181,8 @@ fn needs_then_folds(jobs: [Job]) -> List<Request> {
   needs + partials + whole_folds(jobs)
 }
 
-// The job that the draft spreads from today. Others may lengthen it up to its `max_days` if its bus
-// can't do without it, and otherwise not at all.
+// The job that the draft spreads from today. Others may lengthen it up to its `max_days` or its
+// next charter if its bus can't do without it, and otherwise not at all.
 fn spread_request(
   garage: Garage,
   jobs: [Job],
@@ -204,7 +204,7 @@ fn spread_request(
     slot = drafted.slots[i] else continue
     if not slot.is_spread_from_today() { continue }
     later = if job.due <= 0 and job.sizes.is_essential(slot.level) {
-      spread.later_days(garage, slot.level, ahead)
+      job.charters.until_next(spread.later_days(garage, slot.level, ahead))
     } else {
       ahead[1..=slot.last]
     }

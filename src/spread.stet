@@ -44,16 +44,20 @@ pub fn least_first_hours(hours: Hours, later: [Day]) -> Hours {
   least
 }
 
-// Whether such a job leaves no hours on any of these days.
-fn fills(left: Hours, days: [Day]) -> Bool {
+// Whether such a job leaves no hours on any of these days, other than those of the bus's charters.
+fn shuts_out(bus: Bus, left: Hours, days: [Day]) -> Bool {
   proved require left >= 0
   claim never panics
-  claim result == (hours_in(days) <= left.units)
+  claim result == every d, day in days {
+    bus.charters.has(day.number)
+      or day.shift.pit_hours == 0
+      or hours_in(days[..d + 1]) <= left.units
+  }
 
   var rest = left
   for day in days {
-    if rest < day.shift.pit_hours { return false }
-    rest -= day.shift.pit_hours
+    if rest < day.shift.pit_hours and not bus.charters.has(day.number) { return false }
+    rest -= min(rest, day.shift.pit_hours)
   }
 
   true
@@ -71,7 +75,7 @@ pub fn is_firm(garage: Garage, bus: Bus, level: Level, left: Hours, ahead: [Day]
 
   // No other visit can begin by the bus's due date, or none will be asked for by then.
   days_left = max(bus.due() - ahead[0].number, 0)
-  if days_left < ahead.size and fills(left, ahead[1..=days_left]) { return true }
+  if days_left < ahead.size and shuts_out(bus, left, ahead[1..=days_left]) { return true }
   var after = copy bus
   after.inspect(level, ahead[0], garage.inspections)
   after.due() > bus.due() + garage.pull_days
@@ -112,6 +116,35 @@ pub fn fits(garage: Garage, board: Board, level: Level, hours: Hours, ahead: [Da
   }
 
   true
+}
+
+// Whether a job with `left` hundredths to go runs into none of these days that's a charter's.
+pub spec fn keeps_charters(bus: Bus, left: Int, days: [Day]) -> Bool {
+  every d, day in days {
+    if hours_in(days[..d]) < left { not bus.charters.has(day.number) }
+  }
+}
+
+// Whether an inspection that begins with these hours of `ahead[0]` ends before the bus's next
+// charter.
+pub fn ends_before_charter(
+  garage: Garage,
+  bus: Bus,
+  level: Level,
+  hours: Hours,
+  ahead: [Day],
+) -> Bool {
+  proved require ahead.size > 0, 0 < hours < garage.hours_for(level)
+  claim never panics
+  claim result == keeps_charters(
+    bus,
+    garage.hours_for(level).units - hours.units,
+    later_days(garage, level, ahead),
+  )
+
+  later = later_days(garage, level, ahead)
+  clear = bus.charters.until_next(later)
+  clear.size == later.size or days_to_finish(garage.hours_for(level) - hours, clear) is not none
 }
 
 // How many of the buses could run on `day`, if none had any more work done.
