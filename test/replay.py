@@ -120,7 +120,7 @@ class UnevenBus(Bus):
         return self.odometer_rows
 
 
-def run(rng, garage, buses, start, days, started=None):
+def run(rng, garage, buses, start, days, started=None, charters=None):
     history = [f"{bus.name},{d},{level},{miles}" for bus in buses for d, level, miles in bus.history]
     readings = [f"{bus.name},{day},{miles}" for bus in buses for day, miles in bus.readings(rng)]
     for name, header, rows in [
@@ -139,6 +139,10 @@ def run(rng, garage, buses, start, days, started=None):
             rows = [f"{name},{level},{left}" for name, level, left in started]
             file.write("\n".join(["bus,inspection,hours_left", *rows]))
         command += ["--started", "started.csv"]
+    if charters is not None:
+        with open("charters.csv", "w") as file:
+            file.write("\n".join(["bus,date", *[f"{name},{day}" for name, day in charters]]))
+        command += ["--charters", "charters.csv"]
     return subprocess.check_output([*command, "--start", str(start), "--days", str(days)], text=True)
 
 
@@ -233,14 +237,14 @@ def work_the_pit(garage, day, rows, jobs):
     return new, free
 
 
-def replay(garage, buses, start, day_count, text, started=()):
+def replay(garage, buses, start, day_count, text, started=(), charters=()):
     """Checks every rule on every day, and returns the days on which a bus was parked."""
     check_due_dates(garage, buses, start, text)
     check_odometers_to_read(buses, text)
     days, listed_as_parked = read_plan(text)
     assert list(days) == [start + DAY * n for n in range(day_count)]
     jobs = {name: Job(level, left) for name, level, left in started}
-    job_count, parked = len(jobs), set()
+    job_count, parked, promised = len(jobs), set(), set(charters)
     last_visits = {}  # For each bus's name, its last inspection and the bus as it was without it.
     for day, (heading, rows) in days.items():
         shift = shift_on(garage, day)
@@ -252,6 +256,9 @@ def replay(garage, buses, start, day_count, text, started=()):
         assert heading.startswith(f"{WEEK[day.weekday()].title()} {day}  pit {pit},"), heading
         assert f" {ready} ready for {shift['buses_needed']} needed" in heading, heading
         assert ("SHORT" in heading) == (ready < shift["buses_needed"]), heading
+        going = [bus.name for bus in buses if (bus.name, day) in promised and bus.name not in rows]
+        ending = f", on charter: {', '.join(going)}" if going else ""
+        assert heading.endswith(ending) and ("charter" in heading) == bool(going), heading
 
         for bus in buses:
             job, where = jobs.get(bus.name), f"bus {bus.name} on {day}"
@@ -264,6 +271,7 @@ def replay(garage, buses, start, day_count, text, started=()):
                 parked.add((bus.name, day))
             elif job.deadline:
                 assert not may_run or ready >= shift["buses_needed"], f"{where} is missed"
+                assert (bus.name, day) not in promised, f"{where} is taken from its charter"
 
             if bus.name in new:
                 later = bus.odometer + bus.pace * too_far
@@ -331,14 +339,14 @@ def busy_garage(size):
     }
 
 
-def check_garage(rng, garage, size, start, lateness, kind=Bus, started=None):
+def check_garage(rng, garage, size, start, lateness, kind=Bus, started=None, charters=None):
     buses = [kind(rng, str(n), garage, start, lateness) for n in range(size)]
-    text = run(rng, garage, buses, start, 90, started)
-    replay(garage, buses, start, 90, text, started or [])
+    text = run(rng, garage, buses, start, 90, started, charters)
+    replay(garage, buses, start, 90, text, started or [], charters or [])
 
     # Neither the length of the plan nor the order of the rows changes a day's list.
     for day_count in [10, rng.randint(1, 89)]:
-        short, _ = read_plan(run(rng, garage, buses, start, day_count, started))
+        short, _ = read_plan(run(rng, garage, buses, start, day_count, started, charters))
         assert short.items() <= read_plan(text)[0].items()
 
 
