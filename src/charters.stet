@@ -26,6 +26,11 @@ pub data Charters { days: Frozen<List<DayNumber>>? = none }
 
 pub fn Charters.has(self, day: DayNumber) -> Bool { @days is some(days) and days.has(day) }
 
+pub fn Charters.first_after(self, day: Int) -> DayNumber? {
+  days = try @days
+  days.filter(each => each > day).min()
+}
+
 // These days, up to the first that has a charter and without it.
 pub fn Charters.until_next(self, days: [Day]) -> [Day] {
   days[..days.find_where(day => @has(day.number)) else days.size]

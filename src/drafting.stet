@@ -1,4 +1,5 @@
 // Drafts the coming jobs onto the days ahead, each as late as it fits.
+import time { DayNumber }
 import ./charters { Charters }
 import ./fleet { Bus }
 import ./garage { Day, Garage, Hours }
@@ -52,12 +53,14 @@ fn Slot.hours_on(self, day: Size, left: Hours, ahead: [Day]) -> Hours {
 // `slots` has each job's place, if it has one, and `rooms` is what they leave. `crowded_until` is
 // the last day on which other jobs crowded one out, or 0 if there's none after today. A draft is
 // overfull if they left one with no day at all. Some bus may then run overdue, and take any later
-// day's room.
+// day's room. `at_stake` has each bus that would be overdue for a charter if it waited its turn,
+// with that charter's day.
 pub data Draft {
   slots: List<Slot?>,
   rooms: List<Room>,
   crowded_until: Int = 0,
   is_overfull: Bool = false,
+  at_stake: Map<Size, DayNumber> = Map(),
 }
 
 // What each day has left once the jobs under way are done.
@@ -160,6 +163,21 @@ fn release(garage: Garage, edit rooms: [Room], ahead: [Day], slot: Slot) {
 
 fn can_spare(rooms: [Room]) -> Bool { rooms.all(room => room.spare_buses > 0) }
 
+// The slot from `first` for the least that keeps the bus running, if the mornings can spare it
+// until it's overdue.
+fn essential_slot(garage: Garage, rooms: [Room], ahead: [Day], job: Job, first: Size) -> Slot? {
+  proved require first < rooms.size == ahead.size
+  claim never panics
+  claim if result is some(slot) {
+    job.sizes.has(slot.level) and slot.first == first and slot.last < rooms.size
+  }
+
+  slot = slot_from(garage, rooms, ahead, job, job.sizes.needed, first)
+    else slot_from(garage, rooms, ahead, job, job.sizes.smallest, first)
+    else return none
+  if first > job.due or can_spare(rooms[first..=min(slot.last, job.due)]) { slot } else { none }
+}
+
 // The best slot for the job at this level that begins neither late nor too early: one whose
 // mornings can all spare the bus, with the fewest days, and then the latest. Failing that, a job
 // that the bus needs may run into short mornings after its due date, since it would be parked on
@@ -226,9 +244,7 @@ fn overdue_draft(garage: Garage, buses: [Bus], jobs: [Job], ahead: [Day]) -> Dra
   for i, job in jobs {
     if job.due >= 0 and aim(garage, rooms, ahead, job) is not none { continue }
     for day in max(job.due + 1, 0)..rooms.size {
-      found = slot_from(garage, rooms, ahead, job, job.sizes.needed, day)
-        else slot_from(garage, rooms, ahead, job, job.sizes.smallest, day)
-      if found is some(slot) {
+      if essential_slot(garage, rooms, ahead, job, day) is some(slot) {
         reserve(garage, edit rooms, ahead, slot)
         if job.due < 0 { slots[i] = slot }
         break
@@ -404,15 +420,73 @@ fn fold_overdue(garage: Garage, take draft: Draft, jobs: [Job], ahead: [Day]) ->
   draft
 }
 
+// The bus's first charter after its due date, if the draft has no room for its job between today
+// and then. `own` is the job's slot. A day that's out of sight may have room.
+fn charter_at_stake(
+  garage: Garage,
+  rooms: [Room],
+  ahead: [Day],
+  job: Job,
+  own: Slot?,
+) -> DayNumber? {
+  proved require rooms.size == ahead.size > 0, job.due < ahead.size
+  claim never panics
+
+  today = ahead[0].number
+  charter = try job.charters.first_after(today + max(job.due, 0))
+  days_left = charter - today
+  if days_left > ahead.size { return none }
+  if own is some(slot) and slot.first > 0 and slot.last < days_left { return none }
+  for day in 1..days_left {
+    if essential_slot(garage, rooms, ahead, job, day) is not none { return none }
+  }
+
+  charter
+}
+
+// Finds the buses with a charter at stake. The first of them whose job has to be spread takes
+// the place of any other that's spread from today. That comes last, so it isn't booked in `rooms`.
+fn for_charters(
+  garage: Garage,
+  take draft: Draft,
+  buses: [Bus],
+  jobs: [Job],
+  ahead: [Day],
+) -> Draft {
+  proved require is_draft_of(draft, jobs, ahead), ahead.size > 0
+  claim never panics
+  claim is_draft_of(result, jobs, ahead)
+
+  open = rooms_after_under_way(buses, ahead)
+  var is_spreading = false
+  for i, job in jobs {
+    if job.due > garage.pull_days { break }
+    charter = charter_at_stake(garage, draft.rooms, ahead, job, draft.slots[i]) else continue
+    draft.at_stake[job.bus] = charter
+    slot = essential_slot(garage, open, ahead, job, 0) else continue
+    if is_spreading or not slot.is_spread() { continue }
+    for edit each in draft.slots {
+      if each is some(other) and other.is_spread_from_today() { each = none }
+    }
+
+    draft.slots[i] = slot
+    is_spreading = true
+  }
+
+  draft
+}
+
 pub fn draft(garage: Garage, buses: [Bus], jobs: [Job], ahead: [Day]) -> Draft {
   proved require ahead.size > 0, every job in jobs { job.due < ahead.size }
   claim never panics
   claim is_draft_of(result, jobs, ahead)
 
   open = overdue_draft(garage, buses, jobs, ahead)
-  if garage.most_extra_days() == 0 {
-    return in_turns(garage, open, jobs, ahead, List.filled(jobs.size, Turn.usual))
+  full = if garage.most_extra_days() == 0 {
+    in_turns(garage, open, jobs, ahead, List.filled(jobs.size, Turn.usual))
+  } else {
+    fold_overdue(garage, around_spread_jobs(garage, open, jobs, ahead), jobs, ahead)
   }
 
-  fold_overdue(garage, around_spread_jobs(garage, open, jobs, ahead), jobs, ahead)
+  for_charters(garage, full, buses, jobs, ahead)
 }

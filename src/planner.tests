@@ -340,6 +340,41 @@ test "other jobs don't lengthen a spread one into its charter" {
   expect planned_in(long_garage(3), buses, days_of([8; 4])) == "L-.. ppS."
 }
 
+test "a bus goes first if it would otherwise be overdue for a charter" {
+  expect planned([bus_due(0), with_charters(bus_due(0), [1])], days_of([2; 3])) == ".S. S.."
+  expect planned([bus_due(-9), with_charters(bus_due(-1), [1])], days_of([2; 3])) == "pS. S.."
+  expect planned([bus_due(0), with_charters(bus_due(1), [1, 2])], days_of([2; 4])) == ".S.. S..."
+
+  // The morning can only spare one of them.
+  expect planned([bus_due(0), with_charters(bus_due(0), [1])], days_of([8; 3], buses_needed: 1))
+    == ".S. S.."
+}
+
+test "a bus goes first if the days before its charter are taken, and the soonest charter wins" {
+  promised = with_charters(bus_due(-1), [2])
+  expect planned([bus_due(-9), bus_due(-8), promised], days_of([2; 4])) == "pS.. ppS. S..."
+  buses = [bus_due(-9), bus_due(-8), promised, with_charters(bus_due(0), [1])]
+  expect planned(buses, days_of([2; 4])) == "ppS. pppS pS.. S..."
+}
+
+test "a bus keeps its turn while a later day has room before its charter" {
+  buses = [bus_due(-9), bus_due(-8), with_charters(bus_due(-1), [2])]
+  expect planned(buses, days_of([2, 4, 2, 2])) == "S... pS.. pS.."
+  distant = [bus_due(0), with_charters(bus_due(0), [100])]
+  expect planned_in(long_garage(1, pull_days: 0), distant, days_of([2; 3])) == "S.. .S."
+}
+
+test "a spread job goes first too, if that keeps its charter" {
+  promised = with_charters(bus_due(50, large: -1), [2])
+  expect planned_in(long_garage(2), [bus_due(50, large: -9), promised], days_of([8; 4]))
+    == "ppL- L-.."
+  expect planned_in(long_garage(2), [bus_due(-9), promised], days_of([8; 4])) == "ppS. L-.."
+}
+
+test "a charter doesn't make a morning short to get its bus inspected" {
+  expect planned([with_charters(bus_due(0), [1])], days_of([8; 3], buses_needed: 1)) == ".pS"
+}
+
 // What becomes of a tentative visit on day 0, for a bus that's due on day 2.
 fn first_duty(tentative: [Duty]) -> Duty {
   days = tentative.map(duty => List.filled(1, duty))
@@ -409,6 +444,25 @@ test "with jobs of one size, no bus goes overdue if any plan avoids it" (
   was_inspected =
     List.filled_by(dues.size, bus => boards[..=dues[bus]].any(b => b.duties[bus] is :pit(_)))
   expect is_possible == was_inspected.all(it_was => it_was)
+}
+
+test "a lone promised bus goes out if any earlier day could take it, however busy the pit is" (
+  seed: u32,
+) {
+  var rng = random.new(seed)
+  for _ in 0..10 {
+    var buses = List.filled_by(2 + rng.below(6), _ => bus_due(rng.below(10) - 3))
+    promised = rng.below(buses.size)
+    due = buses[promised].due()
+    last = max(due, 0) + 1 + rng.below(4)
+    charters: List<DayNumber> = [rng.below(max(due, 0) + 1) - 1, due, last]
+    buses[promised] = with_charters(buses[promised], charters)
+    calendar = days_of(List.filled_by(30, _ => Hours.units(200 * rng.below(2))))
+    boards = plan(example_garage(), buses, calendar, last + 1)
+    has_a_day =
+      calendar[..last].any(day => day.shift.pit_hours > 0 and not charters.has(day.number))
+    expect (boards[last].duties[promised] is :service) == has_a_day
+  }
 }
 
 // A bus with one job in the next ten days, or just before them. A later one may fold into it.

@@ -289,6 +289,8 @@ pub fn requests(garage: Garage, buses: [Bus], ahead: [Day]) -> Requests {
     }
   }
 
+  // Buses with a charter at stake go first, the soonest charter first.
+  urgent.sort_by(job => Int(drafted.at_stake.get(job.bus) else Int.max_value()))
   first = needs_then_folds(urgent)
   Requests {
     spread: spread_request(garage, jobs, drafted, first, ahead),
