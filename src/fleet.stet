@@ -311,6 +311,7 @@ pub spec fn is_reset(
 // morning.
 pub fn Bus.inspect(edit self, done: Level, day: Day, inspections: PerLevel<Inspection>) {
   claim @name == old @name and @daily_miles == old @daily_miles and @job == old @job
+  claim @charters == old @charters
   claim every level: Level {
     if done.includes(level) {
       is_reset(@limits.at(level), level, day, inspections.at(level), @daily_miles)

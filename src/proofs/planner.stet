@@ -30,6 +30,7 @@ spec fn is_coming(level: Level, bus: Bus, i: Int, k: Int, tentative: [Board]) ->
 spec fn is_in_step(bus: Bus, i: Int, k: Int, tentative: [Board]) -> Bool {
   twin = tentative[k].buses[i]
   bus.daily_miles == twin.daily_miles
+    and bus.charters == twin.charters
     and (bus.job == twin.job
       or (bus.job is none
         and twin.job is some(left_out)
