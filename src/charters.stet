@@ -1,6 +1,6 @@
 // The file of dates for which particular buses are promised.
 import csv
-import time { DayNumber }
+import time { DayNumber, epoch_day }
 import ./almanac { CalendarDate }
 import ./garage { Day }
 import ./records { BusName, Logbook }
@@ -36,11 +36,39 @@ pub fn Charters.until_next(self, days: [Day]) -> [Day] {
   days[..days.find_where(day => @has(day.number)) else days.size]
 }
 
-// Each bus's charters from `start` on, in the books' order.
+// Whether some row promises this bus for this day.
+pub spec fn is_promised(bus: Text, day: Int, rows: [Charter]) -> Bool {
+  any row in rows { row.bus == bus and epoch_day(row.date) == day }
+}
+
+// Whether these are just the bus's days in the file, from `start` on.
+pub spec fn are_of(bus: Text, found: Charters, rows: [Charter], start: CalendarDate) -> Bool {
+  every day: DayNumber {
+    found.has(day) == (day >= epoch_day(start) and is_promised(bus, day, rows))
+  }
+}
+
+// Each bus's charters, in the books' order.
 pub fn by_bus(rows: [Charter], books: [Logbook], start: CalendarDate) -> List<Charters> {
+  claim succeeds == every row in rows {
+    any book in books { book.bus == row.bus }
+  }
+
+  claim if succeeds {
+    result.size == books.size
+      and every i, book in books { are_of(book.bus, result[i], rows, start) }
+  }
+
   names = Set.of(books.map(book => book.bus))
   var by_name = Map<Text, List<DayNumber>>()
-  for row in rows {
+  for at, row in rows {
+    invariant every bus: Text {
+      every day: DayNumber {
+        (by_name.get(bus) is some(days) and days.has(day))
+          == (day >= epoch_day(start) and is_promised(bus, day, rows[..at]))
+      }
+    }
+
     if not names.has(row.bus) { fail NotInFleet { bus: row.bus } }
     if row.date >= start {
       by_name.get_or_insert(row.bus, []).push(row.date.day_number())

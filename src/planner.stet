@@ -671,6 +671,22 @@ spec fn is_sound_on(boards: [Board], bus: Int, k: Int, m: Int, garage: Garage) -
     }
 }
 
+// Whether the bus has been in the middle of a job since before the first board, up to day `m`.
+pub spec fn is_still_on_started_job(boards: [Board], bus: Int, m: Int) -> Bool {
+  every day in 0..m + 1 { boards[day].duties[bus] is :continued(_) }
+}
+
+// Whether the bus goes out on day `m`, or is only kept in by a limit or by a job that the plan
+// didn't begin.
+pub spec fn goes_out_if_it_can(boards: [Board], bus: Int, m: Int) -> Bool {
+  match boards[m].duties[bus] {
+    :service => true
+    :parked => not board.is_within_limits(boards[m].buses[bus], boards[m].day)
+    :pit(_) => false
+    :continued(_) => is_still_on_started_job(boards, bus, m)
+  }
+}
+
 // Returns a board for each of the calendar's first `days`.
 pub fn plan(garage: Garage, buses: [Bus], calendar: [Day], days: Size) -> List<Board> {
   require days <= calendar.size
@@ -715,6 +731,14 @@ pub fn plan(garage: Garage, buses: [Bus], calendar: [Day], days: Size) -> List<B
       every bus in 0..buses.size {
         if runs_into(result, bus, k, m) { is_sound_on(result, bus, k, m, garage) }
       }
+    }
+  }
+
+  // The plan never begins a job that takes a bus away from a charter.
+  claim every m, board in result {
+    every i, bus in buses {
+      board.buses[i].charters == bus.charters
+        and if bus.charters.has(board.day) { goes_out_if_it_can(result, i, m) }
     }
   }
 
@@ -849,6 +873,15 @@ pub fn plan(garage: Garage, buses: [Bus], calendar: [Day], days: Size) -> List<B
     }
   } by {
     stays_sound(boards, bus, k, m, tentative, garage, buses, calendar)
+  }
+
+  prove every m, board in boards {
+    every i, bus in buses {
+      board.buses[i].charters == bus.charters
+        and if bus.charters.has(board.day) { goes_out_if_it_can(boards, i, m) }
+    }
+  } by {
+    charter_is_kept(boards, i, m, tentative, garage, buses, calendar)
   }
 
   boards

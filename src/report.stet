@@ -63,6 +63,10 @@ fn timing(bus: Bus, day: DayNumber) -> Text {
 
 // The names of the buses that go out on charter, which one that's off the road can't do.
 fn on_charter(board: Board) -> List<Text> {
+  spec going = range_list(0, board.buses.size)
+    .filter(i => board.duties[i] is :service and board.buses[i].charters.has(board.day))
+  claim result == going.map(i => board.buses[i].name)
+
   var names = List<Text>()
   for i, bus in board.buses {
     if board.duties[i] is :service and bus.charters.has(board.day) { names.push(bus.name) }

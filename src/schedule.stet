@@ -23,6 +23,7 @@ fn project_all(
     result.size == books.size and every i, bus in result {
       fleet.is_projected(bus, garage, books[i], start)
         and started.is_job_of(bus.name, bus.job, under_way)
+        and charters.are_of(bus.name, bus.charters, promised, start)
     }
   }
 
@@ -107,6 +108,17 @@ pub fn plan(
         every level: Level {
           if duty is :service { is_inspected_for(result, k, i, level, garage, books[i]) }
         }
+      }
+    }
+  }
+
+  // Each bus has the charters that the file lists for it, and goes out on them if it can.
+  claim if succeeds {
+    every k, board in result {
+      every i, bus in board.buses {
+        is_listed = charters.is_promised(books[i].bus, board.day, promised)
+        bus.charters.has(board.day) == is_listed
+          and if is_listed { planner.goes_out_if_it_can(result, i, k) }
       }
     }
   }

@@ -392,6 +392,7 @@ proof fn was_checked(
     follows(today, calendar[k], garage, tomorrow)
   require spread.hours_in(calendar[k + 1..m]) < first.left.units
   claim m - k < garage.inspections.at(first.level).max_days
+  claim not today.buses[bus].charters.has(calendar[m].number)
   claim if today.day + m - k <= today.buses[bus].due() {
     spread.ready_on(tomorrow, today.day + m - k) >= calendar[m].shift.buses_needed
   }
@@ -416,6 +417,7 @@ proof fn stays_sound(
   require spreads_soundly(tentative.boards[k], garage, days_ahead(garage, calendar, k))
   require runs_into(boards, bus, k, m)
   claim is_sound_on(boards, bus, k, m, garage)
+  claim not tentative.boards[k].buses[bus].charters.has(boards[m].day)
 
   twins = tentative.boards
   prove every day in k..m + 1 { twins[day].duties[bus] == boards[day].duties[bus] } by {
@@ -451,4 +453,87 @@ proof fn morning_is_as_checked(today: Board, bus: Int, checked: [Bus]) {
     checked[bus].job is not none
   require spread.ready_on(checked, today.day) >= today.shift.buses_needed
   claim today.ready >= today.shift.buses_needed
+}
+
+proof fn charters_stay(
+  boards: [Board],
+  bus: Int,
+  m: Int,
+  garage: Garage,
+  buses: [Bus],
+  calendar: [Day],
+) {
+  require is_run(boards, garage, buses, calendar), 0 <= m < boards.size, 0 <= bus < buses.size
+  claim boards[m].buses[bus].charters == buses[bus].charters
+  decreases m
+
+  if m > 0 { charters_stay(boards, bus, m - 1, garage, buses, calendar) }
+}
+
+// A job that goes on was begun on some earlier board, or before them all.
+proof fn job_has_a_beginning(
+  boards: [Board],
+  bus: Int,
+  m: Int,
+  garage: Garage,
+  buses: [Bus],
+  calendar: [Day],
+) {
+  require is_run(boards, garage, buses, calendar), 0 <= m < boards.size, 0 <= bus < buses.size
+  require boards[m].duties[bus] is :continued(_)
+  claim is_still_on_started_job(boards, bus, m) or any k in 0..m { runs_into(boards, bus, k, m) }
+  decreases m
+
+  if m > 0 {
+    prove is_carried(
+      boards[m - 1].buses[bus],
+      boards[m - 1].duties[bus],
+      calendar[m - 1],
+      garage,
+      boards[m].buses[bus],
+    )
+
+    if boards[m - 1].duties[bus] is :continued(_) {
+      job_has_a_beginning(boards, bus, m - 1, garage, buses, calendar)
+      prove every k in 0..m - 1 {
+        if runs_into(boards, bus, k, m - 1) { runs_into(boards, bus, k, m) }
+      }
+    } else {
+      prove runs_into(boards, bus, m - 1, m)
+    }
+  }
+}
+
+proof fn charter_is_kept(
+  boards: [Board],
+  bus: Int,
+  m: Int,
+  tentative: Tentative,
+  garage: Garage,
+  buses: [Bus],
+  calendar: [Day],
+) {
+  require is_consecutive(calendar), is_run(tentative.boards, garage, buses, calendar)
+  require is_run(boards, garage, buses, calendar), 0 <= m < boards.size, 0 <= bus < buses.size
+  require are_duties_of(tentative.duties, tentative.boards),
+    is_second_pass(boards, tentative.duties)
+  require are_in_step(boards[m].buses, m, tentative.boards, garage, calendar)
+  require every board in tentative.boards { serves_jobs_under_way(board) }
+  require every k, board in tentative.boards {
+    spreads_soundly(board, garage, days_ahead(garage, calendar, k))
+  }
+
+  claim boards[m].buses[bus].charters == buses[bus].charters
+  claim if buses[bus].charters.has(boards[m].day) { goes_out_if_it_can(boards, bus, m) }
+
+  charters_stay(boards, bus, m, garage, buses, calendar)
+  if boards[m].duties[bus] is :continued(_) {
+    job_has_a_beginning(boards, bus, m, garage, buses, calendar)
+    prove every k in 0..m {
+      if runs_into(boards, bus, k, m) { not buses[bus].charters.has(boards[m].day) }
+    } by {
+      stays_sound(boards, bus, k, m, tentative, garage, buses, calendar)
+      charters_stay(tentative.boards, bus, k, garage, buses, calendar)
+    }
+  }
 }
