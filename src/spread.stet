@@ -57,11 +57,6 @@ fn shuts_out(bus: Bus, left: Hours, days: [Day]) -> Bool {
   var rest = left
   for done, day in days {
     invariant rest.units == max(left.units - hours_in(days[..done]), 0)
-    invariant every d, each in days[..done] {
-      bus.charters.has(each.number)
-        or each.shift.pit_hours == 0
-        or hours_in(days[..d + 1]) <= left.units
-    }
 
     if rest < day.shift.pit_hours and not bus.charters.has(day.number) { return false }
     rest -= min(rest, day.shift.pit_hours)

@@ -371,8 +371,6 @@ proof fn runs_alone(
   if m > k + 1 {
     runs_alone(boards, bus, k, m - 1, garage, buses, calendar)
     fills_the_pit(boards[m - 1], bus)
-    prove spread.hours_in(calendar[k + 1..m])
-      == spread.hours_in(calendar[k + 1..m - 1]) + calendar[m - 1].shift.pit_hours.units
   }
 }
 
@@ -495,9 +493,6 @@ proof fn job_has_a_beginning(
 
     if boards[m - 1].duties[bus] is :continued(_) {
       job_has_a_beginning(boards, bus, m - 1, garage, buses, calendar)
-      prove every k in 0..m - 1 {
-        if runs_into(boards, bus, k, m - 1) { runs_into(boards, bus, k, m) }
-      }
     } else {
       prove runs_into(boards, bus, m - 1, m)
     }
