@@ -1,6 +1,6 @@
 # Bus Inspection Pit Planner
 
-Plans a garage's small, medium and large bus inspections, which fall due by months or by miles, whichever comes first. It projects due dates, folds nearby jobs together, and pulls work earlier to get ahead of closed and crowded days. A long job can be spread over several days. It never calls a bus in for a job that its next visit does in time. It prints the buses that must be parked, any odometers that need reading, the mechanics' daily list and each bus's due dates.
+Plans a garage's small, medium and large bus inspections, which fall due by months or by miles, whichever comes first. It projects due dates, folds nearby jobs together, and pulls work earlier to get ahead of closed and crowded days. A long job can be spread over several days, and a bus can be kept on the road for a charter. It never calls a bus in for a job that its next visit does in time. It prints the buses that must be parked, any odometers that need reading, the mechanics' daily list and each bus's due dates.
 
 ## Running it
 Building needs Python 3.11 or later and a C compiler. Month steps and weekdays come from Python's `calendar` module, which runs in a sandbox and ships in out/ with the program.
@@ -57,6 +57,26 @@ These jobs get the pit before all others, in the file's order, whatever the morn
 
 When a job is done, take it out of that file and add it to the history. **The history takes a job's last day,** since its due dates count from then.
 
+## Charters
+To promise particular buses for particular dates, list them in a CSV file:
+
+    bus,date
+    101,2027-01-14
+
+Then name that file:
+
+    out/pit-planner garage.json history.csv odometer.csv --charters charters.csv
+
+For that bus alone, the date is no day for the pit. Its job is pulled earlier, within `pull_days`, or else goes in afterward, and a spread job never runs into the date. The bus keeps its usual pace and counts as ready, so include charters in `buses_needed`. The day's heading names it:
+
+    Wed 2027-01-13  pit 2 of 8 h, 1 ready for 1 needed
+      101  small  2 h  1 day early  small due 2027-01-14 by months
+    Thu 2027-01-14  pit 0 of 8 h, 2 ready for 1 needed, on charter: 101
+
+Rows may be in any order or repeated, and the file may have none. Dates before the plan's first day are ignored, and those after its last still count. A date that isn't one is refused, and so is a bus that isn't in the fleet.
+
+**A charter doesn't send out a bus that's past a limit, or in the middle of a job from `--started`.** That bus has its PARK or `continued` row and is left out of the heading, so the charter needs another bus. To avoid that, a bus goes ahead of the others if waiting its turn would make it overdue for a charter.
+
 [NOTES.md](NOTES.md) has the finer rules.
 
 ## What's proved
@@ -67,6 +87,7 @@ The proofs start from the files once they've been parsed, and end at the rows of
 - Each bus's pace is exactly the greatest of the minimum and its two averages, as described above. It's only refused as too fast if a day's miles are more than an interval's.
 - Each due date counts from the latest recorded inspection of that size or larger. It's the last day that the bus can finish within both its months and its miles, or the day of that inspection if there's none after it. With no record, the bus is overdue from the start.
 - Each bus starts with just the job that `--started` lists for it. A bus there that isn't in the fleet or is listed twice is refused.
+- On the plan's days, each bus has just the charters that `--charters` lists for it. A bus there that isn't in the fleet is refused.
 - The plan's days are consecutive, and each has its own date's pit hours, needs and month steps.
 
 **Every plan**
@@ -77,18 +98,20 @@ The proofs start from the files once they've been parsed, and end at the rows of
 - Once a job has begun, its bus doesn't run, and has no due date reset, until exactly the job's hours have been worked. Its size never changes.
 - A job that the plan begins ends within its `max_days`. If the plan ends first, the days after it have the hours for that. It gets some hours on its first day, and all that it can use on each later one.
 - On each day of a job that the plan begins, if its bus could have run, the morning has all the buses that it needs.
+- The plan never begins a job that takes a bus away from a charter. A listed bus goes out on its date, unless it's past a due date or still on its job from `--started`.
 - No bus goes in more than `pull_days` before its earliest due date, or for an inspection that's due more than `pull_days` and `fold_days` together away. A visit covers all that's due by its first day.
-- A bus that's due or overdue goes in, unless the pit lacks the hours for its whole job or the morning can't spare it.
+- A bus that's due or overdue goes in, unless the pit lacks the hours for its whole job, the morning can't spare it or it has a charter that day.
 - No visit is needless: none that the plan begins is followed by another that includes it, and begins on or before the earliest due date that the bus had before the first.
 - A first pass books the visits, and a second leaves out the needless ones and no others. That parks no bus, since its next visit does the job in time. A visit that's left out still counts as taking its hours and its bus.
 - In the first pass, a visit also does each inspection that's due within `fold_days`, if the day's free hours allow and no spread job begins that day. A medium may be left for the large's own visit.
 - In the first pass, jobs from `--started` get the pit before all others, in the file's order, and a spread job leaves no hours free on its first day. The second pass changes no job's hours.
-- In the first pass, no hours are left free that a due or overdue bus could begin a spread job with, unless the morning can't spare it or one of the day's visits might turn out to be needless.
+- In the first pass, no hours are left free that a due or overdue bus could begin a spread job with, unless the morning can't spare it, the job would take a day of its charters or one of the day's visits might turn out to be needless.
 - Given the same buses, a day's duties and due dates are the same however many days are asked for. So the two rules on needless visits also hold when the later visit is after the plan's last day.
 - Planning never panics, once it has the buses and the calendar.
 
 **The printed lists**
 - A day's list has one row for each bus that's off the road, with its name and its inspection or PARK.
+- The names that a day has as on charter are those of the buses that have one and are in service, once each and in the fleet's order.
 - Each day on which a bus is parked falls in a row of the buses to park, and no row covers any other day.
 - The odometers to read have one row for each bus whose readings are all old, with its name and the date of its latest, and no other rows.
 
@@ -101,8 +124,9 @@ Nothing is proved of the Python code. Each month step and weekday that it gives 
 - That ODOMETERS TO READ is printed in its place and in the order of the due dates, is left out when it's empty, and changes nothing else in the plan.
 - All pulling of work to an earlier day. The proofs would allow a plan that never did it, and parked each bus that falls due on a closed day. The tests find no bus going overdue after a day that had room for it, in small fleets with one job each over ten days. In a busy garage that still happens now and then, and a cleverer plan might park fewer buses.
 - Which day a fold gets, and which bus goes first.
+- That a bus is inspected before its charter, so that it can go out. With one promised bus and jobs of one size, the tests find that it is whenever an earlier day has the hours. In a crowd, a cleverer plan might now and then keep a charter that this one misses, or leave fewer buses overdue.
 - Which first day a spread job is aimed at, when a fold is spread, and which jobs share that day. A lone bus's first day is compared with a plain model's. With several buses, the best day is only an aim.
 - Telling which visits might turn out to be needless, and so that the printed plan leaves no hours free on a spread job's first day.
-- That without `--started` or a `max_days` above 1, the earlier cases print as they did.
+- That without `--charters`, `--started` or a `max_days` above 1, the earlier cases print as they did.
 
-test/replay.py also replays printed plans against a separate model. It has 100 random garages, 50 more whose buses have uneven paces and records, 30 crowded ones, and a year for 2,000 buses. test/replay_spread.py adds 60 with spread and started jobs, and five year-long plans for 30 buses with a two-day large.
+test/replay.py also replays printed plans against a separate model. It has 100 random garages, 50 more whose buses have uneven paces and records, 30 crowded ones, and a year for 2,000 buses. test/replay_spread.py adds 60 with spread and started jobs, and five year-long plans for 30 buses with a two-day large. test/replay_charters.py adds 60 with charters, and a year for 500 buses with 25,000 of them.
