@@ -98,20 +98,20 @@ The proofs start from the files once they've been parsed, and end at the rows of
 - Once a job has begun, its bus doesn't run, and has no due date reset, until exactly the job's hours have been worked. Its size never changes.
 - A job that the plan begins ends within its `max_days`. If the plan ends first, the days after it have the hours for that. It gets some hours on its first day, and all that it can use on each later one.
 - On each day of a job that the plan begins, if its bus could have run, the morning has all the buses that it needs.
-- The plan never begins a job that takes a bus away from a charter. A listed bus goes out on its date, unless it's past a due date or still on its job from `--started`.
+- No job that the plan begins has its bus in the pit on a charter's date. A listed bus goes out on that date, unless it's past a due date or still on its job from `--started`. That doesn't prove that a charter is kept, since the plan itself may leave the bus overdue.
 - No bus goes in more than `pull_days` before its earliest due date, or for an inspection that's due more than `pull_days` and `fold_days` together away. A visit covers all that's due by its first day.
 - A bus that's due or overdue goes in, unless the pit lacks the hours for its whole job, the morning can't spare it or it has a charter that day.
 - No visit is needless: none that the plan begins is followed by another that includes it, and begins on or before the earliest due date that the bus had before the first.
-- A first pass books the visits, and a second leaves out the needless ones and no others. That parks no bus, since its next visit does the job in time. A visit that's left out still counts as taking its hours and its bus.
+- The plan is made in two passes. The first books the visits, and the second leaves out the needless ones and no others. That parks no bus, since its next visit does the job in time. The hours and the spare bus that this frees aren't given to another job, so a due bus can wait on a day that shows room for it.
 - In the first pass, a visit also does each inspection that's due within `fold_days`, if the day's free hours allow and no spread job begins that day. A medium may be left for the large's own visit.
-- In the first pass, jobs from `--started` get the pit before all others, in the file's order, and a spread job leaves no hours free on its first day. The second pass changes no job's hours.
-- In the first pass, no hours are left free that a due or overdue bus could begin a spread job with, unless the morning can't spare it, the job would take a day of its charters or one of the day's visits might turn out to be needless.
+- In the first pass, jobs from `--started` get the pit before all others, and a spread job leaves no hours free on its first day. The second pass changes no job's hours.
+- In the first pass, no hours are left free if a due or overdue bus could begin a spread job with them. It can't if the morning can't spare it, if the job would run into its charter, or if one of the day's visits might turn out to be needless.
 - Given the same buses, a day's duties and due dates are the same however many days are asked for. So the two rules on needless visits also hold when the later visit is after the plan's last day.
 - Planning never panics, once it has the buses and the calendar.
 
 **The printed lists**
 - A day's list has one row for each bus that's off the road, with its name and its inspection or PARK.
-- The names that a day has as on charter are those of the buses that have one and are in service, once each and in the fleet's order.
+- The buses named as on charter are just those that have a charter that day and are in service, once each and in the fleet's order.
 - Each day on which a bus is parked falls in a row of the buses to park, and no row covers any other day.
 - The odometers to read have one row for each bus whose readings are all old, with its name and the date of its latest, and no other rows.
 
@@ -123,10 +123,10 @@ Nothing is proved of the Python code. Each month step and weekday that it gives 
 - Laying out the rows as text and printing it, how dates are written, and the rest of what's printed: the summary, the days' headings, each job's hours, timing and reason, and the table of due dates.
 - That ODOMETERS TO READ is printed in its place and in the order of the due dates, is left out when it's empty, and changes nothing else in the plan.
 - All pulling of work to an earlier day. The proofs would allow a plan that never did it, and parked each bus that falls due on a closed day. The tests find no bus going overdue after a day that had room for it, in small fleets with one job each over ten days. In a busy garage that still happens now and then, and a cleverer plan might park fewer buses.
-- Which day a fold gets, and which bus goes first.
-- That a bus is inspected before its charter, so that it can go out. With one promised bus and jobs of one size, the tests find that it is whenever an earlier day has the hours. In a crowd, a cleverer plan might now and then keep a charter that this one misses, or leave fewer buses overdue.
+- Which day a fold gets, and which bus goes first, including that jobs from `--started` go in the file's order.
+- That a bus is inspected before its charter, so that it can go out. With one promised bus, one-day jobs of one size and buses to spare, the tests find that it is whenever an earlier day has the hours. With folds or spread jobs, even one other bus can cost it a charter that could have been kept, as [REVIEWS.md](REVIEWS.md) shows. **So check that each charter is in its day's heading.**
 - Which first day a spread job is aimed at, when a fold is spread, and which jobs share that day. A lone bus's first day is compared with a plain model's. With several buses, the best day is only an aim.
-- Telling which visits might turn out to be needless, and so that the printed plan leaves no hours free on a spread job's first day.
+- Telling whether the morning can spare a due bus for a spread job, and which visits might turn out to be needless. So it's also only tested that the printed plan leaves no hours free on a spread job's first day.
 - That without `--charters`, `--started` or a `max_days` above 1, the earlier cases print as they did.
 
 test/replay.py also replays printed plans against a separate model. It has 100 random garages, 50 more whose buses have uneven paces and records, 30 crowded ones, and a year for 2,000 buses. test/replay_spread.py adds 60 with spread and started jobs, and five year-long plans for 30 buses with a two-day large. test/replay_charters.py adds 60 with charters, and a year for 500 buses with 25,000 of them.
