@@ -1416,3 +1416,26 @@ test "a spread job is pulled so that it ends before a charter" with scenarios {
 
     """
 }
+
+test "a second file of charters or of started jobs is refused" with scenarios {
+  with_example(() => {
+    write_file("schools", "bus,date\n102,2027-01-12")
+    write_file("weddings", "bus,date\n105,2027-01-12")
+    write_file("blank", "")
+    for (option, options) in [
+      ("--charters", "--charters schools --charters weddings"),
+      ("--charters", "--charters=schools --started blank --charters schools"),
+      ("--started", "--started blank --charters schools --started blank"),
+    ] {
+      run = run_command("{example_command} {options}")
+      expect run.exit_code == 2 and run.stdout == "" and run.stderr.contains(option)
+    }
+  })
+}
+
+test "the last --start or --days counts" with scenarios {
+  with_example(() => {
+    expect run_command("--days 3 --start 2027-02-01 {example_command}")
+      == CommandResult { stdout: example_plan.utf8_lossy() }
+  })
+}
