@@ -16,7 +16,7 @@ That prints [example/plan.txt](example/plan.txt), which has days like these:
     Fri 2027-01-15  pit 4.5 of 6 h, 7 ready for 7 needed
       108  medium  4.5 h  3 days early  small due 2027-01-18 by months, with medium due 2027-01-20 by months
 
-Every bus on a day's list is off the road that day. A morning without enough buses is marked SHORT. By default the plan covers 28 days from today. The exit code is 0 for any plan, 2 for bad input, and 3 if the plan couldn't be printed in full.
+Every bus on a day's list is off the road that day. A morning without enough buses is marked SHORT. By default the plan covers 28 days from today. The exit code is 0 for any plan, 2 for bad input, and 3 if the plan couldn't be printed in full. `--started` and `--charters` each take one file, and are refused if they're given twice.
 
 ODOMETERS TO READ lists each bus whose latest reading, in either file, is dated more than 31 days before the plan's first day. It's only a warning, so the bus is planned as usual. The section is left out if there's no such bus.
 

@@ -34,6 +34,25 @@ Options is cli.Cli {
   charters as "--charters FILE"
 }
 
+// A second file would replace the first, and its buses would be lost. The library can only refuse
+// repeats of all the options or of none.
+fn read_options() -> Options {
+  options = cli.read<Options>("pit-planner")
+  var names = List<Text>()
+  for word in Env.args() {
+    if word == "--" { break }
+    names.push(word.cut('=').0)
+  }
+
+  for option in ["--started", "--charters"] {
+    if names.count(name => name == option) > 1 {
+      fail cli.invalid("pit-planner", "{system.unquoted_line(option)} was given twice")
+    }
+  }
+
+  options
+}
+
 type BadFile { message: Text }
 
 BadFile is Shown {
@@ -59,7 +78,7 @@ fn planned_report(options: Options) -> Text {
 }
 
 fn main() -> u8 {
-  options = cli.read<Options>("pit-planner") catch e { return cli.report(e) }
+  options = read_options() catch e { return cli.report(e) }
   text = planned_report(options) catch e { return io.report(2, "pit-planner: {e}") }
   io.write_stdout(text) catch e {
     return io.report(3, "pit-planner: the plan is incomplete: {e}")
