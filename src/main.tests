@@ -1439,3 +1439,58 @@ test "the last --start or --days counts" with scenarios {
       == CommandResult { stdout: example_plan.utf8_lossy() }
   })
 }
+
+// Its mornings need no buses. `large` has the fields for the large's hours and days.
+fn spare_garage(large: Str = `"hours": 8`) -> Text {
+  charter_garage()
+    .replace(`"buses_needed": 1`, `"buses_needed": 0`)
+    .replace(`"min_daily_miles": 100`, `"min_daily_miles": 10`)
+    .replace(`"hours": 8`, large)
+}
+
+test "each charter whose bus doesn't go out is listed, by date and then by bus" with scenarios {
+  with_example(() => {
+    write_file("garage", spare_garage())
+    services = "9,2027-01-20,large,0\n10,2027-01-20,large,0\n11,2027-01-20,large,0"
+    write_file("history", "bus,date,inspection,odometer\n{services}")
+    write_file("odometer", "bus,date,odometer\n10,2027-03-01,0\n11,2027-01-20,0\n9,2027-03-01,0")
+    write_file("started", "bus,inspection,hours_left\n9,large,10\n10,small,1")
+    rows = "10,2027-03-02\n9,2027-03-02\n10,2027-03-01\n11,2027-03-02\n10,2027-03-02"
+    write_file("charters", "bus,date\n{rows}\n9,2027-03-03\n9,2027-02-26\n10,2027-03-04")
+    run = run_command(
+      "garage history odometer --start 2027-03-01 --days 3 --started started --charters charters"
+    )
+    expect run.exit_code == 0 and run.stderr == ""
+    expect run.stdout == """
+      PIT PLAN, Mon 2027-03-01 to Wed 2027-03-03
+        3 buses, 2 inspections, 0 short mornings
+
+      BUSES TO PARK
+        none
+
+      CHARTERS TO COVER
+        10  Mon 2027-03-01
+        9   Tue 2027-03-02
+        10  Tue 2027-03-02
+
+      ODOMETERS TO READ
+        11  last read 2027-01-20
+
+      DAILY LIST
+      Mon 2027-03-01  pit 8 of 8 h, 1 ready for 0 needed
+        9   large  8 h, 2 to go  continued
+        10  small  0 h, 1 to go  continued
+      Tue 2027-03-02  pit 3 of 8 h, 1 ready for 0 needed, on charter: 11
+        9   large  2 h  continued
+        10  small  1 h  continued
+      Wed 2027-03-03  pit 0 of 8 h, 3 ready for 0 needed, on charter: 9
+
+      DUE DATES
+        bus  miles a day  small                 medium                large
+        9             10  2027-03-20 by months  2027-07-20 by months  2028-01-20 by months
+        10            10  2027-03-20 by months  2027-07-20 by months  2028-01-20 by months
+        11            10  2027-03-20 by months  2027-07-20 by months  2028-01-20 by months
+
+      """
+  })
+}
