@@ -185,12 +185,16 @@ def check_due_dates(garage, buses, start, text):
                 assert overrun(level, due + DAY) == cause, row
 
 
-def check_odometers_to_read(buses, text):
+def check_warnings(buses, missed, text):
     """Checks what's printed between the buses to park and the daily list."""
-    unread = [bus for bus in buses if bus.old_reading]
-    width = max((len(bus.name) for bus in unread), default=0)
-    rows = [f"  {bus.name:{width}}  last read {bus.old_reading}" for bus in unread]
-    assert text.split("\n\n")[2:-2] == (["\n".join(["ODOMETERS TO READ", *rows])] if rows else [])
+    to_cover = [(name, f"{WEEK[day.weekday()].title()} {day}") for name, day in missed]
+    to_read = [(bus.name, f"last read {bus.old_reading}") for bus in buses if bus.old_reading]
+    sections = []
+    for title, rows in [("CHARTERS TO COVER", to_cover), ("ODOMETERS TO READ", to_read)]:
+        if rows:
+            width = max(len(name) for name, _ in rows)
+            sections.append("\n".join([title, *[f"  {name:{width}}  {cell}" for name, cell in rows]]))
+    assert text.split("\n\n")[2:-2] == sections, "a warning is missing or wrong"
 
 
 class Job:
@@ -240,11 +244,10 @@ def work_the_pit(garage, day, rows, jobs):
 def replay(garage, buses, start, day_count, text, started=(), charters=()):
     """Checks every rule on every day, and returns the days on which a bus was parked."""
     check_due_dates(garage, buses, start, text)
-    check_odometers_to_read(buses, text)
     days, listed_as_parked = read_plan(text)
     assert list(days) == [start + DAY * n for n in range(day_count)]
     jobs = {name: Job(level, left) for name, level, left in started}
-    job_count, parked, promised = len(jobs), set(), set(charters)
+    job_count, parked, promised, missed = len(jobs), set(), set(charters), []
     last_visits = {}  # For each bus's name, its last inspection and the bus as it was without it.
     for day, (heading, rows) in days.items():
         shift = shift_on(garage, day)
@@ -259,6 +262,7 @@ def replay(garage, buses, start, day_count, text, started=(), charters=()):
         going = [bus.name for bus in buses if (bus.name, day) in promised and bus.name not in rows]
         ending = f", on charter: {', '.join(going)}" if going else ""
         assert heading.endswith(ending) and ("charter" in heading) == bool(going), heading
+        missed += [(bus.name, day) for bus in buses if (bus.name, day) in promised and bus.name in rows]
 
         for bus in buses:
             job, where = jobs.get(bus.name), f"bus {bus.name} on {day}"
@@ -292,6 +296,7 @@ def replay(garage, buses, start, day_count, text, started=(), charters=()):
                     assert bus.may_run(garage, day + DAY, bus.odometer), f"{where} is still overdue"
 
     assert parked == listed_as_parked
+    check_warnings(buses, missed, text)
     assert re.search(f", {job_count:,} inspections?,", text.splitlines()[1])
     return parked
 
