@@ -1,8 +1,7 @@
 # Notes
 
 ## Open questions
-1. What should become of a charter whose bus can't run? The ticket says that a listed bus goes out whatever else, but rules 1 and 10 forbid that if it's past a limit or in the middle of a job from `--started`. For now those rules win. The bus has its PARK or `continued` row, isn't counted as ready and isn't in the heading. Nothing else warns that the charter needs another bus.
-2. May an overdue bus use the pit on the date of a charter that it will miss anyway? For now it may not, as the ticket says. So one that's listed for several days running stays parked for them all, unless a row is taken out.
+1. May an overdue bus use the pit on the date of a charter that it will miss anyway? For now it may not, as the ticket says. So one that's listed for several days running stays parked for them all, unless a row is taken out.
 
 ## Rules that must always hold
 1. No bus is planned for service past a projected limit, by months or by miles.
@@ -20,6 +19,7 @@
 13. The plan never begins a job that takes a bus away from a charter: none of the job's days, even a closed one, is a date that's listed for its bus.
 14. A listed bus goes out on its date, unless rule 1 or 10 forbids it.
 15. Without `--charters`, or with no rows in it, every plan prints as it did before there were charters.
+16. Each charter on the plan's days is either in its day's heading or under CHARTERS TO COVER, and never both.
 
 ## Other rules
 - A bus in the pit misses that day's service. A garage that inspects between the peaks or at night should lower `buses_needed`.

@@ -75,7 +75,12 @@ For that bus alone, the date is no day for the pit. Its job is pulled earlier, w
 
 Rows may be in any order or repeated, and the file may have none. Dates before the plan's first day are ignored, and those after its last still count. A date that isn't one is refused, and so is a bus that isn't in the fleet.
 
-**A charter doesn't send out a bus that's past a limit, or in the middle of a job from `--started`.** That bus has its PARK or `continued` row and is left out of the heading, so the charter needs another bus. To avoid that, a bus goes ahead of the others if waiting its turn would make it overdue for a charter.
+**A charter doesn't send out a bus that's past a limit, or in the middle of a job from `--started`.** That bus is left out of the heading, and the charter needs another. Each such charter is listed straight after BUSES TO PARK, by date and then as in DUE DATES. The section is left out if it's empty.
+
+    CHARTERS TO COVER
+      10  Tue 2027-03-02
+
+To avoid that, a bus goes ahead of the others if waiting its turn would make it overdue for a charter.
 
 [NOTES.md](NOTES.md) has the finer rules.
 
@@ -111,7 +116,7 @@ The proofs start from the files once they've been parsed, and end at the rows of
 
 **The printed lists**
 - A day's list has one row for each bus that's off the road, with its name and its inspection or PARK.
-- The buses named as on charter are just those that have a charter that day and are in service, once each and in the fleet's order.
+- The buses named as on charter are just those that have a charter that day and are in service, once each and in the fleet's order. That day's rows of charters to cover are just the others that have one, in the same order, so each charter is in one place and never both.
 - Each day on which a bus is parked falls in a row of the buses to park, and no row covers any other day.
 - The odometers to read have one row for each bus whose readings are all old, with its name and the date of its latest, and no other rows.
 
@@ -121,10 +126,11 @@ Nothing is proved of the Python code. Each month step and weekday that it gives 
 ## What's only tested
 - Reading the options and the files, telling which names look the same, passing them to the proved parts, and that valid ones get a plan unless it needs dates after the year 9999.
 - Laying out the rows as text and printing it, how dates are written, and the rest of what's printed: the summary, the days' headings, each job's hours, timing and reason, and the table of due dates.
+- That CHARTERS TO COVER is printed in its place, has each day's rows in turn, and is left out when it's empty.
 - That ODOMETERS TO READ is printed in its place and in the order of the due dates, is left out when it's empty, and changes nothing else in the plan.
 - All pulling of work to an earlier day. The proofs would allow a plan that never did it, and parked each bus that falls due on a closed day. The tests find no bus going overdue after a day that had room for it, in small fleets with one job each over ten days. In a busy garage that still happens now and then, and a cleverer plan might park fewer buses.
 - Which day a fold gets, and which bus goes first, including that jobs from `--started` go in the file's order.
-- That a bus is inspected before its charter, so that it can go out. With one promised bus, one-day jobs of one size and buses to spare, the tests find that it is whenever an earlier day has the hours. With folds or spread jobs, even one other bus can cost it a charter that could have been kept, as [REVIEWS.md](REVIEWS.md) shows. **So check that each charter is in its day's heading.**
+- That a bus is inspected before its charter, so that it can go out. With one promised bus, one-day jobs of one size and buses to spare, the tests find that it is whenever an earlier day has the hours. With folds or spread jobs, even one other bus can cost it a charter that could have been kept, as [REVIEWS.md](REVIEWS.md) shows.
 - Which first day a spread job is aimed at, when a fold is spread, and which jobs share that day. A lone bus's first day is compared with a plain model's. With several buses, the best day is only an aim.
 - Telling whether the morning can spare a due bus for a spread job, and which visits might turn out to be needless. So it's also only tested that the printed plan leaves no hours free on a spread job's first day.
 - That without `--charters`, `--started` or a `max_days` above 1, the earlier cases print as they did.

@@ -248,6 +248,25 @@ fn buses_to_park(boards: [Board]) -> Text {
   "BUSES TO PARK\n" + if rows.is_empty() { "  none\n" } else { indented_table(rows) }
 }
 
+// The rows for the buses that have a charter on the board's day, and don't go out.
+fn cover_rows(board: Board) -> List<List<Text>> {
+  // These are just the charters that the day's heading leaves out.
+  spec missing = range_list(0, board.buses.size)
+    .filter(i => board.duties[i] is not :service and board.buses[i].charters.has(board.day))
+  claim result.size == missing.size and every at, row in result {
+    row == [board.buses[missing[at]].name, weekday_text(board.day)]
+  }
+
+  var rows = List<List<Text>>()
+  for i, bus in board.buses {
+    if board.duties[i] is not :service and bus.charters.has(board.day) {
+      rows.push([bus.name, weekday_text(board.day)])
+    }
+  }
+
+  rows
+}
+
 // A reading is old if it's dated more than this many days before the plan's first day.
 const max_reading_age = 31
 
@@ -302,6 +321,11 @@ pub fn render(boards: [Board], books: [Logbook]) -> Text {
   require boards.size > 0
 
   var sections: List<Text> = [summary(boards), buses_to_park(boards)]
+  to_cover = boards.flat_map(cover_rows)
+  if not to_cover.is_empty() {
+    sections.push("CHARTERS TO COVER\n" + indented_table(to_cover))
+  }
+
   to_read = odometer_rows(books, boards[0].day)
   if not to_read.is_empty() {
     sections.push("ODOMETERS TO READ\n" + indented_table(to_read))
