@@ -1,7 +1,7 @@
 // These tests run the real main on a simulated machine.
 import time { Date }
 import server/scenarios { CommandResult, run_command, start_command, write_file }
-import ./helpers { example_json }
+import ./helpers { date, example_json }
 
 const history: [u8] = embed "../example/history.csv"
 const odometer: [u8] = embed "../example/odometer.csv"
@@ -1121,13 +1121,14 @@ fn charter_garage(more: Str = "", pit_hours: Int = 8) -> Text {
     """
 }
 
-// Plans from Monday 2027-01-11, with these rows in the three CSV files.
+// Plans with these rows in the three CSV files. It starts on a Monday by default.
 fn run_with_charters(
   setup: Str,
   services: Str,
   readings: Str,
   rows: Str,
   days: Int,
+  start: Str = "2027-01-11",
 ) -> CommandResult {
   var run = CommandResult {}
   with_example(() => {
@@ -1135,9 +1136,7 @@ fn run_with_charters(
     write_file("history", "bus,date,inspection,odometer\n{services}")
     write_file("odometer", "bus,date,odometer\n{readings}")
     write_file("charters", "bus,date\n{rows}")
-    run = run_command(
-      "garage history odometer --start 2027-01-11 --days {days} --charters charters"
-    )
+    run = run_command("garage history odometer --start {start} --days {days} --charters charters")
   })
 
   run
@@ -1493,4 +1492,125 @@ test "each charter whose bus doesn't go out is listed, by date and then by bus" 
 
       """
   })
+}
+
+// Charters for bus 1 on these days of the week, from Monday 2027-03-01 to `last`. Monday is 0.
+fn regular_charters(weekdays: [Int], last: Str) -> Text {
+  var rows = ""
+  for count, each in date("2027-03-01").through(date(last)) {
+    if weekdays.has(count % 7) { rows.add("1,{each}\n") }
+  }
+
+  rows
+}
+
+test "a bus that's listed every weekday misses one date for its small" with scenarios {
+  setup = spare_garage()
+  services = "1,2027-01-03,large,0"
+  readings = "1,2027-03-01,0"
+  rows = regular_charters([0, 1, 2, 3, 4], last: "2027-04-29")
+  run = run_with_charters(setup, services, readings, rows, days: 8, start: "2027-03-01")
+  expect run.exit_code == 0 and run.stderr == ""
+  expect run.stdout == """
+    PIT PLAN, Mon 2027-03-01 to Mon 2027-03-08
+      1 bus, 1 inspection, 0 short mornings
+
+    BUSES TO PARK
+      none
+
+    CHARTERS TO COVER
+      1  Thu 2027-03-04
+
+    DAILY LIST
+    Mon 2027-03-01  pit 0 of 8 h, 1 ready for 0 needed, on charter: 1
+    Tue 2027-03-02  pit 0 of 8 h, 1 ready for 0 needed, on charter: 1
+    Wed 2027-03-03  pit 0 of 8 h, 1 ready for 0 needed, on charter: 1
+    Thu 2027-03-04  pit 2 of 8 h, 0 ready for 0 needed
+      1  small  2 h  OVERDUE  small due 2027-03-03 by months
+    Fri 2027-03-05  pit 0 of 8 h, 1 ready for 0 needed, on charter: 1
+    Sat 2027-03-06  pit closed, 1 ready for 0 needed
+    Sun 2027-03-07  pit closed, 1 ready for 0 needed
+    Mon 2027-03-08  pit 0 of 8 h, 1 ready for 0 needed, on charter: 1
+
+    DUE DATES
+      bus  miles a day  small                 medium                large
+      1             10  2027-03-03 by months  2027-07-03 by months  2028-01-03 by months
+
+    """
+}
+
+test "a bus that's listed every Wednesday misses one for its five-day large" with scenarios {
+  setup = spare_garage(`"hours": 40, "max_days": 7`)
+  services = "1,2026-03-04,large,0\n1,2027-02-20,medium,0"
+  readings = "1,2027-03-01,0"
+  rows = regular_charters([2], last: "2027-08-25")
+  run = run_with_charters(setup, services, readings, rows, days: 17, start: "2027-03-01")
+  expect run.exit_code == 0 and run.stderr == ""
+  expect run.stdout == """
+    PIT PLAN, Mon 2027-03-01 to Wed 2027-03-17
+      1 bus, 1 inspection, 0 short mornings
+
+    BUSES TO PARK
+      none
+
+    CHARTERS TO COVER
+      1  Wed 2027-03-10
+
+    DAILY LIST
+    Mon 2027-03-01  pit 0 of 8 h, 1 ready for 0 needed
+    Tue 2027-03-02  pit 0 of 8 h, 1 ready for 0 needed
+    Wed 2027-03-03  pit 0 of 8 h, 1 ready for 0 needed, on charter: 1
+    Thu 2027-03-04  pit 0 of 8 h, 1 ready for 0 needed
+    Fri 2027-03-05  pit 8 of 8 h, 0 ready for 0 needed
+      1  large  8 h, 32 to go  OVERDUE  large due 2027-03-04 by months
+    Sat 2027-03-06  pit closed, 0 ready for 0 needed
+      1  large  0 h, 32 to go  continued
+    Sun 2027-03-07  pit closed, 0 ready for 0 needed
+      1  large  0 h, 32 to go  continued
+    Mon 2027-03-08  pit 8 of 8 h, 0 ready for 0 needed
+      1  large  8 h, 24 to go  continued
+    Tue 2027-03-09  pit 8 of 8 h, 0 ready for 0 needed
+      1  large  8 h, 16 to go  continued
+    Wed 2027-03-10  pit 8 of 8 h, 0 ready for 0 needed
+      1  large  8 h, 8 to go  continued
+    Thu 2027-03-11  pit 8 of 8 h, 0 ready for 0 needed
+      1  large  8 h  continued
+    Fri 2027-03-12  pit 0 of 8 h, 1 ready for 0 needed
+    Sat 2027-03-13  pit closed, 1 ready for 0 needed
+    Sun 2027-03-14  pit closed, 1 ready for 0 needed
+    Mon 2027-03-15  pit 0 of 8 h, 1 ready for 0 needed
+    Tue 2027-03-16  pit 0 of 8 h, 1 ready for 0 needed
+    Wed 2027-03-17  pit 0 of 8 h, 1 ready for 0 needed, on charter: 1
+
+    DUE DATES
+      bus  miles a day  small                 medium                large
+      1             10  2027-04-20 by months  2027-08-20 by months  2027-03-04 by months
+
+    """
+}
+
+test "an overdue bus's fold doesn't cost it a charter" with scenarios {
+  setup = spare_garage(`"hours": 16, "max_days": 3`)
+  services = "1,2026-03-12,large,0\n1,2026-12-28,medium,0"
+  readings = "1,2027-03-01,0"
+  rows = "1,2027-03-02"
+  run = run_with_charters(setup, services, readings, rows, days: 2, start: "2027-03-01")
+  expect run.exit_code == 0 and run.stderr == ""
+  expect run.stdout == """
+    PIT PLAN, Mon 2027-03-01 to Tue 2027-03-02
+      1 bus, 1 inspection, 0 short mornings
+
+    BUSES TO PARK
+      none
+
+    DAILY LIST
+    Mon 2027-03-01  pit 2 of 8 h, 0 ready for 0 needed
+      1  small  2 h  OVERDUE  small due 2027-02-28 by months
+    Tue 2027-03-02  pit 0 of 8 h, 1 ready for 0 needed, on charter: 1
+
+    DUE DATES
+      bus  miles a day  small                 medium                large
+      1             10  2027-02-28 by months  2027-06-28 by months  2027-03-12 by months
+
+    """
 }
