@@ -590,3 +590,46 @@ test "leaving out needless visits never leaves hours that a spread job should ha
     expect plan(setup, buses, calendar[..days + margin(setup)], days) == boards[..days]
   }
 }
+
+// Up to 8 pit hours on each day, and 8 on most.
+fn uneven_days(edit rng: random.Rng) -> List<Day> {
+  days_of(List.filled_by(45, _ => Hours.units(200 * min(rng.below(8), 4))))
+}
+
+// The last day of the soonest job of these hours that has the pit to itself from `from` on. Its bus
+// may only be in on a charter's day if it's overdue on the job's first.
+fn soonest_end(bus: Bus, hours: Hours, max_days: Int, calendar: [Day], from: Int = 0) -> Int {
+  for first in max(from, bus.due() - 7)..calendar.size {
+    if calendar[first].shift.pit_hours == 0 { continue }
+    var left = hours
+    for day in calendar[first..].first_items(max_days) {
+      if first <= bus.due() and bus.charters.has(day.number) { break }
+      left -= day.shift.pit_hours
+      if left <= 0 { return day.number }
+    }
+  }
+
+  calendar.size
+}
+
+test "an overdue bus misses just the charters that come before its job could be done" (seed: u32) {
+  var rng = random.new(seed)
+  for _ in 0..10 {
+    max_days = 2 + rng.below(4)
+    calendar = uneven_days(edit rng)
+    charters = List.filled_by(1 + rng.below(8), _ => DayNumber(rng.below(9)))
+
+    // Either it needs its large, or that could be folded in. The others could share its first day.
+    needs_large = rng.below(2) == 0
+    bus = with_charters(bus_due(-5, large: if needs_large { -5 } else { 12 }), charters)
+    others = List.filled_by(rng.below(4), _ => bus_due(rng.below(3) - 1))
+    boards = plan(long_garage(max_days), [bus] + others, calendar, 9)
+    end = if needs_large {
+      soonest_end(bus, 16, max_days, calendar)
+    } else {
+      soonest_end(bus, 2, 1, calendar)
+    }
+
+    for day in charters { expect (boards[day].duties[0] is :service) == (day > end) }
+  }
+}
