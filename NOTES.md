@@ -1,7 +1,7 @@
 # Notes
 
 ## Open questions
-1. May an overdue bus use the pit on the date of a charter that it will miss anyway? For now it may not, as the ticket says. So one that's listed for several days running stays parked for them all, unless a row is taken out.
+None.
 
 ## Rules that must always hold
 1. No bus is planned for service past a projected limit, by months or by miles.
@@ -16,7 +16,7 @@
 10. Once a job has begun, its bus doesn't run, and has no due date reset, until exactly the job's hours have been worked. Its size never changes.
 11. A job that the plan begins ends within its `max_days`, even if that's after the plan's last day.
 12. Without `--started` or a `max_days` above 1, every plan prints as it did before there were spread jobs.
-13. The plan never begins a job that takes a bus away from a charter: none of the job's days, even a closed one, is a date that's listed for its bus.
+13. The plan never begins a job that falls on a date that's listed for its bus, even a closed one, unless the bus is already overdue on the job's first day.
 14. A listed bus goes out on its date, unless rule 1 or 10 forbids it.
 15. Without `--charters`, or with no rows in it, every plan prints as it did before there were charters.
 16. Each charter on the plan's days is either in its day's heading or under CHARTERS TO COVER, and never both.
@@ -29,8 +29,8 @@
 - A spread job is in time if it begins by the due date. `pull_days`, folds and needless visits go by its first day, and due dates are reset from its last.
 - A spread job is aimed at a first day in time for which every morning of the job can spare the bus: the one with the fewest days off the road, and then the latest. Other jobs are pulled ahead of the days that it will fill. It may still be moved off that day, if that keeps another job in time or keeps it shorter. One that's due today doesn't give way to one that's due later.
 - If there's no such first day, a job that the bus needs still begins in time where the only short mornings are after its due date, since it would be parked on those anyway.
-- A bus that's in time drops a spread fold that would cost a short morning, and an overdue bus keeps it.
-- Jobs that can't wait share the first day of an overdue bus's spread job, even if they're behind it in turn, so long as it still ends within `max_days` and before its bus's next charter.
+- A bus that's in time drops a spread fold that would cost a short morning, and an overdue bus keeps it. Neither keeps one that would cost it a charter.
+- Jobs that can't wait share the first day of an overdue bus's spread job, even if they're behind it in turn, so long as it still ends within `max_days` and before any charter that its bus could have kept.
 - A visit that might turn out to be needless never shares a spread job's first day, since leaving it out would free hours that the job should have taken. That's an early visit that leaves its bus due again within `pull_days` of its present due date, when the pit will have hours again by that date, on a day with no charter for it. The visit waits. If it's itself the end of a spread job, the new one waits.
 - A larger inspection may take fewer hours than a smaller one, since some garages send most of it out.
 - A bus with no large inspection on record is parked until it has had one. For a new bus, record its delivery as a large inspection.

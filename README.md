@@ -67,7 +67,7 @@ Then name that file:
 
     out/pit-planner garage.json history.csv odometer.csv --charters charters.csv
 
-For that bus alone, the date is no day for the pit. Its job is pulled earlier, within `pull_days`, or else goes in afterward, and a spread job never runs into the date. The bus keeps its usual pace and counts as ready, so include charters in `buses_needed`. The day's heading names it:
+For that bus alone, the date is no day for the pit while the bus is in time. Its job is pulled earlier, within `pull_days`, or else goes in afterward, and a spread job doesn't run into the date. Once the bus is overdue it can't run anyway, so its job may fall on listed dates. The bus keeps its usual pace and counts as ready, so include charters in `buses_needed`. The day's heading names it:
 
     Wed 2027-01-13  pit 2 of 8 h, 1 ready for 1 needed
       101  small  2 h  1 day early  small due 2027-01-14 by months
@@ -103,14 +103,14 @@ The proofs start from the files once they've been parsed, and end at the rows of
 - Once a job has begun, its bus doesn't run, and has no due date reset, until exactly the job's hours have been worked. Its size never changes.
 - A job that the plan begins ends within its `max_days`. If the plan ends first, the days after it have the hours for that. It gets some hours on its first day, and all that it can use on each later one.
 - On each day of a job that the plan begins, if its bus could have run, the morning has all the buses that it needs.
-- No job that the plan begins has its bus in the pit on a charter's date. A listed bus goes out on that date, unless it's past a due date or still on its job from `--started`. That doesn't prove that a charter is kept, since the plan itself may leave the bus overdue.
+- No job that the plan begins has its bus in the pit on a charter's date, unless the bus was overdue on the job's first day. A listed bus goes out on that date, unless it's past a due date or still on its job from `--started`. That doesn't prove that a charter is kept, since the plan itself may leave the bus overdue.
 - No bus goes in more than `pull_days` before its earliest due date, or for an inspection that's due more than `pull_days` and `fold_days` together away. A visit covers all that's due by its first day.
-- A bus that's due or overdue goes in, unless the pit lacks the hours for its whole job, the morning can't spare it or it has a charter that day.
+- A bus that's due or overdue goes in, unless the pit lacks the hours for its whole job, the morning can't spare it or it goes out on charter that day.
 - No visit is needless: none that the plan begins is followed by another that includes it, and begins on or before the earliest due date that the bus had before the first.
 - The plan is made in two passes. The first books the visits, and the second leaves out the needless ones and no others. That parks no bus, since its next visit does the job in time. The hours and the spare bus that this frees aren't given to another job, so a due bus can wait on a day that shows room for it.
 - In the first pass, a visit also does each inspection that's due within `fold_days`, if the day's free hours allow and no spread job begins that day. A medium may be left for the large's own visit.
 - In the first pass, jobs from `--started` get the pit before all others, and a spread job leaves no hours free on its first day. The second pass changes no job's hours.
-- In the first pass, no hours are left free if a due or overdue bus could begin a spread job with them. It can't if the morning can't spare it, if the job would run into its charter, or if one of the day's visits might turn out to be needless.
+- In the first pass, no hours are left free if a due or overdue bus could begin a spread job with them. It can't if the morning can't spare it, if it's in time and the job would run into its charter, or if one of the day's visits might turn out to be needless.
 - Given the same buses, a day's duties and due dates are the same however many days are asked for. So the two rules on needless visits also hold when the later visit is after the plan's last day.
 - Planning never panics, once it has the buses and the calendar.
 

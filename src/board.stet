@@ -67,9 +67,9 @@ pub type Board {
       and if duty is :continued(work) { is_later_day(work, @buses[i]) }
   }
 
-  // No job begins on the day of its bus's charter.
+  // No job begins on the day of its bus's charter, unless the bus is overdue.
   claim every i, duty in @duties {
-    if duty is :pit(_) { not @buses[i].charters.has(@day) }
+    if duty is :pit(_) and is_within_limits(@buses[i], @day) { not @buses[i].charters.has(@day) }
   }
 
   // Booked hours never exceed the day's pit hours.
@@ -110,13 +110,13 @@ pub fn Board.hours_open_to(self, bus: Size) -> Hours {
   @shift.pit_hours - (@booked - @duties[bus].hours())
 }
 
-// Whether the bus at this position has no job or charter today, and the morning could do without
+// Whether the bus at this position has no job today, and neither the morning nor a charter needs
 // it.
 pub fn Board.can_spare(self, bus: Size) -> Bool {
   require bus < @duties.size
 
   (@duties[bus] is :parked or (@duties[bus] is :service and @ready > @shift.buses_needed))
-    and not @buses[bus].charters.has(@day)
+    and not @buses[bus].is_held_for_charter(@day)
 }
 
 // Gives `hours` to the job that the bus at this position has under way, in place of any that it
@@ -140,11 +140,11 @@ pub fn Board.begin(edit self, bus: Size, level: Level, hours: Hours) -> Bool {
   require bus < @duties.size, 0 < hours <= @inspections.at(level).hours
 
   // It's refused only for lack of hours, or of a spare bus, or if the bus has a job under way or a
-  // charter.
+  // charter that it can keep.
   claim result
     == (hours <= (old self).hours_open_to(bus)
       and @buses[bus].job is none
-      and not @buses[bus].charters.has(@day)
+      and not (@buses[bus].charters.has(@day) and is_within_limits(@buses[bus], @day))
       and ((old @duties)[bus] is not :service or old @ready > @shift.buses_needed))
   claim every i, duty in @duties {
     if result and i == bus {
@@ -155,7 +155,7 @@ pub fn Board.begin(edit self, bus: Size, level: Level, hours: Hours) -> Bool {
   }
 
   if hours > @hours_open_to(bus) or @duties[bus] is :continued(_) { return false }
-  if @buses[bus].charters.has(@day) { return false }
+  if @buses[bus].is_held_for_charter(@day) { return false }
   if @duties[bus] is :service {
     if @ready <= @shift.buses_needed { return false }
     @ready -= 1

@@ -45,9 +45,10 @@ test "a bus with a job under way is neither running nor parked, and can't begin 
   ]
 }
 
-test "a bus with a charter gets no job, and still doesn't run past a limit" {
+test "a bus with a charter gets no job, unless it's past a limit and can't run" {
   buses = [with_charters(bus_due(10), [10]), with_charters(bus_due(9), [10])]
   var board = board_of(buses + [with_charters(bus_due(10), [9, 11])], 0)
-  expect not board.book(0, :small) and not board.book(1, :small) and board.book(2, :small)
-  expect board.duties == [:service, :parked, whole(:small)] and board.ready == 1
+  expect board.duties == [:service, :parked, :service]
+  expect not board.book(0, :small) and board.book(1, :small) and board.book(2, :small)
+  expect board.duties == [:service, whole(:small), whole(:small)] and board.ready == 1
 }

@@ -88,7 +88,8 @@ fn rooms_after_under_way(buses: [Bus], ahead: [Day]) -> List<Room> {
 }
 
 // The days that an inspection would last, if it began with the hours that are free on `first`.
-// After that it would come before every other bus. None of them may be a charter's.
+// After that it would come before every other bus. None of them may be a charter's, unless the bus
+// is overdue by the first.
 fn slot_from(
   garage: Garage,
   rooms: [Room],
@@ -103,14 +104,16 @@ fn slot_from(
     slot.level == level and slot.first == first and slot.last < rooms.size
   }
 
-  if job.charters.has(ahead[first].number) { return none }
+  is_in_time = first <= job.due
+  if is_in_time and job.charters.has(ahead[first].number) { return none }
   hours = rooms[first].hours
   if hours >= garage.hours_for(level) {
     return Slot { level, first, last: first, first_hours: garage.hours_for(level) }
   }
 
   if hours == 0 { return none }
-  later = job.charters.until_next(spread.later_days(garage, level, ahead[first..]))
+  allowed = spread.later_days(garage, level, ahead[first..])
+  later = if is_in_time { job.charters.until_next(allowed) } else { allowed }
   Slot {
     level,
     first,
@@ -389,6 +392,15 @@ fn takes_needed_spare(rooms: [Room], ahead: [Day], slot: Slot) -> Bool {
   rooms[slot.last].spare_buses == 0 and rooms[slot.last].hours < ahead[slot.last].shift.pit_hours
 }
 
+// Whether the fold would keep its bus in for a charter that's after the job's `own` slot.
+fn costs_charter(job: Job, own: Slot?, fold: Slot, ahead: [Day]) -> Bool {
+  proved require fold.last < ahead.size
+
+  own is some(slot)
+    and slot.last < fold.last
+    and ahead[slot.last + 1..=fold.last].any(day => job.charters.has(day.number))
+}
+
 // Gives overdue buses their folds today, in turn, with hours that no other job in the draft needs.
 fn fold_overdue(garage: Garage, take draft: Draft, jobs: [Job], ahead: [Day]) -> Draft {
   proved require is_draft_of(draft, jobs, ahead), ahead.size > 0
@@ -409,6 +421,7 @@ fn fold_overdue(garage: Garage, take draft: Draft, jobs: [Job], ahead: [Day]) ->
       slot = slot_from(garage, rooms, ahead, job, level, 0) else continue
       if not is_clear(garage, rooms, ahead, slot) { continue }
       if slot.is_spread() and takes_needed_spare(rooms, ahead, slot) { continue }
+      if costs_charter(job, draft.slots[i], slot, ahead) { continue }
       reserve(garage, edit rooms, ahead, slot)
       draft.rooms = rooms
       draft.slots[i] = slot
@@ -420,25 +433,28 @@ fn fold_overdue(garage: Garage, take draft: Draft, jobs: [Job], ahead: [Day]) ->
   draft
 }
 
-// The bus's first charter after its due date, if the draft has no room for its job between today
-// and then. `own` is the job's slot. A day that's out of sight may have room.
+// The first charter that the job would keep if it began today, in the slot `soonest`, unless the
+// draft has room for it on a later day before then. `own` is its slot in the draft. A day that's
+// out of sight may have room.
 fn charter_at_stake(
   garage: Garage,
   rooms: [Room],
   ahead: [Day],
   job: Job,
   own: Slot?,
+  soonest: Slot,
 ) -> DayNumber? {
-  proved require rooms.size == ahead.size > 0, job.due < ahead.size
+  proved require rooms.size == ahead.size > soonest.last, job.due < ahead.size
   claim never panics
 
   today = ahead[0].number
-  charter = try job.charters.first_after(today + max(job.due, 0))
+  charter = try job.charters.first_after(today + max(job.due, soonest.last))
   days_left = charter - today
   if days_left > ahead.size { return none }
   if own is some(slot) and slot.first > 0 and slot.last < days_left { return none }
   for day in 1..days_left {
-    if essential_slot(garage, rooms, ahead, job, day) is not none { return none }
+    slot = essential_slot(garage, rooms, ahead, job, day) else continue
+    if slot.last < days_left { return none }
   }
 
   charter
@@ -461,9 +477,9 @@ fn for_charters(
   var is_spreading = false
   for i, job in jobs {
     if job.due > garage.pull_days { break }
-    charter = charter_at_stake(garage, draft.rooms, ahead, job, draft.slots[i]) else continue
-    draft.at_stake[job.bus] = charter
     slot = essential_slot(garage, open, ahead, job, 0) else continue
+    charter = charter_at_stake(garage, draft.rooms, ahead, job, draft.slots[i], slot) else continue
+    draft.at_stake[job.bus] = charter
     if is_spreading or not slot.is_spread() { continue }
     for edit each in draft.slots {
       if each is some(other) and other.is_spread_from_today() { each = none }

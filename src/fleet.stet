@@ -58,6 +58,12 @@ pub fn Bus.due(self) -> DayNumber {
   min(@limits.small.last_day, min(@limits.medium.last_day, @limits.large.last_day))
 }
 
+// Whether a charter keeps the bus out of the pit on this day. An overdue one couldn't go out
+// anyway.
+pub fn Bus.is_held_for_charter(self, day: DayNumber) -> Bool {
+  day <= @due() and @charters.has(day)
+}
+
 // The smallest inspection that resets everything that's due by `day`.
 pub fn Bus.level_due_by(self, day: Int) -> Level {
   claim every level: Level {

@@ -116,12 +116,12 @@ spec fn books_nothing_early(board: Board, garage: Garage) -> Bool {
 }
 
 // Whether the pit's free hours are too few to give the bus this inspection in place of any that it
-// has, or the morning can't spare it, or it has a charter.
+// has, or the morning can't spare it, or it goes out on charter.
 spec fn lacks_room(board: Board, bus: Int, level: Level) -> Bool {
   others = board.booked - board.duties[bus].hours()
   others + board.inspections.at(level).hours > board.shift.pit_hours
     or (board.duties[bus] is :service and board.ready <= board.shift.buses_needed)
-    or board.buses[bus].charters.has(board.day)
+    or (board.duties[bus] is :service and board.buses[bus].charters.has(board.day))
 }
 
 // Whether there's no room for what the bus needs.
@@ -175,8 +175,8 @@ pub spec fn serves_jobs_under_way(board: Board) -> Bool {
 }
 
 // Whether a job that the board begins and doesn't finish is the only one left, has all the free
-// hours, can be done within its `max_days` and before its bus's next charter, and leaves no morning
-// short before its bus is due.
+// hours, can be done within its `max_days`, and leaves no morning short before its bus is due. It
+// also has to end before the bus's next charter, unless the bus is overdue.
 spec fn spreads_soundly(board: Board, garage: Garage, ahead: [Day]) -> Bool {
   ahead.size > 0 and every i, duty in board.duties {
     if duty is :pit(work) and work.left > 0 {
@@ -184,7 +184,8 @@ spec fn spreads_soundly(board: Board, garage: Garage, ahead: [Day]) -> Bool {
       board.booked == board.shift.pit_hours
         and (every j, other in board.duties { j == i or not is_unfinished(other) })
         and work.left.units <= spread.hours_in(later)
-        and spread.keeps_charters(board.buses[i], work.left.units, later)
+        and (board.buses[i].due() < board.day
+          or spread.keeps_charters(board.buses[i], work.left.units, later))
         and every tomorrow: List<Bus> {
           if follows(board, ahead[0], garage, tomorrow) {
             spread.are_enough(tomorrow, board.buses[i].due(), work.left, board.day + 1, later)
@@ -260,7 +261,7 @@ fn with_spread(garage: Garage, take board: Board, job: Spread, ahead: [Day]) -> 
 
   hours = board.hours_open_to(job.bus)
   if not spread.fits(garage, board, job.level, hours, ahead) { return none }
-  if not spread.ends_before_charter(garage, board.buses[job.bus], job.level, hours, ahead) {
+  if not spread.charters_allow(garage, board.buses[job.bus], job.level, hours, ahead) {
     return none
   }
 
@@ -278,10 +279,13 @@ fn with_spread(garage: Garage, take board: Board, job: Spread, ahead: [Day]) -> 
   }
 }
 
-// Whether this inspection, if it began with the day's free hours, would run into a charter.
+// Whether the bus is in time, and this inspection would run into its charter if it began with the
+// day's free hours.
 spec fn meets_charter(board: Board, bus: Bus, level: Level, garage: Garage, ahead: [Day]) -> Bool {
   left = garage.hours_for(level).units - (board.shift.pit_hours.units - board.booked.units)
-  ahead.size > 0 and not spread.keeps_charters(bus, left, spread.later_days(garage, level, ahead))
+  ahead.size > 0
+    and board.day <= bus.due()
+    and not spread.keeps_charters(bus, left, spread.later_days(garage, level, ahead))
 }
 
 // Whether no bus that's due or overdue is left out, if its job could be spread from the free hours.
@@ -332,7 +336,7 @@ fn spread_what_is_due(garage: Garage, edit board: Board, ahead: [Day]) {
     if bus.due() <= board.day
         and board.can_spare(at)
         and fitting.at(level)
-        and spread.ends_before_charter(garage, bus, level, free, ahead) {
+        and spread.charters_allow(garage, bus, level, free, ahead) {
       waiting.push(Request { bus: at, level })
     }
   }
@@ -498,7 +502,7 @@ spec fn has_room(duties: [Duty], garage: Garage, buses: [Bus], day: Day) -> Bool
     match duty {
       :service => could_run and buses[i].job is none
       :pit(work) => buses[i].job is none
-        and not buses[i].charters.has(day.number)
+        and not (could_run and buses[i].charters.has(day.number))
         and board.is_first_day(work, garage.inspections)
         and (not could_run or duties.count(each => each is :service) >= day.shift.buses_needed)
       :continued(work) => buses[i].job is none or board.is_later_day(work, buses[i])
@@ -676,14 +680,18 @@ pub spec fn is_still_on_started_job(boards: [Board], bus: Int, m: Int) -> Bool {
   every day in 0..m + 1 { boards[day].duties[bus] is :continued(_) }
 }
 
-// Whether the bus goes out on day `m`, or is only kept in by a limit or by a job that the plan
-// didn't begin.
+spec fn is_overdue(boards: [Board], bus: Int, k: Int) -> Bool {
+  not board.is_within_limits(boards[k].buses[bus], boards[k].day)
+}
+
+// Whether the bus goes out on day `m`, or is only kept in by a limit, by a job that began when it
+// was already past one, or by a job that the plan didn't begin.
 pub spec fn goes_out_if_it_can(boards: [Board], bus: Int, m: Int) -> Bool {
   match boards[m].duties[bus] {
     :service => true
-    :parked => not board.is_within_limits(boards[m].buses[bus], boards[m].day)
-    :pit(_) => false
+    :parked | :pit(_) => is_overdue(boards, bus, m)
     :continued(_) => is_still_on_started_job(boards, bus, m)
+      or any k in 0..m { runs_into(boards, bus, k, m) and is_overdue(boards, bus, k) }
   }
 }
 
@@ -734,7 +742,7 @@ pub fn plan(garage: Garage, buses: [Bus], calendar: [Day], days: Size) -> List<B
     }
   }
 
-  // The plan never begins a job that takes a bus away from a charter.
+  // The plan never begins a job that falls on a listed date, unless that bus is already overdue.
   claim every m, board in result {
     every i, bus in buses {
       board.buses[i].charters == bus.charters

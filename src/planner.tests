@@ -308,8 +308,9 @@ test "a job is pulled ahead of its bus's charters, or else goes in after them" {
 }
 
 test "a charter doesn't send out a bus that's overdue, or in the middle of a job" {
-  expect planned([with_charters(bus_due(-1), [0, 2])], days_of([8; 3])) == "pS."
-  expect planned([with_charters(bus_due(0), [0, 1])], days_of([8; 3])) == ".pS"
+  expect planned([with_charters(bus_due(-1), [0, 2])], days_of([8; 3])) == "S.."
+  expect planned([with_charters(bus_due(-1), [0, 2])], days_of([0, 8, 8])) == "pS."
+  expect planned([with_charters(bus_due(0), [0, 1])], days_of([8; 3])) == ".S."
   started = with_job(bus_due(50), :large, 9)
   expect planned([with_charters(started, [0, 1, 2])], days_of([8; 3])) == "--."
 }
@@ -319,13 +320,13 @@ test "a medium isn't left for a large whose only day is a charter's" {
   expect planned([bus], days_of([6, 0, 8, 0])) == "M..."
 }
 
-test "a spread job doesn't run into a charter, even on a closed day" {
+test "a spread job doesn't run into a charter, even on a closed day, unless its bus is overdue" {
   calendar = days_of([8, 8, 0, 8, 8, 8])
   due = with_charters(bus_due(50, large: 1), [2])
   expect planned_in(long_garage(3), [due], calendar) == "L-...."
   expect planned_in(long_garage(3, pull_days: 0), [due], calendar) == "..pL-."
   expect planned_in(long_garage(3), [with_charters(bus_due(50, large: -1), [1])], calendar)
-    == "pppL-."
+    == "L-...."
 }
 
 test "a fold that would run into a charter is dropped" {
@@ -372,7 +373,7 @@ test "a spread job goes first too, if that keeps its charter" {
 }
 
 test "a charter doesn't make a morning short to get its bus inspected" {
-  expect planned([with_charters(bus_due(0), [1])], days_of([8; 3], buses_needed: 1)) == ".pS"
+  expect planned([with_charters(bus_due(0), [1])], days_of([8; 3], buses_needed: 1)) == ".S."
 }
 
 // What becomes of a tentative visit on day 0, for a bus that's due on day 2.

@@ -181,8 +181,8 @@ fn needs_then_folds(jobs: [Job]) -> List<Request> {
   needs + partials + whole_folds(jobs)
 }
 
-// The job that the draft spreads from today. Others may lengthen it up to its `max_days` or its
-// next charter if its bus can't do without it, and otherwise not at all.
+// The job that the draft spreads from today. Others may lengthen it up to its `max_days` or the
+// first charter after it if its bus can't do without it, and otherwise not at all.
 fn spread_request(
   garage: Garage,
   jobs: [Job],
@@ -204,7 +204,8 @@ fn spread_request(
     slot = drafted.slots[i] else continue
     if not slot.is_spread_from_today() { continue }
     later = if job.due <= 0 and job.sizes.is_essential(slot.level) {
-      job.charters.until_next(spread.later_days(garage, slot.level, ahead))
+      last = slot.last + job.charters.until_next(ahead[slot.last + 1..]).size
+      spread.later_days(garage, slot.level, ahead).first_items(last)
     } else {
       ahead[1..=slot.last]
     }

@@ -127,23 +127,20 @@ pub spec fn keeps_charters(bus: Bus, left: Int, days: [Day]) -> Bool {
   }
 }
 
-// Whether an inspection that begins with these hours of `ahead[0]` ends before the bus's next
-// charter.
-pub fn ends_before_charter(
-  garage: Garage,
-  bus: Bus,
-  level: Level,
-  hours: Hours,
-  ahead: [Day],
-) -> Bool {
+// Whether the bus's charters let an inspection begin with these hours of `ahead[0]`. It has to end
+// before the next one, unless the bus is overdue.
+pub fn charters_allow(garage: Garage, bus: Bus, level: Level, hours: Hours, ahead: [Day]) -> Bool {
   proved require ahead.size > 0, 0 < hours < garage.hours_for(level)
   claim never panics
-  claim result == keeps_charters(
-    bus,
-    garage.hours_for(level).units - hours.units,
-    later_days(garage, level, ahead),
-  )
+  claim result
+    == (bus.due() < ahead[0].number
+      or keeps_charters(
+        bus,
+        garage.hours_for(level).units - hours.units,
+        later_days(garage, level, ahead),
+      ))
 
+  if bus.due() < ahead[0].number { return true }
   later = later_days(garage, level, ahead)
   clear = bus.charters.until_next(later)
   clear.size == later.size or days_to_finish(garage.hours_for(level) - hours, clear) is not none

@@ -202,6 +202,7 @@ class Job:
 
     def __init__(self, level, left, deadline=None):
         self.level, self.left, self.deadline = level, left, deadline
+        self.began_overdue = False
 
 
 def shift_on(garage, day):
@@ -275,7 +276,9 @@ def replay(garage, buses, start, day_count, text, started=(), charters=()):
                 parked.add((bus.name, day))
             elif job.deadline:
                 assert not may_run or ready >= shift["buses_needed"], f"{where} is missed"
-                assert (bus.name, day) not in promised, f"{where} is taken from its charter"
+                job.began_overdue |= bus.name in new and not may_run
+                is_listed = (bus.name, day) in promised
+                assert job.began_overdue or not is_listed, f"{where} is taken from its charter"
 
             if bus.name in new:
                 later = bus.odometer + bus.pace * too_far

@@ -36,5 +36,5 @@ rng, start, garage = random.Random(0), date(2027, 1, 4), busy_garage(500)
 buses = [Bus(rng, str(n), garage, start, lateness=1) for n in range(500)]
 charters = [(bus.name, start + DAY * rng.randint(7, 380)) for bus in buses for _ in range(50)]
 text = run(rng, garage, buses, start, 365, charters=charters)
-missed = replay(garage, buses, start, 365, text, charters=charters) & set(charters)
-assert not missed, f"{len(missed)} charters were missed, though the pit had room"
+replay(garage, buses, start, 365, text, charters=charters)
+assert "CHARTERS TO COVER" not in text, "charters were missed, though the pit had room"

@@ -390,7 +390,7 @@ proof fn was_checked(
     follows(today, calendar[k], garage, tomorrow)
   require spread.hours_in(calendar[k + 1..m]) < first.left.units
   claim m - k < garage.inspections.at(first.level).max_days
-  claim not today.buses[bus].charters.has(calendar[m].number)
+  claim today.buses[bus].due() < today.day or not today.buses[bus].charters.has(calendar[m].number)
   claim if today.day + m - k <= today.buses[bus].due() {
     spread.ready_on(tomorrow, today.day + m - k) >= calendar[m].shift.buses_needed
   }
@@ -415,7 +415,8 @@ proof fn stays_sound(
   require spreads_soundly(tentative.boards[k], garage, days_ahead(garage, calendar, k))
   require runs_into(boards, bus, k, m)
   claim is_sound_on(boards, bus, k, m, garage)
-  claim not tentative.boards[k].buses[bus].charters.has(boards[m].day)
+  claim is_overdue(tentative.boards, bus, k)
+    or not tentative.boards[k].buses[bus].charters.has(boards[m].day)
 
   twins = tentative.boards
   prove every day in k..m + 1 { twins[day].duties[bus] == boards[day].duties[bus] } by {
@@ -512,7 +513,10 @@ proof fn charter_is_kept(
   require is_run(boards, garage, buses, calendar), 0 <= m < boards.size, 0 <= bus < buses.size
   require are_duties_of(tentative.duties, tentative.boards),
     is_second_pass(boards, tentative.duties)
-  require are_in_step(boards[m].buses, m, tentative.boards, garage, calendar)
+  require every k, board in boards {
+    are_in_step(board.buses, k, tentative.boards, garage, calendar)
+  }
+
   require every board in tentative.boards { serves_jobs_under_way(board) }
   require every k, board in tentative.boards {
     spreads_soundly(board, garage, days_ahead(garage, calendar, k))
@@ -525,7 +529,9 @@ proof fn charter_is_kept(
   if boards[m].duties[bus] is :continued(_) {
     job_has_a_beginning(boards, bus, m, garage, buses, calendar)
     prove every k in 0..m {
-      if runs_into(boards, bus, k, m) { not buses[bus].charters.has(boards[m].day) }
+      if runs_into(boards, bus, k, m) {
+        is_overdue(boards, bus, k) or not buses[bus].charters.has(boards[m].day)
+      }
     } by {
       stays_sound(boards, bus, k, m, tentative, garage, buses, calendar)
       charters_stay(tentative.boards, bus, k, garage, buses, calendar)
