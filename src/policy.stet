@@ -181,6 +181,87 @@ fn needs_then_folds(jobs: [Job]) -> List<Request> {
   needs + partials + whole_folds(jobs)
 }
 
+// Whether each bus that's due or overdue asks for what it needs.
+spec fn asks_for_needs(asked: [Request], garage: Garage, buses: [Bus], today: DayNumber) -> Bool {
+  every at, bus in buses {
+    if bus.job is none and bus.due() <= today {
+      any request in asked {
+        request.bus == at and is_quick(garage, bus, today, request.level)
+      }
+    }
+  }
+}
+
+// Whether a bus that asks for anything also asks for each fold, or for a quicker one that includes
+// it.
+spec fn asks_for_folds(asked: [Request], garage: Garage, buses: [Bus], ahead: [Day]) -> Bool {
+  ahead.size > 0 and every request in asked {
+    request.bus < buses.size and every fold: Level {
+      if is_worth_folding(garage, buses[request.bus], ahead, fold)
+          and not request.level.includes(fold) {
+        any other in asked {
+          other.bus == request.bus
+            and other.level.includes(fold)
+            and garage.hours_for(other.level) <= garage.hours_for(fold)
+        }
+      }
+    }
+  }
+}
+
+// Whether no bus goes on to ask for less than it has asked for already.
+spec fn never_shrinks(asked: [Request], garage: Garage) -> Bool {
+  every j, later in asked {
+    every earlier in asked[..j] {
+      if earlier.bus == later.bus {
+        later.level.includes(earlier.level)
+          and garage.hours_for(earlier.level) <= garage.hours_for(later.level)
+      }
+    }
+  }
+}
+
+// The jobs that can't wait, with those for charters first, and the ones that would otherwise add to
+// a crowd.
+fn triage(garage: Garage, jobs: [Job], drafted: Draft) -> (List<Job>, List<Job>) {
+  proved require drafted.slots.size == jobs.size
+  proved require every j, later in jobs {
+    every i in 0..j { jobs[i].due <= later.due and jobs[i].bus != later.bus }
+  }
+
+  claim every job in result.0 { jobs.has(job) and job.due <= garage.pull_days }
+  claim every job in result.1 { jobs.has(job) and job.due <= garage.pull_days }
+  claim every job in result.0 {
+    every other in result.1 { job.bus != other.bus }
+  }
+
+  claim every job in jobs {
+    if job.due <= 0 { result.0.has(job) }
+  }
+
+  var urgent = List<Job>(), relief = List<Job>()
+  for i, job in jobs {
+    invariant every each in urgent + relief { jobs[..i].has(each) and each.due <= garage.pull_days }
+    invariant every each in urgent {
+      every other in relief { each.bus != other.bus }
+    }
+
+    invariant every done in jobs[..i] {
+      if done.due <= 0 { urgent.has(done) }
+    }
+
+    if job.due > garage.pull_days { break }
+    day = drafted.slots[i]?.first else 0
+    if job.due <= 0 or day == 0 {
+      urgent.push(job)
+    } else if drafted.is_overfull or day <= drafted.crowded_until {
+      relief.push(job)
+    }
+  }
+
+  (urgent.sorted_by(job => Int(drafted.at_stake.get(job.bus) else Int.max_value())), relief)
+}
+
 // The job that the draft spreads from today. Others may lengthen it up to its `max_days` or the
 // first charter after it if its bus can't do without it, and otherwise not at all.
 fn spread_request(
@@ -227,74 +308,27 @@ pub fn requests(garage: Garage, buses: [Bus], ahead: [Day]) -> Requests {
   }
 
   claim if result.spread is some(job) { is_fair(job, garage, buses, ahead[0].number) }
-
-  // Each bus that's due or overdue asks for what it needs, and none goes on to ask for less.
-  claim every at, bus in buses {
-    if bus.job is none and bus.due() <= ahead[0].number {
-      any request in result.whole {
-        request.bus == at and is_quick(garage, bus, ahead[0].number, request.level)
-      }
-    }
-  }
-
-  claim every j, later in result.whole {
-    every earlier in result.whole[..j] {
-      if earlier.bus == later.bus {
-        later.level.includes(earlier.level)
-          and garage.hours_for(earlier.level) <= garage.hours_for(later.level)
-      }
-    }
-  }
-
-  // A bus that asks for anything also asks for each fold, or for a quicker one that includes it.
-  claim every request in result.whole {
-    every fold: Level {
-      if is_worth_folding(garage, buses[request.bus], ahead, fold)
-          and not request.level.includes(fold) {
-        any other in result.whole {
-          other.bus == request.bus
-            and other.level.includes(fold)
-            and garage.hours_for(other.level) <= garage.hours_for(fold)
-        }
-      }
-    }
-  }
+  claim asks_for_needs(result.whole, garage, buses, ahead[0].number)
+  claim never_shrinks(result.whole, garage)
+  claim asks_for_folds(result.whole, garage, buses, ahead)
 
   jobs = next_jobs(garage, buses, ahead)
   drafted = drafting.draft(garage, buses, jobs, ahead)
 
-  var urgent = List<Job>(), relief = List<Job>()
-  for i, job in jobs {
-    invariant every each in urgent + relief {
-      is_job(each, garage, buses, ahead) and each.due <= garage.pull_days
-    }
-
-    invariant every each in urgent + relief {
-      every later in jobs[i..] { each.bus != later.bus }
-    }
-
-    invariant every each in urgent {
-      every other in relief { each.bus != other.bus }
-    }
-
-    invariant every done in jobs[..i] {
-      if done.due <= 0 { urgent.has(done) }
-    }
-
-    if job.due > garage.pull_days { break }
-    day = drafted.slots[i]?.first else 0
-    if job.due <= 0 or day == 0 {
-      urgent.push(job)
-    } else if drafted.is_overfull or day <= drafted.crowded_until {
-      relief.push(job)
-    }
+  (urgent, relief) = triage(garage, jobs, drafted)
+  prove every job in urgent + relief {
+    is_job(job, garage, buses, ahead) and job.due <= garage.pull_days
   }
 
-  // Buses with a charter at stake go first, the soonest charter first.
-  urgent.sort_by(job => Int(drafted.at_stake.get(job.bus) else Int.max_value()))
   first = needs_then_folds(urgent)
-  Requests {
-    spread: spread_request(garage, jobs, drafted, first, ahead),
-    whole: first + if drafted.is_overfull { needs_then_folds(relief) } else { whole_folds(relief) },
+  whole = first + if drafted.is_overfull { needs_then_folds(relief) } else { whole_folds(relief) }
+  prove every request in whole {
+    is_allowed(garage, buses, ahead[0].number, request.bus, request.level)
   }
+
+  prove never_shrinks(whole, garage)
+  prove asks_for_needs(whole, garage, buses, ahead[0].number)
+  prove asks_for_folds(whole, garage, buses, ahead)
+
+  Requests { spread: spread_request(garage, jobs, drafted, first, ahead), whole }
 }
