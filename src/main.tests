@@ -1614,3 +1614,41 @@ test "an overdue bus's fold doesn't cost it a charter" with scenarios {
 
     """
 }
+
+test "of two overdue buses, the one with the sooner charter goes out" with scenarios {
+  setup = spare_garage(`"hours": 16, "max_days": 2`)
+  services = "1,2026-02-27,large,0\n2,2026-02-28,large,0"
+  readings = "1,2027-03-01,0\n2,2027-03-01,0"
+  rows = "1,2027-03-04\n2,2027-03-03"
+  run = run_with_charters(setup, services, readings, rows, days: 5, start: "2027-03-01")
+  expect run.exit_code == 0 and run.stderr == ""
+  expect run.stdout == """
+    PIT PLAN, Mon 2027-03-01 to Fri 2027-03-05
+      2 buses, 2 inspections, 0 short mornings
+
+    BUSES TO PARK
+      1  from Mon 2027-03-01  until its inspection on Wed 2027-03-03  small due 2026-04-27 by months, with large due 2027-02-27 by months
+
+    CHARTERS TO COVER
+      1  Thu 2027-03-04
+
+    DAILY LIST
+    Mon 2027-03-01  pit 8 of 8 h, 0 ready for 0 needed
+      2  large  8 h, 8 to go  OVERDUE  small due 2026-04-28 by months, with large due 2027-02-28 by months
+      1  PARK                 OVERDUE  small due 2026-04-27 by months, with large due 2027-02-27 by months
+    Tue 2027-03-02  pit 8 of 8 h, 0 ready for 0 needed
+      2  large  8 h  continued
+      1  PARK        OVERDUE    small due 2026-04-27 by months, with large due 2027-02-27 by months
+    Wed 2027-03-03  pit 8 of 8 h, 1 ready for 0 needed, on charter: 2
+      1  large  8 h, 8 to go  OVERDUE  small due 2026-04-27 by months, with large due 2027-02-27 by months
+    Thu 2027-03-04  pit 8 of 8 h, 1 ready for 0 needed
+      1  large  8 h  continued
+    Fri 2027-03-05  pit 0 of 8 h, 2 ready for 0 needed
+
+    DUE DATES
+      bus  miles a day  small                 medium                large
+      1             10  2026-04-27 by months  2026-08-27 by months  2027-02-27 by months
+      2             10  2026-04-28 by months  2026-08-28 by months  2027-02-28 by months
+
+    """
+}

@@ -634,3 +634,13 @@ test "an overdue bus misses just the charters that come before its job could be 
     for day in charters { expect (boards[day].duties[0] is :service) == (day > end) }
   }
 }
+
+test "a charter that can't be kept gives its bus no priority" {
+  too_soon = with_charters(bus_due(50, large: -1), [1])
+  expect planned_in(long_garage(2), [bus_due(50, large: -9), too_soon], days_of([8; 4]))
+    == "L-.. ppL-"
+
+  // Its small could be done, but no day has the hours for its large.
+  expect planned([bus_due(-9), with_charters(bus_due(-1, large: 1), [2])], days_of([2, 0, 8]))
+    == "S.. ppL"
+}
