@@ -644,3 +644,20 @@ test "a charter that can't be kept gives its bus no priority" {
   expect planned([bus_due(-9), with_charters(bus_due(-1, large: 1), [2])], days_of([2, 0, 8]))
     == "S.. ppL"
 }
+
+test "of overdue buses that all need today, the one with the soonest charter gets it" (seed: u32) {
+  var rng = random.new(seed)
+  for _ in 0..10 {
+    // Each large takes the first two days, and then there are no more hours. A charter on day 1 is
+    // lost whatever is done.
+    var dates: List<DayNumber> = [1, 2, 3, 4, 5, 6]
+    rng.shuffle(edit dates)
+    dates.truncate(2 + rng.below(3))
+    buses = dates.map(day => with_charters(bus_due(50, large: -1 - rng.below(9)), [day]))
+    boards = plan(long_garage(2), buses, days_of([8, 8, 0, 0, 0, 0, 0]), 7)
+    soonest = dates.filter(day => day > 1).min()
+    for at, day in dates {
+      expect (boards[day].duties[at] is :service) == (day == soonest)
+    }
+  }
+}
