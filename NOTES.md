@@ -51,5 +51,5 @@ None.
 - The hours of a needless visit don't go to another bus. So a day can show free hours, though another bus's job was pulled earlier, lost its fold or found no room.
 - A plan doesn't know what earlier plans booked. One that starts on a later day may split a visit that an earlier plan had left to do both jobs.
 - After the jobs under way, overdue buses get the pit first, the longest overdue first and then the shortest job without its fold, and a job that doesn't fit lets a shorter one past. In its turn, each begins on the first day that it can. A bus with no record counts as one day overdue.
-- A bus that would be overdue for a charter if it waited its turn goes ahead of the others, even ones that are overdue or due today, and of two such the sooner charter wins. It still needs the hours, and a morning that can spare it. That only happens once the plan looks ahead as far as the eve of the charter.
+- A bus that would miss a charter if it waited its turn goes ahead of the others, even ones that are overdue or due today. Where there's only room for one of two such, the sooner charter wins. It still needs the hours, and a morning that can spare it. A charter that can no longer be kept gives its bus no priority.
 - A blank file of charters counts as one with no rows.

@@ -26,15 +26,24 @@ pub data Charters { days: Frozen<List<DayNumber>>? = none }
 
 pub fn Charters.has(self, day: DayNumber) -> Bool { @days is some(days) and days.has(day) }
 
-pub fn Charters.first_after(self, day: Int) -> DayNumber? {
-  days = try @days
-  days.filter(each => each > day).min()
+// Those that are later than `after` and no later than `last`, in order and once each.
+pub fn Charters.between(self, after: Int, last: Int) -> List<DayNumber> {
+  claim every day in result { after < day <= last and @has(day) }
+
+  days = @days else return []
+  if after >= last { return [] }
+  var found = days.filter(day => after < day <= last).sorted()
+  found.dedup()
+  found
 }
 
 // These days, up to the first that has a charter and without it.
 pub fn Charters.until_next(self, days: [Day]) -> [Day] {
   days[..days.find_where(day => @has(day.number)) else days.size]
 }
+
+// One charter. `bus` is a position in the fleet.
+pub data Promise { day: DayNumber, bus: Size }
 
 // Whether some row promises this bus for this day.
 pub spec fn is_promised(bus: Text, day: Int, rows: [Charter]) -> Bool {

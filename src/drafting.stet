@@ -1,6 +1,5 @@
 // Drafts the coming jobs onto the days ahead, each as late as it fits.
-import time { DayNumber }
-import ./charters { Charters }
+import ./charters { Charters, Promise }
 import ./fleet { Bus }
 import ./garage { Day, Garage, Hours }
 import ./levels { Level }
@@ -53,14 +52,40 @@ fn Slot.hours_on(self, day: Size, left: Hours, ahead: [Day]) -> Hours {
 // `slots` has each job's place, if it has one, and `rooms` is what they leave. `crowded_until` is
 // the last day on which other jobs crowded one out, or 0 if there's none after today. A draft is
 // overfull if they left one with no day at all. Some bus may then run overdue, and take any later
-// day's room. `at_stake` has each bus that would be overdue for a charter if it waited its turn,
-// with that charter's day.
+// day's room.
 pub data Draft {
   slots: List<Slot?>,
   rooms: List<Room>,
   crowded_until: Int = 0,
   is_overfull: Bool = false,
-  at_stake: Map<Size, DayNumber> = Map(),
+}
+
+pub fn empty_rooms(buses: [Bus], ahead: [Day]) -> List<Room> {
+  claim result.size == ahead.size
+
+  ahead.map(day => Room {
+    hours: day.shift.pit_hours,
+    spare_buses: max(buses.size - day.shift.buses_needed, 0),
+  })
+}
+
+// Gives a job under way all the hours that it can use. Returns its last day, or `rooms.size` if
+// that's out of sight.
+pub fn finish(edit rooms: [Room], hours_left: Hours) -> Size {
+  proved require hours_left > 0
+  claim never panics
+  claim result <= rooms.size
+
+  var left = hours_left
+  for day, edit room in rooms {
+    hours = min(left, room.hours)
+    room.hours -= hours
+    room.lose_bus()
+    left -= hours
+    if left == 0 { return day }
+  }
+
+  rooms.size
 }
 
 // What each day has left once the jobs under way are done.
@@ -68,20 +93,9 @@ fn rooms_after_under_way(buses: [Bus], ahead: [Day]) -> List<Room> {
   claim never panics
   claim result.size == ahead.size
 
-  var rooms = ahead.map(day => Room {
-    hours: day.shift.pit_hours,
-    spare_buses: max(buses.size - day.shift.buses_needed, 0),
-  })
-
+  var rooms = empty_rooms(buses, ahead)
   for bus in fleet.queue(buses) {
-    var left = buses[bus].job?.left else panic("a bus in the queue has no job")
-    for edit room in rooms {
-      hours = min(left, room.hours)
-      room.hours -= hours
-      room.lose_bus()
-      left -= hours
-      if left == 0 { break }
-    }
+    _ = finish(edit rooms, buses[bus].job?.left else panic("a bus in the queue has no job"))
   }
 
   rooms
@@ -138,7 +152,7 @@ fn is_clear(garage: Garage, rooms: [Room], ahead: [Day], slot: Slot) -> Bool {
 }
 
 // If the slot isn't clear, it pushes out what was there.
-fn reserve(garage: Garage, edit rooms: [Room], ahead: [Day], slot: Slot) {
+pub fn reserve(garage: Garage, edit rooms: [Room], ahead: [Day], slot: Slot) {
   proved require slot.last < rooms.size == ahead.size
   claim never panics
 
@@ -166,8 +180,14 @@ fn release(garage: Garage, edit rooms: [Room], ahead: [Day], slot: Slot) {
 
 fn can_spare(rooms: [Room]) -> Bool { rooms.all(room => room.spare_buses > 0) }
 
-// The slot from `first` for the least that keeps the bus running, if the mornings can spare it
-// until it's overdue.
+// Whether the slot's mornings can spare the bus until it's overdue.
+fn is_spared(rooms: [Room], job: Job, slot: Slot) -> Bool {
+  proved require slot.last < rooms.size
+
+  slot.first > job.due or can_spare(rooms[slot.first..=min(slot.last, job.due)])
+}
+
+// The slot from `first` for the least that keeps the bus running, if the mornings can spare it.
 fn essential_slot(garage: Garage, rooms: [Room], ahead: [Day], job: Job, first: Size) -> Slot? {
   proved require first < rooms.size == ahead.size
   claim never panics
@@ -178,7 +198,26 @@ fn essential_slot(garage: Garage, rooms: [Room], ahead: [Day], job: Job, first: 
   slot = slot_from(garage, rooms, ahead, job, job.sizes.needed, first)
     else slot_from(garage, rooms, ahead, job, job.sizes.smallest, first)
     else return none
-  if first > job.due or can_spare(rooms[first..=min(slot.last, job.due)]) { slot } else { none }
+  if is_spared(rooms, job, slot) { slot } else { none }
+}
+
+// The slot from `first`, if it has all its hours and the mornings can spare the bus.
+pub fn clear_slot(
+  garage: Garage,
+  rooms: [Room],
+  ahead: [Day],
+  job: Job,
+  level: Level,
+  first: Size,
+) -> Slot? {
+  proved require first < rooms.size == ahead.size
+  claim never panics
+  claim if result is some(slot) {
+    slot.level == level and slot.first == first and slot.last < rooms.size
+  }
+
+  slot = try slot_from(garage, rooms, ahead, job, level, first)
+  if is_spared(rooms, job, slot) and is_clear(garage, rooms, ahead, slot) { slot } else { none }
 }
 
 // The best slot for the job at this level that begins neither late nor too early: one whose
@@ -433,76 +472,51 @@ fn fold_overdue(garage: Garage, take draft: Draft, jobs: [Job], ahead: [Day]) ->
   draft
 }
 
-// The first charter that the job would keep if it began today, in the slot `soonest`, unless the
-// draft has room for it on a later day before then. `own` is its slot in the draft. A day that's
-// out of sight may have room.
-fn charter_at_stake(
-  garage: Garage,
-  rooms: [Room],
-  ahead: [Day],
-  job: Job,
-  own: Slot?,
-  soonest: Slot,
-) -> DayNumber? {
-  proved require rooms.size == ahead.size > soonest.last, job.due < ahead.size
-  claim never panics
-
-  today = ahead[0].number
-  charter = try job.charters.first_after(today + max(job.due, soonest.last))
-  days_left = charter - today
-  if days_left > ahead.size { return none }
-  if own is some(slot) and slot.first > 0 and slot.last < days_left { return none }
-  for day in 1..days_left {
-    slot = essential_slot(garage, rooms, ahead, job, day) else continue
-    if slot.last < days_left { return none }
-  }
-
-  charter
-}
-
-// Finds the buses with a charter at stake. The first of them whose job has to be spread takes
-// the place of any other that's spread from today. That comes last, so it isn't booked in `rooms`.
-fn for_charters(
-  garage: Garage,
-  take draft: Draft,
-  buses: [Bus],
-  jobs: [Job],
-  ahead: [Day],
-) -> Draft {
-  proved require is_draft_of(draft, jobs, ahead), ahead.size > 0
-  claim never panics
-  claim is_draft_of(result, jobs, ahead)
-
-  open = rooms_after_under_way(buses, ahead)
-  var is_spreading = false
-  for i, job in jobs {
-    if job.due > garage.pull_days { break }
-    slot = essential_slot(garage, open, ahead, job, 0) else continue
-    charter = charter_at_stake(garage, draft.rooms, ahead, job, draft.slots[i], slot) else continue
-    draft.at_stake[job.bus] = charter
-    if is_spreading or not slot.is_spread() { continue }
-    for edit each in draft.slots {
-      if each is some(other) and other.is_spread_from_today() { each = none }
-    }
-
-    draft.slots[i] = slot
-    is_spreading = true
-  }
-
-  draft
-}
-
 pub fn draft(garage: Garage, buses: [Bus], jobs: [Job], ahead: [Day]) -> Draft {
   proved require ahead.size > 0, every job in jobs { job.due < ahead.size }
   claim never panics
   claim is_draft_of(result, jobs, ahead)
 
   open = overdue_draft(garage, buses, jobs, ahead)
-  full = if garage.most_extra_days() == 0 {
+  if garage.most_extra_days() == 0 {
     in_turns(garage, open, jobs, ahead, List.filled(jobs.size, Turn.usual))
   } else {
     fold_overdue(garage, around_spread_jobs(garage, open, jobs, ahead), jobs, ahead)
   }
+}
 
-  for_charters(garage, full, buses, jobs, ahead)
+// Whether the draft has room for the job between today and day `end`. `own` is the job's slot.
+fn can_wait(garage: Garage, rooms: [Room], ahead: [Day], job: Job, own: Slot?, end: Int) -> Bool {
+  proved require end <= rooms.size == ahead.size
+  claim never panics
+
+  if own is some(slot) and slot.first > 0 and slot.last < end { return true }
+  for day in 1..end {
+    slot = essential_slot(garage, rooms, ahead, job, day) else continue
+    if slot.last < end { return true }
+  }
+
+  false
+}
+
+// The charters that buses would miss if they waited their turns, the soonest first. A day that's
+// out of sight may have room.
+pub fn at_stake(garage: Garage, drafted: Draft, jobs: [Job], ahead: [Day]) -> List<Promise> {
+  proved require is_draft_of(drafted, jobs, ahead), ahead.size > 0
+  claim never panics
+  claim every promise in result {
+    any job in jobs { job.bus == promise.bus }
+  }
+
+  today = ahead[0].number
+  var found = List<Promise>()
+  for i, job in jobs {
+    if job.due > garage.pull_days { break }
+    for day in job.charters.between(today + max(job.due, 0), today + ahead.size) {
+      if can_wait(garage, drafted.rooms, ahead, job, drafted.slots[i], day - today) { break }
+      found.push(Promise { day, bus: job.bus })
+    }
+  }
+
+  found.sorted_by(promise => promise.day)
 }

@@ -3,10 +3,11 @@
 // Work done early wastes some of an interval, so each morning the coming jobs are drafted as late
 // as they fit, and only those that can't wait are asked for.
 import time { DayNumber }
-import ./drafting { Draft, Job, Sizes }
+import ./drafting { Draft, Job, Sizes, Slot }
 import ./fleet { Bus }
 import ./garage { Day, Garage, Hours }
 import ./levels { Level }
+import ./outlook
 import ./spread
 
 // `bus` is a position in the fleet.
@@ -69,7 +70,7 @@ fn medium_comes_first(
     )
 }
 
-fn sizes_for(garage: Garage, bus: Bus, fleet_size: Size, ahead: [Day]) -> Sizes {
+pub fn sizes_for(garage: Garage, bus: Bus, fleet_size: Size, ahead: [Day]) -> Sizes {
   require ahead.size > 0
 
   deadline = max(bus.due(), ahead[0].number)
@@ -221,9 +222,33 @@ spec fn never_shrinks(asked: [Request], garage: Garage) -> Bool {
   }
 }
 
+// Whether the bus has a visit today for a charter, and the request is for no larger or no longer a
+// job than that.
+fn is_for_charter(garage: Garage, visits: Map<Size, Slot>, request: Request) -> Bool {
+  visits.get(request.bus) is some(slot)
+    and slot.first == 0
+    and (slot.level.includes(request.level)
+      or garage.hours_for(request.level) <= garage.hours_for(slot.level))
+}
+
+// The same requests, with those that are for charters ahead of the others.
+fn charters_first(garage: Garage, visits: Map<Size, Slot>, asked: [Request]) -> List<Request> {
+  claim every request in result { asked.has(request) }
+  claim every request in asked { result.has(request) }
+  claim if never_shrinks(asked, garage) { never_shrinks(result, garage) }
+
+  asked.sorted_by(request => not is_for_charter(garage, visits, request))
+}
+
 // The jobs that can't wait, with those for charters first, and the ones that would otherwise add to
-// a crowd.
-fn triage(garage: Garage, jobs: [Job], drafted: Draft) -> (List<Job>, List<Job>) {
+// a crowd. A bus that's in time waits for its charter's visit, since a smaller one today could put
+// that beyond `pull_days`.
+fn triage(
+  garage: Garage,
+  jobs: [Job],
+  drafted: Draft,
+  visits: Map<Size, Slot>,
+) -> (List<Job>, List<Job>) {
   proved require drafted.slots.size == jobs.size
   proved require every j, later in jobs {
     every i in 0..j { jobs[i].due <= later.due and jobs[i].bus != later.bus }
@@ -251,27 +276,35 @@ fn triage(garage: Garage, jobs: [Job], drafted: Draft) -> (List<Job>, List<Job>)
     }
 
     if job.due > garage.pull_days { break }
-    day = drafted.slots[i]?.first else 0
+    day = visits.get(job.bus)?.first else drafted.slots[i]?.first else 0
     if job.due <= 0 or day == 0 {
       urgent.push(job)
-    } else if drafted.is_overfull or day <= drafted.crowded_until {
+    } else if not visits.has(job.bus) and (drafted.is_overfull or day <= drafted.crowded_until) {
       relief.push(job)
     }
   }
 
-  (urgent.sorted_by(job => Int(drafted.at_stake.get(job.bus) else Int.max_value())), relief)
+  (urgent.sorted_by(job => not visits.has(job.bus)), relief)
 }
 
-// The job that the draft spreads from today. Others may lengthen it up to its `max_days` or the
-// first charter after it if its bus can't do without it, and otherwise not at all.
+// The job to spread from today: one that a charter needs, or else the draft's. Others may lengthen
+// it up to its `max_days` or the first charter after it if its bus can't do without it, and
+// otherwise not at all.
 fn spread_request(
   garage: Garage,
   jobs: [Job],
   drafted: Draft,
+  visits: Map<Size, Slot>,
   urgent: [Request],
   ahead: [Day],
 ) -> Spread? {
   proved require ahead.size > 0, drafting.is_draft_of(drafted, jobs, ahead)
+  proved require every job in jobs {
+    if visits.get(job.bus) is some(slot) and slot.first == 0 {
+      job.sizes.has(slot.level) and slot.last < ahead.size
+    }
+  }
+
   claim if result is some(chosen) {
     chosen.urgent == urgent
       and 0 < chosen.least_hours <= garage.hours_for(chosen.level)
@@ -280,9 +313,12 @@ fn spread_request(
       }
   }
 
+  is_for_a_charter = visits.any((_, slot) => slot.is_spread_from_today())
   for i, job in jobs {
     if job.due > garage.pull_days { break }
-    slot = drafted.slots[i] else continue
+    visit = visits.get(job.bus)
+    if job.due > 0 and visit is some(own) and own.first > 0 { continue }
+    slot = (if is_for_a_charter { visit } else { drafted.slots[i] }) else continue
     if not slot.is_spread_from_today() { continue }
     later = if job.due <= 0 and job.sizes.is_essential(slot.level) {
       last = slot.last + job.charters.until_next(ahead[slot.last + 1..]).size
@@ -298,9 +334,9 @@ fn spread_request(
   none
 }
 
-// The requests for `ahead[0]`. What the urgent buses
-// leave goes to jobs that would otherwise add to a crowd. Those only give up their folds if a bus
-// may run overdue.
+// The requests for `ahead[0]`. The visits for charters that the draft would miss come first.
+// What the urgent buses leave goes to jobs that would otherwise add to a
+// crowd. Those only give up their folds if a bus may run overdue.
 pub fn requests(garage: Garage, buses: [Bus], ahead: [Day]) -> Requests {
   require ahead.size > 0
   claim every request in result.whole {
@@ -314,8 +350,10 @@ pub fn requests(garage: Garage, buses: [Bus], ahead: [Day]) -> Requests {
 
   jobs = next_jobs(garage, buses, ahead)
   drafted = drafting.draft(garage, buses, jobs, ahead)
+  at_stake = drafting.at_stake(garage, drafted, jobs, ahead)
+  visits = outlook.of(garage, buses, ahead[0].number, ahead, at_stake).visits
 
-  (urgent, relief) = triage(garage, jobs, drafted)
+  (urgent, relief) = triage(garage, jobs, drafted, visits)
   prove every job in urgent + relief {
     is_job(job, garage, buses, ahead) and job.due <= garage.pull_days
   }
@@ -330,5 +368,15 @@ pub fn requests(garage: Garage, buses: [Bus], ahead: [Day]) -> Requests {
   prove asks_for_needs(whole, garage, buses, ahead[0].number)
   prove asks_for_folds(whole, garage, buses, ahead)
 
-  Requests { spread: spread_request(garage, jobs, drafted, first, ahead), whole }
+  Requests {
+    spread: spread_request(
+      garage,
+      jobs,
+      drafted,
+      visits,
+      charters_first(garage, visits, first),
+      ahead,
+    ),
+    whole: charters_first(garage, visits, whole),
+  }
 }
