@@ -1652,3 +1652,34 @@ test "of two overdue buses, the one with the sooner charter goes out" with scena
 
     """
 }
+
+test "a fold that a bus needs for its charter comes before another bus's job" with scenarios {
+  setup = spare_garage().replace(`"tue": {"pit_hours": 8`, `"tue": {"pit_hours": 6`)
+  services = "1,2026-03-02,large,0\n1,2027-01-01,medium,0\n2,2026-12-28,large,0"
+  readings = "1,2027-03-01,0\n2,2027-03-01,0"
+  rows = "1,2027-03-03"
+  run = run_with_charters(setup, services, readings, rows, days: 4, start: "2027-03-01")
+  expect run.exit_code == 0 and run.stderr == ""
+  expect run.stdout == """
+    PIT PLAN, Mon 2027-03-01 to Thu 2027-03-04
+      2 buses, 2 inspections, 0 short mornings
+
+    BUSES TO PARK
+      2  from Mon 2027-03-01  until its inspection on Tue 2027-03-02  small due 2027-02-28 by months
+
+    DAILY LIST
+    Mon 2027-03-01  pit 8 of 8 h, 0 ready for 0 needed
+      1  large  8 h  on the day  small due 2027-03-01 by months, with large due 2027-03-02 by months
+      2  PARK        OVERDUE     small due 2027-02-28 by months
+    Tue 2027-03-02  pit 2 of 6 h, 1 ready for 0 needed
+      2  small  2 h  OVERDUE  small due 2027-02-28 by months
+    Wed 2027-03-03  pit 0 of 8 h, 2 ready for 0 needed, on charter: 1
+    Thu 2027-03-04  pit 0 of 8 h, 2 ready for 0 needed
+
+    DUE DATES
+      bus  miles a day  small                 medium                large
+      1             10  2027-03-01 by months  2027-07-01 by months  2027-03-02 by months
+      2             10  2027-02-28 by months  2027-06-28 by months  2027-12-28 by months
+
+    """
+}

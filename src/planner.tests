@@ -661,3 +661,16 @@ test "of overdue buses that all need today, the one with the soonest charter get
     }
   }
 }
+
+test "a fold for a charter gives way to a sooner charter, or if a later day will do" {
+  folding = with_charters(bus_due(0, large: 1), [2])
+  expect planned([folding, bus_due(-1)], days_of([8, 6, 8])) == "L.. pS."
+  expect planned([folding, with_charters(bus_due(-1), [1])], days_of([8, 6, 8])) == "S.L S.."
+  expect planned([folding, with_charters(bus_due(-1), [3])], days_of([8, 6, 0])) == "L.. pS."
+  expect planned([folding, bus_due(-1)], days_of([8, 8, 8])) == "SL. S.."
+}
+
+test "a bus takes the one spare place if tomorrow's parked buses would cost it a charter" {
+  buses = [with_charters(bus_due(1), [2]), bus_due(0), bus_due(0)]
+  expect planned(buses, days_of([8; 3], buses_needed: 2)) == "S.. .S. .S."
+}
