@@ -1683,3 +1683,49 @@ test "a fold that a bus needs for its charter comes before another bus's job" wi
 
     """
 }
+
+test "a spread job leaves another bus the days for its sooner charter" with scenarios {
+  setup = spare_garage(`"hours": 24, "max_days": 5`)
+  services = """
+    1,2026-03-07,large,0
+    1,2027-02-20,medium,0
+    2,2026-03-09,large,0
+    2,2027-02-20,medium,0
+    """
+  readings = "1,2027-03-01,0\n2,2027-03-01,0"
+  rows = "1,2027-03-09\n2,2027-03-10"
+  run = run_with_charters(setup, services, readings, rows, days: 9, start: "2027-03-02")
+  expect run.exit_code == 0 and run.stderr == ""
+  expect run.stdout == """
+    PIT PLAN, Tue 2027-03-02 to Wed 2027-03-10
+      2 buses, 2 inspections, 0 short mornings
+
+    BUSES TO PARK
+      none
+
+    DAILY LIST
+    Tue 2027-03-02  pit 8 of 8 h, 1 ready for 0 needed
+      1  large  8 h, 16 to go  5 days early  large due 2027-03-07 by months
+    Wed 2027-03-03  pit 8 of 8 h, 1 ready for 0 needed
+      1  large  8 h, 8 to go  continued
+    Thu 2027-03-04  pit 8 of 8 h, 1 ready for 0 needed
+      1  large  8 h  continued
+    Fri 2027-03-05  pit 8 of 8 h, 1 ready for 0 needed
+      2  large  8 h, 16 to go  4 days early  large due 2027-03-09 by months
+    Sat 2027-03-06  pit closed, 1 ready for 0 needed
+      2  large  0 h, 16 to go  continued
+    Sun 2027-03-07  pit closed, 1 ready for 0 needed
+      2  large  0 h, 16 to go  continued
+    Mon 2027-03-08  pit 8 of 8 h, 1 ready for 0 needed
+      2  large  8 h, 8 to go  continued
+    Tue 2027-03-09  pit 8 of 8 h, 1 ready for 0 needed, on charter: 1
+      2  large  8 h  continued
+    Wed 2027-03-10  pit 0 of 8 h, 2 ready for 0 needed, on charter: 2
+
+    DUE DATES
+      bus  miles a day  small                 medium                large
+      1             10  2027-04-20 by months  2027-08-20 by months  2027-03-07 by months
+      2             10  2027-04-20 by months  2027-08-20 by months  2027-03-09 by months
+
+    """
+}

@@ -674,3 +674,8 @@ test "a bus takes the one spare place if tomorrow's parked buses would cost it a
   buses = [with_charters(bus_due(1), [2]), bus_due(0), bus_due(0)]
   expect planned(buses, days_of([8; 3], buses_needed: 2)) == "S.. .S. .S."
 }
+
+test "a small doesn't lengthen one spread job into the days that a promised bus needs" {
+  buses = [with_charters(bus_due(50, large: -1), [4]), bus_due(50, large: -3), bus_due(1)]
+  expect planned_in(long_garage(3), buses, days_of([8; 5])) == "L--.. ppL-- S...."
+}
