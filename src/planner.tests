@@ -679,3 +679,37 @@ test "a small doesn't lengthen one spread job into the days that a promised bus 
   buses = [with_charters(bus_due(50, large: -1), [4]), bus_due(50, large: -3), bus_due(1)]
   expect planned_in(long_garage(3), buses, days_of([8; 5])) == "L--.. ppL-- S...."
 }
+
+// A bus that's due soon or is overdue. A larger inspection may fall due just after that.
+fn bus_due_soon(edit rng: random.Rng) -> Bus {
+  due = rng.below(10) - 3
+  match rng.below(5) {
+    0 => bus_due(due)
+    1 => bus_due(50, medium: due)
+    2 => bus_due(50, large: due)
+    3 => bus_due(due, large: due + rng.below(6))
+    else => bus_due(due, medium: due + rng.below(6), large: due + rng.below(9))
+  }
+}
+
+// Draws a crowded fleet, in which bus 0 has a charter, and any other bus's is later.
+fn expect_soonest_charter_kept(setup: Garage, edit rng: random.Rng) {
+  calendar = uneven_days(edit rng)
+  first = bus_due_soon(edit rng)
+  day = max(first.due(), 0) + 1 + rng.below(6)
+  var buses: List<Bus> = [with_charters(first, [day])]
+  for _ in 0..=rng.below(4) {
+    other = bus_due_soon(edit rng)
+    later: DayNumber = day + 1 + rng.below(4)
+    buses.push(if rng.below(2) == 0 { other } else { with_charters(other, [later]) })
+  }
+
+  if plan(setup, buses[..1], calendar, day + 1)[day].duties[0] is :service {
+    expect plan(setup, buses, calendar, day + 1)[day].duties[0] is :service
+  }
+}
+
+test "with one-day jobs, other buses never cost the soonest charter its bus" (seed: u32) {
+  var rng = random.new(seed)
+  for _ in 0..20 { expect_soonest_charter_kept(example_garage(), edit rng) }
+}
