@@ -2,6 +2,7 @@
 //
 // It's an estimate. It tries only two orders, and of the mornings that parked buses leave without a
 // spare, it knows only the next one with pit hours.
+import time { DayNumber }
 import ./charters { Promise }
 import ./drafting { Job, Room, Slot }
 import ./fleet { Bus }
@@ -11,6 +12,32 @@ import ./policy
 // `lost` has the soonest first. `visits` has the next visit of each bus that needs one to keep a
 // charter, by its position in the fleet.
 pub data Outlook { lost: List<Promise>, visits: Map<Size, Slot> }
+
+// Whether the bus has a charter that it needs the pit for, from tomorrow to the day after `ahead`.
+pub spec fn has_charter_in_sight(bus: Bus, ahead: [Day]) -> Bool {
+  ahead.size > 0 and any day: DayNumber {
+    max(bus.due(), ahead[0].number) < day <= ahead[0].number + ahead.size and bus.charters.has(day)
+  }
+}
+
+// All such charters, the soonest first and then by due date.
+pub fn in_sight(buses: [Bus], ahead: [Day]) -> List<Promise> {
+  proved require ahead.size > 0
+  claim never panics
+  claim every promise in result {
+    promise.bus < buses.size and has_charter_in_sight(buses[promise.bus], ahead)
+  }
+
+  today = ahead[0].number
+  var found = List<Promise>()
+  for at, bus in buses {
+    for day in bus.charters.between(max(bus.due(), today), today + ahead.size) {
+      found.push(Promise { day, bus: at })
+    }
+  }
+
+  found.sorted_by(promise => (promise.day, buses[promise.bus].due()))
+}
 
 // Whether `lost` has fewer charters than `other` on the first day on which they differ.
 pub fn is_better(lost: [Promise], other: [Promise]) -> Bool {

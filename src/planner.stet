@@ -6,9 +6,11 @@ part proofs/planner
 
 import ./almanac { CalendarDate }
 import ./board { Board, Duty }
+import ./charters { Promise }
 import ./fleet { Bus, UnderWay }
 import ./garage { Day, Garage, Positive, is_calendar, is_consecutive }
 import ./levels { Level }
+import ./outlook
 import ./policy { Request, Spread }
 import ./spread
 
@@ -346,8 +348,10 @@ fn spread_what_is_due(garage: Garage, edit board: Board, ahead: [Day]) {
   _ = board.begin(first.bus, first.level, free)
 }
 
-fn tentative_day(garage: Garage, take buses: List<Bus>, ahead: [Day]) -> Board {
+// The board that the policy asks for, if it puts these charters first.
+fn booked_day(garage: Garage, take buses: List<Bus>, ahead: [Day], favored: [Promise]) -> Board {
   require ahead.size > 0
+  proved require every promise in favored { promise.bus < buses.size }
   claim is_for(result, ahead[0], garage) and result.buses == old buses
   claim books_nothing_early(result, garage)
   claim books_all_due(result) and spreads_all_due(result, garage, ahead)
@@ -355,7 +359,7 @@ fn tentative_day(garage: Garage, take buses: List<Bus>, ahead: [Day]) -> Board {
   claim serves_jobs_under_way(result)
   claim spreads_soundly(result, garage, ahead)
 
-  asked = policy.requests(garage, buses, ahead)
+  asked = policy.requests(garage, buses, ahead, favored)
   var board = opening(garage, buses, ahead[0])
   if asked.spread is some(job) and with_spread(garage, board, job, ahead) is some(full) {
     return full
@@ -381,6 +385,50 @@ fn tentative_day(garage: Garage, take buses: List<Bus>, ahead: [Day]) -> Board {
 
   spread_what_is_due(garage, edit board, ahead)
   board
+}
+
+// The charters that couldn't be kept after this board, even if they came first from then on.
+fn lost_after(garage: Garage, board: Board, ahead: [Day], promises: [Promise]) -> List<Promise> {
+  proved require ahead.size > 0, every promise in promises { promise.bus < board.buses.size }
+  claim never panics
+  claim every promise in result { promise.bus < board.buses.size }
+
+  tomorrow = next_morning(board, ahead[0], garage)
+  outlook.of(garage, tomorrow, board.day + 1, ahead[1..], promises).lost
+}
+
+// The usual board, unless it loses a charter and another does better. The draft can't tell that,
+// since the board may share its hours in other ways.
+fn tentative_day(garage: Garage, take buses: List<Bus>, ahead: [Day]) -> Board {
+  require ahead.size > 0
+  claim is_for(result, ahead[0], garage) and result.buses == old buses
+  claim books_nothing_early(result, garage)
+  claim books_all_due(result) and spreads_all_due(result, garage, ahead)
+  claim begins_spread_job(result) or folds_all_that_fits(result, garage, ahead)
+  claim serves_jobs_under_way(result)
+  claim spreads_soundly(result, garage, ahead)
+  claim if booked_day(garage, old buses, ahead, []) returns usual {
+    result == usual or lost_after(garage, usual, ahead, outlook.in_sight(old buses, ahead)).size > 0
+  }
+
+  promises = outlook.in_sight(buses, ahead)
+  var best = booked_day(garage, buses, ahead, [])
+  if promises.is_empty() { return best }
+  lost = lost_after(garage, best, ahead, promises)
+  last = lost.last() else return best
+
+  // A sooner charter's visit may be what's in the way of a lost one.
+  var least = copy lost
+  for favored in [lost, promises.filter(promise => promise.day <= last.day)] {
+    other = booked_day(garage, best.buses, ahead, favored)
+    its_lost = lost_after(garage, other, ahead, promises)
+    if outlook.is_better(its_lost, least) {
+      best = other
+      least = its_lost
+    }
+  }
+
+  best
 }
 
 // Whether there's a board for each of the calendar's first days, with `buses` carried through them.

@@ -3,6 +3,7 @@
 // Work done early wastes some of an interval, so each morning the coming jobs are drafted as late
 // as they fit, and only those that can't wait are asked for.
 import time { DayNumber }
+import ./charters { Promise }
 import ./drafting { Draft, Job, Sizes, Slot }
 import ./fleet { Bus }
 import ./garage { Day, Garage, Hours }
@@ -334,11 +335,12 @@ fn spread_request(
   none
 }
 
-// The requests for `ahead[0]`. The visits for charters that the draft would miss come first.
-// What the urgent buses leave goes to jobs that would otherwise add to a
+// The requests for `ahead[0]`. The visits for the `favored` charters come first, with those for any
+// that the draft would miss. What the urgent buses leave goes to jobs that would otherwise add to a
 // crowd. Those only give up their folds if a bus may run overdue.
-pub fn requests(garage: Garage, buses: [Bus], ahead: [Day]) -> Requests {
+pub fn requests(garage: Garage, buses: [Bus], ahead: [Day], favored: [Promise]) -> Requests {
   require ahead.size > 0
+  proved require every promise in favored { promise.bus < buses.size }
   claim every request in result.whole {
     is_allowed(garage, buses, ahead[0].number, request.bus, request.level)
   }
@@ -350,7 +352,7 @@ pub fn requests(garage: Garage, buses: [Bus], ahead: [Day]) -> Requests {
 
   jobs = next_jobs(garage, buses, ahead)
   drafted = drafting.draft(garage, buses, jobs, ahead)
-  at_stake = drafting.at_stake(garage, drafted, jobs, ahead)
+  at_stake = favored + drafting.at_stake(garage, drafted, jobs, ahead)
   visits = outlook.of(garage, buses, ahead[0].number, ahead, at_stake).visits
 
   (urgent, relief) = triage(garage, jobs, drafted, visits)
