@@ -713,3 +713,16 @@ test "with one-day jobs, other buses never cost the soonest charter its bus" (se
   var rng = random.new(seed)
   for _ in 0..20 { expect_soonest_charter_kept(example_garage(), edit rng) }
 }
+
+test "a spread job waits for a promised bus that can't begin yet" {
+  var setup = long_garage(3)
+  setup.inspections.large.hours = 24
+  buses = [with_charters(bus_due(50, large: 6), [1, 7]), bus_due(50, large: 0)]
+  expect planned_in(setup, buses, days_of([8, 8, 8, 8, 8, 0, 0, 8, 8, 8]))
+    == "..L--..... .ppppppL--"
+}
+
+test "a spread job begins without sharing its day, if that leaves enough for a charter" {
+  buses = [with_charters(bus_due(50, large: 3), [1, 4]), bus_due(50, large: -1), bus_due(-1)]
+  expect planned_in(long_garage(3), buses, days_of([8; 5])) == "..L-. L-... ppppS"
+}
