@@ -726,3 +726,34 @@ test "a spread job begins without sharing its day, if that leaves enough for a c
   buses = [with_charters(bus_due(50, large: 3), [1, 4]), bus_due(50, large: -1), bus_due(-1)]
   expect planned_in(long_garage(3), buses, days_of([8; 5])) == "..L-. L-... ppppS"
 }
+
+test "with spread jobs, other buses never cost the soonest charter its bus" (seed: u32) {
+  var rng = random.new(seed)
+  for _ in 0..20 {
+    expect_soonest_charter_kept(long_garage(2 + rng.below(4)), edit rng)
+  }
+}
+
+test "two buses both go out if their spread jobs fit one after the other" (seed: u32) {
+  var rng = random.new(seed)
+  for _ in 0..20 {
+    max_days = 2 + rng.below(4)
+    calendar = uneven_days(edit rng)
+    dues = [rng.below(10) - 3, rng.below(10) - 3]
+    dates = dues.map(due => max(due, 0) + 1 + rng.below(7))
+
+    // An earlier charter may keep a bus from beginning.
+    buses = List.filled_by(2, at => {
+      with_charters(bus_due(50, large: dues[at]), [dates[at], min(rng.below(4), dues[at])])
+    })
+
+    boards = plan(long_garage(max_days), buses, calendar, 14)
+    for (first, second) in [(0, 1), (1, 0)] {
+      end = soonest_end(buses[first], 16, max_days, calendar)
+      next_end = soonest_end(buses[second], 16, max_days, calendar, from: end + 1)
+      if end < dates[first] and next_end < dates[second] {
+        expect boards[dates[0]].duties[0] is :service and boards[dates[1]].duties[1] is :service
+      }
+    }
+  }
+}
