@@ -53,4 +53,5 @@ None.
 - After the jobs under way, overdue buses get the pit first, the longest overdue first and then the shortest job without its fold, and a job that doesn't fit lets a shorter one past. In its turn, each begins on the first day that it can. A bus with no record counts as one day overdue.
 - A bus that would miss a charter if it waited its turn goes ahead of the others, even ones that are overdue or due today. Where there's only room for one of two such, the sooner charter wins. It still needs the hours, and a morning that can spare it. A charter that can no longer be kept gives its bus no priority.
 - A day's list is also changed if it would lose a charter that another would keep, as far as the plan can tell. Of two such lists, it takes the one that keeps more charters on the first date on which they differ, even if that loses more later. That may pull a job earlier, or leave other buses parked and a later morning short.
+- A spread job doesn't take the days that the plan sees another bus will need for a charter, unless its own bus needs them for one that's no later. It begins without sharing its first day if that's enough, and otherwise waits, even if its bus is overdue and the pit stands empty.
 - A blank file of charters counts as one with no rows.

@@ -110,7 +110,7 @@ The proofs start from the files once they've been parsed, and end at the rows of
 - The plan is made in two passes. The first books the visits, and the second leaves out the needless ones and no others. That parks no bus, since its next visit does the job in time. The hours and the spare bus that this frees aren't given to another job, so a due bus can wait on a day that shows room for it.
 - In the first pass, a visit also does each inspection that's due within `fold_days`, if the day's free hours allow and no spread job begins that day. A medium may be left for the large's own visit.
 - In the first pass, jobs from `--started` get the pit before all others, and a spread job leaves no hours free on its first day. The second pass changes no job's hours.
-- In the first pass, no hours are left free if a due or overdue bus could begin a spread job with them. It can't if the morning can't spare it, if it's in time and the job would run into its charter, or if one of the day's visits might turn out to be needless.
+- In the first pass, no hours are left free if a due or overdue bus could begin a spread job with them. It can't if the morning can't spare it, if it's in time and the job would run into its charter, or if one of the day's visits might turn out to be needless. This leaves out a day that's rebooked to keep a charter, when a spread job may be held back.
 - Given the same buses, a day's duties and due dates are the same however many days are asked for. So the two rules on needless visits also hold when the later visit is after the plan's last day.
 - Planning never panics, once it has the buses and the calendar.
 

@@ -11,7 +11,7 @@ import ./fleet { Bus, UnderWay }
 import ./garage { Day, Garage, Positive, is_calendar, is_consecutive }
 import ./levels { Level }
 import ./outlook
-import ./policy { Request, Spread }
+import ./policy { Request, Spread, Spreading }
 import ./spread
 
 spec fn is_for(board: Board, day: Day, garage: Garage) -> Bool {
@@ -349,19 +349,28 @@ fn spread_what_is_due(garage: Garage, edit board: Board, ahead: [Day]) {
 }
 
 // The board that the policy asks for, if it puts these charters first.
-fn booked_day(garage: Garage, take buses: List<Bus>, ahead: [Day], favored: [Promise]) -> Board {
+fn booked_day(
+  garage: Garage,
+  take buses: List<Bus>,
+  ahead: [Day],
+  favored: [Promise],
+  spreading: Spreading,
+) -> Board {
   require ahead.size > 0
   proved require every promise in favored { promise.bus < buses.size }
   claim is_for(result, ahead[0], garage) and result.buses == old buses
   claim books_nothing_early(result, garage)
-  claim books_all_due(result) and spreads_all_due(result, garage, ahead)
+  claim books_all_due(result)
+  claim spreading is :held or spreads_all_due(result, garage, ahead)
   claim begins_spread_job(result) or folds_all_that_fits(result, garage, ahead)
   claim serves_jobs_under_way(result)
   claim spreads_soundly(result, garage, ahead)
 
-  asked = policy.requests(garage, buses, ahead, favored)
+  asked = policy.requests(garage, buses, ahead, favored, spreading)
   var board = opening(garage, buses, ahead[0])
-  if asked.spread is some(job) and with_spread(garage, board, job, ahead) is some(full) {
+  if spreading is not :held
+      and asked.spread is some(job)
+      and with_spread(garage, board, job, ahead) is some(full) {
     return full
   }
 
@@ -383,7 +392,7 @@ fn booked_day(garage: Garage, take buses: List<Bus>, ahead: [Day], favored: [Pro
     _ = board.book(request.bus, request.level)
   }
 
-  spread_what_is_due(garage, edit board, ahead)
+  if spreading is not :held { spread_what_is_due(garage, edit board, ahead) }
   board
 }
 
@@ -403,16 +412,18 @@ fn tentative_day(garage: Garage, take buses: List<Bus>, ahead: [Day]) -> Board {
   require ahead.size > 0
   claim is_for(result, ahead[0], garage) and result.buses == old buses
   claim books_nothing_early(result, garage)
-  claim books_all_due(result) and spreads_all_due(result, garage, ahead)
+  claim books_all_due(result)
+  claim spreads_all_due(result, garage, ahead)
+    or any bus in old buses { outlook.has_charter_in_sight(bus, ahead) }
   claim begins_spread_job(result) or folds_all_that_fits(result, garage, ahead)
   claim serves_jobs_under_way(result)
   claim spreads_soundly(result, garage, ahead)
-  claim if booked_day(garage, old buses, ahead, []) returns usual {
+  claim if booked_day(garage, old buses, ahead, [], :shared) returns usual {
     result == usual or lost_after(garage, usual, ahead, outlook.in_sight(old buses, ahead)).size > 0
   }
 
   promises = outlook.in_sight(buses, ahead)
-  var best = booked_day(garage, buses, ahead, [])
+  var best = booked_day(garage, buses, ahead, [], :shared)
   if promises.is_empty() { return best }
   lost = lost_after(garage, best, ahead, promises)
   last = lost.last() else return best
@@ -420,11 +431,16 @@ fn tentative_day(garage: Garage, take buses: List<Bus>, ahead: [Day]) -> Board {
   // A sooner charter's visit may be what's in the way of a lost one.
   var least = copy lost
   for favored in [lost, promises.filter(promise => promise.day <= last.day)] {
-    other = booked_day(garage, best.buses, ahead, favored)
-    its_lost = lost_after(garage, other, ahead, promises)
-    if outlook.is_better(its_lost, least) {
-      best = other
-      least = its_lost
+    for spreading in Spreading.all {
+      other = booked_day(garage, best.buses, ahead, favored, spreading)
+      its_lost = lost_after(garage, other, ahead, promises)
+      has_spread_job = other.duties.any(duty => duty is :pit(work) and work.left > 0)
+      if outlook.is_better(its_lost, least) {
+        best = other
+        least = its_lost
+      }
+
+      if not has_spread_job { break }
     }
   }
 

@@ -21,6 +21,10 @@ pub data Spread { bus: Size, level: Level, least_hours: Hours, urgent: List<Requ
 // `whole` is what to ask for if no job is spread, in the order in which it should get the pit.
 pub data Requests { whole: List<Request>, spread: Spread? }
 
+// How a spread job may begin: `shared` with all the jobs that can't wait, `apart` from all but
+// those for charters, or not at all if it's `held` back.
+pub type Spreading = shared | apart | held
+
 // How many days after today the draft takes jobs from. A job that's pulled to today frees a day up
 // to `pull_days` ahead, and a job that's due `pull_days` after that can use it.
 // If that one is spread, the jobs that are due on its later days matter too.
@@ -338,7 +342,13 @@ fn spread_request(
 // The requests for `ahead[0]`. The visits for the `favored` charters come first, with those for any
 // that the draft would miss. What the urgent buses leave goes to jobs that would otherwise add to a
 // crowd. Those only give up their folds if a bus may run overdue.
-pub fn requests(garage: Garage, buses: [Bus], ahead: [Day], favored: [Promise]) -> Requests {
+pub fn requests(
+  garage: Garage,
+  buses: [Bus],
+  ahead: [Day],
+  favored: [Promise],
+  spreading: Spreading,
+) -> Requests {
   require ahead.size > 0
   proved require every promise in favored { promise.bus < buses.size }
   claim every request in result.whole {
@@ -370,15 +380,10 @@ pub fn requests(garage: Garage, buses: [Bus], ahead: [Day], favored: [Promise]) 
   prove asks_for_needs(whole, garage, buses, ahead[0].number)
   prove asks_for_folds(whole, garage, buses, ahead)
 
+  sharing = charters_first(garage, visits, first)
+    .filter(request => spreading is :shared or is_for_charter(garage, visits, request))
   Requests {
-    spread: spread_request(
-      garage,
-      jobs,
-      drafted,
-      visits,
-      charters_first(garage, visits, first),
-      ahead,
-    ),
+    spread: spread_request(garage, jobs, drafted, visits, sharing, ahead),
     whole: charters_first(garage, visits, whole),
   }
 }
