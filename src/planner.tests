@@ -670,6 +670,12 @@ test "a fold for a charter gives way to a sooner charter, or if a later day will
   expect planned([folding, bus_due(-1)], days_of([8, 8, 8])) == "SL. S.."
 }
 
+test "a fold for a charter doesn't give way to another charter on the same day" {
+  buses = [with_charters(bus_due(0, large: 1), [2]), with_charters(bus_due(-1), [2])]
+  expect planned(buses, days_of([8, 0, 8])) == "L.. ppS"
+  expect planned(buses, days_of([8, 2, 8])) == "L.. pS."
+}
+
 test "a bus takes the one spare place if tomorrow's parked buses would cost it a charter" {
   buses = [with_charters(bus_due(1), [2]), bus_due(0), bus_due(0)]
   expect planned(buses, days_of([8; 3], buses_needed: 2)) == "S.. .S. .S."
