@@ -43,7 +43,7 @@ None.
 - A reading counts as taken before that day's service, and the bus is assumed to keep its pace on every calendar day after it, even when it's parked or in the pit.
 - A bus whose pace would use up a mileage interval in less than a day is refused, as a mistyped reading.
 - No job is folded in from beyond `fold_days`, even to save its bus from parking.
-- A fold may be spread, and is still preferred to two visits. It's dropped when no day in time has the hours for it, or when another bus needs those hours, and the larger inspection gets a visit of its own. One that its bus needs for a charter only gives way to a charter that's no later. If it's a large that's dropped, a medium that's due before it is still folded in, unless a day in sight, with no charter for the bus, has the hours for the whole large by the medium's due date. A bus that's overdue for a larger one waits for that, and gets no smaller one meanwhile.
+- A fold may be spread, and is still preferred to two visits. It's dropped when no day in time has the hours for it, or when another bus needs those hours, and the larger inspection gets a visit of its own. One that its bus needs for a charter only gives way to a sooner charter. If it's a large that's dropped, a medium that's due before it is still folded in, unless a day in sight, with no charter for the bus, has the hours for the whole large by the medium's due date. A bus that's overdue for a larger one waits for that, and gets no smaller one meanwhile.
 - Work is aimed at the last day that it fits. It's pulled earlier only because later days are closed or look crowded, and not to even out the mechanics' load. The plan looks twice `pull_days` ahead for that, and further by the days that a spread job may run on.
 - A job that was pulled forward for nothing may stay early, as when its fold is then refused or the crowd clears.
 - When a crowd would leave some job with no day in time, spare hours go to any job that's within `pull_days` and fits them whole, without its fold if need be.
@@ -52,6 +52,6 @@ None.
 - A plan doesn't know what earlier plans booked. One that starts on a later day may split a visit that an earlier plan had left to do both jobs.
 - After the jobs under way, overdue buses get the pit first, the longest overdue first and then the shortest job without its fold, and a job that doesn't fit lets a shorter one past. In its turn, each begins on the first day that it can. A bus with no record counts as one day overdue.
 - A bus that would miss a charter if it waited its turn goes ahead of the others, even ones that are overdue or due today. Where there's only room for one of two such, the sooner charter wins. It still needs the hours, and a morning that can spare it. A charter that can no longer be kept gives its bus no priority.
-- A day's list is also changed if it would lose a charter that another would keep, as far as the plan can tell. Of two such lists, it takes the one that keeps more charters on the first date on which they differ, even if that loses more later. That may pull a job earlier, or leave other buses parked and a later morning short.
+- A day's list is also changed if it would lose a charter that another would keep, as far as the plan can tell. Of two such lists, it takes the one that keeps more charters on the first date on which they differ, even if that loses more later. On one date, a charter that needs a fold counts before the others. That may pull a job earlier, or leave other buses parked and a later morning short.
 - A spread job doesn't take the days that the plan sees another bus will need for a charter, unless its own bus needs them for one that's no later. It begins without sharing its first day if that's enough, and otherwise waits, even if its bus is overdue and the pit stands empty.
 - A blank file of charters counts as one with no rows.

@@ -499,24 +499,29 @@ fn can_wait(garage: Garage, rooms: [Room], ahead: [Day], job: Job, own: Slot?, e
   false
 }
 
-// The charters that buses would miss if they waited their turns, the soonest first. A day that's
-// out of sight may have room.
-pub fn at_stake(garage: Garage, drafted: Draft, jobs: [Job], ahead: [Day]) -> List<Promise> {
+// The charters that buses would miss if they waited their turns, in order of rank. A day that's out
+// of sight may have room.
+pub fn at_stake(
+  garage: Garage,
+  drafted: Draft,
+  buses: [Bus],
+  jobs: [Job],
+  ahead: [Day],
+) -> List<Promise> {
   proved require is_draft_of(drafted, jobs, ahead), ahead.size > 0
+  proved require every job in jobs { job.bus < buses.size }
   claim never panics
-  claim every promise in result {
-    any job in jobs { job.bus == promise.bus }
-  }
+  claim every promise in result { promise.bus < buses.size }
 
-  today = ahead[0].number
   var found = List<Promise>()
   for i, job in jobs {
     if job.due > garage.pull_days { break }
-    for day in job.charters.between(today + max(job.due, 0), today + ahead.size) {
-      if can_wait(garage, drafted.rooms, ahead, job, drafted.slots[i], day - today) { break }
-      found.push(Promise { day, bus: job.bus })
+    for promise in buses[job.bus].promises(job.bus, ahead) {
+      end = promise.day - ahead[0].number
+      if can_wait(garage, drafted.rooms, ahead, job, drafted.slots[i], end) { break }
+      found.push(promise)
     }
   }
 
-  found.sorted_by(promise => promise.day)
+  found.sorted_by(promise => promise.rank())
 }

@@ -9,7 +9,7 @@ import ./fleet { Bus }
 import ./garage { Day, Garage }
 import ./policy
 
-// `lost` has the soonest first. `visits` has the next visit of each bus that needs one to keep a
+// `lost` is in order of rank. `visits` has the next visit of each bus that needs one to keep a
 // charter, by its position in the fleet.
 pub data Outlook { lost: List<Promise>, visits: Map<Size, Slot> }
 
@@ -20,7 +20,7 @@ pub spec fn has_charter_in_sight(bus: Bus, ahead: [Day]) -> Bool {
   }
 }
 
-// All such charters, the soonest first and then by due date.
+// All such charters, by rank and then by due date.
 pub fn in_sight(buses: [Bus], ahead: [Day]) -> List<Promise> {
   proved require ahead.size > 0
   claim never panics
@@ -28,20 +28,14 @@ pub fn in_sight(buses: [Bus], ahead: [Day]) -> List<Promise> {
     promise.bus < buses.size and has_charter_in_sight(buses[promise.bus], ahead)
   }
 
-  today = ahead[0].number
   var found = List<Promise>()
-  for at, bus in buses {
-    for day in bus.charters.between(max(bus.due(), today), today + ahead.size) {
-      found.push(Promise { day, bus: at })
-    }
-  }
-
-  found.sorted_by(promise => (promise.day, buses[promise.bus].due()))
+  for at, bus in buses { found.append(bus.promises(at, ahead)) }
+  found.sorted_by(promise => (promise.rank(), buses[promise.bus].due()))
 }
 
-// Whether `lost` has fewer charters than `other` on the first day on which they differ.
+// Whether `lost` has fewer charters than `other` of the first rank in which they differ.
 pub fn is_better(lost: [Promise], other: [Promise]) -> Bool {
-  lost.map(promise => -Int(promise.day)) < other.map(promise => -Int(promise.day))
+  lost.map(promise => -promise.rank()) < other.map(promise => -promise.rank())
 }
 
 // A bus as it will be after its visits so far, and the day of `ahead` on which it's back.
@@ -191,7 +185,7 @@ fn in_order(
     if prospect.back > 0 { prospects[promise.bus] = prospect }
   }
 
-  Outlook { lost: lost.sorted_by(promise => promise.day), visits }
+  Outlook { lost: lost.sorted_by(promise => promise.rank()), visits }
 }
 
 // The charters go in the order given, unless it's better to begin with those that lose by that.

@@ -362,7 +362,7 @@ pub fn requests(
 
   jobs = next_jobs(garage, buses, ahead)
   drafted = drafting.draft(garage, buses, jobs, ahead)
-  at_stake = favored + drafting.at_stake(garage, drafted, jobs, ahead)
+  at_stake = favored + drafting.at_stake(garage, drafted, buses, jobs, ahead)
   visits = outlook.of(garage, buses, ahead[0].number, ahead, at_stake).visits
 
   (urgent, relief) = triage(garage, jobs, drafted, visits)
