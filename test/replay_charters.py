@@ -38,3 +38,11 @@ charters = [(bus.name, start + DAY * rng.randint(7, 380)) for bus in buses for _
 text = run(rng, garage, buses, start, 365, charters=charters)
 replay(garage, buses, start, 365, text, charters=charters)
 assert "CHARTERS TO COVER" not in text, "charters were missed, though the pit had room"
+
+# It begins with many buses overdue, so most days lose a charter and are booked again.
+print("a quarter for 1,000 late buses with a long inspection, a third of them on regular charters")
+rng, garage = random.Random(0), busy_garage(1000)
+garage["inspections"]["large"] |= {"hours": 16, "max_days": 5}
+buses = [Bus(rng, str(n), garage, start, lateness=1.3) for n in range(1000)]
+charters = [(bus.name, start + DAY * n) for bus in buses[::3] for n in range(120) if n % 7 < 5]
+replay(garage, buses, start, 90, run(rng, garage, buses, start, 90, charters=charters), [], charters)
