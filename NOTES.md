@@ -28,8 +28,8 @@ None.
 - A spread job takes all the hours that the other jobs leave on its first day, and there must be some, so at most one begins on a day. After that it comes before every other bus. Jobs from `--started` come before all others, in the file's order. A blank file counts as one with no rows.
 - A spread job is in time if it begins by the due date. `pull_days`, folds and needless visits go by its first day, and due dates are reset from its last.
 - A spread job is aimed at a first day in time for which every morning of the job can spare the bus: the one with the fewest days off the road, and then the latest. Other jobs are pulled ahead of the days that it will fill. It may still be moved off that day, if that keeps another job in time or keeps it shorter. One that's due today doesn't give way to one that's due later.
-- If there's no such first day, a job that the bus needs still begins in time where the only short mornings are after its due date, since it would be parked on those anyway.
-- A bus that's in time drops a spread fold that would cost a short morning, and an overdue bus keeps it. Neither keeps one that would cost it a charter.
+- If there's no such first day, a job that the bus needs still begins in time where the only short mornings are after its due date, since it would be parked on those anyway. It may not if its later days are being kept for a bus that's bound to be overdue, as one can be because of a charter.
+- A bus that's in time drops a spread fold that would cost a short morning, unless it needs it for a charter and the morning is after its due date. An overdue bus keeps it. Neither keeps one that would run into a charter that it could have kept.
 - Jobs that can't wait share the first day of an overdue bus's spread job, even if they're behind it in turn, so long as it still ends within `max_days` and before any charter that its bus could have kept.
 - A visit that might turn out to be needless never shares a spread job's first day, since leaving it out would free hours that the job should have taken. That's an early visit that leaves its bus due again within `pull_days` of its present due date, when the pit will have hours again by that date, on a day with no charter for it. The visit waits. If it's itself the end of a spread job, the new one waits.
 - A larger inspection may take fewer hours than a smaller one, since some garages send most of it out.
@@ -43,7 +43,7 @@ None.
 - A reading counts as taken before that day's service, and the bus is assumed to keep its pace on every calendar day after it, even when it's parked or in the pit.
 - A bus whose pace would use up a mileage interval in less than a day is refused, as a mistyped reading.
 - No job is folded in from beyond `fold_days`, even to save its bus from parking.
-- A fold may be spread, and is still preferred to two visits. It's dropped when no day in time has the hours for it, or when another bus needs those hours, and the larger inspection gets a visit of its own. One that its bus needs for a charter only gives way to a sooner charter. If it's a large that's dropped, a medium that's due before it is still folded in, unless a day in sight, with no charter for the bus, has the hours for the whole large by the medium's due date. A bus that's overdue for a larger one waits for that, and gets no smaller one meanwhile.
+- A fold may be spread, and is still preferred to two visits. It's dropped when no day in time has the hours for it, or when another bus needs those hours, and the larger inspection gets a visit of its own. If the plan foresees that its bus needs it for a charter, it only gives way to a sooner charter, or to another such fold for the same date. If it's a large that's dropped, a medium that's due before it is still folded in, unless a day in sight, with no charter for the bus, has the hours for the whole large by the medium's due date. A bus that's overdue for a larger one waits for that, and gets no smaller one meanwhile.
 - Work is aimed at the last day that it fits. It's pulled earlier only because later days are closed or look crowded, and not to even out the mechanics' load. The plan looks twice `pull_days` ahead for that, and further by the days that a spread job may run on.
 - A job that was pulled forward for nothing may stay early, as when its fold is then refused or the crowd clears.
 - When a crowd would leave some job with no day in time, spare hours go to any job that's within `pull_days` and fits them whole, without its fold if need be.
@@ -51,7 +51,8 @@ None.
 - The hours of a needless visit don't go to another bus. So a day can show free hours, though another bus's job was pulled earlier, lost its fold or found no room.
 - A plan doesn't know what earlier plans booked. One that starts on a later day may split a visit that an earlier plan had left to do both jobs.
 - After the jobs under way, overdue buses get the pit first, the longest overdue first and then the shortest job without its fold, and a job that doesn't fit lets a shorter one past. In its turn, each begins on the first day that it can. A bus with no record counts as one day overdue.
+- The next three rules come before those above on turns, folds and the choice of days. They go by what the plan foresees, and README.md lists what can still cost a charter.
 - A bus that would miss a charter if it waited its turn goes ahead of the others, even ones that are overdue or due today. Where there's only room for one of two such, the sooner charter wins. It still needs the hours, and a morning that can spare it. A charter that can no longer be kept gives its bus no priority.
-- A day's list is also changed if it would lose a charter that another would keep, as far as the plan can tell. Of two such lists, it takes the one that keeps more charters on the first date on which they differ, even if that loses more later. On one date, a charter that needs a fold counts before the others. That may pull a job earlier, or leave other buses parked and a later morning short.
-- A spread job doesn't take the days that the plan sees another bus will need for a charter, unless its own bus needs them for one that's no later. It begins without sharing its first day if that's enough, and otherwise waits, even if its bus is overdue and the pit stands empty.
+- A day's list is also changed if it would lose a charter that another list would keep. Of two such lists, it takes the one that keeps more charters on the first date on which they differ, even if that loses more later. On one date, a charter that needs a fold counts before the others. That may pull a job earlier, or leave other buses parked and a later morning short.
+- A spread job doesn't take the days that another bus needs for a charter, unless its own bus needs them for one that's no later. It begins without sharing its first day if that's enough, and otherwise waits, even if its bus is overdue and the pit stands empty.
 - A blank file of charters counts as one with no rows.

@@ -80,7 +80,16 @@ Rows may be in any order or repeated, and the file may have none. Dates before t
     CHARTERS TO COVER
       10  Tue 2027-03-02
 
-To avoid that, a bus goes ahead of the others if waiting its turn would make it overdue for a charter.
+To keep a charter, the plan puts its bus ahead of the others, keeps a fold that it needs, or holds back another bus's spread job. Those buses may be parked meanwhile.
+
+### What can still cost a charter
+- **The bus has no days for its job.** It needs enough pit hours between `pull_days` before its due date and the charter, and it doesn't begin a job that runs into a listed date until it's overdue. So a bus that's listed every weekday misses a date for each inspection, or several for a spread one.
+- **A job from `--started`.** Those come first, in the file's order.
+- **Another bus's charter** that's sooner, or on the same day. The sooner one wins even if that costs several later ones.
+- **A morning that can't spare the bus.** The plan doesn't inspect another bus first to free a spare, and it only foresees which buses will be parked as far as the next day with pit hours.
+- **A charter that's seen too late.** The plan sees twice `pull_days` ahead, twice the days that a spread job may run on after its first, and one day more. That's 15 days by default, but with one-day jobs and a `pull_days` of 0, it's only tomorrow.
+- **A larger inspection that falls due just after a smaller one.** A due bus gets its small if there's room, and doesn't wait for a day that would fit both. Nothing is folded in from beyond `fold_days`.
+- **An order that the plan doesn't try.** When several promised buses compete, it tries a few orders and not all.
 
 [NOTES.md](NOTES.md) has the finer rules.
 
@@ -110,7 +119,7 @@ The proofs start from the files once they've been parsed, and end at the rows of
 - The plan is made in two passes. The first books the visits, and the second leaves out the needless ones and no others. That parks no bus, since its next visit does the job in time. The hours and the spare bus that this frees aren't given to another job, so a due bus can wait on a day that shows room for it.
 - In the first pass, a visit also does each inspection that's due within `fold_days`, if the day's free hours allow and no spread job begins that day. A medium may be left for the large's own visit.
 - In the first pass, jobs from `--started` get the pit before all others, and a spread job leaves no hours free on its first day. The second pass changes no job's hours.
-- In the first pass, no hours are left free if a due or overdue bus could begin a spread job with them. It can't if the morning can't spare it, if it's in time and the job would run into its charter, or if one of the day's visits might turn out to be needless. This leaves out a day that's rebooked to keep a charter, when a spread job may be held back.
+- In the first pass, no hours are left free if a due or overdue bus could begin a spread job with them. It can't if the morning can't spare it, if it's in time and the job would run into its charter, or if one of the day's visits might turn out to be needless. This leaves out a day on which the plan foresees losing a charter, when a spread job may be held back.
 - Given the same buses, a day's duties and due dates are the same however many days are asked for. So the two rules on needless visits also hold when the later visit is after the plan's last day.
 - Planning never panics, once it has the buses and the calendar.
 
@@ -130,9 +139,9 @@ Nothing is proved of the Python code. Each month step and weekday that it gives 
 - That ODOMETERS TO READ is printed in its place and in the order of the due dates, is left out when it's empty, and changes nothing else in the plan.
 - All pulling of work to an earlier day. The proofs would allow a plan that never did it, and parked each bus that falls due on a closed day. The tests find no bus going overdue after a day that had room for it, in small fleets with one job each over ten days. In a busy garage that still happens now and then, and a cleverer plan might park fewer buses.
 - Which day a fold gets, and which bus goes first, including that jobs from `--started` go in the file's order.
-- That a bus is inspected before its charter, so that it can go out. With one promised bus, one-day jobs of one size and buses to spare, the tests find that it is whenever an earlier day has the hours. With folds or spread jobs, even one other bus can cost it a charter that could have been kept, as [REVIEWS.md](REVIEWS.md) shows.
+- That a bus is inspected before its charter, so that it can go out. With one promised bus, one-day jobs of one size and buses to spare, the tests find that it is whenever an earlier day has the hours. In small fleets with buses to spare, they also find that other buses never cost the soonest charter its bus, even with folds and spread jobs, and that two buses both go out if their spread jobs fit one after the other. It's likewise only tested which charter wins, when a spread job is held back, and that neither a fold nor a shared first day costs an overdue bus a charter.
 - Which first day a spread job is aimed at, when a fold is spread, and which jobs share that day. A lone bus's first day is compared with a plain model's. With several buses, the best day is only an aim.
 - Telling whether the morning can spare a due bus for a spread job, and which visits might turn out to be needless. So it's also only tested that the printed plan leaves no hours free on a spread job's first day.
 - That without `--charters`, `--started` or a `max_days` above 1, the earlier cases print as they did.
 
-test/replay.py also replays printed plans against a separate model. It has 100 random garages, 50 more whose buses have uneven paces and records, 30 crowded ones, and a year for 2,000 buses. test/replay_spread.py adds 60 with spread and started jobs, and five year-long plans for 30 buses with a two-day large. test/replay_charters.py adds 60 with charters, and a year for 500 buses with 25,000 of them.
+test/replay.py also replays printed plans against a separate model. It has 100 random garages, 50 more whose buses have uneven paces and records, 30 crowded ones, and a year for 2,000 buses. test/replay_spread.py adds 60 with spread and started jobs, and five year-long plans for 30 buses with a two-day large. test/replay_charters.py adds 60 with charters, a year for 500 buses with 25,000 of them, and a quarter for 1,000 late buses with regular ones.
