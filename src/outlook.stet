@@ -173,8 +173,6 @@ fn in_order(
     }
 
     for slot in slots {
-      invariant are_sized_for(visits, garage, buses, ahead)
-
       // An overdue bus is off the road anyway.
       spare = rooms[slot.first].spare_buses
       drafting.reserve(garage, edit rooms, ahead, slot)

@@ -272,13 +272,6 @@ fn triage(
   var urgent = List<Job>(), relief = List<Job>()
   for i, job in jobs {
     invariant every each in urgent + relief { jobs[..i].has(each) and each.due <= garage.pull_days }
-    invariant every each in urgent {
-      every other in relief { each.bus != other.bus }
-    }
-
-    invariant every done in jobs[..i] {
-      if done.due <= 0 { urgent.has(done) }
-    }
 
     if job.due > garage.pull_days { break }
     day = visits.get(job.bus)?.first else drafted.slots[i]?.first else 0

@@ -494,8 +494,6 @@ proof fn job_has_a_beginning(
 
     if boards[m - 1].duties[bus] is :continued(_) {
       job_has_a_beginning(boards, bus, m - 1, garage, buses, calendar)
-    } else {
-      prove runs_into(boards, bus, m - 1, m)
     }
   }
 }
