@@ -16,7 +16,7 @@ That prints [example/plan.txt](example/plan.txt), which has days like these:
     Fri 2027-01-15  pit 4.5 of 6 h, 7 ready for 7 needed
       108  medium  4.5 h  3 days early  small due 2027-01-18 by months, with medium due 2027-01-20 by months
 
-Every bus on a day's list is off the road that day. A morning without enough buses is marked SHORT. By default the plan covers 28 days from today. The exit code is 0 for any plan, 2 for bad input, and 3 if the plan couldn't be printed in full. `--started` and `--charters` each take one file, and are refused if they're given twice.
+Every bus on a day's list is off the road that day. A morning without enough buses is marked SHORT. By default the plan covers 28 days from today. The exit code is 0 for any plan, 2 for bad input, and 3 if the plan couldn't be printed in full. `--started` and `--charters` each take one file, and are refused if they're given twice. If `--start` or `--days` is repeated, the last one counts.
 
 ODOMETERS TO READ lists each bus whose latest reading, in either file, is dated more than 31 days before the plan's first day. It's only a warning, so the bus is planned as usual. The section is left out if there's no such bus.
 
@@ -90,6 +90,11 @@ To keep a charter, the plan puts its bus ahead of the others, keeps a fold that 
 - **A charter that's seen too late.** The plan sees twice `pull_days` ahead, twice the days that a spread job may run on after its first, and one day more. That's 15 days by default, but with one-day jobs and a `pull_days` of 0, it's only tomorrow.
 - **A larger inspection that falls due just after a smaller one.** A due bus gets its small if there's room, and doesn't wait for a day that would fit both. Nothing is folded in from beyond `fold_days`.
 - **An order that the plan doesn't try.** When several promised buses compete, it tries a few orders and not all.
+
+## Limits
+The plan follows rules of thumb, so a cleverer one might park fewer buses. Two cases are known:
+- **A spread job doesn't always begin sooner to leave the next one a day in time.** Of two buses whose three-day jobs fall due on a Wednesday and a Thursday, the first begins on Wednesday and the second is parked, though the pit was empty on Monday and Tuesday.
+- **One bus's charter can park another beside an empty pit.** If a charter leaves its bus bound to be overdue, days are kept for that bus's job. Another bus's spread job that needed those days may then begin late, which can add a short morning. No charter is lost by it.
 
 [NOTES.md](NOTES.md) has the finer rules.
 
