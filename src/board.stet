@@ -31,7 +31,7 @@ pub spec fn is_first_day(work: Work, inspections: PerLevel<Inspection>) -> Bool 
 
 // Whether this is a later day of the job that the bus has under way.
 pub spec fn is_later_day(work: Work, bus: Bus) -> Bool {
-  bus.job is some(job) and work.level == job.level and work.hours + work.left == job.left
+  bus.under_way is some(job) and work.level == job.level and work.hours + work.left == job.left
 }
 
 pub spec fn is_within_limits(bus: Bus, day: Int) -> Bool {
@@ -61,7 +61,7 @@ pub type Board {
   }
 
   // A bus with a job under way does nothing else, and no hours of a job are lost or added.
-  claim every i, duty in @duties { (duty is :continued(_)) == (@buses[i].job is not none) }
+  claim every i, duty in @duties { (duty is :continued(_)) == (@buses[i].under_way is not none) }
   claim every i, duty in @duties {
     (if duty is :pit(work) { is_first_day(work, @inspections) })
       and if duty is :continued(work) { is_later_day(work, @buses[i]) }
@@ -83,7 +83,7 @@ pub type Board {
   }
 
 fn duty_with_no_hours(bus: Bus, day: DayNumber) -> Duty {
-  if bus.job is some(job) {
+  if bus.under_way is some(job) {
     return :continued(Work { level: job.level, hours: 0, left: job.left })
   }
 
@@ -123,13 +123,13 @@ pub fn Board.can_spare(self, bus: Size) -> Bool {
 // has.
 pub fn Board.carry_on(edit self, bus: Size, hours: Hours) {
   proved require bus < @duties.size
-  proved require @buses[bus].job is some(job) and 0 <= hours <= job.left
+  proved require @buses[bus].under_way is some(job) and 0 <= hours <= job.left
   proved require hours <= @hours_open_to(bus)
   claim every i, duty in @duties {
     if i == bus { duty.hours() == hours } else { duty == (old @duties)[i] }
   }
 
-  job = @buses[bus].job else panic("the bus has no job under way")
+  job = @buses[bus].under_way else panic("the bus has no job under way")
   @booked = @booked - @duties[bus].hours() + hours
   @duties[bus] = :continued(Work { level: job.level, hours, left: job.left - hours })
 }
@@ -143,7 +143,7 @@ pub fn Board.begin(edit self, bus: Size, level: Level, hours: Hours) -> Bool {
   // charter that it can keep.
   claim result
     == (hours <= (old self).hours_open_to(bus)
-      and @buses[bus].job is none
+      and @buses[bus].under_way is none
       and not (@buses[bus].charters.has(@day) and is_within_limits(@buses[bus], @day))
       and ((old @duties)[bus] is not :service or old @ready > @shift.buses_needed))
   claim every i, duty in @duties {

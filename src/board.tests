@@ -1,4 +1,4 @@
-import ./helpers { bus_due, example_garage, whole, with_charters, with_job }
+import ./helpers { bus_due, example_garage, whole, with_charters, with_started_job }
 
 // Day 10, with 8 pit hours. The inspections take 2, 4.5 and 8.
 fn board_of(take buses: List<Bus>, buses_needed: u32) -> Board {
@@ -36,7 +36,8 @@ test "a job can be given just its first hours" {
 }
 
 test "a bus with a job under way is neither running nor parked, and can't begin another" {
-  var board = board_of([with_job(bus_due(50), :small, 3), with_job(bus_due(9), :small, 3)], 0)
+  var board =
+    board_of([with_started_job(bus_due(50), :small, 3), with_started_job(bus_due(9), :small, 3)], 0)
   board.carry_on(0, 2)
   expect board.ready == 0 and not board.book(0, :medium) and not board.book(1, :small)
   expect board.duties == [

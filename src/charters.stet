@@ -52,14 +52,14 @@ pub fn Promise.rank(self) -> Int {
 }
 
 // Whether some row promises this bus for this day.
-pub spec fn is_promised(bus: Text, day: Int, rows: [Charter]) -> Bool {
+pub spec fn is_listed(bus: Text, day: Int, rows: [Charter]) -> Bool {
   any row in rows { row.bus == bus and epoch_day(row.date) == day }
 }
 
 // Whether these are just the bus's days in the file, from `start` on.
 pub spec fn are_of(bus: Text, found: Charters, rows: [Charter], start: CalendarDate) -> Bool {
   every day: DayNumber {
-    found.has(day) == (day >= epoch_day(start) and is_promised(bus, day, rows))
+    found.has(day) == (day >= epoch_day(start) and is_listed(bus, day, rows))
   }
 }
 
@@ -80,7 +80,7 @@ pub fn by_bus(rows: [Charter], books: [Logbook], start: CalendarDate) -> List<Ch
     invariant every bus: Text {
       every day: DayNumber {
         (by_name.get(bus) is some(days) and days.has(day))
-          == (day >= epoch_day(start) and is_promised(bus, day, rows[..at]))
+          == (day >= epoch_day(start) and is_listed(bus, day, rows[..at]))
       }
     }
 

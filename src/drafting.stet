@@ -95,7 +95,7 @@ fn rooms_after_under_way(buses: [Bus], ahead: [Day]) -> List<Room> {
 
   var rooms = empty_rooms(buses, ahead)
   for bus in fleet.queue(buses) {
-    _ = finish(edit rooms, buses[bus].job?.left else panic("a bus in the queue has no job"))
+    _ = finish(edit rooms, buses[bus].under_way?.left else panic("a bus in the queue has no job"))
   }
 
   rooms
@@ -178,13 +178,13 @@ fn release(garage: Garage, edit rooms: [Room], ahead: [Day], slot: Slot) {
   }
 }
 
-fn can_spare(rooms: [Room]) -> Bool { rooms.all(room => room.spare_buses > 0) }
+fn each_has_a_spare(rooms: [Room]) -> Bool { rooms.all(room => room.spare_buses > 0) }
 
 // Whether the slot's mornings can spare the bus until it's overdue.
 fn is_spared(rooms: [Room], job: Job, slot: Slot) -> Bool {
   proved require slot.last < rooms.size
 
-  slot.first > job.due or can_spare(rooms[slot.first..=min(slot.last, job.due)])
+  slot.first > job.due or each_has_a_spare(rooms[slot.first..=min(slot.last, job.due)])
 }
 
 // The slot from `first` for the least that keeps the bus running, if the mornings can spare it.
@@ -234,9 +234,9 @@ fn best_slot(garage: Garage, rooms: [Room], ahead: [Day], job: Job, level: Level
   var best: Slot? = none, best_cost = (false, 0)
   for first in reverse max(job.due - garage.pull_days, 0)..job.due + 1 {
     slot = slot_from(garage, rooms, ahead, job, level, first) else continue
-    if not can_spare(rooms[first..=min(slot.last, job.due)]) { continue }
+    if not each_has_a_spare(rooms[first..=min(slot.last, job.due)]) { continue }
     if not slot.is_spread() { return slot }
-    is_short = not can_spare(rooms[first..=slot.last])
+    is_short = not each_has_a_spare(rooms[first..=slot.last])
     if is_short and not job.sizes.is_essential(level) { continue }
     cost = (is_short, slot.last - first)
     if (best is none or cost < best_cost) and is_clear(garage, rooms, ahead, slot) {

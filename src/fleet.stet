@@ -21,21 +21,21 @@ pub data Bus {
   name: Text,
   daily_miles: Positive,
   limits: PerLevel<Limit>,
-  job: UnderWay? = none,
+  under_way: UnderWay? = none,
   charters: Charters = Charters {},
 }
 
 // Where the bus's job stands in the queue for the pit. One that the plan began is never in a queue,
 // since it only got hours once all the others were done.
 pub fn Bus.turn(self) -> Size {
-  if @job is some(job) and job.origin is :listed(row) { row } else { 0 }
+  if @under_way is some(job) and job.origin is :listed(row) { row } else { 0 }
 }
 
 // The positions of the buses that have a job under way, in the order in which they get the pit.
 pub fn queue(buses: [Bus]) -> List<Size> {
-  claim every at in result { at < buses.size and buses[at].job is not none }
+  claim every at in result { at < buses.size and buses[at].under_way is not none }
   claim every at, bus in buses {
-    bus.job is none or any each in result { each == at }
+    bus.under_way is none or any each in result { each == at }
   }
 
   claim every j, later in result {
@@ -44,7 +44,7 @@ pub fn queue(buses: [Bus]) -> List<Size> {
 
   var waiting = List<Size>()
   for at, bus in buses {
-    if bus.job is not none { waiting.push(at) }
+    if bus.under_way is not none { waiting.push(at) }
   }
 
   waiting.sorted_by(at => buses[at].turn())
@@ -335,7 +335,7 @@ pub spec fn is_reset(
 // Resets the limits for an inspection that ends on `day`. The bus is back in service the next
 // morning.
 pub fn Bus.inspect(edit self, done: Level, day: Day, inspections: PerLevel<Inspection>) {
-  claim @name == old @name and @daily_miles == old @daily_miles and @job == old @job
+  claim @name == old @name and @daily_miles == old @daily_miles and @under_way == old @under_way
   claim @charters == old @charters
   claim every level: Level {
     if done.includes(level) {

@@ -108,8 +108,9 @@ pub fn Garage.calendar(self, start: CalendarDate, days: Int) -> List<Day> {
   start.through(last).map(date => @day_of(date))
 }
 
-// Whether the days are consecutive, and a later inspection never falls due sooner by months.
-pub spec fn is_consecutive(calendar: [Day]) -> Bool {
+// Whether both the dates and their month steps run forward: the days are consecutive, and a later
+// inspection never falls due sooner by months.
+pub spec fn runs_forward(calendar: [Day]) -> Bool {
   every k, day in calendar {
     day.number == calendar[0].number + k
       and if k > 0 {
@@ -120,7 +121,7 @@ pub spec fn is_consecutive(calendar: [Day]) -> Bool {
   }
 }
 
-pub proof fn calendar_is_consecutive(garage: Garage, start: Date, days: [Day]) {
+pub proof fn calendar_runs_forward(garage: Garage, start: Date, days: [Day]) {
   require is_calendar(garage, start, days)
-  claim is_consecutive(days)
+  claim runs_forward(days)
 }

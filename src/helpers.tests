@@ -29,8 +29,8 @@ pub fn bus_due(small: DayNumber, medium: DayNumber = 500, large: DayNumber = 600
 }
 
 // The bus, with a job from this row of the file of started jobs.
-pub fn with_job(bus: Bus, level: Level, left: Hours, row: Size = 0) -> Bus {
-  Bus { ..bus, job: UnderWay { level, left, origin: :listed(row) } }
+pub fn with_started_job(bus: Bus, level: Level, left: Hours, row: Size = 0) -> Bus {
+  Bus { ..bus, under_way: UnderWay { level, left, origin: :listed(row) } }
 }
 
 pub fn with_charters(bus: Bus, days: [DayNumber]) -> Bus {

@@ -70,11 +70,11 @@ fn planned_report(options: Options) -> Text {
   setup = load(options.garage, text => garage.parse(text))
   history = load(options.history, records.parse_history)
   readings = load(options.odometer, records.parse_readings)
-  under_way = if options.started is some(file) { load(file, started.parse) } else { [] }
-  promised = if options.charters is some(file) { load(file, charters.parse) } else { [] }
+  started_rows = if options.started is some(file) { load(file, started.parse) } else { [] }
+  charter_rows = if options.charters is some(file) { load(file, charters.parse) } else { [] }
   start = options.start else today()
   books = records.logbooks(history, readings, start)
-  report.render(schedule.plan(setup, books, under_way, promised, start, options.days), books)
+  report.render(schedule.plan(setup, books, started_rows, charter_rows, start, options.days), books)
 }
 
 fn main() -> u8 {

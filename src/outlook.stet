@@ -107,14 +107,14 @@ fn opening(garage: Garage, buses: [Bus], ahead: [Day]) -> (List<Room>, Map<Size,
   var rooms = drafting.empty_rooms(buses, ahead), prospects = Map<Size, Prospect>()
   for at in fleet.queue(buses) {
     var bus = copy buses[at]
-    job = bus.job else panic("a bus in the queue has no job")
+    job = bus.under_way else panic("a bus in the queue has no job")
     last = drafting.finish(edit rooms, job.left)
     if last < ahead.size { bus.inspect(job.level, ahead[last], garage.inspections) }
     prospects[at] = Prospect { bus, back: last + 1 }
   }
 
   if rooms.find_where(room => room.hours > 0) is some(first) {
-    parked = buses.count(bus => bus.job is none and bus.due() < ahead[first].number)
+    parked = buses.count(bus => bus.under_way is none and bus.due() < ahead[first].number)
     rooms[first].spare_buses = max(rooms[first].spare_buses - parked, 0)
   }
 

@@ -8,7 +8,7 @@ import ./almanac { CalendarDate }
 import ./board { Board, Duty }
 import ./charters { Promise }
 import ./fleet { Bus, UnderWay }
-import ./garage { Day, Garage, Positive, is_calendar, is_consecutive }
+import ./garage { Day, Garage, Positive, is_calendar, runs_forward }
 import ./levels { Level }
 import ./outlook
 import ./policy { Request, Spread, Spreading }
@@ -43,13 +43,13 @@ pub spec fn is_unfinished(duty: Duty) -> Bool {
 
 // Whether the bus has a job the next morning just if its duty left some, and that's what was left.
 spec fn keeps_its_job(before: Bus, duty: Duty, day: Day, after: Bus) -> Bool {
-  job = after.job else return not is_unfinished(duty)
+  job = after.under_way else return not is_unfinished(duty)
   match duty {
     :pit(work) =>
       job.level == work.level and job.left == work.left and job.origin == :planned(day.number)
     :continued(work) => job.level == work.level
       and job.left == work.left
-      and before.job is some(same)
+      and before.under_way is some(same)
       and job.origin == same.origin
     :service | :parked => false
   }
@@ -98,10 +98,10 @@ fn next_morning(board: Board, day: Day, garage: Garage) -> List<Bus> {
     var bus = copy board.buses[i]
     work = board.duties[i].work() else return bus
     if work.left > 0 {
-      origin = bus.job?.origin else :planned(day.number)
-      bus.job = UnderWay { level: work.level, left: work.left, origin }
+      origin = bus.under_way?.origin else :planned(day.number)
+      bus.under_way = UnderWay { level: work.level, left: work.left, origin }
     } else {
-      bus.job = none
+      bus.under_way = none
       bus.inspect(work.level, day, garage.inspections)
     }
 
@@ -198,7 +198,7 @@ spec fn spreads_soundly(board: Board, garage: Garage, ahead: [Day]) -> Bool {
 }
 
 // The day's board, with just the jobs that are under way.
-fn opening(garage: Garage, take buses: List<Bus>, day: Day) -> Board {
+fn with_jobs_under_way(garage: Garage, take buses: List<Bus>, day: Day) -> Board {
   claim is_for(result, day, garage) and result.buses == old buses
   claim serves_jobs_under_way(result) and every duty in result.duties { duty is not :pit(_) }
 
@@ -218,7 +218,7 @@ fn opening(garage: Garage, take buses: List<Bus>, day: Day) -> Board {
       }
     }
 
-    job = board.buses[bus].job else panic("a bus in the queue has no job")
+    job = board.buses[bus].under_way else panic("a bus in the queue has no job")
     board.carry_on(bus, min(job.left, board.hours_open_to(bus)))
   }
 
@@ -367,7 +367,7 @@ fn booked_day(
   claim spreads_soundly(result, garage, ahead)
 
   asked = policy.requests(garage, buses, ahead, favored, spreading)
-  var board = opening(garage, buses, ahead[0])
+  var board = with_jobs_under_way(garage, buses, ahead[0])
   if spreading is not :held
       and asked.spread is some(job)
       and with_spread(garage, board, job, ahead) is some(full) {
@@ -564,13 +564,13 @@ spec fn has_room(duties: [Duty], garage: Garage, buses: [Bus], day: Day) -> Bool
   duties.sum(duty => duty.hours()) <= day.shift.pit_hours and every i, duty in duties {
     could_run = board.is_within_limits(buses[i], day.number)
     match duty {
-      :service => could_run and buses[i].job is none
-      :pit(work) => buses[i].job is none
+      :service => could_run and buses[i].under_way is none
+      :pit(work) => buses[i].under_way is none
         and not (could_run and buses[i].charters.has(day.number))
         and board.is_first_day(work, garage.inspections)
         and (not could_run or duties.count(each => each is :service) >= day.shift.buses_needed)
-      :continued(work) => buses[i].job is none or board.is_later_day(work, buses[i])
-      :parked => buses[i].job is none
+      :continued(work) => buses[i].under_way is none or board.is_later_day(work, buses[i])
+      :parked => buses[i].under_way is none
     }
   }
 }
@@ -607,7 +607,7 @@ fn final_day(garage: Garage, take buses: List<Bus>, day: Day, tentative: [List<D
     invariant board.booked <= tentative[0][..bus].sum(each => each.hours())
 
     proof part_takes_no_longer(tentative[0], bus + 1)
-    if board.buses[bus].job is not none { board.carry_on(bus, duty.hours()) }
+    if board.buses[bus].under_way is not none { board.carry_on(bus, duty.hours()) }
     :pit(work) = duty else continue
     days_left = board.buses[bus].due() - day.number
     if days_left > 0 and is_inspected(tentative[1..].first_items(days_left), bus, work.level) {
@@ -762,7 +762,7 @@ pub spec fn goes_out_if_it_can(boards: [Board], bus: Int, m: Int) -> Bool {
 // Returns a board for each of the calendar's first `days`.
 pub fn plan(garage: Garage, buses: [Bus], calendar: [Day], days: Size) -> List<Board> {
   require days <= calendar.size
-  proved require is_consecutive(calendar)
+  proved require runs_forward(calendar)
   proved require every bus in buses { days == 0 or fleet.loses_no_days(bus, calendar[0], garage) }
   claim never panics
   claim result.size == days
@@ -953,7 +953,7 @@ pub fn plan(garage: Garage, buses: [Bus], calendar: [Day], days: Size) -> List<B
         and if bus.charters.has(board.day) { goes_out_if_it_can(boards, i, m) }
     }
   } by {
-    charter_is_kept(boards, i, m, tentative, garage, buses, calendar)
+    listed_bus_goes_out_if_it_can(boards, i, m, tentative, garage, buses, calendar)
   }
 
   boards
@@ -970,7 +970,7 @@ pub proof fn length_changes_no_day(
   more: Size,
 ) {
   require 0 < fewer <= more, is_calendar(garage, start, short), is_calendar(garage, start, long)
-  require is_consecutive(short), is_consecutive(long)
+  require runs_forward(short), runs_forward(long)
   require short.size == fewer + margin(garage), long.size == more + margin(garage)
   require every bus in buses { fleet.loses_no_days(bus, long[0], garage) }
   claim if plan(garage, buses, short, fewer) returns a

@@ -1,7 +1,7 @@
 import random
 import time { DayNumber }
 import ./garage { Hours, MaxDays, Shift }
-import ./helpers { bus_due, date, days_of, example_garage, whole, with_charters, with_job }
+import ./helpers { bus_due, date, days_of, example_garage, whole, with_charters, with_started_job }
 
 // A word for each bus, with a letter for each day: S, M or L when a job begins, - while it goes on,
 // p if parked, or a dot. The inspections take 2, 4.5 and 8 hours.
@@ -160,26 +160,28 @@ test "a job that could never fit doesn't bring others forward" {
 
 test "jobs under way come first, in their order, whatever the morning needs" {
   buses = [
-    with_job(bus_due(50), :small, 3, row: 1),
-    with_job(bus_due(-9), :large, 10),
+    with_started_job(bus_due(50), :small, 3, row: 1),
+    with_started_job(bus_due(-9), :large, 10),
     bus_due(-20),
   ]
   expect planned(buses, days_of([8, 0, 4, 3, 8], buses_needed: 3)) == "----. ---.. pppS."
 }
 
 test "a job under way resets its due dates from its last day, and no sooner" {
-  boards = plan(example_garage(), [with_job(bus_due(1, 2), :medium, 9)], days_of([8, 0, 8, 8]), 4)
+  boards =
+    plan(example_garage(), [with_started_job(bus_due(1, 2), :medium, 9)], days_of([8, 0, 8, 8]), 4)
   expect boards.map(board => board.buses[0].limits.medium.last_day) == [2, 2, 2, 182]
   expect boards[3].buses[0].limits.large.last_day == 600
 }
 
 test "a job under way isn't enlarged, or dropped for a visit that's in time for it" {
-  expect planned([with_job(bus_due(-1, large: -1), :small, 1)], days_of([24, 0, 8])) == "-pL"
-  expect planned([with_job(bus_due(5, large: 1), :small, 1)], days_of([8; 3])) == "-L."
+  expect planned([with_started_job(bus_due(-1, large: -1), :small, 1)], days_of([24, 0, 8]))
+    == "-pL"
+  expect planned([with_started_job(bus_due(5, large: 1), :small, 1)], days_of([8; 3])) == "-L."
 }
 
 test "jobs move into the hours that those under way leave" {
-  buses = [with_job(bus_due(50), :large, 9), bus_due(3)]
+  buses = [with_started_job(bus_due(50), :large, 9), bus_due(3)]
   expect planned(buses, days_of([8, 3, 0, 0, 8])) == "--... .S..."
 }
 
@@ -311,7 +313,7 @@ test "a charter doesn't send out a bus that's overdue, or in the middle of a job
   expect planned([with_charters(bus_due(-1), [0, 2])], days_of([8; 3])) == "S.."
   expect planned([with_charters(bus_due(-1), [0, 2])], days_of([0, 8, 8])) == "pS."
   expect planned([with_charters(bus_due(0), [0, 1])], days_of([8; 3])) == ".S."
-  started = with_job(bus_due(50), :large, 9)
+  started = with_started_job(bus_due(50), :large, 9)
   expect planned([with_charters(started, [0, 1, 2])], days_of([8; 3])) == "--."
 }
 

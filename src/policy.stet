@@ -91,7 +91,7 @@ pub fn sizes_for(garage: Garage, bus: Bus, fleet_size: Size, ahead: [Day]) -> Si
 spec fn is_job(job: Job, garage: Garage, buses: [Bus], ahead: [Day]) -> Bool {
   ahead.size > 0
     and buses.get(job.bus) is some(bus)
-    and bus.job is none
+    and bus.under_way is none
     and job.due == bus.due() - ahead[0].number
     and job.sizes == sizes_for(garage, bus, buses.size, ahead)
 }
@@ -104,7 +104,8 @@ fn next_jobs(garage: Garage, buses: [Bus], ahead: [Day]) -> List<Job> {
   claim every job in result { is_job(job, garage, buses, ahead) and job.due < ahead.size }
 
   claim every at, bus in buses {
-    if bus.job is none and bus.due() - ahead[0].number <= min(horizon(garage), ahead.size - 1) {
+    if bus.under_way is none
+        and bus.due() - ahead[0].number <= min(horizon(garage), ahead.size - 1) {
       any job in result { job.bus == at }
     }
   }
@@ -122,7 +123,7 @@ fn next_jobs(garage: Garage, buses: [Bus], ahead: [Day]) -> List<Job> {
     }
 
     due = bus.due() - today
-    if due > last or bus.job is not none { continue }
+    if due > last or bus.under_way is not none { continue }
     sizes = sizes_for(garage, bus, buses.size, ahead)
     jobs.push(Job { bus: at, due, sizes, charters: bus.charters })
   }
@@ -148,7 +149,9 @@ pub spec fn is_allowed(
   bus: Size,
   level: Level,
 ) -> Bool {
-  buses.get(bus) is some(found) and found.job is none and is_timely(garage, found, today, level)
+  buses.get(bus) is some(found)
+    and found.under_way is none
+    and is_timely(garage, found, today, level)
 }
 
 // Whether the job and all that may share its first day are timely.
@@ -190,7 +193,7 @@ fn needs_then_folds(jobs: [Job]) -> List<Request> {
 // Whether each bus that's due or overdue asks for what it needs.
 spec fn asks_for_needs(asked: [Request], garage: Garage, buses: [Bus], today: DayNumber) -> Bool {
   every at, bus in buses {
-    if bus.job is none and bus.due() <= today {
+    if bus.under_way is none and bus.due() <= today {
       any request in asked {
         request.bus == at and is_quick(garage, bus, today, request.level)
       }

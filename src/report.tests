@@ -1,5 +1,5 @@
 import ./garage { Shift }
-import ./helpers { bus_due, days_of, example_garage, with_charters, with_job }
+import ./helpers { bus_due, days_of, example_garage, with_charters, with_started_job }
 import ./planner
 
 // Day 10 is Sunday 1970-01-11.
@@ -41,7 +41,7 @@ test "a morning without enough buses is marked" {
 }
 
 test "a heading names only the buses that can go out on their charters" {
-  buses = [bus_due(9), with_job(bus_due(20), :small, 1), Bus { ..bus_due(10), name: "7" }]
+  buses = [bus_due(9), with_started_job(bus_due(20), :small, 1), Bus { ..bus_due(10), name: "7" }]
   expect day_heading(board_of(buses.map(bus => with_charters(bus, [10])), 0, 2))
     == "Sun 1970-01-11  pit closed, 1 ready for 2 needed, SHORT BY 1, on charter: 7\n"
 }

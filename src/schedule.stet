@@ -5,7 +5,7 @@ import ./board { Board }
 import ./charters { Charter }
 import ./fleet { Bus }
 import ./garage {
-  Day, Garage, Positive, calendar_is_consecutive, is_calendar, is_consecutive, shift_for,
+  Day, Garage, Positive, calendar_runs_forward, is_calendar, runs_forward, shift_for,
 }
 import ./levels { Level }
 import ./planner
@@ -15,23 +15,23 @@ import ./started { Started }
 fn project_all(
   garage: Garage,
   books: [Logbook],
-  under_way: [Started],
-  promised: [Charter],
+  started_rows: [Started],
+  charter_rows: [Charter],
   start: CalendarDate,
 ) -> List<Bus> {
   claim if succeeds {
     result.size == books.size and every i, bus in result {
       fleet.is_projected(bus, garage, books[i], start)
-        and started.is_job_of(bus.name, bus.job, under_way)
-        and charters.are_of(bus.name, bus.charters, promised, start)
+        and started.is_job_of(bus.name, bus.under_way, started_rows)
+        and charters.are_of(bus.name, bus.charters, charter_rows, start)
     }
   }
 
-  jobs = started.jobs(under_way, books)
-  of_each = charters.by_bus(promised, books, start)
+  jobs = started.jobs(started_rows, books)
+  of_each = charters.by_bus(charter_rows, books, start)
   List.filled_by(books.size, i => Bus {
     ..fleet.project(garage, books[i], start),
-    job: jobs.get(books[i].bus),
+    under_way: jobs.get(books[i].bus),
     charters: of_each[i],
   })
 }
@@ -63,8 +63,8 @@ spec fn is_inspected_for(
 pub fn plan(
   garage: Garage,
   books: [Logbook],
-  under_way: [Started],
-  promised: [Charter],
+  started_rows: [Started],
+  charter_rows: [Charter],
   start: CalendarDate,
   days: Positive,
 ) -> List<Board> {
@@ -86,14 +86,14 @@ pub fn plan(
   claim if succeeds {
     every i, bus in result[0].buses {
       fleet.is_projected(bus, garage, books[i], start)
-        and started.is_job_of(bus.name, bus.job, under_way)
+        and started.is_job_of(bus.name, bus.under_way, started_rows)
     }
   }
 
   claim if succeeds {
     any calendar: List<Day> {
       is_calendar(garage, start, calendar)
-        and is_consecutive(calendar)
+        and runs_forward(calendar)
         and calendar.size == days + planner.margin(garage)
         and (every bus in result[0].buses { fleet.loses_no_days(bus, calendar[0], garage) })
         and planner.plan(garage, result[0].buses, calendar, days) returns _
@@ -116,7 +116,7 @@ pub fn plan(
   claim if succeeds {
     every k, board in result {
       every i, bus in board.buses {
-        is_listed = charters.is_promised(books[i].bus, board.day, promised)
+        is_listed = charters.is_listed(books[i].bus, board.day, charter_rows)
         bus.charters.has(board.day) == is_listed
           and if is_listed { planner.goes_out_if_it_can(result, i, k) }
       }
@@ -132,9 +132,9 @@ pub fn plan(
     }
   }
 
-  buses = project_all(garage, books, under_way, promised, start)
+  buses = project_all(garage, books, started_rows, charter_rows, start)
   calendar = planner.calendar_for(garage, start, days)
-  proof calendar_is_consecutive(garage, start, calendar)
+  proof calendar_runs_forward(garage, start, calendar)
   prove every i, bus in buses { fleet.loses_no_days(bus, calendar[0], garage) } by {
     fleet.projected_bus_loses_no_days(bus, garage, books[i], start, calendar[0])
   }

@@ -73,7 +73,7 @@ pub fn is_firm(garage: Garage, bus: Bus, level: Level, left: Hours, ahead: [Day]
   proved require left >= 0
   claim never panics
 
-  if bus.job is some(job) and job.origin is :listed(_) { return true }
+  if bus.under_way is some(job) and job.origin is :listed(_) { return true }
 
   // No other visit can begin by the bus's due date, or none will be asked for by then.
   days_left = max(bus.due() - ahead[0].number, 0)
@@ -148,7 +148,7 @@ pub fn charters_allow(garage: Garage, bus: Bus, level: Level, hours: Hours, ahea
 
 // How many of the buses could run on `day`, if none had any more work done.
 pub spec fn ready_on(buses: [Bus], day: Int) -> Int {
-  buses.count(bus => bus.job is none and day <= bus.due())
+  buses.count(bus => bus.under_way is none and day <= bus.due())
 }
 
 // Whether these buses are enough for each of `days`, which begin with `today`, that's no later than
@@ -165,14 +165,17 @@ pub spec fn are_enough(buses: [Bus], due: Int, left: Hours, today: Int, days: [D
 // leaves no morning short while the bus is within its limits. No other bus gets any hours before
 // the job's last day, so those that fall due meanwhile are parked.
 pub fn spares_mornings(buses: [Bus], bus: Bus, today: Int, days: [Day]) -> Bool {
-  claim if result and bus.job is some(job) { are_enough(buses, bus.due(), job.left, today, days) }
+  claim if result and bus.under_way is some(job) {
+    are_enough(buses, bus.due(), job.left, today, days)
+  }
 
-  job = bus.job else return true
+  job = bus.under_way else return true
   count = days_to_finish(job.left, days) else return false
 
   for d, day in days[..count] {
     if today + d > bus.due() { break }
-    if buses.count(each => each.job is none and today + d <= each.due()) < day.shift.buses_needed {
+    if buses.count(each => each.under_way is none and today + d <= each.due())
+        < day.shift.buses_needed {
       return false
     }
   }

@@ -1,4 +1,4 @@
-import ./helpers { bus_due, days_of, example_garage, with_charters, with_job }
+import ./helpers { bus_due, days_of, example_garage, with_charters, with_started_job }
 
 test "a job's days include closed ones, and end with its hours" {
   days = days_of([0, 8, 0, 2])
@@ -16,7 +16,7 @@ test "a visit is firm unless another could follow it by its due date" {
   expect is_small_firm(bus_due(2, medium: 9), left: 8)
   expect is_small_firm(bus_due(2, medium: 10), left: 1)
   expect is_small_firm(bus_due(0, medium: 1), left: 1)
-  expect is_small_firm(with_job(bus_due(2, medium: 9), :small, 1), left: 1)
+  expect is_small_firm(with_started_job(bus_due(2, medium: 9), :small, 1), left: 1)
 }
 
 test "no visit can follow on a charter's day" {

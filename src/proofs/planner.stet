@@ -31,15 +31,15 @@ spec fn is_in_step(bus: Bus, i: Int, k: Int, tentative: [Board]) -> Bool {
   twin = tentative[k].buses[i]
   bus.daily_miles == twin.daily_miles
     and bus.charters == twin.charters
-    and (bus.job == twin.job
-      or (bus.job is none
-        and twin.job is some(left_out)
+    and (bus.under_way == twin.under_way
+      or (bus.under_way is none
+        and twin.under_way is some(left_out)
         and is_coming(left_out.level, bus, i, k, tentative)))
     and every level: Level {
       own = bus.limits.at(level).last_day
       own == twin.limits.at(level).last_day
         or (own < twin.limits.at(level).last_day
-          and ((bus.job is some(job) and covers(job.level, level))
+          and ((bus.under_way is some(job) and covers(job.level, level))
             or is_coming(level, bus, i, k, tentative)))
     }
 }
@@ -67,7 +67,7 @@ proof fn stay_in_step(
   buses: [Bus],
   calendar: [Day],
 ) {
-  require is_consecutive(calendar), is_run(tentative.boards, garage, buses, calendar)
+  require runs_forward(calendar), is_run(tentative.boards, garage, buses, calendar)
   require are_duties_of(tentative.duties, tentative.boards), 0 <= k, k + 1 < tentative.boards.size
   require is_for(today, calendar[k], garage),
     are_in_step(today.buses, k, tentative.boards, garage, calendar)
@@ -101,18 +101,18 @@ proof fn still_has_room(
   buses: [Bus],
   calendar: [Day],
 ) {
-  require is_consecutive(calendar), is_run(tentative, garage, buses, calendar)
+  require runs_forward(calendar), is_run(tentative, garage, buses, calendar)
   require are_in_step(morning, k, tentative, garage, calendar)
   claim every i, bus in morning {
-    bus.job is not none
-      or tentative[k].buses[i].job is not none
+    bus.under_way is not none
+      or tentative[k].buses[i].under_way is not none
       or board.is_within_limits(bus, calendar[k].number)
         == board.is_within_limits(tentative[k].buses[i], calendar[k].number)
   }
 
   claim every i, bus in morning {
     if tentative[k].duties[i] is :continued(_) {
-      bus.job is not none or board.is_within_limits(bus, calendar[k].number)
+      bus.under_way is not none or board.is_within_limits(bus, calendar[k].number)
     }
   }
 
@@ -127,7 +127,7 @@ proof fn keeps_the_policy(
   buses: [Bus],
   calendar: [Day],
 ) {
-  require is_consecutive(calendar), is_run(tentative.boards, garage, buses, calendar)
+  require runs_forward(calendar), is_run(tentative.boards, garage, buses, calendar)
   require are_duties_of(tentative.duties, tentative.boards)
   require are_in_step(today.buses, k, tentative.boards, garage, calendar),
     is_for(today, calendar[k], garage)
@@ -173,13 +173,13 @@ proof fn next_visit_does_it(
   buses: [Bus],
   calendar: [Day],
 ) {
-  require is_consecutive(calendar),
+  require runs_forward(calendar),
     is_run(boards, garage, buses, calendar),
     is_second_pass(boards, tentative)
   require 0 <= k <= planned < boards.size,
     0 <= bus < buses.size,
     begins(tentative[planned][bus], level)
-  require boards[k].buses[bus].job is none
+  require boards[k].buses[bus].under_way is none
   require planned == k or board.is_within_limits(boards[k].buses[bus], boards[planned].day)
   require boards[k].buses[bus].due() < calendar[0].number + boards.size
   claim is_done_next(boards, k, bus, level)
@@ -334,13 +334,13 @@ proof fn job_holds_its_bus(
 // Whether `bus` has the only job under way, and all the due dates are as they were in `before`.
 spec fn has_the_only_job(buses: [Bus], bus: Int, before: [Bus]) -> Bool {
   buses.size == before.size and every i, each in buses {
-    (each.job is none) == (i != bus) and each.limits == before[i].limits
+    (each.under_way is none) == (i != bus) and each.limits == before[i].limits
   }
 }
 
 proof fn fills_the_pit(today: Board, bus: Int) {
   require serves_jobs_under_way(today), 0 <= bus < today.buses.size
-  require every i, each in today.buses { (each.job is none) == (i != bus) }
+  require every i, each in today.buses { (each.under_way is none) == (i != bus) }
   require is_unfinished(today.duties[bus])
   claim today.duties[bus].hours() == today.shift.pit_hours
   claim every i, duty in today.duties { i == bus or duty is :service | :parked }
@@ -362,7 +362,7 @@ proof fn runs_alone(
   claim has_the_only_job(boards[m].buses, bus, boards[k + 1].buses)
   claim boards[m].buses[bus].limits == boards[k].buses[bus].limits
   claim boards[k].duties[bus] is :pit(first)
-    and boards[m].buses[bus].job is some(job)
+    and boards[m].buses[bus].under_way is some(job)
     and job.left.units == first.left.units - spread.hours_in(calendar[k + 1..m])
   decreases m
 
@@ -406,7 +406,7 @@ proof fn stays_sound(
   buses: [Bus],
   calendar: [Day],
 ) {
-  require is_consecutive(calendar), is_run(tentative.boards, garage, buses, calendar)
+  require runs_forward(calendar), is_run(tentative.boards, garage, buses, calendar)
   require is_run(boards, garage, buses, calendar), 0 <= k < m < boards.size, 0 <= bus < buses.size
   require are_duties_of(tentative.duties, tentative.boards),
     is_second_pass(boards, tentative.duties)
@@ -449,7 +449,7 @@ proof fn stays_sound(
 proof fn morning_is_as_checked(today: Board, bus: Int, checked: [Bus]) {
   require has_the_only_job(today.buses, bus, checked),
     0 <= bus < checked.size,
-    checked[bus].job is not none
+    checked[bus].under_way is not none
   require spread.ready_on(checked, today.day) >= today.shift.buses_needed
   claim today.ready >= today.shift.buses_needed
 }
@@ -498,7 +498,7 @@ proof fn job_has_a_beginning(
   }
 }
 
-proof fn charter_is_kept(
+proof fn listed_bus_goes_out_if_it_can(
   boards: [Board],
   bus: Int,
   m: Int,
@@ -507,7 +507,7 @@ proof fn charter_is_kept(
   buses: [Bus],
   calendar: [Day],
 ) {
-  require is_consecutive(calendar), is_run(tentative.boards, garage, buses, calendar)
+  require runs_forward(calendar), is_run(tentative.boards, garage, buses, calendar)
   require is_run(boards, garage, buses, calendar), 0 <= m < boards.size, 0 <= bus < buses.size
   require are_duties_of(tentative.duties, tentative.boards),
     is_second_pass(boards, tentative.duties)
