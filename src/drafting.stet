@@ -1,31 +1,10 @@
 // Drafts the coming jobs onto the days ahead, each as late as it fits.
-import ./charters { Charters, Promise }
+import ./charters { Promise }
 import ./fleet { Bus }
 import ./garage { Day, Garage, Hours }
 import ./levels { Level }
 import ./spread
-
-// The sizes that a visit could be. `needed` is the quickest that keeps the bus running, and
-// `folded` also covers what falls due soon afterward. `partial` is what to settle for if that
-// doesn't fit. They may be the same, and none takes fewer hours than the one before it.
-// `smallest` has no fold at all. It's worth trying last, since it may be allowed more days.
-pub data Sizes { smallest: Level, needed: Level, partial: Level, folded: Level }
-
-pub spec fn Sizes.has(self, level: Level) -> Bool {
-  level == @smallest or level == @needed or level == @partial or level == @folded
-}
-
-// Whether the bus can't keep running with any less than this.
-pub fn Sizes.is_essential(self, level: Level) -> Bool { level == @needed or level == @smallest }
-
-// The smallest size that a job has missed, if it only got this one.
-fn Sizes.next_above(self, got: Level?) -> Level? {
-  level = got else return @needed
-  if level == @folded { none } else if level == @partial { @folded } else { @partial }
-}
-
-// A bus's next visit to the pit. `due` counts days from today, and is negative if it's past.
-pub data Job { bus: Size, due: Int, sizes: Sizes, charters: Charters }
+import ./upcoming { Job }
 
 // What's still free on a day of the draft.
 pub data Room { hours: Hours, spare_buses: Size } where hours >= 0

@@ -4,10 +4,10 @@
 // spare, it knows only the next one with pit hours.
 import time { DayNumber }
 import ./charters { Promise }
-import ./drafting { Job, Room, Slot }
+import ./drafting { Room, Slot }
 import ./fleet { Bus }
 import ./garage { Day, Garage }
-import ./policy
+import ./upcoming { Job }
 
 // `lost` is in order of rank. `visits` has the next visit of each bus that needs one to keep a
 // charter, by its position in the fleet.
@@ -49,7 +49,7 @@ fn Prospect.after(self, garage: Garage, slot: Slot, ahead: [Day]) -> Prospect {
   Prospect { bus, back: slot.last + 1 }
 }
 
-// Whether the slot is for one of the sizes that the policy gives this bus on its first day.
+// Whether the slot is for one of the sizes that this bus could have on its first day.
 pub spec fn is_sized_for(
   slot: Slot,
   garage: Garage,
@@ -58,7 +58,7 @@ pub spec fn is_sized_for(
   ahead: [Day],
 ) -> Bool {
   slot.last < ahead.size
-    and policy.sizes_for(garage, bus, fleet_size, ahead[slot.first..]).has(slot.level)
+    and upcoming.sizes_for(garage, bus, fleet_size, ahead[slot.first..]).has(slot.level)
 }
 
 // The bus's earliest visit that's enough for the charter, or else its earliest of any size. It has
@@ -84,7 +84,7 @@ fn next_visit(
     days_early = bus.due() - ahead[first].number
     if days_early > garage.pull_days or rooms[first].hours == 0 { continue }
     if days_early >= 0 and rooms[first].spare_buses == 0 { continue }
-    sizes = policy.sizes_for(garage, bus, fleet_size, ahead[first..])
+    sizes = upcoming.sizes_for(garage, bus, fleet_size, ahead[first..])
     job = Job { bus: promise.bus, due: bus.due() - ahead[0].number, sizes, charters: bus.charters }
     levels = [sizes.needed, sizes.smallest, sizes.partial, sizes.folded]
     for at, level in levels {
@@ -121,7 +121,7 @@ fn opening(garage: Garage, buses: [Bus], ahead: [Day]) -> (List<Room>, Map<Size,
   (rooms, prospects)
 }
 
-// Whether each visit that begins today is for one of the sizes that the policy gives its bus.
+// Whether each visit that begins today is for one of the sizes that its bus could have.
 pub spec fn are_sized_for(
   visits: Map<Size, Slot>,
   garage: Garage,

@@ -13,6 +13,7 @@ import ./levels { Level }
 import ./outlook
 import ./policy { Request, Spread, Spreading }
 import ./spread
+import ./upcoming
 
 spec fn is_for(board: Board, day: Day, garage: Garage) -> Bool {
   board.day == day.number and board.shift == day.shift and board.inspections == garage.inspections
@@ -128,7 +129,7 @@ spec fn lacks_room(board: Board, bus: Int, level: Level) -> Bool {
 
 // Whether there's no room for what the bus needs.
 spec fn has_no_room(board: Board, bus: Int) -> Bool {
-  lacks_room(board, bus, policy.needed_level(board.buses[bus], board.day))
+  lacks_room(board, bus, upcoming.needed_level(board.buses[bus], board.day))
 }
 
 // Whether each bus that's due or overdue is in the pit, unless there's no room for it.
@@ -160,7 +161,7 @@ spec fn folds_all_that_fits(board: Board, garage: Garage, ahead: [Day]) -> Bool 
 fn days_ahead(garage: Garage, calendar: [Day], k: Size) -> [Day] {
   require k < calendar.size
 
-  calendar[k..].first_items(policy.lookahead(garage) + 1)
+  calendar[k..].first_items(upcoming.lookahead(garage) + 1)
 }
 
 // Whether the jobs under way get the pit before all others, each taking all that it can in its
@@ -294,7 +295,7 @@ spec fn meets_charter(board: Board, bus: Bus, level: Level, garage: Garage, ahea
 spec fn spreads_all_due(board: Board, garage: Garage, ahead: [Day]) -> Bool {
   every i, bus in board.buses {
     if bus.due() <= board.day and board.can_spare(i) {
-      level = policy.needed_level(bus, board.day)
+      level = upcoming.needed_level(bus, board.day)
       not spread.can_begin(garage, board, level, board.shift.pit_hours - board.booked, ahead)
         or meets_charter(board, bus, level, garage, ahead)
     }
@@ -329,12 +330,12 @@ fn spread_what_is_due(garage: Garage, edit board: Board, ahead: [Day]) {
 
     invariant waiting.size > 0 or every i, each in board.buses[..at] {
       if each.due() <= board.day and board.can_spare(i) {
-        needed = policy.needed_level(each, board.day)
+        needed = upcoming.needed_level(each, board.day)
         not fitting.at(needed) or meets_charter(board, each, needed, garage, ahead)
       }
     }
 
-    level = policy.need_of(bus, board.day)
+    level = upcoming.need_of(bus, board.day)
     if bus.due() <= board.day
         and board.can_spare(at)
         and fitting.at(level)
@@ -628,7 +629,7 @@ fn final_day(garage: Garage, take buses: List<Bus>, day: Day, tentative: [List<D
 
 // How far the calendar runs on past a plan. The last day's visits depend on the tentative ones up
 // to `pull_days` later, and those have to be ready for a crowd after that.
-pub fn margin(garage: Garage) -> Int { garage.pull_days + policy.lookahead(garage) }
+pub fn margin(garage: Garage) -> Int { garage.pull_days + upcoming.lookahead(garage) }
 
 pub fn calendar_for(garage: Garage, start: CalendarDate, days: Positive) -> List<Day> {
   claim if succeeds {
@@ -651,8 +652,8 @@ spec fn is_second_pass(boards: [Board], tentative: [List<Duty>]) -> Bool {
 // now.
 spec fn is_kept_out(bus: Bus, i: Int, tentative: Board) -> Bool {
   has_no_room(tentative, i)
-    and policy.needed_level(bus, tentative.day)
-      == policy.needed_level(tentative.buses[i], tentative.day)
+    and upcoming.needed_level(bus, tentative.day)
+      == upcoming.needed_level(tentative.buses[i], tentative.day)
 }
 
 // Whether the bus is nearly due, the inspection isn't far from due, and it covers all that's due.

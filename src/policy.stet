@@ -4,12 +4,13 @@
 // as they fit, and only those that can't wait are asked for.
 import time { DayNumber }
 import ./charters { Promise }
-import ./drafting { Draft, Job, Sizes, Slot }
+import ./drafting { Draft, Slot }
 import ./fleet { Bus }
 import ./garage { Day, Garage, Hours }
 import ./levels { Level }
 import ./outlook
 import ./spread
+import ./upcoming { Job }
 
 // `bus` is a position in the fleet.
 pub data Request { bus: Size, level: Level }
@@ -25,120 +26,11 @@ pub data Requests { whole: List<Request>, spread: Spread? }
 // those for charters, or not at all if it's `held` back.
 pub type Spreading = shared | apart | held
 
-// How many days after today the draft takes jobs from. A job that's pulled to today frees a day up
-// to `pull_days` ahead, and a job that's due `pull_days` after that can use it.
-// If that one is spread, the jobs that are due on its later days matter too.
-fn horizon(garage: Garage) -> Int { 2 * Int(garage.pull_days) + garage.most_extra_days() }
-
-// How many days after today the draft can book, since its last jobs may be spread as well.
-pub fn lookahead(garage: Garage) -> Int { horizon(garage) + garage.most_extra_days() }
-
-// What a bus's next visit has to cover: all that's due when it would otherwise be parked.
-pub spec fn needed_level(bus: Bus, today: DayNumber) -> Level {
-  bus.level_due_by(max(bus.due(), today))
-}
-
-pub fn need_of(bus: Bus, today: DayNumber) -> Level {
-  claim result == needed_level(bus, today)
-
-  bus.level_due_by(max(bus.due(), today))
-}
-
-// Whether this inspection takes no longer than the one that the bus needs.
-pub spec fn is_quick(garage: Garage, bus: Bus, today: DayNumber, level: Level) -> Bool {
-  garage.hours_for(level) <= garage.hours_for(needed_level(bus, today))
-}
-
-// A larger inspection may take fewer hours. Asking for the smaller one first would then hold hours
-// that another bus is refused, and give them back too late.
-fn quicker(garage: Garage, smaller: Level, larger: Level) -> Level {
-  if garage.hours_for(larger) < garage.hours_for(smaller) { larger } else { smaller }
-}
-
-// Whether the bus has a medium due after `deadline` that its large can't be counted on to do in
-// time.
-fn medium_comes_first(
-  garage: Garage,
-  bus: Bus,
-  deadline: Int,
-  fleet_size: Size,
-  ahead: [Day],
-) -> Bool {
-  last = bus.limits.medium.last_day
-  first = max(deadline + 1, last - garage.pull_days)
-  last < bus.limits.large.last_day
-    and not ahead.any(
-      day => first <= day.number <= last
-        and day.shift.pit_hours >= garage.hours_for(:large)
-        and day.shift.buses_needed < fleet_size
-        and not bus.charters.has(day.number)
-    )
-}
-
-pub fn sizes_for(garage: Garage, bus: Bus, fleet_size: Size, ahead: [Day]) -> Sizes {
-  require ahead.size > 0
-
-  deadline = max(bus.due(), ahead[0].number)
-  needed = need_of(bus, ahead[0].number)
-  folded = bus.level_due_by(deadline + garage.fold_days)
-  has_step = needed is :small
-    and folded is :large
-    and medium_comes_first(garage, bus, deadline, fleet_size, ahead)
-  partial = quicker(garage, if has_step { :medium } else { needed }, folded)
-  Sizes { smallest: needed, needed: quicker(garage, needed, partial), partial, folded }
-}
-
-spec fn is_job(job: Job, garage: Garage, buses: [Bus], ahead: [Day]) -> Bool {
-  ahead.size > 0
-    and buses.get(job.bus) is some(bus)
-    and bus.under_way is none
-    and job.due == bus.due() - ahead[0].number
-    and job.sizes == sizes_for(garage, bus, buses.size, ahead)
-}
-
-// The jobs that are due by the horizon: the earliest first, and then the shortest. A
-// bus has none until any that's under way is done.
-// Folds only break ties, since they grow while a bus waits, and the draft counts on this order.
-fn next_jobs(garage: Garage, buses: [Bus], ahead: [Day]) -> List<Job> {
-  require ahead.size > 0
-  claim every job in result { is_job(job, garage, buses, ahead) and job.due < ahead.size }
-
-  claim every at, bus in buses {
-    if bus.under_way is none
-        and bus.due() - ahead[0].number <= min(horizon(garage), ahead.size - 1) {
-      any job in result { job.bus == at }
-    }
-  }
-
-  claim every j, later in result {
-    every i in 0..j { result[i].due <= later.due and result[i].bus != later.bus }
-  }
-
-  today = ahead[0].number
-  last = min(horizon(garage), ahead.size - 1)
-  var jobs = List<Job>()
-  for at, bus in buses {
-    invariant every j, later in jobs {
-      later.bus < at and every i in 0..j { jobs[i].bus < later.bus }
-    }
-
-    due = bus.due() - today
-    if due > last or bus.under_way is not none { continue }
-    sizes = sizes_for(garage, bus, buses.size, ahead)
-    jobs.push(Job { bus: at, due, sizes, charters: bus.charters })
-  }
-
-  jobs.sort_by(
-    job => (job.due, garage.hours_for(job.sizes.needed), garage.hours_for(job.sizes.folded))
-  )
-  jobs
-}
-
 // Whether it's no more than `pull_days` before the bus is due, and the inspection covers what the
 // bus needs then, and is itself due within `fold_days` of that.
 pub spec fn is_timely(garage: Garage, bus: Bus, today: DayNumber, level: Level) -> Bool {
   bus.due() <= today + garage.pull_days
-    and level.includes(needed_level(bus, today))
+    and level.includes(upcoming.needed_level(bus, today))
     and bus.limits.at(level).last_day <= max(bus.due(), today) + garage.fold_days
 }
 
@@ -195,7 +87,7 @@ spec fn asks_for_needs(asked: [Request], garage: Garage, buses: [Bus], today: Da
   every at, bus in buses {
     if bus.under_way is none and bus.due() <= today {
       any request in asked {
-        request.bus == at and is_quick(garage, bus, today, request.level)
+        request.bus == at and upcoming.is_quick(garage, bus, today, request.level)
       }
     }
   }
@@ -356,14 +248,14 @@ pub fn requests(
   claim never_shrinks(result.whole, garage)
   claim asks_for_folds(result.whole, garage, buses, ahead)
 
-  jobs = next_jobs(garage, buses, ahead)
+  jobs = upcoming.next_jobs(garage, buses, ahead)
   drafted = drafting.draft(garage, buses, jobs, ahead)
   at_stake = favored + drafting.at_stake(garage, drafted, buses, jobs, ahead)
   visits = outlook.of(garage, buses, ahead[0].number, ahead, at_stake).visits
 
   (urgent, relief) = triage(garage, jobs, drafted, visits)
   prove every job in urgent + relief {
-    is_job(job, garage, buses, ahead) and job.due <= garage.pull_days
+    upcoming.is_job(job, garage, buses, ahead) and job.due <= garage.pull_days
   }
 
   first = needs_then_folds(urgent)

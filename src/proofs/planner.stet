@@ -230,7 +230,7 @@ proof fn first_passes_agree(
 ) {
   require short.is_prefix_of(long),
     0 <= count <= min(a.size, b.size),
-    count + policy.lookahead(garage) <= short.size
+    count + upcoming.lookahead(garage) <= short.size
   require is_run(a, garage, buses, short), are_by_policy(a, garage, short)
   require is_run(b, garage, buses, long), are_by_policy(b, garage, long)
   claim every k in 0..count { a[k].buses == b[k].buses and a[k].duties == b[k].duties }
