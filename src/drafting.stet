@@ -1,32 +1,10 @@
-// Drafts the coming jobs onto the days ahead, each as late as it fits.
+// Chooses days for the coming jobs, each as late as it fits.
 import ./charters { Promise }
 import ./fleet { Bus }
-import ./garage { Day, Garage, Hours }
+import ./garage { Day, Garage }
 import ./levels { Level }
-import ./spread
+import ./slots { Room, Slot, each_has_a_spare }
 import ./upcoming { Job }
-
-// What's still free on a day of the draft.
-pub data Room { hours: Hours, spare_buses: Size } where hours >= 0
-
-fn Room.lose_bus(edit self) {
-  if @spare_buses > 0 { @spare_buses -= 1 }
-}
-
-// A job's size, its first and last days in the draft, and the hours that it takes on the first.
-pub data Slot { level: Level, first: Size, last: Size, first_hours: Hours }
-  where first <= last and first_hours > 0
-
-pub fn Slot.is_spread(self) -> Bool { @last > @first }
-
-pub fn Slot.is_spread_from_today(self) -> Bool { @first == 0 and @is_spread() }
-
-// The hours that the job takes on this day, if it has `left` to go that morning.
-fn Slot.hours_on(self, day: Size, left: Hours, ahead: [Day]) -> Hours {
-  proved require day < ahead.size
-
-  min(left, if day == @first { @first_hours } else { ahead[day].shift.pit_hours })
-}
 
 // `slots` has each job's place, if it has one, and `rooms` is what they leave. `crowded_until` is
 // the last day on which other jobs crowded one out, or 0 if there's none after today. A draft is
@@ -37,166 +15,6 @@ pub data Draft {
   rooms: List<Room>,
   crowded_until: Int = 0,
   is_overfull: Bool = false,
-}
-
-pub fn empty_rooms(buses: [Bus], ahead: [Day]) -> List<Room> {
-  claim result.size == ahead.size
-
-  ahead.map(day => Room {
-    hours: day.shift.pit_hours,
-    spare_buses: max(buses.size - day.shift.buses_needed, 0),
-  })
-}
-
-// Gives a job under way all the hours that it can use. Returns its last day, or `rooms.size` if
-// that's out of sight.
-pub fn finish(edit rooms: [Room], hours_left: Hours) -> Size {
-  proved require hours_left > 0
-  claim never panics
-  claim result <= rooms.size
-
-  var left = hours_left
-  for day, edit room in rooms {
-    hours = min(left, room.hours)
-    room.hours -= hours
-    room.lose_bus()
-    left -= hours
-    if left == 0 { return day }
-  }
-
-  rooms.size
-}
-
-// What each day has left once the jobs under way are done.
-fn rooms_after_under_way(buses: [Bus], ahead: [Day]) -> List<Room> {
-  claim never panics
-  claim result.size == ahead.size
-
-  var rooms = empty_rooms(buses, ahead)
-  for bus in fleet.queue(buses) {
-    _ = finish(edit rooms, buses[bus].under_way?.left else panic("a bus in the queue has no job"))
-  }
-
-  rooms
-}
-
-// The days that an inspection would last, if it began with the hours that are free on `first`.
-// After that it would come before every other bus. None of them may be a charter's, unless the bus
-// is overdue by the first.
-fn slot_from(
-  garage: Garage,
-  rooms: [Room],
-  ahead: [Day],
-  job: Job,
-  level: Level,
-  first: Size,
-) -> Slot? {
-  proved require first < rooms.size == ahead.size
-  claim never panics
-  claim if result is some(slot) {
-    slot.level == level and slot.first == first and slot.last < rooms.size
-  }
-
-  is_in_time = first <= job.due
-  if is_in_time and job.charters.has(ahead[first].number) { return none }
-  hours = rooms[first].hours
-  if hours >= garage.hours_for(level) {
-    return Slot { level, first, last: first, first_hours: garage.hours_for(level) }
-  }
-
-  if hours == 0 { return none }
-  allowed = spread.later_days(garage, level, ahead[first..])
-  later = if is_in_time { job.charters.until_next(allowed) } else { allowed }
-  Slot {
-    level,
-    first,
-    last: first + try spread.days_to_finish(garage.hours_for(level) - hours, later),
-    first_hours: hours,
-  }
-}
-
-// Whether the slot's later days still have the hours that it would take.
-fn is_clear(garage: Garage, rooms: [Room], ahead: [Day], slot: Slot) -> Bool {
-  proved require slot.last < rooms.size == ahead.size
-  claim never panics
-
-  var left = garage.hours_for(slot.level)
-  for day in slot.first..slot.last + 1 {
-    hours = slot.hours_on(day, left, ahead)
-    if hours > rooms[day].hours { return false }
-    left -= hours
-  }
-
-  true
-}
-
-// If the slot isn't clear, it pushes out what was there.
-pub fn reserve(garage: Garage, edit rooms: [Room], ahead: [Day], slot: Slot) {
-  proved require slot.last < rooms.size == ahead.size
-  claim never panics
-
-  var left = garage.hours_for(slot.level)
-  for day in slot.first..slot.last + 1 {
-    hours = slot.hours_on(day, left, ahead)
-    rooms[day].hours -= min(hours, rooms[day].hours)
-    rooms[day].lose_bus()
-    left -= hours
-  }
-}
-
-// Gives back the slot's hours.
-fn release(garage: Garage, edit rooms: [Room], ahead: [Day], slot: Slot) {
-  proved require slot.last < rooms.size == ahead.size
-  claim never panics
-
-  var left = garage.hours_for(slot.level)
-  for day in slot.first..slot.last + 1 {
-    hours = slot.hours_on(day, left, ahead)
-    rooms[day].hours += min(hours, ahead[day].shift.pit_hours - rooms[day].hours)
-    left -= hours
-  }
-}
-
-fn each_has_a_spare(rooms: [Room]) -> Bool { rooms.all(room => room.spare_buses > 0) }
-
-// Whether the slot's mornings can spare the bus until it's overdue.
-fn is_spared(rooms: [Room], job: Job, slot: Slot) -> Bool {
-  proved require slot.last < rooms.size
-
-  slot.first > job.due or each_has_a_spare(rooms[slot.first..=min(slot.last, job.due)])
-}
-
-// The slot from `first` for the least that keeps the bus running, if the mornings can spare it.
-fn essential_slot(garage: Garage, rooms: [Room], ahead: [Day], job: Job, first: Size) -> Slot? {
-  proved require first < rooms.size == ahead.size
-  claim never panics
-  claim if result is some(slot) {
-    job.sizes.has(slot.level) and slot.first == first and slot.last < rooms.size
-  }
-
-  slot = slot_from(garage, rooms, ahead, job, job.sizes.needed, first)
-    else slot_from(garage, rooms, ahead, job, job.sizes.smallest, first)
-    else return none
-  if is_spared(rooms, job, slot) { slot } else { none }
-}
-
-// The slot from `first`, if it has all its hours and the mornings can spare the bus.
-pub fn clear_slot(
-  garage: Garage,
-  rooms: [Room],
-  ahead: [Day],
-  job: Job,
-  level: Level,
-  first: Size,
-) -> Slot? {
-  proved require first < rooms.size == ahead.size
-  claim never panics
-  claim if result is some(slot) {
-    slot.level == level and slot.first == first and slot.last < rooms.size
-  }
-
-  slot = try slot_from(garage, rooms, ahead, job, level, first)
-  if is_spared(rooms, job, slot) and is_clear(garage, rooms, ahead, slot) { slot } else { none }
 }
 
 // The best slot for the job at this level that begins neither late nor too early: one whose
@@ -212,13 +30,13 @@ fn best_slot(garage: Garage, rooms: [Room], ahead: [Day], job: Job, level: Level
 
   var best: Slot? = none, best_cost = (false, 0)
   for first in reverse max(job.due - garage.pull_days, 0)..job.due + 1 {
-    slot = slot_from(garage, rooms, ahead, job, level, first) else continue
-    if not each_has_a_spare(rooms[first..=min(slot.last, job.due)]) { continue }
+    slot = slots.slot_from(garage, rooms, ahead, job, level, first) else continue
+    if not slots.is_spared(rooms, job, slot) { continue }
     if not slot.is_spread() { return slot }
     is_short = not each_has_a_spare(rooms[first..=slot.last])
     if is_short and not job.sizes.is_essential(level) { continue }
     cost = (is_short, slot.last - first)
-    if (best is none or cost < best_cost) and is_clear(garage, rooms, ahead, slot) {
+    if (best is none or cost < best_cost) and slots.is_clear(rooms, ahead, slot) {
       best = slot
       best_cost = cost
     }
@@ -261,13 +79,14 @@ fn overdue_draft(garage: Garage, buses: [Bus], jobs: [Job], ahead: [Day]) -> Dra
   claim never panics
   claim is_draft_of(result, jobs, ahead)
 
-  var rooms = rooms_after_under_way(buses, ahead), slots = List<Slot?>.filled(jobs.size, none)
+  var rooms = slots.after_jobs_under_way(buses, ahead).0
+  var placed = List<Slot?>.filled(jobs.size, none)
   for i, job in jobs {
     if job.due >= 0 and aim(garage, rooms, ahead, job) is not none { continue }
     for day in max(job.due + 1, 0)..rooms.size {
-      if essential_slot(garage, rooms, ahead, job, day) is some(slot) {
-        reserve(garage, edit rooms, ahead, slot)
-        if job.due < 0 { slots[i] = slot }
+      if slots.essential_slot(garage, rooms, ahead, job, day) is some(slot) {
+        slots.reserve(edit rooms, ahead, slot)
+        if job.due < 0 { placed[i] = slot }
         break
       }
 
@@ -275,7 +94,7 @@ fn overdue_draft(garage: Garage, buses: [Bus], jobs: [Job], ahead: [Day]) -> Dra
     }
   }
 
-  Draft { slots, rooms }
+  Draft { slots: placed, rooms }
 }
 
 // The order in which jobs choose their days. Spread jobs go before the usual ones, so that those
@@ -301,7 +120,7 @@ fn earliest_slot(garage: Garage, rooms: [Room], ahead: [Day], job: Job) -> Slot?
   for day in max(job.due - garage.pull_days, 0)..job.due + 1 {
     if job.charters.has(ahead[day].number) { continue }
     if rooms[day].hours >= garage.hours_for(level) and rooms[day].spare_buses > 0 {
-      return Slot { level, first: day, last: day, first_hours: garage.hours_for(level) }
+      return slots.one_day_slot(garage, level, day)
     }
   }
 
@@ -322,7 +141,7 @@ fn in_turns(garage: Garage, open: Draft, jobs: [Job], ahead: [Day], turns: [Turn
       early = if turn is :sharing { earliest_slot(garage, draft.rooms, ahead, job) } else { none }
       found = early else aim(garage, draft.rooms, ahead, job)
       draft.slots[i] = found
-      if found is some(slot) { reserve(garage, edit draft.rooms, ahead, slot) }
+      if found is some(slot) { slots.reserve(edit draft.rooms, ahead, slot) }
 
       // It's only crowded out if it would have fitted without the others. Clearing its later days
       // is no help if it would have had to begin today.
@@ -433,14 +252,14 @@ fn fold_overdue(garage: Garage, take draft: Draft, jobs: [Job], ahead: [Day]) ->
     }
 
     var rooms = copy draft.rooms
-    if draft.slots[i] is some(own) { release(garage, edit rooms, ahead, own) }
+    if draft.slots[i] is some(own) { slots.give_back_hours(edit rooms, ahead, own) }
     for level in [job.sizes.folded, job.sizes.partial] {
       if level == job.sizes.needed { break }
-      slot = slot_from(garage, rooms, ahead, job, level, 0) else continue
-      if not is_clear(garage, rooms, ahead, slot) { continue }
+      slot = slots.slot_from(garage, rooms, ahead, job, level, 0) else continue
+      if not slots.is_clear(rooms, ahead, slot) { continue }
       if slot.is_spread() and takes_needed_spare(rooms, ahead, slot) { continue }
       if costs_charter(job, draft.slots[i], slot, ahead) { continue }
-      reserve(garage, edit rooms, ahead, slot)
+      slots.reserve(edit rooms, ahead, slot)
       draft.rooms = rooms
       draft.slots[i] = slot
       if slot.is_spread() { spreading = i }
@@ -451,6 +270,10 @@ fn fold_overdue(garage: Garage, take draft: Draft, jobs: [Job], ahead: [Day]) ->
   draft
 }
 
+// A spread job takes whole days, so it has to choose before the others, and an overdue bus can only
+// begin a spread fold that the draft has placed. If no job can be spread, neither is needed: all
+// jobs choose in one turn, and the board gives overdue buses their folds from the hours it has
+// left. The two ways don't always pick the same days, so this isn't just a shortcut.
 pub fn draft(garage: Garage, buses: [Bus], jobs: [Job], ahead: [Day]) -> Draft {
   proved require ahead.size > 0, every job in jobs { job.due < ahead.size }
   claim never panics
@@ -471,7 +294,7 @@ fn can_wait(garage: Garage, rooms: [Room], ahead: [Day], job: Job, own: Slot?, e
 
   if own is some(slot) and slot.first > 0 and slot.last < end { return true }
   for day in 1..end {
-    slot = essential_slot(garage, rooms, ahead, job, day) else continue
+    slot = slots.essential_slot(garage, rooms, ahead, job, day) else continue
     if slot.last < end { return true }
   }
 

@@ -4,9 +4,9 @@
 // spare, it knows only the next one with pit hours.
 import time { DayNumber }
 import ./charters { Promise }
-import ./drafting { Room, Slot }
 import ./fleet { Bus }
 import ./garage { Day, Garage }
+import ./slots { Room, Slot }
 import ./upcoming { Job }
 
 // `lost` is in order of rank. `visits` has the next visit of each bus that needs one to keep a
@@ -89,7 +89,7 @@ fn next_visit(
     levels = [sizes.needed, sizes.smallest, sizes.partial, sizes.folded]
     for at, level in levels {
       if levels[..at].has(level) { continue }
-      slot = drafting.clear_slot(garage, rooms, ahead, job, level, first) else continue
+      slot = slots.clear_slot(garage, rooms, ahead, job, level, first) else continue
       if ahead[slot.last].number >= promise.day { continue }
       if prospect.after(garage, slot, ahead).bus.due() >= promise.day { return slot }
       earliest = earliest else slot
@@ -100,19 +100,19 @@ fn next_visit(
 }
 
 // What's free once the jobs under way are done, and what becomes of their buses.
-fn opening(garage: Garage, buses: [Bus], ahead: [Day]) -> (List<Room>, Map<Size, Prospect>) {
+fn starting_point(garage: Garage, buses: [Bus], ahead: [Day]) -> (List<Room>, Map<Size, Prospect>) {
   claim never panics
   claim result.0.size == ahead.size and every _, prospect in result.1 { prospect.back > 0 }
 
-  var rooms = drafting.empty_rooms(buses, ahead), prospects = Map<Size, Prospect>()
-  for at in fleet.queue(buses) {
-    var bus = copy buses[at]
-    job = bus.under_way else panic("a bus in the queue has no job")
-    last = drafting.finish(edit rooms, job.left)
-    if last < ahead.size { bus.inspect(job.level, ahead[last], garage.inspections) }
-    prospects[at] = Prospect { bus, back: last + 1 }
+  var (rooms, endings) = slots.after_jobs_under_way(buses, ahead)
+  var prospects = Map<Size, Prospect>()
+  for ending in endings {
+    var bus = copy buses[ending.bus]
+    if ahead.get(ending.last) is some(day) { bus.inspect(ending.level, day, garage.inspections) }
+    prospects[ending.bus] = Prospect { bus, back: ending.last + 1 }
   }
 
+  // The buses that will be parked when the pit next has hours aren't spares on that morning.
   if rooms.find_where(room => room.hours > 0) is some(first) {
     parked = buses.count(bus => bus.under_way is none and bus.due() < ahead[first].number)
     rooms[first].spare_buses = max(rooms[first].spare_buses - parked, 0)
@@ -147,23 +147,23 @@ fn in_order(
   claim are_sized_for(result.visits, garage, buses, ahead)
   claim every promise in result.lost { promise.bus < buses.size }
 
-  var (rooms, prospects) = opening(garage, buses, ahead)
+  var (rooms, prospects) = starting_point(garage, buses, ahead)
   var lost = List<Promise>(), visits = Map<Size, Slot>()
   for promise in promises {
     invariant are_sized_for(visits, garage, buses, ahead)
     invariant every _, prospect in prospects { prospect.back > 0 }
 
     bus = buses[promise.bus]
-    var prospect = prospects.get(promise.bus) else Prospect { bus, back: 0 }, slots = List<Slot>()
+    var prospect = prospects.get(promise.bus) else Prospect { bus, back: 0 }, needed = List<Slot>()
     while prospect.bus.due() < promise.day {
       invariant prospect.back > 0 or prospect.bus == bus
-      invariant every slot in slots {
+      invariant every slot in needed {
         slot.last < ahead.size
           and if slot.first == 0 { is_sized_for(slot, garage, bus, buses.size, ahead) }
       }
 
       slot = next_visit(garage, rooms, ahead, buses.size, prospect, promise) else break
-      slots.push(slot)
+      needed.push(slot)
       prospect = prospect.after(garage, slot, ahead)
     }
 
@@ -172,11 +172,11 @@ fn in_order(
       continue
     }
 
-    for slot in slots {
-      // An overdue bus is off the road anyway.
-      spare = rooms[slot.first].spare_buses
-      drafting.reserve(garage, edit rooms, ahead, slot)
-      if bus.due() < ahead[slot.first].number { rooms[slot.first].spare_buses = spare }
+    for slot in needed {
+      // An overdue bus is off the road anyway, so its first day takes no spare.
+      first_spare = if bus.due() < ahead[slot.first].number { slot.first + 1 } else { slot.first }
+      slots.take_hours(edit rooms, ahead, slot)
+      slots.take_bus(edit rooms[first_spare..slot.last + 1])
       if not visits.has(promise.bus) { visits[promise.bus] = slot }
     }
 

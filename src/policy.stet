@@ -4,11 +4,12 @@
 // as they fit, and only those that can't wait are asked for.
 import time { DayNumber }
 import ./charters { Promise }
-import ./drafting { Draft, Slot }
+import ./drafting { Draft }
 import ./fleet { Bus }
 import ./garage { Day, Garage, Hours }
 import ./levels { Level }
 import ./outlook
+import ./slots { Slot }
 import ./spread
 import ./upcoming { Job }
 

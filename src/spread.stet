@@ -33,6 +33,17 @@ pub fn days_to_finish(left: Hours, days: [Day]) -> Size? {
   none
 }
 
+// What a job has left after these days, if it takes all their hours and they aren't enough.
+pub fn left_after(left: Hours, days: [Day]) -> Hours {
+  proved require hours_in(days) < left.units
+  claim never panics
+  claim result.units == left.units - hours_in(days)
+
+  var rest = left
+  for day in days { rest -= day.shift.pit_hours }
+  rest
+}
+
 // The least that a job can take on its first day, if it has to be done on one of these after it.
 pub fn least_first_hours(hours: Hours, later: [Day]) -> Hours {
   proved require hours > 0
