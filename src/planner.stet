@@ -7,82 +7,16 @@ part proofs/planner
 import ./almanac { CalendarDate }
 import ./board { Board, Duty }
 import ./charters { Promise }
-import ./fleet { Bus, UnderWay }
+import ./fleet { Bus }
 import ./garage { Day, Garage, Positive, is_calendar, runs_forward }
 import ./levels { Level }
 import ./outlook
+import ./overnight {
+  begins, covers, follows, is_carried, is_for, is_run, is_unfinished, next_morning, resets,
+}
 import ./policy { Request, Spread, Spreading }
 import ./spread
 import ./upcoming
-
-spec fn is_for(board: Board, day: Day, garage: Garage) -> Bool {
-  board.day == day.number and board.shift == day.shift and board.inspections == garage.inspections
-}
-
-// The nesting rule, spelled out apart from `Level.includes`.
-spec fn covers(done: Level, level: Level) -> Bool {
-  match done {
-    :large => true
-    :medium => level is :medium | :small
-    :small => level is :small
-  }
-}
-
-// Whether the duty is the first day of a job that includes this inspection.
-spec fn begins(duty: Duty, level: Level) -> Bool {
-  duty is :pit(work) and covers(work.level, level)
-}
-
-// Whether it's the last day of one.
-pub spec fn resets(duty: Duty, level: Level) -> Bool {
-  duty is :pit(work) | :continued(work) and work.left == 0 and covers(work.level, level)
-}
-
-pub spec fn is_unfinished(duty: Duty) -> Bool {
-  duty is :pit(work) | :continued(work) and work.left > 0
-}
-
-// Whether the bus has a job the next morning just if its duty left some, and that's what was left.
-spec fn keeps_its_job(before: Bus, duty: Duty, day: Day, after: Bus) -> Bool {
-  job = after.under_way else return not is_unfinished(duty)
-  match duty {
-    :pit(work) =>
-      job.level == work.level and job.left == work.left and job.origin == :planned(day.number)
-    :continued(work) => job.level == work.level
-      and job.left == work.left
-      and before.under_way is some(same)
-      and job.origin == same.origin
-    :service | :parked => false
-  }
-}
-
-// Whether `after` is the same bus the next morning: with the limits that its duty resets worked out
-// afresh, and every other one as it was.
-spec fn is_carried(before: Bus, duty: Duty, day: Day, garage: Garage, after: Bus) -> Bool {
-  keeps_its_job(before, duty, day, after)
-    and after.name == before.name
-    and after.daily_miles == before.daily_miles
-    and after.charters == before.charters
-    and every level: Level {
-      if resets(duty, level) {
-        fleet.is_reset(
-          after.limits.at(level),
-          level,
-          day,
-          garage.inspections.at(level),
-          before.daily_miles,
-        )
-      } else {
-        after.limits.at(level) == before.limits.at(level)
-      }
-    }
-}
-
-spec fn follows(board: Board, day: Day, garage: Garage, buses: [Bus]) -> Bool {
-  buses.size == board.buses.size and every i, bus in buses {
-    is_carried(board.buses[i], board.duties[i], day, garage, bus)
-  }
-}
 
 // Whether the bus's visit on `first` is needless, given its duty `days_later`: that includes the
 // inspection, and the bus could have run until then without it.
@@ -90,24 +24,6 @@ spec fn is_needless(first: Board, bus: Int, days_later: Int, later: Duty) -> Boo
   first.duties[bus] is :pit(work)
     and begins(later, work.level)
     and board.is_within_limits(first.buses[bus], first.day + days_later)
-}
-
-fn next_morning(board: Board, day: Day, garage: Garage) -> List<Bus> {
-  claim follows(board, day, garage, result)
-
-  List.filled_by(board.buses.size, i => {
-    var bus = copy board.buses[i]
-    work = board.duties[i].work() else return bus
-    if work.left > 0 {
-      origin = bus.under_way?.origin else :planned(day.number)
-      bus.under_way = UnderWay { level: work.level, left: work.left, origin }
-    } else {
-      bus.under_way = none
-      bus.inspect(work.level, day, garage.inspections)
-    }
-
-    bus
-  })
 }
 
 spec fn books_nothing_early(board: Board, garage: Garage) -> Bool {
@@ -446,19 +362,6 @@ fn tentative_day(garage: Garage, take buses: List<Bus>, ahead: [Day]) -> Board {
   }
 
   best
-}
-
-// Whether there's a board for each of the calendar's first days, with `buses` carried through them.
-spec fn is_run(boards: [Board], garage: Garage, buses: [Bus], calendar: [Day]) -> Bool {
-  boards.size <= calendar.size and every k, board in boards {
-    is_for(board, calendar[k], garage)
-      and board.buses.size == buses.size
-      and if k == 0 {
-        board.buses == buses
-      } else {
-        follows(boards[k - 1], calendar[k - 1], garage, board.buses)
-      }
-  }
 }
 
 // The first pass. Only the duties are stored, since whole boards would double the memory.

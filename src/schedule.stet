@@ -8,6 +8,7 @@ import ./garage {
   Day, Garage, Positive, calendar_runs_forward, is_calendar, runs_forward, shift_for,
 }
 import ./levels { Level }
+import ./overnight
 import ./planner
 import ./records { Logbook }
 import ./started { Started }
@@ -54,7 +55,7 @@ spec fn is_inspected_for(
   })
     or any visit in boards[..k] {
       visit.duties.get(i) is some(duty)
-        and planner.resets(duty, level)
+        and overnight.resets(duty, level)
         and day <= almanac.month_step(time.date_of_epoch_day(visit.day), interval.months)
         and (day - visit.day) * pace <= interval.miles
     }
