@@ -132,12 +132,12 @@ proof fn keeps_the_policy(
   require are_in_step(today.buses, k, tentative.boards, garage, calendar),
     is_for(today, calendar[k], garage)
   require keeps_just_needed(today, tentative.duties[k..]),
-    books_nothing_early(tentative.boards[k], garage)
+    booking.books_nothing_early(tentative.boards[k], garage)
   claim every i, duty in today.duties {
     if duty is :pit(work) { is_worthwhile(today.buses[i], today.day, work.level, garage) }
   }
 
-  claim if books_all_due(tentative.boards[k]) {
+  claim if booking.books_all_due(tentative.boards[k]) {
     every i, bus in today.buses {
       if bus.due() <= today.day {
         today.duties[i] is :pit(_) | :continued(_) or is_kept_out(bus, i, tentative.boards[k])
@@ -339,7 +339,7 @@ spec fn has_the_only_job(buses: [Bus], bus: Int, before: [Bus]) -> Bool {
 }
 
 proof fn fills_the_pit(today: Board, bus: Int) {
-  require serves_jobs_under_way(today), 0 <= bus < today.buses.size
+  require booking.serves_jobs_under_way(today), 0 <= bus < today.buses.size
   require every i, each in today.buses { (each.under_way is none) == (i != bus) }
   require is_unfinished(today.duties[bus])
   claim today.duties[bus].hours() == today.shift.pit_hours
@@ -357,7 +357,8 @@ proof fn runs_alone(
   calendar: [Day],
 ) {
   require is_run(boards, garage, buses, calendar), 0 <= k < m < boards.size, 0 <= bus < buses.size
-  require runs_into(boards, bus, k, m), every board in boards { serves_jobs_under_way(board) }
+  require runs_into(boards, bus, k, m),
+    every board in boards { booking.serves_jobs_under_way(board) }
   require every i, duty in boards[k].duties { i == bus or not is_unfinished(duty) }
   claim has_the_only_job(boards[m].buses, bus, boards[k + 1].buses)
   claim boards[m].buses[bus].limits == boards[k].buses[bus].limits
@@ -386,7 +387,7 @@ proof fn was_checked(
   calendar: [Day],
 ) {
   require 0 <= k < m < calendar.size, 0 <= bus < today.duties.size, today.duties[bus] == :pit(first)
-  require spreads_soundly(today, garage, days_ahead(garage, calendar, k)),
+  require booking.spreads_soundly(today, garage, days_ahead(garage, calendar, k)),
     follows(today, calendar[k], garage, tomorrow)
   require spread.hours_in(calendar[k + 1..m]) < first.left.units
   claim m - k < garage.inspections.at(first.level).max_days
@@ -411,8 +412,8 @@ proof fn stays_sound(
   require are_duties_of(tentative.duties, tentative.boards),
     is_second_pass(boards, tentative.duties)
   require are_in_step(boards[m].buses, m, tentative.boards, garage, calendar)
-  require every board in tentative.boards { serves_jobs_under_way(board) }
-  require spreads_soundly(tentative.boards[k], garage, days_ahead(garage, calendar, k))
+  require every board in tentative.boards { booking.serves_jobs_under_way(board) }
+  require booking.spreads_soundly(tentative.boards[k], garage, days_ahead(garage, calendar, k))
   require runs_into(boards, bus, k, m)
   claim is_sound_on(boards, bus, k, m, garage)
   claim is_overdue(tentative.boards, bus, k)
@@ -515,9 +516,9 @@ proof fn listed_bus_goes_out_if_it_can(
     are_in_step(board.buses, k, tentative.boards, garage, calendar)
   }
 
-  require every board in tentative.boards { serves_jobs_under_way(board) }
+  require every board in tentative.boards { booking.serves_jobs_under_way(board) }
   require every k, board in tentative.boards {
-    spreads_soundly(board, garage, days_ahead(garage, calendar, k))
+    booking.spreads_soundly(board, garage, days_ahead(garage, calendar, k))
   }
 
   claim boards[m].buses[bus].charters == buses[bus].charters
