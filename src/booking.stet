@@ -1,11 +1,11 @@
 // Books one day's board from the policy's requests.
 import ./board { Board }
-import ./charters { Promise }
 import ./fleet { Bus }
 import ./garage { Day, Garage }
 import ./levels { Level }
 import ./overnight { begins, follows, is_for, is_unfinished, next_morning }
 import ./policy { Request, Spread, Spreading }
+import ./promises { Promise }
 import ./spread
 import ./upcoming
 

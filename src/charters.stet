@@ -42,15 +42,6 @@ pub fn Charters.until_next(self, days: [Day]) -> [Day] {
   days[..days.find_where(day => @has(day.number)) else days.size]
 }
 
-// One charter. `bus` is a position in the fleet. It `needs_fold` if a larger inspection than the
-// bus's next falls due before it.
-pub data Promise { day: DayNumber, bus: Size, needs_fold: Bool }
-
-// The lower rank wins. A fold only gives way to a sooner charter.
-pub fn Promise.rank(self) -> Int {
-  2 * Int(@day) + if @needs_fold { 0 } else { 1 }
-}
-
 // Whether some row promises this bus for this day.
 pub spec fn is_listed(bus: Text, day: Int, rows: [Charter]) -> Bool {
   any row in rows { row.bus == bus and epoch_day(row.date) == day }

@@ -1,8 +1,8 @@
 // Chooses days for the coming jobs, each as late as it fits.
-import ./charters { Promise }
 import ./fleet { Bus }
 import ./garage { Day, Garage }
 import ./levels { Level }
+import ./promises { Promise }
 import ./slots { Room, Slot, each_has_a_spare }
 import ./upcoming { Job }
 
@@ -318,7 +318,7 @@ pub fn at_stake(
   var found = List<Promise>()
   for i, job in jobs {
     if job.due > garage.pull_days { break }
-    for promise in buses[job.bus].promises(job.bus, ahead) {
+    for promise in promises.of_bus(buses[job.bus], job.bus, ahead) {
       end = promise.day - ahead[0].number
       if can_wait(garage, drafted.rooms, ahead, job, drafted.slots[i], end) { break }
       found.push(promise)

@@ -1,7 +1,7 @@
 // Projects, from a bus's records, the last day that it may run before each inspection.
 import time { Date, DayNumber, epoch_day }
 import ./almanac
-import ./charters { Charters, Promise }
+import ./charters { Charters }
 import ./garage { Day, Garage, Hours, Inspection, Positive, is_true_to_date }
 import ./levels { Level, PerLevel }
 import ./records { Logbook, Reading, Service }
@@ -79,25 +79,6 @@ pub fn Bus.level_due_by(self, day: Int) -> Level {
   } else {
     :small
   }
-}
-
-// The charters that the bus at this position needs the pit for, from tomorrow to the day after
-// `ahead`.
-pub fn Bus.promises(self, at: Size, ahead: [Day]) -> List<Promise> {
-  proved require ahead.size > 0
-  claim never panics
-  claim every promise in result {
-    promise.bus == at
-      and max(@due(), ahead[0].number) < promise.day <= ahead[0].number + ahead.size
-      and @charters.has(promise.day)
-  }
-
-  deadline = max(@due(), ahead[0].number)
-  @charters.between(deadline, ahead[0].number + ahead.size).map(day => Promise {
-    day,
-    bus: at,
-    needs_fold: @level_due_by(day - 1) != @level_due_by(deadline),
-  })
 }
 
 spec fn latest_reading(book: Logbook) -> Reading { book.readings[book.readings.size - 1] }

@@ -2,41 +2,15 @@
 //
 // It's an estimate. It tries only two orders, and of the mornings that parked buses leave without a
 // spare, it knows only the next one with pit hours.
-import time { DayNumber }
-import ./charters { Promise }
 import ./fleet { Bus }
 import ./garage { Day, Garage }
+import ./promises { Promise }
 import ./slots { Room, Slot }
 import ./upcoming { Job }
 
 // `lost` is in order of rank. `visits` has the next visit of each bus that needs one to keep a
 // charter, by its position in the fleet.
 pub data Outlook { lost: List<Promise>, visits: Map<Size, Slot> }
-
-// Whether the bus has a charter that it needs the pit for, from tomorrow to the day after `ahead`.
-pub spec fn has_charter_in_sight(bus: Bus, ahead: [Day]) -> Bool {
-  ahead.size > 0 and any day: DayNumber {
-    max(bus.due(), ahead[0].number) < day <= ahead[0].number + ahead.size and bus.charters.has(day)
-  }
-}
-
-// All such charters, by rank and then by due date.
-pub fn in_sight(buses: [Bus], ahead: [Day]) -> List<Promise> {
-  proved require ahead.size > 0
-  claim never panics
-  claim every promise in result {
-    promise.bus < buses.size and has_charter_in_sight(buses[promise.bus], ahead)
-  }
-
-  var found = List<Promise>()
-  for at, bus in buses { found.append(bus.promises(at, ahead)) }
-  found.sorted_by(promise => (promise.rank(), buses[promise.bus].due()))
-}
-
-// Whether `lost` has fewer charters than `other` of the first rank in which they differ.
-pub fn is_better(lost: [Promise], other: [Promise]) -> Bool {
-  lost.map(promise => -promise.rank()) < other.map(promise => -promise.rank())
-}
 
 // A bus as it will be after its visits so far, and the day of `ahead` on which it's back.
 data Prospect { bus: Bus, back: Size }
@@ -135,21 +109,15 @@ pub spec fn are_sized_for(
 }
 
 // Gives each charter in turn the earliest days that are left. One that's lost takes none.
-fn in_order(
-  garage: Garage,
-  buses: [Bus],
-  today: Int,
-  ahead: [Day],
-  promises: [Promise],
-) -> Outlook {
-  proved require every promise in promises { promise.bus < buses.size }
+fn in_order(garage: Garage, buses: [Bus], today: Int, ahead: [Day], wanted: [Promise]) -> Outlook {
+  proved require every promise in wanted { promise.bus < buses.size }
   claim never panics
   claim are_sized_for(result.visits, garage, buses, ahead)
   claim every promise in result.lost { promise.bus < buses.size }
 
   var (rooms, prospects) = starting_point(garage, buses, ahead)
   var lost = List<Promise>(), visits = Map<Size, Slot>()
-  for promise in promises {
+  for promise in wanted {
     invariant are_sized_for(visits, garage, buses, ahead)
     invariant every _, prospect in prospects { prospect.back > 0 }
 
@@ -188,16 +156,16 @@ fn in_order(
 
 // The charters go in the order given, unless it's better to begin with those that lose by that.
 // `buses` and `ahead` are from the morning of `today`, and `ahead` may be empty.
-pub fn of(garage: Garage, buses: [Bus], today: Int, ahead: [Day], promises: [Promise]) -> Outlook {
-  proved require every promise in promises { promise.bus < buses.size }
+pub fn of(garage: Garage, buses: [Bus], today: Int, ahead: [Day], wanted: [Promise]) -> Outlook {
+  proved require every promise in wanted { promise.bus < buses.size }
   claim never panics
   claim are_sized_for(result.visits, garage, buses, ahead)
   claim every promise in result.lost { promise.bus < buses.size }
 
-  if promises.is_empty() { return Outlook { lost: [], visits: Map() } }
-  first = in_order(garage, buses, today, ahead, promises)
+  if wanted.is_empty() { return Outlook { lost: [], visits: Map() } }
+  first = in_order(garage, buses, today, ahead, wanted)
   if first.lost.is_empty() { return first }
   losers = Set.of(first.lost)
-  second = in_order(garage, buses, today, ahead, promises.sorted_by(each => not losers.has(each)))
-  if is_better(second.lost, first.lost) { second } else { first }
+  second = in_order(garage, buses, today, ahead, wanted.sorted_by(each => not losers.has(each)))
+  if promises.is_better(second.lost, first.lost) { second } else { first }
 }

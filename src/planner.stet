@@ -7,7 +7,6 @@ part proofs/planner
 import ./almanac { CalendarDate }
 import ./board { Board, Duty }
 import ./booking
-import ./charters { Promise }
 import ./fleet { Bus }
 import ./garage { Day, Garage, Positive, is_calendar, runs_forward }
 import ./levels { Level }
@@ -16,6 +15,7 @@ import ./overnight {
   begins, covers, follows, is_carried, is_for, is_run, is_unfinished, next_morning, resets,
 }
 import ./policy { Spreading }
+import ./promises { Promise }
 import ./spread
 import ./upcoming
 
@@ -35,13 +35,13 @@ fn days_ahead(garage: Garage, calendar: [Day], k: Size) -> [Day] {
 }
 
 // The charters that couldn't be kept after this board, even if they came first from then on.
-fn lost_after(garage: Garage, board: Board, ahead: [Day], promises: [Promise]) -> List<Promise> {
-  proved require ahead.size > 0, every promise in promises { promise.bus < board.buses.size }
+fn lost_after(garage: Garage, board: Board, ahead: [Day], in_view: [Promise]) -> List<Promise> {
+  proved require ahead.size > 0, every promise in in_view { promise.bus < board.buses.size }
   claim never panics
   claim every promise in result { promise.bus < board.buses.size }
 
   tomorrow = next_morning(board, ahead[0], garage)
-  outlook.of(garage, tomorrow, board.day + 1, ahead[1..], promises).lost
+  outlook.of(garage, tomorrow, board.day + 1, ahead[1..], in_view).lost
 }
 
 // The usual board, unless it loses a charter and another does better. The draft can't tell that,
@@ -52,28 +52,29 @@ fn tentative_day(garage: Garage, take buses: List<Bus>, ahead: [Day]) -> Board {
   claim booking.books_nothing_early(result, garage)
   claim booking.books_all_due(result)
   claim booking.spreads_all_due(result, garage, ahead)
-    or any bus in old buses { outlook.has_charter_in_sight(bus, ahead) }
+    or any bus in old buses { promises.has_charter_in_sight(bus, ahead) }
   claim booking.begins_spread_job(result) or booking.folds_all_that_fits(result, garage, ahead)
   claim booking.serves_jobs_under_way(result)
   claim booking.spreads_soundly(result, garage, ahead)
   claim if booking.booked_day(garage, old buses, ahead, [], :shared) returns usual {
-    result == usual or lost_after(garage, usual, ahead, outlook.in_sight(old buses, ahead)).size > 0
+    result == usual
+      or lost_after(garage, usual, ahead, promises.in_sight(old buses, ahead)).size > 0
   }
 
-  promises = outlook.in_sight(buses, ahead)
+  in_view = promises.in_sight(buses, ahead)
   var best = booking.booked_day(garage, buses, ahead, [], :shared)
-  if promises.is_empty() { return best }
-  lost = lost_after(garage, best, ahead, promises)
+  if in_view.is_empty() { return best }
+  lost = lost_after(garage, best, ahead, in_view)
   last = lost.last() else return best
 
   // A sooner charter's visit may be what's in the way of a lost one.
   var least = copy lost
-  for favored in [lost, promises.filter(promise => promise.day <= last.day)] {
+  for favored in [lost, in_view.filter(promise => promise.day <= last.day)] {
     for spreading in Spreading.all {
       other = booking.booked_day(garage, best.buses, ahead, favored, spreading)
-      its_lost = lost_after(garage, other, ahead, promises)
+      its_lost = lost_after(garage, other, ahead, in_view)
       has_spread_job = other.duties.any(duty => duty is :pit(work) and work.left > 0)
-      if outlook.is_better(its_lost, least) {
+      if promises.is_better(its_lost, least) {
         best = other
         least = its_lost
       }

@@ -3,12 +3,12 @@
 // Work done early wastes some of an interval, so each morning the coming jobs are drafted as late
 // as they fit, and only those that can't wait are asked for.
 import time { DayNumber }
-import ./charters { Promise }
 import ./drafting { Draft }
 import ./fleet { Bus }
 import ./garage { Day, Garage, Hours }
 import ./levels { Level }
 import ./outlook
+import ./promises { Promise }
 import ./slots { Slot }
 import ./spread
 import ./upcoming { Job }
