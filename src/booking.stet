@@ -4,8 +4,7 @@ import ./fleet { Bus }
 import ./garage { Day, Garage }
 import ./levels { Level }
 import ./overnight { begins, follows, is_for, is_unfinished, next_morning }
-import ./policy { Request, Spread, Spreading }
-import ./promises { Promise }
+import ./policy { Request, Requests, Spread }
 import ./spread
 import ./upcoming
 
@@ -242,27 +241,32 @@ fn spread_what_is_due(garage: Garage, edit board: Board, ahead: [Day]) {
   _ = board.begin(first.bus, first.level, free)
 }
 
-// The board that the policy asks for, if it puts these charters first.
+// Whether it's these buses' board for `ahead[0]`, and keeps the rules that every day has to.
+pub spec fn is_well_booked(board: Board, garage: Garage, buses: [Bus], ahead: [Day]) -> Bool {
+  ahead.size > 0
+    and is_for(board, ahead[0], garage)
+    and board.buses == buses
+    and books_nothing_early(board, garage)
+    and books_all_due(board)
+    and (begins_spread_job(board) or folds_all_that_fits(board, garage, ahead))
+    and serves_jobs_under_way(board)
+    and spreads_soundly(board, garage, ahead)
+}
+
+// The board with as much of what's asked as it has room for.
 pub fn booked_day(
   garage: Garage,
   take buses: List<Bus>,
   ahead: [Day],
-  favored: [Promise],
-  spreading: Spreading,
+  asked: Requests,
+  may_spread: Bool,
 ) -> Board {
-  require ahead.size > 0
-  proved require every promise in favored { promise.bus < buses.size }
-  claim is_for(result, ahead[0], garage) and result.buses == old buses
-  claim books_nothing_early(result, garage)
-  claim books_all_due(result)
-  claim spreading is :held or spreads_all_due(result, garage, ahead)
-  claim begins_spread_job(result) or folds_all_that_fits(result, garage, ahead)
-  claim serves_jobs_under_way(result)
-  claim spreads_soundly(result, garage, ahead)
+  proved require policy.are_sound(asked, garage, buses, ahead)
+  claim is_well_booked(result, garage, old buses, ahead)
+  claim if may_spread { spreads_all_due(result, garage, ahead) }
 
-  asked = policy.requests(garage, buses, ahead, favored, spreading)
   var board = with_jobs_under_way(garage, buses, ahead[0])
-  if spreading is not :held
+  if may_spread
       and asked.spread is some(job)
       and with_spread(garage, board, job, ahead) is some(full) {
     return full
@@ -286,6 +290,6 @@ pub fn booked_day(
     _ = board.book(request.bus, request.level)
   }
 
-  if spreading is not :held { spread_what_is_due(garage, edit board, ahead) }
+  if may_spread { spread_what_is_due(garage, edit board, ahead) }
   board
 }

@@ -2,7 +2,6 @@
 import ./fleet { Bus }
 import ./garage { Day, Garage }
 import ./levels { Level }
-import ./promises { Promise }
 import ./slots { Room, Slot, each_has_a_spare }
 import ./upcoming { Job }
 
@@ -285,45 +284,4 @@ pub fn draft(garage: Garage, buses: [Bus], jobs: [Job], ahead: [Day]) -> Draft {
   } else {
     fold_overdue(garage, around_spread_jobs(garage, open, jobs, ahead), jobs, ahead)
   }
-}
-
-// Whether the draft has room for the job between today and day `end`. `own` is the job's slot.
-fn can_wait(garage: Garage, rooms: [Room], ahead: [Day], job: Job, own: Slot?, end: Int) -> Bool {
-  proved require end <= rooms.size == ahead.size
-  claim never panics
-
-  if own is some(slot) and slot.first > 0 and slot.last < end { return true }
-  for day in 1..end {
-    slot = slots.essential_slot(garage, rooms, ahead, job, day) else continue
-    if slot.last < end { return true }
-  }
-
-  false
-}
-
-// The charters that buses would miss if they waited their turns, in order of rank. A day that's out
-// of sight may have room.
-pub fn at_stake(
-  garage: Garage,
-  drafted: Draft,
-  buses: [Bus],
-  jobs: [Job],
-  ahead: [Day],
-) -> List<Promise> {
-  proved require is_draft_of(drafted, jobs, ahead), ahead.size > 0
-  proved require every job in jobs { job.bus < buses.size }
-  claim never panics
-  claim every promise in result { promise.bus < buses.size }
-
-  var found = List<Promise>()
-  for i, job in jobs {
-    if job.due > garage.pull_days { break }
-    for promise in promises.of_bus(buses[job.bus], job.bus, ahead) {
-      end = promise.day - ahead[0].number
-      if can_wait(garage, drafted.rooms, ahead, job, drafted.slots[i], end) { break }
-      found.push(promise)
-    }
-  }
-
-  found.sorted_by(promise => promise.rank())
 }

@@ -1,4 +1,5 @@
 // Works out which charters could be kept, if the promised buses had the pit to themselves.
+// keeping.stet decides what to do about that.
 //
 // It's an estimate. It tries only two orders, and of the mornings that parked buses leave without a
 // spare, it knows only the next one with pit hours.
@@ -8,9 +9,19 @@ import ./promises { Promise }
 import ./slots { Room, Slot }
 import ./upcoming { Job }
 
-// `lost` is in order of rank. `visits` has the next visit of each bus that needs one to keep a
-// charter, by its position in the fleet.
-pub data Outlook { lost: List<Promise>, visits: Map<Size, Slot> }
+// When a bus has to begin its next job, if it's to keep a charter.
+pub type Visit = not_needed | today(Slot) | later
+
+// The next visit of each bus that needs one, by its position in the fleet.
+pub type Visits { by_bus: Map<Size, Slot> }
+
+pub fn Visits.of(self, bus: Size) -> Visit {
+  slot = @by_bus.get(bus) else return :not_needed
+  if slot.first == 0 { :today(slot) } else { :later }
+}
+
+// `lost` is in order of rank.
+pub data Outlook { lost: List<Promise>, visits: Visits }
 
 // A bus as it will be after its visits so far, and the day of `ahead` on which it's back.
 data Prospect { bus: Bus, back: Size }
@@ -24,13 +35,7 @@ fn Prospect.after(self, garage: Garage, slot: Slot, ahead: [Day]) -> Prospect {
 }
 
 // Whether the slot is for one of the sizes that this bus could have on its first day.
-pub spec fn is_sized_for(
-  slot: Slot,
-  garage: Garage,
-  bus: Bus,
-  fleet_size: Size,
-  ahead: [Day],
-) -> Bool {
+spec fn is_sized_for(slot: Slot, garage: Garage, bus: Bus, fleet_size: Size, ahead: [Day]) -> Bool {
   slot.last < ahead.size
     and upcoming.sizes_for(garage, bus, fleet_size, ahead[slot.first..]).has(slot.level)
 }
@@ -96,23 +101,22 @@ fn starting_point(garage: Garage, buses: [Bus], ahead: [Day]) -> (List<Room>, Ma
 }
 
 // Whether each visit that begins today is for one of the sizes that its bus could have.
-pub spec fn are_sized_for(
-  visits: Map<Size, Slot>,
-  garage: Garage,
-  buses: [Bus],
-  ahead: [Day],
-) -> Bool {
+spec fn are_sized_for(visits: Map<Size, Slot>, garage: Garage, buses: [Bus], ahead: [Day]) -> Bool {
   every at, slot in visits {
     at < buses.size
       and if slot.first == 0 { is_sized_for(slot, garage, buses[at], buses.size, ahead) }
   }
 }
 
+pub spec fn Visits.suit(self, garage: Garage, buses: [Bus], ahead: [Day]) -> Bool {
+  are_sized_for(@by_bus, garage, buses, ahead)
+}
+
 // Gives each charter in turn the earliest days that are left. One that's lost takes none.
 fn in_order(garage: Garage, buses: [Bus], today: Int, ahead: [Day], wanted: [Promise]) -> Outlook {
   proved require every promise in wanted { promise.bus < buses.size }
   claim never panics
-  claim are_sized_for(result.visits, garage, buses, ahead)
+  claim are_sized_for(result.visits.by_bus, garage, buses, ahead)
   claim every promise in result.lost { promise.bus < buses.size }
 
   var (rooms, prospects) = starting_point(garage, buses, ahead)
@@ -151,7 +155,7 @@ fn in_order(garage: Garage, buses: [Bus], today: Int, ahead: [Day], wanted: [Pro
     if prospect.back > 0 { prospects[promise.bus] = prospect }
   }
 
-  Outlook { lost: lost.sorted_by(promise => promise.rank()), visits }
+  Outlook { lost: lost.sorted_by(promise => promise.rank()), visits: Visits { by_bus: visits } }
 }
 
 // The charters go in the order given, unless it's better to begin with those that lose by that.
@@ -159,10 +163,13 @@ fn in_order(garage: Garage, buses: [Bus], today: Int, ahead: [Day], wanted: [Pro
 pub fn of(garage: Garage, buses: [Bus], today: Int, ahead: [Day], wanted: [Promise]) -> Outlook {
   proved require every promise in wanted { promise.bus < buses.size }
   claim never panics
-  claim are_sized_for(result.visits, garage, buses, ahead)
+  claim result.visits.suit(garage, buses, ahead)
   claim every promise in result.lost { promise.bus < buses.size }
 
-  if wanted.is_empty() { return Outlook { lost: [], visits: Map() } }
+  if wanted.is_empty() {
+    return Outlook { lost: [], visits: Visits { by_bus: Map() } }
+  }
+
   first = in_order(garage, buses, today, ahead, wanted)
   if first.lost.is_empty() { return first }
   losers = Set.of(first.lost)

@@ -9,13 +9,11 @@ import ./board { Board, Duty }
 import ./booking
 import ./fleet { Bus }
 import ./garage { Day, Garage, Positive, is_calendar, runs_forward }
+import ./keeping
 import ./levels { Level }
-import ./outlook
 import ./overnight {
   begins, covers, follows, is_carried, is_for, is_run, is_unfinished, next_morning, resets,
 }
-import ./policy { Spreading }
-import ./promises { Promise }
 import ./spread
 import ./upcoming
 
@@ -34,58 +32,6 @@ fn days_ahead(garage: Garage, calendar: [Day], k: Size) -> [Day] {
   calendar[k..].first_items(upcoming.lookahead(garage) + 1)
 }
 
-// The charters that couldn't be kept after this board, even if they came first from then on.
-fn lost_after(garage: Garage, board: Board, ahead: [Day], in_view: [Promise]) -> List<Promise> {
-  proved require ahead.size > 0, every promise in in_view { promise.bus < board.buses.size }
-  claim never panics
-  claim every promise in result { promise.bus < board.buses.size }
-
-  tomorrow = next_morning(board, ahead[0], garage)
-  outlook.of(garage, tomorrow, board.day + 1, ahead[1..], in_view).lost
-}
-
-// The usual board, unless it loses a charter and another does better. The draft can't tell that,
-// since the board may share its hours in other ways.
-fn tentative_day(garage: Garage, take buses: List<Bus>, ahead: [Day]) -> Board {
-  require ahead.size > 0
-  claim is_for(result, ahead[0], garage) and result.buses == old buses
-  claim booking.books_nothing_early(result, garage)
-  claim booking.books_all_due(result)
-  claim booking.spreads_all_due(result, garage, ahead)
-    or any bus in old buses { promises.has_charter_in_sight(bus, ahead) }
-  claim booking.begins_spread_job(result) or booking.folds_all_that_fits(result, garage, ahead)
-  claim booking.serves_jobs_under_way(result)
-  claim booking.spreads_soundly(result, garage, ahead)
-  claim if booking.booked_day(garage, old buses, ahead, [], :shared) returns usual {
-    result == usual
-      or lost_after(garage, usual, ahead, promises.in_sight(old buses, ahead)).size > 0
-  }
-
-  in_view = promises.in_sight(buses, ahead)
-  var best = booking.booked_day(garage, buses, ahead, [], :shared)
-  if in_view.is_empty() { return best }
-  lost = lost_after(garage, best, ahead, in_view)
-  last = lost.last() else return best
-
-  // A sooner charter's visit may be what's in the way of a lost one.
-  var least = copy lost
-  for favored in [lost, in_view.filter(promise => promise.day <= last.day)] {
-    for spreading in Spreading.all {
-      other = booking.booked_day(garage, best.buses, ahead, favored, spreading)
-      its_lost = lost_after(garage, other, ahead, in_view)
-      has_spread_job = other.duties.any(duty => duty is :pit(work) and work.left > 0)
-      if promises.is_better(its_lost, least) {
-        best = other
-        least = its_lost
-      }
-
-      if not has_spread_job { break }
-    }
-  }
-
-  best
-}
-
 // The first pass. Only the duties are stored, since whole boards would double the memory.
 type Tentative { duties: List<List<Duty>>, boards: ProofOnly<List<Board>> }
 
@@ -97,8 +43,9 @@ spec fn are_duties_of(duties: [List<Duty>], boards: [Board]) -> Bool {
 // it.
 spec fn are_by_policy(boards: [Board], garage: Garage, calendar: [Day]) -> Bool {
   boards.size <= calendar.size and every k, board in boards {
-    tentative_day(garage, board.buses, days_ahead(garage, calendar, k)) returns _
-      and board.duties == tentative_day(garage, board.buses, days_ahead(garage, calendar, k)).duties
+    keeping.tentative_day(garage, board.buses, days_ahead(garage, calendar, k)) returns _
+      and board.duties
+        == keeping.tentative_day(garage, board.buses, days_ahead(garage, calendar, k)).duties
   }
 }
 
@@ -141,7 +88,7 @@ fn tentative_plan(garage: Garage, buses: [Bus], calendar: [Day], days: Size) -> 
     invariant are_by_policy(boards, garage, calendar) and are_due_before(end, boards, days)
 
     if k >= end { break }
-    board = tentative_day(garage, morning, days_ahead(garage, calendar, k))
+    board = keeping.tentative_day(garage, morning, days_ahead(garage, calendar, k))
     for i, bus in board.buses {
       if k < days and board.duties[i] is :pit(_) { end = max(end, k + bus.due() - day.number + 1) }
     }

@@ -7,8 +7,6 @@ import ./drafting { Draft }
 import ./fleet { Bus }
 import ./garage { Day, Garage, Hours }
 import ./levels { Level }
-import ./outlook
-import ./promises { Promise }
 import ./slots { Slot }
 import ./spread
 import ./upcoming { Job }
@@ -22,10 +20,6 @@ pub data Spread { bus: Size, level: Level, least_hours: Hours, urgent: List<Requ
 
 // `whole` is what to ask for if no job is spread, in the order in which it should get the pit.
 pub data Requests { whole: List<Request>, spread: Spread? }
-
-// How a spread job may begin: `shared` with all the jobs that can't wait, `apart` from all but
-// those for charters, or not at all if it's `held` back.
-pub type Spreading = shared | apart | held
 
 // Whether it's no more than `pull_days` before the bus is due, and the inspection covers what the
 // bus needs then, and is itself due within `fold_days` of that.
@@ -112,7 +106,7 @@ spec fn asks_for_folds(asked: [Request], garage: Garage, buses: [Bus], ahead: [D
 }
 
 // Whether no bus goes on to ask for less than it has asked for already.
-spec fn never_shrinks(asked: [Request], garage: Garage) -> Bool {
+pub spec fn never_shrinks(asked: [Request], garage: Garage) -> Bool {
   every j, later in asked {
     every earlier in asked[..j] {
       if earlier.bus == later.bus {
@@ -123,144 +117,121 @@ spec fn never_shrinks(asked: [Request], garage: Garage) -> Bool {
   }
 }
 
-// Whether the bus has a visit today for a charter, and the request is for no larger or no longer a
-// job than that.
-fn is_for_charter(garage: Garage, visits: Map<Size, Slot>, request: Request) -> Bool {
-  visits.get(request.bus) is some(slot)
-    and slot.first == 0
-    and (slot.level.includes(request.level)
-      or garage.hours_for(request.level) <= garage.hours_for(slot.level))
+// A job, and the slot that it would be spread over from today.
+pub data Placed { job: Job, slot: Slot }
+
+// What a draft means for today. The `urgent` jobs can't wait, and are in the order in which they
+// should get the pit. The `relief` would otherwise add to a crowd.
+pub data Agenda { urgent: List<Job>, relief: List<Job>, is_overfull: Bool, spread: Placed? }
+
+// Whether it's its bus's next job, and it isn't too early to begin it.
+pub spec fn may_begin(job: Job, garage: Garage, buses: [Bus], ahead: [Day]) -> Bool {
+  upcoming.is_job(job, garage, buses, ahead) and job.due <= garage.pull_days
 }
 
-// The same requests, with those that are for charters ahead of the others.
-fn charters_first(garage: Garage, visits: Map<Size, Slot>, asked: [Request]) -> List<Request> {
-  claim every request in result { asked.has(request) }
-  claim every request in asked { result.has(request) }
-  claim if never_shrinks(asked, garage) { never_shrinks(result, garage) }
-
-  asked.sorted_by(request => not is_for_charter(garage, visits, request))
+// Whether all its jobs may begin, each bus that's due or overdue is urgent, and none is on both
+// lists.
+pub spec fn is_agenda_for(agenda: Agenda, garage: Garage, buses: [Bus], ahead: [Day]) -> Bool {
+  ahead.size > 0
+    and (every job in agenda.urgent { may_begin(job, garage, buses, ahead) })
+    and (every job in agenda.relief { may_begin(job, garage, buses, ahead) })
+    and (every job in agenda.urgent {
+      every other in agenda.relief { job.bus != other.bus }
+    })
+    and (every at, bus in buses {
+      if bus.under_way is none and bus.due() <= ahead[0].number {
+        any job in agenda.urgent { job.bus == at }
+      }
+    })
+    and if agenda.spread is some(placed) {
+      may_begin(placed.job, garage, buses, ahead)
+        and placed.job.sizes.has(placed.slot.level)
+        and placed.slot.last < ahead.size
+    }
 }
 
-// The jobs that can't wait, with those for charters first, and the ones that would otherwise add to
-// a crowd. A bus that's in time waits for its charter's visit, since a smaller one today could put
-// that beyond `pull_days`.
-fn triage(
-  garage: Garage,
-  jobs: [Job],
-  drafted: Draft,
-  visits: Map<Size, Slot>,
-) -> (List<Job>, List<Job>) {
+pub fn triage(garage: Garage, jobs: [Job], drafted: Draft) -> Agenda {
   proved require drafted.slots.size == jobs.size
   proved require every j, later in jobs {
     every i in 0..j { jobs[i].due <= later.due and jobs[i].bus != later.bus }
   }
 
-  claim every job in result.0 { jobs.has(job) and job.due <= garage.pull_days }
-  claim every job in result.1 { jobs.has(job) and job.due <= garage.pull_days }
-  claim every job in result.0 {
-    every other in result.1 { job.bus != other.bus }
+  claim every job in result.urgent { jobs.has(job) and job.due <= garage.pull_days }
+  claim every job in result.relief { jobs.has(job) and job.due <= garage.pull_days }
+  claim every job in result.urgent {
+    every other in result.relief { job.bus != other.bus }
   }
 
   claim every job in jobs {
-    if job.due <= 0 { result.0.has(job) }
+    if job.due <= 0 { result.urgent.has(job) }
   }
 
-  var urgent = List<Job>(), relief = List<Job>()
+  claim if result.spread is some(placed) {
+    placed.job.due <= garage.pull_days
+      and any i, job in jobs { job == placed.job and drafted.slots[i] == placed.slot }
+  }
+
+  var urgent = List<Job>(), relief = List<Job>(), placed: Placed? = none
   for i, job in jobs {
     invariant every each in urgent + relief { jobs[..i].has(each) and each.due <= garage.pull_days }
 
     if job.due > garage.pull_days { break }
-    day = visits.get(job.bus)?.first else drafted.slots[i]?.first else 0
+    day = drafted.slots[i]?.first else 0
     if job.due <= 0 or day == 0 {
       urgent.push(job)
-    } else if not visits.has(job.bus) and (drafted.is_overfull or day <= drafted.crowded_until) {
+    } else if drafted.is_overfull or day <= drafted.crowded_until {
       relief.push(job)
     }
-  }
 
-  (urgent.sorted_by(job => not visits.has(job.bus)), relief)
-}
-
-// The job to spread from today: one that a charter needs, or else the draft's. Others may lengthen
-// it up to its `max_days` or the first charter after it if its bus can't do without it, and
-// otherwise not at all.
-fn spread_request(
-  garage: Garage,
-  jobs: [Job],
-  drafted: Draft,
-  visits: Map<Size, Slot>,
-  urgent: [Request],
-  ahead: [Day],
-) -> Spread? {
-  proved require ahead.size > 0, drafting.is_draft_of(drafted, jobs, ahead)
-  proved require every job in jobs {
-    if visits.get(job.bus) is some(slot) and slot.first == 0 {
-      job.sizes.has(slot.level) and slot.last < ahead.size
+    // There's at most one, since it takes all that's left of today's hours.
+    if drafted.slots[i] is some(slot) and slot.is_spread_from_today() {
+      placed = Placed { job, slot }
     }
   }
 
-  claim if result is some(chosen) {
-    chosen.urgent == urgent
-      and 0 < chosen.least_hours <= garage.hours_for(chosen.level)
-      and any job in jobs {
-        job.bus == chosen.bus and job.sizes.has(chosen.level) and job.due <= garage.pull_days
-      }
-  }
-
-  is_for_a_charter = visits.any((_, slot) => slot.is_spread_from_today())
-  for i, job in jobs {
-    if job.due > garage.pull_days { break }
-    visit = visits.get(job.bus)
-    if job.due > 0 and visit is some(own) and own.first > 0 { continue }
-    slot = (if is_for_a_charter { visit } else { drafted.slots[i] }) else continue
-    if not slot.is_spread_from_today() { continue }
-    later = if job.due <= 0 and job.sizes.is_essential(slot.level) {
-      last = slot.last + job.charters.until_next(ahead[slot.last + 1..]).size
-      spread.later_days(garage, slot.level, ahead).first_items(last)
-    } else {
-      ahead[1..=slot.last]
-    }
-
-    least_hours = spread.least_first_hours(garage.hours_for(slot.level), later)
-    return Spread { bus: job.bus, level: slot.level, least_hours, urgent }
-  }
-
-  none
+  Agenda { urgent, relief, is_overfull: drafted.is_overfull, spread: placed }
 }
 
-// The requests for `ahead[0]`. The visits for the `favored` charters come first, with those for any
-// that the draft would miss. What the urgent buses leave goes to jobs that would otherwise add to a
-// crowd. Those only give up their folds if a bus may run overdue.
-pub fn requests(
-  garage: Garage,
-  buses: [Bus],
-  ahead: [Day],
-  favored: [Promise],
-  spreading: Spreading,
-) -> Requests {
-  require ahead.size > 0
-  proved require every promise in favored { promise.bus < buses.size }
-  claim every request in result.whole {
-    is_allowed(garage, buses, ahead[0].number, request.bus, request.level)
+// Others may lengthen the job up to its `max_days` or the first charter after it if its bus can't
+// do without it, and otherwise not at all.
+fn spread_request(garage: Garage, placed: Placed, urgent: [Request], ahead: [Day]) -> Spread {
+  proved require placed.slot.last < ahead.size
+  claim result.bus == placed.job.bus and result.level == placed.slot.level
+  claim result.urgent == urgent and 0 < result.least_hours <= garage.hours_for(result.level)
+
+  Placed { job, slot } = placed
+  later = if job.due <= 0 and job.sizes.is_essential(slot.level) {
+    last = slot.last + job.charters.until_next(ahead[slot.last + 1..]).size
+    spread.later_days(garage, slot.level, ahead).first_items(last)
+  } else {
+    ahead[1..=slot.last]
   }
 
-  claim if result.spread is some(job) { is_fair(job, garage, buses, ahead[0].number) }
-  claim asks_for_needs(result.whole, garage, buses, ahead[0].number)
-  claim never_shrinks(result.whole, garage)
-  claim asks_for_folds(result.whole, garage, buses, ahead)
+  least_hours = spread.least_first_hours(garage.hours_for(slot.level), later)
+  Spread { bus: job.bus, level: slot.level, least_hours, urgent }
+}
 
-  jobs = upcoming.next_jobs(garage, buses, ahead)
-  drafted = drafting.draft(garage, buses, jobs, ahead)
-  at_stake = favored + drafting.at_stake(garage, drafted, buses, jobs, ahead)
-  visits = outlook.of(garage, buses, ahead[0].number, ahead, at_stake).visits
+// Whether a board that's booked from these requests will keep the rules.
+pub spec fn are_sound(asked: Requests, garage: Garage, buses: [Bus], ahead: [Day]) -> Bool {
+  ahead.size > 0
+    and (every request in asked.whole {
+      is_allowed(garage, buses, ahead[0].number, request.bus, request.level)
+    })
+    and (if asked.spread is some(job) { is_fair(job, garage, buses, ahead[0].number) })
+    and asks_for_needs(asked.whole, garage, buses, ahead[0].number)
+    and never_shrinks(asked.whole, garage)
+    and asks_for_folds(asked.whole, garage, buses, ahead)
+}
 
-  (urgent, relief) = triage(garage, jobs, drafted, visits)
-  prove every job in urgent + relief {
-    upcoming.is_job(job, garage, buses, ahead) and job.due <= garage.pull_days
-  }
+// The requests for `ahead[0]`. What the urgent buses leave goes to the relief, which only gives up
+// its folds if a bus may run overdue.
+pub fn requests(garage: Garage, buses: [Bus], ahead: [Day], agenda: Agenda) -> Requests {
+  proved require is_agenda_for(agenda, garage, buses, ahead)
+  claim are_sound(result, garage, buses, ahead)
 
-  first = needs_then_folds(urgent)
-  whole = first + if drafted.is_overfull { needs_then_folds(relief) } else { whole_folds(relief) }
+  first = needs_then_folds(agenda.urgent)
+  relief = agenda.relief
+  whole = first + if agenda.is_overfull { needs_then_folds(relief) } else { whole_folds(relief) }
   prove every request in whole {
     is_allowed(garage, buses, ahead[0].number, request.bus, request.level)
   }
@@ -269,10 +240,6 @@ pub fn requests(
   prove asks_for_needs(whole, garage, buses, ahead[0].number)
   prove asks_for_folds(whole, garage, buses, ahead)
 
-  sharing = charters_first(garage, visits, first)
-    .filter(request => spreading is :shared or is_for_charter(garage, visits, request))
-  Requests {
-    spread: spread_request(garage, jobs, drafted, visits, sharing, ahead),
-    whole: charters_first(garage, visits, whole),
-  }
+  placed = agenda.spread else return Requests { whole, spread: none }
+  Requests { whole, spread: spread_request(garage, placed, first, ahead) }
 }
