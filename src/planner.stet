@@ -1,19 +1,16 @@
-// Makes the plan a day at a time, carrying each bus's limits from one board to the next.
-//
-// The policy can't know which visits later days will bring. So its bookings are only tentative, and
-// a second pass leaves out each one that a later visit does in time.
+// Makes the plan in two passes. The first books each day's visits, and the second leaves out those
+// that turn out to be needless.
 part proofs/planner
 
 import ./almanac { CalendarDate }
 import ./board { Board, Duty }
 import ./booking
+import ./first_pass { Tentative, are_duties_of, days_ahead }
 import ./fleet { Bus }
 import ./garage { Day, Garage, Positive, is_calendar, runs_forward }
-import ./keeping
 import ./levels { Level }
-import ./overnight {
-  begins, covers, follows, is_carried, is_for, is_run, is_unfinished, next_morning, resets,
-}
+import ./overnight { begins, covers, follows, is_carried, is_for, is_run, is_unfinished, resets }
+import ./second_pass
 import ./spread
 import ./upcoming
 
@@ -23,180 +20,6 @@ spec fn is_needless(first: Board, bus: Int, days_later: Int, later: Duty) -> Boo
   first.duties[bus] is :pit(work)
     and begins(later, work.level)
     and board.is_within_limits(first.buses[bus], first.day + days_later)
-}
-
-// The policy sees no further than this, so a longer plan can't change what it asks for on day `k`.
-fn days_ahead(garage: Garage, calendar: [Day], k: Size) -> [Day] {
-  require k < calendar.size
-
-  calendar[k..].first_items(upcoming.lookahead(garage) + 1)
-}
-
-// The first pass. Only the duties are stored, since whole boards would double the memory.
-type Tentative { duties: List<List<Duty>>, boards: ProofOnly<List<Board>> }
-
-spec fn are_duties_of(duties: [List<Duty>], boards: [Board]) -> Bool {
-  duties.size == boards.size and every k, board in boards { duties[k] == board.duties }
-}
-
-// Whether each board has the duties that the policy gives its buses, from the days just ahead of
-// it.
-spec fn are_by_policy(boards: [Board], garage: Garage, calendar: [Day]) -> Bool {
-  boards.size <= calendar.size and every k, board in boards {
-    keeping.tentative_day(garage, board.buses, days_ahead(garage, calendar, k)) returns _
-      and board.duties
-        == keeping.tentative_day(garage, board.buses, days_ahead(garage, calendar, k)).duties
-  }
-}
-
-// Whether each bus that goes in on one of the first `days` is due before day `end`.
-spec fn are_due_before(end: Int, boards: [Board], days: Int) -> Bool {
-  every k, board in boards {
-    every i, bus in board.buses {
-      if k < days and board.duties[i] is :pit(_) { k + bus.due() - board.day < end }
-    }
-  }
-}
-
-// Each day's duties, if all that the policy asks for is booked where there's room. They run on past
-// `days`, to the due date of every bus that goes in before then, since a visit up to that date can
-// make the earlier one needless.
-fn tentative_plan(garage: Garage, buses: [Bus], calendar: [Day], days: Size) -> Tentative {
-  require days <= calendar.size
-  claim are_duties_of(result.duties, result.boards)
-  claim result.boards.size >= days and is_run(result.boards, garage, buses, calendar)
-  claim are_by_policy(result.boards, garage, calendar)
-  claim result.boards.size == calendar.size
-    or are_due_before(result.boards.size, result.boards, days)
-  claim every board in result.boards { booking.books_nothing_early(board, garage) }
-  claim every board in result.boards { booking.books_all_due(board) }
-  claim every board in result.boards { booking.serves_jobs_under_way(board) }
-  claim every k, board in result.boards {
-    booking.spreads_soundly(board, garage, days_ahead(garage, calendar, k))
-  }
-
-  var duties = List<List<Duty>>(), morning = copy buses, end: Int = days
-  var boards: ProofOnly<List<Board>> = proof_only([])
-  for k, day in calendar {
-    invariant morning.size == buses.size
-      and if k == 0 {
-        morning == buses
-      } else {
-        follows(boards[k - 1], calendar[k - 1], garage, morning)
-      }
-
-    invariant are_by_policy(boards, garage, calendar) and are_due_before(end, boards, days)
-
-    if k >= end { break }
-    board = keeping.tentative_day(garage, morning, days_ahead(garage, calendar, k))
-    for i, bus in board.buses {
-      if k < days and board.duties[i] is :pit(_) { end = max(end, k + bus.due() - day.number + 1) }
-    }
-
-    duties.push(board.duties)
-    boards = proof_only(boards + [board])
-    morning = next_morning(board, day, garage)
-  }
-
-  Tentative { duties, boards }
-}
-
-// Whether the bus begins this inspection, or a larger one, on any of these days.
-fn is_inspected(days: [List<Duty>], bus: Size, level: Level) -> Bool {
-  proved require every duties in days { bus < duties.size }
-  claim never panics
-  claim result == any duties in days { begins(duties[bus], level) }
-
-  days.any(duties => duties[bus] is :pit(work) and work.level.includes(level))
-}
-
-// Whether a day after `tentative[0]`, which is the board's, begins this inspection in time.
-spec fn is_done_later(first: Board, bus: Int, level: Level, tentative: [List<Duty>]) -> Bool {
-  any later in 1..tentative.size {
-    begins(tentative[later][bus], level)
-      and board.is_within_limits(first.buses[bus], first.day + later)
-  }
-}
-
-// Whether the board has each of `tentative[0]`'s visits that isn't needless, and no other. A
-// job that goes on gets the same hours in both.
-spec fn keeps_just_needed(board: Board, tentative: [List<Duty>]) -> Bool {
-  every bus, duty in board.duties {
-    if tentative[0][bus] is :pit(work) and not is_done_later(board, bus, work.level, tentative) {
-      duty == tentative[0][bus]
-    } else if duty is :continued(_) {
-      duty == tentative[0][bus]
-    } else {
-      duty is not :pit(_)
-    }
-  }
-}
-
-// Whether the day has the hours and the spare buses for all these duties.
-spec fn has_room(duties: [Duty], garage: Garage, buses: [Bus], day: Day) -> Bool {
-  duties.sum(duty => duty.hours()) <= day.shift.pit_hours and every i, duty in duties {
-    could_run = board.is_within_limits(buses[i], day.number)
-    match duty {
-      :service => could_run and buses[i].under_way is none
-      :pit(work) => buses[i].under_way is none
-        and not (could_run and buses[i].charters.has(day.number))
-        and board.is_first_day(work, garage.inspections)
-        and (not could_run or duties.count(each => each is :service) >= day.shift.buses_needed)
-      :continued(work) => buses[i].under_way is none or board.is_later_day(work, buses[i])
-      :parked => buses[i].under_way is none
-    }
-  }
-}
-
-// Books the visits in `tentative[0]`, apart from those that a later day makes needless. The hours
-// that this frees are left free, since a new booking could change the later days that it relies on.
-fn final_day(garage: Garage, take buses: List<Bus>, day: Day, tentative: [List<Duty>]) -> Board {
-  require tentative.size > 0
-  proved require every duties in tentative { duties.size == buses.size }
-  proved require has_room(tentative[0], garage, buses, day)
-  claim never panics
-  claim is_for(result, day, garage) and result.buses == old buses
-  claim keeps_just_needed(result, tentative)
-
-  var board = Board.new(day.number, day.shift, garage.inspections, buses)
-  for bus, duty in tentative[0] {
-    invariant every i, booked in board.duties {
-      if i < bus
-          and tentative[0][i] is :pit(work)
-          and not is_done_later(board, i, work.level, tentative) {
-        booked == tentative[0][i]
-      } else {
-        booked is not :pit(_)
-      }
-    }
-
-    invariant every i, booked in board.duties {
-      if booked is :continued(work) {
-        if i < bus { booked == tentative[0][i] } else { work.hours == 0 }
-      }
-    }
-
-    // The hours booked so far are among those that the tentative day had room for.
-    invariant board.booked <= tentative[0][..bus].sum(each => each.hours())
-
-    proof part_takes_no_longer(tentative[0], bus + 1)
-    if board.buses[bus].under_way is not none { board.carry_on(bus, duty.hours()) }
-    :pit(work) = duty else continue
-    days_left = board.buses[bus].due() - day.number
-    if days_left > 0 and is_inspected(tentative[1..].first_items(days_left), bus, work.level) {
-      continue
-    }
-
-    prove if board.duties[bus] is :service { board.ready > day.shift.buses_needed } by {
-      more_are_ready(board.duties, tentative[0], bus)
-    }
-
-    if not board.begin(bus, work.level, work.hours) {
-      panic("a visit lost its room when others were left out")
-    }
-  }
-
-  board
 }
 
 // How far the calendar runs on past a plan. The last day's visits depend on the tentative ones up
@@ -209,15 +32,6 @@ pub fn calendar_for(garage: Garage, start: CalendarDate, days: Positive) -> List
   }
 
   garage.calendar(start, Int(days) + margin(garage))
-}
-
-// Whether each board has the same buses parked as the tentative one, and just its needed visits.
-spec fn is_second_pass(boards: [Board], tentative: [List<Duty>]) -> Bool {
-  boards.size <= tentative.size and every k, board in boards {
-    (every duties in tentative { duties.size == board.duties.size })
-      and keeps_just_needed(board, tentative[k..])
-      and every bus, duty in board.duties { (duty is :parked) == (tentative[k][bus] is :parked) }
-  }
 }
 
 // Whether the tentative board had no room for the bus at position `i`, for the job that it needs
@@ -404,23 +218,23 @@ pub fn plan(garage: Garage, buses: [Bus], calendar: [Day], days: Size) -> List<B
   }
 
   // Only needless visits are left out, and that parks no bus.
-  claim tentative_plan(garage, buses, calendar, days) returns _
-  claim if tentative_plan(garage, buses, calendar, days) returns first_pass {
-    is_second_pass(result, first_pass.duties)
+  claim first_pass.tentative_plan(garage, buses, calendar, days) returns _
+  claim if first_pass.tentative_plan(garage, buses, calendar, days) returns first {
+    second_pass.is_second_pass(result, first.duties)
   }
 
   // Leaving one out never puts a due date off.
-  claim if tentative_plan(garage, buses, calendar, days) returns first_pass {
+  claim if first_pass.tentative_plan(garage, buses, calendar, days) returns first {
     every k, board in result {
-      every i, bus in board.buses { bus.due() <= first_pass.boards[k].buses[i].due() }
+      every i, bus in board.buses { bus.due() <= first.boards[k].buses[i].due() }
     }
   }
 
   // For each that's left out, the bus's next visit does the job in time, unless the plan ends
   // first.
-  claim if tentative_plan(garage, buses, calendar, days) returns first_pass {
+  claim if first_pass.tentative_plan(garage, buses, calendar, days) returns first {
     every k, board in result {
-      every bus, duty in first_pass.duties[k] {
+      every bus, duty in first.duties[k] {
         if duty is :pit(work) and board.buses[bus].due() < calendar[0].number + days {
           is_done_next(result, k, bus, work.level)
         }
@@ -429,34 +243,18 @@ pub fn plan(garage: Garage, buses: [Bus], calendar: [Day], days: Size) -> List<B
   }
 
   // A bus that's due or overdue goes in, unless the tentative visits had left no room for it.
-  claim if tentative_plan(garage, buses, calendar, days) returns first_pass {
+  claim if first_pass.tentative_plan(garage, buses, calendar, days) returns first {
     every k, board in result {
       every i, bus in board.buses {
         if bus.due() <= board.day {
-          board.duties[i] is :pit(_) | :continued(_) or is_kept_out(bus, i, first_pass.boards[k])
+          board.duties[i] is :pit(_) | :continued(_) or is_kept_out(bus, i, first.boards[k])
         }
       }
     }
   }
 
-  tentative = tentative_plan(garage, buses, calendar, days)
-  var boards = List<Board>()
-  for k in 0..days {
-    invariant is_run(boards, garage, buses, calendar) and is_second_pass(boards, tentative.duties)
-    invariant every at, board in boards {
-      are_in_step(board.buses, at, tentative.boards, garage, calendar)
-    }
-
-    morning = if k == 0 { copy buses } else { next_morning(boards[k - 1], calendar[k - 1], garage) }
-    prove are_in_step(morning, k, tentative.boards, garage, calendar) by {
-      if k > 0 {
-        stay_in_step(boards[k - 1], k - 1, morning, tentative, garage, buses, calendar)
-      }
-    }
-
-    proof still_has_room(morning, k, tentative.boards, garage, buses, calendar)
-    boards.push(final_day(garage, morning, calendar[k], tentative.duties[k..]))
-  }
+  tentative = first_pass.tentative_plan(garage, buses, calendar, days)
+  boards = second_pass.final_plan(garage, buses, calendar, days, tentative)
 
   prove every k, board in boards {
     (every i, duty in board.duties {
@@ -554,8 +352,8 @@ pub proof fn length_changes_no_day(
   if plan(garage, buses, short, fewer) returns a and plan(garage, buses, long, more) returns b {
     prove every k, day in short { day == long[k] }
     prove short.is_prefix_of(long)
-    first = tentative_plan(garage, buses, short, fewer)
-    second = tentative_plan(garage, buses, long, more)
+    first = first_pass.tentative_plan(garage, buses, short, fewer)
+    second = first_pass.tentative_plan(garage, buses, long, more)
     shared = min(min(first.boards.size, second.boards.size), fewer + garage.pull_days)
     first_passes_agree(first.boards, second.boards, shared, garage, buses, short, long)
     prove every k, board in a { looks_within(shared, board, k, first.duties[k]) }

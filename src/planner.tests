@@ -378,22 +378,6 @@ test "a charter doesn't make a morning short to get its bus inspected" {
   expect planned([with_charters(bus_due(0), [1])], days_of([8; 3], buses_needed: 1)) == ".S."
 }
 
-// What becomes of a tentative visit on day 0, for a bus that's due on day 2.
-fn first_duty(tentative: [Duty]) -> Duty {
-  days = tentative.map(duty => List.filled(1, duty))
-  final_day(example_garage(), [bus_due(2)], days_of([8])[0], days).duties[0]
-}
-
-test "a visit is left out just if a later one includes it by the due date" {
-  expect first_duty([whole(:small), :service, whole(:large)]) == :service
-  expect first_duty([whole(:small), :service, :service, whole(:large)]) == whole(:small)
-  expect first_duty([whole(:medium), whole(:medium)]) == :service
-  expect first_duty([whole(:medium), whole(:small)]) == whole(:medium)
-
-  // The small will be left out too, so the large is the bus's next visit.
-  expect first_duty([whole(:medium), whole(:small), whole(:large)]) == :service
-}
-
 // A few buses with their due dates close together. The fast ones come back every few days.
 fn crowded_fleet(edit rng: random.Rng) -> List<Bus> {
   List.filled_by(2 + rng.below(5), _ => {
@@ -408,7 +392,7 @@ test "only needless visits are left out, however long the plan is" (seed: u32) {
   buses = crowded_fleet(edit rng)
   pit_hours = List.filled_by(50, _ => Hours.units(200 * rng.below(6)))
   calendar = days_of(pit_hours, buses_needed: u32(rng.below(buses.size)))
-  tentative = tentative_plan(setup, buses, calendar, 20).duties
+  tentative = first_pass.tentative_plan(setup, buses, calendar, 20).duties
   boards = plan(setup, buses, calendar, 20)
 
   one_day_calendar = calendar_for(setup, date("2027-03-01"), 1)

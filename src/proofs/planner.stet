@@ -1,124 +1,6 @@
 // Lemmas for the planner's claims.
 part of planner
 
-proof fn more_are_ready(duties: [Duty], tentative: [Duty], bus: Int) {
-  require duties.size == tentative.size and 0 <= bus < duties.size
-  require every i, duty in tentative {
-    if duty is :service { duties[i] is :service }
-  }
-
-  require duties[bus] is :service and tentative[bus] is not :service
-  claim duties.count(duty => duty is :service) > tentative.count(duty => duty is :service)
-}
-
-proof fn part_takes_no_longer(duties: [Duty], end: Int) {
-  require 0 <= end <= duties.size
-  claim duties[..end].sum(duty => duty.hours()) <= duties.sum(duty => duty.hours())
-}
-
-// Whether the tentative plan begins this inspection from day `k` on, before the bus would be
-// parked.
-spec fn is_coming(level: Level, bus: Bus, i: Int, k: Int, tentative: [Board]) -> Bool {
-  any later in k..tentative.size {
-    begins(tentative[later].duties[i], level) and board.is_within_limits(bus, tentative[later].day)
-  }
-}
-
-// How a bus on the morning of day `k` compares with its tentative self, at position `i`. Its job
-// and each due date are the same, unless a visit was left out. Then a due date is no later, and the
-// inspection is under way or coming.
-spec fn is_in_step(bus: Bus, i: Int, k: Int, tentative: [Board]) -> Bool {
-  twin = tentative[k].buses[i]
-  bus.daily_miles == twin.daily_miles
-    and bus.charters == twin.charters
-    and (bus.under_way == twin.under_way
-      or (bus.under_way is none
-        and twin.under_way is some(left_out)
-        and is_coming(left_out.level, bus, i, k, tentative)))
-    and every level: Level {
-      own = bus.limits.at(level).last_day
-      own == twin.limits.at(level).last_day
-        or (own < twin.limits.at(level).last_day
-          and ((bus.under_way is some(job) and covers(job.level, level))
-            or is_coming(level, bus, i, k, tentative)))
-    }
-}
-
-spec fn are_in_step(
-  buses: [Bus],
-  k: Int,
-  tentative: [Board],
-  garage: Garage,
-  calendar: [Day],
-) -> Bool {
-  0 <= k < tentative.size <= calendar.size
-    and (every board in tentative { board.buses.size == buses.size })
-    and every i, bus in buses {
-      is_in_step(bus, i, k, tentative) and fleet.loses_no_days(bus, calendar[k], garage)
-    }
-}
-
-proof fn stay_in_step(
-  today: Board,
-  k: Int,
-  morning: [Bus],
-  tentative: Tentative,
-  garage: Garage,
-  buses: [Bus],
-  calendar: [Day],
-) {
-  require runs_forward(calendar), is_run(tentative.boards, garage, buses, calendar)
-  require are_duties_of(tentative.duties, tentative.boards), 0 <= k, k + 1 < tentative.boards.size
-  require is_for(today, calendar[k], garage),
-    are_in_step(today.buses, k, tentative.boards, garage, calendar)
-  require keeps_just_needed(today, tentative.duties[k..]),
-    follows(today, calendar[k], garage, morning)
-  claim are_in_step(morning, k + 1, tentative.boards, garage, calendar)
-
-  prove every i, bus in morning { is_in_step(bus, i, k + 1, tentative.boards) } by {
-    prove is_carried(
-      tentative.boards[k].buses[i],
-      tentative.boards[k].duties[i],
-      calendar[k],
-      garage,
-      tentative.boards[k + 1].buses[i],
-    )
-    if tentative.boards[k].duties[i] is :pit(work) {
-      prove is_done_later(today, i, work.level, tentative.duties[k..])
-        == any later in k + 1..tentative.boards.size {
-          begins(tentative.boards[later].duties[i], work.level)
-            and board.is_within_limits(today.buses[i], tentative.boards[later].day)
-        }
-    }
-  }
-}
-
-proof fn still_has_room(
-  morning: [Bus],
-  k: Int,
-  tentative: [Board],
-  garage: Garage,
-  buses: [Bus],
-  calendar: [Day],
-) {
-  require runs_forward(calendar), is_run(tentative, garage, buses, calendar)
-  require are_in_step(morning, k, tentative, garage, calendar)
-  claim every i, bus in morning {
-    bus.under_way is not none
-      or tentative[k].buses[i].under_way is not none
-      or board.is_within_limits(bus, calendar[k].number)
-        == board.is_within_limits(tentative[k].buses[i], calendar[k].number)
-  }
-
-  claim every i, bus in morning {
-    if tentative[k].duties[i] is :continued(_) {
-      bus.under_way is not none or board.is_within_limits(bus, calendar[k].number)
-    }
-  }
-
-  claim has_room(tentative[k].duties, garage, morning, calendar[k])
-}
-
 proof fn keeps_the_policy(
   today: Board,
   k: Int,
@@ -129,9 +11,9 @@ proof fn keeps_the_policy(
 ) {
   require runs_forward(calendar), is_run(tentative.boards, garage, buses, calendar)
   require are_duties_of(tentative.duties, tentative.boards)
-  require are_in_step(today.buses, k, tentative.boards, garage, calendar),
+  require second_pass.are_in_step(today.buses, k, tentative.boards, garage, calendar),
     is_for(today, calendar[k], garage)
-  require keeps_just_needed(today, tentative.duties[k..]),
+  require second_pass.keeps_just_needed(today, tentative.duties[k..]),
     booking.books_nothing_early(tentative.boards[k], garage)
   claim every i, duty in today.duties {
     if duty is :pit(work) { is_worthwhile(today.buses[i], today.day, work.level, garage) }
@@ -156,8 +38,10 @@ proof fn keeps_the_policy(
         }
     }
   } by {
-    prove is_in_step(bus, i, k, tentative.boards)
-    prove every level: Level { not is_coming(level, bus, i, k, tentative.boards) }
+    prove second_pass.is_in_step(bus, i, k, tentative.boards)
+    prove every level: Level {
+      not second_pass.is_coming(level, bus, i, k, tentative.boards)
+    }
   }
 }
 
@@ -175,7 +59,7 @@ proof fn next_visit_does_it(
 ) {
   require runs_forward(calendar),
     is_run(boards, garage, buses, calendar),
-    is_second_pass(boards, tentative)
+    second_pass.is_second_pass(boards, tentative)
   require 0 <= k <= planned < boards.size,
     0 <= bus < buses.size,
     begins(tentative[planned][bus], level)
@@ -231,8 +115,8 @@ proof fn first_passes_agree(
   require short.is_prefix_of(long),
     0 <= count <= min(a.size, b.size),
     count + upcoming.lookahead(garage) <= short.size
-  require is_run(a, garage, buses, short), are_by_policy(a, garage, short)
-  require is_run(b, garage, buses, long), are_by_policy(b, garage, long)
+  require is_run(a, garage, buses, short), first_pass.are_by_policy(a, garage, short)
+  require is_run(b, garage, buses, long), first_pass.are_by_policy(b, garage, long)
   claim every k in 0..count { a[k].buses == b[k].buses and a[k].duties == b[k].duties }
   decreases count
 
@@ -267,8 +151,8 @@ proof fn second_passes_agree(
   require short.is_prefix_of(long),
     0 <= count <= min(a.size, b.size),
     count <= shared <= min(first.size, second.size)
-  require is_run(a, garage, buses, short), is_second_pass(a, first)
-  require is_run(b, garage, buses, long), is_second_pass(b, second)
+  require is_run(a, garage, buses, short), second_pass.is_second_pass(a, first)
+  require is_run(b, garage, buses, long), second_pass.is_second_pass(b, second)
   require every k in 0..shared { first[k] == second[k] }
   require every k in 0..count { looks_within(shared, a[k], k, first[k]) }
   claim every k in 0..count { a[k] == b[k] }
@@ -283,8 +167,8 @@ proof fn second_passes_agree(
 
     prove every i, duty in first[k] {
       if duty is :pit(work) {
-        is_done_later(a[k], i, work.level, first[k..])
-          == is_done_later(b[k], i, work.level, second[k..])
+        second_pass.is_done_later(a[k], i, work.level, first[k..])
+          == second_pass.is_done_later(b[k], i, work.level, second[k..])
       }
     }
   }
@@ -410,8 +294,8 @@ proof fn stays_sound(
   require runs_forward(calendar), is_run(tentative.boards, garage, buses, calendar)
   require is_run(boards, garage, buses, calendar), 0 <= k < m < boards.size, 0 <= bus < buses.size
   require are_duties_of(tentative.duties, tentative.boards),
-    is_second_pass(boards, tentative.duties)
-  require are_in_step(boards[m].buses, m, tentative.boards, garage, calendar)
+    second_pass.is_second_pass(boards, tentative.duties)
+  require second_pass.are_in_step(boards[m].buses, m, tentative.boards, garage, calendar)
   require every board in tentative.boards { booking.serves_jobs_under_way(board) }
   require booking.spreads_soundly(tentative.boards[k], garage, days_ahead(garage, calendar, k))
   require runs_into(boards, bus, k, m)
@@ -511,9 +395,9 @@ proof fn listed_bus_goes_out_if_it_can(
   require runs_forward(calendar), is_run(tentative.boards, garage, buses, calendar)
   require is_run(boards, garage, buses, calendar), 0 <= m < boards.size, 0 <= bus < buses.size
   require are_duties_of(tentative.duties, tentative.boards),
-    is_second_pass(boards, tentative.duties)
+    second_pass.is_second_pass(boards, tentative.duties)
   require every k, board in boards {
-    are_in_step(board.buses, k, tentative.boards, garage, calendar)
+    second_pass.are_in_step(board.buses, k, tentative.boards, garage, calendar)
   }
 
   require every board in tentative.boards { booking.serves_jobs_under_way(board) }
