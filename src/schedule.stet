@@ -11,6 +11,7 @@ import ./levels { Level }
 import ./overnight
 import ./planner
 import ./records { Logbook }
+import ./rules
 import ./started { Started }
 
 fn project_all(
@@ -119,7 +120,7 @@ pub fn plan(
       every i, bus in board.buses {
         is_listed = charters.is_listed(books[i].bus, board.day, charter_rows)
         bus.charters.has(board.day) == is_listed
-          and if is_listed { planner.goes_out_if_it_can(result, i, k) }
+          and if is_listed { rules.goes_out_if_it_can(result, i, k) }
       }
     }
   }
@@ -177,7 +178,7 @@ proof fn due_dates_are_safe(
 
   require fleet.is_projected(boards[0].buses[i], garage, book, start),
     records.is_past(book.services, book.readings, start)
-  require planner.has_earned_limits(
+  require rules.has_earned_limits(
     boards[k].buses[i],
     boards[0].buses[i],
     boards[..k],

@@ -16,13 +16,15 @@ proof fn keeps_the_policy(
   require second_pass.keeps_just_needed(today, tentative.duties[k..]),
     booking.books_nothing_early(tentative.boards[k], garage)
   claim every i, duty in today.duties {
-    if duty is :pit(work) { is_worthwhile(today.buses[i], today.day, work.level, garage) }
+    if duty is :pit(work) {
+      rules.is_worthwhile(today.buses[i], today.day, work.level, garage)
+    }
   }
 
   claim if booking.books_all_due(tentative.boards[k]) {
     every i, bus in today.buses {
       if bus.due() <= today.day {
-        today.duties[i] is :pit(_) | :continued(_) or is_kept_out(bus, i, tentative.boards[k])
+        today.duties[i] is :pit(_) | :continued(_) or rules.is_kept_out(bus, i, tentative.boards[k])
       }
     }
   }
@@ -66,7 +68,7 @@ proof fn next_visit_does_it(
   require boards[k].buses[bus].under_way is none
   require planned == k or board.is_within_limits(boards[k].buses[bus], boards[planned].day)
   require boards[k].buses[bus].due() < calendar[0].number + boards.size
-  claim is_done_next(boards, k, bus, level)
+  claim rules.is_done_next(boards, k, bus, level)
   decreases boards.size - k
 
   today = boards[k]
@@ -80,7 +82,7 @@ proof fn next_visit_does_it(
     prove every later in 1..tentative.size - k {
       if begins(tentative[k..][later][bus], level)
           and board.is_within_limits(today.buses[bus], today.day + later) {
-        is_done_next(boards, k, bus, level)
+        rules.is_done_next(boards, k, bus, level)
       }
     } by {
       // The bus has the same due dates tomorrow, so the same later visit is in time for them.
@@ -183,7 +185,7 @@ proof fn limits_are_earned(
   calendar: [Day],
 ) {
   require is_run(boards, garage, buses, calendar), 0 <= k < boards.size, 0 <= i < buses.size
-  claim has_earned_limits(boards[k].buses[i], buses[i], boards[..k], i, garage, calendar)
+  claim rules.has_earned_limits(boards[k].buses[i], buses[i], boards[..k], i, garage, calendar)
   decreases k
 
   if k > 0 { limits_are_earned(boards, k - 1, i, garage, buses, calendar) }
@@ -199,7 +201,7 @@ proof fn job_holds_its_bus(
   calendar: [Day],
 ) {
   require is_run(boards, garage, buses, calendar), 0 <= k < m < boards.size, 0 <= bus < buses.size
-  claim holds_its_bus(boards, bus, k, m)
+  claim rules.holds_its_bus(boards, bus, k, m)
   decreases m
 
   prove is_carried(
@@ -241,7 +243,7 @@ proof fn runs_alone(
   calendar: [Day],
 ) {
   require is_run(boards, garage, buses, calendar), 0 <= k < m < boards.size, 0 <= bus < buses.size
-  require runs_into(boards, bus, k, m),
+  require rules.runs_into(boards, bus, k, m),
     every board in boards { booking.serves_jobs_under_way(board) }
   require every i, duty in boards[k].duties { i == bus or not is_unfinished(duty) }
   claim has_the_only_job(boards[m].buses, bus, boards[k + 1].buses)
@@ -298,9 +300,9 @@ proof fn stays_sound(
   require second_pass.are_in_step(boards[m].buses, m, tentative.boards, garage, calendar)
   require every board in tentative.boards { booking.serves_jobs_under_way(board) }
   require booking.spreads_soundly(tentative.boards[k], garage, days_ahead(garage, calendar, k))
-  require runs_into(boards, bus, k, m)
-  claim is_sound_on(boards, bus, k, m, garage)
-  claim is_overdue(tentative.boards, bus, k)
+  require rules.runs_into(boards, bus, k, m)
+  claim rules.is_sound_on(boards, bus, k, m, garage)
+  claim rules.is_overdue(tentative.boards, bus, k)
     or not tentative.boards[k].buses[bus].charters.has(boards[m].day)
 
   twins = tentative.boards
@@ -365,7 +367,8 @@ proof fn job_has_a_beginning(
 ) {
   require is_run(boards, garage, buses, calendar), 0 <= m < boards.size, 0 <= bus < buses.size
   require boards[m].duties[bus] is :continued(_)
-  claim is_still_on_started_job(boards, bus, m) or any k in 0..m { runs_into(boards, bus, k, m) }
+  claim rules.is_still_on_started_job(boards, bus, m)
+    or any k in 0..m { rules.runs_into(boards, bus, k, m) }
   decreases m
 
   if m > 0 {
@@ -406,18 +409,128 @@ proof fn listed_bus_goes_out_if_it_can(
   }
 
   claim boards[m].buses[bus].charters == buses[bus].charters
-  claim if buses[bus].charters.has(boards[m].day) { goes_out_if_it_can(boards, bus, m) }
+  claim if buses[bus].charters.has(boards[m].day) { rules.goes_out_if_it_can(boards, bus, m) }
 
   charters_stay(boards, bus, m, garage, buses, calendar)
   if boards[m].duties[bus] is :continued(_) {
     job_has_a_beginning(boards, bus, m, garage, buses, calendar)
     prove every k in 0..m {
-      if runs_into(boards, bus, k, m) {
-        is_overdue(boards, bus, k) or not buses[bus].charters.has(boards[m].day)
+      if rules.runs_into(boards, bus, k, m) {
+        rules.is_overdue(boards, bus, k) or not buses[bus].charters.has(boards[m].day)
       }
     } by {
       stays_sound(boards, bus, k, m, tentative, garage, buses, calendar)
       charters_stay(tentative.boards, bus, k, garage, buses, calendar)
     }
+  }
+}
+
+proof fn passes_keep_the_rules(
+  boards: [Board],
+  tentative: Tentative,
+  garage: Garage,
+  buses: [Bus],
+  calendar: [Day],
+) {
+  require runs_forward(calendar), is_run(tentative.boards, garage, buses, calendar)
+  require is_run(boards, garage, buses, calendar)
+  require are_duties_of(tentative.duties, tentative.boards),
+    second_pass.is_second_pass(boards, tentative.duties)
+  require every k, board in boards {
+    second_pass.are_in_step(board.buses, k, tentative.boards, garage, calendar)
+  }
+
+  require every board in tentative.boards {
+    booking.books_nothing_early(board, garage) and booking.books_all_due(board)
+  }
+
+  require every board in tentative.boards { booking.serves_jobs_under_way(board) }
+  require every k, board in tentative.boards {
+    booking.spreads_soundly(board, garage, days_ahead(garage, calendar, k))
+  }
+
+  claim rules.due_dates_are_earned(boards, garage, buses, calendar)
+  claim rules.jobs_hold_their_buses(boards, buses)
+  claim rules.jobs_can_end_in_time(boards, garage, calendar)
+  claim rules.later_days_are_sound(boards, garage, buses)
+  claim rules.listed_buses_go_out_if_they_can(boards, buses)
+  claim rules.visits_are_worthwhile(boards, garage)
+  claim rules.no_visit_is_needless(boards, buses)
+  claim rules.no_due_date_is_put_off(boards, tentative)
+  claim rules.tentative_jobs_get_done(boards, tentative, calendar)
+  claim rules.due_buses_go_in(boards, tentative)
+
+  prove every k, board in boards {
+    (every i, duty in board.duties {
+      if duty is :pit(work) {
+        rules.is_worthwhile(board.buses[i], board.day, work.level, garage)
+      }
+    })
+      and every i, bus in board.buses {
+        if bus.due() <= board.day {
+          board.duties[i] is :pit(_) | :continued(_)
+            or rules.is_kept_out(bus, i, tentative.boards[k])
+        }
+      }
+  } by {
+    keeps_the_policy(board, k, tentative, garage, buses, calendar)
+  }
+
+  prove every k, board in boards {
+    every bus, duty in tentative.duties[k] {
+      if duty is :pit(work) and board.buses[bus].due() < calendar[0].number + boards.size {
+        rules.is_done_next(boards, k, bus, work.level)
+      }
+    }
+  } by {
+    if duty is :pit(work) {
+      next_visit_does_it(boards, k, bus, work.level, k, tentative.duties, garage, buses, calendar)
+    }
+  }
+
+  prove every k, board in boards {
+    every i, bus in board.buses {
+      rules.has_earned_limits(bus, buses[i], boards[..k], i, garage, calendar)
+    }
+  } by {
+    limits_are_earned(boards, k, i, garage, buses, calendar)
+  }
+
+  prove every m in 0..boards.size {
+    every k in 0..m {
+      every bus in 0..buses.size { rules.holds_its_bus(boards, bus, k, m) }
+    }
+  } by {
+    job_holds_its_bus(boards, bus, k, m, garage, buses, calendar)
+  }
+
+  prove every k, board in boards {
+    every i, duty in board.duties {
+      if duty is :pit(work) {
+        later = calendar[k + 1..].first_items(garage.inspections.at(work.level).max_days - 1)
+        work.left.units <= spread.hours_in(later)
+      }
+    }
+  } by {
+    if duty is :pit(work) { prove tentative.boards[k].duties[i] == duty }
+  }
+
+  prove every m in 0..boards.size {
+    every k in 0..m {
+      every bus in 0..buses.size {
+        if rules.runs_into(boards, bus, k, m) { rules.is_sound_on(boards, bus, k, m, garage) }
+      }
+    }
+  } by {
+    stays_sound(boards, bus, k, m, tentative, garage, buses, calendar)
+  }
+
+  prove every m, board in boards {
+    every i, bus in buses {
+      board.buses[i].charters == bus.charters
+        and if bus.charters.has(board.day) { rules.goes_out_if_it_can(boards, i, m) }
+    }
+  } by {
+    listed_bus_goes_out_if_it_can(boards, i, m, tentative, garage, buses, calendar)
   }
 }
