@@ -52,3 +52,10 @@ test "a mistake in the file is refused, and named" {
   expect complaint("2027-01-18", "2027-02-30")
     == `"special_days.*, line 17": its name must be a date, such as 2026-01-02`
 }
+
+test "fold_days and pull_days are 14 and 7, unless the file gives them" {
+  usual = parse(example_json)
+  expect usual.fold_days == 14 and usual.pull_days == 7
+  given = parse(example_json.replace(`"week"`, `"fold_days": 3, "pull_days": 0, "week"`))
+  expect given.fold_days == 3 and given.pull_days == 0
+}

@@ -1,20 +1,19 @@
 // These tests run the real main on a simulated machine.
 import time { Date }
 import server/scenarios { CommandResult, run_command, start_command, write_file }
+import ./garage { Garage, Hours, Inspection, MaxDays, Shift }
 import ./helpers { date, example_json }
+import ./levels { PerLevel }
+import ./plans/runs { Inputs, garage_of, readings_on, refusal, run_example_with }
 
 const history: [u8] = embed "../example/history.csv"
 const odometer: [u8] = embed "../example/odometer.csv"
-const example_plan: [u8] = embed "../example/plan.txt"
-const example_command = "garage history odometer --start 2027-01-07 --days 14"
+pub const example_plan: [u8] = embed "../example/plan.txt"
+pub const example_command = "garage history odometer --start 2027-01-07 --days 14"
 
-fn with_example(scene: fn()) {
+pub fn with_example(scene: fn()) {
   files = [("garage", example_json), ("history", history), ("odometer", odometer)]
   scenarios.run(main, autostart: false, files: files, scene)
-}
-
-fn refusal(message: Str) -> CommandResult {
-  CommandResult { exit_code: 2, stderr: "pit-planner: {message}\n" }
 }
 
 test "the example's plan" with scenarios {
@@ -113,51 +112,14 @@ test "a damaged file gets a plan or a refusal, and never a crash" (
   })
 }
 
-// A garage's file, with the example's inspections. `weekdays` has the pit hours and the buses
-// needed for Monday to Friday.
-fn garage_json(weekdays: [(Int, Int); 5], min_daily_miles: Int) -> Text {
-  var week = List<Text>()
-  for i, name in ["mon", "tue", "wed", "thu", "fri", "sat", "sun"] {
-    (hours, needed) = weekdays.get(i) else (0, 0)
-    week.push("\"{name}\": \{\"pit_hours\": {hours}, \"buses_needed\": {needed}}")
-  }
-
-  """
-    \{
-      "inspections": \{
-        "small": \{"months": 2, "miles": 6000, "hours": 2},
-        "medium": \{"months": 6, "miles": 18000, "hours": 4.5},
-        "large": \{"months": 12, "miles": 36000, "hours": 8}
-      },
-      "week": \{{week.join(", ")}},
-      "min_daily_miles": {min_daily_miles}
-    }
-    """
-}
-
-// Plans from Monday 2027-03-01, with these rows in the history and the odometer file.
-fn run_in_march(setup: Str, services: Str, readings: Str, days: Int) -> CommandResult {
-  var run = CommandResult {}
-  with_example(() => {
-    write_file("garage", setup)
-    write_file("history", "bus,date,inspection,odometer\n{services}")
-    write_file("odometer", "bus,date,odometer\n{readings}")
-    run = run_command("garage history odometer --start 2027-03-01 --days {days}")
-  })
-
-  run
-}
-
-// The plan for these buses, each at 90,000 miles on its first morning.
-fn march_plan(weekdays: [(Int, Int); 5], buses: [Str], services: Str, days: Int) -> Text {
-  readings = buses.map(bus => "{bus},2027-03-01,90000\n").join("")
-  run = run_in_march(garage_json(weekdays, min_daily_miles: 50), services, readings, days)
-  expect run.exit_code == 0 and run.stderr == ""
-  run.stdout
+// The plan for this many buses, each at 90,000 miles on its first morning.
+fn march_plan(weekdays: [(Hours, u32); 5], buses: Size, services: Str, days: Int) -> Text {
+  readings = readings_on("2027-03-01", 90_000, buses)
+  Inputs { setup: garage_of(weekdays, min_daily_miles: 50), services, readings, days }.plan()
 }
 
 test "a small isn't booked on the day before a large that's in time for it" with scenarios {
-  weekdays = [(6, 0), (8, 1), (0, 1), (4, 1), (0, 1)]
+  weekdays: [(Hours, u32); 5] = [(6, 0), (8, 1), (0, 1), (4, 1), (0, 1)]
   services = """
     101,2026-03-04,large,71900
     101,2026-11-10,medium,84450
@@ -166,7 +128,7 @@ test "a small isn't booked on the day before a large that's in time for it" with
     102,2026-11-10,medium,84450
     102,2027-01-03,small,87150
     """
-  expect march_plan(weekdays, ["101", "102"], services, days: 7) == """
+  expect march_plan(weekdays, buses: 2, services: services, days: 7) == """
     PIT PLAN, Mon 2027-03-01 to Sun 2027-03-07
       2 buses, 2 inspections, 0 short mornings
 
@@ -193,7 +155,7 @@ test "a small isn't booked on the day before a large that's in time for it" with
 }
 
 test "a small isn't booked for a large that comes after the plan's last day" with scenarios {
-  weekdays = [(6, 0), (8, 1), (0, 1), (4, 1), (0, 1)]
+  weekdays: [(Hours, u32); 5] = [(6, 0), (8, 1), (0, 1), (4, 1), (0, 1)]
   services = """
     101,2026-03-04,large,71900
     101,2026-11-10,medium,84450
@@ -202,7 +164,7 @@ test "a small isn't booked for a large that comes after the plan's last day" wit
     102,2026-11-10,medium,84450
     102,2027-01-03,small,87150
     """
-  expect march_plan(weekdays, ["101", "102"], services, days: 1) == """
+  expect march_plan(weekdays, buses: 2, services: services, days: 1) == """
     PIT PLAN, Mon 2027-03-01 to Mon 2027-03-01
       2 buses, 1 inspection, 0 short mornings
 
@@ -222,7 +184,7 @@ test "a small isn't booked for a large that comes after the plan's last day" wit
 }
 
 test "a small isn't booked before a medium that's in time for it" with scenarios {
-  weekdays = [(4, 0), (0, 1), (8, 1), (0, 1), (0, 1)]
+  weekdays: [(Hours, u32); 5] = [(4, 0), (0, 1), (8, 1), (0, 1), (0, 1)]
   services = """
     101,2026-06-29,large,77750
     101,2026-09-07,medium,81250
@@ -231,7 +193,7 @@ test "a small isn't booked before a medium that's in time for it" with scenarios
     102,2026-11-10,medium,84450
     102,2027-01-07,small,87350
     """
-  expect march_plan(weekdays, ["101", "102"], services, days: 7) == """
+  expect march_plan(weekdays, buses: 2, services: services, days: 7) == """
     PIT PLAN, Mon 2027-03-01 to Sun 2027-03-07
       2 buses, 2 inspections, 0 short mornings
 
@@ -258,7 +220,7 @@ test "a small isn't booked before a medium that's in time for it" with scenarios
 }
 
 test "a small isn't booked before a large that's in time for its miles" with scenarios {
-  weekdays = [(8, 1), (4, 1), (6, 1), (8, 1), (0, 1)]
+  weekdays: [(Hours, u32); 5] = [(8, 1), (4, 1), (6, 1), (8, 1), (0, 1)]
   services = """
     101,2026-06-29,large,77750
     101,2026-09-01,medium,80950
@@ -270,7 +232,7 @@ test "a small isn't booked before a large that's in time for its miles" with sce
     103,2026-09-07,medium,81250
     103,2027-01-07,small,87350
     """
-  expect march_plan(weekdays, ["101", "102", "103"], services, days: 7) == """
+  expect march_plan(weekdays, buses: 3, services: services, days: 7) == """
     PIT PLAN, Mon 2027-03-01 to Sun 2027-03-07
       3 buses, 3 inspections, 0 short mornings
 
@@ -299,7 +261,7 @@ test "a small isn't booked before a large that's in time for its miles" with sce
 }
 
 test "a medium isn't booked before a large that's in time for it" with scenarios {
-  weekdays = [(7, 0), (8, 1), (0, 1), (4, 1), (0, 1)]
+  weekdays: [(Hours, u32); 5] = [(7, 0), (8, 1), (0, 1), (4, 1), (0, 1)]
   services = """
     101,2026-03-04,large,71900
     101,2026-09-02,medium,81000
@@ -308,7 +270,7 @@ test "a medium isn't booked before a large that's in time for it" with scenarios
     102,2026-11-10,medium,84450
     102,2027-01-03,small,87150
     """
-  expect march_plan(weekdays, ["101", "102"], services, days: 7) == """
+  expect march_plan(weekdays, buses: 2, services: services, days: 7) == """
     PIT PLAN, Mon 2027-03-01 to Sun 2027-03-07
       2 buses, 2 inspections, 0 short mornings
 
@@ -335,7 +297,7 @@ test "a medium isn't booked before a large that's in time for it" with scenarios
 }
 
 test "two visits stand if the larger is one day too late for the smaller" with scenarios {
-  weekdays = [(2, 1), (8, 1), (6, 1), (8, 1), (2, 1)]
+  weekdays: [(Hours, u32); 5] = [(2, 1), (8, 1), (6, 1), (8, 1), (2, 1)]
   services = """
     101,2026-06-29,large,77750
     101,2026-09-07,medium,81250
@@ -347,7 +309,7 @@ test "two visits stand if the larger is one day too late for the smaller" with s
     103,2026-11-10,medium,84450
     103,2027-01-04,small,87200
     """
-  expect march_plan(weekdays, ["101", "102", "103"], services, days: 7) == """
+  expect march_plan(weekdays, buses: 3, services: services, days: 7) == """
     PIT PLAN, Mon 2027-03-01 to Sun 2027-03-07
       3 buses, 4 inspections, 0 short mornings
 
@@ -377,13 +339,13 @@ test "two visits stand if the larger is one day too late for the smaller" with s
 }
 
 test "two visits stand if the larger is two days too late for the smaller" with scenarios {
-  weekdays = [(0, 0), (2, 0), (0, 0), (8, 0), (0, 0)]
+  weekdays: [(Hours, u32); 5] = [(0, 0), (2, 0), (0, 0), (8, 0), (0, 0)]
   services = """
     101,2026-03-04,large,71900
     101,2026-11-10,medium,84450
     101,2027-01-02,small,87100
     """
-  expect march_plan(weekdays, ["101"], services, days: 7) == """
+  expect march_plan(weekdays, buses: 1, services: services, days: 7) == """
     PIT PLAN, Mon 2027-03-01 to Sun 2027-03-07
       1 bus, 2 inspections, 0 short mornings
 
@@ -409,12 +371,10 @@ test "two visits stand if the larger is two days too late for the smaller" with 
 }
 
 // Its pit is open all day from Monday to Friday, and every bus can be spared.
-fn quiet_garage() -> Text { garage_json([(8, 0); 5], min_daily_miles: 60) }
+fn quiet_garage() -> Garage { garage_of([(8, 0); 5], min_daily_miles: 60) }
 
 fn quiet_plan(services: Str, readings: Str, days: Int) -> Text {
-  run = run_in_march(quiet_garage(), services, readings, days)
-  expect run.exit_code == 0 and run.stderr == ""
-  run.stdout
+  Inputs { setup: quiet_garage(), services, readings, days }.plan()
 }
 
 test "a bus that's back from a long rest is planned at its working pace" with scenarios {
@@ -583,7 +543,7 @@ test "a bus is refused if its last week alone is too fast" with scenarios {
     101,2027-02-22,53000
     101,2027-03-01,103000
     """
-  expect run_in_march(quiet_garage(), services, readings, days: 3)
+  expect Inputs { setup: quiet_garage(), services, readings, days: 3 }.run()
     == refusal("bus 101 runs 7143 miles a day, which is more than the small interval")
 }
 
@@ -635,11 +595,10 @@ test "a parked bus with an old reading is on both lists" with scenarios {
     101,2026-11-30,52800
     102,2027-03-01,53000
     """
-  holiday = `"special_days": {"2027-03-01": {"pit_hours": 0, "buses_needed": 0}}`
-  setup = quiet_garage().replace(`"week"`, "{holiday}, \"week\"")
-  run = run_in_march(setup, services, readings, days: 3)
-  expect run.exit_code == 0 and run.stderr == ""
-  expect run.stdout == """
+  var setup = quiet_garage()
+  setup.special_days[date("2027-03-01")] = Shift { pit_hours: 0, buses_needed: 0 }
+  inputs = Inputs { setup, services, readings, days: 3 }
+  expect inputs.plan() == """
     PIT PLAN, Mon 2027-03-01 to Wed 2027-03-03
       2 buses, 1 inspection, 0 short mornings
 
@@ -684,57 +643,24 @@ test "old readings add their section, and change nothing else" (ages: [DaysAgo; 
     == quiet_plan(services, fresh, days: 7).replace("DAILY LIST", "{section}DAILY LIST")
 }
 
-// Its large inspection takes two whole days. It needs one bus at weekends, unless it never needs
-// any.
-fn long_garage(large_days: Int, needed: Int) -> Text {
-  var week = List<Text>()
-  for i, name in ["mon", "tue", "wed", "thu", "fri", "sat", "sun"] {
-    hours = [8, 8, 8, 8, 6, 0, 0][i]
-    buses = if hours > 0 { needed } else { min(needed, 1) }
-    week.push("\"{name}\": \{\"pit_hours\": {hours}, \"buses_needed\": {buses}}")
+// Its large inspection takes two whole days, and its Fridays are short. It needs one bus at
+// weekends, unless it never needs any.
+fn slow_garage(large_days: MaxDays, needed: u32) -> Garage {
+  var setup = garage_of([(8, needed); 5], min_daily_miles: 50, weekend_needs: min(needed, 1))
+  setup.week.fri.pit_hours = 6
+  setup.inspections.medium = Inspection { months: 6, miles: 30_000, hours: 8 }
+  setup.inspections.large = Inspection {
+    months: 12,
+    miles: 60_000,
+    hours: 16,
+    max_days: large_days,
   }
 
-  """
-    \{
-      "inspections": \{
-        "small": \{"months": 2, "miles": 6000, "hours": 2},
-        "medium": \{"months": 6, "miles": 30000, "hours": 8},
-        "large": \{"months": 12, "miles": 60000, "hours": 16, "max_days": {large_days}}
-      },
-      "week": \{{week.join(", ")}},
-      "min_daily_miles": 50
-    }
-    """
-}
-
-// The buses are numbered from 101, and each is at 100,000 miles on the first morning.
-fn run_from(
-  start: Str,
-  days: Int,
-  setup: Str,
-  buses: Size,
-  services: Str,
-  started: Str? = none,
-) -> CommandResult {
-  readings = List.filled_by(buses, i => "{101 + i},{start},100000\n").join("")
-  var command = "garage history odometer --start {start} --days {days}", run = CommandResult {}
-  with_example(() => {
-    write_file("garage", setup)
-    write_file("history", "bus,date,inspection,odometer\n{services}")
-    write_file("odometer", "bus,date,odometer\n{readings}")
-    if started is some(rows) {
-      write_file("started", "bus,inspection,hours_left\n{rows}")
-      command.add(" --started started")
-    }
-
-    run = run_command(command)
-  })
-
-  run
+  setup
 }
 
 test "started jobs get the pit in the file's order" with scenarios {
-  setup = long_garage(large_days: 1, needed: 2)
+  setup = slow_garage(large_days: 1, needed: 2)
   services = """
     101,2026-10-05,large,94900
     101,2027-01-12,small,99850
@@ -744,16 +670,10 @@ test "started jobs get the pit in the file's order" with scenarios {
     103,2026-10-05,large,94900
     103,2027-01-12,small,99850
     """
-  run = run_from(
-    "2027-01-15",
-    days: 6,
-    setup: setup,
-    buses: 3,
-    services: services,
-    started: "102,large,10.5\n101,small,4.25",
-  )
-  expect run.exit_code == 0 and run.stderr == ""
-  expect run.stdout == """
+  readings = readings_on("2027-01-15", 100_000, buses: 3)
+  started = "102,large,10.5\n101,small,4.25"
+  inputs = Inputs { setup, services, readings, started, start: "2027-01-15", days: 6 }
+  expect inputs.plan() == """
     PIT PLAN, Fri 2027-01-15 to Wed 2027-01-20
       3 buses, 2 inspections, 2 short mornings
 
@@ -787,27 +707,21 @@ test "started jobs get the pit in the file's order" with scenarios {
 }
 
 test "a started job on an unknown bus is refused" with scenarios {
-  setup = long_garage(large_days: 2, needed: 1)
+  setup = slow_garage(large_days: 2, needed: 1)
   services = """
     101,2026-10-05,large,95100
     101,2027-01-08,small,99850
     102,2026-10-05,large,95100
     102,2027-01-08,small,99850
     """
-  run = run_from(
-    "2027-01-11",
-    days: 5,
-    setup: setup,
-    buses: 2,
-    services: services,
-    started: "999,large,8",
-  )
-  expect run == refusal("bus 999 has a started job but isn't in the fleet")
+  readings = readings_on("2027-01-11", 100_000, buses: 2)
+  started = "999,large,8"
+  inputs = Inputs { setup, services, readings, started, start: "2027-01-11", days: 5 }
+  expect inputs.run() == refusal("bus 999 has a started job but isn't in the fleet")
 }
 
 fn run_with_started(rows: Str) -> CommandResult {
-  write_file("started", "bus,inspection,hours_left\n{rows}")
-  run_command("{example_command} --started started")
+  run_example_with("started", "bus,inspection,hours_left\n{rows}")
 }
 
 test "a wrong row among the started jobs is refused" with scenarios {
@@ -827,8 +741,7 @@ test "a file with no started jobs changes nothing" with scenarios {
   with_example(() => {
     as_usual = CommandResult { stdout: example_plan.utf8_lossy() }
     expect run_with_started("") == as_usual
-    write_file("started", "")
-    expect run_command("{example_command} --started started") == as_usual
+    expect run_example_with("started", "") == as_usual
   })
 }
 
@@ -841,17 +754,16 @@ test "started jobs may overrun by any number of hours" with scenarios {
 }
 
 test "a spread job resets its due dates from its last day" with scenarios {
-  setup = long_garage(large_days: 2, needed: 0)
-    .replace(`"miles": 6000,`, `"miles": 400,`)
-    .replace(`"week"`, `"pull_days": 2, "week"`)
+  var setup = Garage { ..slow_garage(large_days: 2, needed: 0), pull_days: 2 }
+  setup.inspections.small.miles = 400
   services = """
     101,2026-01-12,large,81800
     101,2026-10-05,medium,95100
     101,2027-01-08,small,99850
     """
-  run = run_from("2027-01-11", days: 12, setup: setup, buses: 1, services: services)
-  expect run.exit_code == 0 and run.stderr == ""
-  expect run.stdout == """
+  readings = readings_on("2027-01-11", 100_000, buses: 1)
+  inputs = Inputs { setup, services, readings, start: "2027-01-11", days: 12 }
+  expect inputs.plan() == """
     PIT PLAN, Mon 2027-01-11 to Fri 2027-01-22
       1 bus, 2 inspections, 0 short mornings
 
@@ -883,7 +795,7 @@ test "a spread job resets its due dates from its last day" with scenarios {
 }
 
 test "a spread job takes the hours that others leave, and then comes first" with scenarios {
-  setup = long_garage(large_days: 3, needed: 2)
+  setup = slow_garage(large_days: 3, needed: 2)
   services = """
     101,2026-01-10,large,81700
     101,2026-10-05,medium,95100
@@ -896,9 +808,9 @@ test "a spread job takes the hours that others leave, and then comes first" with
     104,2026-10-05,large,95100
     104,2027-01-08,small,99850
     """
-  run = run_from("2027-01-11", days: 6, setup: setup, buses: 4, services: services)
-  expect run.exit_code == 0 and run.stderr == ""
-  expect run.stdout == """
+  readings = readings_on("2027-01-11", 100_000, buses: 4)
+  inputs = Inputs { setup, services, readings, start: "2027-01-11", days: 6 }
+  expect inputs.plan() == """
     PIT PLAN, Mon 2027-01-11 to Sat 2027-01-16
       4 buses, 3 inspections, 1 short morning
 
@@ -933,7 +845,7 @@ test "a spread job takes the hours that others leave, and then comes first" with
 }
 
 test "a job isn't begun if closed days would take it past max_days" with scenarios {
-  setup = long_garage(large_days: 3, needed: 1)
+  setup = slow_garage(large_days: 3, needed: 1)
   services = """
     101,2026-01-14,large,81700
     101,2026-10-05,medium,94900
@@ -941,9 +853,9 @@ test "a job isn't begun if closed days would take it past max_days" with scenari
     102,2026-10-05,large,94900
     102,2027-01-12,small,99850
     """
-  run = run_from("2027-01-15", days: 6, setup: setup, buses: 2, services: services)
-  expect run.exit_code == 0 and run.stderr == ""
-  expect run.stdout == """
+  readings = readings_on("2027-01-15", 100_000, buses: 2)
+  inputs = Inputs { setup, services, readings, start: "2027-01-15", days: 6 }
+  expect inputs.plan() == """
     PIT PLAN, Fri 2027-01-15 to Wed 2027-01-20
       2 buses, 1 inspection, 0 short mornings
 
@@ -972,7 +884,7 @@ test "a job isn't begun if closed days would take it past max_days" with scenari
 }
 
 test "a fold may be spread, over closed days and past the plan's end" with scenarios {
-  setup = long_garage(large_days: 5, needed: 1).replace(`"week"`, `"pull_days": 0, "week"`)
+  setup = Garage { ..slow_garage(large_days: 5, needed: 1), pull_days: 0 }
   services = """
     101,2026-01-22,large,82150
     101,2026-10-05,medium,94950
@@ -980,9 +892,9 @@ test "a fold may be spread, over closed days and past the plan's end" with scena
     102,2026-10-05,large,94950
     102,2027-01-11,small,99850
     """
-  run = run_from("2027-01-14", days: 5, setup: setup, buses: 2, services: services)
-  expect run.exit_code == 0 and run.stderr == ""
-  expect run.stdout == """
+  readings = readings_on("2027-01-14", 100_000, buses: 2)
+  inputs = Inputs { setup, services, readings, start: "2027-01-14", days: 5 }
+  expect inputs.plan() == """
     PIT PLAN, Thu 2027-01-14 to Mon 2027-01-18
       2 buses, 1 inspection, 0 short mornings
 
@@ -1009,12 +921,9 @@ test "a fold may be spread, over closed days and past the plan's end" with scena
 }
 
 test "a job is aimed at the fewest days whose mornings can spare its bus" with scenarios {
-  special_days = """
-    "2027-01-20": \{"pit_hours": 8, "buses_needed": 2}
-    """
-  setup = long_garage(large_days: 5, needed: 1)
-    .replace(`"hours": 8`, `"hours": 8, "max_days": 4`)
-    .replace(`"week"`, "\"special_days\": \{{special_days}}, \"week\"")
+  var setup = slow_garage(large_days: 5, needed: 1)
+  setup.inspections.medium.max_days = 4
+  setup.special_days[date("2027-01-20")] = Shift { pit_hours: 8, buses_needed: 2 }
   services = """
     101,2026-04-06,large,86000
     101,2026-07-15,medium,91000
@@ -1023,9 +932,9 @@ test "a job is aimed at the fewest days whose mornings can spare its bus" with s
     102,2026-10-05,medium,95100
     102,2027-01-08,small,99850
     """
-  run = run_from("2027-01-11", days: 10, setup: setup, buses: 2, services: services)
-  expect run.exit_code == 0 and run.stderr == ""
-  expect run.stdout == """
+  readings = readings_on("2027-01-11", 100_000, buses: 2)
+  inputs = Inputs { setup, services, readings, start: "2027-01-11", days: 10 }
+  expect inputs.plan() == """
     PIT PLAN, Mon 2027-01-11 to Wed 2027-01-20
       2 buses, 2 inspections, 0 short mornings
 
@@ -1056,12 +965,9 @@ test "a job is aimed at the fewest days whose mornings can spare its bus" with s
 }
 
 test "a job is pulled ahead of the days that a spread one will fill" with scenarios {
-  special_days = """
-    "2027-01-11": \{"pit_hours": 2, "buses_needed": 1},
-    "2027-01-12": \{"pit_hours": 0, "buses_needed": 1}
-    """
-  setup = long_garage(large_days: 2, needed: 1)
-    .replace(`"week"`, "\"special_days\": \{{special_days}}, \"week\"")
+  var setup = slow_garage(large_days: 2, needed: 1)
+  setup.special_days[date("2027-01-11")] = Shift { pit_hours: 2, buses_needed: 1 }
+  setup.special_days[date("2027-01-12")] = Shift { pit_hours: 0, buses_needed: 1 }
   services = """
     101,2026-01-13,large,81850
     101,2026-10-05,medium,95100
@@ -1071,9 +977,9 @@ test "a job is pulled ahead of the days that a spread one will fill" with scenar
     103,2026-10-05,large,95100
     103,2027-01-08,small,99850
     """
-  run = run_from("2027-01-11", days: 5, setup: setup, buses: 3, services: services)
-  expect run.exit_code == 0 and run.stderr == ""
-  expect run.stdout == """
+  readings = readings_on("2027-01-11", 100_000, buses: 3)
+  inputs = Inputs { setup, services, readings, start: "2027-01-11", days: 5 }
+  expect inputs.plan() == """
     PIT PLAN, Mon 2027-01-11 to Fri 2027-01-15
       3 buses, 2 inspections, 0 short mornings
 
@@ -1099,51 +1005,30 @@ test "a job is pulled ahead of the days that a spread one will fill" with scenar
     """
 }
 
-// It's open on weekdays and always needs one bus. `more` has any other fields, each with its comma.
-fn charter_garage(more: Str = "", pit_hours: Int = 8) -> Text {
-  var week = List<Text>()
-  for i, name in ["mon", "tue", "wed", "thu", "fri", "sat", "sun"] {
-    hours = if i < 5 { pit_hours } else { 0 }
-    week.push("\"{name}\": \{\"pit_hours\": {hours}, \"buses_needed\": 1}")
+// It's open on weekdays, and needs the same number of buses every morning. Its inspections only
+// fall due by months.
+fn charter_garage(
+  pit_hours: Hours = 8,
+  needed: u32 = 1,
+  min_daily_miles: Positive = 100,
+  large_hours: Hours = 8,
+  large_days: MaxDays = 1,
+) -> Garage {
+  inspections = PerLevel {
+    small: Inspection { months: 2, miles: 60_000, hours: 2 },
+    medium: Inspection { months: 6, miles: 180_000, hours: 4 },
+    large: Inspection { months: 12, miles: 360_000, hours: large_hours, max_days: large_days },
   }
 
-  """
-    \{
-      "inspections": \{
-        "small": \{"months": 2, "miles": 60000, "hours": 2},
-        "medium": \{"months": 6, "miles": 180000, "hours": 4},
-        "large": \{"months": 12, "miles": 360000, "hours": 8}
-      },
-      "week": \{{week.join(", ")}},
-      {more}
-      "min_daily_miles": 100
-    }
-    """
-}
-
-// Plans with these rows in the three CSV files. It starts on a Monday by default.
-fn run_with_charters(
-  setup: Str,
-  services: Str,
-  readings: Str,
-  rows: Str,
-  days: Int,
-  start: Str = "2027-01-11",
-) -> CommandResult {
-  var run = CommandResult {}
-  with_example(() => {
-    write_file("garage", setup)
-    write_file("history", "bus,date,inspection,odometer\n{services}")
-    write_file("odometer", "bus,date,odometer\n{readings}")
-    write_file("charters", "bus,date\n{rows}")
-    run = run_command("garage history odometer --start {start} --days {days} --charters charters")
-  })
-
-  run
+  Garage {
+    ..garage_of([(pit_hours, needed); 5], min_daily_miles, weekend_needs: needed),
+    inspections,
+  }
 }
 
 test "a heading ends with its charters, once each and in the fleet's order" with scenarios {
-  setup = charter_garage(`"special_days": {"2027-01-16": {"pit_hours": 0, "buses_needed": 4}},`)
+  var setup = charter_garage()
+  setup.special_days[date("2027-01-16")] = Shift { pit_hours: 0, buses_needed: 4 }
   services = """
     9,2027-01-04,large,1000
     10,2027-01-04,large,1000
@@ -1152,9 +1037,8 @@ test "a heading ends with its charters, once each and in the fleet's order" with
   readings = "9,2027-01-11,1700\n10,2027-01-11,1700\n11,2027-01-11,6900"
   charters =
     "10,2027-01-16\n9,2027-01-16\n10,2027-01-16\n9,2027-01-08\n11,2027-01-14\n10,2027-01-13"
-  run = run_with_charters(setup, services, readings, charters, days: 7)
-  expect run.exit_code == 0 and run.stderr == ""
-  expect run.stdout == """
+  inputs = Inputs { setup, services, readings, charters, start: "2027-01-11", days: 7 }
+  expect inputs.plan() == """
     PIT PLAN, Mon 2027-01-11 to Sun 2027-01-17
       3 buses, 1 inspection, 1 short morning
 
@@ -1188,9 +1072,8 @@ test "with no charters listed, a bus goes in on its due date" with scenarios {
     """
   readings = "101,2027-01-11,6800\n102,2027-01-11,1700"
   charters = ""
-  run = run_with_charters(setup, services, readings, charters, days: 5)
-  expect run.exit_code == 0 and run.stderr == ""
-  expect run.stdout == """
+  inputs = Inputs { setup, services, readings, charters, start: "2027-01-11", days: 5 }
+  expect inputs.plan() == """
     PIT PLAN, Mon 2027-01-11 to Fri 2027-01-15
       2 buses, 1 inspection, 0 short mornings
 
@@ -1221,21 +1104,16 @@ test "a charter for an unknown bus is refused" with scenarios {
     """
   readings = "101,2027-01-11,6800\n102,2027-01-11,1700"
   charters = "101,2027-01-14\n777,2027-01-15"
-  run = run_with_charters(setup, services, readings, charters, days: 5)
-  expect run == refusal("bus 777 has a charter but isn't in the fleet")
-}
-
-fn run_example_with_charters(text: Str) -> CommandResult {
-  write_file("charters", text)
-  run_command("{example_command} --charters charters")
+  inputs = Inputs { setup, services, readings, charters, start: "2027-01-11", days: 5 }
+  expect inputs.run() == refusal("bus 777 has a charter but isn't in the fleet")
 }
 
 test "a wrong row among the charters is refused, even if it's past" with scenarios {
   with_example(() => {
-    expect run_example_with_charters("bus,date\n777,2020-01-01")
+    expect run_example_with("charters", "bus,date\n777,2020-01-01")
       == refusal("bus 777 has a charter but isn't in the fleet")
     for row in ["102,2027-02-30", "102,2026-13-01", "102,Friday", "102,", "102", ",2027-01-12"] {
-      run = run_example_with_charters("bus,date\n{row}")
+      run = run_example_with("charters", "bus,date\n{row}")
       expect run.exit_code == 2 and run.stdout == "" and run.stderr.contains("line 2")
     }
   })
@@ -1244,7 +1122,8 @@ test "a wrong row among the charters is refused, even if it's past" with scenari
 test "no charters, or only past or distant ones, change nothing" with scenarios {
   with_example(() => {
     for text in ["", "bus,date\n", "bus,date\n102,2027-01-06\n105,0001-01-01\n102,9999-12-31"] {
-      expect run_example_with_charters(text) == CommandResult { stdout: example_plan.utf8_lossy() }
+      expect run_example_with("charters", text)
+        == CommandResult { stdout: example_plan.utf8_lossy() }
     }
   })
 }
@@ -1257,9 +1136,8 @@ test "a job that's due on a charter's date is done the day before" with scenario
     """
   readings = "101,2027-01-11,6800\n102,2027-01-11,1700"
   charters = "101,2027-01-14"
-  run = run_with_charters(setup, services, readings, charters, days: 5)
-  expect run.exit_code == 0 and run.stderr == ""
-  expect run.stdout == """
+  inputs = Inputs { setup, services, readings, charters, start: "2027-01-11", days: 5 }
+  expect inputs.plan() == """
     PIT PLAN, Mon 2027-01-11 to Fri 2027-01-15
       2 buses, 1 inspection, 0 short mornings
 
@@ -1290,9 +1168,8 @@ test "charters after the plan's last day still pull a job into it" with scenario
     """
   readings = "101,2027-01-11,6400\n102,2027-01-11,1700"
   charters = "101,2027-01-18\n101,2027-01-15"
-  run = run_with_charters(setup, services, readings, charters, days: 4)
-  expect run.exit_code == 0 and run.stderr == ""
-  expect run.stdout == """
+  inputs = Inputs { setup, services, readings, charters, start: "2027-01-11", days: 4 }
+  expect inputs.plan() == """
     PIT PLAN, Mon 2027-01-11 to Thu 2027-01-14
       2 buses, 1 inspection, 0 short mornings
 
@@ -1315,16 +1192,15 @@ test "charters after the plan's last day still pull a job into it" with scenario
 }
 
 test "with no earlier day, a bus goes in after its charter" with scenarios {
-  setup = charter_garage(`"pull_days": 0,`)
+  setup = Garage { ..charter_garage(), pull_days: 0 }
   services = """
     101,2026-11-14,large,1000
     102,2027-01-04,large,1000
     """
   readings = "101,2027-01-11,6800\n102,2027-01-11,1700"
   charters = "101,2027-01-14"
-  run = run_with_charters(setup, services, readings, charters, days: 5)
-  expect run.exit_code == 0 and run.stderr == ""
-  expect run.stdout == """
+  inputs = Inputs { setup, services, readings, charters, start: "2027-01-11", days: 5 }
+  expect inputs.plan() == """
     PIT PLAN, Mon 2027-01-11 to Fri 2027-01-15
       2 buses, 1 inspection, 0 short mornings
 
@@ -1348,16 +1224,15 @@ test "with no earlier day, a bus goes in after its charter" with scenarios {
 }
 
 test "a charter closes the pit for its own bus alone" with scenarios {
-  setup = charter_garage(`"pull_days": 1,`, pit_hours: 2)
+  setup = Garage { ..charter_garage(pit_hours: 2), pull_days: 1 }
   services = """
     101,2026-11-14,large,1000
     102,2026-11-14,large,1000
     """
   readings = "101,2027-01-11,6800\n102,2027-01-11,6800"
   charters = "101,2027-01-13"
-  run = run_with_charters(setup, services, readings, charters, days: 5)
-  expect run.exit_code == 0 and run.stderr == ""
-  expect run.stdout == """
+  inputs = Inputs { setup, services, readings, charters, start: "2027-01-11", days: 5 }
+  expect inputs.plan() == """
     PIT PLAN, Mon 2027-01-11 to Fri 2027-01-15
       2 buses, 2 inspections, 0 short mornings
 
@@ -1382,7 +1257,7 @@ test "a charter closes the pit for its own bus alone" with scenarios {
 }
 
 test "a spread job is pulled so that it ends before a charter" with scenarios {
-  setup = charter_garage().replace(`"hours": 8`, `"hours": 16, "max_days": 2`)
+  setup = charter_garage(large_hours: 16, large_days: 2)
   services = """
     101,2026-01-14,large,1000
     101,2026-12-01,medium,33100
@@ -1390,9 +1265,8 @@ test "a spread job is pulled so that it ends before a charter" with scenarios {
     """
   readings = "101,2027-01-11,37200\n102,2027-01-11,1700"
   charters = "101,2027-01-15"
-  run = run_with_charters(setup, services, readings, charters, days: 5)
-  expect run.exit_code == 0 and run.stderr == ""
-  expect run.stdout == """
+  inputs = Inputs { setup, services, readings, charters, start: "2027-01-11", days: 5 }
+  expect inputs.plan() == """
     PIT PLAN, Mon 2027-01-11 to Fri 2027-01-15
       2 buses, 1 inspection, 0 short mornings
 
@@ -1439,59 +1313,58 @@ test "the last --start or --days counts" with scenarios {
   })
 }
 
-// Its mornings need no buses. `large` has the fields for the large's hours and days.
-fn spare_garage(large: Str = `"hours": 8`) -> Text {
-  charter_garage()
-    .replace(`"buses_needed": 1`, `"buses_needed": 0`)
-    .replace(`"min_daily_miles": 100`, `"min_daily_miles": 10`)
-    .replace(`"hours": 8`, large)
+// Its mornings need no buses.
+fn spare_garage(large_hours: Hours = 8, large_days: MaxDays = 1) -> Garage {
+  charter_garage(needed: 0, min_daily_miles: 10, large_hours: large_hours, large_days: large_days)
 }
 
 test "each charter whose bus doesn't go out is listed, by date and then by bus" with scenarios {
-  with_example(() => {
-    write_file("garage", spare_garage())
-    services = "9,2027-01-20,large,0\n10,2027-01-20,large,0\n11,2027-01-20,large,0"
-    write_file("history", "bus,date,inspection,odometer\n{services}")
-    write_file("odometer", "bus,date,odometer\n10,2027-03-01,0\n11,2027-01-20,0\n9,2027-03-01,0")
-    write_file("started", "bus,inspection,hours_left\n9,large,10\n10,small,1")
-    rows = "10,2027-03-02\n9,2027-03-02\n10,2027-03-01\n11,2027-03-02\n10,2027-03-02"
-    write_file("charters", "bus,date\n{rows}\n9,2027-03-03\n9,2027-02-26\n10,2027-03-04")
-    run = run_command(
-      "garage history odometer --start 2027-03-01 --days 3 --started started --charters charters"
-    )
-    expect run.exit_code == 0 and run.stderr == ""
-    expect run.stdout == """
-      PIT PLAN, Mon 2027-03-01 to Wed 2027-03-03
-        3 buses, 2 inspections, 0 short mornings
+  setup = spare_garage()
+  services = "9,2027-01-20,large,0\n10,2027-01-20,large,0\n11,2027-01-20,large,0"
+  readings = "10,2027-03-01,0\n11,2027-01-20,0\n9,2027-03-01,0"
+  started = "9,large,10\n10,small,1"
+  charters = """
+    10,2027-03-02
+    9,2027-03-02
+    10,2027-03-01
+    11,2027-03-02
+    10,2027-03-02
+    9,2027-03-03
+    9,2027-02-26
+    10,2027-03-04
+    """
+  inputs = Inputs { setup, services, readings, started, charters, days: 3 }
+  expect inputs.plan() == """
+    PIT PLAN, Mon 2027-03-01 to Wed 2027-03-03
+      3 buses, 2 inspections, 0 short mornings
 
-      BUSES TO PARK
-        none
+    BUSES TO PARK
+      none
 
-      CHARTERS TO COVER
-        10  Mon 2027-03-01
-        9   Tue 2027-03-02
-        10  Tue 2027-03-02
+    CHARTERS TO COVER
+      10  Mon 2027-03-01
+      9   Tue 2027-03-02
+      10  Tue 2027-03-02
 
-      ODOMETERS TO READ
-        11  last read 2027-01-20
+    ODOMETERS TO READ
+      11  last read 2027-01-20
 
-      DAILY LIST
-      Mon 2027-03-01  pit 8 of 8 h, 1 ready for 0 needed
-        9   large  8 h, 2 to go  continued
-        10  small  0 h, 1 to go  continued
-      Tue 2027-03-02  pit 3 of 8 h, 1 ready for 0 needed, on charter: 11
-        9   large  2 h  continued
-        10  small  1 h  continued
-      Wed 2027-03-03  pit 0 of 8 h, 3 ready for 0 needed, on charter: 9
+    DAILY LIST
+    Mon 2027-03-01  pit 8 of 8 h, 1 ready for 0 needed
+      9   large  8 h, 2 to go  continued
+      10  small  0 h, 1 to go  continued
+    Tue 2027-03-02  pit 3 of 8 h, 1 ready for 0 needed, on charter: 11
+      9   large  2 h  continued
+      10  small  1 h  continued
+    Wed 2027-03-03  pit 0 of 8 h, 3 ready for 0 needed, on charter: 9
 
-      DUE DATES
-        bus  miles a day  small                 medium                large
-        9             10  2027-03-20 by months  2027-07-20 by months  2028-01-20 by months
-        10            10  2027-03-20 by months  2027-07-20 by months  2028-01-20 by months
-        11            10  2027-03-20 by months  2027-07-20 by months  2028-01-20 by months
+    DUE DATES
+      bus  miles a day  small                 medium                large
+      9             10  2027-03-20 by months  2027-07-20 by months  2028-01-20 by months
+      10            10  2027-03-20 by months  2027-07-20 by months  2028-01-20 by months
+      11            10  2027-03-20 by months  2027-07-20 by months  2028-01-20 by months
 
-      """
-  })
+    """
 }
 
 // Charters for bus 1 on these days of the week, from Monday 2027-03-01 to `last`. Monday is 0.
@@ -1508,10 +1381,9 @@ test "a bus that's listed every weekday misses one date for its small" with scen
   setup = spare_garage()
   services = "1,2027-01-03,large,0"
   readings = "1,2027-03-01,0"
-  rows = regular_charters([0, 1, 2, 3, 4], last: "2027-04-29")
-  run = run_with_charters(setup, services, readings, rows, days: 8, start: "2027-03-01")
-  expect run.exit_code == 0 and run.stderr == ""
-  expect run.stdout == """
+  charters = regular_charters([0, 1, 2, 3, 4], last: "2027-04-29")
+  inputs = Inputs { setup, services, readings, charters, days: 8 }
+  expect inputs.plan() == """
     PIT PLAN, Mon 2027-03-01 to Mon 2027-03-08
       1 bus, 1 inspection, 0 short mornings
 
@@ -1540,13 +1412,12 @@ test "a bus that's listed every weekday misses one date for its small" with scen
 }
 
 test "a bus that's listed every Wednesday misses one for its five-day large" with scenarios {
-  setup = spare_garage(`"hours": 40, "max_days": 7`)
+  setup = spare_garage(large_hours: 40, large_days: 7)
   services = "1,2026-03-04,large,0\n1,2027-02-20,medium,0"
   readings = "1,2027-03-01,0"
-  rows = regular_charters([2], last: "2027-08-25")
-  run = run_with_charters(setup, services, readings, rows, days: 17, start: "2027-03-01")
-  expect run.exit_code == 0 and run.stderr == ""
-  expect run.stdout == """
+  charters = regular_charters([2], last: "2027-08-25")
+  inputs = Inputs { setup, services, readings, charters, days: 17 }
+  expect inputs.plan() == """
     PIT PLAN, Mon 2027-03-01 to Wed 2027-03-17
       1 bus, 1 inspection, 0 short mornings
 
@@ -1590,13 +1461,12 @@ test "a bus that's listed every Wednesday misses one for its five-day large" wit
 }
 
 test "an overdue bus's fold doesn't cost it a charter" with scenarios {
-  setup = spare_garage(`"hours": 16, "max_days": 3`)
+  setup = spare_garage(large_hours: 16, large_days: 3)
   services = "1,2026-03-12,large,0\n1,2026-12-28,medium,0"
   readings = "1,2027-03-01,0"
-  rows = "1,2027-03-02"
-  run = run_with_charters(setup, services, readings, rows, days: 2, start: "2027-03-01")
-  expect run.exit_code == 0 and run.stderr == ""
-  expect run.stdout == """
+  charters = "1,2027-03-02"
+  inputs = Inputs { setup, services, readings, charters, days: 2 }
+  expect inputs.plan() == """
     PIT PLAN, Mon 2027-03-01 to Tue 2027-03-02
       1 bus, 1 inspection, 0 short mornings
 
@@ -1616,13 +1486,12 @@ test "an overdue bus's fold doesn't cost it a charter" with scenarios {
 }
 
 test "of two overdue buses, the one with the sooner charter goes out" with scenarios {
-  setup = spare_garage(`"hours": 16, "max_days": 2`)
+  setup = spare_garage(large_hours: 16, large_days: 2)
   services = "1,2026-02-27,large,0\n2,2026-02-28,large,0"
   readings = "1,2027-03-01,0\n2,2027-03-01,0"
-  rows = "1,2027-03-04\n2,2027-03-03"
-  run = run_with_charters(setup, services, readings, rows, days: 5, start: "2027-03-01")
-  expect run.exit_code == 0 and run.stderr == ""
-  expect run.stdout == """
+  charters = "1,2027-03-04\n2,2027-03-03"
+  inputs = Inputs { setup, services, readings, charters, days: 5 }
+  expect inputs.plan() == """
     PIT PLAN, Mon 2027-03-01 to Fri 2027-03-05
       2 buses, 2 inspections, 0 short mornings
 
@@ -1654,13 +1523,13 @@ test "of two overdue buses, the one with the sooner charter goes out" with scena
 }
 
 test "a fold that a bus needs for its charter comes before another bus's job" with scenarios {
-  setup = spare_garage().replace(`"tue": {"pit_hours": 8`, `"tue": {"pit_hours": 6`)
+  var setup = spare_garage()
+  setup.week.tue.pit_hours = 6
   services = "1,2026-03-02,large,0\n1,2027-01-01,medium,0\n2,2026-12-28,large,0"
   readings = "1,2027-03-01,0\n2,2027-03-01,0"
-  rows = "1,2027-03-03"
-  run = run_with_charters(setup, services, readings, rows, days: 4, start: "2027-03-01")
-  expect run.exit_code == 0 and run.stderr == ""
-  expect run.stdout == """
+  charters = "1,2027-03-03"
+  inputs = Inputs { setup, services, readings, charters, days: 4 }
+  expect inputs.plan() == """
     PIT PLAN, Mon 2027-03-01 to Thu 2027-03-04
       2 buses, 2 inspections, 0 short mornings
 
@@ -1685,7 +1554,7 @@ test "a fold that a bus needs for its charter comes before another bus's job" wi
 }
 
 test "a spread job leaves another bus the days for its sooner charter" with scenarios {
-  setup = spare_garage(`"hours": 24, "max_days": 5`)
+  setup = spare_garage(large_hours: 24, large_days: 5)
   services = """
     1,2026-03-07,large,0
     1,2027-02-20,medium,0
@@ -1693,10 +1562,9 @@ test "a spread job leaves another bus the days for its sooner charter" with scen
     2,2027-02-20,medium,0
     """
   readings = "1,2027-03-01,0\n2,2027-03-01,0"
-  rows = "1,2027-03-09\n2,2027-03-10"
-  run = run_with_charters(setup, services, readings, rows, days: 9, start: "2027-03-02")
-  expect run.exit_code == 0 and run.stderr == ""
-  expect run.stdout == """
+  charters = "1,2027-03-09\n2,2027-03-10"
+  inputs = Inputs { setup, services, readings, charters, start: "2027-03-02", days: 9 }
+  expect inputs.plan() == """
     PIT PLAN, Tue 2027-03-02 to Wed 2027-03-10
       2 buses, 2 inspections, 0 short mornings
 
