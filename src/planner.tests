@@ -2,28 +2,7 @@ import random
 import time { DayNumber }
 import ./garage { Hours, MaxDays, Shift }
 import ./helpers { bus_due, date, days_of, example_garage, whole, with_charters, with_started_job }
-
-// A word for each bus, with a letter for each day: S, M or L when a job begins, - while it goes on,
-// p if parked, or a dot. The inspections take 2, 4.5 and 8 hours.
-fn chart(boards: [Board]) -> Text {
-  rows = List.filled_by(
-    boards[0].buses.size,
-    bus => boards
-      .map(board => match board.duties[bus] {
-        :service => "."
-        :parked => "p"
-        :continued(_) => "-"
-        :pit(work) => work.level.name[..1].upper_ascii()
-      })
-      .join(""),
-  )
-
-  rows.join(" ")
-}
-
-fn planned(buses: [Bus], calendar: [Day]) -> Text {
-  chart(plan(example_garage(), buses, calendar, calendar.size))
-}
+import ./plans/charts { long_garage, planned }
 
 test "a bus goes in on its due date" {
   expect planned([bus_due(2), bus_due(50, medium: 3)], days_of([8; 5])) == "..S.. ...M."
@@ -98,7 +77,7 @@ test "a fold that's quicker than the job leaves its hours for another bus" {
   var setup = example_garage()
   setup.inspections.small.hours = 5
   buses = [bus_due(-2, medium: 5), bus_due(50, medium: -1, large: 5)]
-  expect chart(plan(setup, buses, days_of([9]), 1)) == "M M"
+  expect planned(buses, days_of([9]), setup) == "M M"
 }
 
 test "work that's due on a closed day is pulled to the last working day before it" {
@@ -185,122 +164,109 @@ test "jobs move into the hours that those under way leave" {
   expect planned(buses, days_of([8, 3, 0, 0, 8])) == "--... .S..."
 }
 
-// Its large takes 16 hours, over this many days at most.
-fn long_garage(max_days: MaxDays, pull_days: u32 = 7) -> Garage {
-  var setup = Garage { ..example_garage(), pull_days }
-  setup.inspections.large.hours = 16
-  setup.inspections.large.max_days = max_days
-  setup
-}
-
-fn planned_in(setup: Garage, buses: [Bus], calendar: [Day]) -> Text {
-  chart(plan(setup, buses, calendar, calendar.size))
-}
-
 test "a spread job needs some hours on its first day, and has to end within max_days" {
   overdue = [bus_due(50, large: -1)]
-  expect planned_in(long_garage(3), overdue, days_of([0, 8, 8, 8])) == "pL-."
-  expect planned_in(long_garage(3), overdue, days_of([0.01, 8, 7.99, 8])) == "L--."
-  expect planned_in(long_garage(3), overdue, days_of([0.01, 8, 7.98, 8])) == "pL--"
-  expect planned_in(long_garage(1), overdue, days_of([8; 4])) == "pppp"
+  expect planned(overdue, days_of([0, 8, 8, 8]), long_garage(3)) == "pL-."
+  expect planned(overdue, days_of([0.01, 8, 7.99, 8]), long_garage(3)) == "L--."
+  expect planned(overdue, days_of([0.01, 8, 7.98, 8]), long_garage(3)) == "pL--"
+  expect planned(overdue, days_of([8; 4]), long_garage(1)) == "pppp"
 }
 
 test "a spread job may leave a morning short once its bus is past its due date" {
   var calendar = days_of([8; 4], buses_needed: 1)
-  expect planned_in(long_garage(2), [bus_due(50, large: 0)], calendar) == ".L-."
+  expect planned([bus_due(50, large: 0)], calendar, long_garage(2)) == ".L-."
   calendar[0].shift = Shift { pit_hours: 8, buses_needed: 0 }
-  expect planned_in(long_garage(2), [bus_due(50, large: 0)], calendar) == "L-.."
+  expect planned([bus_due(50, large: 0)], calendar, long_garage(2)) == "L-.."
 }
 
 test "a spread job takes the fewest days, and then the latest" {
-  expect planned_in(long_garage(5), [bus_due(50, large: 2)], days_of([8; 5])) == "..L-."
-  expect planned_in(long_garage(5), [bus_due(50, large: 3)], days_of([8, 8, 8, 6, 8, 8]))
-    == ".L-..."
+  expect planned([bus_due(50, large: 2)], days_of([8; 5]), long_garage(5)) == "..L-."
+  expect planned([bus_due(50, large: 3)], days_of([8, 8, 8, 6, 8, 8]), long_garage(5)) == ".L-..."
 }
 
 test "a spread job isn't begun if a morning would be short before its due date" {
   var calendar = days_of([8, 8, 0, 8, 8])
   calendar[1].shift = Shift { pit_hours: 8, buses_needed: 1 }
-  expect planned_in(long_garage(2), [bus_due(50, large: 1)], calendar) == "..pL-"
+  expect planned([bus_due(50, large: 1)], calendar, long_garage(2)) == "..pL-"
 }
 
 test "a morning counts the buses that a spread job would leave parked" {
   var calendar = days_of([4, 0, 12, 0])
   calendar[2].shift = Shift { pit_hours: 12, buses_needed: 1 }
   buses = [bus_due(50, large: 2), bus_due(50, medium: 1)]
-  expect planned_in(long_garage(3), buses, calendar) == "...p ..M."
+  expect planned(buses, calendar, long_garage(3)) == "...p ..M."
 }
 
 test "a fold is dropped if a morning of it can't spare the bus" {
   var calendar = days_of([8; 5])
-  expect planned_in(long_garage(2), [bus_due(0, large: 3)], calendar) == "L-..."
+  expect planned([bus_due(0, large: 3)], calendar, long_garage(2)) == "L-..."
   calendar[1].shift = Shift { pit_hours: 8, buses_needed: 1 }
-  expect planned_in(long_garage(2), [bus_due(0, large: 3)], calendar) == "S..L-"
+  expect planned([bus_due(0, large: 3)], calendar, long_garage(2)) == "S..L-"
 }
 
 test "an overdue bus shares its first day only as far as max_days allows" {
   buses = [bus_due(50, large: -5), bus_due(-1)]
-  expect planned_in(long_garage(2), buses, days_of([8; 4])) == "L-.. ppS."
-  expect planned_in(long_garage(3), buses, days_of([8; 4])) == "L--. S..."
+  expect planned(buses, days_of([8; 4]), long_garage(2)) == "L-.. ppS."
+  expect planned(buses, days_of([8; 4]), long_garage(3)) == "L--. S..."
 }
 
 test "jobs move out of the way of an overdue bus's later days" {
   buses = [bus_due(50, large: -1), bus_due(3)]
-  expect planned_in(long_garage(2), buses, days_of([4, 0, 8, 8, 8])) == "ppL-. S...."
+  expect planned(buses, days_of([4, 0, 8, 8, 8]), long_garage(2)) == "ppL-. S...."
 }
 
 test "a spread job moves up for one that can't be pulled ahead of it" {
   buses = [bus_due(50, large: 2), bus_due(3)]
-  expect planned_in(long_garage(2), buses, days_of([8; 5])) == "..L-. .S..."
-  expect planned_in(long_garage(2, pull_days: 1), buses, days_of([8; 5])) == ".L-.. ...S."
+  expect planned(buses, days_of([8; 5]), long_garage(2)) == "..L-. .S..."
+  expect planned(buses, days_of([8; 5]), long_garage(2, pull_days: 1)) == ".L-.. ...S."
 }
 
 test "a spread fold shares its first day with a job that can't wait, or else is dropped" {
   buses = [bus_due(0, large: 3), bus_due(1)]
-  expect planned_in(long_garage(3), buses, days_of([8; 5])) == "L--.. S...."
-  expect planned_in(long_garage(2), buses, days_of([8; 5])) == "S..L- .S..."
+  expect planned(buses, days_of([8; 5]), long_garage(3)) == "L--.. S...."
+  expect planned(buses, days_of([8; 5]), long_garage(2)) == "S..L- .S..."
 }
 
 test "a job that fits one day keeps it whole, if others can move" {
   var setup = example_garage()
   setup.inspections.large.max_days = 5
   buses = [bus_due(50, large: 2), bus_due(3)]
-  expect planned_in(setup, buses, days_of([4, 4, 8, 0])) == "..L. .S.."
+  expect planned(buses, days_of([4, 4, 8, 0]), setup) == "..L. .S.."
 }
 
 test "one spread job can begin on the last day of another" {
   buses = [bus_due(50, large: 0), bus_due(50, large: 2)]
-  expect planned_in(long_garage(3), buses, days_of([6, 8, 8, 8, 8])) == "L--.. ..L--"
+  expect planned(buses, days_of([6, 8, 8, 8, 8]), long_garage(3)) == "L--.. ..L--"
 }
 
 test "of two spread jobs that can't both be in time, the one that's due first is" {
   buses = [bus_due(50, large: 1), bus_due(50, large: 0), bus_due(4)]
-  expect planned_in(long_garage(2), buses, days_of([8; 5])) == "..L-. L-... ....S"
+  expect planned(buses, days_of([8; 5]), long_garage(2)) == "..L-. L-... ....S"
 }
 
 test "a spread job that's due today doesn't give way to one that's due later" {
   buses = [bus_due(50, large: 0), bus_due(50, large: 2), bus_due(50, large: 2), bus_due(1)]
-  expect planned_in(long_garage(2), buses, days_of([8; 4])).starts_with("L-.. ")
+  expect planned(buses, days_of([8; 4]), long_garage(2)).starts_with("L-.. ")
 }
 
 test "a job is spread if the quicker one that would include it can't be" {
   var setup = example_garage()
   setup.inspections.medium.hours = 12
   setup.inspections.medium.max_days = 2
-  expect planned_in(setup, [bus_due(50, 2, 9)], days_of([6, 6, 6, 0])) == ".M-."
-  expect planned_in(setup, [bus_due(50, -1, 9), bus_due(1)], days_of([6, 6, 6])) == "M-. ..S"
+  expect planned([bus_due(50, 2, 9)], days_of([6, 6, 6, 0]), setup) == ".M-."
+  expect planned([bus_due(50, -1, 9), bus_due(1)], days_of([6, 6, 6]), setup) == "M-. ..S"
 }
 
 test "an overdue bus's fold is spread, unless another bus needs its hours" {
   folding = bus_due(-1, large: 5)
-  expect planned_in(long_garage(3), [folding], days_of([8; 4], buses_needed: 1)) == "L-.."
-  expect planned_in(long_garage(3), [folding, bus_due(-1)], days_of([8; 4])) == "L--. S..."
-  expect planned_in(long_garage(2), [folding, bus_due(-1)], days_of([8; 7])) == "S....L- S......"
-  expect planned_in(long_garage(2), [folding, bus_due(50, -1)], days_of([6, 10, 0])) == "S.. pM."
+  expect planned([folding], days_of([8; 4], buses_needed: 1), long_garage(3)) == "L-.."
+  expect planned([folding, bus_due(-1)], days_of([8; 4]), long_garage(3)) == "L--. S..."
+  expect planned([folding, bus_due(-1)], days_of([8; 7]), long_garage(2)) == "S....L- S......"
+  expect planned([folding, bus_due(50, -1)], days_of([6, 10, 0]), long_garage(2)) == "S.. pM."
 }
 
 test "an overdue bus begins its fold on a day that's too short for what it needs" {
-  expect planned_in(long_garage(3), [bus_due(50, -1, 5)], days_of([4, 8, 8])) == "L--"
+  expect planned([bus_due(50, -1, 5)], days_of([4, 8, 8]), long_garage(3)) == "L--"
 }
 
 test "a job is pulled ahead of its bus's charters, or else goes in after them" {
@@ -325,22 +291,21 @@ test "a medium isn't left for a large whose only day is a charter's" {
 test "a spread job doesn't run into a charter, even on a closed day, unless its bus is overdue" {
   calendar = days_of([8, 8, 0, 8, 8, 8])
   due = with_charters(bus_due(50, large: 1), [2])
-  expect planned_in(long_garage(3), [due], calendar) == "L-...."
-  expect planned_in(long_garage(3, pull_days: 0), [due], calendar) == "..pL-."
-  expect planned_in(long_garage(3), [with_charters(bus_due(50, large: -1), [1])], calendar)
-    == "L-...."
+  expect planned([due], calendar, long_garage(3)) == "L-...."
+  expect planned([due], calendar, long_garage(3, pull_days: 0)) == "..pL-."
+  expect planned([with_charters(bus_due(50, large: -1), [1])], calendar, long_garage(3)) == "L-...."
 }
 
 test "a fold that would run into a charter is dropped" {
-  expect planned_in(long_garage(2), [with_charters(bus_due(0, large: 3), [1])], days_of([8; 5]))
+  expect planned([with_charters(bus_due(0, large: 3), [1])], days_of([8; 5]), long_garage(2))
     == "S..L-"
-  expect planned_in(long_garage(2), [with_charters(bus_due(-1, large: 3), [1])], days_of([8; 5]))
+  expect planned([with_charters(bus_due(-1, large: 3), [1])], days_of([8; 5]), long_garage(2))
     == "S..L-"
 }
 
 test "other jobs don't lengthen a spread one into its charter" {
   buses = [with_charters(bus_due(50, large: -5), [2]), bus_due(-1)]
-  expect planned_in(long_garage(3), buses, days_of([8; 4])) == "L-.. ppS."
+  expect planned(buses, days_of([8; 4]), long_garage(3)) == "L-.. ppS."
 }
 
 test "a bus goes first if it would otherwise be overdue for a charter" {
@@ -364,14 +329,13 @@ test "a bus keeps its turn while a later day has room before its charter" {
   buses = [bus_due(-9), bus_due(-8), with_charters(bus_due(-1), [2])]
   expect planned(buses, days_of([2, 4, 2, 2])) == "S... pS.. pS.."
   distant = [bus_due(0), with_charters(bus_due(0), [100])]
-  expect planned_in(long_garage(1, pull_days: 0), distant, days_of([2; 3])) == "S.. .S."
+  expect planned(distant, days_of([2; 3]), long_garage(1, pull_days: 0)) == "S.. .S."
 }
 
 test "a spread job goes first too, if that keeps its charter" {
   promised = with_charters(bus_due(50, large: -1), [2])
-  expect planned_in(long_garage(2), [bus_due(50, large: -9), promised], days_of([8; 4]))
-    == "ppL- L-.."
-  expect planned_in(long_garage(2), [bus_due(-9), promised], days_of([8; 4])) == "ppS. L-.."
+  expect planned([bus_due(50, large: -9), promised], days_of([8; 4]), long_garage(2)) == "ppL- L-.."
+  expect planned([bus_due(-9), promised], days_of([8; 4]), long_garage(2)) == "ppS. L-.."
 }
 
 test "a charter doesn't make a morning short to get its bus inspected" {
@@ -623,8 +587,7 @@ test "an overdue bus misses just the charters that come before its job could be 
 
 test "a charter that can't be kept gives its bus no priority" {
   too_soon = with_charters(bus_due(50, large: -1), [1])
-  expect planned_in(long_garage(2), [bus_due(50, large: -9), too_soon], days_of([8; 4]))
-    == "L-.. ppL-"
+  expect planned([bus_due(50, large: -9), too_soon], days_of([8; 4]), long_garage(2)) == "L-.. ppL-"
 
   // Its small could be done, but no day has the hours for its large.
   expect planned([bus_due(-9), with_charters(bus_due(-1, large: 1), [2])], days_of([2, 0, 8]))
@@ -669,7 +632,7 @@ test "a bus takes the one spare place if tomorrow's parked buses would cost it a
 
 test "a small doesn't lengthen one spread job into the days that a promised bus needs" {
   buses = [with_charters(bus_due(50, large: -1), [4]), bus_due(50, large: -3), bus_due(1)]
-  expect planned_in(long_garage(3), buses, days_of([8; 5])) == "L--.. ppL-- S...."
+  expect planned(buses, days_of([8; 5]), long_garage(3)) == "L--.. ppL-- S...."
 }
 
 // A bus that's due soon or is overdue. A larger inspection may fall due just after that.
@@ -710,13 +673,12 @@ test "a spread job waits for a promised bus that can't begin yet" {
   var setup = long_garage(3)
   setup.inspections.large.hours = 24
   buses = [with_charters(bus_due(50, large: 6), [1, 7]), bus_due(50, large: 0)]
-  expect planned_in(setup, buses, days_of([8, 8, 8, 8, 8, 0, 0, 8, 8, 8]))
-    == "..L--..... .ppppppL--"
+  expect planned(buses, days_of([8, 8, 8, 8, 8, 0, 0, 8, 8, 8]), setup) == "..L--..... .ppppppL--"
 }
 
 test "a spread job begins without sharing its day, if that leaves enough for a charter" {
   buses = [with_charters(bus_due(50, large: 3), [1, 4]), bus_due(50, large: -1), bus_due(-1)]
-  expect planned_in(long_garage(3), buses, days_of([8; 5])) == "..L-. L-... ppppS"
+  expect planned(buses, days_of([8; 5]), long_garage(3)) == "..L-. L-... ppppS"
 }
 
 test "with spread jobs, other buses never cost the soonest charter its bus" (seed: u32) {
