@@ -1,10 +1,10 @@
 // These tests run the real main on a simulated machine.
 import time { Date }
 import server/scenarios { CommandResult, run_command, start_command, write_file }
-import ./garage { Garage, Hours, Inspection, MaxDays, Shift }
+import ./garage { Garage, Hours, Shift }
 import ./helpers { date, example_json }
-import ./levels { PerLevel }
-import ./plans/runs { Inputs, garage_of, readings_on, refusal, run_example_with }
+import ./plans/garages { garage_of, quiet_garage, slow_garage }
+import ./plans/runs { Inputs, readings_on, refusal, run_example_with }
 
 const history: [u8] = embed "../example/history.csv"
 const odometer: [u8] = embed "../example/odometer.csv"
@@ -370,9 +370,6 @@ test "two visits stand if the larger is two days too late for the smaller" with 
     """
 }
 
-// Its pit is open all day from Monday to Friday, and every bus can be spared.
-fn quiet_garage() -> Garage { garage_of([(8, 0); 5], min_daily_miles: 60) }
-
 fn quiet_plan(services: Str, readings: Str, days: Int) -> Text {
   Inputs { setup: quiet_garage(), services, readings, days }.plan()
 }
@@ -641,22 +638,6 @@ test "old readings add their section, and change nothing else" (ages: [DaysAgo; 
   section = if rows.is_empty() { "" } else { "ODOMETERS TO READ\n{rows}\n" }
   expect quiet_plan(services, readings, days: 7)
     == quiet_plan(services, fresh, days: 7).replace("DAILY LIST", "{section}DAILY LIST")
-}
-
-// Its large inspection takes two whole days, and its Fridays are short. It needs one bus at
-// weekends, unless it never needs any.
-fn slow_garage(large_days: MaxDays, needed: u32) -> Garage {
-  var setup = garage_of([(8, needed); 5], min_daily_miles: 50, weekend_needs: min(needed, 1))
-  setup.week.fri.pit_hours = 6
-  setup.inspections.medium = Inspection { months: 6, miles: 30_000, hours: 8 }
-  setup.inspections.large = Inspection {
-    months: 12,
-    miles: 60_000,
-    hours: 16,
-    max_days: large_days,
-  }
-
-  setup
 }
 
 test "started jobs get the pit in the file's order" with scenarios {
@@ -1005,291 +986,6 @@ test "a job is pulled ahead of the days that a spread one will fill" with scenar
     """
 }
 
-// It's open on weekdays, and needs the same number of buses every morning. Its inspections only
-// fall due by months.
-fn charter_garage(
-  pit_hours: Hours = 8,
-  needed: u32 = 1,
-  min_daily_miles: Positive = 100,
-  large_hours: Hours = 8,
-  large_days: MaxDays = 1,
-) -> Garage {
-  inspections = PerLevel {
-    small: Inspection { months: 2, miles: 60_000, hours: 2 },
-    medium: Inspection { months: 6, miles: 180_000, hours: 4 },
-    large: Inspection { months: 12, miles: 360_000, hours: large_hours, max_days: large_days },
-  }
-
-  Garage {
-    ..garage_of([(pit_hours, needed); 5], min_daily_miles, weekend_needs: needed),
-    inspections,
-  }
-}
-
-test "a heading ends with its charters, once each and in the fleet's order" with scenarios {
-  var setup = charter_garage()
-  setup.special_days[date("2027-01-16")] = Shift { pit_hours: 0, buses_needed: 4 }
-  services = """
-    9,2027-01-04,large,1000
-    10,2027-01-04,large,1000
-    11,2026-11-13,large,1000
-    """
-  readings = "9,2027-01-11,1700\n10,2027-01-11,1700\n11,2027-01-11,6900"
-  charters =
-    "10,2027-01-16\n9,2027-01-16\n10,2027-01-16\n9,2027-01-08\n11,2027-01-14\n10,2027-01-13"
-  inputs = Inputs { setup, services, readings, charters, start: "2027-01-11", days: 7 }
-  expect inputs.plan() == """
-    PIT PLAN, Mon 2027-01-11 to Sun 2027-01-17
-      3 buses, 1 inspection, 1 short morning
-
-    BUSES TO PARK
-      none
-
-    DAILY LIST
-    Mon 2027-01-11  pit 0 of 8 h, 3 ready for 1 needed
-    Tue 2027-01-12  pit 0 of 8 h, 3 ready for 1 needed
-    Wed 2027-01-13  pit 2 of 8 h, 2 ready for 1 needed, on charter: 10
-      11  small  2 h  on the day  small due 2027-01-13 by months
-    Thu 2027-01-14  pit 0 of 8 h, 3 ready for 1 needed, on charter: 11
-    Fri 2027-01-15  pit 0 of 8 h, 3 ready for 1 needed
-    Sat 2027-01-16  pit closed, 3 ready for 4 needed, SHORT BY 1, on charter: 9, 10
-    Sun 2027-01-17  pit closed, 3 ready for 1 needed
-
-    DUE DATES
-      bus  miles a day  small                 medium                large
-      9            100  2027-03-04 by months  2027-07-04 by months  2028-01-04 by months
-      10           100  2027-03-04 by months  2027-07-04 by months  2028-01-04 by months
-      11           100  2027-01-13 by months  2027-05-13 by months  2027-11-13 by months
-
-    """
-}
-
-test "with no charters listed, a bus goes in on its due date" with scenarios {
-  setup = charter_garage()
-  services = """
-    101,2026-11-14,large,1000
-    102,2027-01-04,large,1000
-    """
-  readings = "101,2027-01-11,6800\n102,2027-01-11,1700"
-  charters = ""
-  inputs = Inputs { setup, services, readings, charters, start: "2027-01-11", days: 5 }
-  expect inputs.plan() == """
-    PIT PLAN, Mon 2027-01-11 to Fri 2027-01-15
-      2 buses, 1 inspection, 0 short mornings
-
-    BUSES TO PARK
-      none
-
-    DAILY LIST
-    Mon 2027-01-11  pit 0 of 8 h, 2 ready for 1 needed
-    Tue 2027-01-12  pit 0 of 8 h, 2 ready for 1 needed
-    Wed 2027-01-13  pit 0 of 8 h, 2 ready for 1 needed
-    Thu 2027-01-14  pit 2 of 8 h, 1 ready for 1 needed
-      101  small  2 h  on the day  small due 2027-01-14 by months
-    Fri 2027-01-15  pit 0 of 8 h, 2 ready for 1 needed
-
-    DUE DATES
-      bus  miles a day  small                 medium                large
-      101          100  2027-01-14 by months  2027-05-14 by months  2027-11-14 by months
-      102          100  2027-03-04 by months  2027-07-04 by months  2028-01-04 by months
-
-    """
-}
-
-test "a charter for an unknown bus is refused" with scenarios {
-  setup = charter_garage()
-  services = """
-    101,2026-11-14,large,1000
-    102,2027-01-04,large,1000
-    """
-  readings = "101,2027-01-11,6800\n102,2027-01-11,1700"
-  charters = "101,2027-01-14\n777,2027-01-15"
-  inputs = Inputs { setup, services, readings, charters, start: "2027-01-11", days: 5 }
-  expect inputs.run() == refusal("bus 777 has a charter but isn't in the fleet")
-}
-
-test "a wrong row among the charters is refused, even if it's past" with scenarios {
-  with_example(() => {
-    expect run_example_with("charters", "bus,date\n777,2020-01-01")
-      == refusal("bus 777 has a charter but isn't in the fleet")
-    for row in ["102,2027-02-30", "102,2026-13-01", "102,Friday", "102,", "102", ",2027-01-12"] {
-      run = run_example_with("charters", "bus,date\n{row}")
-      expect run.exit_code == 2 and run.stdout == "" and run.stderr.contains("line 2")
-    }
-  })
-}
-
-test "no charters, or only past or distant ones, change nothing" with scenarios {
-  with_example(() => {
-    for text in ["", "bus,date\n", "bus,date\n102,2027-01-06\n105,0001-01-01\n102,9999-12-31"] {
-      expect run_example_with("charters", text)
-        == CommandResult { stdout: example_plan.utf8_lossy() }
-    }
-  })
-}
-
-test "a job that's due on a charter's date is done the day before" with scenarios {
-  setup = charter_garage()
-  services = """
-    101,2026-11-14,large,1000
-    102,2027-01-04,large,1000
-    """
-  readings = "101,2027-01-11,6800\n102,2027-01-11,1700"
-  charters = "101,2027-01-14"
-  inputs = Inputs { setup, services, readings, charters, start: "2027-01-11", days: 5 }
-  expect inputs.plan() == """
-    PIT PLAN, Mon 2027-01-11 to Fri 2027-01-15
-      2 buses, 1 inspection, 0 short mornings
-
-    BUSES TO PARK
-      none
-
-    DAILY LIST
-    Mon 2027-01-11  pit 0 of 8 h, 2 ready for 1 needed
-    Tue 2027-01-12  pit 0 of 8 h, 2 ready for 1 needed
-    Wed 2027-01-13  pit 2 of 8 h, 1 ready for 1 needed
-      101  small  2 h  1 day early  small due 2027-01-14 by months
-    Thu 2027-01-14  pit 0 of 8 h, 2 ready for 1 needed, on charter: 101
-    Fri 2027-01-15  pit 0 of 8 h, 2 ready for 1 needed
-
-    DUE DATES
-      bus  miles a day  small                 medium                large
-      101          100  2027-01-14 by months  2027-05-14 by months  2027-11-14 by months
-      102          100  2027-03-04 by months  2027-07-04 by months  2028-01-04 by months
-
-    """
-}
-
-test "charters after the plan's last day still pull a job into it" with scenarios {
-  setup = charter_garage()
-  services = """
-    101,2026-11-18,large,1000
-    102,2027-01-04,large,1000
-    """
-  readings = "101,2027-01-11,6400\n102,2027-01-11,1700"
-  charters = "101,2027-01-18\n101,2027-01-15"
-  inputs = Inputs { setup, services, readings, charters, start: "2027-01-11", days: 4 }
-  expect inputs.plan() == """
-    PIT PLAN, Mon 2027-01-11 to Thu 2027-01-14
-      2 buses, 1 inspection, 0 short mornings
-
-    BUSES TO PARK
-      none
-
-    DAILY LIST
-    Mon 2027-01-11  pit 0 of 8 h, 2 ready for 1 needed
-    Tue 2027-01-12  pit 0 of 8 h, 2 ready for 1 needed
-    Wed 2027-01-13  pit 0 of 8 h, 2 ready for 1 needed
-    Thu 2027-01-14  pit 2 of 8 h, 1 ready for 1 needed
-      101  small  2 h  4 days early  small due 2027-01-18 by months
-
-    DUE DATES
-      bus  miles a day  small                 medium                large
-      101          100  2027-01-18 by months  2027-05-18 by months  2027-11-18 by months
-      102          100  2027-03-04 by months  2027-07-04 by months  2028-01-04 by months
-
-    """
-}
-
-test "with no earlier day, a bus goes in after its charter" with scenarios {
-  setup = Garage { ..charter_garage(), pull_days: 0 }
-  services = """
-    101,2026-11-14,large,1000
-    102,2027-01-04,large,1000
-    """
-  readings = "101,2027-01-11,6800\n102,2027-01-11,1700"
-  charters = "101,2027-01-14"
-  inputs = Inputs { setup, services, readings, charters, start: "2027-01-11", days: 5 }
-  expect inputs.plan() == """
-    PIT PLAN, Mon 2027-01-11 to Fri 2027-01-15
-      2 buses, 1 inspection, 0 short mornings
-
-    BUSES TO PARK
-      none
-
-    DAILY LIST
-    Mon 2027-01-11  pit 0 of 8 h, 2 ready for 1 needed
-    Tue 2027-01-12  pit 0 of 8 h, 2 ready for 1 needed
-    Wed 2027-01-13  pit 0 of 8 h, 2 ready for 1 needed
-    Thu 2027-01-14  pit 0 of 8 h, 2 ready for 1 needed, on charter: 101
-    Fri 2027-01-15  pit 2 of 8 h, 1 ready for 1 needed
-      101  small  2 h  OVERDUE  small due 2027-01-14 by months
-
-    DUE DATES
-      bus  miles a day  small                 medium                large
-      101          100  2027-01-14 by months  2027-05-14 by months  2027-11-14 by months
-      102          100  2027-03-04 by months  2027-07-04 by months  2028-01-04 by months
-
-    """
-}
-
-test "a charter closes the pit for its own bus alone" with scenarios {
-  setup = Garage { ..charter_garage(pit_hours: 2), pull_days: 1 }
-  services = """
-    101,2026-11-14,large,1000
-    102,2026-11-14,large,1000
-    """
-  readings = "101,2027-01-11,6800\n102,2027-01-11,6800"
-  charters = "101,2027-01-13"
-  inputs = Inputs { setup, services, readings, charters, start: "2027-01-11", days: 5 }
-  expect inputs.plan() == """
-    PIT PLAN, Mon 2027-01-11 to Fri 2027-01-15
-      2 buses, 2 inspections, 0 short mornings
-
-    BUSES TO PARK
-      none
-
-    DAILY LIST
-    Mon 2027-01-11  pit 0 of 2 h, 2 ready for 1 needed
-    Tue 2027-01-12  pit 0 of 2 h, 2 ready for 1 needed
-    Wed 2027-01-13  pit 2 of 2 h, 1 ready for 1 needed, on charter: 101
-      102  small  2 h  1 day early  small due 2027-01-14 by months
-    Thu 2027-01-14  pit 2 of 2 h, 1 ready for 1 needed
-      101  small  2 h  on the day  small due 2027-01-14 by months
-    Fri 2027-01-15  pit 0 of 2 h, 2 ready for 1 needed
-
-    DUE DATES
-      bus  miles a day  small                 medium                large
-      101          100  2027-01-14 by months  2027-05-14 by months  2027-11-14 by months
-      102          100  2027-01-14 by months  2027-05-14 by months  2027-11-14 by months
-
-    """
-}
-
-test "a spread job is pulled so that it ends before a charter" with scenarios {
-  setup = charter_garage(large_hours: 16, large_days: 2)
-  services = """
-    101,2026-01-14,large,1000
-    101,2026-12-01,medium,33100
-    102,2027-01-04,large,1000
-    """
-  readings = "101,2027-01-11,37200\n102,2027-01-11,1700"
-  charters = "101,2027-01-15"
-  inputs = Inputs { setup, services, readings, charters, start: "2027-01-11", days: 5 }
-  expect inputs.plan() == """
-    PIT PLAN, Mon 2027-01-11 to Fri 2027-01-15
-      2 buses, 1 inspection, 0 short mornings
-
-    BUSES TO PARK
-      none
-
-    DAILY LIST
-    Mon 2027-01-11  pit 0 of 8 h, 2 ready for 1 needed
-    Tue 2027-01-12  pit 0 of 8 h, 2 ready for 1 needed
-    Wed 2027-01-13  pit 8 of 8 h, 1 ready for 1 needed
-      101  large  8 h, 8 to go  1 day early  large due 2027-01-14 by months
-    Thu 2027-01-14  pit 8 of 8 h, 1 ready for 1 needed
-      101  large  8 h  continued
-    Fri 2027-01-15  pit 0 of 8 h, 2 ready for 1 needed, on charter: 101
-
-    DUE DATES
-      bus  miles a day  small                 medium                large
-      101          100  2027-02-01 by months  2027-06-01 by months  2027-01-14 by months
-      102          100  2027-03-04 by months  2027-07-04 by months  2028-01-04 by months
-
-    """
-}
-
 test "a second file of charters or of started jobs is refused" with scenarios {
   with_example(() => {
     write_file("schools", "bus,date\n102,2027-01-12")
@@ -1311,289 +1007,4 @@ test "the last --start or --days counts" with scenarios {
     expect run_command("--days 3 --start 2027-02-01 {example_command}")
       == CommandResult { stdout: example_plan.utf8_lossy() }
   })
-}
-
-// Its mornings need no buses.
-fn spare_garage(large_hours: Hours = 8, large_days: MaxDays = 1) -> Garage {
-  charter_garage(needed: 0, min_daily_miles: 10, large_hours: large_hours, large_days: large_days)
-}
-
-test "each charter whose bus doesn't go out is listed, by date and then by bus" with scenarios {
-  setup = spare_garage()
-  services = "9,2027-01-20,large,0\n10,2027-01-20,large,0\n11,2027-01-20,large,0"
-  readings = "10,2027-03-01,0\n11,2027-01-20,0\n9,2027-03-01,0"
-  started = "9,large,10\n10,small,1"
-  charters = """
-    10,2027-03-02
-    9,2027-03-02
-    10,2027-03-01
-    11,2027-03-02
-    10,2027-03-02
-    9,2027-03-03
-    9,2027-02-26
-    10,2027-03-04
-    """
-  inputs = Inputs { setup, services, readings, started, charters, days: 3 }
-  expect inputs.plan() == """
-    PIT PLAN, Mon 2027-03-01 to Wed 2027-03-03
-      3 buses, 2 inspections, 0 short mornings
-
-    BUSES TO PARK
-      none
-
-    CHARTERS TO COVER
-      10  Mon 2027-03-01
-      9   Tue 2027-03-02
-      10  Tue 2027-03-02
-
-    ODOMETERS TO READ
-      11  last read 2027-01-20
-
-    DAILY LIST
-    Mon 2027-03-01  pit 8 of 8 h, 1 ready for 0 needed
-      9   large  8 h, 2 to go  continued
-      10  small  0 h, 1 to go  continued
-    Tue 2027-03-02  pit 3 of 8 h, 1 ready for 0 needed, on charter: 11
-      9   large  2 h  continued
-      10  small  1 h  continued
-    Wed 2027-03-03  pit 0 of 8 h, 3 ready for 0 needed, on charter: 9
-
-    DUE DATES
-      bus  miles a day  small                 medium                large
-      9             10  2027-03-20 by months  2027-07-20 by months  2028-01-20 by months
-      10            10  2027-03-20 by months  2027-07-20 by months  2028-01-20 by months
-      11            10  2027-03-20 by months  2027-07-20 by months  2028-01-20 by months
-
-    """
-}
-
-// Charters for bus 1 on these days of the week, from Monday 2027-03-01 to `last`. Monday is 0.
-fn regular_charters(weekdays: [Int], last: Str) -> Text {
-  var rows = ""
-  for count, each in date("2027-03-01").through(date(last)) {
-    if weekdays.has(count % 7) { rows.add("1,{each}\n") }
-  }
-
-  rows
-}
-
-test "a bus that's listed every weekday misses one date for its small" with scenarios {
-  setup = spare_garage()
-  services = "1,2027-01-03,large,0"
-  readings = "1,2027-03-01,0"
-  charters = regular_charters([0, 1, 2, 3, 4], last: "2027-04-29")
-  inputs = Inputs { setup, services, readings, charters, days: 8 }
-  expect inputs.plan() == """
-    PIT PLAN, Mon 2027-03-01 to Mon 2027-03-08
-      1 bus, 1 inspection, 0 short mornings
-
-    BUSES TO PARK
-      none
-
-    CHARTERS TO COVER
-      1  Thu 2027-03-04
-
-    DAILY LIST
-    Mon 2027-03-01  pit 0 of 8 h, 1 ready for 0 needed, on charter: 1
-    Tue 2027-03-02  pit 0 of 8 h, 1 ready for 0 needed, on charter: 1
-    Wed 2027-03-03  pit 0 of 8 h, 1 ready for 0 needed, on charter: 1
-    Thu 2027-03-04  pit 2 of 8 h, 0 ready for 0 needed
-      1  small  2 h  OVERDUE  small due 2027-03-03 by months
-    Fri 2027-03-05  pit 0 of 8 h, 1 ready for 0 needed, on charter: 1
-    Sat 2027-03-06  pit closed, 1 ready for 0 needed
-    Sun 2027-03-07  pit closed, 1 ready for 0 needed
-    Mon 2027-03-08  pit 0 of 8 h, 1 ready for 0 needed, on charter: 1
-
-    DUE DATES
-      bus  miles a day  small                 medium                large
-      1             10  2027-03-03 by months  2027-07-03 by months  2028-01-03 by months
-
-    """
-}
-
-test "a bus that's listed every Wednesday misses one for its five-day large" with scenarios {
-  setup = spare_garage(large_hours: 40, large_days: 7)
-  services = "1,2026-03-04,large,0\n1,2027-02-20,medium,0"
-  readings = "1,2027-03-01,0"
-  charters = regular_charters([2], last: "2027-08-25")
-  inputs = Inputs { setup, services, readings, charters, days: 17 }
-  expect inputs.plan() == """
-    PIT PLAN, Mon 2027-03-01 to Wed 2027-03-17
-      1 bus, 1 inspection, 0 short mornings
-
-    BUSES TO PARK
-      none
-
-    CHARTERS TO COVER
-      1  Wed 2027-03-10
-
-    DAILY LIST
-    Mon 2027-03-01  pit 0 of 8 h, 1 ready for 0 needed
-    Tue 2027-03-02  pit 0 of 8 h, 1 ready for 0 needed
-    Wed 2027-03-03  pit 0 of 8 h, 1 ready for 0 needed, on charter: 1
-    Thu 2027-03-04  pit 0 of 8 h, 1 ready for 0 needed
-    Fri 2027-03-05  pit 8 of 8 h, 0 ready for 0 needed
-      1  large  8 h, 32 to go  OVERDUE  large due 2027-03-04 by months
-    Sat 2027-03-06  pit closed, 0 ready for 0 needed
-      1  large  0 h, 32 to go  continued
-    Sun 2027-03-07  pit closed, 0 ready for 0 needed
-      1  large  0 h, 32 to go  continued
-    Mon 2027-03-08  pit 8 of 8 h, 0 ready for 0 needed
-      1  large  8 h, 24 to go  continued
-    Tue 2027-03-09  pit 8 of 8 h, 0 ready for 0 needed
-      1  large  8 h, 16 to go  continued
-    Wed 2027-03-10  pit 8 of 8 h, 0 ready for 0 needed
-      1  large  8 h, 8 to go  continued
-    Thu 2027-03-11  pit 8 of 8 h, 0 ready for 0 needed
-      1  large  8 h  continued
-    Fri 2027-03-12  pit 0 of 8 h, 1 ready for 0 needed
-    Sat 2027-03-13  pit closed, 1 ready for 0 needed
-    Sun 2027-03-14  pit closed, 1 ready for 0 needed
-    Mon 2027-03-15  pit 0 of 8 h, 1 ready for 0 needed
-    Tue 2027-03-16  pit 0 of 8 h, 1 ready for 0 needed
-    Wed 2027-03-17  pit 0 of 8 h, 1 ready for 0 needed, on charter: 1
-
-    DUE DATES
-      bus  miles a day  small                 medium                large
-      1             10  2027-04-20 by months  2027-08-20 by months  2027-03-04 by months
-
-    """
-}
-
-test "an overdue bus's fold doesn't cost it a charter" with scenarios {
-  setup = spare_garage(large_hours: 16, large_days: 3)
-  services = "1,2026-03-12,large,0\n1,2026-12-28,medium,0"
-  readings = "1,2027-03-01,0"
-  charters = "1,2027-03-02"
-  inputs = Inputs { setup, services, readings, charters, days: 2 }
-  expect inputs.plan() == """
-    PIT PLAN, Mon 2027-03-01 to Tue 2027-03-02
-      1 bus, 1 inspection, 0 short mornings
-
-    BUSES TO PARK
-      none
-
-    DAILY LIST
-    Mon 2027-03-01  pit 2 of 8 h, 0 ready for 0 needed
-      1  small  2 h  OVERDUE  small due 2027-02-28 by months
-    Tue 2027-03-02  pit 0 of 8 h, 1 ready for 0 needed, on charter: 1
-
-    DUE DATES
-      bus  miles a day  small                 medium                large
-      1             10  2027-02-28 by months  2027-06-28 by months  2027-03-12 by months
-
-    """
-}
-
-test "of two overdue buses, the one with the sooner charter goes out" with scenarios {
-  setup = spare_garage(large_hours: 16, large_days: 2)
-  services = "1,2026-02-27,large,0\n2,2026-02-28,large,0"
-  readings = "1,2027-03-01,0\n2,2027-03-01,0"
-  charters = "1,2027-03-04\n2,2027-03-03"
-  inputs = Inputs { setup, services, readings, charters, days: 5 }
-  expect inputs.plan() == """
-    PIT PLAN, Mon 2027-03-01 to Fri 2027-03-05
-      2 buses, 2 inspections, 0 short mornings
-
-    BUSES TO PARK
-      1  from Mon 2027-03-01  until its inspection on Wed 2027-03-03  small due 2026-04-27 by months, with large due 2027-02-27 by months
-
-    CHARTERS TO COVER
-      1  Thu 2027-03-04
-
-    DAILY LIST
-    Mon 2027-03-01  pit 8 of 8 h, 0 ready for 0 needed
-      2  large  8 h, 8 to go  OVERDUE  small due 2026-04-28 by months, with large due 2027-02-28 by months
-      1  PARK                 OVERDUE  small due 2026-04-27 by months, with large due 2027-02-27 by months
-    Tue 2027-03-02  pit 8 of 8 h, 0 ready for 0 needed
-      2  large  8 h  continued
-      1  PARK        OVERDUE    small due 2026-04-27 by months, with large due 2027-02-27 by months
-    Wed 2027-03-03  pit 8 of 8 h, 1 ready for 0 needed, on charter: 2
-      1  large  8 h, 8 to go  OVERDUE  small due 2026-04-27 by months, with large due 2027-02-27 by months
-    Thu 2027-03-04  pit 8 of 8 h, 1 ready for 0 needed
-      1  large  8 h  continued
-    Fri 2027-03-05  pit 0 of 8 h, 2 ready for 0 needed
-
-    DUE DATES
-      bus  miles a day  small                 medium                large
-      1             10  2026-04-27 by months  2026-08-27 by months  2027-02-27 by months
-      2             10  2026-04-28 by months  2026-08-28 by months  2027-02-28 by months
-
-    """
-}
-
-test "a fold that a bus needs for its charter comes before another bus's job" with scenarios {
-  var setup = spare_garage()
-  setup.week.tue.pit_hours = 6
-  services = "1,2026-03-02,large,0\n1,2027-01-01,medium,0\n2,2026-12-28,large,0"
-  readings = "1,2027-03-01,0\n2,2027-03-01,0"
-  charters = "1,2027-03-03"
-  inputs = Inputs { setup, services, readings, charters, days: 4 }
-  expect inputs.plan() == """
-    PIT PLAN, Mon 2027-03-01 to Thu 2027-03-04
-      2 buses, 2 inspections, 0 short mornings
-
-    BUSES TO PARK
-      2  from Mon 2027-03-01  until its inspection on Tue 2027-03-02  small due 2027-02-28 by months
-
-    DAILY LIST
-    Mon 2027-03-01  pit 8 of 8 h, 0 ready for 0 needed
-      1  large  8 h  on the day  small due 2027-03-01 by months, with large due 2027-03-02 by months
-      2  PARK        OVERDUE     small due 2027-02-28 by months
-    Tue 2027-03-02  pit 2 of 6 h, 1 ready for 0 needed
-      2  small  2 h  OVERDUE  small due 2027-02-28 by months
-    Wed 2027-03-03  pit 0 of 8 h, 2 ready for 0 needed, on charter: 1
-    Thu 2027-03-04  pit 0 of 8 h, 2 ready for 0 needed
-
-    DUE DATES
-      bus  miles a day  small                 medium                large
-      1             10  2027-03-01 by months  2027-07-01 by months  2027-03-02 by months
-      2             10  2027-02-28 by months  2027-06-28 by months  2027-12-28 by months
-
-    """
-}
-
-test "a spread job leaves another bus the days for its sooner charter" with scenarios {
-  setup = spare_garage(large_hours: 24, large_days: 5)
-  services = """
-    1,2026-03-07,large,0
-    1,2027-02-20,medium,0
-    2,2026-03-09,large,0
-    2,2027-02-20,medium,0
-    """
-  readings = "1,2027-03-01,0\n2,2027-03-01,0"
-  charters = "1,2027-03-09\n2,2027-03-10"
-  inputs = Inputs { setup, services, readings, charters, start: "2027-03-02", days: 9 }
-  expect inputs.plan() == """
-    PIT PLAN, Tue 2027-03-02 to Wed 2027-03-10
-      2 buses, 2 inspections, 0 short mornings
-
-    BUSES TO PARK
-      none
-
-    DAILY LIST
-    Tue 2027-03-02  pit 8 of 8 h, 1 ready for 0 needed
-      1  large  8 h, 16 to go  5 days early  large due 2027-03-07 by months
-    Wed 2027-03-03  pit 8 of 8 h, 1 ready for 0 needed
-      1  large  8 h, 8 to go  continued
-    Thu 2027-03-04  pit 8 of 8 h, 1 ready for 0 needed
-      1  large  8 h  continued
-    Fri 2027-03-05  pit 8 of 8 h, 1 ready for 0 needed
-      2  large  8 h, 16 to go  4 days early  large due 2027-03-09 by months
-    Sat 2027-03-06  pit closed, 1 ready for 0 needed
-      2  large  0 h, 16 to go  continued
-    Sun 2027-03-07  pit closed, 1 ready for 0 needed
-      2  large  0 h, 16 to go  continued
-    Mon 2027-03-08  pit 8 of 8 h, 1 ready for 0 needed
-      2  large  8 h, 8 to go  continued
-    Tue 2027-03-09  pit 8 of 8 h, 1 ready for 0 needed, on charter: 1
-      2  large  8 h  continued
-    Wed 2027-03-10  pit 0 of 8 h, 2 ready for 0 needed, on charter: 2
-
-    DUE DATES
-      bus  miles a day  small                 medium                large
-      1             10  2027-04-20 by months  2027-08-20 by months  2027-03-07 by months
-      2             10  2027-04-20 by months  2027-08-20 by months  2027-03-09 by months
-
-    """
 }

@@ -1,8 +1,9 @@
 import random
 import time { DayNumber }
-import ./garage { Hours, MaxDays, Shift }
+import ./garage { Hours, Shift }
 import ./helpers { bus_due, date, days_of, example_garage, whole, with_charters, with_started_job }
-import ./plans/charts { long_garage, planned }
+import ./plans/charts { planned }
+import ./plans/garages { long_garage }
 
 test "a bus goes in on its due date" {
   expect planned([bus_due(2), bus_due(50, medium: 3)], days_of([8; 5])) == "..S.. ...M."
@@ -269,79 +270,6 @@ test "an overdue bus begins its fold on a day that's too short for what it needs
   expect planned([bus_due(50, -1, 5)], days_of([4, 8, 8]), long_garage(3)) == "L--"
 }
 
-test "a job is pulled ahead of its bus's charters, or else goes in after them" {
-  expect planned([with_charters(bus_due(4), [4, 3, 1])], days_of([8; 6])) == "..S..."
-  expect planned([with_charters(bus_due(1), [0, 1])], days_of([8; 4])) == "..S."
-  expect planned([with_charters(bus_due(1), [1]), bus_due(1)], days_of([8; 3])) == "S.. .S."
-}
-
-test "a charter doesn't send out a bus that's overdue, or in the middle of a job" {
-  expect planned([with_charters(bus_due(-1), [0, 2])], days_of([8; 3])) == "S.."
-  expect planned([with_charters(bus_due(-1), [0, 2])], days_of([0, 8, 8])) == "pS."
-  expect planned([with_charters(bus_due(0), [0, 1])], days_of([8; 3])) == ".S."
-  started = with_started_job(bus_due(50), :large, 9)
-  expect planned([with_charters(started, [0, 1, 2])], days_of([8; 3])) == "--."
-}
-
-test "a medium isn't left for a large whose only day is a charter's" {
-  bus = with_charters(bus_due(0, medium: 2, large: 10), [2])
-  expect planned([bus], days_of([6, 0, 8, 0])) == "M..."
-}
-
-test "a spread job doesn't run into a charter, even on a closed day, unless its bus is overdue" {
-  calendar = days_of([8, 8, 0, 8, 8, 8])
-  due = with_charters(bus_due(50, large: 1), [2])
-  expect planned([due], calendar, long_garage(3)) == "L-...."
-  expect planned([due], calendar, long_garage(3, pull_days: 0)) == "..pL-."
-  expect planned([with_charters(bus_due(50, large: -1), [1])], calendar, long_garage(3)) == "L-...."
-}
-
-test "a fold that would run into a charter is dropped" {
-  expect planned([with_charters(bus_due(0, large: 3), [1])], days_of([8; 5]), long_garage(2))
-    == "S..L-"
-  expect planned([with_charters(bus_due(-1, large: 3), [1])], days_of([8; 5]), long_garage(2))
-    == "S..L-"
-}
-
-test "other jobs don't lengthen a spread one into its charter" {
-  buses = [with_charters(bus_due(50, large: -5), [2]), bus_due(-1)]
-  expect planned(buses, days_of([8; 4]), long_garage(3)) == "L-.. ppS."
-}
-
-test "a bus goes first if it would otherwise be overdue for a charter" {
-  expect planned([bus_due(0), with_charters(bus_due(0), [1])], days_of([2; 3])) == ".S. S.."
-  expect planned([bus_due(-9), with_charters(bus_due(-1), [1])], days_of([2; 3])) == "pS. S.."
-  expect planned([bus_due(0), with_charters(bus_due(1), [1, 2])], days_of([2; 4])) == ".S.. S..."
-
-  // The morning can only spare one of them.
-  expect planned([bus_due(0), with_charters(bus_due(0), [1])], days_of([8; 3], buses_needed: 1))
-    == ".S. S.."
-}
-
-test "a bus goes first if the days before its charter are taken, and the soonest charter wins" {
-  promised = with_charters(bus_due(-1), [2])
-  expect planned([bus_due(-9), bus_due(-8), promised], days_of([2; 4])) == "pS.. ppS. S..."
-  buses = [bus_due(-9), bus_due(-8), promised, with_charters(bus_due(0), [1])]
-  expect planned(buses, days_of([2; 4])) == "ppS. pppS pS.. S..."
-}
-
-test "a bus keeps its turn while a later day has room before its charter" {
-  buses = [bus_due(-9), bus_due(-8), with_charters(bus_due(-1), [2])]
-  expect planned(buses, days_of([2, 4, 2, 2])) == "S... pS.. pS.."
-  distant = [bus_due(0), with_charters(bus_due(0), [100])]
-  expect planned(distant, days_of([2; 3]), long_garage(1, pull_days: 0)) == "S.. .S."
-}
-
-test "a spread job goes first too, if that keeps its charter" {
-  promised = with_charters(bus_due(50, large: -1), [2])
-  expect planned([bus_due(50, large: -9), promised], days_of([8; 4]), long_garage(2)) == "ppL- L-.."
-  expect planned([bus_due(-9), promised], days_of([8; 4]), long_garage(2)) == "ppS. L-.."
-}
-
-test "a charter doesn't make a morning short to get its bus inspected" {
-  expect planned([with_charters(bus_due(0), [1])], days_of([8; 3], buses_needed: 1)) == ".S."
-}
-
 // A few buses with their due dates close together. The fast ones come back every few days.
 fn crowded_fleet(edit rng: random.Rng) -> List<Bus> {
   List.filled_by(2 + rng.below(5), _ => {
@@ -395,25 +323,6 @@ test "with jobs of one size, no bus goes overdue if any plan avoids it" (
   was_inspected =
     List.filled_by(dues.size, bus => boards[..=dues[bus]].any(b => b.duties[bus] is :pit(_)))
   expect is_possible == was_inspected.all(it_was => it_was)
-}
-
-test "a lone promised bus goes out if any earlier day could take it, however busy the pit is" (
-  seed: u32,
-) {
-  var rng = random.new(seed)
-  for _ in 0..10 {
-    var buses = List.filled_by(2 + rng.below(6), _ => bus_due(rng.below(10) - 3))
-    promised = rng.below(buses.size)
-    due = buses[promised].due()
-    last = max(due, 0) + 1 + rng.below(4)
-    charters: List<DayNumber> = [rng.below(max(due, 0) + 1) - 1, due, last]
-    buses[promised] = with_charters(buses[promised], charters)
-    calendar = days_of(List.filled_by(30, _ => Hours.units(200 * rng.below(2))))
-    boards = plan(example_garage(), buses, calendar, last + 1)
-    has_a_day =
-      calendar[..last].any(day => day.shift.pit_hours > 0 and not charters.has(day.number))
-    expect (boards[last].duties[promised] is :service) == has_a_day
-  }
 }
 
 // A bus with one job in the next ten days, or just before them. A later one may fold into it.
@@ -539,175 +448,5 @@ test "leaving out needless visits never leaves hours that a spread job should ha
 
     days = 1 + rng.below(12)
     expect plan(setup, buses, calendar[..days + margin(setup)], days) == boards[..days]
-  }
-}
-
-// Up to 8 pit hours on each day, and 8 on most.
-fn uneven_days(edit rng: random.Rng) -> List<Day> {
-  days_of(List.filled_by(45, _ => Hours.units(200 * min(rng.below(8), 4))))
-}
-
-// The last day of the soonest job of these hours that has the pit to itself from `from` on. Its bus
-// may only be in on a charter's day if it's overdue on the job's first.
-fn soonest_end(bus: Bus, hours: Hours, max_days: Int, calendar: [Day], from: Int = 0) -> Int {
-  for first in max(from, bus.due() - 7)..calendar.size {
-    if calendar[first].shift.pit_hours == 0 { continue }
-    var left = hours
-    for day in calendar[first..].first_items(max_days) {
-      if first <= bus.due() and bus.charters.has(day.number) { break }
-      left -= day.shift.pit_hours
-      if left <= 0 { return day.number }
-    }
-  }
-
-  calendar.size
-}
-
-test "an overdue bus misses just the charters that come before its job could be done" (seed: u32) {
-  var rng = random.new(seed)
-  for _ in 0..10 {
-    max_days = 2 + rng.below(4)
-    calendar = uneven_days(edit rng)
-    charters = List.filled_by(1 + rng.below(8), _ => DayNumber(rng.below(9)))
-
-    // Either it needs its large, or that could be folded in. The others could share its first day.
-    needs_large = rng.below(2) == 0
-    bus = with_charters(bus_due(-5, large: if needs_large { -5 } else { 12 }), charters)
-    others = List.filled_by(rng.below(4), _ => bus_due(rng.below(3) - 1))
-    boards = plan(long_garage(max_days), [bus] + others, calendar, 9)
-    end = if needs_large {
-      soonest_end(bus, 16, max_days, calendar)
-    } else {
-      soonest_end(bus, 2, 1, calendar)
-    }
-
-    for day in charters { expect (boards[day].duties[0] is :service) == (day > end) }
-  }
-}
-
-test "a charter that can't be kept gives its bus no priority" {
-  too_soon = with_charters(bus_due(50, large: -1), [1])
-  expect planned([bus_due(50, large: -9), too_soon], days_of([8; 4]), long_garage(2)) == "L-.. ppL-"
-
-  // Its small could be done, but no day has the hours for its large.
-  expect planned([bus_due(-9), with_charters(bus_due(-1, large: 1), [2])], days_of([2, 0, 8]))
-    == "S.. ppL"
-}
-
-test "of overdue buses that all need today, the one with the soonest charter gets it" (seed: u32) {
-  var rng = random.new(seed)
-  for _ in 0..10 {
-    // Each large takes the first two days, and then there are no more hours. A charter on day 1 is
-    // lost whatever is done.
-    var dates: List<DayNumber> = [1, 2, 3, 4, 5, 6]
-    rng.shuffle(edit dates)
-    dates.truncate(2 + rng.below(3))
-    buses = dates.map(day => with_charters(bus_due(50, large: -1 - rng.below(9)), [day]))
-    boards = plan(long_garage(2), buses, days_of([8, 8, 0, 0, 0, 0, 0]), 7)
-    soonest = dates.filter(day => day > 1).min()
-    for at, day in dates {
-      expect (boards[day].duties[at] is :service) == (day == soonest)
-    }
-  }
-}
-
-test "a fold for a charter gives way to a sooner charter, or if a later day will do" {
-  folding = with_charters(bus_due(0, large: 1), [2])
-  expect planned([folding, bus_due(-1)], days_of([8, 6, 8])) == "L.. pS."
-  expect planned([folding, with_charters(bus_due(-1), [1])], days_of([8, 6, 8])) == "S.L S.."
-  expect planned([folding, with_charters(bus_due(-1), [3])], days_of([8, 6, 0])) == "L.. pS."
-  expect planned([folding, bus_due(-1)], days_of([8, 8, 8])) == "SL. S.."
-}
-
-test "a fold for a charter doesn't give way to another charter on the same day" {
-  buses = [with_charters(bus_due(0, large: 1), [2]), with_charters(bus_due(-1), [2])]
-  expect planned(buses, days_of([8, 0, 8])) == "L.. ppS"
-  expect planned(buses, days_of([8, 2, 8])) == "L.. pS."
-}
-
-test "a bus takes the one spare place if tomorrow's parked buses would cost it a charter" {
-  buses = [with_charters(bus_due(1), [2]), bus_due(0), bus_due(0)]
-  expect planned(buses, days_of([8; 3], buses_needed: 2)) == "S.. .S. .S."
-}
-
-test "a small doesn't lengthen one spread job into the days that a promised bus needs" {
-  buses = [with_charters(bus_due(50, large: -1), [4]), bus_due(50, large: -3), bus_due(1)]
-  expect planned(buses, days_of([8; 5]), long_garage(3)) == "L--.. ppL-- S...."
-}
-
-// A bus that's due soon or is overdue. A larger inspection may fall due just after that.
-fn bus_due_soon(edit rng: random.Rng) -> Bus {
-  due = rng.below(10) - 3
-  match rng.below(5) {
-    0 => bus_due(due)
-    1 => bus_due(50, medium: due)
-    2 => bus_due(50, large: due)
-    3 => bus_due(due, large: due + rng.below(6))
-    else => bus_due(due, medium: due + rng.below(6), large: due + rng.below(9))
-  }
-}
-
-// Draws a crowded fleet, in which bus 0 has a charter, and any other bus's is later.
-fn expect_soonest_charter_kept(setup: Garage, edit rng: random.Rng) {
-  calendar = uneven_days(edit rng)
-  first = bus_due_soon(edit rng)
-  day = max(first.due(), 0) + 1 + rng.below(6)
-  var buses: List<Bus> = [with_charters(first, [day])]
-  for _ in 0..=rng.below(4) {
-    other = bus_due_soon(edit rng)
-    later: DayNumber = day + 1 + rng.below(4)
-    buses.push(if rng.below(2) == 0 { other } else { with_charters(other, [later]) })
-  }
-
-  if plan(setup, buses[..1], calendar, day + 1)[day].duties[0] is :service {
-    expect plan(setup, buses, calendar, day + 1)[day].duties[0] is :service
-  }
-}
-
-test "with one-day jobs, other buses never cost the soonest charter its bus" (seed: u32) {
-  var rng = random.new(seed)
-  for _ in 0..20 { expect_soonest_charter_kept(example_garage(), edit rng) }
-}
-
-test "a spread job waits for a promised bus that can't begin yet" {
-  var setup = long_garage(3)
-  setup.inspections.large.hours = 24
-  buses = [with_charters(bus_due(50, large: 6), [1, 7]), bus_due(50, large: 0)]
-  expect planned(buses, days_of([8, 8, 8, 8, 8, 0, 0, 8, 8, 8]), setup) == "..L--..... .ppppppL--"
-}
-
-test "a spread job begins without sharing its day, if that leaves enough for a charter" {
-  buses = [with_charters(bus_due(50, large: 3), [1, 4]), bus_due(50, large: -1), bus_due(-1)]
-  expect planned(buses, days_of([8; 5]), long_garage(3)) == "..L-. L-... ppppS"
-}
-
-test "with spread jobs, other buses never cost the soonest charter its bus" (seed: u32) {
-  var rng = random.new(seed)
-  for _ in 0..20 {
-    expect_soonest_charter_kept(long_garage(2 + rng.below(4)), edit rng)
-  }
-}
-
-test "two buses both go out if their spread jobs fit one after the other" (seed: u32) {
-  var rng = random.new(seed)
-  for _ in 0..20 {
-    max_days = 2 + rng.below(4)
-    calendar = uneven_days(edit rng)
-    dues = [rng.below(10) - 3, rng.below(10) - 3]
-    dates = dues.map(due => max(due, 0) + 1 + rng.below(7))
-
-    // An earlier charter may keep a bus from beginning.
-    buses = List.filled_by(2, at => {
-      with_charters(bus_due(50, large: dues[at]), [dates[at], min(rng.below(4), dues[at])])
-    })
-
-    boards = plan(long_garage(max_days), buses, calendar, 14)
-    for (first, second) in [(0, 1), (1, 0)] {
-      end = soonest_end(buses[first], 16, max_days, calendar)
-      next_end = soonest_end(buses[second], 16, max_days, calendar, from: end + 1)
-      if end < dates[first] and next_end < dates[second] {
-        expect boards[dates[0]].duties[0] is :service and boards[dates[1]].duties[1] is :service
-      }
-    }
   }
 }

@@ -1,31 +1,8 @@
 // Helpers that run the real main on a simulated machine, for tests that read what it prints.
 import json
 import server/scenarios { CommandResult, run_command, write_file }
-import ../garage { Garage, Hours, Positive, Shift, Week }
-import ../helpers { example_garage }
+import ../garage { Garage }
 import ../main { example_command, with_example }
-
-// A garage with the example's inspections, whose pit is closed at weekends. `weekdays` has the pit
-// hours and the buses needed for Monday to Friday.
-pub fn garage_of(
-  weekdays: [(Hours, u32); 5],
-  min_daily_miles: Positive,
-  weekend_needs: u32 = 0,
-) -> Garage {
-  days = weekdays.map(((pit_hours, buses_needed)) => Shift { pit_hours, buses_needed })
-  closed = Shift { pit_hours: 0, buses_needed: weekend_needs }
-  week = Week {
-    mon: days[0],
-    tue: days[1],
-    wed: days[2],
-    thu: days[3],
-    fri: days[4],
-    sat: closed,
-    sun: closed,
-  }
-
-  Garage { inspections: example_garage().inspections, week, min_daily_miles }
-}
 
 // Readings for this many buses, which are numbered from 101.
 pub fn readings_on(date: Str, miles: Int, buses: Size) -> Text {
