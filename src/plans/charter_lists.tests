@@ -2,9 +2,9 @@
 import server/scenarios { CommandResult }
 import ../garage { Shift }
 import ../helpers { date }
-import ../main { example_plan, with_example }
+import ../main { example_plan, refusal, with_example }
 import ./garages { charter_garage, spare_garage }
-import ./runs { Inputs, refusal, run_example_with }
+import ./runs { Inputs, run_example_with }
 
 test "a charter for an unknown bus is refused" with scenarios {
   setup = charter_garage()

@@ -49,3 +49,9 @@ pub fn soonest_end(bus: Bus, hours: Hours, max_days: Int, calendar: [Day], from:
 
   calendar.size
 }
+
+// Small numbers for tests to generate.
+pub type Due = Int where 0 <= it <= 14
+pub type Slots = Int where 0 <= it <= 3
+pub type Soon = Int where 0 <= it <= 20
+pub type PitHours = Int where 0 <= it <= 8

@@ -30,7 +30,7 @@ pub fn quiet_garage() -> Garage { garage_of([(8, 0); 5], min_daily_miles: 60) }
 
 // Its large inspection takes two whole days, and its Fridays are short. It needs one bus at
 // weekends, unless it never needs any.
-pub fn slow_garage(large_days: MaxDays, needed: u32) -> Garage {
+pub fn short_friday_garage(large_days: MaxDays, needed: u32) -> Garage {
   var setup = garage_of([(8, needed); 5], min_daily_miles: 50, weekend_needs: min(needed, 1))
   setup.week.fri.pit_hours = 6
   setup.inspections.medium = Inspection { months: 6, miles: 30_000, hours: 8 }

@@ -3,6 +3,7 @@ import json
 import server/scenarios { CommandResult, run_command, write_file }
 import ../garage { Garage }
 import ../main { example_command, with_example }
+import ./garages { quiet_garage }
 
 // Readings for this many buses, which are numbered from 101.
 pub fn readings_on(date: Str, miles: Int, buses: Size) -> Text {
@@ -56,6 +57,7 @@ pub fn run_example_with(option: Str, text: Str) -> CommandResult {
   run_command("{example_command} --{option} {option}")
 }
 
-pub fn refusal(message: Str) -> CommandResult {
-  CommandResult { exit_code: 2, stderr: "pit-planner: {message}\n" }
+// The plan for the quiet garage.
+pub fn quiet_plan(services: Str, readings: Str, days: Int) -> Text {
+  Inputs { setup: quiet_garage(), services, readings, days }.plan()
 }
