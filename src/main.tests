@@ -110,28 +110,48 @@ test "the calendar's first day and the largest numbers can be planned" with scen
 }
 
 type Input = garage | history | odometer
+type Digit = u8 where '0' <= it <= '9'
 
-// Changes one byte of an example file, or cuts the file off there.
+// Changes one byte of the file, or cuts it off there. That's nearly always refused.
+fn broken(file: [u8], position: Size, new_byte: u8?) -> List<u8> {
+  var bytes = copy file
+  at = position % bytes.size
+  if new_byte is some(byte) { bytes[at] = byte } else { bytes.truncate(at) }
+  bytes
+}
+
+// Changes one of the file's digits, which often leaves a file that can be planned.
+fn mistyped(file: [u8], position: Size, digit: Digit) -> List<u8> {
+  var bytes = copy file, digits = List<Size>()
+  for at, byte in file {
+    if byte.is_digit() { digits.push(at) }
+  }
+
+  bytes[digits[position % digits.size]] = digit
+  bytes
+}
+
 test "a damaged file gets a plan or a refusal, and never a crash" (
   input: Input,
   position: u16,
   new_byte: u8?,
+  digit: Digit,
 ) with scenarios {
-  var bytes = copy match input {
+  file = match input {
     :garage => example_json
     :history => history
     :odometer => odometer
   }
 
-  at = Int(position) % bytes.size
-  if new_byte is some(byte) { bytes[at] = byte } else { bytes.truncate(at) }
   with_example(() => {
-    write_file(input.name, bytes)
-    run = run_command(example_command)
-    if run.exit_code == 0 {
-      expect run.stdout.starts_with("PIT PLAN") and run.stderr == ""
-    } else {
-      expect run.exit_code == 2 and run.stdout == "" and run.stderr.starts_with("pit-planner: ")
+    for damaged in [broken(file, position, new_byte), mistyped(file, position, digit)] {
+      write_file(input.name, damaged)
+      run = run_command(example_command)
+      if run.exit_code == 0 {
+        expect run.stdout.starts_with("PIT PLAN") and run.stderr == ""
+      } else {
+        expect run.exit_code == 2 and run.stdout == "" and run.stderr.starts_with("pit-planner: ")
+      }
     }
   })
 }

@@ -3,7 +3,7 @@ import server/scenarios { CommandResult }
 import ../garage { Shift }
 import ../helpers { date }
 import ../main { example_plan, refusal, with_example }
-import ./garages { charter_garage, spare_garage }
+import ./garages { charter_garage, plain_garage }
 import ./runs { Inputs, run_example_with }
 
 test "a charter for an unknown bus is refused" with scenarios {
@@ -77,7 +77,7 @@ test "a heading ends with its charters, once each and in the fleet's order" with
 }
 
 test "each charter whose bus doesn't go out is listed, by date and then by bus" with scenarios {
-  setup = spare_garage()
+  setup = plain_garage()
   services = "9,2027-01-20,large,0\n10,2027-01-20,large,0\n11,2027-01-20,large,0"
   readings = "10,2027-03-01,0\n11,2027-01-20,0\n9,2027-03-01,0"
   started = "9,large,10\n10,small,1"

@@ -1,9 +1,12 @@
 // Larger inspections that join a visit.
-import ../garage { Hours }
+import server/scenarios
+import ../garage { Garage, Hours }
 import ../helpers { bus_due, days_of, example_garage, whole }
 import ../levels { Level }
 import ../planner
 import ./charts { Due, PitHours, Soon, planned }
+import ./garages { plain_garage }
+import ./runs { Inputs }
 
 test "a larger inspection that's due within 14 days is folded in" {
   expect planned([bus_due(1, medium: 15)], days_of([8; 3])) == ".M."
@@ -70,4 +73,63 @@ test "a lone bus gets the largest fold that fits a day in time, on the last such
   }
 
   expect visit is none
+}
+
+test "a fold reaches just as far as fold_days, across a leap day" with scenarios {
+  setup = Garage { ..plain_garage(), fold_days: 3 }
+  services = """
+    1,2027-03-03,large,0
+    1,2027-12-31,medium,0
+    2,2027-06-30,large,0
+    2,2027-09-06,medium,0
+    2,2028-01-02,small,0
+    """
+  readings = "1,2028-02-21,0\n2,2028-02-21,0"
+  inputs = Inputs { setup, services, readings, start: "2028-02-21", days: 28 }
+  expect inputs.plan() == """
+    PIT PLAN, Mon 2028-02-21 to Sun 2028-03-19
+      2 buses, 3 inspections, 0 short mornings
+
+    BUSES TO PARK
+      none
+
+    DAILY LIST
+    Mon 2028-02-21  pit 0 of 8 h, 2 ready for 0 needed
+    Tue 2028-02-22  pit 0 of 8 h, 2 ready for 0 needed
+    Wed 2028-02-23  pit 0 of 8 h, 2 ready for 0 needed
+    Thu 2028-02-24  pit 0 of 8 h, 2 ready for 0 needed
+    Fri 2028-02-25  pit 0 of 8 h, 2 ready for 0 needed
+    Sat 2028-02-26  pit closed, 2 ready for 0 needed
+    Sun 2028-02-27  pit closed, 2 ready for 0 needed
+    Mon 2028-02-28  pit 0 of 8 h, 2 ready for 0 needed
+    Tue 2028-02-29  pit 8 of 8 h, 1 ready for 0 needed
+      1  large  8 h  on the day  small due 2028-02-29 by months, with large due 2028-03-03 by months
+    Wed 2028-03-01  pit 0 of 8 h, 2 ready for 0 needed
+    Thu 2028-03-02  pit 2 of 8 h, 1 ready for 0 needed
+      2  small  2 h  on the day  small due 2028-03-02 by months
+    Fri 2028-03-03  pit 0 of 8 h, 2 ready for 0 needed
+    Sat 2028-03-04  pit closed, 2 ready for 0 needed
+    Sun 2028-03-05  pit closed, 2 ready for 0 needed
+    Mon 2028-03-06  pit 4 of 8 h, 1 ready for 0 needed
+      2  medium  4 h  on the day  medium due 2028-03-06 by months
+    Tue 2028-03-07  pit 0 of 8 h, 2 ready for 0 needed
+    Wed 2028-03-08  pit 0 of 8 h, 2 ready for 0 needed
+    Thu 2028-03-09  pit 0 of 8 h, 2 ready for 0 needed
+    Fri 2028-03-10  pit 0 of 8 h, 2 ready for 0 needed
+    Sat 2028-03-11  pit closed, 2 ready for 0 needed
+    Sun 2028-03-12  pit closed, 2 ready for 0 needed
+    Mon 2028-03-13  pit 0 of 8 h, 2 ready for 0 needed
+    Tue 2028-03-14  pit 0 of 8 h, 2 ready for 0 needed
+    Wed 2028-03-15  pit 0 of 8 h, 2 ready for 0 needed
+    Thu 2028-03-16  pit 0 of 8 h, 2 ready for 0 needed
+    Fri 2028-03-17  pit 0 of 8 h, 2 ready for 0 needed
+    Sat 2028-03-18  pit closed, 2 ready for 0 needed
+    Sun 2028-03-19  pit closed, 2 ready for 0 needed
+
+    DUE DATES
+      bus  miles a day  small                 medium                large
+      1             10  2028-02-29 by months  2028-06-30 by months  2028-03-03 by months
+      2             10  2028-03-02 by months  2028-03-06 by months  2028-06-30 by months
+
+    """
 }

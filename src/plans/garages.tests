@@ -44,30 +44,29 @@ pub fn short_friday_garage(large_days: MaxDays, needed: u32) -> Garage {
   setup
 }
 
-// It's open on weekdays, and needs the same number of buses every morning. Its inspections only
-// fall due by months.
+// It's open on weekdays, and needs one bus every morning. Its inspections only fall due by months.
 pub fn charter_garage(
   pit_hours: Hours = 8,
-  needed: u32 = 1,
-  min_daily_miles: Positive = 100,
   large_hours: Hours = 8,
   large_days: MaxDays = 1,
 ) -> Garage {
-  inspections = PerLevel {
+  var setup = garage_of([(pit_hours, 1); 5], min_daily_miles: 100, weekend_needs: 1)
+  setup.inspections = PerLevel {
     small: Inspection { months: 2, miles: 60_000, hours: 2 },
     medium: Inspection { months: 6, miles: 180_000, hours: 4 },
     large: Inspection { months: 12, miles: 360_000, hours: large_hours, max_days: large_days },
   }
 
-  Garage {
-    ..garage_of([(pit_hours, needed); 5], min_daily_miles, weekend_needs: needed),
-    inspections,
-  }
+  setup
 }
 
-// Its mornings need no buses.
-pub fn spare_garage(large_hours: Hours = 8, large_days: MaxDays = 1) -> Garage {
-  charter_garage(needed: 0, min_daily_miles: 10, large_hours: large_hours, large_days: large_days)
+// Its pit is open all day from Monday to Friday, and only those mornings need buses.
+pub fn plain_garage(needed: u32 = 0, large_hours: Hours = 8, large_days: MaxDays = 1) -> Garage {
+  var setup = garage_of([(8, needed); 5], min_daily_miles: 10)
+  setup.inspections.medium.hours = 4
+  setup.inspections.large.hours = large_hours
+  setup.inspections.large.max_days = large_days
+  setup
 }
 
 // The example, with a large that takes 16 hours over this many days at most.

@@ -7,7 +7,7 @@ import ../garage { Garage, Hours }
 import ../helpers { bus_due, days_of, example_garage, with_charters }
 import ../planner
 import ./charts { planned, soonest_end, uneven_days }
-import ./garages { long_garage, spare_garage }
+import ./garages { long_garage, plain_garage }
 import ./runs { Inputs }
 
 test "a bus goes first if it would otherwise be overdue for a charter" {
@@ -191,7 +191,7 @@ test "two buses both go out if their spread jobs fit one after the other" (seed:
 }
 
 test "of two overdue buses, the one with the sooner charter goes out" with scenarios {
-  setup = spare_garage(large_hours: 16, large_days: 2)
+  setup = plain_garage(large_hours: 16, large_days: 2)
   services = "1,2026-02-27,large,0\n2,2026-02-28,large,0"
   readings = "1,2027-03-01,0\n2,2027-03-01,0"
   charters = "1,2027-03-04\n2,2027-03-03"
@@ -228,7 +228,7 @@ test "of two overdue buses, the one with the sooner charter goes out" with scena
 }
 
 test "a fold that a bus needs for its charter comes before another bus's job" with scenarios {
-  var setup = spare_garage()
+  var setup = plain_garage()
   setup.week.tue.pit_hours = 6
   services = "1,2026-03-02,large,0\n1,2027-01-01,medium,0\n2,2026-12-28,large,0"
   readings = "1,2027-03-01,0\n2,2027-03-01,0"
@@ -259,7 +259,7 @@ test "a fold that a bus needs for its charter comes before another bus's job" wi
 }
 
 test "a spread job leaves another bus the days for its sooner charter" with scenarios {
-  setup = spare_garage(large_hours: 24, large_days: 5)
+  setup = plain_garage(large_hours: 24, large_days: 5)
   services = """
     1,2026-03-07,large,0
     1,2027-02-20,medium,0
@@ -299,6 +299,160 @@ test "a spread job leaves another bus the days for its sooner charter" with scen
       bus  miles a day  small                 medium                large
       1             10  2027-04-20 by months  2027-08-20 by months  2027-03-07 by months
       2             10  2027-04-20 by months  2027-08-20 by months  2027-03-09 by months
+
+    """
+}
+
+test "a promised bus takes the only spare place from buses that are due today" with scenarios {
+  setup = plain_garage(needed: 2)
+  services = "1,2027-01-02,large,0\n2,2027-01-01,large,0\n3,2027-01-01,large,0"
+  readings = "1,2027-03-01,0\n2,2027-03-01,0\n3,2027-03-01,0"
+  charters = "1,2027-03-03"
+  inputs = Inputs { setup, services, readings, charters, days: 3 }
+  expect inputs.plan() == """
+    PIT PLAN, Mon 2027-03-01 to Wed 2027-03-03
+      3 buses, 3 inspections, 1 short morning
+
+    BUSES TO PARK
+      none
+
+    DAILY LIST
+    Mon 2027-03-01  pit 2 of 8 h, 2 ready for 2 needed
+      1  small  2 h  1 day early  small due 2027-03-02 by months
+    Tue 2027-03-02  pit 4 of 8 h, 1 ready for 2 needed, SHORT BY 1
+      2  small  2 h  OVERDUE  small due 2027-03-01 by months
+      3  small  2 h  OVERDUE  small due 2027-03-01 by months
+    Wed 2027-03-03  pit 0 of 8 h, 3 ready for 2 needed, on charter: 1
+
+    DUE DATES
+      bus  miles a day  small                 medium                large
+      1             10  2027-03-02 by months  2027-07-02 by months  2028-01-02 by months
+      2             10  2027-03-01 by months  2027-07-01 by months  2028-01-01 by months
+      3             10  2027-03-01 by months  2027-07-01 by months  2028-01-01 by months
+
+    """
+}
+
+test "a due bus is parked beside an empty pit, to leave a promised one its days" with scenarios {
+  setup = plain_garage(large_hours: 24, large_days: 3)
+  services = """
+    1,2026-03-07,large,0
+    1,2027-02-20,medium,0
+    2,2026-03-01,large,0
+    2,2027-02-20,medium,0
+    """
+  readings = "1,2027-03-01,0\n2,2027-03-01,0"
+  charters = "1,2027-03-02\n1,2027-03-08"
+  inputs = Inputs { setup, services, readings, charters, days: 8 }
+  expect inputs.plan() == """
+    PIT PLAN, Mon 2027-03-01 to Mon 2027-03-08
+      2 buses, 2 inspections, 0 short mornings
+
+    BUSES TO PARK
+      2  from Tue 2027-03-02  until its inspection on Mon 2027-03-08  large due 2027-03-01 by months
+
+    DAILY LIST
+    Mon 2027-03-01  pit 0 of 8 h, 2 ready for 0 needed
+    Tue 2027-03-02  pit 0 of 8 h, 1 ready for 0 needed, on charter: 1
+      2  PARK    OVERDUE  large due 2027-03-01 by months
+    Wed 2027-03-03  pit 8 of 8 h, 0 ready for 0 needed
+      1  large  8 h, 16 to go  4 days early  large due 2027-03-07 by months
+      2  PARK                  OVERDUE       large due 2027-03-01 by months
+    Thu 2027-03-04  pit 8 of 8 h, 0 ready for 0 needed
+      1  large  8 h, 8 to go  continued
+      2  PARK                 OVERDUE    large due 2027-03-01 by months
+    Fri 2027-03-05  pit 8 of 8 h, 0 ready for 0 needed
+      1  large  8 h  continued
+      2  PARK        OVERDUE    large due 2027-03-01 by months
+    Sat 2027-03-06  pit closed, 1 ready for 0 needed
+      2  PARK    OVERDUE  large due 2027-03-01 by months
+    Sun 2027-03-07  pit closed, 1 ready for 0 needed
+      2  PARK    OVERDUE  large due 2027-03-01 by months
+    Mon 2027-03-08  pit 8 of 8 h, 1 ready for 0 needed, on charter: 1
+      2  large  8 h, 16 to go  OVERDUE  large due 2027-03-01 by months
+
+    DUE DATES
+      bus  miles a day  small                 medium                large
+      1             10  2027-04-20 by months  2027-08-20 by months  2027-03-07 by months
+      2             10  2027-04-20 by months  2027-08-20 by months  2027-03-01 by months
+
+    """
+}
+
+test "an overdue small waits, so that two spread jobs end before a charter" with scenarios {
+  setup = plain_garage(large_hours: 16, large_days: 3)
+  services = """
+    1,2026-03-04,large,0
+    1,2027-02-20,medium,0
+    2,2026-02-24,large,0
+    2,2027-02-20,medium,0
+    3,2026-12-28,large,0
+    """
+  readings = "1,2027-03-01,0\n2,2027-03-01,0\n3,2027-03-01,0"
+  charters = "1,2027-03-02\n1,2027-03-05"
+  inputs = Inputs { setup, services, readings, charters, days: 5 }
+  expect inputs.plan() == """
+    PIT PLAN, Mon 2027-03-01 to Fri 2027-03-05
+      3 buses, 3 inspections, 0 short mornings
+
+    BUSES TO PARK
+      3  from Mon 2027-03-01  until its inspection on Fri 2027-03-05  small due 2027-02-28 by months
+
+    DAILY LIST
+    Mon 2027-03-01  pit 8 of 8 h, 1 ready for 0 needed
+      2  large  8 h, 8 to go  OVERDUE  large due 2027-02-24 by months
+      3  PARK                 OVERDUE  small due 2027-02-28 by months
+    Tue 2027-03-02  pit 8 of 8 h, 1 ready for 0 needed, on charter: 1
+      2  large  8 h  continued
+      3  PARK        OVERDUE    small due 2027-02-28 by months
+    Wed 2027-03-03  pit 8 of 8 h, 1 ready for 0 needed
+      1  large  8 h, 8 to go  1 day early  large due 2027-03-04 by months
+      3  PARK                 OVERDUE      small due 2027-02-28 by months
+    Thu 2027-03-04  pit 8 of 8 h, 1 ready for 0 needed
+      1  large  8 h  continued
+      3  PARK        OVERDUE    small due 2027-02-28 by months
+    Fri 2027-03-05  pit 2 of 8 h, 2 ready for 0 needed, on charter: 1
+      3  small  2 h  OVERDUE  small due 2027-02-28 by months
+
+    DUE DATES
+      bus  miles a day  small                 medium                large
+      1             10  2027-04-20 by months  2027-08-20 by months  2027-03-04 by months
+      2             10  2027-04-20 by months  2027-08-20 by months  2027-02-24 by months
+      3             10  2027-02-28 by months  2027-06-28 by months  2027-12-28 by months
+
+    """
+}
+
+test "of two charters on one date, the one that needs a fold is kept" with scenarios {
+  var setup = plain_garage()
+  setup.week.tue.pit_hours = 0
+  services = "1,2026-03-02,large,0\n1,2027-01-01,medium,0\n2,2026-12-28,large,0"
+  readings = "1,2027-03-01,0\n2,2027-03-01,0"
+  charters = "1,2027-03-03\n2,2027-03-03"
+  inputs = Inputs { setup, services, readings, charters, days: 3 }
+  expect inputs.plan() == """
+    PIT PLAN, Mon 2027-03-01 to Wed 2027-03-03
+      2 buses, 2 inspections, 0 short mornings
+
+    BUSES TO PARK
+      2  from Mon 2027-03-01  until its inspection on Wed 2027-03-03  small due 2027-02-28 by months
+
+    CHARTERS TO COVER
+      2  Wed 2027-03-03
+
+    DAILY LIST
+    Mon 2027-03-01  pit 8 of 8 h, 0 ready for 0 needed
+      1  large  8 h  on the day  small due 2027-03-01 by months, with large due 2027-03-02 by months
+      2  PARK        OVERDUE     small due 2027-02-28 by months
+    Tue 2027-03-02  pit closed, 1 ready for 0 needed
+      2  PARK    OVERDUE  small due 2027-02-28 by months
+    Wed 2027-03-03  pit 2 of 8 h, 1 ready for 0 needed, on charter: 1
+      2  small  2 h  OVERDUE  small due 2027-02-28 by months
+
+    DUE DATES
+      bus  miles a day  small                 medium                large
+      1             10  2027-03-01 by months  2027-07-01 by months  2027-03-02 by months
+      2             10  2027-02-28 by months  2027-06-28 by months  2027-12-28 by months
 
     """
 }

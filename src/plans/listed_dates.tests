@@ -6,7 +6,7 @@ import ../garage { Garage }
 import ../helpers { bus_due, date, days_of, with_charters, with_started_job }
 import ../planner
 import ./charts { planned, soonest_end, uneven_days }
-import ./garages { charter_garage, long_garage, spare_garage }
+import ./garages { charter_garage, long_garage, plain_garage }
 import ./runs { Inputs }
 
 test "a job is pulled ahead of its bus's charters, or else goes in after them" {
@@ -275,7 +275,7 @@ fn regular_charters(weekdays: [Int], last: Str) -> Text {
 }
 
 test "a bus that's listed every weekday misses one date for its small" with scenarios {
-  setup = spare_garage()
+  setup = plain_garage()
   services = "1,2027-01-03,large,0"
   readings = "1,2027-03-01,0"
   charters = regular_charters([0, 1, 2, 3, 4], last: "2027-04-29")
@@ -309,7 +309,7 @@ test "a bus that's listed every weekday misses one date for its small" with scen
 }
 
 test "a bus that's listed every Wednesday misses one for its five-day large" with scenarios {
-  setup = spare_garage(large_hours: 40, large_days: 7)
+  setup = plain_garage(large_hours: 40, large_days: 7)
   services = "1,2026-03-04,large,0\n1,2027-02-20,medium,0"
   readings = "1,2027-03-01,0"
   charters = regular_charters([2], last: "2027-08-25")
@@ -358,7 +358,7 @@ test "a bus that's listed every Wednesday misses one for its five-day large" wit
 }
 
 test "an overdue bus's fold doesn't cost it a charter" with scenarios {
-  setup = spare_garage(large_hours: 16, large_days: 3)
+  setup = plain_garage(large_hours: 16, large_days: 3)
   services = "1,2026-03-12,large,0\n1,2026-12-28,medium,0"
   readings = "1,2027-03-01,0"
   charters = "1,2027-03-02"

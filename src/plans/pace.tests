@@ -1,7 +1,7 @@
 // The miles a day at which a bus is planned.
 import server/scenarios
 import ../main { refusal }
-import ./garages { quiet_garage }
+import ./garages { plain_garage, quiet_garage }
 import ./runs { Inputs, quiet_plan }
 
 test "a bus that's back from a long rest is planned at its working pace" with scenarios {
@@ -172,4 +172,13 @@ test "a bus is refused if its last week alone is too fast" with scenarios {
     """
   expect Inputs { setup: quiet_garage(), services, readings, days: 3 }.run()
     == refusal("bus 101 runs 7143 miles a day, which is more than the small interval")
+}
+
+test "an odometer that goes backward from the history is refused" with scenarios {
+  setup = plain_garage()
+  services = "7,2027-02-01,large,5000"
+  readings = "7,2027-03-01,4999"
+  inputs = Inputs { setup, services, readings, days: 3 }
+  run = inputs.run()
+  expect run.exit_code == 2 and run.stdout == "" and run.stderr.contains("4999")
 }
