@@ -1,32 +1,28 @@
 #!/usr/bin/env python3
-"""Replays plans that have charters, against the model in replay.py."""
+"""Replays plans that have charters, against the model in model.py."""
 import random
 from datetime import date
-from decimal import Decimal
 
-from replay import DAY, LEVELS, Bus, busy_garage, check_garage, random_garage, replay, run
-
-
-def random_charters(rng, size, start, days, count):
-    """They may be repeated, or outside the plan, and some last for several days."""
-    charters = []
-    for _ in range(count):
-        name, first = str(rng.randrange(size)), start + DAY * rng.randint(-5, days + 10)
-        charters += [(name, first + DAY * n) for n in range(rng.choice([1, 1, 1, 2, 5]))]
-    rng.shuffle(charters)
-    return charters
-
+from checks import check_garage, replay
+from garages import (
+    busy_garage,
+    random_charters,
+    random_garage,
+    random_start,
+    random_started_jobs,
+    spread_jobs,
+)
+from model import DAY, Bus
+from program import run
 
 for seed in range(60):
     print("charters, seed", seed)
     rng = random.Random(seed)
-    size, start = rng.randint(1, 12), date(2027, 1, 1) + DAY * rng.randint(0, 500)
+    size, start = rng.randint(1, 12), random_start(rng)
     garage = random_garage(rng, size, start)
-    for inspection in garage["inspections"].values() if seed % 2 else []:
-        inspection["hours"] *= rng.choice([1, 2, 4])
-        inspection["max_days"] = rng.choice([1, 2, 3, 5, 8, 31])
-    names = rng.sample(range(size), min(size, rng.choice([0, 0, 1, 3])))
-    started = [(str(n), rng.choice(LEVELS), Decimal(rng.randint(1, 80)) / 4) for n in names]
+    if seed % 2:
+        spread_jobs(rng, garage)
+    started = random_started_jobs(rng, size)
     charters = random_charters(rng, size, start, 90, count=size * rng.choice([2, 8, 20]))
     lateness = rng.choice([1, 1.3])
     check_garage(rng, garage, size, start, lateness, started=started, charters=charters)

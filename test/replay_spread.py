@@ -1,21 +1,20 @@
 #!/usr/bin/env python3
-"""Replays plans that have spread and started jobs, against the model in replay.py."""
+"""Replays plans that have spread and started jobs, against the model in model.py."""
 import random
 from datetime import date
-from decimal import Decimal
 
-from replay import DAY, LEVELS, WEEK, Bus, busy_garage, check_garage, random_garage, replay, run
+from checks import check_garage, replay
+from garages import busy_garage, random_garage, random_start, random_started_jobs, spread_jobs
+from model import WEEK, Bus
+from program import run
 
 for seed in range(60):
     print("spread jobs, seed", seed)
     rng = random.Random(seed)
-    size, start = rng.randint(1, 12), date(2027, 1, 1) + DAY * rng.randint(0, 500)
+    size, start = rng.randint(1, 12), random_start(rng)
     garage = random_garage(rng, size, start)
-    for inspection in garage["inspections"].values():
-        inspection["hours"] *= rng.choice([1, 2, 4])
-        inspection["max_days"] = rng.choice([1, 2, 3, 5, 8, 31])
-    names = rng.sample(range(size), min(size, rng.choice([0, 0, 1, 3])))
-    started = [(str(n), rng.choice(LEVELS), Decimal(rng.randint(1, 80)) / 4) for n in names]
+    spread_jobs(rng, garage)
+    started = random_started_jobs(rng, size)
     check_garage(rng, garage, size, start, lateness=rng.choice([1, 1.3]), started=started)
 
 # The pit is a little over half full, and a large takes two of its days.
