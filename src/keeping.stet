@@ -63,7 +63,7 @@ fn at_stake(
 // What each board that's tried for a day starts from. Its agenda doesn't favor any charter yet.
 data Baseline { jobs: List<Job>, agenda: Agenda, at_stake: List<Promise> }
 
-// Whether it has the buses' own jobs, and one for each bus that's due or overdue.
+// Whether it was worked out for these buses.
 spec fn is_baseline_for(base: Baseline, garage: Garage, buses: [Bus], ahead: [Day]) -> Bool {
   policy.is_agenda_for(base.agenda, garage, buses, ahead)
     and (every job in base.jobs { upcoming.is_job(job, garage, buses, ahead) })

@@ -1,0 +1,3 @@
+bus,date
+106,2027-01-08
+101,2027-01-09

@@ -1,0 +1,2 @@
+bus,inspection,hours_left
+101,large,10
