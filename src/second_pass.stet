@@ -178,6 +178,8 @@ pub fn final_plan(
   var boards = List<Board>()
   for k in 0..days {
     invariant is_run(boards, garage, buses, calendar) and is_second_pass(boards, tentative.duties)
+
+    // Each bus stays close enough to its tentative self that the tentative visits still fit.
     invariant every at, board in boards {
       are_in_step(board.buses, at, tentative.boards, garage, calendar)
     }

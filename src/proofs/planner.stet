@@ -504,17 +504,6 @@ proof fn passes_keep_the_rules(
     job_holds_its_bus(boards, bus, k, m, garage, buses, calendar)
   }
 
-  prove every k, board in boards {
-    every i, duty in board.duties {
-      if duty is :pit(work) {
-        later = calendar[k + 1..].first_items(garage.inspections.at(work.level).max_days - 1)
-        work.left.units <= spread.hours_in(later)
-      }
-    }
-  } by {
-    if duty is :pit(work) { prove tentative.boards[k].duties[i] == duty }
-  }
-
   prove every m in 0..boards.size {
     every k in 0..m {
       every bus in 0..buses.size {
